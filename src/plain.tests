@@ -1,0 +1,53 @@
+// Slow and obvious geometry, for the tests to compare with, and small shapes to try it on.
+import ./scan { Frame, Point, Polygon, Run }
+
+pub const small_frame = Frame { width: 12, height: 10 }
+
+// These count half pixels, and reach past the small frame, so edges often meet pixels' centers.
+pub type Halves = Int where -6 <= it <= 30
+pub data Corner { x: Halves, y: Halves }
+
+pub fn polygon_of(rings: [List<Corner>]) -> Polygon {
+  Polygon { rings: rings.map(ring => ring.map(at => Point { x: at.x * 128, y: at.y * 128 })) }
+}
+
+pub fn rectangle(left: Int, top: Int, right: Int, bottom: Int) -> Polygon {
+  corners = [(left, top), (right, top), (right, bottom), (left, bottom)]
+  Polygon { rings: [corners.map(((x, y)) => Point { x: x * 256, y: y * 256 })] }
+}
+
+// Counts the edges that a ray crosses as it goes left from the pixel's center.
+pub fn covers(polygon: Polygon, column: Int, row: Int) -> Bool {
+  (x, y) = (column * 256 + 128, row * 256 + 128)
+  var crossed = 0
+  for ring in polygon.rings {
+    for at, a in ring {
+      b = ring[(at + 1) % ring.size]
+      side = i128(x - a.x) * (b.y - a.y) - i128(y - a.y) * (b.x - a.x)
+      if (a.y <= y < b.y and side >= 0) or (b.y <= y < a.y and side <= 0) { crossed += 1 }
+    }
+  }
+
+  crossed % 2 == 1
+}
+
+// Returns (x, y) for each pixel that passes the test, by rows.
+pub fn pixels_where(frame: Frame, passes: fn(Int, Int) -> Bool) -> List<(Int, Int)> {
+  var pixels = List<(Int, Int)>()
+  for y in 0..frame.height {
+    for x in 0..frame.width {
+      if passes(x, y) { pixels.push((x, y)) }
+    }
+  }
+
+  pixels
+}
+
+pub fn pixels_of(runs: [Run]) -> List<(Int, Int)> {
+  var pixels = List<(Int, Int)>()
+  for run in runs {
+    for x in Int(run.start)..Int(run.end) { pixels.push((x, Int(run.y))) }
+  }
+
+  pixels
+}
