@@ -1,4 +1,5 @@
 // Slow and obvious geometry, for the tests to compare with, and small shapes to try it on.
+import ./land { Cover, Outlines }
 import ./scan { Frame, Point, Polygon, Run }
 
 pub const small_frame = Frame { width: 12, height: 10 }
@@ -50,4 +51,38 @@ pub fn pixels_of(runs: [Run]) -> List<(Int, Int)> {
   }
 
   pixels
+}
+
+// Its polygons have four corners each, and may cross themselves and each other.
+pub data World {
+  districts: [[[Corner; 4]; 2]; 3],
+  lakes: [[Corner; 4]; 2],
+  parks: [[Corner; 4]; 1],
+}
+
+fn polygons_of(shapes: [[Corner; 4]]) -> List<Polygon> {
+  shapes.map(corners => polygon_of([copy corners[..]]))
+}
+
+pub fn World.outlines(self) -> Outlines {
+  Outlines {
+    frame: small_frame,
+    districts: @districts.map(shapes => polygons_of(shapes)),
+    lakes: polygons_of(@lakes),
+    parks: polygons_of(@parks),
+  }
+}
+
+pub fn cover_at(outlines: Outlines, x: Int, y: Int) -> Cover {
+  if outlines.lakes.any(lake => covers(lake, x, y)) { return :lake }
+  if outlines.parks.any(park => covers(park, x, y)) { return :park }
+
+  var cover = Cover.outside, least_area = Int.max_value()
+  for district, parts in outlines.districts {
+    if not parts.any(part => covers(part, x, y)) { continue }
+    area = parts.sum(part => pixels_where(outlines.frame, (i, j) => covers(part, i, j)).size)
+    if area < least_area { (cover, least_area) = (:district(u32(district)), area) }
+  }
+
+  cover
 }
