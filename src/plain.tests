@@ -1,5 +1,6 @@
 // Slow and obvious geometry, for the tests to compare with, and small shapes to try it on.
 import ./land { Cover, Outlines }
+import ./ranking { Key, Ranking, key_of }
 import ./scan { Frame, Point, Polygon, Run }
 
 pub const small_frame = Frame { width: 12, height: 10 }
@@ -86,3 +87,24 @@ pub fn cover_at(outlines: Outlines, x: Int, y: Int) -> Cover {
 
   cover
 }
+
+pub fn key_at(ranking: Ranking, x: Int, y: Int) -> Key {
+  var key: Key = 0
+  ranking.each_tile(u16(y), u16(x), u16(x + 1), (_, ranks, tile) => key = key_of(ranks[0], tile))
+  key
+}
+
+// Returns each point's distance from its nearest neighbor, where 1 is the spacing of a square grid
+// with as many points in this area. For random points, the mean is 0.5 and the least is near 0.
+pub fn spacings(points: [(Int, Int)], area: Int) -> List<F64> {
+  points.map(((x, y)) => {
+    var least = Int.max_value()
+    for (i, j) in points {
+      if (i, j) != (x, y) { least = min(least, (i - x) * (i - x) + (j - y) * (j - y)) }
+    }
+
+    (F64(least) * F64(points.size) / F64(area)).sqrt()
+  })
+}
+
+pub fn mean(numbers: [F64]) -> F64 { numbers.sum() / F64(numbers.size) }
