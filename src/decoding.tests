@@ -13,3 +13,17 @@ pub fn expect_zlib(stream: [u8], expected: [u8]) {
   wrapped.put_le32(u32(expected.size))
   expect gzip.decompress(wrapped) == expected
 }
+
+// Checks a PNG's framing, and returns the joined bodies of each kind of chunk.
+pub fn chunks_of(file: [u8]) -> Map<Text, List<u8>> {
+  expect file.load_be64(0) == 0x8950_4e47_0d0a_1a0a
+  var chunks = Map<Text, List<u8>>(), at = 8
+  while at < file.size {
+    end = at + 8 + file.load_be32(at)
+    expect file.load_be32(end) == crc.crc32(0, file[at + 4..end])
+    chunks.get_or_insert(file[at + 4..at + 8].utf8_lossy(), []).extend(file[at + 8..end])
+    at = end + 4
+  }
+
+  chunks
+}
