@@ -1,0 +1,65 @@
+import ./plain { rectangle }
+
+fn box(west: F64, south: F64, east: F64, north: F64) -> Shape {
+  corners = [(west, north), (east, north), (east, south), (west, south)]
+  Shape { rings: [corners.map(((x, y)) => Position { x, y })] }
+}
+
+fn fitted(shapes: List<Shape>, units: Units, size: MapSize) -> Projection {
+  fit(Map.of_pairs([("a", shapes)]), units, size)
+}
+
+fn Projection.area_of(self, shape: Shape) -> Int {
+  @place([shape]).sum(polygon => scan.area(polygon.runs(@frame)))
+}
+
+test "the longer side has the size that was asked for, and north is up" {
+  projection = fitted([box(100.0, 100.0, 110.0, 140.0)], :planar, 80)
+  expect projection.frame == Frame { width: 26, height: 86 }
+  expect projection.place([box(100.0, 130.0, 105.0, 140.0)]) == [rectangle(3, 3, 13, 23)]
+}
+
+test "a square degree at 60 north covers half the pixels of one at the equator" {
+  (south, north) = (box(0.0, -0.5, 1.0, 0.5), box(0.0, 59.5, 1.0, 60.5))
+  projection = fitted([south, north], :degrees, 60_000)
+  expect (F64(projection.area_of(north)) / F64(projection.area_of(south)) - 0.5).abs() < 0.002
+}
+
+test "a state at 60 north keeps its shape" {
+  frame = fitted([box(10.0, 59.5, 12.0, 60.5)], :degrees, 1000).frame
+  expect frame.width == frame.height
+}
+
+test "a state that crosses the 180th meridian is drawn in one piece" {
+  (west, east) = (box(170.0, 50.0, 180.0, 55.0), box(-180.0, 50.0, -170.0, 55.0))
+  projection = fitted([west, east], :degrees, 1000)
+  expect projection.frame == fitted([box(0.0, 50.0, 20.0, 55.0)], :degrees, 1000).frame
+  expect projection.area_of(west) == projection.area_of(east) and projection.area_of(west) > 100_000
+}
+
+test "a mask may reach far beyond the map, or miss it" {
+  projection = fitted([box(0.0, 0.0, 1.0, 1.0)], :planar, 20)
+  expect projection.area_of(box(-1e9, -1e9, 1e9, 1e9)) == 22 * 22
+  expect projection.place([box(1e200, 0.0, 1e300, 1.0)]) == []
+  expect projection.place([box(0.0, 0.0, 1e300, 1.0)]) fails :too_far
+}
+
+test "what can't be mapped is refused" {
+  expect fitted([], :planar, 20) fails :no_area
+  expect fitted([box(1.0, 1.0, 1.0, 2.0)], each(Units.all), 20) fails :no_area
+  expect fitted([box(0.0, 0.0, 500_000.0, 1.0)], :degrees, 20) fails :not_degrees
+  expect fitted([box(30.0, -120.0, 40.0, -110.0)], :degrees, 20) fails :not_degrees
+}
+
+test "any districts are refused, or lie wholly in the frame" (
+  shapes: List<Shape>,
+  units: Units,
+  size: MapSize,
+) {
+  projection = fitted(shapes, units, size) catch _ { return }
+  polygons = projection.place(shapes) catch _ { return }
+  for point in polygons.flat_map(polygon => polygon.rings.flat_map(ring => ring)) {
+    expect 0 < point.x < projection.frame.width * 256
+      and 0 < point.y < projection.frame.height * 256
+  }
+}
