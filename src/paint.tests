@@ -1,0 +1,99 @@
+import arrays
+import random
+import ./counts { Counts, Residents }
+import ./land { Outlines }
+import ./plain { Corner, World, cover_at, pixels_where, rectangle, small_frame }
+import ./ranking { Ranking }
+import ./scan { Frame }
+
+fn counts_of(districts: [List<Int>]) -> Counts {
+  var counts = Counts { property: "id", groups: ["a", "b", "c"], districts: Map() }
+  for at, people in districts {
+    residents: Residents = people.map(count => count)
+    counts.districts["d{at}"] = residents
+  }
+
+  counts
+}
+
+fn rows_of(map: DotMap, has_borders: Bool) -> List<List<u8>> {
+  List.filled_by(map.land.frame.height, y => {
+    var pixels = List.filled(map.land.frame.width, u8(255))
+    paint_row(map, y, has_borders, edit pixels)
+    pixels
+  })
+}
+
+test "borders run between districts, but not around masks or over dots" {
+  outlines = Outlines {
+    frame: Frame { width: 10, height: 6 },
+    districts: [[rectangle(1, 1, 6, 5)], [rectangle(6, 1, 9, 3)], [rectangle(6, 3, 9, 5)]],
+    lakes: [rectangle(2, 2, 4, 3)],
+    parks: [rectangle(4, 4, 5, 6)],
+  }
+
+  map = dot_map.plan(outlines, counts_of([[0, 0, 0], [0, 600, 0], [0, 0, 0]]), 100, Ranking())
+  expect rows_of(map, true).map(row => row.map(pixel => " .+~^?abc"[pixel]).utf8_lossy()) == [
+    "          ",
+    " +++++bbb+",
+    " +~~..bbb+",
+    " +....++++",
+    " +..^.+..+",
+    " +++^++++ ",
+  ]
+  expect not rows_of(map, false).any(row => row.has(Backdrop.border.index()))
+}
+
+// Works from the rules in NOTES.md, on the painted pixels.
+fn expect_rules_hold(outlines: Outlines, people: [List<Int>], map: DotMap) {
+  rows = rows_of(map, true)
+  lands = List.filled_by(people.size, district => {
+    pixels_where(small_frame, (x, y) => cover_at(outlines, x, y) == :district(u32(district)))
+  })
+
+  var per_dot: Int = map.requested
+  while [0, 1, 2].any(at => nearest(people[at].sum(), per_dot) > lands[at].size) { per_dot += 1 }
+  expect map.scale.people_per_dot == per_dot
+
+  for district, pixels in lands {
+    dots = [6, 7, 8].map(color => pixels.count(((x, y)) => rows[y][x] == color))
+    expect dots == map.districts[district].dots
+    expect dots.sum() == nearest(people[district].sum(), per_dot)
+    for group, count in dots {
+      expect (count * per_dot - people[district][group]).abs() < per_dot
+    }
+  }
+
+  // There are no dots anywhere else.
+  expect rows.sum(row => row.count(pixel => pixel >= 6))
+    == people.sum(groups => nearest(groups.sum(), per_dot))
+}
+
+fn nearest(people: Int, per_dot: Int) -> Int {
+  people / per_dot + Int(people % per_dot * 2 >= per_dot)
+}
+
+fn random_shape(edit rng: random.Rng) -> [Corner; 4] {
+  arrays.map([0; 4], _ => Corner { x: rng.between(-6, 30), y: rng.between(-6, 30) })
+}
+
+// The worlds come from seeds, so that they can share one ranking.
+test "each district shows exactly its dots, on its own land, at the least scale that fits" {
+  ranking = Ranking()
+  var raised = 0
+  for seed in 0..1500 {
+    var rng = random.new(seed)
+    world = World {
+      districts: arrays.map([0; 3], _ => [random_shape(edit rng), random_shape(edit rng)]),
+      lakes: [random_shape(edit rng), random_shape(edit rng)],
+      parks: [random_shape(edit rng)],
+    }
+
+    people = List.filled_by(3, _ => List.filled_by(3, _ => rng.below(3) * rng.below(40)))
+    map = dot_map.plan(world.outlines(), counts_of(people), rng.between(1, 40), ranking)
+    expect_rules_hold(world.outlines(), people, map)
+    raised += Int(map.scale.raised_by is not none)
+  }
+
+  expect 300 < raised < 1200  // Both kinds of map were tried.
+}
