@@ -1,0 +1,46 @@
+// A fixed-width bitmap font for the legend.
+import unicode
+
+const glyph_width = 5
+const glyph_height = 9  // The last two rows are below the baseline.
+pub const advance = glyph_width + 1
+
+// Pictures of the ASCII characters from the space on, 16 across. The last is an empty box.
+const sheet: Str = embed "font.txt"
+const sheet_rows: List<Text> = sheet.lines().map(row => row)
+const glyphs_across = 16
+
+pub type Glyph = Int where 0 <= it < 96
+const missing: Glyph = 95
+
+// A letter is drawn without its accents, and a character that the font lacks as a box.
+pub fn glyphs_of(text: Str) -> List<Glyph> {
+  unicode.nfkd(text)
+    .char_list()
+    .filter(c => c.is_space() or unicode.char_width(c) > 0)
+    .map(glyph_of)
+}
+
+fn glyph_of(character: Char) -> Glyph {
+  plain: Char = match character {
+    ' '..='~' => character
+    '\u{2010}'..='\u{2015}' => '-'
+    '\u{2018}' | '\u{2019}' | '\u{2bb}' => '\''
+    '\u{201c}' | '\u{201d}' => '"'
+    else => if character.is_space() { ' ' } else { return missing }
+  }
+
+  Int(plain) - 32
+}
+
+// Calls `plot` with the x and y of each pixel of ink, from the text's top left.
+pub fn draw(glyphs: [Glyph], plot: fn(Int, Int)) {
+  for place, glyph in glyphs {
+    (left, top) = (glyph % glyphs_across * advance, glyph / glyphs_across * (glyph_height + 1))
+    for y in 0..glyph_height {
+      for x in 0..glyph_width {
+        if sheet_rows[top + y][left + x] == '#' { plot(place * advance + x, y) }
+      }
+    }
+  }
+}

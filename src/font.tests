@@ -1,0 +1,32 @@
+fn drawn(glyphs: [Glyph]) -> List<Text> {
+  var rows = List.filled(glyph_height, List.filled(glyphs.size * advance, u8('.')))
+  draw(glyphs, (x, y) => rows[y][x] = '#')
+  rows.map(row => row.utf8_lossy())
+}
+
+test "glyphs are drawn side by side" {
+  expect drawn(glyphs_of("1p")) == [
+    "..#.........",
+    ".##.........",
+    "..#...####..",
+    "..#...#...#.",
+    "..#...#...#.",
+    "..#...#...#.",
+    ".###..####..",
+    "......#.....",
+    "......#.....",
+  ]
+}
+
+test "every glyph but the space has ink" {
+  for glyph in 0..96 {
+    expect drawn([glyph]).any(row => row.has('#')) == (glyph > 0)
+  }
+}
+
+test "text outside ASCII is drawn as nearly as it can be" {
+  expect glyphs_of("Doña Ana, Hawaiʻi\t18–64") == glyphs_of("Dona Ana, Hawai'i 18-64")
+  expect glyphs_of("日") == [missing]
+}
+
+test "any text can be drawn" (text: Text) { expect drawn(glyphs_of(text)).size == glyph_height }
