@@ -1,15 +1,16 @@
 // The command: it reads the files that it's given, plans the map and saves the picture.
 import cli
 import io
+import printf
 import system
 import ./allotment { PeoplePerDot }
 import ./counts { Counts }
 import ./dot_map { DotMap }
 import ./geojson { Shape }
 import ./land { Outlines }
+import ./legend
 import ./paint
 import ./palette
-import ./png
 import ./projection { MapSize, Projection }
 import ./ranking { Ranking }
 import ./scan { Polygon }
@@ -104,23 +105,16 @@ fn read_outlines(options: Options, table: Counts) -> Outlines {
   }
 }
 
-fn save_picture(options: Options, map: DotMap) {
-  frame = map.land.frame
-  layout = png.Layout {
-    width: frame.width,
-    height: frame.height,
-    palette: palette.choose(map.groups),
+fn warn_of_landless(map: DotMap) {
+  for district in map.districts {
+    if district.room == 0 and district.residents.sum() > 0 {
+      warn("district \"{district.name}\" has residents but no usable pixel, so it has no dots")
+    }
   }
+}
 
-  io.save_with(options.out.path(), add => {
-    png.write(
-      layout,
-      (y, edit row) => paint.paint_row(map, y, not options.no_borders, edit row),
-      add,
-    )
-  }) catch e {
-    fail Failure.cannot_write("{e}")
-  }
+fn legend_text(map: DotMap) -> Text {
+  legend.lines(map).map(line => "{printf.replace_control_chars(line.text)}\n").join("")
 }
 
 fn run(options: Options) {
@@ -128,7 +122,14 @@ fn run(options: Options) {
   source = read_text(options.counts)
   table = counts.read(source) catch e { fail bad_input(options.counts, "{e}") }
   map = dot_map.plan(read_outlines(options, table), table, options.people_per_dot, Ranking())
-  save_picture(options, map)
+  warn_of_landless(map)
+
+  style = paint.Style { palette: palette.choose(map.groups), has_borders: not options.no_borders }
+  io.save_with(options.out.path(), add => paint.write_png(map, style, add)) catch e {
+    fail Failure.cannot_write("{e}")
+  }
+
+  io.write_stdout(legend_text(map)) catch e { fail Failure.cannot_write("{e}") }
 }
 
 // Prints the message on standard error, with any control characters escaped, and returns the code.

@@ -35,6 +35,35 @@ fn failed(exit_code: u8, message: Str) -> CommandResult {
   CommandResult { exit_code, stderr: "dotmap: {message}\n" }
 }
 
+test "the legend gives the scale, and each group's people and dots" with scenarios {
+  with_tool(() => {
+    expect run_command(draw) == CommandResult {
+      stdout: "1 dot = 100 people\nOwners: 1,460 people, 15 dots\nRenters: 2,040 people, 20 dots\n",
+    }
+  })
+}
+
+test "a district that lacks room raises the scale for all, and the legend says so" with scenarios {
+  with_tool(() => {
+    // East's 3,040 people are left with 10 pixels.
+    expect run_command("{draw} --lakes most-of-east").stdout.lines() == [
+      "1 dot = 290 people",
+      "Raised from 100 because district East lacks room.",
+      "Owners: 1,460 people, 5 dots",
+      "Renters: 2,040 people, 7 dots",
+    ]
+  })
+}
+
+test "a district with no room at all gets a warning too" with scenarios {
+  with_tool(() => {
+    result = run_command("{draw} --lakes most-of-east --parks rest-of-east")
+    expect result.exit_code == 0 and result.stdout.starts_with("1 dot = 6,081 people\nRaised from")
+    expect result.stderr
+      == "dotmap: warning: district \"East\" has residents but no usable pixel, so it has no dots\n"
+  })
+}
+
 test "the same input gives the same PNG" with scenarios {
   with_tool(() => {
     expect run_command(draw).exit_code == 0

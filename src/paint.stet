@@ -1,10 +1,35 @@
-// Paints the map a row at a time. Dots go on last, so that a border never hides one.
+// Paints the picture a row at a time: the map, with the legend below it.
+import colors { Color }
 import ./dot_map { DotMap }
 import ./land { Cover, Span }
+import ./legend
 import ./palette { Backdrop }
+import ./png
 import ./scan { Run }
 
-pub fn paint_row(map: DotMap, y: Size, has_borders: Bool, edit pixels: [u8]) {
+pub data Style { palette: List<Color>, has_borders: Bool }
+
+pub fn write_png<E>(map: DotMap, style: Style, add: fn([u8]) fails E) {
+  frame = map.land.frame
+  panel = legend.draw(legend.lines(map), frame.width)
+  layout = png.Layout {
+    width: panel.width,
+    height: frame.height + panel.height(),
+    palette: style.palette,
+  }
+
+  png.write(layout, (y, edit pixels) => {
+    if y < frame.height {
+      paint_row(map, y, style.has_borders, edit pixels[..frame.width])
+      pixels[frame.width..].fill(Backdrop.background.index())
+    } else {
+      panel.paint_row(y - frame.height, edit pixels)
+    }
+  }, add)
+}
+
+// Dots go on last, so that a border never hides one.
+fn paint_row(map: DotMap, y: Size, has_borders: Bool, edit pixels: [u8]) {
   require pixels.size == map.land.frame.width
 
   spans = map.land.rows[y]

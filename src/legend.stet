@@ -1,0 +1,94 @@
+// Words the legend, and draws it as a panel to go below the map.
+import unicode/wrapping
+import ./dot_map { DotMap }
+import ./font { Glyph }
+import ./palette { Backdrop }
+
+// A line about a group has a swatch of its color.
+pub data Line { text: Text, group: Size? = none }
+
+pub fn lines(map: DotMap) -> List<Line> {
+  var all: List<Line> = [Line { text: "1 dot = {people_text(map.scale.people_per_dot)}" }]
+  if map.scale.raised_by is some(district) {
+    name = map.districts[district].name
+    all.push(Line {
+      text: "Raised from {map.requested.with_commas()} because district {name} lacks room.",
+    })
+  }
+
+  for group, name in map.groups {
+    people = map.districts.sum(district => district.residents[group])
+    dots = map.districts.sum(district => district.dots[group])
+    all.push(Line { text: "{name}: {people_text(people)}, {dots.with_noun("dot")}", group })
+  }
+
+  all
+}
+
+fn people_text(count: Int) -> Text { count.with_noun("person", "people") }
+
+// These are in the font's pixels, which are enlarged to suit the map.
+const min_columns = 240
+const usual_columns = 640
+const margin = 14
+const line_height = 13
+const swatch_side = 7
+const swatch_indent = 12
+
+// It's kept at the font's own size, and each row is enlarged by `zoom` as it's painted.
+pub type Panel { pub readonly width: Int, zoom: Int, rows: List<List<u8>> }
+
+// The first line is the heading. The panel is wider than the map only if the map is very narrow.
+pub fn draw(all: [Line], map_width: Int) -> Panel {
+  width = max(map_width, min_columns)
+  var panel = Panel { width, zoom: max(width / usual_columns, 1), rows: [] }
+  for at, line in all {
+    panel.add_line(line, text_size: if at == 0 { 2 } else { 1 })
+  }
+
+  panel.add_rows(margin)
+  panel
+}
+
+fn Panel.columns(self) -> Int { @width.ceil_div(@zoom) }
+
+fn Panel.add_rows(edit self, count: Int) {
+  @rows.grow_by(count, List.filled(@columns(), Backdrop.background.index()))
+}
+
+fn Panel.fill_square(edit self, left: Int, top: Int, side: Int, color: u8) {
+  for y in top..top + side { @rows[y][left..left + side].fill(color) }
+}
+
+fn Panel.add_line(edit self, line: Line, text_size: Int) {
+  first_row = @rows.size
+  left = margin + if line.group is none { 0 } else { swatch_indent }
+  for glyphs in wrapped(line.text, (@columns() - left - margin) / (font.advance * text_size)) {
+    top = @rows.size
+    @add_rows(line_height * text_size)
+    font.draw(glyphs, (x, y) => {
+      @fill_square(left + x * text_size, top + y * text_size, text_size, Backdrop.text.index())
+    })
+  }
+
+  if line.group is some(group) {
+    @fill_square(margin, first_row, swatch_side, palette.group_index(group))
+  }
+}
+
+// Breaks the text at its spaces, and inside any word that's longer than a row.
+fn wrapped(text: Str, max_glyphs: Int) -> List<List<Glyph>> {
+  wrapping
+    .at_spaces(text, F64(max_glyphs), word => F64(font.glyphs_of(word).size))
+    .flat_map(row => font.glyphs_of(row).chunks(max_glyphs).map(glyphs => copy glyphs))
+}
+
+pub fn Panel.height(self) -> Int { @rows.size * @zoom }
+
+pub fn Panel.paint_row(self, y: Size, edit pixels: [u8]) {
+  require pixels.size == @width
+
+  for column, color in @rows[y / @zoom] {
+    pixels[column * @zoom..min((column + 1) * @zoom, @width)].fill(color)
+  }
+}
