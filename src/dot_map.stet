@@ -1,4 +1,5 @@
 // Plans the whole map: the land, the one scale that suits every district, and each one's dots.
+import csv
 import parallel
 import ./allotment { Demand, PeoplePerDot, Scale }
 import ./counts { Counts, Residents }
@@ -49,4 +50,20 @@ pub fn plan(
   })
 
   DotMap { land: surveyed, ranking, groups: counts.groups, districts, requested, scale }
+}
+
+// Returns a CSV of each district's room and dots, so that the map can be checked against its data.
+pub fn DotMap.allotment_table(self) -> Text {
+  var writer = csv.Writer.for_people(',', line_ending: :lf)
+  headings: List<Text> = ["district", "people", "usable pixels", "people per dot"]
+  writer.write_row(headings + @groups.map(group => "{group} dots"))
+  for district in @districts {
+    writer.write_cell(district.name)
+    numbers: List<Int> = [district.residents.sum(), district.room, @scale.people_per_dot]
+    for number in numbers { writer.write_cell("{number}") }
+    for dots in district.dots { writer.write_cell("{dots}") }
+    writer.end_row()
+  }
+
+  writer.take_text()
 }

@@ -26,6 +26,7 @@ data Options {
   size: MapSize = 2000,  // the districts' longer side, in pixels
   planar: Bool,  // the coordinates are already projected, and aren't degrees
   no_borders: Bool,  // don't outline the districts
+  table: Bool,  // print each district's dots as CSV, in place of the legend
 }
 
 Options is cli.Cli {
@@ -129,7 +130,8 @@ fn run(options: Options) {
     fail Failure.cannot_write("{e}")
   }
 
-  io.write_stdout(legend_text(map)) catch e { fail Failure.cannot_write("{e}") }
+  report = if options.table { map.allotment_table() } else { legend_text(map) }
+  io.write_stdout(report) catch e { fail Failure.cannot_write("{e}") }
 }
 
 // Prints the message on standard error, with any control characters escaped, and returns the code.

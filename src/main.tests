@@ -64,6 +64,16 @@ test "a district with no room at all gets a warning too" with scenarios {
   })
 }
 
+test "--table lists each district's room and dots" with scenarios {
+  with_tool(() => {
+    expect run_command("{draw} --parks most-of-east --table").stdout.lines() == [
+      "district,people,usable pixels,people per dot,Owners dots,Renters dots",
+      "East,3040,10,290,3,7",
+      "West,460,100,290,2,0",
+    ]
+  })
+}
+
 test "the same input gives the same PNG" with scenarios {
   with_tool(() => {
     expect run_command(draw).exit_code == 0
