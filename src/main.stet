@@ -25,12 +25,13 @@ data Options {
   people_per_dot: PeoplePerDot = 100,  // raised if a district lacks room
   size: MapSize = 2000,  // the districts' longer side, in pixels
   planar: Bool,  // the coordinates are already projected, and aren't degrees
+  color: List<Text>,  // a group's color, as in Renters=gold
   no_borders: Bool,  // don't outline the districts
   table: Bool,  // print each district's dots as CSV, in place of the legend
 }
 
 Options is cli.Cli {
-  districts as "DISTRICTS", counts as "COUNTS", out as "-o --out"
+  districts as "DISTRICTS", counts as "COUNTS", out as "-o --out", color as "--color CHOICE"
 }
 
 // The ways that a run can fail. Each one holds the message for the user.
@@ -122,10 +123,14 @@ fn run(options: Options) {
   refuse_to_overwrite_input(options)
   source = read_text(options.counts)
   table = counts.read(source) catch e { fail bad_input(options.counts, "{e}") }
+  colors = palette.choose(table.groups, options.color) catch e {
+    fail Failure.cannot_start("--color: {e}")
+  }
+
   map = dot_map.plan(read_outlines(options, table), table, options.people_per_dot, Ranking())
   warn_of_landless(map)
 
-  style = paint.Style { palette: palette.choose(map.groups), has_borders: not options.no_borders }
+  style = paint.Style { palette: colors, has_borders: not options.no_borders }
   io.save_with(options.out.path(), add => paint.write_png(map, style, add)) catch e {
     fail Failure.cannot_write("{e}")
   }

@@ -74,6 +74,16 @@ test "--table lists each district's room and dots" with scenarios {
   })
 }
 
+test "--color sets a group's color in the PNG" with scenarios {
+  with_tool(() => {
+    expect run_command("{draw} --color Renters=gold").exit_code == 0
+    chunks = chunks_of(read_file_bytes("map.png") else panic("the map was saved"))
+    expect chunks.get("PLTE") is some(bytes) and bytes.ends_with([255, 215, 0])
+    expect run_command("{draw} --color Guests=red")
+      == failed(2, `--color: the counts have no group "Guests"`)
+  })
+}
+
 test "the same input gives the same PNG" with scenarios {
   with_tool(() => {
     expect run_command(draw).exit_code == 0

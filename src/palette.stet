@@ -33,6 +33,36 @@ fn default_color(group: Size) -> Color {
     else colors.oklab(0.65 + 0.1 * F64(group % 3), 0.12 * hue.cos(), 0.12 * hue.sin())
 }
 
-pub fn choose(groups: [Text]) -> List<Color> {
-  Backdrop.all.map(part => part.color) + List.filled_by(groups.size, group => default_color(group))
+pub type Problem = malformed(choice: Text) | unknown_group(Text) | color_in_use(group: Text)
+
+Problem is Shown {
+  fn text(self) -> Text {
+    match self {
+      :malformed(choice) => "\"{choice}\" isn't a group, an = and an opaque color"
+      :unknown_group(name) => "the counts have no group \"{name}\""
+      :color_in_use(name) => "the color of \"{name}\" is also used for something else"
+    }
+  }
+}
+
+// Each choice is written as GROUP=COLOR, with any color of CSS.
+pub fn choose(groups: [Text], choices: [Text] = []) -> List<Color> {
+  var palette = Backdrop.all.map(part => part.color)
+  for group in 0..groups.size { palette.push(default_color(group)) }
+
+  for choice in choices {
+    (name, some(written)) = choice.cut_last('=') else fail Problem.malformed(choice)
+    color = colors.parse(written) else fail Problem.malformed(choice)
+    if color.alpha() < 255 { fail Problem.malformed(choice) }
+    group = groups.find_where(other => other == name) else fail Problem.unknown_group(name)
+    palette[group_index(group)] = color
+  }
+
+  // Dots that matched the land or another group would be lost as surely as if they were hidden.
+  for group, name in groups {
+    color = palette[group_index(group)]
+    if palette.count(other => other == color) > 1 { fail Problem.color_in_use(name) }
+  }
+
+  palette
 }
