@@ -19,3 +19,23 @@
 5. A district's dots are within half a dot of its population, and each group's are within one dot.
 6. A district's dots are spread evenly over its land, and so are each group's.
 7. The same input always gives the same map.
+
+## Other rules
+- A pixel is in a polygon if its center is. A ring inside another is a hole, whichever way it winds.
+- Half a dot rounds up. A district's spare dots go to the groups with the most people left over, and
+  in a tie to the earlier column.
+- A raised number of people per dot is the least whole number that fits, and isn't made round.
+- Of two overlapping districts of the same size, the one in the earlier row has the overlap. A lake
+  is drawn over a park.
+- Features that have the same name are parts of one district. If the first column is `id` and a
+  feature has no such property, its own `id` is used. A null geometry has no land.
+- Names have to match exactly, apart from spaces around them, so `007` isn't `7`. A district that
+  has only an outline or only a row is an error, and so is a second row for one.
+- A count is plain digits, and a blank is an error. There can be up to 250 groups, which fill a
+  PNG's palette, and up to a trillion people in all.
+- A mask file whose polygons' bounds all miss the map gets a warning.
+- Districts on both sides of the 180th meridian are drawn together.
+- A margin of about a fortieth of `--size` surrounds the districts, and masks are drawn there too.
+- No group may have another's color or the backdrop's, and `--out` may not be one of the inputs.
+- The drawn legend drops accents, and shows other letters outside ASCII as boxes. The printed one
+  keeps them.
