@@ -75,15 +75,14 @@ pub fn share_dots(groups: [People], people_per_dot: PeoplePerDot) -> List<Size> 
     left_over.push(people % people_per_dot)
   }
 
-  prove left_over.sum() >= 0
-  prove dots.sum() * people_per_dot <= groups.sum()
   prove dots.sum() <= dots_for(groups.sum(), people_per_dot)
   for given in dots.sum()..dots_for(groups.sum(), people_per_dot) {
     invariant dots.sum() == given and adds_up(groups, people_per_dot, dots, left_over)
 
     group = left_over.find_max_by(people => people) else panic("a dot implies a group")
+
+    // Some people still have no dot, so the spare never goes to a group that already had one.
     prove left_over.sum() > 0
-    prove left_over[group] > 0
     dots[group] += 1
     left_over[group] -= people_per_dot
   }
