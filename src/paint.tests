@@ -1,4 +1,3 @@
-import arrays
 import random
 import ./counts { Counts, Residents }
 import ./land { Outlines }
@@ -74,7 +73,16 @@ fn nearest(people: Int, per_dot: Int) -> Int {
 }
 
 fn random_shape(edit rng: random.Rng) -> [Corner; 4] {
-  arrays.map([0; 4], _ => Corner { x: rng.between(-6, 30), y: rng.between(-6, 30) })
+  var corners = [Corner { x: 0, y: 0 }; 4]
+  for edit corner in corners {
+    corner = Corner { x: rng.between(-6, 30), y: rng.between(-6, 30) }
+  }
+
+  corners
+}
+
+fn random_pair(edit rng: random.Rng) -> [[Corner; 4]; 2] {
+  [random_shape(edit rng), random_shape(edit rng)]
 }
 
 // The worlds come from seeds, so that they can share one ranking.
@@ -84,8 +92,8 @@ test "each district shows exactly its dots, on its own land, at the least scale 
   for seed in 0..1500 {
     var rng = random.new(seed)
     world = World {
-      districts: arrays.map([0; 3], _ => [random_shape(edit rng), random_shape(edit rng)]),
-      lakes: [random_shape(edit rng), random_shape(edit rng)],
+      districts: [random_pair(edit rng), random_pair(edit rng), random_pair(edit rng)],
+      lakes: random_pair(edit rng),
       parks: [random_shape(edit rng)],
     }
 
