@@ -42,6 +42,7 @@ pub type Panel { pub readonly width: Int, zoom: Int, rows: List<List<u8>> }
 pub fn draw(all: [Line], map_width: Int) -> Panel {
   width = max(map_width, min_columns)
   var panel = Panel { width, zoom: max(width / usual_columns, 1), rows: [] }
+  panel.add_rows(margin / 2)
   for at, line in all {
     panel.add_line(line, text_size: if at == 0 { 2 } else { 1 })
   }
