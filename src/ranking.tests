@@ -1,3 +1,4 @@
+import ./blue_noise
 import ./plain { key_at, mean, pixels_where, spacings }
 import ./scan { Frame }
 
@@ -12,10 +13,10 @@ fn expect_even(points: [(Int, Int)], area: Int) {
   expect mean(distances) > 0.7
 }
 
-test "the tile has each rank once, and is the same each time" {
+test "the tile has each rank once, and is the one that its maker gives" {
   tile = Ranking().tile
   expect tile.sorted() == List.filled_by(65_536, rank => u16(rank))
-  expect tile == Ranking().tile
+  expect tile == blue_noise.make_tile()
 }
 
 test "a run is visited once, and each key leads back to its own pixel" {
