@@ -1,9 +1,19 @@
 import ./decoding { expect_zlib }
+import ./plain_deflate
+
+fn compress_bytes(input: [u8]) -> Piece {
+  var changes = List<Change>(), encoded = rle.Encoded()
+  rle.encode(input, edit changes)
+  encoded.add(changes, input.size)
+  piece = compress(encoded)
+  expect piece == plain_deflate.compress(input)
+  piece
+}
 
 fn expect_round_trip(inputs: [List<u8>]) {
   var stream = copy header[..], checksum = Checksum {}
   for input in inputs {
-    piece = compress(input)
+    piece = compress_bytes(input)
     stream.extend(piece.bytes)
     checksum = checksum.followed_by(piece.checksum)
   }
@@ -23,7 +33,7 @@ test "runs of every length read back" {
 }
 
 test "flat color takes about a thousandth of its size" {
-  expect compress(List.filled(1 << 20, u8(7))).bytes.size < 1200
+  expect compress_bytes(List.filled(1 << 20, u8(7))).bytes.size < 1200
 }
 
 test "bytes whose best codes would be too long read back" {
@@ -33,6 +43,11 @@ test "bytes whose best codes would be too long read back" {
     for _ in 0..1 << byte { input.extend([u8(byte), 0]) }
   }
 
-  expect huffman_lengths(List.filled_by(18, byte => 1 << byte)).has(17)
+  expect huffman.best_lengths(List.filled_by(18, byte => u32(1) << byte)).has(17)
   expect_round_trip([input])
+}
+
+test "runs of mixed lengths read back" (runs: List<(u8, u16, u8)>) {
+  input = runs.flat_map(((byte, length, shift)) => List.filled(length >> (3 + shift % 13), byte))
+  expect_round_trip([input + [u8(0)]])
 }

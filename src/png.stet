@@ -5,6 +5,7 @@ import colors { Color }
 import crc
 import parallel
 import ./deflate
+import ./rle
 
 const signature: [u8; 8] = [0x89, 'P', 'N', 'G', '\r', '\n', 0x1a, '\n']
 
@@ -35,7 +36,10 @@ pub fn write<E>(layout: Layout, paint_row: pure fn(Size, edit [u8]), add: fn([u8
         paint_row(top + row, edit bytes[row * stride + 1..(row + 1) * stride])
       }
 
-      deflate.compress(bytes)
+      var changes = List<rle.Change>(), encoded = rle.Encoded()
+      rle.encode(bytes, edit changes)
+      encoded.add(changes, bytes.size)
+      deflate.compress(encoded)
     })
 
     for piece in pieces {
