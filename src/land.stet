@@ -59,15 +59,24 @@ pub fn survey(outlines: Outlines) -> Land {
 fn layers_from_top(outlines: Outlines) -> List<Layer> {
   frame = outlines.frame
   var districts = parallel.filled_by(outlines.districts.size, district => {
-    Layer(:district(u32(district)), outlines.districts[district].flat_map(part => part.runs(frame)))
+    Layer(
+      :district(u32(district)),
+      outlines.districts[district].flat_map(part => runs_of(part, frame)),
+    )
   })
 
   districts.sort_by_int(layer => layer.area)
 
-  var layers = parallel.map(outlines.lakes, lake => Layer(:lake, lake.runs(frame)))
-  layers.append(parallel.map(outlines.parks, park => Layer(:park, park.runs(frame))))
+  var layers = parallel.map(outlines.lakes, lake => Layer(:lake, runs_of(lake, frame)))
+  layers.append(parallel.map(outlines.parks, park => Layer(:park, runs_of(park, frame))))
   layers.append(districts)
   layers
+}
+
+fn runs_of(polygon: Polygon, frame: Frame) -> List<Run> {
+  var scanner = scan.Scanner(frame)
+  scanner.add_polygon(polygon)
+  scanner.runs
 }
 
 fn Layer.new(cover: Cover, take runs: List<Run>) -> Layer {

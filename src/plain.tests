@@ -1,7 +1,7 @@
 // Slow and obvious geometry, for the tests to compare with, and small shapes to try it on.
 import ./land { Cover, Outlines }
 import ./ranking { Key, Ranking, key_of }
-import ./scan { Frame, Point, Polygon, Run }
+import ./scan { Frame, Point, Polygon, Run, Scanner }
 
 pub const small_frame = Frame { width: 12, height: 10 }
 
@@ -16,6 +16,12 @@ pub fn polygon_of(rings: [List<Corner>]) -> Polygon {
 pub fn rectangle(left: Int, top: Int, right: Int, bottom: Int) -> Polygon {
   corners = [(left, top), (right, top), (right, bottom), (left, bottom)]
   Polygon { rings: [corners.map(((x, y)) => Point { x: x * 256, y: y * 256 })] }
+}
+
+pub fn runs_of(polygon: Polygon, frame: Frame) -> List<Run> {
+  var scanner = Scanner(frame)
+  scanner.add_polygon(polygon)
+  scanner.runs
 }
 
 // Counts the edges that a ray crosses as it goes left from the pixel's center.

@@ -1,4 +1,4 @@
-import ./plain { rectangle }
+import ./plain { rectangle, runs_of }
 
 fn box(west: F64, south: F64, east: F64, north: F64) -> Shape {
   corners = [(west, north), (east, north), (east, south), (west, south)]
@@ -10,7 +10,7 @@ fn fitted(shapes: List<Shape>, units: Units, size: MapSize) -> Projection {
 }
 
 fn Projection.area_of(self, shape: Shape) -> Int {
-  @place([shape]).sum(polygon => scan.area(polygon.runs(@frame)))
+  @place([shape]).sum(polygon => scan.area(runs_of(polygon, @frame)))
 }
 
 test "the longer side has the size that was asked for, and north is up" {

@@ -1,5 +1,5 @@
 import random
-import ./plain { key_at, mean, pixels_of, rectangle, spacings }
+import ./plain { key_at, mean, pixels_of, rectangle, runs_of, spacings }
 import ./scan { Frame }
 
 // Paints each band by itself, and returns each group's pixels, so that an overlap would show.
@@ -61,7 +61,7 @@ test "each group gets exactly its dots, on the land, with no pixel shared" {
 }
 
 test "a small group is spread evenly among a large one" {
-  usable = rectangle(100, 100, 400, 400).runs(Frame { width: 400, height: 400 })
+  usable = runs_of(rectangle(100, 100, 400, 400), Frame { width: 400, height: 400 })
   groups = painted(Ranking(), usable, [4000, 40, 400])
   for pixels in groups { expect mean(spacings(pixels, 300 * 300)) > 0.7 }
 }
