@@ -3,9 +3,9 @@ import csv
 import parallel
 import ./allotment { Demand, PeoplePerDot, Scale }
 import ./counts { Counts, Residents }
-import ./land { Land, Outlines }
+import ./land { Land }
+import ./outlines { Outlines }
 import ./ranking { Ranking }
-import ./scan
 import ./scatter { Band }
 
 // `residents` and `dots` are by group, and `room` is the number of usable pixels.
@@ -35,17 +35,17 @@ pub fn plan(
 ) -> DotMap {
   require outlines.districts.size == counts.districts.size
 
-  surveyed = land.survey(outlines)
+  surveyed = outlines.survey()
   rows = counts.districts.entry_list()
   demands = List.filled_by(rows.size, district => {
-    Demand { people: rows[district].value.sum(), room: scan.area(surveyed.usable[district]) }
+    Demand { people: rows[district].value.sum(), room: surveyed.room[district] }
   })
 
   scale = allotment.choose_scale(demands, requested)
   districts = parallel.filled_by(rows.size, district => {
     (name, residents) = (rows[district].key, rows[district].value)
     dots = allotment.share_dots(residents, scale.people_per_dot)
-    bands = scatter.choose_bands(ranking, surveyed.usable[district], dots)
+    bands = scatter.choose_bands(ranking, surveyed.usable(district), dots)
     District { name, residents, room: demands[district].room, dots, bands }
   })
 

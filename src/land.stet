@@ -1,113 +1,107 @@
-// Decides what each pixel of the map is: a district's usable land, a lake, a park or none of them.
-// The work is all done on runs, so its cost follows the length of the borders and not the area.
-import parallel
-import ./scan { Frame, Polygon, Run }
-
-// A district may have several polygons, and any of these polygons may overlap.
-pub data Outlines {
-  frame: Frame,
-  districts: List<List<Polygon>>,
-  lakes: List<Polygon> = [],
-  parks: List<Polygon> = [],
-}
+// What each pixel of the map is: a district's usable land, a lake, a park or none of them. It's
+// kept as spans, so its size follows the length of the borders and not the area.
+import ./scan { Frame, Run }
 
 pub type Cover = outside | lake | park | district(u32)
 
-// The pixels of a row from start up to but not including end.
-pub data Span { start: u16, end: u16, cover: Cover }
+// A short name for a Cover, which holds within one strip of rows.
+pub type Label = u16
 
-// Two views of the same pixels. Each row's spans go from left to right and cover it exactly once,
-// and `usable` has the same spans by district.
-pub type Land {
-  pub readonly frame: Frame,
-  pub readonly rows: List<List<Span>>,
-  pub readonly usable: List<List<Run>>,
+pub const outside: Label = 0
+pub const lake: Label = 1
+pub const park: Label = 2
+pub const stranger: Label = 3  // A district that's only in the row above a strip may have this.
+pub const first_district: Label = 4
+
+// The pixels of a row from `start` up to the next span's.
+pub data Span { start: u16, label: Label }
+
+// A district's land in one strip, which is all within the columns left..right.
+pub data Parcel { district: u32, room: u32, left: u16, right: u16 }
+
+// The rows from `top` down, after a copy of the row above them, so that borders can be found from
+// one strip. Row k of those has the spans from row_starts[k] up to row_starts[k + 1]. The parcels
+// have the labels from first_district on.
+pub data Strip { top: Size, spans: List<Span>, row_starts: List<u32>, parcels: List<Parcel> }
+
+pub fn Strip.bottom(self) -> Size { @top + @row_starts.size - 2 }
+
+// The spans go from left to right, and neighbors have different labels. The last one starts at the
+// frame's width, and only marks the end.
+pub inline fn Strip.row(self, y: Int) -> [Span] {
+  @spans[@row_starts[y - @top + 1]..@row_starts[y - @top + 2]]
 }
 
-data Layer { cover: Cover, runs: List<Run>, area: Size }
+pub fn Strip.cover_of(self, label: Label) -> Cover {
+  if label >= first_district { return :district(@parcels[label - first_district].district) }
+  if label == lake { :lake } else if label == park { :park } else { :outside }
+}
 
-// One of a layer's runs. Where pieces overlap, the one with the least depth shows.
-data Piece { span: Span, depth: u32 }
+// Where one of a district's parcels is. A parcel that's wholly hidden has no place.
+pub data Place { strip: u16, label: Label }
 
-pub fn survey(outlines: Outlines) -> Land {
-  frame = outlines.frame
-  var pieces = List.filled(frame.height, List<Piece>())
-  for depth, layer in layers_from_top(outlines) {
-    for run in layer.runs {
-      span = Span { start: run.start, end: run.end, cover: layer.cover }
-      pieces[run.y].push(Piece { span, depth: u32(depth) })
+// `room` is each district's number of usable pixels. District d's places are those from
+// place_starts[d] up to place_starts[d + 1].
+pub type Land {
+  pub readonly frame: Frame,
+  pub readonly strips: List<Strip>,
+  pub readonly room: List<u32>,
+  places: List<Place>,
+  place_starts: List<u32>,
+}
+
+pub fn Land.new(frame: Frame, take strips: List<Strip>, districts: Size) -> Land {
+  var room = List.filled(districts, u32(0)), place_starts = List.filled(districts + 1, u32(0))
+  for strip in strips {
+    for parcel in strip.parcels {
+      room[parcel.district] += parcel.room
+      place_starts[parcel.district] += min(parcel.room, 1)
     }
   }
 
-  pieces.parallel_each((_, edit row) => row.sort_by_int(piece => piece.span.start))
-  rows = parallel.map(pieces, row => visible_spans(row, u16(frame.width)))
-
-  var usable = List.filled(outlines.districts.size, List<Run>())
-  for y, row in rows {
-    for span in row {
-      if span.cover is :district(district) {
-        usable[district].push(Run { y: u16(y), start: span.start, end: span.end })
+  // Each start begins at its district's end, and moves back as the places are filled in.
+  for district in 0..districts { place_starts[district + 1] += place_starts[district] }
+  var places = List.filled(place_starts[districts], Place { strip: 0, label: 0 })
+  for number, strip in reverse strips {
+    for at, parcel in strip.parcels {
+      if parcel.room == 0 { continue }
+      place_starts[parcel.district] -= 1
+      places[place_starts[parcel.district]] = Place {
+        strip: u16(number),
+        label: u16(at + first_district),
       }
     }
   }
 
-  Land { frame, rows, usable }
+  Land { frame, strips, room, places, place_starts }
 }
 
-// Masks lie over districts, and a smaller district over a larger, so that an enclave keeps its
-// land.
-fn layers_from_top(outlines: Outlines) -> List<Layer> {
-  frame = outlines.frame
-  var districts = parallel.filled_by(outlines.districts.size, district => {
-    Layer(
-      :district(u32(district)),
-      outlines.districts[district].flat_map(part => runs_of(part, frame)),
-    )
-  })
+// Returns the number of the strip that has this row.
+pub fn Land.strip_at(self, y: Size) -> Size { @strips.partition_point(strip => strip.top <= y) - 1 }
 
-  districts.sort_by_int(layer => layer.area)
-
-  var layers = parallel.map(outlines.lakes, lake => Layer(:lake, runs_of(lake, frame)))
-  layers.append(parallel.map(outlines.parks, park => Layer(:park, runs_of(park, frame))))
-  layers.append(districts)
-  layers
+// They go from the top down.
+pub inline fn Land.places_of(self, district: Size) -> [Place] {
+  @places[@place_starts[district]..@place_starts[district + 1]]
 }
 
-fn runs_of(polygon: Polygon, frame: Frame) -> List<Run> {
-  var scanner = scan.Scanner(frame)
-  scanner.add_polygon(polygon)
-  scanner.runs
-}
+// Returns a district's usable land, by rows, and from left to right in each.
+pub fn Land.usable(self, district: Size) -> List<Run> {
+  var runs = List<Run>()
+  for place in @places_of(district) {
+    strip = @strips[place.strip]
+    parcel = strip.parcels[place.label - first_district]
+    for y in strip.top..strip.bottom() {
+      spans = strip.row(y)
+      var at = spans.partition_point(span => span.start < parcel.left)
+      while spans[at].start < parcel.right {
+        if spans[at].label == place.label {
+          runs.push(Run { y: u16(y), start: spans[at].start, end: spans[at + 1].start })
+        }
 
-fn Layer.new(cover: Cover, take runs: List<Run>) -> Layer {
-  area = scan.area(runs)
-  Layer { cover, runs, area }
-}
-
-fn is_above(a: Piece, b: Piece) -> Bool { a.depth < b.depth }
-
-// Sweeps across a row whose pieces are sorted by their starts. A piece that has ended stays in the
-// heap until it comes to the top.
-fn visible_spans(pieces: [Piece], width: u16) -> List<Span> {
-  var spans = List<Span>(), started = Heap<Piece>(), next = 0, x: u16 = 0
-  while x < width {
-    while pieces.get(next) is some(piece) and piece.span.start <= x {
-      started.push(piece, is_above)
-      next += 1
+        at += 1
+      }
     }
-
-    while started.peek() is some(top) and top.span.end <= x { started.pop(is_above) }
-
-    shown = started.peek()?.span else Span { start: 0, end: width, cover: :outside }
-    end = min(shown.end, pieces.get(next)?.span.start else width)
-    if edit spans.last() is some(last) and last.cover == shown.cover {
-      last.end = end
-    } else {
-      spans.push(Span { start: x, end, cover: shown.cover })
-    }
-
-    x = end
   }
 
-  spans
+  runs
 }

@@ -1,7 +1,14 @@
+import ./outlines { Outlines }
+import ./survey { Sizes }
 import ./plain { World, cover_at, pixels_of, pixels_where, rectangle, small_frame }
 
-fn room_in(outlines: Outlines) -> List<Size> {
-  survey(outlines).usable.map(runs => scan.area(runs))
+fn room_in(outlines: Outlines) -> List<Size> { outlines.survey().room.map(room => Size(room)) }
+
+fn Land.ends_and_covers(self, y: Size) -> List<(u16, Cover)> {
+  strip = @strips[@strip_at(y)]
+  spans = strip.row(y)
+  expect spans[0].start == 0
+  List.filled_by(spans.size - 1, at => (spans[at + 1].start, strip.cover_of(spans[at].label)))
 }
 
 test "masks that overlap each other don't cancel out" {
@@ -12,7 +19,7 @@ test "masks that overlap each other don't cancel out" {
     parks: [rectangle(4, 0, 8, 1)],
   }
 
-  expect survey(outlines).rows[0].map(span => (span.end, span.cover))
+  expect outlines.survey().ends_and_covers(0)
     == [(2, :district(0)), (6, :lake), (8, :park), (10, :district(0)), (12, :outside)]
 }
 
@@ -22,28 +29,37 @@ test "a city keeps its land inside a county, whichever comes first" {
   expect room_in(Outlines { frame: small_frame, districts: [[city], [county]] }) == [4, 96]
 }
 
+test "a district that's wholly under a lake has no land" {
+  square = rectangle(1, 1, 4, 4)
+  land = Outlines { frame: small_frame, districts: [[square]], lakes: [square] }.survey()
+  expect land.room == [0] and land.usable(0) == []
+}
+
 test "of two overlapping districts of one size, the earlier has the overlap" {
   (left, right) = (rectangle(0, 0, 4, 1), rectangle(3, 0, 7, 1))
   expect room_in(Outlines { frame: small_frame, districts: [[right], [left]] }) == [4, 3]
 }
 
-test "the survey matches a test of each pixel" (world: World) {
+test "the survey matches a test of each pixel, however the work is divided" (world: World) {
   outlines = world.outlines()
-  land = survey(outlines)
   covers = List.filled_by(10, y => List.filled_by(12, x => cover_at(outlines, x, y)))
-  expect land.rows.size == 10 and land.usable.size == outlines.districts.size
-  for y, row in land.rows {
-    var found = List<Cover>()
-    for span in row {
-      expect span.start == found.size and span.start < span.end and found.last() != span.cover
-      found.grow_to(span.end, span.cover)
+  small = Sizes { strip_height: 3, wave_strips: 2 }
+  for sizes in [Sizes {}, small, Sizes { ..small, max_labels: 5 }] {
+    land = outlines.survey(sizes)
+    expect land.strips.last()?.bottom() == 10 and land.room.size == outlines.districts.size
+    for y in 0..10 {
+      var found = List<Cover>()
+      for (end, cover) in land.ends_and_covers(y) {
+        expect found.size < end and found.last() != cover
+        found.grow_to(end, cover)
+      }
+
+      expect found == covers[y]
     }
 
-    expect found == covers[y]
-  }
-
-  for district, runs in land.usable {
-    expect pixels_of(runs)
-      == pixels_where(small_frame, (x, y) => covers[y][x] == :district(u32(district)))
+    for district, room in land.room {
+      pixels = pixels_where(small_frame, (x, y) => covers[y][x] == :district(u32(district)))
+      expect pixels_of(land.usable(district)) == pixels and room == pixels.size
+    }
   }
 }

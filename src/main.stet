@@ -7,7 +7,7 @@ import ./allotment { PeoplePerDot }
 import ./counts { Counts }
 import ./dot_map { DotMap }
 import ./geojson { Shape }
-import ./land { Outlines }
+import ./outlines { Outlines }
 import ./legend
 import ./paint
 import ./palette

@@ -151,6 +151,6 @@ test "damaged input doesn't crash or hang the program" (position: u16, new_byte:
 
     view = projection.fit(shapes, :degrees, 20) catch _ { return 0 }
     districts = shapes.map((_, parts) => view.place(parts)) catch _ { return 0 }
-    land.survey(Outlines { frame: view.frame, districts }).rows.size
+    Outlines { frame: view.frame, districts }.survey().strips.size
   })
 }

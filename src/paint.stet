@@ -1,7 +1,7 @@
 // Paints the picture a row at a time: the map, with the legend below it.
 import colors { Color }
 import ./dot_map { DotMap }
-import ./land { Cover, Span }
+import ./land { Cover, Strip }
 import ./legend
 import ./palette { Backdrop }
 import ./png
@@ -28,16 +28,26 @@ pub fn write_png<E>(map: DotMap, style: Style, add: fn([u8]) fails E) {
   }, add)
 }
 
+data Span { start: u16, end: u16, cover: Cover }
+
+fn spans_of(strip: Strip, y: Int) -> List<Span> {
+  row = strip.row(y)
+  List.filled_by(row.size - 1, at => {
+    Span { start: row[at].start, end: row[at + 1].start, cover: strip.cover_of(row[at].label) }
+  })
+}
+
 // Dots go on last, so that a border never hides one.
 fn paint_row(map: DotMap, y: Size, has_borders: Bool, edit pixels: [u8]) {
   require pixels.size == map.land.frame.width
 
-  spans = map.land.rows[y]
+  strip = map.land.strips[map.land.strip_at(y)]
+  spans = spans_of(strip, y)
   for span in spans {
     pixels[span.start..span.end].fill(backdrop_of(span.cover).index())
   }
 
-  if has_borders and y > 0 { paint_borders(map.land.rows[y - 1], spans, edit pixels) }
+  if has_borders and y > 0 { paint_borders(spans_of(strip, y - 1), spans, edit pixels) }
 
   for span in spans {
     :district(district) = span.cover else continue

@@ -1,6 +1,6 @@
 import random
 import ./counts { Counts, Residents }
-import ./land { Outlines }
+import ./outlines { Outlines }
 import ./plain { Corner, World, cover_at, pixels_where, rectangle, small_frame }
 import ./ranking { Ranking }
 import ./scan { Frame }

@@ -1,5 +1,6 @@
 // Slow and obvious geometry, for the tests to compare with, and small shapes to try it on.
-import ./land { Cover, Outlines }
+import ./land { Cover }
+import ./outlines { Outlines }
 import ./ranking { Key, Ranking, key_of }
 import ./scan { Frame, Point, Polygon, Run, Scanner }
 

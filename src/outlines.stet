@@ -1,0 +1,27 @@
+// The districts and masks, once they're placed on the map.
+import ./land { Land }
+import ./scan { Frame, Polygon }
+import ./survey { Layers, Sizes }
+
+// A district may have several polygons, and any of these polygons may overlap.
+pub data Outlines {
+  frame: Frame,
+  districts: List<List<Polygon>>,
+  lakes: List<Polygon> = [],
+  parks: List<Polygon> = [],
+}
+
+pub fn Outlines.survey(self, sizes: Sizes = Sizes {}) -> Land {
+  all = @districts + (@lakes + @parks).map(mask => List.filled(1, mask))
+  tops = all.map(polygons => {
+    ys = polygons.flat_map(
+      polygon => polygon.rings.flat_map(ring => ring.map(point => Int(point.y)))
+    )
+    u16(scan.first_center_from(ys.min() else 0).clamp(0, @frame.height))
+  })
+
+  layers = Layers { frame: @frame, districts: @districts.size, lakes: @lakes.size, tops }
+  survey.survey(layers, (layer, edit scanner) => {
+    for polygon in all[layer] { scanner.add_polygon(polygon) }
+  }, sizes)
+}
