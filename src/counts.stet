@@ -10,6 +10,11 @@ pub type Residents = List<People> where it.sum() <= max_people
 // `property` is the first column's heading, which says where an outline has its district's name.
 pub data Counts { property: Text, groups: List<Text>, districts: Map<Text, Residents> }
 
+pub fn Counts.size(self) -> Size { @districts.size }
+pub fn Counts.name(self, district: Size) -> Str { @districts.key_at(district) }
+pub fn Counts.residents(self, district: Size) -> Residents { @districts.value_at(district) }
+pub fn Counts.population(self, district: Size) -> People { @districts.value_at(district).sum() }
+
 pub type Problem =
   | no_groups
   | too_many_groups

@@ -2,66 +2,56 @@
 import csv
 import parallel
 import ./allotment { Demand, PeoplePerDot, Scale }
-import ./counts { Counts, Residents }
+import ./counts { Counts }
+import ./dots { Dots }
 import ./land { Land }
-import ./outlines { Outlines }
-import ./ranking { Ranking }
-import ./scatter { Band }
-
-// `residents` and `dots` are by group, and `room` is the number of usable pixels.
-pub data District {
-  name: Text,
-  residents: Residents,
-  room: Size,
-  dots: List<Size>,
-  bands: List<Band>,
-}
+import ./sieve { Sieve }
 
 pub type DotMap {
   pub readonly land: Land,
-  pub readonly ranking: Ranking,
-  pub readonly groups: List<Text>,
-  pub readonly districts: List<District>,
+  pub readonly sieve: Frozen<Sieve>,
+  pub readonly counts: Counts,
+  pub readonly dots: Dots,
   pub readonly requested: PeoplePerDot,
   pub readonly scale: Scale,
 }
 
-// The outlines and the counts list the districts in the same order.
+// The land and the counts list the districts in the same order.
 pub fn plan(
-  outlines: Outlines,
-  counts: Counts,
+  take surveyed: Land,
+  take counts: Counts,
   requested: PeoplePerDot,
-  take ranking: Ranking,
+  take sieve: Frozen<Sieve>,
 ) -> DotMap {
-  require outlines.districts.size == counts.districts.size
+  require surveyed.room.size == counts.size()
 
-  surveyed = outlines.survey()
-  rows = counts.districts.entry_list()
-  demands = List.filled_by(rows.size, district => {
-    Demand { people: rows[district].value.sum(), room: surveyed.room[district] }
+  demands = parallel.filled_by(counts.size(), district => {
+    Demand { people: counts.population(district), room: surveyed.room[district] }
   })
 
   scale = allotment.choose_scale(demands, requested)
-  districts = parallel.filled_by(rows.size, district => {
-    (name, residents) = (rows[district].key, rows[district].value)
-    dots = allotment.share_dots(residents, scale.people_per_dot)
-    bands = scatter.choose_bands(ranking, surveyed.usable(district), dots)
-    District { name, residents, room: demands[district].room, dots, bands }
-  })
+  chosen = dots.choose(
+    sieve,
+    surveyed,
+    counts.groups.size,
+    district => allotment.dots_for(counts.population(district), scale.people_per_dot),
+    district => allotment.share_dots(counts.residents(district), scale.people_per_dot),
+  )
 
-  DotMap { land: surveyed, ranking, groups: counts.groups, districts, requested, scale }
+  DotMap { land: surveyed, sieve, counts, dots: chosen, requested, scale }
 }
 
 // Returns a CSV of each district's room and dots, so that the map can be checked against its data.
 pub fn DotMap.allotment_table(self) -> Text {
   var writer = csv.Writer.for_people(',', line_ending: :lf)
   headings: List<Text> = ["district", "people", "usable pixels", "people per dot"]
-  writer.write_row(headings + @groups.map(group => "{group} dots"))
-  for district in @districts {
-    writer.write_cell(district.name)
-    numbers: List<Int> = [district.residents.sum(), district.room, @scale.people_per_dot]
+  writer.write_row(headings + @counts.groups.map(group => "{group} dots"))
+  for district, room in @land.room {
+    writer.write_cell(@counts.name(district))
+    numbers: List<Int> = [@counts.population(district), room, @scale.people_per_dot]
     for number in numbers { writer.write_cell("{number}") }
-    for dots in district.dots { writer.write_cell("{dots}") }
+    shares = allotment.share_dots(@counts.residents(district), @scale.people_per_dot)
+    for share in shares { writer.write_cell("{share}") }
     writer.end_row()
   }
 

@@ -10,15 +10,15 @@ pub data Line { text: Text, group: Size? = none }
 pub fn lines(map: DotMap) -> List<Line> {
   var all: List<Line> = [Line { text: "1 dot = {people_text(map.scale.people_per_dot)}" }]
   if map.scale.raised_by is some(district) {
-    name = map.districts[district].name
+    name = map.counts.name(district)
     all.push(Line {
       text: "Raised from {map.requested.with_commas()} because district {name} lacks room.",
     })
   }
 
-  for group, name in map.groups {
-    people = map.districts.sum(district => district.residents[group])
-    dots = map.districts.sum(district => district.dots[group])
+  for group, name in map.counts.groups {
+    people = map.counts.districts.map((_, residents) => residents[group]).sum()
+    dots = map.dots.group_totals[group]
     all.push(Line { text: "{name}: {people_text(people)}, {dots.with_noun("dot")}", group })
   }
 

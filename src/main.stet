@@ -14,6 +14,7 @@ import ./palette
 import ./projection { MapSize, Projection }
 import ./ranking { Ranking }
 import ./scan { Polygon }
+import ./sieve { Sieve }
 
 // Draws a map on which each dot stands for the same number of residents.
 data Options {
@@ -108,9 +109,10 @@ fn read_outlines(options: Options, table: Counts) -> Outlines {
 }
 
 fn warn_of_landless(map: DotMap) {
-  for district in map.districts {
-    if district.room == 0 and district.residents.sum() > 0 {
-      warn("district \"{district.name}\" has residents but no usable pixel, so it has no dots")
+  for district, room in map.land.room {
+    if room == 0 and map.counts.population(district) > 0 {
+      name = map.counts.name(district)
+      warn("district \"{name}\" has residents but no usable pixel, so it has no dots")
     }
   }
 }
@@ -127,7 +129,8 @@ fn run(options: Options) {
     fail Failure.cannot_start("--color: {e}")
   }
 
-  map = dot_map.plan(read_outlines(options, table), table, options.people_per_dot, Ranking())
+  surveyed = read_outlines(options, table).survey()
+  map = dot_map.plan(surveyed, table, options.people_per_dot, Frozen.of(Sieve(Ranking())))
   warn_of_landless(map)
 
   style = paint.Style { palette: colors, has_borders: not options.no_borders }

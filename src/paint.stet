@@ -6,6 +6,7 @@ import ./legend
 import ./palette { Backdrop }
 import ./png
 import ./scan { Run }
+import ./scatter
 
 pub data Style { palette: List<Color>, has_borders: Bool }
 
@@ -52,8 +53,11 @@ fn paint_row(map: DotMap, y: Size, has_borders: Bool, edit pixels: [u8]) {
   for span in spans {
     :district(district) = span.cover else continue
     run = Run { y: u16(y), start: span.start, end: span.end }
-    for band in map.districts[district].bands {
-      band.paint(map.ranking, run, palette.group_index(band.group), edit pixels)
+    if map.dots.ranks[district] == 0 { continue }
+    (keys, groups) = map.dots.slots_of(district)
+    for slot, last in reverse keys {
+      band = scatter.Band { group: groups[slot], first: 0, last }
+      band.paint(map.sieve.ranking, run, palette.group_index(band.group), edit pixels)
     }
   }
 }

@@ -1,9 +1,11 @@
 import random
+import ./allotment
 import ./counts { Counts, Residents }
 import ./outlines { Outlines }
 import ./plain { Corner, World, cover_at, pixels_where, rectangle, small_frame }
 import ./ranking { Ranking }
 import ./scan { Frame }
+import ./sieve { Sieve }
 
 fn counts_of(districts: [List<Int>]) -> Counts {
   var counts = Counts { property: "id", groups: ["a", "b", "c"], districts: Map() }
@@ -31,7 +33,12 @@ test "borders run between districts, but not around masks or over dots" {
     parks: [rectangle(4, 4, 5, 6)],
   }
 
-  map = dot_map.plan(outlines, counts_of([[0, 0, 0], [0, 600, 0], [0, 0, 0]]), 100, Ranking())
+  map = dot_map.plan(
+    outlines.survey(),
+    counts_of([[0, 0, 0], [0, 600, 0], [0, 0, 0]]),
+    100,
+    Frozen.of(Sieve(Ranking())),
+  )
   expect rows_of(map, true).map(row => row.map(pixel => " .+~^?abc"[pixel]).utf8_lossy()) == [
     "          ",
     " +++++bbb+",
@@ -56,7 +63,7 @@ fn expect_rules_hold(outlines: Outlines, people: [List<Int>], map: DotMap) {
 
   for district, pixels in lands {
     dots = [6, 7, 8].map(color => pixels.count(((x, y)) => rows[y][x] == color))
-    expect dots == map.districts[district].dots
+    expect dots == allotment.share_dots(map.counts.residents(district), per_dot)
     expect dots.sum() == nearest(people[district].sum(), per_dot)
     for group, count in dots {
       expect (count * per_dot - people[district][group]).abs() < per_dot
@@ -87,7 +94,7 @@ fn random_pair(edit rng: random.Rng) -> [[Corner; 4]; 2] {
 
 // The worlds come from seeds, so that they can share one ranking.
 test "each district shows exactly its dots, on its own land, at the least scale that fits" {
-  ranking = Ranking()
+  sieve = Frozen.of(Sieve(Ranking()))
   var raised = 0
   for seed in 0..1500 {
     var rng = random.new(seed)
@@ -98,7 +105,7 @@ test "each district shows exactly its dots, on its own land, at the least scale 
     }
 
     people = List.filled_by(3, _ => List.filled_by(3, _ => rng.below(3) * rng.below(40)))
-    map = dot_map.plan(world.outlines(), counts_of(people), rng.between(1, 40), ranking)
+    map = dot_map.plan(world.outlines().survey(), counts_of(people), rng.between(1, 40), sieve)
     expect_rules_hold(world.outlines(), people, map)
     raised += Int(map.scale.raised_by is not none)
   }

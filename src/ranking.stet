@@ -23,6 +23,12 @@ pub type Key = u32
 
 pub inline fn key_of(rank: u16, tile_rank: u16) -> Key { (u32(rank) << 16) | tile_rank }
 
+// Returns the ranks of the map's row y, which repeat from tile to tile.
+pub inline fn Ranking.ranks_in_row(self, y: Size) -> [u16] { @tile.chunk(y % tile_side, tile_side) }
+
+// Returns the own rank of each tile that the map's row y passes through.
+pub inline fn Ranking.tile_ranks_in_row(self, y: Size) -> [u16] { @ranks_in_row(y / tile_side) }
+
 // Cuts the pixels start..end of row y where they pass from tile to tile. Calls `visit` with each
 // part's first column, its pixels' ranks and its tile's rank.
 pub inline fn Ranking.each_tile(self, y: u16, start: u16, end: u16, visit: fn(Size, [u16], u16)) {

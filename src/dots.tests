@@ -1,0 +1,36 @@
+import random
+import ./outlines { Outlines }
+import ./plain { rectangle }
+import ./ranking { Ranking }
+import ./scan { Frame }
+
+test "sparse, thin, crowded and full districts get the bands that a visit to every pixel gives" {
+  sieve = Sieve(Ranking())
+  for seed in 0..150 {
+    var rng = random.new(seed)
+    districts = List.filled_by(4, _ => {
+      (left, top) = (rng.below(500), rng.below(500))
+      [width, height] = List.filled_by(2, _ => 1 + rng.below([2, 30, 300][rng.below(3)]))
+        else panic("there are two")
+      List.filled(1, rectangle(left, top, left + width, top + height))
+    })
+
+    surveyed = Outlines { frame: Frame { width: 800, height: 800 }, districts }.survey()
+    shares = surveyed.room.map(room => List.filled_by(5, _ => {
+      Size(rng.below(min([2, 40, room][seed % 3], Int(room) / 5) + 1))
+    }))
+
+    dots = choose(sieve, surveyed, 5, at => shares[at].sum(), at => shares[at])
+    expect dots.group_totals == List.filled_by(5, group => shares.sum(row => Int(row[group])))
+    for district, row in shares {
+      bands = scatter.choose_bands(sieve.ranking, surveyed.usable(district), row)
+      expect dots.ranks[district] == (bands.last().map(band => (band.last >> 16) + 1) else 0)
+      (keys, groups) = dots.slots_of(district)
+      for slot, band in bands {
+        expect keys[slot] == band.last and groups[slot] == band.group
+      }
+
+      expect keys[bands.size..].all(key => key == (bands.last()?.last else 0))
+    }
+  }
+}
