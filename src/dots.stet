@@ -7,7 +7,7 @@ import parallel
 import sorted/numbers
 import ./land { Land, Strip, first_district }
 import ./ranking { Key, key_of, tile_area, tile_side }
-import ./scatter
+import ./scatter { Band }
 import ./sieve { Catch, Mesh, Sieve }
 
 // A district has a slot for each group. A pixel has a dot if its key is at most the last slot's,
@@ -20,8 +20,42 @@ pub type Dots {
   groups: List<u8>,
 }
 
-pub inline fn Dots.slots_of(self, district: Size) -> ([Key], [u8]) {
+inline fn Dots.slots_of(self, district: Size) -> ([Key], [u8]) {
   (@keys.chunk(district, @group_totals.size), @groups.chunk(district, @group_totals.size))
+}
+
+// `keys` ends with this much padding, so that a district's slots can be compared as one vector.
+const lanes = 8
+
+// Returns the group that has a dot on the pixel with this key, whose rank is below the district's
+// `ranks`.
+pub inline fn Dots.group_at(self, district: u32, key: Key) -> u8? {
+  slots = @group_totals.size
+  first = district * slots
+  var slot = 0
+  if slots <= lanes {
+    block = @keys[first..first + lanes]
+    var reaching = u32(1) << slots
+    for k in 0..lanes {
+      reaching |= if key <= block[k] { u32(1) << k } else { 0 }
+    }
+
+    slot = reaching.trailing_zeros()
+  } else {
+    slot = @keys[first..first + slots].partition_point(last => last < key)
+  }
+
+  if slot < slots { @groups[first + slot] } else { none }
+}
+
+pub inline fn Dots.each_band(self, district: Size, visit: fn(Band)) {
+  if @ranks[district] == 0 { return }
+  (keys, groups) = @slots_of(district)
+  var first = 0
+  for slot, last in keys {
+    if first <= last { visit(Band { group: groups[slot], first: u32(first), last }) }
+    first = Int(last) + 1
+  }
 }
 
 const districts_per_batch = 256
@@ -43,7 +77,8 @@ pub fn choose(
 
   batch = min(count / 64 + 1, districts_per_batch)
   slots = batch * group_count
-  var keys = List.filled(count * group_count, Key(0)), groups = List.filled(keys.size, u8(0))
+  var keys = List.filled(count * group_count + lanes, Key(0))
+  var groups = List.filled(keys.size, u8(0))
   var totals = List.filled(count.ceil_div(batch), List<Int>())
   parallel.each_index(totals.size, k => {
     edit batch_keys = keys.chunk_up_to(k, slots)

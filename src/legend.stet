@@ -3,6 +3,7 @@ import unicode/wrapping
 import ./dot_map { DotMap }
 import ./font { Glyph }
 import ./palette { Backdrop }
+import ./rle { Change }
 
 // A line about a group has a swatch of its color.
 pub data Line { text: Text, group: Size? = none }
@@ -35,8 +36,13 @@ const line_height = 13
 const swatch_side = 7
 const swatch_indent = 12
 
-// It's kept at the font's own size, and each row is enlarged by `zoom` as it's painted.
-pub type Panel { pub readonly width: Int, zoom: Int, rows: List<List<u8>> }
+// It's kept at the font's own size, and `enlarged` has each row at `zoom` times its width.
+pub type Panel {
+  pub readonly width: Int,
+  zoom: Int,
+  rows: List<List<u8>>,
+  enlarged: List<List<Change>> = [],
+}
 
 // The first line is the heading. The panel is wider than the map only if the map is very narrow.
 pub fn draw(all: [Line], map_width: Int) -> Panel {
@@ -48,6 +54,7 @@ pub fn draw(all: [Line], map_width: Int) -> Panel {
   }
 
   panel.add_rows(margin)
+  panel.enlarged = panel.rows.map(row => enlarge(row, panel.zoom))
   panel
 }
 
@@ -86,10 +93,10 @@ fn wrapped(text: Str, max_glyphs: Int) -> List<List<Glyph>> {
 
 pub fn Panel.height(self) -> Int { @rows.size * @zoom }
 
-pub fn Panel.paint_row(self, y: Size, edit pixels: [u8]) {
-  require pixels.size == @width
+pub fn Panel.row(self, y: Size) -> [Change] { @enlarged[y / @zoom] }
 
-  for column, color in @rows[y / @zoom] {
-    pixels[column * @zoom..min((column + 1) * @zoom, @width)].fill(color)
-  }
+fn enlarge(row: [u8], zoom: Int) -> List<Change> {
+  var changes = List<Change>()
+  rle.encode(row, edit changes)
+  changes.map(item => rle.change(rle.position_of(item) * zoom, rle.byte_of(item)))
 }

@@ -21,7 +21,7 @@ test "the legend grows with the map" {
   expect panel.height() == 3 * panel.rows.size
   for y in 0..panel.height() {
     var pixels = List.filled(2002, u8(255))
-    panel.paint_row(y, edit pixels)
+    rle.decode(panel.row(y), edit pixels)
     expect pixels == List.filled_by(2002, x => panel.rows[y / 3][x / 3])
   }
 }

@@ -11,6 +11,7 @@ import ./outlines { Outlines }
 import ./legend
 import ./paint
 import ./palette
+import ./png
 import ./projection { MapSize, Projection }
 import ./ranking { Ranking }
 import ./scan { Polygon }
@@ -134,7 +135,11 @@ fn run(options: Options) {
   warn_of_landless(map)
 
   style = paint.Style { palette: colors, has_borders: not options.no_borders }
-  io.save_with(options.out.path(), add => paint.write_png(map, style, add)) catch e {
+  picture = paint.Picture(map, style)
+  io.save_with(
+    options.out.path(),
+    add => png.write(picture.layout, at => picture.section(at), add),
+  ) catch e {
     fail Failure.cannot_write("{e}")
   }
 

@@ -1,6 +1,7 @@
 import random
 import ./allotment
 import ./counts { Counts, Residents }
+import ./land { Cover }
 import ./outlines { Outlines }
 import ./plain { Corner, World, cover_at, pixels_where, rectangle, small_frame }
 import ./ranking { Ranking }
@@ -17,12 +18,44 @@ fn counts_of(districts: [List<Int>]) -> Counts {
   counts
 }
 
+// Paints each row both from the sieve and pixel by pixel, which have to agree.
 fn rows_of(map: DotMap, has_borders: Bool) -> List<List<u8>> {
+  var brush = Brush { has_borders }
   List.filled_by(map.land.frame.height, y => {
+    brush.paint(map, y)
+    changes = copy brush.row()
+    brush.is_crowded = not brush.is_crowded
+    brush.paint(map, y)
+    expect brush.row() == changes
+
     var pixels = List.filled(map.land.frame.width, u8(255))
-    paint_row(map, y, has_borders, edit pixels)
+    rle.decode(changes, edit pixels)
     pixels
   })
+}
+
+fn plain_backdrop(covers: [List<Cover>], x: Int, y: Int) -> Backdrop {
+  here = covers[y][x]
+  if here is :lake { return :lake }
+  if here is :park { return :park }
+  neighbors = [covers[max(y - 1, 0)][x], covers[y][max(x - 1, 0)]]
+  if y > 0 and neighbors.any(other => other != here and other is not :lake | :park) {
+    return :border
+  }
+
+  if here is :outside { :background } else { :land }
+}
+
+test "the backdrop matches a look at each pixel's neighbors" {
+  sieve = Frozen.of(Sieve(Ranking()))
+  nobody = counts_of(List.filled(3, List.filled(3, 0)))
+  for seed in 0..400 {
+    var rng = random.new(seed)
+    outlines = random_world(edit rng).outlines()
+    covers = List.filled_by(10, y => List.filled_by(12, x => cover_at(outlines, x, y)))
+    expect rows_of(dot_map.plan(outlines.survey(), nobody, 1, sieve), true)
+      == List.filled_by(10, y => List.filled_by(12, x => plain_backdrop(covers, x, y).index()))
+  }
 }
 
 test "borders run between districts, but not around masks or over dots" {
@@ -92,18 +125,22 @@ fn random_pair(edit rng: random.Rng) -> [[Corner; 4]; 2] {
   [random_shape(edit rng), random_shape(edit rng)]
 }
 
+fn random_world(edit rng: random.Rng) -> World {
+  World {
+    districts: [random_pair(edit rng), random_pair(edit rng), random_pair(edit rng)],
+    lakes: random_pair(edit rng),
+    parks: [random_shape(edit rng)],
+  }
+}
+
 // The worlds come from seeds, so that they can share one ranking.
 test "each district shows exactly its dots, on its own land, at the least scale that fits" {
+  set_time_limit(120s)
   sieve = Frozen.of(Sieve(Ranking()))
   var raised = 0
   for seed in 0..1500 {
     var rng = random.new(seed)
-    world = World {
-      districts: [random_pair(edit rng), random_pair(edit rng), random_pair(edit rng)],
-      lakes: random_pair(edit rng),
-      parks: [random_shape(edit rng)],
-    }
-
+    world = random_world(edit rng)
     people = List.filled_by(3, _ => List.filled_by(3, _ => rng.below(3) * rng.below(40)))
     map = dot_map.plan(world.outlines().survey(), counts_of(people), rng.between(1, 40), sieve)
     expect_rules_hold(world.outlines(), people, map)

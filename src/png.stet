@@ -5,51 +5,96 @@ import colors { Color }
 import crc
 import parallel
 import ./deflate
-import ./rle
+import ./rle { Change }
 
 const signature: [u8; 8] = [0x89, 'P', 'N', 'G', '\r', '\n', 0x1a, '\n']
 
-// A strip of about this size stays in a core's cache from its painting to its compression.
+// Each strip of up to this many bytes has its own Huffman code.
 const strip_bytes = 1 << 18
-const strips_at_once = 256
+
+// A section is one core's job.
+const max_strips_per_section = 32
+const min_sections = 32
+const sections_at_once = 32
 
 pub data Layout { width: Int, height: Int, palette: List<Color> }
   where 0 < width < strip_bytes, 0 < height < 1 << 31, 1 <= palette.size <= 256
 
-// `paint_row` is given a row's number, and sets each of its pixels to an index into the palette.
-pub fn write<E>(layout: Layout, paint_row: pure fn(Size, edit [u8]), add: fn([u8]) fails E) {
-  add(signature)
-  add(chunk("IHDR", layout.header()))
-  add(chunk("PLTE", layout.palette.flat_map(color => [color.red(), color.green(), color.blue()])))
-  add(chunk("IDAT", deflate.header))
+// Each row starts with a 0, which says that it isn't filtered.
+fn Layout.strip_height(self) -> Size { strip_bytes / (1 + @width) }
 
-  stride = 1 + layout.width  // Each row starts with a 0, which says that it isn't filtered.
-  strip_height = strip_bytes / stride
-  strip_count = layout.height.ceil_div(strip_height)
+fn Layout.section_height(self) -> Size {
+  @strip_height() * min(@height / @strip_height() / min_sections + 1, max_strips_per_section)
+}
+
+// The chunks for some rows of the picture.
+pub type Section { bytes: List<u8> = [], checksum: deflate.Checksum = deflate.Checksum {} }
+
+// Makes a section from the rows top..bottom.
+pub type Encoder {
+  pub readonly top: Size,
+  pub readonly bottom: Size,
+  width: Size,
+  strip: rle.Encoded = rle.Encoded(),
+  section: Section = Section {},
+}
+
+pub fn Encoder.new(layout: Layout, section: Size) -> Encoder {
+  top = section * layout.section_height()
+  Encoder { top, bottom: min(top + layout.section_height(), layout.height), width: layout.width }
+}
+
+// The changes give the row's first `width` indexes into the palette, and any others are `padding`.
+pub fn Encoder.add_row(edit self, changes: [Change], width: Size, padding: u8) {
+  if @strip.size + 1 + @width > strip_bytes { @end_strip() }
+  @strip.add([rle.change(0, 0)], 1)
+  @strip.add(changes, width)
+  if width < @width { @strip.add([rle.change(0, padding)], @width - width) }
+}
+
+fn Encoder.end_strip(edit self) {
+  piece = deflate.compress(@strip)
+  @strip.clear()
+  add_chunk("IDAT", piece.bytes, edit @section.bytes)
+  @section.checksum = @section.checksum.followed_by(piece.checksum)
+}
+
+pub fn Encoder.finish(take self) -> Section {
+  @end_strip()
+  take @section
+}
+
+// `section_at` is given a section's number, and makes it with an Encoder.
+pub fn write<E>(layout: Layout, section_at: pure fn(Size) -> Section, add: fn([u8]) fails E) {
+  add(layout.opening())
+  count = layout.height.ceil_div(layout.section_height())
   var checksum = deflate.Checksum {}
-  for first in 0..strip_count by strips_at_once {
-    pieces = parallel.filled_by(min(strips_at_once, strip_count - first), strip => {
-      top = (first + strip) * strip_height
-      height = min(strip_height, layout.height - top)
-      var bytes = List.filled(height * stride, u8(0))
-      for row in 0..height {
-        paint_row(top + row, edit bytes[row * stride + 1..(row + 1) * stride])
-      }
-
-      var changes = List<rle.Change>(), encoded = rle.Encoded()
-      rle.encode(bytes, edit changes)
-      encoded.add(changes, bytes.size)
-      deflate.compress(encoded)
-    })
-
-    for piece in pieces {
-      add(chunk("IDAT", piece.bytes))
-      checksum = checksum.followed_by(piece.checksum)
+  for first in 0..count by sections_at_once {
+    sections =
+      parallel.filled_by(min(sections_at_once, count - first), at => section_at(first + at))
+    for section in sections {
+      add(section.bytes)
+      checksum = checksum.followed_by(section.checksum)
     }
   }
 
-  add(chunk("IDAT", checksum.trailer()))
-  add(chunk("IEND", []))
+  add(closing(checksum))
+}
+
+fn Layout.opening(self) -> List<u8> {
+  var bytes = copy signature[..]
+  add_chunk("IHDR", @header(), edit bytes)
+  channels = @palette.flat_map(color => [color.red(), color.green(), color.blue()])
+  add_chunk("PLTE", channels, edit bytes)
+  add_chunk("IDAT", deflate.header, edit bytes)
+  bytes
+}
+
+fn closing(checksum: deflate.Checksum) -> List<u8> {
+  var bytes = List<u8>()
+  add_chunk("IDAT", checksum.trailer(), edit bytes)
+  add_chunk("IEND", [], edit bytes)
+  bytes
 }
 
 fn Layout.header(self) -> List<u8> {
@@ -60,11 +105,9 @@ fn Layout.header(self) -> List<u8> {
   bytes
 }
 
-fn chunk(kind: Str, body: [u8]) -> List<u8> {
-  var bytes = List<u8>()
+fn add_chunk(kind: Str, body: [u8], edit bytes: List<u8>) {
   bytes.put_be32(u32(body.size))
   bytes.extend(kind)
   bytes.extend(body)
-  bytes.put_be32(crc.crc32(0, bytes[4..]))
-  bytes
+  bytes.put_be32(crc.crc32(crc.crc32(0, kind), body))
 }

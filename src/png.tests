@@ -2,11 +2,21 @@ import ./decoding { chunks_of, expect_zlib }
 
 fn stripe(y: Size, edit row: [u8]) { row[y % row.size..].fill(1) }
 
-test "a picture of one pixel, of several strips or of several batches reads back" {
-  (width, height) = each((1, 1), (1000, 700), (strip_bytes / 2, strips_at_once + 1))
+fn striped_section(layout: Layout, number: Size) -> Section {
+  var encoder = Encoder(layout, number)
+  for y in encoder.top..encoder.bottom {
+    start = y % layout.width
+    encoder.add_row([rle.change(0, if start == 0 { 1 } else { 0 })], max(start, 1), 1)
+  }
+
+  encoder.finish()
+}
+
+test "a picture of one pixel, of several strips or of several sections reads back" {
+  (width, height) = each((1, 1), (1000, 700), (strip_bytes / 2, 257))
   var file = List<u8>(), expected = List.filled((width + 1) * height, u8(0))
   layout = Layout { width, height, palette: [colors.rgb(1, 2, 3), colors.rgb(4, 5, 6)] }
-  write(layout, stripe, bytes => file.extend(bytes))
+  write(layout, number => striped_section(layout, number), bytes => file.extend(bytes))
   for y in 0..height {
     stripe(y, edit expected[y * (width + 1) + 1..(y + 1) * (width + 1)])
   }
