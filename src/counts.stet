@@ -1,19 +1,43 @@
 // Reads the table of residents. Its first column names the districts, and each other is a group.
 import csv
+import parallel
 import ./allotment { People, max_people }
+import ./digits
+import ./names { Index, Names }
+import ./packed { Numbers }
 
 // The map's palette has 256 colors, and some are for the backdrop.
 pub const max_groups = 250
 
-pub type Residents = List<People> where it.sum() <= max_people
-
 // `property` is the first column's heading, which says where an outline has its district's name.
-pub data Counts { property: Text, groups: List<Text>, districts: Map<Text, Residents> }
+// The districts are numbered in the order of their rows, and `cells` has each one's counts in turn.
+pub type Counts {
+  pub readonly property: Text,
+  pub readonly groups: List<Text>,
+  pub readonly group_totals: List<Int>,
+  districts: Names,
+  index: Index,
+  cells: Numbers,
+}
 
-pub fn Counts.size(self) -> Size { @districts.size }
-pub fn Counts.name(self, district: Size) -> Str { @districts.key_at(district) }
-pub fn Counts.residents(self, district: Size) -> Residents { @districts.value_at(district) }
-pub fn Counts.population(self, district: Size) -> People { @districts.value_at(district).sum() }
+pub fn Counts.size(self) -> Size { @districts.size() }
+pub fn Counts.name(self, district: Size) -> Text { @districts.at(district).utf8_lossy() }
+
+// It's faster if the answer is `guess`.
+pub fn Counts.find(self, name: [u8], guess: Size = 0) -> Size? {
+  if guess < @size() and @districts.at(guess) == name { return guess }
+  @index.find(@districts, name)
+}
+
+pub inline fn Counts.residents(self, district: Size) -> List<People> {
+  List.filled_by(@groups.size, group => People(@cells.at(district * @groups.size + group)))
+}
+
+pub inline fn Counts.population(self, district: Size) -> People {
+  var people = 0
+  for group in 0..@groups.size { people += @cells.at(district * @groups.size + group) }
+  people
+}
 
 pub type Problem =
   | no_groups
@@ -36,29 +60,110 @@ Problem is Shown {
   }
 }
 
-pub fn read(text: Str) -> Counts {
-  var reader = csv.named_reader(text, ',')
+pub fn read(text: Str) -> Counts { read_simple(text) else read_any(text) }
+
+// Returns the first column's heading and the groups.
+fn read_header(reader: csv.Reader) -> (Text, List<Text>) {
   if reader.names.size < 2 { fail Problem.no_groups }
   if reader.names.size - 1 > max_groups { fail Problem.too_many_groups }
 
-  var counts = Counts { property: reader.names[0].trim(), groups: [], districts: Map() }
+  var groups = List<Text>()
   for heading in reader.names[1..] {
-    if counts.groups.has(heading.trim()) { fail Problem.repeated_group(heading.trim()) }
-    counts.groups.push(heading.trim())
+    if groups.has(heading.trim()) { fail Problem.repeated_group(heading.trim()) }
+    groups.push(heading.trim())
   }
 
-  var total = 0
+  (reader.names[0].trim(), groups)
+}
+
+// Reads any CSV, or says what's wrong with it.
+fn read_any(text: Str) -> Counts {
+  var reader = csv.named_reader(text, ',')
+  (property, groups) = read_header(reader)
+  var seen = Set<Text>(), districts = Names(), cells = Numbers()
+  var group_totals = List.filled(groups.size, 0)
   while reader.next() {
     name = reader.row[0].trim()
-    if counts.districts.has(name) { fail Problem.repeated_district(reader.line, name) }
-    residents =
-      reader.row[1..].map(cell => read_people(cell) else fail Problem.bad_count(reader.line, cell))
-    total += residents.sum()
-    if total > max_people { fail Problem.too_many_people(reader.line) }
-    counts.districts[name] = residents
+    if seen.has(name) { fail Problem.repeated_district(reader.line, name) }
+    seen.add(name)
+    districts.push(name)
+    for group, cell in reader.row[1..] {
+      people = read_people(cell) else fail Problem.bad_count(reader.line, cell)
+      cells.push(people)
+      group_totals[group] += people
+    }
+
+    if group_totals.sum() > max_people { fail Problem.too_many_people(reader.line) }
   }
 
-  counts
+  index = Index.of(districts) else panic("no name was seen twice")
+  Counts { property, groups, group_totals, districts, index, cells: packed.joined([cells]) }
 }
 
 fn read_people(cell: Str) -> People? { People.of(try cell.trim().parse_digits(10)) }
+
+// Reads the usual table on all cores, in pieces of about `piece_size` bytes. Each of its rows is
+// one line, whose counts are bare digits. Returns none for any other table, or one with a mistake.
+fn read_simple(text: Str, piece_size: Size = 1 << 17) -> Counts? {
+  (header, some(body)) = text.cut('\n') else return none
+  (property, groups) = read_header(csv.named_reader("{header}\n", ',')) catch _ { return none }
+
+  var pieces = List<[u8]>(), rest = body.bytes
+  while not rest.is_empty() {
+    least = min(piece_size, rest.size)
+    end = min(least + rest[least..].find_or_end('\n') + 1, rest.size)
+    pieces.push(rest[..end])
+    rest = rest[end..]
+  }
+
+  var name_parts = List<Names>(), cell_parts = List<Numbers>()
+  var group_totals = List.filled(groups.size, 0)
+  parsed = parallel.map(pieces, piece => read_simple_rows(piece, groups.size))
+  for part in take parsed {
+    Rows { districts, cells, totals } = try part
+    for group, people in totals { group_totals[group] += people }
+    if group_totals.sum() > max_people { return none }
+    name_parts.push(districts)
+    cell_parts.push(cells)
+  }
+
+  districts = names.joined(name_parts)
+  index = try Index.of(districts)
+  Counts { property, groups, group_totals, districts, index, cells: packed.joined(cell_parts) }
+}
+
+data Rows { districts: Names, cells: Numbers, totals: List<Int> }
+
+const after_bare_name = ascii_set(",\"\r\n")
+const after_quoted_name = ascii_set("\"\r\n")
+
+simd fn read_simple_rows(text: [u8], group_count: Size) -> Rows? {
+  var districts = Names(), cells = Numbers(), totals = List.filled(group_count, 0), at: Size = 0
+  while at < text.size {
+    if text[at] == '"' {
+      end = at + 1 + try text[at + 1..].find_in(after_quoted_name)
+      if text[end] != '"' { return none }
+      districts.push(text[at + 1..end].trim())
+      at = end + 1
+    } else {
+      end = at + try text[at..].find_in(after_bare_name)
+      districts.push(text[at..end].trim())
+      at = end
+    }
+
+    for edit total in totals {
+      if text.get(at) != ',' { return none }
+      (people, length) = digits.leading(text[at + 1..].first_items(8).load_le64_padded())
+      total += people
+      if length == 0 or total > max_people { return none }
+      cells.push(people)
+      at += 1 + length
+    }
+
+    if text[at..].starts_with("\r\n") { at += 1 }
+    if at < text.size and text[at] != '\n' { return none }
+    at += 1
+  }
+
+  Rows { districts, cells, totals }
+}

@@ -18,7 +18,7 @@ pub fn lines(map: DotMap) -> List<Line> {
   }
 
   for group, name in map.counts.groups {
-    people = map.counts.districts.map((_, residents) => residents[group]).sum()
+    people = map.counts.group_totals[group]
     dots = map.dots.group_totals[group]
     all.push(Line { text: "{name}: {people_text(people)}, {dots.with_noun("dot")}", group })
   }

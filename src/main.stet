@@ -62,14 +62,15 @@ fn refuse_to_overwrite_input(options: Options) {
 
 // Either gap would draw a map that's missing people, with nothing to show it.
 fn refuse_unmatched(options: Options, shapes: Map<Text, List<Shape>>, table: Counts) {
-  for name, _ in table.districts {
+  for district in 0..table.size() {
+    name = table.name(district)
     if not shapes.has(name) {
       fail bad_input(options.districts, "district \"{name}\" has no outline")
     }
   }
 
   for name, _ in shapes {
-    if not table.districts.has(name) {
+    if table.find(name) is none {
       fail bad_input(options.counts, "district \"{name}\" has no row")
     }
   }
@@ -95,8 +96,9 @@ fn read_outlines(options: Options, table: Counts) -> Outlines {
 
   units: projection.Units = if options.planar { :planar } else { :degrees }
   view = projection.fit(shapes, units, options.size) catch e { fail bad_input(file, "{e}") }
-  districts = table.districts.map(
-    (name, _) => view.place(shapes.get(name) else panic("each row has an outline"))
+  districts = List.filled_by(
+    table.size(),
+    district => view.place(shapes.get(table.name(district)) else panic("each row has an outline")),
   ) catch e {
     fail bad_input(file, "{e}")
   }

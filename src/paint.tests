@@ -1,6 +1,6 @@
 import random
 import ./allotment
-import ./counts { Counts, Residents }
+import ./counts { Counts }
 import ./land { Cover }
 import ./outlines { Outlines }
 import ./plain { Corner, World, cover_at, pixels_where, rectangle, small_frame }
@@ -9,13 +9,8 @@ import ./scan { Frame }
 import ./sieve { Sieve }
 
 fn counts_of(districts: [List<Int>]) -> Counts {
-  var counts = Counts { property: "id", groups: ["a", "b", "c"], districts: Map() }
-  for at, people in districts {
-    residents: Residents = people.map(count => count)
-    counts.districts["d{at}"] = residents
-  }
-
-  counts
+  rows = List.filled_by(districts.size, at => "d{at},{districts[at].map(n => "{n}").join(",")}\n")
+  counts.read("id,a,b,c\n" + rows.join(""))
 }
 
 // Paints each row both from the sieve and pixel by pixel, which have to agree.
