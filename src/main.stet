@@ -4,17 +4,17 @@ import io
 import printf
 import system
 import ./allotment { PeoplePerDot }
+import ./atlas { Atlas }
 import ./counts { Counts }
 import ./dot_map { DotMap }
 import ./geojson { Shape }
-import ./outlines { Outlines }
 import ./legend
 import ./paint
 import ./palette
 import ./png
-import ./projection { MapSize, Projection }
+import ./projection { MapSize }
 import ./ranking { Ranking }
-import ./scan { Polygon }
+import ./shapes { Batch }
 import ./sieve { Sieve }
 
 // Draws a map on which each dot stands for the same number of residents.
@@ -61,54 +61,53 @@ fn refuse_to_overwrite_input(options: Options) {
 }
 
 // Either gap would draw a map that's missing people, with nothing to show it.
-fn refuse_unmatched(options: Options, shapes: Map<Text, List<Shape>>, table: Counts) {
+fn refuse_unmatched(options: Options, named: Map<Text, List<Shape>>, table: Counts) {
   for district in 0..table.size() {
     name = table.name(district)
-    if not shapes.has(name) {
+    if not named.has(name) {
       fail bad_input(options.districts, "district \"{name}\" has no outline")
     }
   }
 
-  for name, _ in shapes {
+  for name, _ in named {
     if table.find(name) is none {
       fail bad_input(options.counts, "district \"{name}\" has no row")
     }
   }
 }
 
-fn read_masks(files: [cli.File], view: Projection) -> List<Polygon> {
-  files.flat_map(file => {
+fn add_masks(files: [cli.File], mask: atlas.Mask, edit placed: Atlas) {
+  for file in files {
     source = read_text(file)
-    polygons = view.place(geojson.read_mask(source)) catch e { fail bad_input(file, "{e}") }
+    var batch = Batch()
+    all = geojson.read_mask(source) catch e { fail bad_input(file, "{e}") }
+    for shape in all { batch.add_loose(0, shape) }
+    is_on_map = placed.add_mask([batch], mask) catch e { fail bad_input(file, "{e}") }
 
     // That usually means that it's in other coordinates than the districts.
-    if polygons.is_empty() { warn("{file.text()}: none of it is on the map") }
-    polygons
-  })
+    if not is_on_map { warn("{file.text()}: none of it is on the map") }
+  }
 }
 
-// Returns the districts in the order of the table's rows.
-fn read_outlines(options: Options, table: Counts) -> Outlines {
+fn read_outlines(options: Options, table: Counts) -> Atlas {
   file = options.districts
   source = read_text(file)
-  shapes = geojson.read_districts(source, table.property) catch e { fail bad_input(file, "{e}") }
-  refuse_unmatched(options, shapes, table)
+  named = geojson.read_districts(source, table.property) catch e { fail bad_input(file, "{e}") }
+  refuse_unmatched(options, named, table)
+  var batch = Batch(), owners = List<u32>()
+  for name, parts in named {
+    for shape in parts { batch.add_loose(owners.size, shape) }
+    owners.push(u32(table.find(name) else panic("each outline has a row")))
+  }
 
   units: projection.Units = if options.planar { :planar } else { :degrees }
-  view = projection.fit(shapes, units, options.size) catch e { fail bad_input(file, "{e}") }
-  districts = List.filled_by(
-    table.size(),
-    district => view.place(shapes.get(table.name(district)) else panic("each row has an outline")),
-  ) catch e {
+  var placed = Atlas([batch], [owners], table.size(), units, options.size) catch e {
     fail bad_input(file, "{e}")
   }
 
-  Outlines {
-    frame: view.frame,
-    districts,
-    lakes: read_masks(options.lakes, view),
-    parks: read_masks(options.parks, view),
-  }
+  add_masks(options.lakes, :lake, edit placed)
+  add_masks(options.parks, :park, edit placed)
+  placed
 }
 
 fn warn_of_landless(map: DotMap) {

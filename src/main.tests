@@ -145,12 +145,13 @@ fn damaged(text: Str, position: u16, new_byte: u8?) -> Text {
 test "damaged input doesn't crash or hang the program" (position: u16, new_byte: u8?) {
   _ = tasks.isolated(limits: tasks.Limits { cpu: :total(1s), memory: 1 << 28 }, () => {
     _ = counts.read(damaged(residents, position, new_byte)) catch _ {}
-    shapes = geojson.read_districts(damaged(two_squares, position, new_byte), "name") catch _ {
+    named = geojson.read_districts(damaged(two_squares, position, new_byte), "name") catch _ {
       return 0
     }
 
-    view = projection.fit(shapes, :degrees, 20) catch _ { return 0 }
-    districts = shapes.map((_, parts) => view.place(parts)) catch _ { return 0 }
-    Outlines { frame: view.frame, districts }.survey().strips.size
+    var batch = Batch()
+    for shape in named.values().flatten() { batch.add_loose(0, shape) }
+    placed = Atlas([batch], [[0]], 1, :degrees, 20) catch _ { return 0 }
+    placed.survey().strips.size
   })
 }

@@ -3,7 +3,7 @@
 // Degrees go through a cylindrical equal-area projection that's true to shape at the districts'
 // middle latitude. So dots that are equally dense mean people who are, in the north or the south.
 import ./geojson { Position, Shape }
-import ./scan { Frame, Point, Polygon, max_coordinate, steps_per_pixel }
+import ./scan { Frame, Point, Points, Polygon, max_coordinate, steps_per_pixel }
 
 // The districts' longer side in pixels. With its margins, the largest still fits in a Frame.
 pub type MapSize = Int where 16 <= it <= 60_000
@@ -32,32 +32,41 @@ pub type Projection {
   turns: List<F64>,  // What may be added to a shape's longitudes to bring it onto the map.
 }
 
-data Bounds { low: Position, high: Position }
+pub data Bounds { low: Position, high: Position }
 
 fn Bounds.width(self) -> F64 { @high.x - @low.x }
 fn Bounds.height(self) -> F64 { @high.y - @low.y }
 
-fn including(bounds: Bounds?, at: Position) -> Bounds {
-  Bounds { low, high } = bounds else return Bounds { low: at, high: at }
+pub fn Bounds.is_western(self) -> Bool { @high.x < 0.0 }
+
+pub fn Bounds.joined(self, other: Bounds) -> Bounds {
   Bounds {
-    low: Position { x: min(low.x, at.x), y: min(low.y, at.y) },
-    high: Position { x: max(high.x, at.x), y: max(high.y, at.y) },
+    low: Position { x: min(@low.x, other.low.x), y: min(@low.y, other.low.y) },
+    high: Position { x: max(@high.x, other.high.x), y: max(@high.y, other.high.y) },
   }
 }
 
+// Some files run past 180 degrees, to keep a state such as Alaska in one piece.
+fn Bounds.is_on_earth(self) -> Bool {
+  -360.0 <= @low.x and @high.x <= 360.0 and -90.0 <= @low.y and @high.y <= 90.0
+}
+
 // Returns none for a shape that has no points.
-fn bounds_of(shape: Shape, is_in_degrees: Bool) -> Bounds? {
+pub fn bounds_of(shape: Shape) -> Bounds? {
   var bounds: Bounds? = none
   for ring in shape.rings {
     for position in ring {
-      // Some files run past 180 degrees, to keep a state such as Alaska in one piece.
-      is_on_earth = position.x.abs() <= 360.0 and position.y.abs() <= 90.0
-      if is_in_degrees and not is_on_earth { fail Problem.not_degrees }
-      bounds = including(bounds, position)
+      point = Bounds { low: position, high: position }
+      bounds = point.joined(bounds else point)
     }
   }
 
   bounds
+}
+
+// A division is correctly rounded, so this gives the same floats as reading the decimals would.
+pub inline fn millionths(x: i32, y: i32) -> Position {
+  Position { x: F64(x) / 1e6, y: F64(y) / 1e6 }
 }
 
 fn turned(position: Position, turn: F64) -> Position {
@@ -68,28 +77,29 @@ fn turned(position: Position, turn: F64) -> Position {
 fn union(parts: [Bounds], western_turn: F64) -> Bounds {
   var whole: Bounds? = none
   for part in parts {
-    turn = if part.high.x < 0.0 { western_turn } else { 0.0 }
-    whole = including(including(whole, turned(part.low, turn)), turned(part.high, turn))
+    turn = if part.is_western() { western_turn } else { 0.0 }
+    moved = Bounds { low: turned(part.low, turn), high: turned(part.high, turn) }
+    whole = moved.joined(whole else moved)
   }
 
   whole else fail Problem.no_area
 }
 
-fn Surface.flatten(self, at: Position) -> Position {
-  match self {
-    :plane => at
-    :globe(stretch) => Position {
-      x: at.x.to_radians() * stretch,
-      y: at.y.to_radians().sin() / stretch,
-    }
-  }
+inline fn Surface.flatten_x(self, x: F64) -> F64 {
+  if self is :globe(stretch) { x.to_radians() * stretch } else { x }
 }
 
-pub fn fit(districts: Map<Text, List<Shape>>, units: Units, size: MapSize) -> Projection {
-  var parts = List<Bounds>()
-  for _, shapes in districts {
-    parts.append(shapes.filter_map(shape => bounds_of(shape, units is :degrees)))
-  }
+inline fn Surface.flatten_y(self, y: F64) -> F64 {
+  if self is :globe(stretch) { y.to_radians().sin() / stretch } else { y }
+}
+
+fn Surface.flatten(self, at: Position) -> Position {
+  Position { x: @flatten_x(at.x), y: @flatten_y(at.y) }
+}
+
+// `parts` are the bounds of the districts' shapes.
+pub fn fit(parts: [Bounds], units: Units, size: MapSize) -> Projection {
+  if units is :degrees and not parts.all(part => part.is_on_earth()) { fail Problem.not_degrees }
 
   var bounds = union(parts, 0.0), surface = Surface.plane, turns: List<F64> = [0.0]
   if units is :degrees {
@@ -119,37 +129,119 @@ fn to_steps(distance: F64) -> Int {
   distance.round().to_int(-max_coordinate, max_coordinate) else fail Problem.too_far
 }
 
-// Returns how many steps a position is to the right of the frame's top left, and below it.
-fn Projection.locate(self, position: Position, turn: F64) -> (F64, F64) {
-  flat = @surface.flatten(turned(position, turn))
-  margin = F64(@margin * steps_per_pixel)
-  (margin + (flat.x - @corner.x) * @steps_per_unit, margin + (@corner.y - flat.y) * @steps_per_unit)
+// Returns how many steps an x is to the right of the frame's left side.
+inline fn Projection.locate_x(self, x: F64, turn: u8) -> F64 {
+  F64(@margin * steps_per_pixel)
+    + (@surface.flatten_x(x + @turns[turn]) - @corner.x) * @steps_per_unit
 }
 
-fn Projection.shows(self, bounds: Bounds, turn: F64) -> Bool {
-  (left, bottom) = @locate(bounds.low, turn)
-  (right, top) = @locate(bounds.high, turn)
-  right > 0.0
-    and left < F64(@frame.width * steps_per_pixel)
-    and bottom > 0.0
-    and top < F64(@frame.height * steps_per_pixel)
+// Returns how many steps a y is below the frame's top.
+inline fn Projection.locate_y(self, y: F64) -> F64 {
+  F64(@margin * steps_per_pixel) + (@corner.y - @surface.flatten_y(y)) * @steps_per_unit
 }
 
-// Leaves out the shapes whose bounds are off the map.
-pub fn Projection.place(self, shapes: [Shape]) -> List<Polygon> {
-  var polygons = List<Polygon>()
-  for shape in shapes {
-    bounds = bounds_of(shape, @surface is :globe(_)) else continue
-    for turn in @turns {
-      if not @shows(bounds, turn) { continue }
-      rings = shape.rings.map(ring => ring.map(position => {
-        (x, y) = @locate(position, turn)
-        Point { x: to_steps(x), y: to_steps(y) }
-      }))
+// In steps, this is several times what rounding can add up to, either in those two functions or in
+// `place_inner_ring`. A flattened position there is at most 13 on the globe, and 1,000 on a plane.
+inline fn Projection.tolerance(self) -> F64 {
+  1e-6 + @steps_per_unit * if @surface is :globe(stretch) { 5e-14 / stretch } else { 5e-12 }
+}
 
-      polygons.push(Polygon { rings })
-    }
+// Calls `visit` with each turn that brings these bounds onto the map, a row that isn't below their
+// first, and whether they're then wholly in the frame.
+pub inline fn Projection.each_showing(
+  self,
+  bounds: Bounds,
+  visit: fn(u8, u16, Bool) fails Problem,
+) {
+  if @surface is :globe(_) and not bounds.is_on_earth() { fail Problem.not_degrees }
+
+  (width, height) = (F64(@frame.width * steps_per_pixel), F64(@frame.height * steps_per_pixel))
+  (top, bottom) = (@locate_y(bounds.high.y), @locate_y(bounds.low.y))
+  slack = 1.0 + @tolerance()
+  for turn in 0..u8(@turns.size) {
+    (left, right) = (@locate_x(bounds.low.x, turn), @locate_x(bounds.high.x, turn))
+    if not (right > 0.0 and left < width and bottom > 0.0 and top < height) { continue }
+    row = ((top - slack) / F64(steps_per_pixel)).to_int_clamped(0, @frame.height)
+    is_inner = left > slack and right < width - slack and top > slack and bottom < height - slack
+    visit(turn, u16(row), is_inner)
+  }
+}
+
+inline fn Projection.point_of(self, position: Position, turn: u8) -> Point {
+  Point { x: to_steps(@locate_x(position.x, turn)), y: to_steps(@locate_y(position.y)) }
+}
+
+pub fn Projection.polygon_of(self, shape: Shape, turn: u8) -> Polygon {
+  Polygon { rings: shape.rings.map(ring => ring.map(position => @point_of(position, turn))) }
+}
+
+// Gives the points of `point_of`, for a ring in millionths that's padded and wholly in the frame.
+// It estimates them in vectors, and only works them out exactly if one might round the other way.
+pub inline fn Projection.place_inner_ring(self, source: Points, turn: u8, edit placed: Points) {
+  placed.make_room(source.count)
+  placed.count = source.count
+  (x_scale, x_offset) = (@surface.flatten_x(1e-6) * @steps_per_unit, @locate_x(0.0, turn))
+  y_offset = F64(@margin * steps_per_pixel) + @corner.y * @steps_per_unit
+  (size, limit) = (source.edges(), 0.5 - @tolerance())
+  is_x_sure =
+    round_all(source.xs[..size], limit, edit placed.xs[..size], x => x.mul_add(x_scale, x_offset))
+  is_y_sure = if @surface is :globe(stretch) {
+    y_scale = -@steps_per_unit / stretch
+    round_all(source.ys[..size], limit, edit placed.ys[..size], y => {
+      estimate_sine(y * 1e-6.to_radians()).mul_add(y_scale, y_offset)
+    })
+  } else {
+    y_scale = -@steps_per_unit * 1e-6
+    round_all(source.ys[..size], limit, edit placed.ys[..size], y => y.mul_add(y_scale, y_offset))
   }
 
-  polygons
+  if not (is_x_sure and is_y_sure) { @place_exactly(source, turn, edit placed) }
+}
+
+fn Projection.place_exactly(self, source: Points, turn: u8, edit placed: Points) {
+  for at in 0..source.count {
+    point = @point_of(millionths(source.xs[at], source.ys[at]), turn) catch _ {
+      panic("the ring is in the frame")
+    }
+
+    (placed.xs[at], placed.ys[at]) = (i32(point.x), i32(point.y))
+  }
+}
+
+// Adding this to a float rounds it, and leaves the whole number in the low bits.
+const rounding_bias = F64(3 << 51)
+
+// Returns whether each estimate was within `limit` of the whole number that it was rounded to.
+inline fn round_all(
+  numbers: [i32],
+  limit: F64,
+  edit rounded: [i32],
+  estimate: fn(F64) -> F64,
+) -> Bool {
+  require numbers.size == rounded.size
+
+  var doubts: u64 = 0
+  for at, number in numbers {
+    estimated = estimate(F64(number))
+    biased = estimated + rounding_bias
+    rounded[at] = i32.wrap(biased.bits())
+    doubts |= if (biased - rounding_bias - estimated).abs() < limit { 0 } else { 1 }
+  }
+
+  doubts == 0
+}
+
+// The sine's Taylor series, up to the 19th power. It's within 1e-15 for any latitude.
+const sine_terms: [F64; 10] = taylor_terms()
+
+fn taylor_terms() -> [F64; 10] {
+  var terms = [1.0; 10]
+  for k in 1..10 { terms[k] = -terms[k - 1] / F64(2 * k * (2 * k + 1)) }
+  terms
+}
+
+inline fn estimate_sine(angle: F64) -> F64 {
+  var sum = sine_terms[9]
+  for k in reverse 0..9 { sum = sum.mul_add(angle * angle, sine_terms[k]) }
+  sum * angle
 }

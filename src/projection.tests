@@ -1,3 +1,4 @@
+import random
 import ./plain { rectangle, runs_of }
 
 fn box(west: F64, south: F64, east: F64, north: F64) -> Shape {
@@ -6,7 +7,17 @@ fn box(west: F64, south: F64, east: F64, north: F64) -> Shape {
 }
 
 fn fitted(shapes: List<Shape>, units: Units, size: MapSize) -> Projection {
-  fit(Map.of_pairs([("a", shapes)]), units, size)
+  fit(shapes.filter_map(bounds_of), units, size)
+}
+
+fn Projection.place(self, shapes: [Shape]) -> List<Polygon> {
+  var polygons = List<Polygon>()
+  for shape in shapes {
+    bounds = bounds_of(shape) else continue
+    @each_showing(bounds, (turn, _, _) => polygons.push(@polygon_of(shape, turn)))
+  }
+
+  polygons
 }
 
 fn Projection.area_of(self, shape: Shape) -> Int {
@@ -62,4 +73,39 @@ test "any districts are refused, or lie wholly in the frame" (
     expect 0 < point.x < projection.frame.width * 256
       and 0 < point.y < projection.frame.height * 256
   }
+}
+
+test "the sine's estimate is close at every latitude" {
+  for tenths in -900..=900 {
+    angle = (F64(tenths) / 10.0).to_radians()
+    expect (estimate_sine(angle) - angle.sin()).abs() < 1e-15
+  }
+}
+
+// A side of 8,192 millionths in 16 pixels puts half of a plane's points exactly between two steps.
+test "estimated points are the exact ones, at any place and scale" (seed: u32, units: Units) {
+  var rng = random.new(seed)
+  side = [2, 8192, 5_000_000, 179_000_000][rng.below(4)]
+  (west, south) =
+    (rng.between(-360_000_000, 360_000_000 - side), rng.between(-90_000_000, 90_000_000 - side))
+  bounds = Bounds {
+    low: millionths(i32(west), i32(south)),
+    high: millionths(i32(west + side), i32(south + side)),
+  }
+
+  view = fit([bounds], units, [16, 60_000][rng.below(2)])
+  var source = Points { count: 16 }, placed = Points {}, showings = 0
+  source.xs = List.filled_by(16, _ => i32(west + rng.below(side + 1)))
+  source.ys = List.filled_by(16, _ => i32(south + rng.below(side + 1)))
+  view.each_showing(bounds, (turn, top, _) => {
+    showings += 1
+    view.place_inner_ring(source, turn, edit placed)
+    for at in 0..16 {
+      point = view.point_of(millionths(source.xs[at], source.ys[at]), turn)
+      expect point == Point { x: placed.xs[at], y: placed.ys[at] }
+      expect top <= scan.first_center_from(point.y)
+    }
+  })
+
+  expect showings == 1
 }

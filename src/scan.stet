@@ -21,6 +21,10 @@ pub type Side = Int where 1 <= it <= max_side
 pub data Point { x: Coordinate, y: Coordinate }
 pub data Frame { width: Side, height: Side }
 
+fn Frame.has(self, point: Point) -> Bool {
+  0 <= point.x <= @width * steps_per_pixel and 0 <= point.y <= @height * steps_per_pixel
+}
+
 // A point is inside if an odd number of rings surround it, so a ring within another is a hole. Each
 // ring's last point joins its first.
 pub data Polygon { rings: List<List<Point>> }
@@ -39,6 +43,26 @@ type Crossing = u32
 // A ring's edges are worked out this many at a time.
 pub const lanes = 8
 
+// The x and y of a ring's points, which are the first `count`. Vectors read on into padding.
+pub data Points { xs: List<i32> = [], ys: List<i32> = [], count: Size = 0 }
+
+pub inline fn Points.make_room(edit self, count: Size) {
+  @xs.grow_to(count + lanes, 0)
+  @ys.grow_to(count + lanes, 0)
+}
+
+fn Points.point(self, at: Size) -> Point { Point { x: @xs[at], y: @ys[at] } }
+
+// Fills the padding with copies of one point. With the first, that closes the ring.
+pub inline fn Points.pad_with(edit self, point: Size) {
+  (x, y) = (@xs[point], @ys[point])
+  @xs[@count..@count + lanes].copy_from([x; lanes])
+  @ys[@count..@count + lanes].copy_from([y; lanes])
+}
+
+// This counts enough of the padding's empty edges to fill whole vectors.
+pub inline fn Points.edges(self) -> Size { @count.round_up(lanes) }
+
 // Is given a polygon's rings, and then adds its pixels that are in the frame to `runs`. Those go by
 // rows, and from left to right in each.
 pub type Scanner {
@@ -52,6 +76,8 @@ pub type Scanner {
   bottom: Int = 0,
 
   // The rest is scratch space, which is kept from one polygon to the next.
+  source: Points = Points {},
+  ring: Points = Points {},
   firsts: List<u64> = [],
   steps: List<u64> = [],
   heights: List<i32> = [],
@@ -65,6 +91,18 @@ pub fn Scanner.new(frame: Frame) -> Scanner { Scanner { frame } }
 pub fn Scanner.add_polygon(edit self, polygon: Polygon) {
   for ring in polygon.rings {
     var previous = ring.last() else continue
+    if ring.all(point => @frame.has(point)) {
+      @add_inner_ring((_, edit points) => {
+        points.make_room(ring.size)
+        points.count = ring.size
+        for at, point in ring {
+          (points.xs[at], points.ys[at]) = (i32(point.x), i32(point.y))
+        }
+      })
+
+      continue
+    }
+
     for point in ring {
       @add_edge(previous, point)
       previous = point
@@ -120,12 +158,18 @@ inline fn to_fixed_point(number: F64) -> u64 {
   (number + fixed_point_bias).bits() -% fixed_point_bias.bits()
 }
 
-// A faster way to add a ring that's wholly in the frame. It ends with its first point again, as
-// often as it takes to fill the last lanes. So nothing here wraps, apart from a negative step.
-pub simd fn Scanner.add_inner_ring(edit self, xs: [i32], ys: [i32]) {
-  require xs.size == ys.size, xs.size % lanes == 1
+// A faster way to add a ring that's wholly in the frame. `fill` is given some scratch space, and
+// then the place for the ring's points, of which there's at least one.
+pub inline fn Scanner.add_inner_ring(edit self, fill: fn(edit Points, edit Points)) {
+  fill(edit @source, edit @ring)
+  @walk_ring()
+}
 
-  edges = xs.size - 1
+// Since the ring is in the frame, nothing here wraps, apart from a negative step.
+simd fn Scanner.walk_ring(edit self) {
+  @ring.pad_with(0)
+  edges = @ring.edges()
+  (xs, ys) = (@ring.xs[..edges + 1], @ring.ys[..edges + 1])
   if @heights.size < edges {
     @firsts.grow_to(edges, 0)
     @steps.grow_to(edges, 0)
@@ -160,9 +204,7 @@ pub simd fn Scanner.add_inner_ring(edit self, xs: [i32], ys: [i32]) {
   )
   if tallest <= max_short_height { return }
   for at in 0..edges {
-    if @heights[at] > max_short_height {
-      @add_edge(Point { x: xs[at], y: ys[at] }, Point { x: xs[at + 1], y: ys[at + 1] })
-    }
+    if @heights[at] > max_short_height { @add_edge(@ring.point(at), @ring.point(at + 1)) }
   }
 }
 

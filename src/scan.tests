@@ -48,9 +48,8 @@ test "the largest polygon fills the largest frame" {
 
 fn expect_same_as_any_ring(ring: List<Point>) {
   frame = Frame { width: max_side, height: max_side }
-  var padded = ring, scanner = Scanner(frame)
-  padded.grow_to(ring.size.round_up(lanes) + 1, ring[0])
-  scanner.add_inner_ring(padded.map(point => i32(point.x)), padded.map(point => i32(point.y)))
+  var scanner = Scanner(frame)
+  for at, point in ring { scanner.add_edge(point, ring[(at + 1) % ring.size]) }
   scanner.end_polygon()
   expect scanner.runs == runs_of(Polygon { rings: [ring] }, frame)
 }

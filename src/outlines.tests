@@ -1,4 +1,4 @@
-// The districts and masks, once they're placed on the map.
+// Districts and masks that are already on the map, for tests to survey.
 import ./land { Land }
 import ./scan { Frame, Polygon }
 import ./survey { Layers, Sizes }
