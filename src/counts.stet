@@ -153,7 +153,7 @@ simd fn read_simple_rows(text: [u8], group_count: Size) -> Rows? {
 
     for edit total in totals {
       if text.get(at) != ',' { return none }
-      (people, length) = digits.leading(text[at + 1..].first_items(8).load_le64_padded())
+      (people, length) = digits.leading(digits.word_at(text, at + 1))
       total += people
       if length == 0 or total > max_people { return none }
       cells.push(people)

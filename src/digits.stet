@@ -2,6 +2,11 @@
 
 const each_byte: u64 = 0x0101_0101_0101_0101
 
+// Returns the eight bytes from `at`, with zeros for any past the end.
+pub inline fn word_at(text: [u8], at: Size) -> u64 {
+  text.le64(at) else text[min(at, text.size)..].load_le64_padded()
+}
+
 // Turns each digit into its value. Any other byte becomes more than 9.
 pub inline fn values_of(text: u64) -> u64 { text ^ (each_byte * '0') }
 

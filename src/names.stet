@@ -61,7 +61,7 @@ inline fn Index.probe(self, hash: u32, is_match: fn(Size) -> Bool) -> u32 {
   }
 }
 
-inline fn hash_of(name: [u8]) -> u32 {
+pub inline fn hash_of(name: [u8]) -> u32 {
   var hash = u64(name.size)
   for word in name.chunks(8) {
     mixed = hash ^ word.load_le64_padded() ^ 0x243f_6a88_85a3_08d3

@@ -1,0 +1,147 @@
+// Reads GeoJSON features straight into packed shapes. It's a fast path for geojson.stet: whatever
+// it accepts, that reads the same.
+import json
+import ./geojson { Position, Shape }
+import ./json_cursor { Cursor, Unusual }
+import ./names { Names }
+import ./rings { RingReader }
+import ./shapes { Batch }
+
+// `names` has one for each feature, if they were asked for.
+pub data Features { shapes: Batch = Batch(), names: Names = Names() }
+
+// `property` is the one that names a district, or none for a mask.
+pub type Reader {
+  property: Text?,
+  pub features: Features = Features {},
+  rings: RingReader = RingReader(),
+}
+
+pub fn Reader.new(take property: Text?) -> Reader { Reader { property } }
+
+// Reads one feature. If that fails, none of it is kept.
+pub fn Reader.read(edit self, edit cursor: Cursor) {
+  mark = @features.shapes.mark()
+  @read_feature(edit cursor) catch e {
+    @features.shapes.roll_back(mark)
+    fail e
+  }
+}
+
+// Where a value is in the text. It's empty if the value is missing or null.
+data Extent { start: Size = 0, end: Size = 0 }
+
+inline fn skip_value(edit cursor: Cursor) -> Extent {
+  is_null = cursor.peek() == 'n'
+  start = cursor.at
+  cursor.skip_value()
+  Extent { start, end: if is_null { start } else { cursor.at } }
+}
+
+inline fn Extent.of(self, text: [u8]) -> [u8] { text[@start..@end] }
+
+simd fn Reader.read_feature(edit self, edit outer: Cursor) {
+  var kind = Extent {}, name = Extent {}, id = Extent {}, has_geometry = false
+  outer.each_member((edit cursor, key) => {
+    if key == "geometry".bytes {
+      has_geometry = true
+      if cursor.peek() == 'n' { cursor.skip_value() } else { @read_geometry(edit cursor) }
+    } else if key == "properties".bytes and cursor.peek() != 'n' and @property is some(property) {
+      name = find_member(edit cursor, property)
+    } else {
+      value = skip_value(edit cursor)
+      if key == "type".bytes { kind = value }
+      if key == "id".bytes { id = value }
+    }
+  })
+
+  if kind.of(outer.text) != `"Feature"`.bytes or not has_geometry { fail Unusual {} }
+  if name.start == name.end and @property == "id" { name = id }
+  if @property is not none { @add_name(name.of(outer.text)) }
+}
+
+simd fn find_member(edit outer: Cursor, wanted: [u8]) -> Extent {
+  var found = Extent {}
+  outer.each_member((edit cursor, key) => {
+    value = skip_value(edit cursor)
+    if key == wanted { found = value }
+  })
+
+  found
+}
+
+fn Reader.add_name(edit self, value: [u8]) {
+  match value {
+    ['0'..='9' | '-', ..] => @features.names.push(value)
+    ['"', ..] if not value.has('\\') => @features.names.push(value[1..value.size - 1].trim())
+    else => {
+      text = json.parse(value).root().text() catch _ { fail Unusual {} }
+      @features.names.push(text.trim())
+    }
+  }
+}
+
+// The type may come last, so the coordinates are read by how they nest, and the two are compared.
+simd fn Reader.read_geometry(edit self, edit outer: Cursor) fails Unusual {
+  var kind = Extent {}, found: Str? = none
+  outer.each_member((edit cursor, key) => {
+    if key == "coordinates".bytes or key == "geometries".bytes {
+      if found is not none { fail Unusual {} }
+      found = if key == "geometries".bytes {
+        cursor.each_item((edit inner) => @read_geometry(edit inner))
+        `"GeometryCollection"`
+      } else if is_nested_four_deep(edit cursor) {
+        cursor.each_item((edit inner) => @read_shape(edit inner))
+        `"MultiPolygon"`
+      } else {
+        @read_shape(edit cursor)
+        `"Polygon"`
+      }
+    } else {
+      value = skip_value(edit cursor)
+      if key == "type".bytes { kind = value }
+    }
+  })
+
+  if not (found is some(name) and kind.of(outer.text) == name.bytes) { fail Unusual {} }
+}
+
+inline fn is_nested_four_deep(edit cursor: Cursor) -> Bool {
+  start = cursor.at
+  is_deep = cursor.accept('[') and cursor.accept('[') and cursor.accept('[') and cursor.accept('[')
+  cursor.at = start
+  is_deep
+}
+
+simd fn Reader.read_shape(edit self, edit outer: Cursor) {
+  feature = @features.names.size()
+  edit batch = @features.shapes
+  mark = batch.mark()
+  var shape = batch.begin_packed()
+  is_packed = outer.tries((edit attempt) => attempt.each_item((edit cursor) => {
+    @rings.read(edit cursor)
+    if not batch.add_ring(edit shape, edit @rings.points) { fail Unusual {} }
+  }))
+
+  if is_packed { return batch.add_packed(feature, shape) }
+  batch.roll_back(mark)
+  batch.add_loose(feature, read_loose_shape(edit outer))
+}
+
+fn read_loose_shape(edit outer: Cursor) -> Shape {
+  var shape = Shape { rings: [] }, ring = List<Position>()
+  outer.each_item((edit cursor) => {
+    ring.clear()
+    cursor.each_item((edit inner) => {
+      inner.pass('[')
+      x = inner.float()
+      inner.pass(',')
+      ring.push(Position { x, y: inner.float() })
+      rings.end_position(edit inner)
+    })
+
+    shape.rings.push(ring)
+  })
+
+  shape
+}

@@ -1,0 +1,195 @@
+// Steps through JSON text without building a document. It accepts only what std/json does, and
+// fails on anything else, or anything rare, so that the caller can ask that library what's wrong.
+import json
+import masks
+import ./digits
+import ./names
+
+pub data Unusual {}
+
+// Both are far beyond a usual file's. The second bounds the search for a repeated name.
+const max_depth = 32
+const max_members = 2000
+
+// `keys` has a hash of each name so far in the objects that are open.
+pub type Cursor { pub readonly text: [u8], pub at: Size = 0, depth: Size = 0, keys: List<u32> = [] }
+
+pub fn Cursor.new(text: [u8]) -> Cursor { Cursor { text } }
+
+// Moves to the start of a value, as if nothing were around it.
+pub fn Cursor.restart(edit self, at: Size) {
+  (@at, @depth) = (at, 0)
+  @keys.clear()
+}
+
+// Whether a failure here could be just because the text stops short.
+pub fn Cursor.is_near_end(self) -> Bool { @at + 32 > @text.size }
+
+// Returns the next byte, or 0 at the end.
+pub inline fn Cursor.byte(self) -> u8 { @text.get(@at) else 0 }
+
+pub inline fn Cursor.word_at(self, at: Size) -> u64 { digits.word_at(@text, at) }
+
+const spaces = ascii_set(" \t\r\n")
+
+// Like `byte`, but first passes over any spaces.
+pub inline fn Cursor.peek(edit self) -> u8 {
+  if @byte() <= ' ' { @skip_spaces() }
+  @byte()
+}
+
+fn Cursor.skip_spaces(edit self) {
+  while spaces.has(@byte()) { @at += 1 }
+}
+
+pub inline fn Cursor.accept(edit self, byte: u8) -> Bool {
+  if @peek() != byte { return false }
+  @at += 1
+  true
+}
+
+pub inline fn Cursor.pass(edit self, byte: u8) {
+  if not @accept(byte) { fail Unusual {} }
+}
+
+inline fn Cursor.each_until(edit self, closer: u8, visit: fn(edit Cursor) fails Unusual) {
+  if @accept(closer) { return }
+  if @depth >= max_depth { fail Unusual {} }
+  @depth += 1
+  loop {
+    visit(edit self)
+    if not @accept(',') { break }
+  }
+
+  @depth -= 1
+  @pass(closer)
+}
+
+// `visit` has to pass over one item of the array.
+pub inline fn Cursor.each_item(edit self, visit: fn(edit Cursor) fails Unusual) {
+  @pass('[')
+  @each_until(']', visit)
+}
+
+// `visit` is given a member's name, and has to pass over its value.
+pub inline fn Cursor.each_member(edit self, visit: fn(edit Cursor, [u8]) fails Unusual) {
+  @pass('{')
+  (text, first) = (@text, @keys.size)
+  var filter: u64 = 0
+  @each_until('}', (edit cursor) => {
+    cursor.pass('"')
+    start = cursor.at
+    if cursor.end_string() is :escaped { fail Unusual {} }
+    name = text[start..cursor.at - 1]
+    hash = names.hash_of(name)
+    bit = u64(1) << (hash % 64)
+    if (filter & bit) != 0
+        and (cursor.keys.size - first > max_members or cursor.keys[first..].has(hash)) {
+      fail Unusual {}
+    }
+
+    filter |= bit
+    cursor.keys.push(hash)
+    cursor.pass(':')
+    visit(edit cursor, name)
+  })
+
+  @keys.truncate(first)
+}
+
+// Returns whether `attempt` succeeded, and moves back if it didn't. This fails too if more text
+// might have helped.
+pub inline fn Cursor.tries(edit self, attempt: fn(edit Cursor) fails Unusual) -> Bool {
+  (at, depth) = (@at, @depth)
+  attempt(edit self) catch e {
+    if @is_near_end() { fail e }
+    (@at, @depth) = (at, depth)
+    return false
+  }
+
+  true
+}
+
+type Spelling = literal | escaped
+
+inline fn is_special(byte: u8) -> Bool { (byte == '"') | (byte == '\\') | (i8.wrap(byte) < 0x20) }
+
+// Passes over the rest of a string, after its opening quote.
+inline fn Cursor.end_string(edit self) -> Spelling {
+  if @text.slice(@at, @at + 32) is some(block) {
+    length = masks.bitmask_x32(k => is_special(block[k])).trailing_zeros()
+    if block.get(length) == '"' {
+      @at += length + 1
+      return :literal
+    }
+  }
+
+  @end_any_string()
+}
+
+fn Cursor.end_any_string(edit self) -> Spelling {
+  start = @at
+  var spelling = Spelling.literal
+  while @byte() != '"' {
+    if @byte() < ' ' { fail Unusual {} }
+    if @byte() == '\\' { spelling = :escaped }
+    @at += if @byte() == '\\' { 2 } else { 1 }
+  }
+
+  @at += 1
+  quoted = @text[start - 1..@at]
+  is_valid = if spelling is :escaped {
+    json.find_error(quoted, false) is none
+  } else {
+    quoted.utf8() is not none
+  }
+
+  if not is_valid { fail Unusual {} }
+  spelling
+}
+
+inline fn Cursor.skip_digits(edit self) {
+  if not @byte().is_digit() { fail Unusual {} }
+  while @byte().is_digit() { @at += digits.leading(@word_at(@at)).1 }
+}
+
+inline fn Cursor.skip_number(edit self) {
+  if @byte() == '-' { @at += 1 }
+  if @byte() == '0' { @at += 1 } else { @skip_digits() }
+  if @byte() == '.' {
+    @at += 1
+    @skip_digits()
+  }
+
+  if @byte() is 'e' | 'E' {
+    @at += 1
+    if @byte() is '+' | '-' { @at += 1 }
+    @skip_digits()
+  }
+}
+
+pub fn Cursor.float(edit self) -> F64 {
+  @skip_spaces()
+  start = @at
+  @skip_number()
+  if @text[start..@at].to_float() is some(number) and number.is_finite() { return number }
+  fail Unusual {}
+}
+
+pub inline fn Cursor.skip_value(edit self) {
+  if @accept('"') {
+    _ = @end_string()
+  } else if @byte() is '0'..='9' | '-' {
+    @skip_number()
+  } else {
+    @skip_other_value()
+  }
+}
+
+simd fn Cursor.skip_other_value(edit self) fails Unusual {
+  if @byte() == '[' { return @each_item((edit cursor) => cursor.skip_value()) }
+  if @byte() == '{' { return @each_member((edit cursor, _) => cursor.skip_value()) }
+  word = ["null", "true", "false"].first_where(each => @text[@at..].starts_with(each))
+    else fail Unusual {}
+  @at += word.size
+}
