@@ -13,11 +13,16 @@ pub data Features { shapes: Batch = Batch(), names: Names = Names() }
 // `property` is the one that names a district, or none for a mask.
 pub type Reader {
   property: Text?,
-  pub features: Features = Features {},
+  features: Features = Features {},
   rings: RingReader = RingReader(),
 }
 
 pub fn Reader.new(take property: Text?) -> Reader { Reader { property } }
+
+pub fn Reader.finish(take self) -> Features {
+  @features.shapes.shrink_to_fit()
+  take @features
+}
 
 // Reads one feature. If that fails, none of it is kept.
 pub fn Reader.read(edit self, edit cursor: Cursor) {

@@ -3,9 +3,8 @@ import ./samples { Author, Contents, contents_of, plain_contents }
 const properties: List<Text?> = [none, "name", "id"]
 
 // Returns none unless the text is one feature that the fast path accepts.
-fn fast_read(feature: [u8], property: Text?) -> Features? {
-  text = concat([feature, " ".repeat(64)])
-  var cursor = Cursor(text), reader = Reader(property)
+fn fast_read(text: [u8], property: Text?) -> Features? {
+  var cursor = Cursor(text, is_partial: false), reader = Reader(property)
   reader.read(edit cursor) catch _ {
     expect reader.features == Features {}
     return none

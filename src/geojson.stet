@@ -25,6 +25,11 @@ pub fn read_mask(source: [u8]) -> List<Shape> {
   shapes
 }
 
+// Whether this is valid JSON whose type is FeatureCollection. It doesn't look at the features.
+pub fn is_collection(source: [u8]) -> Bool {
+  (json.parse(source).at("type").text() == "FeatureCollection") catch _ { false }
+}
+
 fn name_of(feature: Node, property: Str) -> Text {
   var name = feature.at("properties").at(property)
   if property == "id" and not name.has_value() { name = feature.at("id") }

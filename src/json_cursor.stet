@@ -12,9 +12,16 @@ const max_depth = 32
 const max_members = 2000
 
 // `keys` has a hash of each name so far in the objects that are open.
-pub type Cursor { pub readonly text: [u8], pub at: Size = 0, depth: Size = 0, keys: List<u32> = [] }
+pub type Cursor {
+  pub readonly text: [u8],
+  is_partial: Bool,
+  pub at: Size = 0,
+  depth: Size = 0,
+  keys: List<u32> = [],
+}
 
-pub fn Cursor.new(text: [u8]) -> Cursor { Cursor { text } }
+// `is_partial` says that more text may follow this.
+pub fn Cursor.new(text: [u8], is_partial: Bool) -> Cursor { Cursor { text, is_partial } }
 
 // Moves to the start of a value, as if nothing were around it.
 pub fn Cursor.restart(edit self, at: Size) {
@@ -23,7 +30,7 @@ pub fn Cursor.restart(edit self, at: Size) {
 }
 
 // Whether a failure here could be just because the text stops short.
-pub fn Cursor.is_near_end(self) -> Bool { @at + 32 > @text.size }
+pub fn Cursor.may_lack_text(self) -> Bool { @is_partial and @at + 32 > @text.size }
 
 // Returns the next byte, or 0 at the end.
 pub inline fn Cursor.byte(self) -> u8 { @text.get(@at) else 0 }
@@ -102,7 +109,7 @@ pub inline fn Cursor.each_member(edit self, visit: fn(edit Cursor, [u8]) fails U
 pub inline fn Cursor.tries(edit self, attempt: fn(edit Cursor) fails Unusual) -> Bool {
   (at, depth) = (@at, @depth)
   attempt(edit self) catch e {
-    if @is_near_end() { fail e }
+    if @may_lack_text() { fail e }
     (@at, @depth) = (at, depth)
     return false
   }

@@ -1,14 +1,16 @@
 // The command: it reads the files that it's given, plans the map and saves the picture.
 import cli
 import io
+import parallel
 import printf
 import system
 import ./allotment { PeoplePerDot }
 import ./atlas { Atlas }
+import ./collection
 import ./counts { Counts }
 import ./dot_map { DotMap }
-import ./geojson { Shape }
 import ./legend
+import ./names { Names }
 import ./paint
 import ./palette
 import ./png
@@ -41,9 +43,10 @@ type Failure = bad_input(Text) | cannot_start(Text) | cannot_write(Text)
 
 fn bad_input(file: cli.File, problem: Str) -> Failure { :bad_input("{file.text()}: {problem}") }
 
-fn read_text(file: cli.File) -> Text {
+fn read_counts(file: cli.File) -> Counts {
   bytes = io.read(file.path()) catch e { fail Failure.cannot_start("{e}") }
-  bytes.into_text() else fail bad_input(file, "it isn't UTF-8 text")
+  text = bytes.utf8() else fail bad_input(file, "{collection.NotText {}}")
+  counts.read(text) catch e { fail bad_input(file, "{e}") }
 }
 
 fn warn(message: Str) { io.print_error("dotmap: warning: {message}") }
@@ -60,29 +63,54 @@ fn refuse_to_overwrite_input(options: Options) {
   }
 }
 
-// Either gap would draw a map that's missing people, with nothing to show it.
-fn refuse_unmatched(options: Options, named: Map<Text, List<Shape>>, table: Counts) {
-  for district in 0..table.size() {
-    name = table.name(district)
-    if not named.has(name) {
-      fail bad_input(options.districts, "district \"{name}\" has no outline")
-    }
+fn read_features(file: cli.File, property: Text?) -> (List<Batch>, List<Names>) {
+  parts = collection.read(file.path(), property) catch e {
+    fail if e is io.Error(_) { Failure.cannot_start("{e}") } else { bad_input(file, "{e}") }
   }
 
-  for name, _ in named {
-    if table.find(name) is none {
-      fail bad_input(options.counts, "district \"{name}\" has no row")
-    }
+  var batches = List<Batch>(), named = List<Names>()
+  for part in take parts {
+    batches.push(take part.shapes)
+    named.push(take part.names)
   }
+
+  (batches, named)
+}
+
+// Returns the district that each name belongs to. A gap on either side would draw a map that's
+// missing people, with nothing to show it.
+fn match_names(options: Options, take named: List<Names>, table: Counts) -> List<List<u32>> {
+  nobody = u32(table.size())
+  owners = parallel.map(named, part => {
+    var next: Size = 0
+    List.filled_by(part.size(), at => {
+      district = table.find(part.at(at), next) else return nobody
+      next = district + 1
+      u32(district)
+    })
+  })
+
+  var is_named = List.filled(table.size() + 1, false)
+  for districts in owners {
+    for district in districts { is_named[district] = true }
+  }
+
+  if is_named[..nobody].find(false) is some(district) {
+    fail bad_input(options.districts, "district \"{table.name(district)}\" has no outline")
+  }
+
+  for part, districts in owners {
+    at = districts.find(nobody) else continue
+    fail bad_input(options.counts, "district \"{named[part].at(at).utf8_lossy()}\" has no row")
+  }
+
+  owners
 }
 
 fn add_masks(files: [cli.File], mask: atlas.Mask, edit placed: Atlas) {
   for file in files {
-    source = read_text(file)
-    var batch = Batch()
-    all = geojson.read_mask(source) catch e { fail bad_input(file, "{e}") }
-    for shape in all { batch.add_loose(0, shape) }
-    is_on_map = placed.add_mask([batch], mask) catch e { fail bad_input(file, "{e}") }
+    (batches, _) = read_features(file, none)
+    is_on_map = placed.add_mask(batches, mask) catch e { fail bad_input(file, "{e}") }
 
     // That usually means that it's in other coordinates than the districts.
     if not is_on_map { warn("{file.text()}: none of it is on the map") }
@@ -90,19 +118,11 @@ fn add_masks(files: [cli.File], mask: atlas.Mask, edit placed: Atlas) {
 }
 
 fn read_outlines(options: Options, table: Counts) -> Atlas {
-  file = options.districts
-  source = read_text(file)
-  named = geojson.read_districts(source, table.property) catch e { fail bad_input(file, "{e}") }
-  refuse_unmatched(options, named, table)
-  var batch = Batch(), owners = List<u32>()
-  for name, parts in named {
-    for shape in parts { batch.add_loose(owners.size, shape) }
-    owners.push(u32(table.find(name) else panic("each outline has a row")))
-  }
-
+  (batches, named) = read_features(options.districts, table.property)
+  owners = match_names(options, named, table)
   units: projection.Units = if options.planar { :planar } else { :degrees }
-  var placed = Atlas([batch], [owners], table.size(), units, options.size) catch e {
-    fail bad_input(file, "{e}")
+  var placed = Atlas(batches, owners, table.size(), units, options.size) catch e {
+    fail bad_input(options.districts, "{e}")
   }
 
   add_masks(options.lakes, :lake, edit placed)
@@ -125,8 +145,7 @@ fn legend_text(map: DotMap) -> Text {
 
 fn run(options: Options) {
   refuse_to_overwrite_input(options)
-  source = read_text(options.counts)
-  table = counts.read(source) catch e { fail bad_input(options.counts, "{e}") }
+  table = read_counts(options.counts)
   colors = palette.choose(table.groups, options.color) catch e {
     fail Failure.cannot_start("--color: {e}")
   }

@@ -4,6 +4,7 @@ import server/scenarios {
   CommandResult, check_all_or_nothing, read_file, read_file_bytes, run_command, write_file,
 }
 import ./decoding { chunks_of }
+import ./geojson
 
 const two_squares = `{"type":"FeatureCollection","features":[`
   + `{"type":"Feature","properties":{"name":"West"},`

@@ -77,6 +77,12 @@ pub fn Batch.add_loose(edit self, feature: Size, take shape: Shape) {
   @loose.push((shape, bounds))
 }
 
+pub fn Batch.shrink_to_fit(edit self) {
+  @entries.shrink_to_fit()
+  @rings.shrink_to_fit()
+  @steps.shrink_to_fit()
+}
+
 pub data Mark { entries: Size, rings: Size, steps: Size, loose: Size }
 
 pub fn Batch.mark(self) -> Mark {

@@ -1,0 +1,186 @@
+// Reads a GeoJSON file on all cores, without ever holding the whole of its text.
+//
+// Each core takes a piece of a FeatureCollection, and guesses where its first feature starts. A
+// guess is only trusted if the piece before ends at that very place. Any other kind of file, and
+// any mistake, goes to geojson.stet.
+import cores
+import io
+import ./features { Features, Reader }
+import ./geojson
+import ./json_cursor { Cursor, Unusual }
+
+pub data NotText {}
+
+NotText is Shown {
+  fn text(self) -> Text { "it isn't UTF-8 text" }
+}
+
+// A piece is read through a window, which is small enough to stay in a core's cache.
+data Sizes { piece: Size = 1 << 20, window: Size = 1 << 18 }
+
+// `property` is the one that names a district, or none for a mask.
+pub fn read(path: Path, property: Text?) -> List<Features> {
+  file = io.open(path)
+  stat = file.stat()
+  is_large = stat.kind is :file and stat.size > Sizes {}.piece
+  if is_large {
+    found = file.fail_if_changed(() => {
+      read_pieces(stat.size, property, Sizes {}, (at, edit into) => file.read_at(at, edit into))
+    }) catch io.Error { reason: :changed, .. } {
+      none
+    }
+
+    if take found is some(parts) { return parts }
+  }
+
+  bytes = file.read_all()
+  found = if is_large { none } else { read_in_memory(bytes, property, Sizes {}) }
+  found else [read_any(bytes, property)]
+}
+
+fn read_in_memory(bytes: [u8], property: Text?, sizes: Sizes) -> List<Features>? {
+  read_pieces(bytes.size, property, sizes, (at, edit into) => {
+    part = bytes[at..].first_items(into.size)
+    into[..part.size].copy_from(part)
+    part.size
+  })
+}
+
+fn read_any(bytes: [u8], property: Text?) -> Features {
+  if bytes.utf8() is none { fail NotText {} }
+  var found = Features {}
+  if property is some(wanted) {
+    for name, parts in geojson.read_districts(bytes, wanted) {
+      for shape in parts { found.shapes.add_loose(found.names.size(), shape) }
+      found.names.push(name)
+    }
+  } else {
+    for shape in geojson.read_mask(bytes) { found.shapes.add_loose(0, shape) }
+  }
+
+  found
+}
+
+const max_opening_size = 1 << 16
+
+// `read_at` fills a buffer from a place in the text, and returns how much it read.
+fn read_pieces<E: Copy>(
+  size: Size,
+  property: Text?,
+  sizes: Sizes,
+  read_at: concurrent fn(Size, edit [u8]) -> Int fails E,
+) -> List<Features>? {
+  var envelope = List.filled(min(size, max_opening_size), u8(0))
+  envelope.truncate(read_at(0, edit envelope))
+  start = try first_feature(envelope)
+  envelope.truncate(start)
+
+  ranges = List.filled_by((size - start).ceil_div(sizes.piece), number => {
+    Range { from: start + number * sizes.piece, to: min(start + (number + 1) * sizes.piece, size) }
+  })
+
+  guesses = cores.map(ranges, range => read_piece(range, property, sizes.window, read_at))
+  var parts = List<Features>(), ending = Ending.next(start)
+  for number, guess in take guesses {
+    :next(from) = ending else break
+    range = Range { from, to: ranges[number].to }
+    if range.from >= range.to { continue }
+    checked = if guess?.first == from {
+      guess
+    } else {
+      read_piece(range, property, sizes.window, read_at)
+    }
+
+    Piece { first, features: found, ending: piece_ending } = try checked
+    if first != from { return none }
+    parts.push(found)
+    ending = piece_ending
+  }
+
+  :closed(end) = ending else return none
+  envelope.grow_by(size - end, 0)
+  envelope.truncate(start + read_at(end, edit envelope[start..]))
+  if geojson.is_collection(envelope) { parts } else { none }
+}
+
+// Returns where the first item of the text's "features" starts.
+fn first_feature(opening: [u8]) -> Size? {
+  var outer = Cursor(opening, is_partial: true), start: Size? = none
+  if opening.starts_with("\u{feff}") { outer.at = 3 }
+
+  // The search always ends by failing, whether or not it has found them.
+  outer.each_member((edit cursor, key) => {
+    if key != "features".bytes { return cursor.skip_value() }
+    if cursor.accept('[') and cursor.peek() == '{' { start = cursor.at }
+    fail Unusual {}
+  }) catch _ {}
+
+  start
+}
+
+// A piece has the features that start in its range.
+data Range { from: Size, to: Size }
+data Piece { first: Size, features: Features, ending: Ending }
+
+// Where the next piece's first feature is, or the bracket that ends them all.
+type Ending = next(Size) | closed(Size)
+
+// Takes the first brace that reads as a feature to be the start. Returns none if there's no such
+// brace, or if something after it can't be read.
+fn read_piece<E>(
+  range: Range,
+  property: Text?,
+  usual_window: Size,
+  read_at: fn(Size, edit [u8]) -> Int fails E,
+) -> Piece? {
+  var reader = Reader(property), buffer = List<u8>(), window = usual_window
+  var first: Size? = none, at = range.from
+  loop {
+    // The last feature runs on past the range, but seldom by much.
+    (base, wanted) = (at, min(window, max(range.to - at, 0) + window / 16))
+    buffer.grow_to(wanted, 0)
+    size = read_at(base, edit buffer[..wanted])
+    var cursor = Cursor(buffer[..size], is_partial: size == wanted)
+    loop {
+      if first is none {
+        at += cursor.text[at - base..].find_or_end('{')
+        if at >= range.to { return none }
+      }
+
+      cursor.restart(at - base)
+      ending = read_next(edit cursor, edit reader, first is none, base, range.to) catch _ {
+        if cursor.may_lack_text() { break }
+        if first is not none or at == base + size { return none }
+        at += 1
+        continue
+      }
+
+      start = first else at
+      if ending is some(end) {
+        return Piece { first: start, features: reader.finish(), ending: end }
+      }
+
+      (first, at) = (start, base + cursor.at)
+    }
+
+    if at == base { window *= 2 }
+  }
+}
+
+// Reads the next feature of a piece, or else returns its ending. The cursor's text is from `base`.
+fn read_next(
+  edit cursor: Cursor,
+  edit reader: Reader,
+  is_first: Bool,
+  base: Size,
+  to: Size,
+) -> Ending? {
+  if not is_first {
+    if cursor.peek() == ']' { return :closed(base + cursor.at) }
+    cursor.pass(',')
+    if cursor.peek() == '{' and base + cursor.at >= to { return :next(base + cursor.at) }
+  }
+
+  reader.read(edit cursor)
+  none
+}

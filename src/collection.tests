@@ -1,0 +1,49 @@
+import ./samples { Author, contents_of, plain_contents }
+
+const properties: List<Text?> = [none, "name", "id"]
+
+data Division { piece: u16, window: u8 }
+
+fn Division.sizes(self) -> Sizes {
+  Sizes { piece: 40 + @piece % 2000, window: 16 + Int(@window) }
+}
+
+test "however a file is divided, it's read as the plain reader does" (
+  seed: u32,
+  division: Division,
+) {
+  var author = Author(seed)
+  (text, property) = (author.collection(), properties[seed % 3])
+  parts = read_in_memory(text, property, division.sizes()) else panic("it's valid")
+  expect contents_of(parts, property) == plain_contents(text, property)
+  expect contents_of([read_any(text, property)], property) == plain_contents(text, property)
+}
+
+test "a damaged file is declined, or read as the plain reader does" (
+  seed: u32,
+  division: Division,
+) {
+  var author = Author(seed)
+  (text, property) = (author.collection(), properties[seed % 3])
+  for _ in 0..5 {
+    damaged = author.damaged(text)
+    parts = read_in_memory(damaged, property, division.sizes()) else continue
+    expect contents_of(parts, property) == plain_contents(damaged, property)
+  }
+}
+
+test "what's around the features is checked" {
+  opening = `{"type":"FeatureCollection","features":[{"type":"Feature","geometry":null}`
+  expect read_in_memory("\u{feff}" + opening + "]}\n", none, Sizes {}) is not none
+  closing = each("", "]", ",]}", "]}}", `],"features":[]}`, `],"a":tru}`)
+  expect read_in_memory(opening + closing, none, Sizes {}) is none
+  expect read_in_memory(opening.replace("Collection", "s") + "]}", none, Sizes {}) is none
+}
+
+const example: Str = embed "../example/districts.geojson"
+
+test "the example is read in pieces" {
+  parts =
+    read_in_memory(example, "name", Sizes { piece: 5000, window: 2000 }) else panic("it's valid")
+  expect parts.size == 10 and contents_of(parts, "name") == plain_contents(example, "name")
+}
