@@ -79,7 +79,15 @@ fn read_pieces<E: Copy>(
     Range { from: start + number * sizes.piece, to: min(start + (number + 1) * sizes.piece, size) }
   })
 
-  guesses = cores.map(ranges, range => read_piece(range, property, sizes.window, read_at))
+  // With `cores.map` here, every loop in the program would test whether it has to yield.
+  guesses = cores.fold(
+    ranges,
+    :in_order,
+    List<Piece?>(),
+    range => read_piece(range, property, sizes.window, read_at),
+    (edit all, take guess) => all.push(guess),
+  )
+
   var parts = List<Features>(), ending = Ending.next(start)
   for number, guess in take guesses {
     :next(from) = ending else break
