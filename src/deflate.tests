@@ -1,11 +1,13 @@
 import ./decoding { expect_zlib }
-import ./plain_deflate
+import ./plain_deflate { Piece }
 
 fn compress_bytes(input: [u8]) -> Piece {
   var changes = List<Change>(), encoded = rle.Encoded()
   rle.encode(input, edit changes)
   encoded.add(changes, input.size)
-  piece = compress(encoded)
+  var compressor = Compressor(), bytes = List<u8>()
+  checksum = compressor.compress(encoded, edit bytes)
+  piece = Piece { bytes, checksum }
   expect piece == plain_deflate.compress(input)
   piece
 }

@@ -5,10 +5,12 @@ const max_code_length = 15
 // Bits to write, lowest first.
 pub data Bits { value: u64, count: u8 }
 
-pub const no_bits = Bits { value: 0, count: 0 }
+const no_bits = Bits { value: 0, count: 0 }
 
 pub inline fn Bits.then(self, later: Bits) -> Bits {
-  Bits { value: @value | (later.value << @count), count: @count + later.count }
+  require Int(@count) + later.count < 64
+
+  Bits { value: @value | (later.value <<% @count), count: @count + later.count }
 }
 
 // Returns each symbol's code. One that has no uses gets no bits, and two or more must have some.
@@ -16,10 +18,13 @@ pub simd fn codes_for(uses_by_symbol: [u32]) -> List<Bits> {
   var symbols = List<Size>(), weights = List<u32>()
   symbols.reserve(uses_by_symbol.size)
   weights.reserve(uses_by_symbol.size)
-  for symbol, weight in uses_by_symbol {
-    if weight == 0 { continue }
-    symbols.push(symbol)
-    weights.push(weight)
+  for first in 0..uses_by_symbol.size by 16 {
+    if uses_by_symbol.slice(first, first + 16) is some(block) and block == [u32(0); 16] { continue }
+    for at, weight in uses_by_symbol[first..].first_items(16) {
+      if weight == 0 { continue }
+      symbols.push(first + at)
+      weights.push(weight)
+    }
   }
 
   // The codes are numbered as RFC 1951 does, in section 3.2.2.

@@ -1,5 +1,7 @@
 // The plain compressor, which goes byte by byte. The fast one has to write the same bits.
-import ./deflate { Checksum, Piece }
+import ./deflate { Checksum }
+
+pub data Piece { bytes: List<u8>, checksum: Checksum }
 
 const min_repeat = 3
 const max_repeat = 258

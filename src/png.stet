@@ -36,6 +36,9 @@ pub type Encoder {
   pub readonly bottom: Size,
   width: Size,
   strip: rle.Encoded = rle.Encoded(),
+  last_strip: rle.Encoded = rle.Encoded(),
+  last: Section = Section {},  // The last strip's chunk.
+  compressor: deflate.Compressor = deflate.Compressor(),
   section: Section = Section {},
 }
 
@@ -53,10 +56,18 @@ pub fn Encoder.add_row(edit self, changes: [Change], width: Size, padding: u8) {
 }
 
 fn Encoder.end_strip(edit self) {
-  piece = deflate.compress(@strip)
+  // In the margins and the enlarged legend, most strips are the same as the last.
+  if @strip != @last_strip {
+    @last.bytes.clear()
+    start = begin_chunk("IDAT", edit @last.bytes)
+    @last.checksum = @compressor.compress(@strip, edit @last.bytes)
+    end_chunk(start, edit @last.bytes)
+  }
+
+  @section.bytes.extend(@last.bytes)
+  @section.checksum = @section.checksum.followed_by(@last.checksum)
+  swap(edit @strip, edit @last_strip)
   @strip.clear()
-  add_chunk("IDAT", piece.bytes, edit @section.bytes)
-  @section.checksum = @section.checksum.followed_by(piece.checksum)
 }
 
 pub fn Encoder.finish(take self) -> Section {
@@ -106,8 +117,20 @@ fn Layout.header(self) -> List<u8> {
 }
 
 fn add_chunk(kind: Str, body: [u8], edit bytes: List<u8>) {
-  bytes.put_be32(u32(body.size))
-  bytes.extend(kind)
+  start = begin_chunk(kind, edit bytes)
   bytes.extend(body)
-  bytes.put_be32(crc.crc32(crc.crc32(0, kind), body))
+  end_chunk(start, edit bytes)
+}
+
+// Returns where the chunk starts. Its size is filled in when it ends.
+fn begin_chunk(kind: Str, edit bytes: List<u8>) -> Size {
+  start = bytes.size
+  bytes.put_be32(0)
+  bytes.extend(kind)
+  start
+}
+
+fn end_chunk(start: Size, edit bytes: List<u8>) {
+  bytes.store_be32(start, u32(bytes.size - start - 8))
+  bytes.put_be32(crc.crc32(0, bytes[start + 4..]))
 }
