@@ -1,7 +1,8 @@
 // Paints what lies under a row's dots: land, masks and borders.
+import hint
 import ./land { Label, Span, first_district }
 import ./palette { Backdrop }
-import ./rle { Change, byte_of, change }
+import ./rle { Change, change }
 
 const land_color = Backdrop.land.index()
 const border_color = Backdrop.border.index()
@@ -50,11 +51,10 @@ pub simd fn with_borders(above: [Span], spans: [Span], edit changes: [Change]) -
     pen.put(x, if is_border(left, label) { border_color } else { color }, edit changes)
     pen.put(x + 1, if x + 1 < end { color } else { pen.color }, edit changes)
 
-    if (pen.color == land_color) & (above[upper].label == label) {
-      matched = paint_matching(above[upper + 1..], spans[lower + 1..], edit changes[pen.count..])
+    if above[upper].label == label and pen.color == color {
+      matched = pen.paint_matching(above[upper..], spans[lower..], edit changes)
       upper += matched
       lower += matched
-      pen.count += 2 * matched
     }
 
     left = spans[lower].label
@@ -66,18 +66,39 @@ pub simd fn with_borders(above: [Span], spans: [Span], edit changes: [Change]) -
   pen.count
 }
 
-// Most of a row has the same districts as the one above, in the same order. Each of those is a
-// border and then land. Returns how many there are before the rows differ.
-inline fn paint_matching(above: [Span], spans: [Span], edit changes: [Change]) -> Size {
+// Most of a row has the same labels as the one above, in the same order. Given two spans that match
+// and are painted, this paints the next ones that do, and returns how many those are.
+simd fn Pen.paint_matching(
+  edit self,
+  above: [Span],
+  spans: [Span],
+  edit changes: [Change],
+) -> Size {
+  require above.size > 1, spans.size > 1
+
+  hint.no_inline()
   limit = min(above.size, spans.size) - 1
-  for at in 0..limit {
+  var count = @count, at: Size = 1, label = spans[0].label
+  while at < limit and above[at].label == spans[at].label {
     (upper, lower) = (above[at], spans[at])
-    land_start = max(Int(upper.start), Int(lower.start) + 1)
-    if upper.label != lower.label or lower.label < first_district { return at }
-    if land_start >= above[at + 1].start or land_start >= spans[at + 1].start { return at }
-    changes[2 * at + 1] = change(land_start, land_color)
-    changes[2 * at] = change(min(upper.start, lower.start), border_color)
+    inner_start = max(Int(upper.start), Int(lower.start) + 1)
+    if inner_start >= above[at + 1].start or inner_start >= spans[at + 1].start { break }
+    edit pair = changes[count..count + 2]
+    if label >= first_district and lower.label >= first_district {
+      pair[0] = change(min(upper.start, lower.start), border_color)
+      pair[1] = change(inner_start, land_color)
+      count += 2
+    } else if is_unmasked(label) & is_unmasked(lower.label) {
+      break
+    } else {
+      pair[0] = change(lower.start, color_of(lower.label))
+      count += 1
+    }
+
+    label = lower.label
+    at += 1
   }
 
-  limit
+  self = Pen { count, color: color_of(label) }
+  at - 1
 }

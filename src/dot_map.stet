@@ -5,11 +5,12 @@ import ./allotment { Demand, PeoplePerDot, Scale }
 import ./counts { Counts }
 import ./dots { Dots }
 import ./land { Land }
+import ./ranking { Ranking }
 import ./sieve { Sieve }
 
 pub type DotMap {
   pub readonly land: Land,
-  pub readonly sieve: Frozen<Sieve>,
+  pub readonly ranking: Ranking,
   pub readonly counts: Counts,
   pub readonly dots: Dots,
   pub readonly requested: PeoplePerDot,
@@ -21,7 +22,7 @@ pub fn plan(
   take surveyed: Land,
   take counts: Counts,
   requested: PeoplePerDot,
-  take sieve: Frozen<Sieve>,
+  sieve: Sieve,
 ) -> DotMap {
   require surveyed.room.size == counts.size()
 
@@ -38,7 +39,7 @@ pub fn plan(
     district => allotment.share_dots(counts.residents(district), scale.people_per_dot),
   )
 
-  DotMap { land: surveyed, sieve, counts, dots: chosen, requested, scale }
+  DotMap { land: surveyed, ranking: sieve.ranking, counts, dots: chosen, requested, scale }
 }
 
 // Returns a CSV of each district's room and dots, so that the map can be checked against its data.

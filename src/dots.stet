@@ -3,49 +3,30 @@
 // The ranking is so even that a district's dots all have ranks below a number that its density
 // predicts. So the sieve lists just the keys below that, and they're sorted. A district goes to
 // scatter.stet if its list turns out short, or would take too much memory.
+import hint
+import masks
 import parallel
 import sorted/numbers
 import ./land { Land, Strip, first_district }
-import ./ranking { Key, key_of, tile_area, tile_side }
+import ./ranking { Key, Ranking, key_of, tile_area }
 import ./scatter { Band }
 import ./sieve { Catch, Mesh, Sieve }
 
 // A district has a slot for each group. A pixel has a dot if its key is at most the last slot's,
 // and the dot belongs to the first slot whose key it doesn't exceed. `ranks` is one more than the
-// highest rank that has a dot, or 0 if the district has none.
+// highest rank that has a dot, or 0 if the district has none. If it `is_listed`, the strips'
+// `lists` have the keys of all its dots.
 pub type Dots {
   pub readonly group_totals: List<Int>,
   pub readonly ranks: List<u32>,
   keys: List<Key>,
   groups: List<u8>,
+  is_listed: List<Bool>,
+  lists: List<KeyList>,
 }
 
 inline fn Dots.slots_of(self, district: Size) -> ([Key], [u8]) {
   (@keys.chunk(district, @group_totals.size), @groups.chunk(district, @group_totals.size))
-}
-
-// `keys` ends with this much padding, so that a district's slots can be compared as one vector.
-const lanes = 8
-
-// Returns the group that has a dot on the pixel with this key, whose rank is below the district's
-// `ranks`.
-pub inline fn Dots.group_at(self, district: u32, key: Key) -> u8? {
-  slots = @group_totals.size
-  first = district * slots
-  var slot = 0
-  if slots <= lanes {
-    block = @keys[first..first + lanes]
-    var reaching = u32(1) << slots
-    for k in 0..lanes {
-      reaching |= if key <= block[k] { u32(1) << k } else { 0 }
-    }
-
-    slot = reaching.trailing_zeros()
-  } else {
-    slot = @keys[first..first + slots].partition_point(last => last < key)
-  }
-
-  if slot < slots { @groups[first + slot] } else { none }
 }
 
 pub inline fn Dots.each_band(self, district: Size, visit: fn(Band)) {
@@ -55,6 +36,130 @@ pub inline fn Dots.each_band(self, district: Size, visit: fn(Band)) {
   for slot, last in keys {
     if first <= last { visit(Band { group: groups[slot], first: u32(first), last }) }
     first = Int(last) + 1
+  }
+}
+
+// A dot as one number. From the top, its bytes are its row within a strip, its x and its group.
+pub type Dot = u32
+
+// Lists a strip's dots, in no particular order.
+pub simd fn Dots.list_strip(
+  self,
+  ranking: Ranking,
+  strip: Strip,
+  number: Size,
+  edit found: List<Dot>,
+) {
+  var unlisted = List<Key>()
+  found.clear()
+  for at, parcel in strip.parcels {
+    if strip.parcels.get(at + 4) is some(later) {
+      @keys.prefetch(later.district * @group_totals.size)
+      @groups.prefetch(later.district * @group_totals.size)
+    }
+
+    label = u16(at + first_district)
+    if @is_listed[parcel.district] {
+      @add_dots(
+        ranking,
+        parcel.district,
+        @lists[number].of_label(label),
+        u16(strip.top),
+        edit found,
+      )
+    } else {
+      list_by_pixels(ranking, strip, label, @ranks[parcel.district], edit unlisted)
+      @add_dots(ranking, parcel.district, unlisted, u16(strip.top), edit found)
+    }
+  }
+}
+
+// This many slots are compared as one vector.
+const lanes = 8
+
+// Adds those of a district's keys that have dots. Their rows are within 256 of `top`.
+simd fn Dots.add_dots(
+  self,
+  ranking: Ranking,
+  district: u32,
+  listed: [Key],
+  top: u16,
+  edit found: List<Dot>,
+) {
+  hint.no_inline()
+  (lasts, groups) = @slots_of(district)
+  first = found.size
+  found.grow_by(listed.size, 0)
+  edit added = found[first..first + listed.size]
+  final = lasts.size - 1
+  count = if lasts.size <= lanes and @keys[district * lasts.size..].slice(0, lanes) is some(block) {
+    // The vector goes on into the next district's slots, so the search stops at this one's last.
+    stop = u32(1) << final
+    keep_dots(ranking, listed, lasts[final], top, edit added, key => {
+      var reaching = stop
+      for k in 0..lanes {
+        reaching |= if key <= block[k] { u32(1) << k } else { 0 }
+      }
+
+      groups[reaching.trailing_zeros()]
+    })
+  } else {
+    keep_dots(ranking, listed, lasts[final], top, edit added, key => {
+      groups[lasts[..final].partition_point(last => last < key)]
+    })
+  }
+
+  found.truncate(first + count)
+}
+
+inline fn keep_dots(
+  ranking: Ranking,
+  listed: [Key],
+  last: Key,
+  top: u16,
+  edit kept: [Dot],
+  group_of: fn(Key) -> u8,
+) -> Size {
+  var count: Size = 0
+  for key in listed {
+    (x, y) = ranking.pixel_of(key)
+    kept[count] = (u32(u8.wrap(y -% top)) << 24) | (u32(x) << 8) | group_of(key)
+    count += Int(key <= last)
+  }
+
+  count
+}
+
+inline fn list_by_pixels(
+  ranking: Ranking,
+  strip: Strip,
+  label: u16,
+  limit: u32,
+  edit keys: List<Key>,
+) {
+  keys.clear()
+  highest = u16(limit - 1)
+  for y in strip.top..strip.bottom() {
+    strip.each_run(
+      label,
+      y,
+      run => ranking.each_tile(run.y, run.start, run.end, (_, ranks, tile_rank) => {
+        var at: Size = 0
+        while ranks.slice(at, at + 64) is some(block) {
+          var low = masks.bitmask_x64(k => block[k] <= highest)
+          while low != 0 {
+            keys.push(key_of(block[masks.first_set_bit(low)], tile_rank))
+            low = masks.clear_first_set_bit(low)
+          }
+
+          at += 64
+        }
+
+        for rank in ranks[at..] {
+          if rank <= highest { keys.push(key_of(rank, tile_rank)) }
+        }
+      }),
+    )
   }
 }
 
@@ -77,12 +182,13 @@ pub fn choose(
 
   batch = min(count / 64 + 1, districts_per_batch)
   slots = batch * group_count
-  var keys = List.filled(count * group_count + lanes, Key(0))
+  var keys = List.filled(count * group_count, Key(0))
   var groups = List.filled(keys.size, u8(0))
-  var totals = List.filled(count.ceil_div(batch), List<Int>())
+  var totals = List.filled(count.ceil_div(batch), List<Int>()), is_listed = List.filled(count, true)
   parallel.each_index(totals.size, k => {
     edit batch_keys = keys.chunk_up_to(k, slots)
     edit batch_groups = groups.chunk_up_to(k, slots)
+    edit batch_is_listed = is_listed.chunk_up_to(k, batch)
     var listed = List<Key>(), sums = List.filled(group_count, 0)
     for at, edit ranks_used in ranks.chunk_up_to(k, batch) {
       district = k * batch + at
@@ -100,6 +206,7 @@ pub fn choose(
       if listed.size >= shares.sum() {
         deal(edit listed, shares, edit slot_keys, edit slot_groups)
       } else {
+        batch_is_listed[at] = false
         bands = scatter.choose_bands(sieve.ranking, surveyed.usable(district), shares)
         for slot in 0..group_count {
           band = bands[min(slot, bands.size - 1)]
@@ -114,7 +221,7 @@ pub fn choose(
   })
 
   group_totals = List.filled_by(group_count, group => totals.sum(sums => sums[group]))
-  Dots { group_totals, ranks, keys, groups }
+  Dots { group_totals, ranks, keys, groups, is_listed, lists }
 }
 
 // A district's keys are listed if it's within either of these.
@@ -131,7 +238,7 @@ fn ranks_to_list(dots: Size, room: Size, parcels: Size) -> u32 {
 }
 
 // Returns a mesh for each of the strip's labels, from each district's number of ranks.
-pub fn meshes_for(strip: Strip, ranks: [u32]) -> List<Mesh> {
+fn meshes_for(strip: Strip, ranks: [u32]) -> List<Mesh> {
   List.filled_by(first_district + strip.parcels.size, label => {
     Mesh(
       if label < first_district { 0 } else { ranks[strip.parcels[label - first_district].district] }
@@ -146,23 +253,16 @@ inline fn KeyList.of_label(self, label: Size) -> [Key] { @keys[@starts[label]..@
 
 simd fn list_keys(sieve: Sieve, strip: Strip, ranks: [u32]) -> KeyList {
   meshes = meshes_for(strip, ranks)
-  var found = List<(Key, u16)>(), starts = List.filled(meshes.size + 1, u32(0)), caught = Catch()
-  for y in strip.top..strip.bottom() {
-    sieve.sift(y, strip.row(y), meshes, edit caught)
-    (pixel_ranks, tile_ranks) = (sieve.ranking.ranks_in_row(y), sieve.ranking.tile_ranks_in_row(y))
-    for spot in caught.found() {
-      key = key_of(pixel_ranks[spot.x % tile_side], tile_ranks[spot.x / tile_side])
-      found.push((key, spot.label))
-      starts[spot.label] += 1
-    }
-  }
+  var starts = List.filled(meshes.size + 1, u32(0)), caught = Catch()
+  for y in strip.top..strip.bottom() { sieve.sift(y, strip.row(y), meshes, edit caught) }
 
   // Each start begins at its label's end, and moves back as the keys are filled in.
+  for spot in caught.found() { starts[spot.label] += 1 }
   for label in 0..meshes.size { starts[label + 1] += starts[label] }
-  var keys = List.filled(found.size, Key(0))
-  for (key, label) in found {
-    starts[label] -= 1
-    keys[starts[label]] = key
+  var keys = List.filled(caught.found().size, Key(0))
+  for spot in caught.found() {
+    starts[spot.label] -= 1
+    keys[starts[spot.label]] = spot.key
   }
 
   KeyList { keys, starts }

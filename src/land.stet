@@ -84,23 +84,26 @@ pub inline fn Land.places_of(self, district: Size) -> [Place] {
   @places[@place_starts[district]..@place_starts[district + 1]]
 }
 
-// Returns a district's usable land, by rows, and from left to right in each.
+// Visits the land that has this label in row y, from left to right.
+pub inline fn Strip.each_run(self, label: Label, y: Size, visit: fn(Run)) {
+  (spans, parcel) = (@row(y), @parcels[label - first_district])
+  if parcel.room == 0 { return }
+  var at = spans.partition_point(span => span.start < parcel.left)
+  while spans[at].start < parcel.right {
+    if spans[at].label == label {
+      visit(Run { y: u16(y), start: spans[at].start, end: spans[at + 1].start })
+    }
+
+    at += 1
+  }
+}
+
+// Returns a district's usable land, by rows.
 pub fn Land.usable(self, district: Size) -> List<Run> {
   var runs = List<Run>()
   for place in @places_of(district) {
     strip = @strips[place.strip]
-    parcel = strip.parcels[place.label - first_district]
-    for y in strip.top..strip.bottom() {
-      spans = strip.row(y)
-      var at = spans.partition_point(span => span.start < parcel.left)
-      while spans[at].start < parcel.right {
-        if spans[at].label == place.label {
-          runs.push(Run { y: u16(y), start: spans[at].start, end: spans[at + 1].start })
-        }
-
-        at += 1
-      }
-    }
+    for y in strip.top..strip.bottom() { strip.each_run(place.label, y, run => runs.push(run)) }
   }
 
   runs

@@ -151,7 +151,7 @@ fn run(options: Options) {
   }
 
   surveyed = read_outlines(options, table).survey()
-  map = dot_map.plan(surveyed, table, options.people_per_dot, Frozen.of(Sieve(Ranking())))
+  map = dot_map.plan(surveyed, table, options.people_per_dot, Sieve(Ranking()))
   warn_of_landless(map)
 
   style = paint.Style { palette: colors, has_borders: not options.no_borders }

@@ -1,17 +1,17 @@
 // Paints the picture a row at a time, as its changes of color: the map, with the legend below it.
 import colors { Color }
+import hint
 import masks
 import ./backdrop
 import ./dot_map { DotMap }
-import ./dots
-import ./land { Strip, first_district }
+import ./dots { Dot }
+import ./land { Strip }
 import ./legend { Panel }
 import ./palette { Backdrop }
 import ./png
-import ./ranking { key_of, tile_area, tile_side }
+import ./ranking { tile_area }
 import ./rle { Change, byte_of, change, position_of }
 import ./scan { Run }
-import ./sieve { Catch, Mesh }
 
 pub data Style { palette: List<Color>, has_borders: Bool }
 
@@ -53,20 +53,20 @@ pub fn Picture.section(self, number: Size) -> png.Section {
 // Changes are copied this many at a time.
 const lanes = 16
 
-// Paints rows of the map from the top down. `meshes` and `is_crowded` are for the strip that the
-// last row was in. That row is the first `count` of `changes`, and the other lists are scratch
-// space.
+// Paints rows of the map from the top down. `dots`, their `row_starts` and `is_crowded` are for the
+// strip that the last row was in. That row is the first `count` of `changes`, and the other lists
+// are scratch space.
 type Brush {
   has_borders: Bool,
   strip: Size = 0,
   strip_bottom: Size = 0,
-  meshes: List<Mesh> = [],
+  dots: List<Change> = [],
+  row_starts: [u32; 257] = [0; 257],
   is_crowded: Bool = false,
   changes: List<Change> = [],
   count: Size = 0,
   ground: List<Change> = [],
-  caught: Catch = Catch(),
-  dots: List<Change> = [],
+  unsorted: List<Dot> = [],
   pixels: List<u8> = [],
 }
 
@@ -92,11 +92,10 @@ fn Brush.paint(edit self, map: DotMap, y: Size) {
     rle.encode(@pixels, edit @changes)
     @count = @changes.size
   } else {
-    map.sieve.sift(y, spans, @meshes, edit @caught)
-    color_dots(map, strip, y, @caught, edit @dots)
+    in_row = @dots[@row_starts[y - strip.top]..@row_starts[y - strip.top + 1]]
     @ground[ground_count..ground_count + lanes].fill(Change.max_value())
-    @changes.grow_to(ground_count + 2 * @dots.size + lanes, 0)
-    @count = overlay(@ground[..ground_count + lanes], @dots, edit @changes)
+    @changes.grow_to(ground_count + 2 * in_row.size + lanes, 0)
+    @count = overlay(@ground[..ground_count + lanes], in_row, edit @changes)
     if position_of(@changes[@count - 1]) == map.land.frame.width { @count -= 1 }
   }
 }
@@ -108,17 +107,44 @@ const cost_of_a_span = 400
 fn Brush.enter_strip(edit self, map: DotMap, number: Size) {
   strip = map.land.strips[number]
   (@strip, @strip_bottom) = (number, strip.bottom())
-  @meshes = dots.meshes_for(strip, map.dots.ranks)
-
-  var ranked_area = 0
-  for at, parcel in strip.parcels {
-    ranked_area += Int(parcel.room) * @meshes[first_district + at].ranks
-  }
-
+  ranked_area = strip.parcels.sum(parcel => Int(parcel.room) * map.dots.ranks[parcel.district])
   area = (strip.bottom() - strip.top) * map.land.frame.width
   cost_by_pixels = (area + cost_of_a_span * strip.spans.size) * (map.counts.groups.size + 1)
   @is_crowded = ranked_area / tile_area * cost_of_a_dot > cost_by_pixels
+  if not @is_crowded { @list_dots(map) }
 }
+
+// Sorts the strip's dots by the low byte of x, then the high byte, and then the row.
+simd fn Brush.list_dots(edit self, map: DotMap) {
+  map.dots.list_strip(map.ranking, map.land.strips[@strip], @strip, edit @unsorted)
+  @dots.grow_to(@unsorted.size, 0)
+  var starts = [[u32(0); 256]; 3]
+  for dot in @unsorted {
+    for place in 0..3 {
+      _ = count_one(edit starts[place][u8.wrap(dot >> (8 + 8 * place))])
+    }
+  }
+
+  for edit row in starts {
+    var total: u32 = 0
+    for edit start in row { total += replace(edit start, total) }
+  }
+
+  edit sorted = @dots[..@unsorted.size]
+  edit spare = @unsorted[..]
+  for dot in spare { sorted[count_one(edit starts[0][u8.wrap(dot >> 8)])] = dot }
+  for dot in sorted { spare[count_one(edit starts[1][u8.wrap(dot >> 16)])] = dot }
+  for dot in spare {
+    sorted[count_one(edit starts[2][dot >> 24])] = (dot & 0xff_ffff) + first_group_color
+  }
+
+  @row_starts[1..].copy_from(starts[2])
+}
+
+const first_group_color = palette.group_index(0)
+
+// Returns the count as it was. A strip has too few pixels for it to wrap.
+inline fn count_one(edit count: u32) -> u32 { replace(edit count, count +% 1) }
 
 fn paint_every_pixel(map: DotMap, strip: Strip, y: Size, edit pixels: [u8]) {
   spans = strip.row(y)
@@ -126,48 +152,49 @@ fn paint_every_pixel(map: DotMap, strip: Strip, y: Size, edit pixels: [u8]) {
     :district(district) = strip.cover_of(span.label) else continue
     run = Run { y: u16(y), start: span.start, end: spans[at + 1].start }
     map.dots.each_band(district, band => {
-      band.paint(map.sieve.ranking, run, palette.group_index(band.group), edit pixels)
+      band.paint(map.ranking, run, palette.group_index(band.group), edit pixels)
     })
-  }
-}
-
-// Lists each spot that has a dot, with its color.
-simd fn color_dots(map: DotMap, strip: Strip, y: Size, caught: Catch, edit colored: List<Change>) {
-  ranking = map.sieve.ranking
-  (ranks, tile_ranks) = (ranking.ranks_in_row(y), ranking.tile_ranks_in_row(y))
-  colored.clear()
-  for spot in caught.found() {
-    key = key_of(ranks[spot.x % tile_side], tile_ranks[spot.x / tile_side])
-    group =
-      map.dots.group_at(strip.parcels[spot.label - first_district].district, key) else continue
-    colored.push(change(spot.x, palette.group_index(group)))
   }
 }
 
 // Merges dots into the ground's changes, and returns how many changes that makes. The last may be
 // just past the row. The ground ends with a vector of padding, and has none of the dots' colors.
 simd fn overlay(ground: [Change], colored: [Change], edit changes: [Change]) -> Size {
-  var used: Size = 0, count: Size = 0
+  hint.no_inline()
+  var used: Size = 0, count: Size = 0, beside_last = Change.max_value()
   for dot in colored {
-    loop {
-      block = ground[used..used + lanes]
-      changes[count..count + lanes].copy_from(block)
-      reached = masks.bitmask_x16(k => block[k] <= (dot | 255)).count_ones()
-      used += reached
-      count += reached
-      if reached < lanes { break }
+    // The ground has at most two changes that the dot replaces: at it, and just after it.
+    (at_dot, after_dot) = (dot & ~u32(255), (dot & ~u32(255)) + 256)
+    while ground[used + lanes - 1] <= (after_dot | 255) {
+      _ = copy_lanes(ground[used..], edit changes[count..])
+      used += lanes - 2
+      count += lanes - 2
     }
 
-    x = position_of(dot)
-    count -= Int(position_of(changes[count - 1]) == x)
+    block = copy_lanes(ground[used..], edit changes[count..])
+    used += masks.bitmask_x16(k => block[k] <= (after_dot | 255)).count_ones()
+    count += masks.bitmask_x16(k => block[k] < at_dot).count_ones()
+
+    // A dot that's beside the last replaces the change back to the ground, or else it's the same
+    // run.
+    count -= Int((dot ^ beside_last) < 256)
     changes[count] = dot
-    count += Int(count == 0 or byte_of(changes[count - 1]) != byte_of(dot))
-    used += Int(position_of(ground[used]) == x + 1)
-    changes[count] = change(x + 1, byte_of(ground[used - 1]))
+    count += Int(dot != beside_last)
+    changes[count] = after_dot | byte_of(ground[used - 1])
     count += 1
+    beside_last = after_dot | byte_of(dot)
   }
 
   rest = ground[used..ground.size - lanes]
   changes[count..count + rest.size].copy_from(rest)
   count + rest.size
+}
+
+inline fn copy_lanes(from: [Change], edit to: [Change]) -> [Change; lanes] {
+  require from.size >= lanes, to.size >= lanes
+
+  var block = [Change(0); lanes]
+  for k in 0..lanes { block[k] = from[k] }
+  for k in 0..lanes { to[k] = block[k] }
+  block
 }

@@ -3,9 +3,10 @@ import ./allotment
 import ./counts { Counts }
 import ./land { Cover }
 import ./outlines { Outlines }
-import ./plain { Corner, World, cover_at, pixels_where, rectangle, small_frame }
+import ./plain { Corner, World, cover_at, pixels_where, rectangle, runs_of, small_frame }
 import ./ranking { Ranking }
-import ./scan { Frame }
+import ./scan { Frame, Point, Polygon }
+import ./scatter
 import ./sieve { Sieve }
 
 fn counts_of(districts: [List<Int>]) -> Counts {
@@ -13,13 +14,14 @@ fn counts_of(districts: [List<Int>]) -> Counts {
   counts.read("id,a,b,c\n" + rows.join(""))
 }
 
-// Paints each row both from the sieve and pixel by pixel, which have to agree.
+// Paints each row both from a list of dots and pixel by pixel, which have to agree.
 fn rows_of(map: DotMap, has_borders: Bool) -> List<List<u8>> {
   var brush = Brush { has_borders }
   List.filled_by(map.land.frame.height, y => {
     brush.paint(map, y)
     changes = copy brush.row()
     brush.is_crowded = not brush.is_crowded
+    if y == map.land.strips[brush.strip].top { brush.list_dots(map) }
     brush.paint(map, y)
     expect brush.row() == changes
 
@@ -42,7 +44,7 @@ fn plain_backdrop(covers: [List<Cover>], x: Int, y: Int) -> Backdrop {
 }
 
 test "the backdrop matches a look at each pixel's neighbors" {
-  sieve = Frozen.of(Sieve(Ranking()))
+  sieve = Sieve(Ranking())
   nobody = counts_of(List.filled(3, List.filled(3, 0)))
   for seed in 0..400 {
     var rng = random.new(seed)
@@ -65,7 +67,7 @@ test "borders run between districts, but not around masks or over dots" {
     outlines.survey(),
     counts_of([[0, 0, 0], [0, 600, 0], [0, 0, 0]]),
     100,
-    Frozen.of(Sieve(Ranking())),
+    Sieve(Ranking()),
   )
   expect rows_of(map, true).map(row => row.map(pixel => " .+~^?abc"[pixel]).utf8_lossy()) == [
     "          ",
@@ -131,7 +133,7 @@ fn random_world(edit rng: random.Rng) -> World {
 // The worlds come from seeds, so that they can share one ranking.
 test "each district shows exactly its dots, on its own land, at the least scale that fits" {
   set_time_limit(120s)
-  sieve = Frozen.of(Sieve(Ranking()))
+  sieve = Sieve(Ranking())
   var raised = 0
   for seed in 0..1500 {
     var rng = random.new(seed)
@@ -143,4 +145,91 @@ test "each district shows exactly its dots, on its own land, at the least scale 
   }
 
   expect 300 < raised < 1200  // Both kinds of map were tried.
+}
+
+// Paints as the program first did: each layer over the last, and each band over its land.
+fn plain_rows(outlines: Outlines, map: DotMap) -> List<List<u8>> {
+  frame = outlines.frame
+  var layers = List.filled_by(outlines.districts.size, at => {
+    (Cover.district(u32(at)), outlines.districts[at].flat_map(part => runs_of(part, frame)))
+  })
+
+  layers.sort_by_int(((_, runs)) => scan.area(runs))
+  for park in outlines.parks { layers.insert(0, (:park, runs_of(park, frame))) }
+  for lake in outlines.lakes { layers.insert(0, (:lake, runs_of(lake, frame))) }
+  var covers = List.filled(frame.height, List.filled(frame.width, Cover.outside))
+  for (cover, runs) in reverse layers {
+    for run in runs { covers[run.y][run.start..run.end].fill(cover) }
+  }
+
+  var rows = List.filled_by(frame.height, y => {
+    List.filled_by(frame.width, x => plain_backdrop(covers, x, y).index())
+  })
+
+  for district in 0..outlines.districts.size {
+    usable = map.land.usable(district)
+    shares = allotment.share_dots(map.counts.residents(district), map.scale.people_per_dot)
+    for band in scatter.choose_bands(map.ranking, usable, shares) {
+      for run in usable {
+        band.paint(map.ranking, run, palette.group_index(band.group), edit rows[run.y])
+      }
+    }
+  }
+
+  rows
+}
+
+// Its sides are multiples of 8, so it often ends just where a strip does.
+fn random_part(edit rng: random.Rng, side: Int) -> Polygon {
+  (left, top) = (8 * rng.below(36), 8 * rng.below(16))
+  if rng.below(2) == 0 {
+    return rectangle(left, top, left + side, top + 8 * rng.between(1, side / 8))
+  }
+
+  ring = List.filled_by(7, _ => Point {
+    x: left * 256 + rng.below(side * 256),
+    y: top * 256 + rng.below(side * 256),
+  })
+
+  Polygon { rings: [ring] }
+}
+
+test "a map of several strips and tiles, with few groups or many, matches the plain painter" {
+  set_time_limit(120s)
+  sieve = Sieve(Ranking())
+  for seed in 0..24 {
+    var rng = random.new(seed)
+    outlines = Outlines {
+      frame: Frame { width: 300, height: 140 },
+      districts: List.filled_by(
+        12,
+        _ => List.filled_by(2, _ => random_part(edit rng, [16, 128][rng.below(2)])),
+      ),
+      lakes: List.filled_by(3, _ => random_part(edit rng, 24)),
+      parks: List.filled_by(3, _ => random_part(edit rng, 24)),
+    }
+
+    surveyed = outlines.survey()
+    groups = [1, 6, 8, 11][seed % 4]
+    var text = "id" + List.filled_by(groups, group => ",g{group}").join("")
+    for district, room in surveyed.room {
+      most = Int(room) / groups / [1, 10, 100][rng.below(3)]
+      text.add(
+        "\nd{district}" + List.filled_by(groups, _ => ",{rng.between(most / 2, most)}").join("")
+      )
+    }
+
+    map = dot_map.plan(surveyed, counts.read(text), 1, sieve)
+    expect rows_of(map, true) == plain_rows(outlines, map)
+  }
+}
+
+test "a crowded district that ends just above a strip has no dots in it" {
+  outlines = Outlines {
+    frame: Frame { width: 40, height: 70 },
+    districts: [[rectangle(0, 0, 40, 64)]],
+  }
+
+  map = dot_map.plan(outlines.survey(), counts_of([[2000, 0, 0]]), 1, Sieve(Ranking()))
+  expect rows_of(map, true) == plain_rows(outlines, map)
 }

@@ -13,7 +13,7 @@ const signature: [u8; 8] = [0x89, 'P', 'N', 'G', '\r', '\n', 0x1a, '\n']
 const strip_bytes = 1 << 18
 
 // A section is one core's job.
-const max_strips_per_section = 32
+const max_strips_per_section = 64
 const min_sections = 32
 const sections_at_once = 32
 

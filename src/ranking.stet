@@ -6,13 +6,19 @@
 pub const tile_side = 256
 pub const tile_area = tile_side * tile_side
 
-// The tile holds each of the ranks 0 to 65,535 once, by rows.
-pub type Ranking { tile: List<u16> } where tile.size == tile_area
+// The tile holds each of the ranks 0 to 65,535 once, by rows. `cells` says where each one is.
+pub type Ranking { tile: List<u16>, cells: List<u16> }
+  where tile.size == tile_area, cells.size == tile_area
 
 // It's written by blue_noise.stet.
 const saved_tile: [u8] = embed "blue_noise.bin"
 
-pub fn Ranking.new() -> Ranking { Ranking { tile: saved_tile.load_le16s(rank => rank) } }
+pub fn Ranking.new() -> Ranking {
+  tile = saved_tile.load_le16s(rank => rank)
+  var cells = List.filled(tile_area, u16(0))
+  for cell, rank in tile { cells[rank] = u16(cell) }
+  Ranking { tile, cells }
+}
 
 // A pixel's place in the order. No two pixels have the same key.
 //
@@ -22,6 +28,12 @@ pub fn Ranking.new() -> Ranking { Ranking { tile: saved_tile.load_le16s(rank => 
 pub type Key = u32
 
 pub inline fn key_of(rank: u16, tile_rank: u16) -> Key { (u32(rank) << 16) | tile_rank }
+
+// Returns the x and y of the pixel that has this key.
+pub inline fn Ranking.pixel_of(self, key: Key) -> (u16, u16) {
+  (cell, tile) = (@cells[key >> 16], @cells[key & 0xffff])
+  (tile % tile_side * tile_side + cell % tile_side, tile / tile_side * tile_side + cell / tile_side)
+}
 
 // Returns the ranks of the map's row y, which repeat from tile to tile.
 pub inline fn Ranking.ranks_in_row(self, y: Size) -> [u16] { @tile.chunk(y % tile_side, tile_side) }

@@ -31,6 +31,7 @@ test "a run is visited once, and each key leads back to its own pixel" {
         key = Int(key_of(rank, tile_rank))
         (cell, tile) = (cell_of[key / 65_536], cell_of[key % 65_536])
         expect (tile % 256 * 256 + cell % 256, tile / 256 * 256 + cell / 256) == (x, y)
+        expect ranking.pixel_of(u32(key)) == (u16(x), u16(y))
         x += 1
       }
     })

@@ -1,6 +1,7 @@
 // Finds the pixels of a row whose ranks are low, and jumps over the rest.
-import ./land { Label, Span }
-import ./ranking { Ranking, tile_area, tile_side }
+import hint
+import ./land { Span }
+import ./ranking { Key, Ranking, key_of, tile_area, tile_side }
 
 // Level 0 passes the ranks below 32. The later ones go on through 48, 64 and 96 to the whole tile.
 const levels = 23
@@ -45,47 +46,83 @@ fn TileRow.measure(edit self, ranks: [u16]) {
   }
 }
 
-pub data Spot { x: u16, label: Label }
+pub data Spot { key: Key, label: u32 }
 
-// The part of a span from its first pixel that may pass.
-data Lead { x: u16, end: u16, label: Label }
+// What's left of a span, from its next pixel that may pass.
+data Lead { x: u16, end: u16, label: u32 }
 
-// The spots that were last found, and room to find more.
-pub type Catch { leads: List<Lead> = [], spots: List<Spot> = [], count: Size = 0 }
+// The first `count` spots have been found, and `leads` is scratch space.
+pub type Catch { spots: List<Spot> = [], count: Size = 0, leads: List<Lead> = [] }
 
 pub fn Catch.new() -> Catch { Catch {} }
 
 pub inline fn Catch.found(self) -> [Spot] { @spots[..@count] }
 
-// Finds each pixel of row y that passes its label's mesh, from left to right. Whether one passes
-// can't be predicted, so both loops store every item, and only count the ones that do.
+// Adds each pixel of row y that passes its label's mesh, in no particular order.
 pub simd fn Sieve.sift(self, y: Size, spans: [Span], meshes: [Mesh], edit caught: Catch) {
   row = @rows[y % tile_side]
-  ranks = @ranking.ranks_in_row(y)
+  for at in 0..levels * tile_side by cache_line { @rows[(y + 1) % tile_side].gaps.prefetch(at) }
+
   caught.leads.grow_to(spans.size, Lead { x: 0, end: 0, label: 0 })
-  edit leads = caught.leads[..spans.size]
-  var lead_count: Size = 0
+  var lead_count = row.find_leads(spans, meshes, edit caught.leads)
+  (ranks, tile_ranks) = (@ranking.ranks_in_row(y), @ranking.tile_ranks_in_row(y))
+  while lead_count > 0 {
+    if caught.spots.size < caught.count + lead_count {
+      caught.spots.grow_by(lead_count + 1024, Spot { key: 0, label: 0 })
+    }
+
+    edit spots = caught.spots[caught.count..caught.count + lead_count]
+    (found, left) =
+      row.follow(ranks, tile_ranks, meshes, edit caught.leads[..lead_count], edit spots)
+    caught.count += found
+    lead_count = left
+  }
+}
+
+const cache_line = 64
+
+// Whether a pixel passes can't be predicted. So this and `follow` store every item, and count only
+// the ones that they keep. An x that wraps is never kept.
+simd fn TileRow.find_leads(self, spans: [Span], meshes: [Mesh], edit leads: [Lead]) -> Size {
+  require leads.size >= spans.size
+
+  hint.no_inline()
+  var count: Size = 0
   for at in 0..spans.size - 1 {
     (Span { start, label }, end) = (spans[at], spans[at + 1].start)
     mesh = meshes[label]
-    x = Int(start) + row.gaps[mesh.offset + start % tile_side]
-    leads[lead_count] = Lead { x: u16(min(x, end)), end, label }
-    lead_count += Int((x < end) & (row.lowest_rank < mesh.ranks))
+    gap = Int(@gaps[mesh.offset + start % tile_side])
+    x = if @lowest_rank < mesh.ranks { start + gap } else { Int(end) }
+    leads[count] = Lead { x: u16.wrap(x), end, label }
+    count += Int(u64(x) < u64(end))
   }
 
-  var count: Size = 0
-  for lead in leads[..lead_count] {
-    mesh = meshes[lead.label]
-    gaps = row.gaps[mesh.offset..mesh.offset + tile_side]
-    caught.spots.grow_to(count + lead.end - lead.x, Spot { x: 0, label: 0 })
-    edit spots = caught.spots[..]
-    var x: Size = lead.x
-    while x < lead.end {
-      spots[count] = Spot { x: u16(x), label: lead.label }
-      count += Int(ranks[x % tile_side] < mesh.ranks)
-      x += 1 + Int(gaps[(x + 1) % tile_side])
-    }
+  count
+}
+
+// Tests each lead's first pixel, and moves it on. Returns how many passed, and how many leads
+// remain.
+simd fn TileRow.follow(
+  self,
+  ranks: [u16],
+  tile_ranks: [u16],
+  meshes: [Mesh],
+  edit leads: [Lead],
+  edit spots: [Spot],
+) -> (Size, Size) {
+  require ranks.size == tile_side, tile_ranks.size == tile_side, spots.size == leads.size
+
+  hint.no_inline()
+  var found: Size = 0, left: Size = 0
+  for at in 0..leads.size {
+    Lead { x, end, label } = leads[at]
+    (mesh, rank) = (meshes[label], ranks[x % tile_side])
+    spots[found] = Spot { key: key_of(rank, tile_ranks[x / tile_side]), label }
+    found += Int(rank < mesh.ranks)
+    next = Int(x) + 1 + @gaps[mesh.offset + (Int(x) + 1) % tile_side]
+    leads[left] = Lead { x: u16.wrap(next), end, label }
+    left += Int(u64(next) < u64(end))
   }
 
-  caught.count = count
+  (found, left)
 }
