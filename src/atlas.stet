@@ -109,10 +109,24 @@ pub fn Atlas.survey(take self) -> Land {
     top
   })
 
+  // A batch is freed once the lowest of its layers has been scanned.
+  var lowest = List.filled(@batches.size, u16(0))
+  for layer, top in tops {
+    for placement in @placements_of(layer) {
+      lowest[placement.batch] = max(lowest[placement.batch], top)
+    }
+  }
+
   layers = Layers { frame: @view.frame, districts: @districts, lakes: @lakes, tops }
-  survey.survey(layers, (layer, edit scanner) => {
-    for placement in @placements_of(layer) { @scan(placement, edit scanner) }
+  survey.survey(layers, edit self, Atlas.scan_layer, (edit source, row) => {
+    for at, top in lowest {
+      if top < row { source.batches[at] = Batch() }
+    }
   })
+}
+
+fn Atlas.scan_layer(self, layer: Size, edit scanner: Scanner) {
+  for placement in @placements_of(layer) { @scan(placement, edit scanner) }
 }
 
 simd fn Atlas.scan(self, placement: Placement, edit scanner: Scanner) {

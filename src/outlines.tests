@@ -12,7 +12,7 @@ pub data Outlines {
 }
 
 pub fn Outlines.survey(self, sizes: Sizes = Sizes {}) -> Land {
-  all = @districts + (@lakes + @parks).map(mask => List.filled(1, mask))
+  var all = @districts + (@lakes + @parks).map(mask => List.filled(1, mask))
   tops = all.map(polygons => {
     ys = polygons.flat_map(
       polygon => polygon.rings.flat_map(ring => ring.map(point => Int(point.y)))
@@ -21,7 +21,13 @@ pub fn Outlines.survey(self, sizes: Sizes = Sizes {}) -> Land {
   })
 
   layers = Layers { frame: @frame, districts: @districts.size, lakes: @lakes.size, tops }
-  survey.survey(layers, (layer, edit scanner) => {
-    for polygon in all[layer] { scanner.add_polygon(polygon) }
-  }, sizes)
+  survey.survey(
+    layers,
+    edit all,
+    (source, layer, edit scanner) => {
+      for polygon in source[layer] { scanner.add_polygon(polygon) }
+    },
+    (edit _, _) => {},
+    sizes,
+  )
 }

@@ -22,7 +22,7 @@ pub fn rectangle(left: Int, top: Int, right: Int, bottom: Int) -> Polygon {
 pub fn runs_of(polygon: Polygon, frame: Frame) -> List<Run> {
   var scanner = Scanner(frame)
   scanner.add_polygon(polygon)
-  scanner.runs
+  scanner.runs().map(run => scan.unpack(run))
 }
 
 // Counts the edges that a ray crosses as it goes left from the pixel's center.

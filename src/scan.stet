@@ -3,6 +3,8 @@
 // A pixel belongs to a polygon if its center is inside. A center that's exactly on an edge goes to
 // the side that's to its right, or below it. All of the arithmetic is exact, so two polygons that
 // share an edge have no pixel in common and no gap between them.
+import hint
+import cpu/simd512
 import sorted/numbers
 
 // Points are in fixed point, with this many steps to a pixel. y grows downward.
@@ -36,9 +38,17 @@ pub fn Run.length(self) -> Size { @end - @start }
 
 pub fn area(runs: [Run]) -> Size { runs.sum(run => run.length()) }
 
-// A row times 65,536, plus one more than the first pixel whose center isn't to the left of an edge
-// that crosses that row. So its low half is never 0.
-type Crossing = u32
+// A Run in one word, so that vectors can hold it. From the bottom, it has 16 bits of start, 16 of
+// end and then y.
+pub type PackedRun = u64
+
+pub inline fn unpack(run: PackedRun) -> Run {
+  Run { y: y_of(run), start: start_of(run), end: end_of(run) }
+}
+
+pub inline fn start_of(run: PackedRun) -> u16 { u16.wrap(run) }
+pub inline fn end_of(run: PackedRun) -> u16 { u16.wrap(run >> 16) }
+pub inline fn y_of(run: PackedRun) -> u16 { u16.wrap(run >> 32) }
 
 // A ring's edges are worked out this many at a time.
 pub const lanes = 8
@@ -63,30 +73,45 @@ pub inline fn Points.pad_with(edit self, point: Size) {
 // This counts enough of the padding's empty edges to fill whole vectors.
 pub inline fn Points.edges(self) -> Size { @count.round_up(lanes) }
 
-// Is given a polygon's rings, and then adds its pixels that are in the frame to `runs`. Those go by
-// rows, and from left to right in each.
+// Is given a polygon's rings, and then adds its pixels that are in the frame to its runs. Those go
+// by rows, and from left to right in each.
+//
+// Where an edge crosses a row, its *crossing* is one more than the first pixel whose center isn't
+// to its left, so it's never 0. A row seldom has over four. So in place of a sort, each row shifts
+// its crossings into one word, and only those that fall out of the top go in `overflow`, after
+// their row.
 pub type Scanner {
-  pub readonly frame: Frame,
-  pub runs: List<Run> = [],
-
-  // The polygon's crossings so far are the first `count`, and are in rows top..bottom.
-  crossings: List<Crossing> = [],
+  frame: Frame,
+  first_row: Size,  // No polygon has a pixel above it, so `rows` start there.
+  found: List<PackedRun>,
   count: Size = 0,
+
+  // The polygon's crossings so far are in the rows top..bottom.
+  rows: List<u64> = [],
+  overflow: List<u32> = [],
   top: Int = max_side,
   bottom: Int = 0,
 
   // The rest is scratch space, which is kept from one polygon to the next.
   source: Points = Points {},
   ring: Points = Points {},
-  firsts: List<u64> = [],
-  steps: List<u64> = [],
-  heights: List<i32> = [],
-  rows: List<u64> = [],
-  overflow: List<Crossing> = [],
-  columns: List<u16> = [],
+  edges: Edges = Edges {},
+  crossings: List<u16> = [],
 }
 
-pub fn Scanner.new(frame: Frame) -> Scanner { Scanner { frame } }
+// The runs are written over what's in `buffer`.
+pub fn Scanner.new(
+  frame: Frame,
+  first_row: Size = 0,
+  take buffer: List<PackedRun> = [],
+) -> Scanner {
+  Scanner { frame, first_row, found: buffer }
+}
+
+pub fn Scanner.runs(self) -> edit [PackedRun] { @found[..@count] }
+
+// Returns a list that begins with the runs.
+pub fn Scanner.into_buffer(take self) -> List<PackedRun> { take @found }
 
 pub fn Scanner.add_polygon(edit self, polygon: Polygon) {
   for ring in polygon.rings {
@@ -114,9 +139,19 @@ pub fn Scanner.add_polygon(edit self, polygon: Polygon) {
 
 pub inline fn first_center_from(coordinate: Int) -> Int { (coordinate + half_pixel - 1) >> 8 }
 
-inline fn Scanner.make_room(edit self, top: Int, bottom: Int, crossings: Int) {
+inline fn Scanner.reach(edit self, top: Int, bottom: Int) {
   (@top, @bottom) = (min(@top, top), max(@bottom, bottom))
-  if @crossings.size < @count + crossings { @crossings.grow_to(2 * (@count + crossings), 0) }
+  @rows.grow_to(bottom - @first_row + lanes, 0)
+}
+
+// The crossing comes after its row, which is an index into `rows`.
+inline fn shift_in(crossing: u32, edit rows: [u64], edit overflow: List<u32>) {
+  word = rows[crossing >> 16]
+  rows[crossing >> 16] = (word <<% 16) | (crossing & 0xffff)
+  if word >= (1 << 48) {
+    hint.cold_path()
+    overflow.push((crossing & 0xffff_0000) | u32(word >> 48))
+  }
 }
 
 // Walks down an edge as Bresenham's algorithm does, with no division inside the loop.
@@ -133,11 +168,11 @@ fn Scanner.add_edge(edit self, a: Point, b: Point) {
   x_step = (dx * steps_per_pixel).ceil_div(dy)
   excess_step = (-dx * steps_per_pixel).floor_mod(dy)
 
-  @make_room(first_row, end_row, end_row - first_row)
+  @reach(first_row, end_row)
   for row in first_row..end_row {
     // A crossing beside the frame still counts, since it decides what's inside the frame.
-    @crossings[@count] = u32(row * 65_536 + first_center_from(x).clamp(0, @frame.width) + 1)
-    @count += 1
+    column = first_center_from(x).clamp(0, @frame.width)
+    shift_in(u32((row - @first_row) * 65_536 + column + 1), edit @rows, edit @overflow)
     excess += excess_step
     carry = Int(excess >= dy)
     x += x_step - carry
@@ -145,7 +180,7 @@ fn Scanner.add_edge(edit self, a: Point, b: Point) {
   }
 }
 
-// A short edge is walked as a Crossing with 32 bits of fraction, which is as good as exact. Its dy
+// A short edge is walked with 32 bits of fraction, which is as good as exact. Its dy
 // is under 2^15, so it either meets a center or misses it by over 2^-23 of a pixel. Rounding adds
 // up to less than 2^-25, and `nudge` is between the two.
 const max_short_height = 120
@@ -165,141 +200,197 @@ pub inline fn Scanner.add_inner_ring(edit self, fill: fn(edit Points, edit Point
   @walk_ring()
 }
 
-// Since the ring is in the frame, nothing here wraps, apart from a negative step.
+// Each edge's first crossing and the step to its next, in fixed point, and how many it has.
+data Edges {
+  firsts: List<u64> = [],
+  steps: List<u64> = [],
+  heights: List<u32> = [],
+  crossings: List<u32> = [],
+}
+
 simd fn Scanner.walk_ring(edit self) {
+  simd512.enable()
   @ring.pad_with(0)
-  edges = @ring.edges()
-  (xs, ys) = (@ring.xs[..edges + 1], @ring.ys[..edges + 1])
-  if @heights.size < edges {
-    @firsts.grow_to(edges, 0)
-    @steps.grow_to(edges, 0)
-    @heights.grow_to(edges, 0)
-  }
-
-  edit firsts = @firsts[..edges]
-  edit steps = @steps[..edges]
-  edit heights = @heights[..edges]
-  var top = i32(max_side), bottom = i32(0), tallest = i32(0), total = 0
-  for at in 0..edges {
-    (x, y, next_y) = (xs[at], ys[at], ys[at + 1])
-    first_row = (min(y, next_y) +% (half_pixel - 1)) >> 8
-    end_row = (max(y, next_y) +% (half_pixel - 1)) >> 8
-    slope = F64(xs[at + 1] -% x) / F64(next_y -% y)
-    lead = slope * F64(first_row *% steps_per_pixel +% half_pixel -% y)
-    column = (F64(x -% half_pixel) + lead) / F64(steps_per_pixel) + (2.0 - nudge)
-    firsts[at] = to_fixed_point(column) +% (u64.wrap(first_row) <<% 48)
-    steps[at] = to_fixed_point(slope) +% (1 << 48)
-    heights[at] = end_row -% first_row
-    (top, bottom) = (min(top, first_row), max(bottom, end_row))
-    tallest = max(tallest, end_row -% first_row)
-    total = total +% Int(end_row -% first_row)
-  }
-
-  @make_room(top, bottom, total + lanes)
-  @count += walk_short_edges(
-    @firsts[..edges],
-    @steps[..edges],
-    @heights[..edges],
-    edit @crossings[@count..],
-  )
+  (top, bottom, tallest) = @edges.measure(@ring, i32(@first_row))
+  @reach(top, bottom)
+  count = @edges.walk_short(@ring.count)
+  shift_into_rows(@edges.crossings[..count], edit @rows, edit @overflow)
   if tallest <= max_short_height { return }
-  for at in 0..edges {
-    if @heights[at] > max_short_height { @add_edge(@ring.point(at), @ring.point(at + 1)) }
+  for at in 0..@ring.count {
+    if @edges.heights[at] > max_short_height { @add_edge(@ring.point(at), @ring.point(at + 1)) }
   }
 }
 
-// Returns how many crossings there are. Each edge writes a whole vector of them, and the next
-// writes over the excess, so the usual edge takes no branch that depends on its height.
-inline fn walk_short_edges(
-  firsts: [u64],
-  steps: [u64],
-  heights: [i32],
-  edit crossings: [Crossing],
-) -> Size {
-  require firsts.size == heights.size, steps.size == heights.size
+// Returns the ring's first row, its end row and its tallest edge's height. Since it's in the frame,
+// nothing here wraps. A level edge crosses no row, so any slope will do for it.
+inline fn Edges.measure(edit self, ring: Points, first_row: i32) -> (i32, i32, i32) {
+  size = ring.edges()
+  if @heights.size < size {
+    @firsts.grow_to(size, 0)
+    @steps.grow_to(size, 0)
+    @heights.grow_to(size, 0)
+  }
 
-  var count: Size = 0
-  for at, height in heights {
-    if not (0 <= height <= max_short_height) { continue }
-    walk_lanes(firsts[at], steps[at], edit crossings[count..count + lanes])
-    for row in lanes..Int(height) by lanes {
-      first = firsts[at] +% steps[at] *% u64(row)
-      walk_lanes(first, steps[at], edit crossings[count + row..count + row + lanes])
+  var top = [i32(max_side); lanes], bottom = [i32(0); lanes], tallest = [i32(0); lanes]
+  var totals = [u64(0); lanes]
+  for at in 0..size by lanes {
+    (xs, ys) = (ring.xs[at..at + lanes + 1], ring.ys[at..at + lanes + 1])
+    var first_rows = [i32(0); lanes], end_rows = [i32(0); lanes]
+    var slopes = [0.0; lanes], columns = [0.0; lanes]
+    for k in 0..lanes {
+      first_rows[k] = (min(ys[k], ys[k + 1]) +% (half_pixel - 1)) >> 8
+      end_rows[k] = (max(ys[k], ys[k + 1]) +% (half_pixel - 1)) >> 8
+      (top[k], bottom[k]) = (min(top[k], first_rows[k]), max(bottom[k], end_rows[k]))
+      tallest[k] = max(tallest[k], end_rows[k] -% first_rows[k])
     }
 
+    for k in 0..lanes {
+      dy = ys[k + 1] -% ys[k]
+      slopes[k] = F64(xs[k + 1] -% xs[k]) / F64(if dy == 0 { i32(1) } else { dy })
+      lead = slopes[k] * F64(first_rows[k] *% steps_per_pixel +% half_pixel -% ys[k])
+      columns[k] = (F64(xs[k] -% half_pixel) + lead) / F64(steps_per_pixel) + (2.0 - nudge)
+    }
+
+    edit firsts = @firsts[at..at + lanes]
+    edit steps = @steps[at..at + lanes]
+    edit heights = @heights[at..at + lanes]
+    for k in 0..lanes {
+      firsts[k] = to_fixed_point(columns[k]) +% (u64.wrap(first_rows[k] -% first_row) <<% 48)
+    }
+
+    for k in 0..lanes { steps[k] = to_fixed_point(slopes[k]) +% (1 << 48) }
+    for k in 0..lanes { heights[k] = u32.wrap(end_rows[k] -% first_rows[k]) }
+    for k in 0..lanes { totals[k] = totals[k] +% u64(heights[k]) }
+  }
+
+  var total: u64 = 0
+  for k in 0..lanes { total = total +% totals[k] }
+  @crossings.grow_to(Int(total) + lanes, 0)
+  var least = top[0], greatest = bottom[0], height = tallest[0]
+  for k in 0..lanes { least = min(least, top[k]) }
+  for k in 0..lanes { greatest = max(greatest, bottom[k]) }
+  for k in 0..lanes { height = max(height, tallest[k]) }
+  (least, greatest, height)
+}
+
+// Lists the short edges' crossings, each after its row. An edge writes a whole vector of them, and
+// the next writes over the excess, so the usual edge takes no branch that depends on its height.
+simd fn Edges.walk_short(edit self, edges: Size) -> Size {
+  hint.no_inline()
+  (firsts, steps) = (@firsts[..edges], @steps[..edges])
+  edit crossings = @crossings[..]
+  var count: Size = 0
+  for at, height in @heights[..edges] {
+    if height > max_short_height { continue }
+    (first, step) = (firsts[at], steps[at])
+    var precise = [u64(0); lanes], written = count
+    for k in 0..lanes { precise[k] = first +% step *% u64(k) }
     count += height
+    loop {
+      edit block = crossings[written..written + lanes]
+      for k in 0..lanes { block[k] = u32(precise[k] >> 32) }
+      written += lanes
+      if written >= count { break }
+      for k in 0..lanes { precise[k] = precise[k] +% step *% lanes }
+    }
   }
 
   count
 }
 
-inline fn walk_lanes(first: u64, step: u64, edit crossings: [Crossing]) {
-  require crossings.size == lanes
-
-  var precise = [u64(0); lanes]
-  for k in 0..lanes { precise[k] = first +% step *% u64(k) }
-  for k in 0..lanes { crossings[k] = u32(precise[k] >> 32) }
+simd fn shift_into_rows(crossings: [u32], edit rows: [u64], edit overflow: List<u32>) {
+  hint.no_inline()
+  for crossing in crossings { shift_in(crossing, edit rows, edit overflow) }
 }
 
-// A row seldom has over four crossings. So in place of a sort, each row shifts its crossings' low
-// halves into one word, and only those that fall out of the top are sorted.
 pub simd fn Scanner.end_polygon(edit self) {
-  (top, height, count) = (@top, @bottom - @top, @count)
-  (@top, @bottom, @count) = (max_side, 0, 0)
-  if height <= 0 { return }
+  (top, bottom) = (replace(edit @top, max_side), replace(edit @bottom, 0))
+  if top >= bottom { return }
+  if not @overflow.is_empty() { numbers.sort_u32s(edit @overflow) }
 
-  @rows.grow_to(height, 0)
-  @overflow.clear()
-  shift_into_rows(@crossings[..count], u16(top), edit @rows, edit @overflow)
-  if @overflow.size > 2 { numbers.sort_u32s(edit @overflow) }
-
-  @runs.reserve(count / 2)
-  var y = top, used = 0
-  while y < top + height {
-    y += add_simple_rows(edit @rows[y - top..height], u16(y), edit @runs)
-    if y == top + height { break }
-    word = replace(edit @rows[y - top], 0)
-    @columns.clear()
-    @columns.extend(sorted_quarters(word))
-    while @overflow.get(used) is some(crossing) and (crossing >> 16) == y {
-      @columns.push(u16.wrap(crossing))
-      used += 1
-    }
+  most = @count + 2 * (bottom - top) + @overflow.size + lanes
+  if @found.size < most { @found.grow_to(most + 1024, 0) }
+  edit rows = @rows[top - @first_row..bottom - @first_row + lanes]
+  edit found = @found[..]
+  var at: Size = 0, count = @count, used = 0
+  loop {
+    simple = add_simple_rows(rows[at..], top + at, edit found[count..])
+    at += simple
+    count += simple
+    if simple == lanes { continue }
+    if top + at >= bottom { break }
 
     // A closed ring crosses each row an even number of times.
-    if @columns.size > 4 { @columns.sort() }
-    for at in 0..@columns.size by 2 { add_run(u16(y), @columns[at], @columns[at + 1], edit @runs) }
-    y += 1
-  }
-}
+    loop {
+      y = top + at
+      crossings = sorted_quarters(rows[at])
+      if @overflow.get(used) is some(next) and (next >> 16) == y - @first_row {
+        used += merge_overflow(crossings, @overflow[used..], edit @crossings)
+        for pair in 0..@crossings.size by 2 {
+          add_run(y, @crossings[pair], @crossings[pair + 1], edit found, edit count)
+        }
+      } else {
+        add_run(y, crossings[0], crossings[1], edit found, edit count)
+        add_run(y, crossings[2], crossings[3], edit found, edit count)
+      }
 
-inline fn shift_into_rows(
-  crossings: [Crossing],
-  top: u16,
-  edit rows: [u64],
-  edit overflow: List<Crossing>,
-) {
-  for crossing in crossings {
-    edit word = rows[Int(crossing >> 16) - top]
-    if (word >> 48) != 0 { overflow.push((crossing & 0xffff_0000) | u32(word >> 48)) }
-    word = (word <<% 16) | (crossing & 0xffff)
-  }
-}
-
-// Empties rows until one has more than two crossings, and returns how many it did.
-inline fn add_simple_rows(edit rows: [u64], top: u16, edit runs: List<Run>) -> Size {
-  for at in 0..rows.size {
-    word = u32.of(rows[at]) else return at
-    rows[at] = 0
-    (left, right) = in_order(u16.wrap(word), u16(word >> 16))
-    add_run(u16(at + top), left, right, edit runs)
+      at += 1
+      if (rows[at] >> 32) == 0 { break }
+    }
   }
 
-  rows.size
+  rows.fill(0)
+  @overflow.clear()
+  @count = count
 }
 
-inline fn add_run(y: u16, left: u16, right: u16, edit runs: List<Run>) {
-  if left < right { runs.push(Run { y, start: left - 1, end: right - 1 }) }
+// It wraps only for crossings of 0, and that run is never counted.
+inline fn run_between(y: u64, left: u64, right: u64) -> PackedRun {
+  ((y <<% 32) | (right <<% 16) | left) -% 0x1_0001
+}
+
+inline fn add_run(y: Int, left: u16, right: u16, edit runs: [PackedRun], edit count: Size) {
+  runs[count] = run_between(u64(y), left, right)
+  count += Int(left < right)
+}
+
+// Writes a vector of runs, and returns how many rows in a row have just that one.
+inline fn add_simple_rows(rows: [u64], y: Int, edit runs: [PackedRun]) -> Size {
+  require rows.size >= lanes, runs.size >= lanes
+
+  var packed = [u64(0); lanes], words = [u64(0); lanes], others = u32(1) << lanes
+  for k in 0..lanes { words[k] = rows[k] }
+  for k in 0..lanes {
+    (a, b) = (words[k] & 0xffff, words[k] >> 16)
+    packed[k] = run_between(u64(k), min(a, b), max(a, b)) +% (u64(y) <<% 32)
+  }
+
+  for k in 0..lanes {
+    (a, b) = (words[k] & 0xffff, words[k] >> 16)
+    others |= if (a == b) | (b > 0xffff) { u32(1) << k } else { 0 }
+  }
+
+  for k in 0..lanes { runs[k] = packed[k] }
+  others.trailing_zeros()
+}
+
+// Sorts a row's last crossings with its earlier ones, and returns how many of those it had.
+fn merge_overflow(last: [u16; 4], overflow: [u32], edit all: List<u16>) -> Size {
+  all.clear()
+  all.extend(last)
+  for item in overflow {
+    if (item >> 16) != (overflow[0] >> 16) { break }
+    all.push(u16.wrap(item))
+  }
+
+  // Both parts are sorted, so each of the first four only has to be carried through the rest.
+  for first in reverse 0..4 {
+    var carried = all[first]
+    for at in first + 1..all.size { (all[at - 1], carried) = in_order(carried, all[at]) }
+    all[all.size - 1] = carried
+  }
+
+  all.size - 4
 }
 
 inline fn in_order(a: u16, b: u16) -> (u16, u16) { (min(a, b), max(a, b)) }

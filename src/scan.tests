@@ -51,7 +51,7 @@ fn expect_same_as_any_ring(ring: List<Point>) {
   var scanner = Scanner(frame)
   for at, point in ring { scanner.add_edge(point, ring[(at + 1) % ring.size]) }
   scanner.end_polygon()
-  expect scanner.runs == runs_of(Polygon { rings: [ring] }, frame)
+  expect scanner.runs().map(run => unpack(run)) == runs_of(Polygon { rings: [ring] }, frame)
 }
 
 test "an inner ring has the same runs as any other, in each corner of the frame" (seed: u32) {

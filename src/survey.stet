@@ -2,171 +2,208 @@
 //
 // It works down the map in waves. A wave scans the layers that begin in its rows, and then finishes
 // its strips, so only a small part of the layers' runs is in memory at once.
+import hint
 import parallel
 import ./land { Land, Parcel, Span, Strip, first_district }
-import ./scan { Frame, Run, Scanner }
-import ./sweep { Piece, Sweep, Visible }
+import ./scan { Frame, PackedRun, Scanner, end_of, start_of, y_of }
+import ./sweep { Layer, Piece, layer_of, piece_of }
 
 // The layers are numbered: first the districts, then the lakes and then the parks. None has a pixel
 // above its row in `tops`. A layer may have several polygons, and any of those may overlap.
 pub data Layers { frame: Frame, districts: Size, lakes: Size, tops: List<u16> }
 
 // These change only how the work is divided, and tests make them small.
-pub data Sizes { strip_height: Size = 64, wave_strips: Size = 32, max_labels: Size = 1 << 16 }
+pub data Sizes { strip_height: Size = 64, wave_strips: Size = 16, max_labels: Size = 1 << 16 }
 
 const batches_per_wave = 32
 
-// Where layers overlap, the one with the lesser depth shows, or else the earlier. Masks lie over
-// districts, and a district's depth is its area, so that an enclave keeps its land.
-data Layer { number: u32, depth: Int }
-
+// Masks lie over districts, and a district's depth is its area, so that an enclave keeps its land.
 const lake_depth = -2
 const park_depth = -1
 
-inline fn Layer.is_above(self, other: Layer) -> Bool {
-  @depth < other.depth or (@depth == other.depth and @number < other.number)
-}
+// Some layers' runs, and their portions in each strip from `first_strip` on.
+data Batch { first_strip: Size, runs: List<PackedRun>, portions: List<List<Portion>> = [] }
 
-// Some layers' runs in one strip and the row above it. Each portion's runs follow the last one's.
-data Cutting { portions: List<Portion> = [], runs: List<Run> = [] }
-data Portion { layer: Layer, end: Size }
+// A layer's runs start..end are those in one strip and the row above it. They're in the columns
+// left..right, and the middle one starts at `middle`.
+data Portion { layer: Layer, start: Size, end: Size, left: u16, middle: u16, right: u16 }
 
-// `scan_layer` gives one layer's polygons to a scanner.
-pub fn survey(
+// `scan_layer` gives one layer's polygons from the source to a scanner. After each wave, `release`
+// is told a row, and every layer whose top is above that has been scanned.
+pub fn survey<S: Any>(
   layers: Layers,
-  scan_layer: pure fn(Size, edit Scanner),
+  edit source: S,
+  scan_layer: pure fn(S, Size, edit Scanner),
+  release: fn(edit S, Size),
   sizes: Sizes = Sizes {},
 ) -> Land {
-  frame = layers.frame
-  wave_height = sizes.strip_height * sizes.wave_strips
+  (frame, strip_height) = (layers.frame, sizes.strip_height)
+  wave_height = strip_height * sizes.wave_strips
   var waves = List.filled(frame.height.ceil_div(wave_height), List<u32>())
   for number, top in layers.tops {
     if top < frame.height { waves[Int(top) / wave_height].push(u32(number)) }
   }
 
-  var pending = List.filled(frame.height.ceil_div(sizes.strip_height), List<Cutting>())
-  var strips = List<List<Strip>>()
-  for wave in waves {
-    first = strips.size
-    batches = wave.chunks(wave.size / batches_per_wave + 1).list()
-    scanned = parallel.map(batches, batch => {
-      var scanner = Scanner(frame), cuttings = List<Cutting>()
-      for number in batch {
-        scanner.runs.clear()
-        scan_layer(number, edit scanner)
-        layer = Layer { number, depth: layers.depth_of(number, scanner.runs) }
-        cut(layer, edit scanner.runs, first, sizes.strip_height, edit cuttings)
+  var strips = List<Strip>(), live = List<Batch>(), buffers = List<List<PackedRun>>()
+  for wave_number, wave in waves {
+    first = wave_number * sizes.wave_strips
+    end = min(first + sizes.wave_strips, frame.height.ceil_div(strip_height))
+    groups = wave.chunks(wave.size / batches_per_wave + 1).list()
+    var fresh = groups.map(_ => Batch { first_strip: first, runs: buffers.pop() else [] })
+    fresh.parallel_each((at, edit batch) => {
+      var scanner = Scanner(frame, first * strip_height, batch.runs.take())
+      for number in groups[at] {
+        start = scanner.runs().size
+        scan_layer(source, number, edit scanner)
+        batch.add_portions(layers, number, edit scanner.runs()[start..], start, strip_height)
       }
 
-      cuttings
+      batch.runs = scanner.into_buffer()
     })
 
-    for cuttings in take scanned {
-      for at, cutting in take cuttings {
-        if first + at < pending.size { pending[first + at].push(cutting) }
-      }
-    }
+    live.append(fresh)
+    release(edit source, end * strip_height)
 
-    finished = parallel.filled_by(min(sizes.wave_strips, pending.size - first), at => {
-      top = (first + at) * sizes.strip_height
-      rows = gather(pending[first + at], top, min(top + sizes.strip_height, frame.height))
+    finished = parallel.filled_by(end - first, at => {
+      top = (first + at) * strip_height
+      rows = gather(live, first + at, top, min(top + strip_height, frame.height))
       rows.into_strips(u16(frame.width), sizes.max_labels)
     })
 
-    for at in 0..finished.size { pending[first + at] = [] }
-    strips.append(finished)
+    for some_strips in take finished { strips.append(some_strips) }
+    for batch in take live.take() {
+      if batch.first_strip + batch.portions.size > end {
+        live.push(batch)
+      } else {
+        buffers.push(batch.runs)
+      }
+    }
   }
 
-  var all = List<Strip>()
-  for some_strips in take strips { all.append(some_strips) }
-  Land(frame, all, layers.districts)
+  Land(frame, strips, layers.districts)
 }
 
-fn Layers.depth_of(self, number: Size, runs: [Run]) -> Int {
-  if number < @districts { return scan.area(runs) }
+// Cuts up one layer's runs, which start at `offset` among the batch's.
+simd fn Batch.add_portions(
+  edit self,
+  layers: Layers,
+  number: u32,
+  edit runs: [PackedRun],
+  offset: Size,
+  strip_height: Size,
+) {
+  if runs.is_empty() { return }
+
+  // Vectors go through these faster than they could be checked for wrapping, which they can't do.
+  var area: u64 = 0, left = u32.max_value(), right: u32 = 0, disorder: u64 = 0
+  for run in runs {
+    (start, end) = (u32.wrap(run) & 0xffff, u32.wrap(run) >> 16)
+    (area, left, right) = (area +% u64(end -% start), min(left, start), max(right, end))
+  }
+
+  for at in 1..runs.size { disorder |= runs[at] -% runs[at - 1] }
+  if (disorder >> 63) != 0 { runs.sort_by_int(run => y_of(run)) }
+
+  layer = Layer { depth: layers.depth_of(number, Int(area)), number }
+  last_strip = (Int(y_of(runs[runs.size - 1])) + 1) / strip_height
+  @portions.grow_to(last_strip + 1 - @first_strip, [])
+  var end = 0
+  for strip in Int(y_of(runs[0])) / strip_height..=last_strip {
+    var start = end
+    while start > 0 and Int(y_of(runs[start - 1])) + 1 == strip * strip_height { start -= 1 }
+    bottom = (strip + 1) * strip_height
+    end = if strip == last_strip {
+      runs.size
+    } else {
+      end + runs[end..].partition_point(run => y_of(run) < bottom)
+    }
+
+    if start == end { continue }
+    @portions[strip - @first_strip].push(Portion {
+      layer,
+      start: offset + start,
+      end: offset + end,
+      left: u16(left),
+      middle: start_of(runs[(start + end) / 2]),
+      right: u16(right),
+    })
+  }
+}
+
+fn Layers.depth_of(self, number: Size, area: Int) -> Int {
+  if number < @districts { return area }
   if number < @districts + @lakes { lake_depth } else { park_depth }
 }
 
-// Adds a layer's runs to the cuttings of the strips from `first_strip` on.
-fn cut(
-  layer: Layer,
-  edit runs: [Run],
-  first_strip: Size,
-  strip_height: Size,
-  edit cuttings: List<Cutting>,
-) {
-  if not runs.is_sorted_by(run => run.y) { runs.sort_by_int(run => run.y) }
-  if runs.is_empty() { return }
-
-  last_strip = (Int(runs[runs.size - 1].y) + 1) / strip_height
-  cuttings.grow_to(last_strip + 1 - first_strip, Cutting {})
-  var end = 0
-  for strip in Int(runs[0].y) / strip_height..=last_strip {
-    var start = end
-    while start > 0 and Int(runs[start - 1].y) + 1 == strip * strip_height { start -= 1 }
-    end += runs[end..].partition_point(run => run.y < (strip + 1) * strip_height)
-    if start == end { continue }
-    edit cutting = cuttings[strip - first_strip]
-    cutting.runs.extend(runs[start..end])
-    cutting.portions.push(Portion { layer, end: cutting.runs.size })
-  }
+// The pieces of a strip and the row above it, by rows. Their layers are indexes into `layers`,
+// which has one for each label that isn't a district's, and then one for each parcel.
+type Rows {
+  top: Size,
+  pieces: List<Piece>,
+  ends: List<Int>,
+  layers: List<Layer>,
+  parcels: List<Parcel>,
 }
 
-// The pieces of a strip and the row above it, by rows. Their layers are indexes into `layers`,
-// which begins with one for each label that isn't a district's.
-type Rows { top: Size, pieces: List<Piece>, ends: List<Size>, layers: List<Layer> }
+simd fn gather(batches: [Batch], strip: Size, top: Size, bottom: Size) -> Rows {
+  require bottom - top < 256
 
-data LayerRuns { layer: Layer, runs: [Run] }
+  // A run's row is found from the low byte of its y. The counts are at most the number of runs.
+  above = u8.wrap(top - 1)
+  var all = List<(Portion, [PackedRun])>(), ends = [0; 256]
+  for batch in batches {
+    for portion in batch.portions.get(strip - batch.first_strip) else continue {
+      all.push((portion, batch.runs[portion.start..portion.end]))
+    }
+  }
 
-simd fn gather(cuttings: [Cutting], top: Size, bottom: Size) -> Rows {
-  var portions = List<LayerRuns>(), ends = List.filled(bottom - top + 1, Size(0))
-  for cutting in cuttings {
-    for run in cutting.runs { ends[run.y + 1 - top] += 1 }
-    var start = 0
-    for portion in cutting.portions {
-      portions.push(LayerRuns { layer: portion.layer, runs: cutting.runs[start..portion.end] })
-      start = portion.end
+  for at, (_, runs) in all {
+    if all.get(at + 2) is some((_, later)) {
+      for line in 0..6 { later.prefetch(8 * line) }
+    }
+
+    for run in runs {
+      edit end = ends[u8.wrap(y_of(run)) -% above]
+      end = end +% 1
     }
   }
 
   // Each row's end begins at its start, and moves on as its pieces are filled in.
   var total = 0
   for edit end in ends { total += replace(edit end, total) }
-  var pieces = List.filled(total, Piece { start: 0, end: 0, layer: 0 })
-  var layers = [0, lake_depth, park_depth, 0].map(depth => Layer { number: 0, depth })
+  var pieces = List.filled(total, Piece(0)), parcels = List<Parcel>()
+  var layers = [0, lake_depth, park_depth, 0].map(depth => Layer { depth, number: 0 })
 
   // Taking the layers from left to right leaves each row nearly sorted.
-  var order = List.filled_by(
-    portions.size,
-    at => (portions[at].runs[portions[at].runs.size / 2].start, u32(at)),
-  )
-  order.sort_by_int(((start, _)) => start)
+  var order = List.filled_by(all.size, at => (all[at].0.middle, u32(at)))
+  order.sort_by_int(((middle, _)) => middle)
   for (_, at) in order {
-    LayerRuns { layer, runs } = portions[at]
-    if layer.depth >= 0 { layers.push(layer) }
-    index = if layer.depth >= 0 {
-      u32(layers.size - 1)
-    } else {
-      u32(if layer.depth == lake_depth { land.lake } else { land.park })
+    (Portion { layer, left, right, .. }, runs) = all[at]
+    var index = u32(if layer.depth == lake_depth { land.lake } else { land.park })
+    if layer.depth >= 0 {
+      index = u32(layers.size)
+      layers.push(layer)
+      parcels.push(Parcel { district: layer.number, room: 0, left, right })
     }
 
     for run in runs {
-      edit end = ends[run.y + 1 - top]
-      pieces[end] = Piece { start: run.start, end: run.end, layer: index }
+      edit end = ends[u8.wrap(y_of(run)) -% above]
+      pieces[end] = piece_of(run, index)
       end += 1
     }
   }
 
-  Rows { top, pieces, ends, layers }
+  Rows { top, pieces, ends: copy ends[..bottom - top + 1], layers, parcels }
 }
 
-inline fn Rows.sweep_each(edit self, width: u16, visit: fn([Visible])) {
-  var sweeper = Sweep(width), start = 0
-  layers = @layers[..]
+inline fn Rows.sweep_each(edit self, width: u16, visit: fn([Piece])) {
+  var hidden = List<Piece>(), shown = List<Piece>(), start = 0
   for end in @ends {
-    sweep.sort(edit @pieces[start..end])
-    sweeper.cross(@pieces[start..end], (a, b) => layers[a].is_above(layers[b]))
-    visit(sweeper.shown())
+    edit pieces = @pieces[start..end]
+    sweep.sort(edit pieces)
+    shown.grow_to(sweep.room_for(pieces), 0)
+    count = sweep.cross(pieces, @layers, width, edit hidden, edit shown)
+    visit(shown[..count])
     start = end
   }
 }
@@ -174,59 +211,69 @@ inline fn Rows.sweep_each(edit self, width: u16, visit: fn([Visible])) {
 // The layers' indexes serve as labels. If there are too many for that, each row is a strip by
 // itself, since one row can't show more districts than there are labels.
 simd fn Rows.into_strips(take self, width: u16, max_labels: Size) -> List<Strip> {
-  districts = @layers[first_district..].map(layer => layer.number)
   if @layers.size <= max_labels {
-    var strip = empty_strip(@top, districts)
-    strip.spans.reserve(@pieces.size + @pieces.size / 8)
-    @sweep_each(width, row => add_row(row, width, edit strip))
-    strip.spans.shrink_to_fit()
-    return [strip]
+    var builder = Builder(@top, @parcels.take())
+    builder.strip.spans.reserve_exact(@pieces.size + @pieces.size / 2 + 3 * @ends.size)
+    @sweep_each(width, row => builder.add_row(row, width))
+    return [builder.finish()]
   }
 
-  var rows = List<List<Visible>>()
+  var rows = List<List<Piece>>()
   @sweep_each(width, row => rows.push(copy row))
-  List.filled_by(rows.size - 1, at => lone_row(@top + at, rows[at], rows[at + 1], districts, width))
+  List.filled_by(rows.size - 1, at => lone_row(@top + at, rows[at], rows[at + 1], @parcels, width))
 }
 
-fn lone_row(y: Size, above: [Visible], row: [Visible], districts: [u32], width: u16) -> Strip {
+fn lone_row(y: Size, above: [Piece], row: [Piece], parcels: [Parcel], width: u16) -> Strip {
   var labels = Map<u32, u32>()
   for label in 0..first_district { labels[u32(label)] = u32(label) }
-  for item in row { _ = labels.get_or_insert(item.layer, u32(labels.size)) }
+  for piece in row { _ = labels.get_or_insert(layer_of(piece), u32(labels.size)) }
 
-  shown = labels.keys()[first_district..].map(layer => districts[layer - first_district])
-  var strip = empty_strip(y, shown)
-  for items in [above, row] {
-    labeled =
-      items.map(item => Visible { ..item, layer: labels.get(item.layer) else u32(land.stranger) })
-    add_row(labeled, width, edit strip)
+  var builder =
+    Builder(y, labels.keys()[first_district..].map(layer => parcels[layer - first_district]))
+  for pieces in [above, row] {
+    builder.add_row(
+      pieces.map(piece => piece_of(piece, labels.get(layer_of(piece)) else u32(land.stranger))),
+      width,
+    )
   }
 
-  strip
+  builder.finish()
 }
 
-fn empty_strip(top: Size, districts: [u32]) -> Strip {
-  parcels = districts.map(district => Parcel { district, room: 0, left: u16.max_value(), right: 0 })
-  Strip { top, spans: [], row_starts: [0], parcels }
+// `rooms` counts each label's pixels.
+type Builder { strip: Strip, rooms: List<u32> }
+
+fn Builder.new(top: Size, take parcels: List<Parcel>) -> Builder {
+  require first_district + parcels.size <= 1 << 16
+
+  rooms = List.filled(first_district + parcels.size, u32(0))
+  Builder { strip: Strip { top, spans: [], row_starts: [0], parcels }, rooms }
 }
 
-// The first row that's added is the one above the strip, so it doesn't count toward the parcels.
-simd fn add_row(row: [Visible], width: u16, edit strip: Strip) {
-  first = strip.spans.size
-  strip.spans.grow_by(row.size + 1, Span { start: width, label: land.outside })
-  edit spans = strip.spans[first..]
-  for at, item in row {
-    spans[at] = Span { start: item.start, label: u16(item.layer) }
+// The pieces' layers are labels. A strip has too few pixels for a count to wrap.
+simd fn Builder.add_row(edit self, row: [Piece], width: u16) {
+  hint.no_inline()
+  first = @strip.spans.size
+  @strip.spans.grow_by(row.size, Span { start: 0, label: 0 })
+  edit spans = @strip.spans[first..first + row.size]
+  edit rooms = @rooms[..]
+  var end = u32(width)
+  for at, piece in reverse row {
+    edit room = rooms[layer_of(piece)]
+    room = room +% (end -% u32(start_of(piece)))
+    end = start_of(piece)
+    spans[at] = Span { start: start_of(piece), label: u16.wrap(layer_of(piece)) }
   }
 
-  if strip.row_starts.size > 1 {
-    edit parcels = strip.parcels[..]
-    for at in 0..row.size {
-      edit parcel = parcels.get(Int(spans[at].label) - first_district) else continue
-      (start, end) = (spans[at].start, spans[at + 1].start)
-      parcel.room += end - start
-      (parcel.left, parcel.right) = (min(parcel.left, start), max(parcel.right, end))
-    }
-  }
+  // The first row is the one above the strip.
+  if @strip.row_starts.size == 1 { rooms.fill(0) }
+  @strip.spans.push(Span { start: width, label: land.outside })
+  @strip.row_starts.push(u32(@strip.spans.size))
+}
 
-  strip.row_starts.push(u32(strip.spans.size))
+fn Builder.finish(take self) -> Strip {
+  for at, edit parcel in @strip.parcels { parcel.room = @rooms[first_district + at] }
+  @strip.spans.shrink_to_fit()
+  @strip.parcels.shrink_to_fit()
+  take @strip
 }

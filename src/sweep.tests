@@ -1,24 +1,31 @@
 type Column = u16 where it < 40
 
-test "each pixel shows the top one of any number of pieces" (drawn: List<(Column, Column, u8)>) {
-  var pieces = drawn.map(((a, b, layer)) => {
-    Piece { start: min(a, b), end: max(a, b) + 1, layer: u32(layer % 16) + 1 }
-  })
+fn piece(start: Int, end: Int, layer: Int) -> Piece {
+  piece_of(u64(end * 65_536 + start), u32(layer))
+}
 
+test "each pixel shows the top one of any number of pieces" (drawn: List<(Column, Column, u8)>) {
+  layers = List.filled_by(17, at => Layer { depth: -at / 2, number: u32(17 - at) })
+  var pieces = drawn.map(((a, b, layer)) => piece(min(a, b), max(a, b) + 1, layer % 16 + 1))
   sort(edit pieces)
-  var sweeper = Sweep(40), expected = List<Visible>()
-  sweeper.cross(pieces, (a, b) => a > b)
+  var hidden = List<Piece>(), shown = List.filled(room_for(pieces), Piece(0))
+  shown.truncate(cross(pieces, layers, 40, edit hidden, edit shown))
+
+  var expected = List<(u16, u32)>()
   for x in 0..40 {
-    layer =
-      pieces.filter(piece => piece.start <= x < piece.end).map(piece => piece.layer).max() else 0
-    if expected.last()?.layer != layer { expected.push(Visible { start: u16(x), layer }) }
+    layer = pieces
+        .filter(each => start_of(each) <= x < end_of(each))
+        .map(each => layer_of(each))
+        .max()
+      else 0
+    if expected.last()?.1 != layer { expected.push((u16(x), layer)) }
   }
 
-  expect sweeper.shown() == expected
+  expect shown.map(each => (start_of(each), layer_of(each))) == expected
 }
 
 test "pieces that are far out of order are sorted too" {
-  pieces = List.filled_by(500, at => Piece { start: u16(at), end: 500, layer: u32(at) })
+  pieces = List.filled_by(500, at => piece(at, 500, at))
   var backward = pieces.reversed()
   sort(edit backward)
   expect backward == pieces
