@@ -1,6 +1,7 @@
 // Places the files' shapes on the map, and gives them to the survey. A shape's points are only
 // projected as it's scanned, so they're never all in memory in that form.
 import parallel
+import cpu/simd512
 import ./land { Land }
 import ./projection { Bounds, MapSize, Projection, Units }
 import ./scan { Scanner }
@@ -130,8 +131,10 @@ fn Atlas.scan_layer(self, layer: Size, edit scanner: Scanner) {
 }
 
 simd fn Atlas.scan(self, placement: Placement, edit scanner: Scanner) {
+  simd512.enable()
   batch = @batches[placement.batch]
   form = batch.entries[placement.entry].form
+  batch.entries.prefetch(placement.entry + 2)  // The next layers are usually the next in the file.
   if placement.is_inner and form is :packed(shape) {
     for ring in shape.first_ring..shape.rings_end {
       scanner.add_inner_ring((edit source, edit placed) => {

@@ -16,10 +16,16 @@ pub inline fn non_digits(values: u64) -> u64 {
 }
 
 // Joins eight digits' values into pairs, then fours, and then one number.
-pub inline fn number_of(values: u64) -> u32 {
+inline fn number_of(values: u64) -> u32 {
   pairs = ((values *% (10 * 256 + 1)) >> 8) & 0x00ff_00ff_00ff_00ff
   fours = ((pairs *% (100 * 65_536 + 1)) >> 16) & 0x0000_ffff_0000_ffff
   u32((fours *% ((10_000 << 32) + 1)) >> 32)
+}
+
+// The same for four digits, which suits vectors better.
+pub inline fn number_of_four(values: u32) -> u32 {
+  pairs = ((values *% (10 * 256 + 1)) >> 8) & 0x00ff_00ff
+  (pairs *% (100 * 65_536 + 1)) >> 16
 }
 
 // Returns the number that the text's first digits spell, and how many of them there are.

@@ -1,5 +1,6 @@
 // The command: it reads the files that it's given, plans the map and saves the picture.
 import cli
+import file_changes
 import io
 import parallel
 import printf
@@ -143,6 +144,22 @@ fn legend_text(map: DotMap) -> Text {
   legend.lines(map).map(line => "{printf.replace_control_chars(line.text)}\n").join("")
 }
 
+fn save(picture: paint.Picture, path: Path) {
+  // A Writer can't be /dev/null. This accepts that, and refuses anything else that isn't a file.
+  if io.stat(path) is some(stat) and stat.kind is not :file {
+    return io.save_with(path, _ => {})
+  }
+
+  file_changes.save_by_writer(path, (edit out) => {
+    out = png.write(
+      picture.layout,
+      number => picture.section(number),
+      out.take(),
+      (edit writer, bytes) => writer.add(bytes),
+    )
+  })
+}
+
 fn run(options: Options) {
   refuse_to_overwrite_input(options)
   table = read_counts(options.counts)
@@ -155,13 +172,7 @@ fn run(options: Options) {
   warn_of_landless(map)
 
   style = paint.Style { palette: colors, has_borders: not options.no_borders }
-  picture = paint.Picture(map, style)
-  io.save_with(
-    options.out.path(),
-    add => png.write(picture.layout, at => picture.section(at), add),
-  ) catch e {
-    fail Failure.cannot_write("{e}")
-  }
+  save(paint.Picture(map, style), options.out.path()) catch e { fail Failure.cannot_write("{e}") }
 
   report = if options.table { map.allotment_table() } else { legend_text(map) }
   io.write_stdout(report) catch e { fail Failure.cannot_write("{e}") }

@@ -2,8 +2,8 @@
 //
 // The picture is painted and compressed in strips, on all cores, so it's never in memory at once.
 import colors { Color }
+import cores
 import crc
-import parallel
 import ./deflate
 import ./rle { Change }
 
@@ -15,7 +15,6 @@ const strip_bytes = 1 << 18
 // A section is one core's job.
 const max_strips_per_section = 64
 const min_sections = 32
-const sections_at_once = 32
 
 pub data Layout { width: Int, height: Int, palette: List<Color> }
   where 0 < width < strip_bytes, 0 < height < 1 << 31, 1 <= palette.size <= 256
@@ -75,21 +74,29 @@ pub fn Encoder.finish(take self) -> Section {
   take @section
 }
 
-// `section_at` is given a section's number, and makes it with an Encoder.
-pub fn write<E>(layout: Layout, section_at: pure fn(Size) -> Section, add: fn([u8]) fails E) {
-  add(layout.opening())
-  count = layout.height.ceil_div(layout.section_height())
-  var checksum = deflate.Checksum {}
-  for first in 0..count by sections_at_once {
-    sections =
-      parallel.filled_by(min(sections_at_once, count - first), at => section_at(first + at))
-    for section in sections {
-      add(section.bytes)
-      checksum = checksum.followed_by(section.checksum)
-    }
-  }
+// `section_at` is given a section's number, and makes it with an Encoder. `add` gives the file's
+// next bytes to the sink, while the other cores go on with later sections.
+pub fn write<S: Owned, E: Copy>(
+  layout: Layout,
+  section_at: concurrent fn(Size) -> Section,
+  take sink: S,
+  add: concurrent fn(edit S, [u8]) fails E,
+) -> S {
+  add(edit sink, layout.opening())
+  numbers = List.filled_by(layout.height.ceil_div(layout.section_height()), number => Size(number))
+  var written = cores.fold(
+    numbers,
+    :in_order,
+    (sink, deflate.Checksum {}),
+    number => section_at(number),
+    (edit so_far, take section) => {
+      add(edit so_far.0, section.bytes)
+      so_far.1 = so_far.1.followed_by(section.checksum)
+    },
+  )
 
-  add(closing(checksum))
+  add(edit written.0, closing(written.1))
+  take written.0
 }
 
 fn Layout.opening(self) -> List<u8> {

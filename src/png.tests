@@ -14,9 +14,14 @@ fn striped_section(layout: Layout, number: Size) -> Section {
 
 test "a picture of one pixel, of several strips or of several sections reads back" {
   (width, height) = each((1, 1), (1000, 700), (strip_bytes / 2, 257))
-  var file = List<u8>(), expected = List.filled((width + 1) * height, u8(0))
+  var expected = List.filled((width + 1) * height, u8(0))
   layout = Layout { width, height, palette: [colors.rgb(1, 2, 3), colors.rgb(4, 5, 6)] }
-  write(layout, number => striped_section(layout, number), bytes => file.extend(bytes))
+  file = write(
+    layout,
+    number => striped_section(layout, number),
+    List<u8>(),
+    (edit all, bytes) => all.extend(bytes),
+  )
   for y in 0..height {
     stripe(y, edit expected[y * (width + 1) + 1..(y + 1) * (width + 1)])
   }

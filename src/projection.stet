@@ -3,7 +3,7 @@
 // Degrees go through a cylindrical equal-area projection that's true to shape at the districts'
 // middle latitude. So dots that are equally dense mean people who are, in the north or the south.
 import ./geojson { Position, Shape }
-import ./scan { Frame, Point, Points, Polygon, max_coordinate, steps_per_pixel }
+import ./scan { Frame, Point, Points, Polygon, lanes, max_coordinate, steps_per_pixel }
 
 // The districts' longer side in pixels. With its margins, the largest still fits in a Frame.
 pub type MapSize = Int where 16 <= it <= 60_000
@@ -220,12 +220,24 @@ inline fn round_all(
 ) -> Bool {
   require numbers.size == rounded.size
 
-  var doubts: u64 = 0
-  for at, number in numbers {
-    estimated = estimate(F64(number))
-    biased = estimated + rounding_bias
-    rounded[at] = i32.wrap(biased.bits())
-    doubts |= if (biased - rounding_bias - estimated).abs() < limit { 0 } else { 1 }
+  var worst = [0.0; lanes]
+  for at in 0..numbers.size by lanes {
+    given = numbers[at..at + lanes]
+    var estimates = [0.0; lanes], biased = [u64(0); lanes]
+    for k in 0..lanes { estimates[k] = estimate(F64(given[k])) }
+    for k in 0..lanes { biased[k] = (estimates[k] + rounding_bias).bits() }
+    for k in 0..lanes {
+      miss = (estimates[k] + rounding_bias - rounding_bias - estimates[k]).abs()
+      worst[k] = if miss > worst[k] { miss } else { worst[k] }
+    }
+
+    edit block = rounded[at..at + lanes]
+    for k in 0..lanes { block[k] = i32.wrap(biased[k]) }
+  }
+
+  var doubts: u32 = 0
+  for k in 0..lanes {
+    doubts |= if worst[k] < limit { 0 } else { u32(1) << k }
   }
 
   doubts == 0

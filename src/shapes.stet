@@ -111,6 +111,8 @@ pub inline fn Batch.bounds_of(self, form: Form) -> Bounds {
 pub inline fn Batch.unpack_ring(self, number: Size, edit points: Points) {
   ring = @rings[number]
   steps = @steps[(@rings.get(number - 1)?.steps_end else 0)..ring.steps_end]
+  for line in 1..=3 { @steps.prefetch(Int(ring.steps_end) + 16 * line) }
+  @rings.prefetch(number + 4)
   points.make_room(steps.size + 1)
   points.count = steps.size + 1
   edit xs = points.xs[..steps.size + 1]
@@ -118,8 +120,7 @@ pub inline fn Batch.unpack_ring(self, number: Size, edit points: Points) {
   var x = ring.x, y = ring.y
   (xs[0], ys[0]) = (x, y)
   for at, step in steps {
-    x += step.dx
-    y += step.dy
+    (x, y) = (x +% step.dx, y +% step.dy)  // This only undoes the subtraction.
     (xs[at + 1], ys[at + 1]) = (x, y)
   }
 
