@@ -7,7 +7,7 @@ import cores
 import io
 import ./features { Features, Reader }
 import ./geojson
-import ./json_cursor { Cursor, Unusual }
+import ./json_cursor { Cursor, Layout, Unusual }
 
 pub data NotText {}
 
@@ -113,11 +113,11 @@ fn read_pieces<E: Copy>(
 
 // Returns where the first item of the text's "features" starts.
 fn first_feature(opening: [u8]) -> Size? {
-  var outer = Cursor(opening, is_partial: true), start: Size? = none
+  var outer = Cursor(opening, is_partial: true), start: Size? = none, layout = Layout()
   if opening.starts_with("\u{feff}") { outer.at = 3 }
 
   // The search always ends by failing, whether or not it has found them.
-  outer.each_member((edit cursor, key) => {
+  outer.each_member(edit layout, (edit cursor, key) => {
     if key != "features".bytes { return cursor.skip_value() }
     if cursor.accept('[') and cursor.peek() == '{' { start = cursor.at }
     fail Unusual {}
@@ -141,7 +141,7 @@ fn read_piece<E>(
   usual_window: Size,
   read_at: fn(Size, edit [u8]) -> Int fails E,
 ) -> Piece? {
-  var reader = Reader(property), buffer = List<u8>(), window = usual_window
+  var reader = Reader(property, range.to - range.from), buffer = List<u8>(), window = usual_window
   var first: Size? = none, at = range.from
   loop {
     // The last feature runs on past the range, but seldom by much.

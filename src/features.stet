@@ -2,7 +2,7 @@
 // it accepts, that reads the same.
 import json
 import ./geojson { Position, Shape }
-import ./json_cursor { Cursor, Unusual }
+import ./json_cursor { Cursor, Layout, Unusual }
 import ./names { Names }
 import ./rings { RingReader }
 import ./shapes { Batch }
@@ -15,9 +15,20 @@ pub type Reader {
   property: Text?,
   features: Features = Features {},
   rings: RingReader = RingReader(),
+  feature_layout: Layout = Layout(),
+  property_layout: Layout = Layout(),
+  geometry_layout: Layout = Layout(),
 }
 
-pub fn Reader.new(take property: Text?) -> Reader { Reader { property } }
+// About the least that a position with six decimals takes.
+const bytes_per_point = 22
+
+// `size` is roughly how much text it will be given.
+pub fn Reader.new(take property: Text?, size: Size = 0) -> Reader {
+  var reader = Reader { property }
+  reader.features.shapes.reserve(size / bytes_per_point)
+  reader
+}
 
 pub fn Reader.finish(take self) -> Features {
   @features.shapes.shrink_to_fit()
@@ -47,12 +58,13 @@ inline fn Extent.of(self, text: [u8]) -> [u8] { text[@start..@end] }
 
 simd fn Reader.read_feature(edit self, edit outer: Cursor) {
   var kind = Extent {}, name = Extent {}, id = Extent {}, has_geometry = false
-  outer.each_member((edit cursor, key) => {
+  var layout = replace(edit @feature_layout, Layout())
+  outer.each_member(edit layout, (edit cursor, key) => {
     if key == "geometry".bytes {
       has_geometry = true
       if cursor.peek() == 'n' { cursor.skip_value() } else { @read_geometry(edit cursor) }
     } else if key == "properties".bytes and cursor.peek() != 'n' and @property is some(property) {
-      name = find_member(edit cursor, property)
+      name = find_member(edit cursor, edit @property_layout, property)
     } else {
       value = skip_value(edit cursor)
       if key == "type".bytes { kind = value }
@@ -60,14 +72,15 @@ simd fn Reader.read_feature(edit self, edit outer: Cursor) {
     }
   })
 
+  @feature_layout = layout
   if kind.of(outer.text) != `"Feature"`.bytes or not has_geometry { fail Unusual {} }
   if name.start == name.end and @property == "id" { name = id }
   if @property is not none { @add_name(name.of(outer.text)) }
 }
 
-simd fn find_member(edit outer: Cursor, wanted: [u8]) -> Extent {
+simd fn find_member(edit outer: Cursor, edit layout: Layout, wanted: [u8]) -> Extent {
   var found = Extent {}
-  outer.each_member((edit cursor, key) => {
+  outer.each_member(edit layout, (edit cursor, key) => {
     value = skip_value(edit cursor)
     if key == wanted { found = value }
   })
@@ -89,7 +102,8 @@ fn Reader.add_name(edit self, value: [u8]) {
 // The type may come last, so the coordinates are read by how they nest, and the two are compared.
 simd fn Reader.read_geometry(edit self, edit outer: Cursor) fails Unusual {
   var kind = Extent {}, found: Str? = none
-  outer.each_member((edit cursor, key) => {
+  var layout = replace(edit @geometry_layout, Layout())
+  outer.each_member(edit layout, (edit cursor, key) => {
     if key == "coordinates".bytes or key == "geometries".bytes {
       if found is not none { fail Unusual {} }
       found = if key == "geometries".bytes {
@@ -108,6 +122,7 @@ simd fn Reader.read_geometry(edit self, edit outer: Cursor) fails Unusual {
     }
   })
 
+  @geometry_layout = layout
   if not (found is some(name) and kind.of(outer.text) == name.bytes) { fail Unusual {} }
 }
 

@@ -1,5 +1,6 @@
 // Steps through JSON text without building a document. It accepts only what std/json does, and
 // fails on anything else, or anything rare, so that the caller can ask that library what's wrong.
+import hint
 import json
 import masks
 import ./digits
@@ -11,23 +12,13 @@ pub data Unusual {}
 const max_depth = 32
 const max_members = 2000
 
-// `keys` has a hash of each name so far in the objects that are open.
-pub type Cursor {
-  pub readonly text: [u8],
-  is_partial: Bool,
-  pub at: Size = 0,
-  depth: Size = 0,
-  keys: List<u32> = [],
-}
+pub type Cursor { pub readonly text: [u8], is_partial: Bool, pub at: Size = 0, depth: Size = 0 }
 
 // `is_partial` says that more text may follow this.
 pub fn Cursor.new(text: [u8], is_partial: Bool) -> Cursor { Cursor { text, is_partial } }
 
 // Moves to the start of a value, as if nothing were around it.
-pub fn Cursor.restart(edit self, at: Size) {
-  (@at, @depth) = (at, 0)
-  @keys.clear()
-}
+pub fn Cursor.restart(edit self, at: Size) { (@at, @depth) = (at, 0) }
 
 // Whether a failure here could be just because the text stops short.
 pub fn Cursor.may_lack_text(self) -> Bool { @is_partial and @at + 32 > @text.size }
@@ -78,30 +69,57 @@ pub inline fn Cursor.each_item(edit self, visit: fn(edit Cursor) fails Unusual) 
   @each_until(']', visit)
 }
 
+// The names in the last object of some kind. The next usually has the same, in the same order, and
+// then they needn't be parsed or checked for a repeat.
+pub type Layout { keys: List<Key> = [] }
+
+pub fn Layout.new() -> Layout { Layout {} }
+
+// The `size` bytes from before a name to after its colon. `text` has them if they fit.
+data Key { text: [u8; 32], size: Size, name_start: Size, name_end: Size, hash: u32 }
+
 // `visit` is given a member's name, and has to pass over its value.
-pub inline fn Cursor.each_member(edit self, visit: fn(edit Cursor, [u8]) fails Unusual) {
+pub inline fn Cursor.each_member(
+  edit self,
+  edit layout: Layout,
+  visit: fn(edit Cursor, [u8]) fails Unusual,
+) {
   @pass('{')
-  (text, first) = (@text, @keys.size)
-  var filter: u64 = 0
+  text = @text
+  var number: Size = 0
   @each_until('}', (edit cursor) => {
-    cursor.pass('"')
     start = cursor.at
-    if cursor.end_string() is :escaped { fail Unusual {} }
-    name = text[start..cursor.at - 1]
-    hash = names.hash_of(name)
-    bit = u64(1) << (hash % 64)
-    if (filter & bit) != 0
-        and (cursor.keys.size - first > max_members or cursor.keys[first..].has(hash)) {
-      fail Unusual {}
+    if not (layout.keys.get(number) is some(last) and last.begins(text[start..])) {
+      layout.keys.truncate(number)
+      cursor.add_key(edit layout)
     }
 
-    filter |= bit
-    cursor.keys.push(hash)
-    cursor.pass(':')
-    visit(edit cursor, name)
+    key = layout.keys[number]
+    cursor.at = start + key.size
+    number += 1
+    visit(edit cursor, text[start + key.name_start..start + key.name_end])
   })
+}
 
-  @keys.truncate(first)
+inline fn Key.begins(self, text: [u8]) -> Bool {
+  text.size >= 32 and masks.bitmask_x32(k => text[k] != @text[k]).trailing_zeros() >= @size
+}
+
+simd fn Cursor.add_key(edit self, edit layout: Layout) {
+  hint.no_inline()
+  start = @at
+  @pass('"')
+  name_start = @at - start
+  if @end_string() is :escaped { fail Unusual {} }
+  name_end = @at - 1 - start
+  @pass(':')
+
+  written = @text[start..@at]
+  hash = names.hash_of(written[name_start..name_end])
+  if layout.keys.size >= max_members or layout.keys.any(key => key.hash == hash) { fail Unusual {} }
+  var text = [u8(0); 32]
+  if written.size <= 32 { text[..written.size].copy_from(written) }
+  layout.keys.push(Key { text, size: written.size, name_start, name_end, hash })
 }
 
 // Returns whether `attempt` succeeded, and moves back if it didn't. This fails too if more text
@@ -195,7 +213,11 @@ pub inline fn Cursor.skip_value(edit self) {
 
 simd fn Cursor.skip_other_value(edit self) fails Unusual {
   if @byte() == '[' { return @each_item((edit cursor) => cursor.skip_value()) }
-  if @byte() == '{' { return @each_member((edit cursor, _) => cursor.skip_value()) }
+  if @byte() == '{' {
+    var layout = Layout()
+    return @each_member(edit layout, (edit cursor, _) => cursor.skip_value())
+  }
+
   word = ["null", "true", "false"].first_where(each => @text[@at..].starts_with(each))
     else fail Unusual {}
   @at += word.size

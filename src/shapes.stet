@@ -77,6 +77,8 @@ pub fn Batch.add_loose(edit self, feature: Size, take shape: Shape) {
   @loose.push((shape, bounds))
 }
 
+pub fn Batch.reserve(edit self, points: Size) { @steps.reserve_exact(points) }
+
 pub fn Batch.shrink_to_fit(edit self) {
   @entries.shrink_to_fit()
   @rings.shrink_to_fit()

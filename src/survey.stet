@@ -21,8 +21,14 @@ const batches_per_wave = 32
 const lake_depth = -2
 const park_depth = -1
 
-// Some layers' runs, and their portions in each strip from `first_strip` on.
-data Batch { first_strip: Size, runs: List<PackedRun>, portions: List<List<Portion>> = [] }
+// Some layers' runs, and their portions in each strip from `first_strip` on. `row_counts` has the
+// number of runs in each row from its top.
+data Batch {
+  first_strip: Size,
+  runs: List<PackedRun>,
+  portions: List<List<Portion>> = [],
+  row_counts: List<u32> = [],
+}
 
 // A layer's runs start..end are those in one strip and the row above it. They're in the columns
 // left..right, and the middle one starts at `middle`.
@@ -65,8 +71,7 @@ pub fn survey<S: Any>(
     release(edit source, end * strip_height)
 
     finished = parallel.filled_by(end - first, at => {
-      top = (first + at) * strip_height
-      rows = gather(live, first + at, top, min(top + strip_height, frame.height))
+      rows = gather(live, first + at, strip_height, frame)
       rows.into_strips(u16(frame.width), sizes.max_labels)
     })
 
@@ -107,6 +112,14 @@ simd fn Batch.add_portions(
   layer = Layer { depth: layers.depth_of(number, Int(area)), number }
   last_strip = (Int(y_of(runs[runs.size - 1])) + 1) / strip_height
   @portions.grow_to(last_strip + 1 - @first_strip, [])
+  @row_counts.grow_to(@portions.size * strip_height, 0)
+  edit counts = @row_counts[..]
+  first_row = @first_strip * strip_height
+  for run in runs {
+    edit count = counts[Int(run >> 32) - first_row]
+    count += 1
+  }
+
   var end = 0
   for strip in Int(y_of(runs[0])) / strip_height..=last_strip {
     var start = end
@@ -145,26 +158,22 @@ type Rows {
   parcels: List<Parcel>,
 }
 
-simd fn gather(batches: [Batch], strip: Size, top: Size, bottom: Size) -> Rows {
-  require bottom - top < 256
+simd fn gather(batches: [Batch], strip: Size, strip_height: Size, frame: Frame) -> Rows {
+  require strip_height < 256
 
-  // A run's row is found from the low byte of its y. The counts are at most the number of runs.
+  top = strip * strip_height
+  bottom = min(top + strip_height, frame.height)
+
+  // A run's row is found from the low byte of its y.
   above = u8.wrap(top - 1)
   var all = List<(Portion, [PackedRun])>(), ends = [0; 256]
   for batch in batches {
     for portion in batch.portions.get(strip - batch.first_strip) else continue {
       all.push((portion, batch.runs[portion.start..portion.end]))
     }
-  }
 
-  for at, (_, runs) in all {
-    if all.get(at + 2) is some((_, later)) {
-      for line in 0..6 { later.prefetch(8 * line) }
-    }
-
-    for run in runs {
-      edit end = ends[u8.wrap(y_of(run)) -% above]
-      end = end +% 1
+    for row in 0..=bottom - top {
+      ends[row] += batch.row_counts.get(top - 1 + row - batch.first_strip * strip_height) else 0
     }
   }
 
@@ -174,10 +183,17 @@ simd fn gather(batches: [Batch], strip: Size, top: Size, bottom: Size) -> Rows {
   var pieces = List.filled(total, Piece(0)), parcels = List<Parcel>()
   var layers = [0, lake_depth, park_depth, 0].map(depth => Layer { depth, number: 0 })
 
+  parcels.reserve_exact(all.size)
+  layers.reserve_exact(all.size)
+
   // Taking the layers from left to right leaves each row nearly sorted.
   var order = List.filled_by(all.size, at => (all[at].0.middle, u32(at)))
   order.sort_by_int(((middle, _)) => middle)
-  for (_, at) in order {
+  for place, (_, at) in order {
+    if order.get(place + 3) is some((_, later)) {
+      for line in 0..8 { all[later].1.prefetch(8 * line) }
+    }
+
     (Portion { layer, left, right, .. }, runs) = all[at]
     var index = u32(if layer.depth == lake_depth { land.lake } else { land.park })
     if layer.depth >= 0 {
