@@ -1,5 +1,6 @@
 // The command: it reads the files that it's given, plans the map and saves the picture.
 import cli
+import cores
 import file_changes
 import io
 import parallel
@@ -144,6 +145,14 @@ fn legend_text(map: DotMap) -> Text {
   legend.lines(map).map(line => "{printf.replace_control_chars(line.text)}\n").join("")
 }
 
+const bytes_between_syncs = 4 << 20
+
+// Syncing as it goes, while other cores paint, leaves little for the save's own sync to wait for.
+fn add_and_sync(edit writer: file_changes.Writer, bytes: [u8]) {
+  writer.add(bytes)
+  if writer.position() % bytes_between_syncs < bytes.size { writer.sync() }
+}
+
 fn save(picture: paint.Picture, path: Path) {
   // A Writer can't be /dev/null. This accepts that, and refuses anything else that isn't a file.
   if io.stat(path) is some(stat) and stat.kind is not :file {
@@ -155,13 +164,17 @@ fn save(picture: paint.Picture, path: Path) {
       picture.layout,
       number => picture.section(number),
       out.take(),
-      (edit writer, bytes) => writer.add(bytes),
+      (edit writer, bytes) => add_and_sync(edit writer, bytes),
     )
   })
 }
 
+// They save a large map about a twentieth of its time, and would only cost a small one memory.
+const min_size_for_huge_pages = 16_000
+
 fn run(options: Options) {
   refuse_to_overwrite_input(options)
+  if options.size >= min_size_for_huge_pages { cores.use_huge_pages() }
   table = read_counts(options.counts)
   colors = palette.choose(table.groups, options.color) catch e {
     fail Failure.cannot_start("--color: {e}")
