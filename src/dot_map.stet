@@ -26,11 +26,7 @@ pub fn plan(
 ) -> DotMap {
   require surveyed.room.size == counts.size()
 
-  demands = parallel.filled_by(counts.size(), district => {
-    Demand { people: counts.population(district), room: surveyed.room[district] }
-  })
-
-  scale = allotment.choose_scale(demands, requested)
+  scale = allotment.choose_scale(demands_of(surveyed, counts), requested)
   chosen = dots.choose(
     sieve,
     surveyed,
@@ -40,6 +36,12 @@ pub fn plan(
   )
 
   DotMap { land: surveyed, ranking: sieve.ranking, counts, dots: chosen, requested, scale }
+}
+
+fn demands_of(surveyed: Land, counts: Counts) -> List<Demand> {
+  parallel.filled_by(counts.size(), district => {
+    Demand { people: counts.population(district), room: surveyed.room[district] }
+  })
 }
 
 // Returns a CSV of each district's room and dots, so that the map can be checked against its data.

@@ -190,6 +190,12 @@ pub fn choose(
     edit batch_groups = groups.chunk_up_to(k, slots)
     edit batch_is_listed = is_listed.chunk_up_to(k, batch)
     var listed = List<Key>(), sums = List.filled(group_count, 0)
+    for district in k * batch..min((k + 1) * batch, count) {
+      for place in surveyed.places_of(district) {
+        lists[place.strip].of_label(place.label).prefetch(0)
+      }
+    }
+
     for at, edit ranks_used in ranks.chunk_up_to(k, batch) {
       district = k * batch + at
       shares = shares_for(district)
@@ -246,6 +252,11 @@ fn meshes_for(strip: Strip, ranks: [u32]) -> List<Mesh> {
   })
 }
 
+// Returns about how many of a strip's pixels are below their districts' numbers of ranks.
+pub fn expected_in(strip: Strip, ranks: [u32]) -> Size {
+  strip.parcels.sum(parcel => Int(parcel.room) * ranks[parcel.district]) / tile_area
+}
+
 // A strip's low keys, grouped by label.
 type KeyList { keys: List<Key>, starts: List<u32> }
 
@@ -253,7 +264,8 @@ inline fn KeyList.of_label(self, label: Size) -> [Key] { @keys[@starts[label]..@
 
 simd fn list_keys(sieve: Sieve, strip: Strip, ranks: [u32]) -> KeyList {
   meshes = meshes_for(strip, ranks)
-  var starts = List.filled(meshes.size + 1, u32(0)), caught = Catch()
+  var starts = List.filled(meshes.size + 1, u32(0))
+  var caught = Catch(expected_in(strip, ranks) + strip.row(strip.top).size)
   for y in strip.top..strip.bottom() { sieve.sift(y, strip.row(y), meshes, edit caught) }
 
   // Each start begins at its label's end, and moves back as the keys are filled in.

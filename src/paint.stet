@@ -9,7 +9,6 @@ import ./land { Strip }
 import ./legend { Panel }
 import ./palette { Backdrop }
 import ./png
-import ./ranking { tile_area }
 import ./rle { Change, byte_of, change, position_of }
 import ./scan { Run }
 
@@ -107,10 +106,9 @@ const cost_of_a_span = 400
 fn Brush.enter_strip(edit self, map: DotMap, number: Size) {
   strip = map.land.strips[number]
   (@strip, @strip_bottom) = (number, strip.bottom())
-  ranked_area = strip.parcels.sum(parcel => Int(parcel.room) * map.dots.ranks[parcel.district])
   area = (strip.bottom() - strip.top) * map.land.frame.width
   cost_by_pixels = (area + cost_of_a_span * strip.spans.size) * (map.counts.groups.size + 1)
-  @is_crowded = ranked_area / tile_area * cost_of_a_dot > cost_by_pixels
+  @is_crowded = dots.expected_in(strip, map.dots.ranks) * cost_of_a_dot > cost_by_pixels
   if not @is_crowded { @list_dots(map) }
 }
 

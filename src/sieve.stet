@@ -54,7 +54,9 @@ data Lead { x: u16, end: u16, label: u32 }
 // The first `count` spots have been found, and `leads` is scratch space.
 pub type Catch { spots: List<Spot> = [], count: Size = 0, leads: List<Lead> = [] }
 
-pub fn Catch.new() -> Catch { Catch {} }
+pub fn Catch.new(expected: Size = 0) -> Catch {
+  Catch { spots: List.filled(expected + expected / 8, Spot { key: 0, label: 0 }) }
+}
 
 pub inline fn Catch.found(self) -> [Spot] { @spots[..@count] }
 

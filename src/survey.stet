@@ -50,13 +50,19 @@ pub fn survey<S: Any>(
     if top < frame.height { waves[Int(top) / wave_height].push(u32(number)) }
   }
 
-  var strips = List<Strip>(), live = List<Batch>(), buffers = List<List<PackedRun>>()
+  // The wave's own batches come last in `live`. Those before them are what earlier waves left over.
+  var strips = List<Strip>(), live = List<Batch>()
+  var buffers = List.filled(batches_per_wave, List<PackedRun>())
   for wave_number, wave in waves {
     first = wave_number * sizes.wave_strips
     end = min(first + sizes.wave_strips, frame.height.ceil_div(strip_height))
     groups = wave.chunks(wave.size / batches_per_wave + 1).list()
-    var fresh = groups.map(_ => Batch { first_strip: first, runs: buffers.pop() else [] })
-    fresh.parallel_each((at, edit batch) => {
+    older = live.size
+    for at in 0..groups.size {
+      live.push(Batch { first_strip: first, runs: buffers[at].take() })
+    }
+
+    live[older..].parallel_each((at, edit batch) => {
       var scanner = Scanner(frame, first * strip_height, batch.runs.take())
       for number in groups[at] {
         start = scanner.runs().size
@@ -67,25 +73,37 @@ pub fn survey<S: Any>(
       batch.runs = scanner.into_buffer()
     })
 
-    live.append(fresh)
     release(edit source, end * strip_height)
-
     finished = parallel.filled_by(end - first, at => {
-      rows = gather(live, first + at, strip_height, frame)
-      rows.into_strips(u16(frame.width), sizes.max_labels)
+      gather(live, first + at, strip_height, frame).into_strips(u16(frame.width), sizes.max_labels)
     })
 
     for some_strips in take finished { strips.append(some_strips) }
-    for batch in take live.take() {
-      if batch.first_strip + batch.portions.size > end {
-        live.push(batch)
-      } else {
-        buffers.push(batch.runs)
-      }
-    }
+    left_over = parallel.map(live[older..], batch => batch.remainder(end))
+    for at, batch in take live.split_off(older) { buffers[at] = batch.runs }
+    live.append(left_over)
+    live.retain(batch => batch.first_strip + batch.portions.size > end)
   }
 
   Land(frame, strips, layers.districts)
+}
+
+// Returns a copy that has only the runs for the strips from this one on.
+fn Batch.remainder(self, strip: Size) -> Batch {
+  skipped = min(strip - @first_strip, @portions.size)
+  var runs = List<PackedRun>(), portions = List.filled(skipped, List<Portion>())
+  runs.reserve_exact(
+    @portions[skipped..].sum(all => all.sum(portion => portion.end - portion.start))
+  )
+  for all in @portions[skipped..] {
+    portions.push(all.map(portion => {
+      start = runs.size
+      runs.extend(@runs[portion.start..portion.end])
+      Portion { ..portion, start, end: runs.size }
+    }))
+  }
+
+  Batch { first_strip: @first_strip, runs, portions, row_counts: @row_counts }
 }
 
 // Cuts up one layer's runs, which start at `offset` among the batch's.
@@ -167,6 +185,9 @@ simd fn gather(batches: [Batch], strip: Size, strip_height: Size, frame: Frame) 
   // A run's row is found from the low byte of its y.
   above = u8.wrap(top - 1)
   var all = List<(Portion, [PackedRun])>(), ends = [0; 256]
+  all.reserve_exact(
+    batches.sum(batch => batch.portions.get(strip - batch.first_strip)?.size else 0)
+  )
   for batch in batches {
     for portion in batch.portions.get(strip - batch.first_strip) else continue {
       all.push((portion, batch.runs[portion.start..portion.end]))
