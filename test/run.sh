@@ -26,6 +26,14 @@ printf 'name,All\nOnly,5000\n' > counts
 expect_exit 0 "$PROGRAM" districts counts -o map.png
 expect_text map.png IEND
 
+expect_exit 0 "$PROGRAM" districts counts -o /dev/null
+expect_text out '50 dots'
+
+mkfifo pipe
+timeout 60 sh -c 'cat districts > pipe' &
+expect_exit 0 "$PROGRAM" pipe counts -o piped.png
+cmp map.png piped.png
+
 expect_exit 1 "$PROGRAM" counts counts -o map.png
 expect_text err 'dotmap: counts:'
 

@@ -1,0 +1,71 @@
+import random
+import ./outlines { Outlines }
+import ./scan { Points, Polygon }
+
+// Each feature has one packed shape, within `spread` of one of the longitudes.
+fn random_batch(edit rng: random.Rng, longitudes: [Int], spread: Int) -> Batch {
+  var batch = Batch()
+  for feature in 0..4 {
+    x = longitudes[feature % longitudes.size] + rng.between(-spread, spread)
+    y = 52_000_000 + rng.between(-spread, spread)
+    var shape = batch.begin_packed()
+    for _ in 0..rng.between(1, 2) {
+      var points = Points { count: rng.between(3, 12) }
+      points.xs = List.filled_by(points.count, _ => i32(x + rng.below(20_000)))
+      points.ys = List.filled_by(points.count, _ => i32(y + rng.below(20_000)))
+      points.make_room(points.count)
+      expect batch.add_ring(edit shape, edit points)
+    }
+
+    batch.add_packed(feature, shape)
+  }
+
+  batch
+}
+
+// Projects every point exactly, and returns each shape's polygons.
+fn plain_polygons(view: Projection, batch: Batch) -> List<List<Polygon>> {
+  batch.entries.map(entry => {
+    var polygons = List<Polygon>()
+    view.each_showing(batch.bounds_of(entry.form), (turn, _, _) => {
+      polygons.push(view.polygon_of(batch.unpack(entry.form), turn))
+    })
+
+    polygons
+  })
+}
+
+// The larger size takes more than one wave, so batches are freed along the way.
+test "packed shapes make the same land as their exact polygons, even across the 180th meridian" {
+  set_time_limit(120s)
+  for seed in 0..24 {
+    var rng = random.new(seed)
+    units = if seed % 3 == 0 { Units.planar } else { Units.degrees }
+    longitudes = if seed % 3 == 1 { [179_960_000, -179_980_000] } else { [-20_000, 0] }
+    size = [100, 1500][seed % 2]
+    [first, second, lakes, parks] = [20_000, 20_000, 60_000, 60_000].map(
+      spread => random_batch(edit rng, longitudes, spread)
+    ) else panic("there are four")
+
+    var placed = Atlas([first, second], [[0, 1, 2, 3], [4, 5, 6, 0]], 7, units, size)
+    _ = placed.add_mask([lakes], :lake)
+    _ = placed.add_mask([parks], :park)
+
+    parts =
+      [first, second].flat_map(batch => batch.entries.map(entry => batch.bounds_of(entry.form)))
+    view = projection.fit(parts, units, size)
+    var districts = plain_polygons(view, first) + plain_polygons(view, second)
+    second_part = districts.remove(7)
+    districts[0].append(second_part)
+    outlines = Outlines {
+      frame: view.frame,
+      districts,
+      lakes: plain_polygons(view, lakes).flatten(),
+      parks: plain_polygons(view, parks).flatten(),
+    }
+
+    (found, expected) = (placed.survey(), outlines.survey())
+    expect found.frame == expected.frame
+    for district in 0..7 { expect found.usable(district) == expected.usable(district) }
+  }
+}
