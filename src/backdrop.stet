@@ -1,5 +1,4 @@
 // Paints what lies under a row's dots: land, masks and borders.
-import hint
 import ./land { Label, Span, first_district }
 import ./palette { Backdrop }
 import ./rle { Change, change }
@@ -76,7 +75,6 @@ simd fn Pen.paint_matching(
 ) -> Size {
   require above.size > 1, spans.size > 1
 
-  hint.no_inline()
   limit = min(above.size, spans.size) - 1
   var count = @count, at: Size = 1, label = spans[0].label
   while at < limit and above[at].label == spans[at].label {

@@ -2,7 +2,6 @@
 //
 // A dot map is flat color broken by noise, so a search for earlier matches would find little. This
 // only encodes repeats of the last byte, with a Huffman code that's fitted to each piece.
-import hint
 import cpu/simd512
 import ./huffman { Bits }
 import ./rle { Change, byte_of, position_of }
@@ -162,7 +161,6 @@ simd fn split_inner_runs(
 ) -> Totals {
   require ends.size == starts.size, heads.size == starts.size, tails.size == starts.size
 
-  hint.no_inline()
   simd512.enable()
   var totals = Totals {}
   for at, start in starts {
@@ -185,7 +183,6 @@ simd fn count_symbols(
 ) -> [u32; symbol_count] {
   require heads.size == tails.size
 
-  hint.no_inline()
   var by_byte = [[u32(0); 256]; batch], by_tail = [u32(0); tail_count], at: Size = 0
   while at + batch <= heads.size {
     for k in 0..batch {
@@ -253,7 +250,6 @@ simd fn Compressor.write_runs(
   edit shared_writer: BitWriter,
   edit out: [u8],
 ) {
-  hint.no_inline()
   (heads, head_entries) = (@heads[..], @head_entries[..head_count])
   (tails, tail_entries) = (@tails[..heads.size], @tail_entries[..tail_count])
   var writer = shared_writer, at: Size = 0
@@ -287,7 +283,6 @@ simd fn Compressor.write_singly(
   take writer: BitWriter,
   edit out: [u8],
 ) -> BitWriter {
-  hint.no_inline()
   for at in first..end {
     head = @head_entries[@heads[at]]
     if head == too_many_bits {

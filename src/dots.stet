@@ -3,7 +3,6 @@
 // The ranking is so even that a district's dots all have ranks below a number that its density
 // predicts. So the sieve lists just the keys below that, and they're sorted. A district goes to
 // scatter.stet if its list turns out short, or would take too much memory.
-import hint
 import masks
 import parallel
 import sorted/numbers
@@ -86,7 +85,6 @@ simd fn Dots.add_dots(
   top: u16,
   edit found: List<Dot>,
 ) {
-  hint.no_inline()
   (lasts, groups) = @slots_of(district)
   first = found.size
   found.grow_by(listed.size, 0)

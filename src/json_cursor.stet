@@ -1,6 +1,5 @@
 // Steps through JSON text without building a document. It accepts only what std/json does, and
 // fails on anything else, or anything rare, so that the caller can ask that library what's wrong.
-import hint
 import json
 import masks
 import ./digits
@@ -106,7 +105,6 @@ inline fn Key.begins(self, text: [u8]) -> Bool {
 }
 
 simd fn Cursor.add_key(edit self, edit layout: Layout) {
-  hint.no_inline()
   start = @at
   @pass('"')
   name_start = @at - start

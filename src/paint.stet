@@ -1,6 +1,5 @@
 // Paints the picture a row at a time, as its changes of color: the map, with the legend below it.
 import colors { Color }
-import hint
 import masks
 import ./backdrop
 import ./dot_map { DotMap }
@@ -158,7 +157,6 @@ fn paint_every_pixel(map: DotMap, strip: Strip, y: Size, edit pixels: [u8]) {
 // Merges dots into the ground's changes, and returns how many changes that makes. The last may be
 // just past the row. The ground ends with a vector of padding, and has none of the dots' colors.
 simd fn overlay(ground: [Change], colored: [Change], edit changes: [Change]) -> Size {
-  hint.no_inline()
   var used: Size = 0, count: Size = 0, beside_last = Change.max_value()
   for dot in colored {
     // The ground has at most two changes that the dot replaces: at it, and just after it.

@@ -3,7 +3,6 @@
 // In `[-108.123456,37.654321],[-108.123499,37.654388]`, only the decimals change from one position
 // to the next. So the text before each number's decimals is remembered, and if it comes again, it's
 // matched as a whole and not parsed.
-import hint
 import masks
 import ./digits
 import ./json_cursor { Cursor, Unusual }
@@ -103,7 +102,6 @@ inline fn in_millionths(whole: i32, sign: i32, decimals: u64) -> i32 {
 // Reads positions from the end of one while they have the same leads, and returns the end of the
 // last. It collects their decimals first, so that those can be turned into numbers in vectors.
 simd fn RingReader.read_alike(edit self, text: [u8], start: Size) -> Size {
-  hint.no_inline()
   [x_lead, y_lead] = @leads
   var at = start, count: Size = 0
   while count < max_alike and at + 64 <= text.size and x_lead.is_at(text, at) {

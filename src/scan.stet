@@ -3,7 +3,6 @@
 // A pixel belongs to a polygon if its center is inside. A center that's exactly on an edge goes to
 // the side that's to its right, or below it. All of the arithmetic is exact, so two polygons that
 // share an edge have no pixel in common and no gap between them.
-import hint
 import cpu/simd512
 import sorted/numbers
 
@@ -148,10 +147,7 @@ inline fn Scanner.reach(edit self, top: Int, bottom: Int) {
 inline fn shift_in(crossing: u32, edit rows: [u64], edit overflow: List<u32>) {
   word = rows[crossing >> 16]
   rows[crossing >> 16] = (word <<% 16) | (crossing & 0xffff)
-  if word >= (1 << 48) {
-    hint.cold_path()
-    overflow.push((crossing & 0xffff_0000) | u32(word >> 48))
-  }
+  if word >= (1 << 48) { overflow.push((crossing & 0xffff_0000) | u32(word >> 48)) }
 }
 
 // Walks down an edge as Bresenham's algorithm does, with no division inside the loop.
@@ -276,7 +272,6 @@ inline fn Edges.measure(edit self, ring: Points, first_row: i32) -> (i32, i32, i
 // Lists the short edges' crossings, each after its row. An edge writes a whole vector of them, and
 // the next writes over the excess, so the usual edge takes no branch that depends on its height.
 simd fn Edges.walk_short(edit self, edges: Size) -> Size {
-  hint.no_inline()
   (firsts, steps) = (@firsts[..edges], @steps[..edges])
   edit crossings = @crossings[..]
   var count: Size = 0
@@ -299,7 +294,6 @@ simd fn Edges.walk_short(edit self, edges: Size) -> Size {
 }
 
 simd fn shift_into_rows(crossings: [u32], edit rows: [u64], edit overflow: List<u32>) {
-  hint.no_inline()
   for crossing in crossings { shift_in(crossing, edit rows, edit overflow) }
 }
 

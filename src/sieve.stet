@@ -1,5 +1,4 @@
 // Finds the pixels of a row whose ranks are low, and jumps over the rest.
-import hint
 import ./land { Span }
 import ./ranking { Key, Ranking, key_of, tile_area, tile_side }
 
@@ -88,7 +87,6 @@ const cache_line = 64
 simd fn TileRow.find_leads(self, spans: [Span], meshes: [Mesh], edit leads: [Lead]) -> Size {
   require leads.size >= spans.size
 
-  hint.no_inline()
   var count: Size = 0
   for at in 0..spans.size - 1 {
     (Span { start, label }, end) = (spans[at], spans[at + 1].start)
@@ -114,7 +112,6 @@ simd fn TileRow.follow(
 ) -> (Size, Size) {
   require ranks.size == tile_side, tile_ranks.size == tile_side, spots.size == leads.size
 
-  hint.no_inline()
   var found: Size = 0, left: Size = 0
   for at in 0..leads.size {
     Lead { x, end, label } = leads[at]

@@ -2,7 +2,6 @@
 //
 // It works down the map in waves. A wave scans the layers that begin in its rows, and then finishes
 // its strips, so only a small part of the layers' runs is in memory at once.
-import hint
 import parallel
 import ./land { Land, Parcel, Span, Strip, first_district }
 import ./scan { Frame, PackedRun, Scanner, end_of, start_of, y_of }
@@ -289,7 +288,6 @@ fn Builder.new(top: Size, take parcels: List<Parcel>) -> Builder {
 
 // The pieces' layers are labels. A strip has too few pixels for a count to wrap.
 simd fn Builder.add_row(edit self, row: [Piece], width: u16) {
-  hint.no_inline()
   first = @strip.spans.size
   @strip.spans.grow_by(row.size, Span { start: 0, label: 0 })
   edit spans = @strip.spans[first..first + row.size]

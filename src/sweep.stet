@@ -1,5 +1,4 @@
 // Finds what shows along one row of pixels, where pieces of many layers may overlap.
-import hint
 import masks
 import ./scan { PackedRun, end_of, start_of }
 
@@ -12,7 +11,6 @@ pub inline fn layer_of(piece: Piece) -> u32 { u32(piece >> 32) }
 // Sorts pieces by their starts. It's an insertion sort for as long as they're nearly in order, and
 // finds the ones to move a vector at a time.
 pub simd fn sort(edit pieces: [Piece]) {
-  hint.no_inline()
   var moves_left = 16 * pieces.size, at: Size = 1
   while at < pieces.size {
     if pieces.slice(at - 1, at + 16) is some(block) {
@@ -60,7 +58,6 @@ pub simd fn cross(
   edit hidden: List<Piece>,
   edit shown: [Piece],
 ) -> Size {
-  hint.no_inline()
   ground: Piece = u64(width) << 16
   hidden.clear()
   shown[0] = ground
@@ -110,7 +107,6 @@ inline fn show(piece: Piece, start: u16, count: Size, edit shown: [Piece]) -> Si
 }
 
 fn hide(piece: Piece, layers: [Layer], edit hidden: List<Piece>) {
-  hint.no_inline()
   place = hidden.partition_point(other => is_above(piece, other, layers))
   if hidden.get(place) is some(above) and end_of(above) >= end_of(piece) { return }
   outlasting = hidden[..place].partition_point(other => end_of(other) > end_of(piece))
