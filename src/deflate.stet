@@ -96,7 +96,7 @@ pub simd fn Compressor.compress(edit self, input: rle.Encoded, edit out: List<u8
 
   totals = @split_runs(input)
   bytes_used = Int(totals.greatest) + 1
-  counts = count_symbols(@heads, @tails, bytes_used, totals.longest_repeats)
+  counts = count_symbols(@heads, @tails, bytes_used, u32(totals.longest_repeats))
   codes = huffman.codes_for(counts)
   @fill_tables(codes, bytes_used)
 
@@ -116,23 +116,21 @@ pub simd fn Compressor.compress(edit self, input: rle.Encoded, edit out: List<u8
   writer.end_on_a_byte(edit out)
   out.truncate(writer.written)
 
-  sum_of_sums = input.size * totals.sum - Int(totals.moment / 2)
-  Checksum { size: input.size, sum: totals.sum, sum_of_sums }
+  sum_of_sums = input.size * Int(totals.sum) - Int(totals.moment / 2)
+  Checksum { size: input.size, sum: Int(totals.sum), sum_of_sums }
 }
 
 // `moment` is twice the sum of each byte times its position.
-data Totals { greatest: u32 = 0, longest_repeats: u32 = 0, sum: u32 = 0, moment: u64 = 0 }
+data Totals { greatest: u32 = 0, longest_repeats: u64 = 0, sum: u64 = 0, moment: u64 = 0 }
 
-// Returns the head and the tail of the run from `start` up to `end`. Nothing here can wrap within
-// max_piece_size, and guards would keep the loop from being vectorized.
+// Returns the head and the tail of the run from `start` up to `end`.
 inline fn Totals.add_run(edit self, start: Change, end: u32) -> (Head, Tail) {
-  (byte, length) = (start & 255, end -% position_of(start))
-  longest = (length -% 1) / max_repeat
-  rest = (length -% 1) % max_repeat
+  (byte, repeats) = (start & 255, end - (position_of(start) + 1))
+  (length, longest, rest) = (repeats + 1, repeats / max_repeat, repeats % max_repeat)
   @greatest = max(@greatest, byte)
-  @longest_repeats = @longest_repeats +% longest
-  @sum = @sum +% byte *% length
-  @moment = @moment +% u64(byte *% length) * u64(position_of(start) +% end -% 1)
+  @longest_repeats += longest
+  @sum += byte * length
+  @moment += u64(byte * length) * u64(2 * position_of(start) + repeats)
   (
     u16(byte * heads_per_byte + min(longest, heads_per_byte - 1)),
     u16(if rest < min_repeat { first_literal_tail + byte * min_repeat + rest } else { rest }),
@@ -160,6 +158,7 @@ simd fn split_inner_runs(
   edit tails: [Tail],
 ) -> Totals {
   require ends.size == starts.size, heads.size == starts.size, tails.size == starts.size
+  require starts.size <= max_piece_size
 
   simd512.enable()
   var totals = Totals {}
@@ -173,8 +172,7 @@ simd fn split_inner_runs(
 // Runs are counted and written this many at a time.
 const batch = 4
 
-// Each place in a batch has its own counts of bytes, so that no sum waits for the one before. A
-// count is at most the piece's size, so it doesn't wrap.
+// Each place in a batch has its own counts of bytes, so that no sum waits for the one before.
 simd fn count_symbols(
   heads: [Head],
   tails: [Tail],
@@ -186,8 +184,8 @@ simd fn count_symbols(
   var by_byte = [[u32(0); 256]; batch], by_tail = [u32(0); tail_count], at: Size = 0
   while at + batch <= heads.size {
     for k in 0..batch {
-      count_one(edit by_byte[k][heads[at + k] / heads_per_byte])
-      count_one(edit by_tail[tails[at + k]])
+      by_byte[k][heads[at + k] / heads_per_byte] += 1
+      by_tail[tails[at + k]] += 1
     }
 
     at += batch
@@ -210,8 +208,6 @@ simd fn count_symbols(
   counts[end_of_block] = 1
   counts
 }
-
-inline fn count_one(edit count: u32) { count = count +% 1 }
 
 inline fn Compressor.fill_tables(edit self, codes: [Bits], bytes_used: Size) {
   edit tails = @tail_entries[..tail_count]
@@ -337,7 +333,7 @@ data BitWriter { written: Size, pending: u64 = 0, pending_count: PendingCount = 
 inline fn BitWriter.put(edit self, bits: Bits, edit out: [u8]) {
   require bits.count <= max_bits_at_once
 
-  word = @pending | (bits.value <<% @pending_count)
+  word = @pending | (bits.value << @pending_count)
   count = @pending_count + bits.count
   out.store_le64(@written, word)
   @written += count / 8

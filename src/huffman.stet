@@ -10,7 +10,7 @@ const no_bits = Bits { value: 0, count: 0 }
 pub inline fn Bits.then(self, later: Bits) -> Bits {
   require Int(@count) + later.count < 64
 
-  Bits { value: @value | (later.value <<% @count), count: @count + later.count }
+  Bits { value: @value | (later.value << @count), count: @count + later.count }
 }
 
 // Returns each symbol's code. One that has no uses gets no bits, and two or more must have some.

@@ -57,7 +57,7 @@ inline fn Index.probe(self, hash: u32, is_match: fn(Size) -> Bool) -> u32 {
   loop {
     entry = @slots[slot]
     if entry == 0 or ((entry ^ hash) <= @mask and is_match((entry & @mask) - 1)) { return slot }
-    slot = (slot +% 1) & @mask
+    slot = (slot + 1) & @mask
   }
 }
 

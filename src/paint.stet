@@ -140,8 +140,8 @@ simd fn Brush.list_dots(edit self, map: DotMap) {
 
 const first_group_color = palette.group_index(0)
 
-// Returns the count as it was. A strip has too few pixels for it to wrap.
-inline fn count_one(edit count: u32) -> u32 { replace(edit count, count +% 1) }
+// Returns the count as it was.
+inline fn count_one(edit count: u32) -> u32 { replace(edit count, count + 1) }
 
 fn paint_every_pixel(map: DotMap, strip: Strip, y: Size, edit pixels: [u8]) {
   spans = strip.row(y)

@@ -2,7 +2,7 @@
 import ./land { Cover }
 import ./outlines { Outlines }
 import ./ranking { Key, Ranking, key_of }
-import ./scan { Frame, Point, Polygon, Run, Scanner }
+import ./scan { Frame, Point, Polygon, Run, Scanner, end_of, start_of, y_of }
 
 pub const small_frame = Frame { width: 12, height: 10 }
 
@@ -22,7 +22,11 @@ pub fn rectangle(left: Int, top: Int, right: Int, bottom: Int) -> Polygon {
 pub fn runs_of(polygon: Polygon, frame: Frame) -> List<Run> {
   var scanner = Scanner(frame)
   scanner.add_polygon(polygon)
-  scanner.runs().map(run => scan.unpack(run))
+  runs_in(scanner)
+}
+
+pub fn runs_in(scanner: Scanner) -> List<Run> {
+  scanner.runs().map(run => Run { y: y_of(run), start: start_of(run), end: end_of(run) })
 }
 
 // Counts the edges that a ray crosses as it goes left from the pixel's center.

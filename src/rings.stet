@@ -14,11 +14,13 @@ data Lead {
   words: [u64; 2] = [1, 1],
   masks: [u64; 2] = [0, 0],
   size: LeadSize = 0,
-  whole: i32 = 0,
-  sign: i32 = 1,
+  whole: Whole = 0,
+  sign: Sign = 1,
 }
 
 type LeadSize = Int where 0 <= it <= 16
+type Whole = i32 where -999_000_000 <= it <= 999_000_000
+type Sign = i32 where -1 <= it <= 1
 
 // Scratch space for the decimals of some positions, by axis.
 const max_alike = 256
@@ -60,7 +62,7 @@ pub simd fn RingReader.read(edit self, edit outer: Cursor) {
 // Reads a number, and remembers its lead if the last one in the ring ended at `last_end`. Like
 // `read_alike`, it stops before an exponent or a digit too many, and the caller then fails.
 inline fn read_number(edit cursor: Cursor, last_end: Size?, edit lead: Lead) -> i32 {
-  sign: i32 = if cursor.accept('-') { -1 } else { 1 }
+  sign: Sign = if cursor.accept('-') { -1 } else { 1 }
   if not cursor.byte().is_digit() { fail Unusual {} }
   var units: i32 = 0
   loop {
@@ -69,7 +71,7 @@ inline fn read_number(edit cursor: Cursor, last_end: Size?, edit lead: Lead) -> 
     if not (0 < units < 100 and cursor.byte().is_digit()) { break }
   }
 
-  whole = sign * units * 1_000_000
+  whole = Whole(sign * units * 1_000_000)
   if cursor.byte() != '.' { return whole }
   cursor.at += 1
   if last_end is some(start) and LeadSize.of(cursor.at - start) is some(size) {
@@ -93,10 +95,10 @@ inline fn find_decimals(text: u64) -> (u64, Size) {
   (values & low_bytes(count), count)
 }
 
-// Reads the low halves of the first six bytes. A number is under a billion, so nothing wraps.
-inline fn in_millionths(whole: i32, sign: i32, decimals: u64) -> i32 {
+// Reads the low halves of the first six bytes.
+inline fn in_millionths(whole: Whole, sign: Sign, decimals: u64) -> i32 {
   (high, low) = ((u32.wrap(decimals) <<% 16) & 0x0f0f_0000, u32.wrap(decimals >> 16) & 0x0f0f_0f0f)
-  whole +% sign *% i32.wrap(digits.number_of_four(high) *% 10_000 +% digits.number_of_four(low))
+  whole + sign * i32(digits.number_of_four(high) * 10_000 + digits.number_of_four(low))
 }
 
 // Reads positions from the end of one while they have the same leads, and returns the end of the

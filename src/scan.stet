@@ -41,10 +41,6 @@ pub fn area(runs: [Run]) -> Size { runs.sum(run => run.length()) }
 // end and then y.
 pub type PackedRun = u64
 
-pub inline fn unpack(run: PackedRun) -> Run {
-  Run { y: y_of(run), start: start_of(run), end: end_of(run) }
-}
-
 pub inline fn start_of(run: PackedRun) -> u16 { u16.wrap(run) }
 pub inline fn end_of(run: PackedRun) -> u16 { u16.wrap(run >> 16) }
 pub inline fn y_of(run: PackedRun) -> u16 { u16.wrap(run >> 32) }
@@ -176,9 +172,9 @@ fn Scanner.add_edge(edit self, a: Point, b: Point) {
   }
 }
 
-// A short edge is walked with 32 bits of fraction, which is as good as exact. Its dy
-// is under 2^15, so it either meets a center or misses it by over 2^-23 of a pixel. Rounding adds
-// up to less than 2^-25, and `nudge` is between the two.
+// A short edge is walked with 32 bits of fraction, which is as good as exact. Its dy is under 2^15,
+// so it either meets a center or misses it by over 2^-23 of a pixel. Rounding adds up to less than
+// 2^-25, and `nudge` is between the two.
 const max_short_height = 120
 const nudge = 1.0 / F64(1 << 24)
 
@@ -217,8 +213,8 @@ simd fn Scanner.walk_ring(edit self) {
   }
 }
 
-// Returns the ring's first row, its end row and its tallest edge's height. Since it's in the frame,
-// nothing here wraps. A level edge crosses no row, so any slope will do for it.
+// Returns the ring's first row, its end row and its tallest edge's height. A level edge crosses no
+// row, so any slope will do for it.
 inline fn Edges.measure(edit self, ring: Points, first_row: i32) -> (i32, i32, i32) {
   size = ring.edges()
   if @heights.size < size {
@@ -234,33 +230,33 @@ inline fn Edges.measure(edit self, ring: Points, first_row: i32) -> (i32, i32, i
     var first_rows = [i32(0); lanes], end_rows = [i32(0); lanes]
     var slopes = [0.0; lanes], columns = [0.0; lanes]
     for k in 0..lanes {
-      first_rows[k] = (min(ys[k], ys[k + 1]) +% (half_pixel - 1)) >> 8
-      end_rows[k] = (max(ys[k], ys[k + 1]) +% (half_pixel - 1)) >> 8
+      first_rows[k] = (min(ys[k], ys[k + 1]) + (half_pixel - 1)) >> 8
+      end_rows[k] = (max(ys[k], ys[k + 1]) + (half_pixel - 1)) >> 8
       (top[k], bottom[k]) = (min(top[k], first_rows[k]), max(bottom[k], end_rows[k]))
-      tallest[k] = max(tallest[k], end_rows[k] -% first_rows[k])
+      tallest[k] = max(tallest[k], end_rows[k] - first_rows[k])
     }
 
     for k in 0..lanes {
-      dy = ys[k + 1] -% ys[k]
-      slopes[k] = F64(xs[k + 1] -% xs[k]) / F64(if dy == 0 { i32(1) } else { dy })
-      lead = slopes[k] * F64(first_rows[k] *% steps_per_pixel +% half_pixel -% ys[k])
-      columns[k] = (F64(xs[k] -% half_pixel) + lead) / F64(steps_per_pixel) + (2.0 - nudge)
+      dy = ys[k + 1] - ys[k]
+      slopes[k] = F64(xs[k + 1] - xs[k]) / F64(if dy == 0 { i32(1) } else { dy })
+      lead = slopes[k] * F64(first_rows[k] * steps_per_pixel + half_pixel - ys[k])
+      columns[k] = (F64(xs[k] - half_pixel) + lead) / F64(steps_per_pixel) + (2.0 - nudge)
     }
 
     edit firsts = @firsts[at..at + lanes]
     edit steps = @steps[at..at + lanes]
     edit heights = @heights[at..at + lanes]
     for k in 0..lanes {
-      firsts[k] = to_fixed_point(columns[k]) +% (u64.wrap(first_rows[k] -% first_row) <<% 48)
+      firsts[k] = to_fixed_point(columns[k]) +% (u64(u16(first_rows[k] - first_row)) << 48)
     }
 
     for k in 0..lanes { steps[k] = to_fixed_point(slopes[k]) +% (1 << 48) }
-    for k in 0..lanes { heights[k] = u32.wrap(end_rows[k] -% first_rows[k]) }
-    for k in 0..lanes { totals[k] = totals[k] +% u64(heights[k]) }
+    for k in 0..lanes { heights[k] = u32(end_rows[k] - first_rows[k]) }
+    for k in 0..lanes { totals[k] += u64(heights[k]) }
   }
 
   var total: u64 = 0
-  for k in 0..lanes { total = total +% totals[k] }
+  for k in 0..lanes { total += totals[k] }
   @crossings.grow_to(Int(total) + lanes, 0)
   var least = top[0], greatest = bottom[0], height = tallest[0]
   for k in 0..lanes { least = min(least, top[k]) }

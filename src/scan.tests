@@ -1,6 +1,6 @@
 import random
 import ./plain {
-  Corner, covers, pixels_of, pixels_where, polygon_of, rectangle, runs_of, small_frame,
+  Corner, covers, pixels_of, pixels_where, polygon_of, rectangle, runs_in, runs_of, small_frame,
 }
 
 fn expect_plain_pixels(polygon: Polygon) {
@@ -51,7 +51,7 @@ fn expect_same_as_any_ring(ring: List<Point>) {
   var scanner = Scanner(frame)
   for at, point in ring { scanner.add_edge(point, ring[(at + 1) % ring.size]) }
   scanner.end_polygon()
-  expect scanner.runs().map(run => unpack(run)) == runs_of(Polygon { rings: [ring] }, frame)
+  expect runs_in(scanner) == runs_of(Polygon { rings: [ring] }, frame)
 }
 
 test "an inner ring has the same runs as any other, in each corner of the frame" (seed: u32) {

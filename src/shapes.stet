@@ -45,7 +45,7 @@ pub simd fn Batch.add_ring(edit self, edit shape: Packed, edit points: Points) -
   var west = shape.west, south = shape.south, east = shape.east, north = shape.north
   var excess: u32 = 0
   for at in 0..edges {
-    (dx, dy) = (xs[at + 1] -% xs[at], ys[at + 1] -% ys[at])
+    (dx, dy) = (xs[at + 1] - xs[at], ys[at + 1] - ys[at])
     steps[at] = Step { dx: i16.wrap(dx), dy: i16.wrap(dy) }
     excess |= u32.wrap(dx +% 0x8000) | u32.wrap(dy +% 0x8000)
     (west, east) = (min(west, xs[at]), max(east, xs[at]))
@@ -122,7 +122,7 @@ pub inline fn Batch.unpack_ring(self, number: Size, edit points: Points) {
   var x = ring.x, y = ring.y
   (xs[0], ys[0]) = (x, y)
   for at, step in steps {
-    (x, y) = (x +% step.dx, y +% step.dy)  // This only undoes the subtraction.
+    (x, y) = (x + step.dx, y + step.dy)
     (xs[at + 1], ys[at + 1]) = (x, y)
   }
 

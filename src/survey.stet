@@ -116,11 +116,10 @@ simd fn Batch.add_portions(
 ) {
   if runs.is_empty() { return }
 
-  // Vectors go through these faster than they could be checked for wrapping, which they can't do.
   var area: u64 = 0, left = u32.max_value(), right: u32 = 0, disorder: u64 = 0
   for run in runs {
     (start, end) = (u32.wrap(run) & 0xffff, u32.wrap(run) >> 16)
-    (area, left, right) = (area +% u64(end -% start), min(left, start), max(right, end))
+    (area, left, right) = (area + u64(end - start), min(left, start), max(right, end))
   }
 
   for at in 1..runs.size { disorder |= runs[at] -% runs[at - 1] }
@@ -286,7 +285,7 @@ fn Builder.new(top: Size, take parcels: List<Parcel>) -> Builder {
   Builder { strip: Strip { top, spans: [], row_starts: [0], parcels }, rooms }
 }
 
-// The pieces' layers are labels. A strip has too few pixels for a count to wrap.
+// The pieces' layers are labels.
 simd fn Builder.add_row(edit self, row: [Piece], width: u16) {
   first = @strip.spans.size
   @strip.spans.grow_by(row.size, Span { start: 0, label: 0 })
@@ -294,10 +293,9 @@ simd fn Builder.add_row(edit self, row: [Piece], width: u16) {
   edit rooms = @rooms[..]
   var end = u32(width)
   for at, piece in reverse row {
-    edit room = rooms[layer_of(piece)]
-    room = room +% (end -% u32(start_of(piece)))
+    rooms[layer_of(piece)] += end - u32(start_of(piece))
     end = start_of(piece)
-    spans[at] = Span { start: start_of(piece), label: u16.wrap(layer_of(piece)) }
+    spans[at] = Span { start: start_of(piece), label: u16(layer_of(piece)) }
   }
 
   // The first row is the one above the strip.
