@@ -33,6 +33,8 @@
   has only an outline or only a row is an error, and so is a second row for one.
 - A count is plain digits, and a blank is an error. There can be up to 250 groups, which fill a
   PNG's palette, and up to a trillion people in all.
+- A GeoJSON file over 1 GiB is read only if it's an ordinary FeatureCollection with no mistakes. Any
+  other goes to the JSON library, which refuses it for its size.
 - A mask file whose polygons' bounds all miss the map gets a warning.
 - Districts on both sides of the 180th meridian are drawn together.
 - A margin of about a fortieth of `--size` surrounds the districts, and masks are drawn there too.

@@ -42,21 +42,34 @@ It exits with 1 for a mistake in a file, 2 for a wrong option or a file that it 
 it can't write its output.
 
 ## How it works
-1. Polygons are scan converted into runs of pixels, in exact integers (src/scan.stet). A sweep of
-   each row takes out the masks and gives each pixel to at most one district (src/land.stet).
-2. The districts' room sets the people per dot, and so each group's dots (src/allotment.stet).
-3. A repeating tile of blue noise gives every pixel of the map its own key, such that the lowest
-   keys of any region are spread evenly over it (src/ranking.stet).
-4. A radix selection finds, for each group, a range of keys that holds exactly its number of the
-   district's pixels (src/scatter.stet). No point is ever guessed and tested.
-5. Strips of the picture are painted from those ranges and compressed on all cores, so neither the
-   dots nor the picture is ever in memory whole (src/paint.stet, src/png.stet, src/deflate.stet).
+Each step runs on all cores. The files named are in src/.
+1. GeoJSON is read in pieces, straight into shapes of about four bytes a point (collection.stet,
+   features.stet, rings.stet, shapes.stet). A file that's unusual or has a mistake goes to a plain
+   reader, which words the errors (geojson.stet). The counts have two such readers too.
+2. Going down the map in waves, each shape is projected and scan converted into runs of pixels
+   (atlas.stet, scan.stet). A sweep of each row takes out the masks and gives each pixel to at most
+   one district (survey.stet, sweep.stet). Only the resulting spans are kept (land.stet).
+3. The districts' room sets the people per dot, and so each group's dots (allotment.stet).
+4. A repeating tile of blue noise gives every pixel of the map its own key, such that the lowest
+   keys of any region are spread evenly over it (ranking.stet, blue_noise.stet).
+5. Each group gets a range of keys that holds exactly its number of the district's pixels, so no
+   point is ever guessed and tested. A sieve jumps from one low key to the next, and just those are
+   sorted (sieve.stet, dots.stet). A crowded district gets a radix selection, which lists none of
+   its dots (scatter.stet).
+6. Each row is painted as its changes of color, and compressed from those, so the picture is never
+   in memory whole (backdrop.stet, paint.stet, deflate.stet, png.stet).
 
-| On four cores | `--size` | Dots | Time | Memory |
-|-|-:|-:|-:|-:|
-| 8,000 districts | 8,008 | 4 million | 0.3 s | 58 MB |
-| 8,000 districts | 60,000 | 400 million | 7 s | 184 MB |
-| One full district | 60,000 | 3.6 billion | 15 s | 46 MB |
+| On four cores | GeoJSON | `--size` | Dots | Time | Memory |
+|-|-:|-:|-:|-:|-:|
+| 10,000 block groups, and 15,000 lakes and parks | 93 MB | 40,000 | 3.5 million | 0.2 s | 62 MB |
+| 300,000 blocks, and the same masks | 376 MB | 40,000 | 3.1 million | 0.65 s | 155 MB |
+| One full district, whose dots one core chooses | | 60,000 | 3.6 billion | 9 s | 17 MB |
+
+The first two are a made-up state, in degrees to six decimals. Longer decimals, or features in no
+geographic order, take up to about half as much again. To time them:
+
+    bench/make_state.py tmp/dotmap tmp/state
+    bench/measure.py tmp/state 5 tmp/dotmap
 
 ## How it's checked
 **Proved,** for any populations and any amounts of room:
@@ -65,8 +78,7 @@ it can't write its output.
 - A district is allotted its population to the nearest dot. Its groups' shares add up to exactly
   that, and none is off by a whole dot.
 
-**Checked on every run:** no district is asked for more dots than it has pixels, and each group's
-range of keys begins after the one before it ends, so that two groups can't have the same key.
+**Checked on every run:** no district is asked for more dots than it has pixels.
 
 **Only tested:**
 - Measuring the room, and placing and painting the dots. Tests compare these with slow versions that
@@ -74,3 +86,4 @@ range of keys begins after the one before it ends, so that two groups can't have
   that each district shows exactly its dots, all on its own usable land, with no pixel shared.
 - That dots are spread evenly, and that the same input gives the same map.
 - Reading the files, the projection, the legend, and writing the PNG, even as the disk fails.
+- That the fast readers, projection and compressor give the same answers as the plain ones.
