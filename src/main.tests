@@ -75,6 +75,39 @@ test "--table lists each district's room and dots" with scenarios {
   })
 }
 
+fn column_at(x: Int) -> Text {
+  `{"type":"Polygon","coordinates":[` + "[[{x},0],[{x + 1},0],[{x + 1},10],[{x},10]]]}"
+}
+
+test "every file of lakes and of parks counts, as if each kind were in one file" with scenarios {
+  with_tool(() => {
+    for x in [1, 3, 5, 12, 14, 16] { write_file("at-{x}", column_at(x)) }
+    for (name, xs) in [("lakes", [1, 12, 14]), ("parks", [3, 5, 16])] {
+      members = xs.map(x => column_at(x)).join(",")
+      write_file(name, `{"type":"GeometryCollection","geometries":[` + members + "]}")
+    }
+
+    apart = "--parks at-3 --lakes at-1 --lakes at-12 --parks at-5 --lakes at-14 --parks at-16"
+    expect run_command("{draw} {apart} --table").stdout.lines()[1..]
+      == ["East,3040,70,100,10,20", "West,460,70,100,5,0"]
+    from_six_files = read_file_bytes("map.png") else panic("the map was saved")
+    expect run_command("{draw} --lakes lakes --parks parks").exit_code == 0
+    expect read_file_bytes("map.png") == from_six_files
+  })
+}
+
+test "a later mask file is checked as the first is" with scenarios {
+  option = each("--lakes", "--parks")
+  with_tool(() => {
+    first = "{draw} {option} most-of-east"
+    expect run_command("{first} {option} elsewhere").stderr
+      == "dotmap: warning: elsewhere: none of it is on the map\n"
+    expect run_command("{first} {option} counts").exit_code == 1
+    expect run_command("districts counts {option} elsewhere {option} rest-of-east -o rest-of-east")
+      == failed(2, "--out would overwrite the input rest-of-east")
+  })
+}
+
 test "--color sets a group's color in the PNG" with scenarios {
   with_tool(() => {
     expect run_command("{draw} --color Renters=gold").exit_code == 0
