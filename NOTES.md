@@ -29,6 +29,8 @@
   is drawn over a park.
 - Features that have the same name are parts of one district. If the first column is `id` and a
   feature has no such property, its own `id` is used. A null geometry has no land.
+- A district's size, which settles an overlap, counts a pixel once even if several of its parts
+  cover it. Pixels under lakes and parks count too.
 - Names have to match exactly, apart from spaces around them, so `007` isn't `7`. A district that
   has only an outline or only a row is an error, and so is a second row for one.
 - A count is plain digits, and a blank is an error. There can be up to 250 groups, which fill a

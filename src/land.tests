@@ -1,4 +1,5 @@
 import ./outlines { Outlines }
+import ./scan { Polygon }
 import ./survey { Sizes }
 import ./plain { World, cover_at, pixels_of, pixels_where, rectangle, small_frame }
 
@@ -38,6 +39,18 @@ test "a district that's wholly under a lake has no land" {
 test "of two overlapping districts of one size, the earlier has the overlap" {
   (left, right) = (rectangle(0, 0, 4, 1), rectangle(3, 0, 7, 1))
   expect room_in(Outlines { frame: small_frame, districts: [[right], [left]] }) == [4, 3]
+}
+
+test "a pixel counts once toward a district's size, however many of its parts cover it" {
+  (county, city) = (rectangle(0, 0, 6, 5), rectangle(1, 1, 5, 5))
+  expect room_in(Outlines { frame: small_frame, districts: [[county], [city, city]] }) == [14, 16]
+
+  // These parts are in order of their rows and their ends. They add up to 10, and cover 7.
+  parts = [rectangle(0, 0, 5, 1), rectangle(2, 0, 7, 1)]
+  for (width, room) in [(6, [1, 6]), (7, [7, 0]), (8, [7, 1])] {
+    districts: List<List<Polygon>> = [parts, [rectangle(0, 0, width, 1)]]
+    expect room_in(Outlines { frame: small_frame, districts }) == room
+  }
 }
 
 test "the survey matches a test of each pixel, however the work is divided" (world: World) {

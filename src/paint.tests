@@ -3,7 +3,7 @@ import ./allotment
 import ./counts { Counts }
 import ./land { Cover }
 import ./outlines { Outlines }
-import ./plain { Corner, World, cover_at, pixels_where, rectangle, runs_of, small_frame }
+import ./plain { Corner, World, cover_at, pixels_of, pixels_where, rectangle, runs_of, small_frame }
 import ./ranking { Ranking }
 import ./scan { Frame, Point, Polygon }
 import ./scatter
@@ -154,7 +154,7 @@ fn plain_rows(outlines: Outlines, map: DotMap) -> List<List<u8>> {
     (Cover.district(u32(at)), outlines.districts[at].flat_map(part => runs_of(part, frame)))
   })
 
-  layers.sort_by_int(((_, runs)) => scan.area(runs))
+  layers.sort_by_int(((_, runs)) => Set.of(pixels_of(runs)).size)
   for park in outlines.parks { layers.insert(0, (:park, runs_of(park, frame))) }
   for lake in outlines.lakes { layers.insert(0, (:lake, runs_of(lake, frame))) }
   var covers = List.filled(frame.height, List.filled(frame.width, Cover.outside))

@@ -92,7 +92,7 @@ pub fn cover_at(outlines: Outlines, x: Int, y: Int) -> Cover {
   var cover = Cover.outside, least_area = Int.max_value()
   for district, parts in outlines.districts {
     if not parts.any(part => covers(part, x, y)) { continue }
-    area = parts.sum(part => pixels_where(outlines.frame, (i, j) => covers(part, i, j)).size)
+    area = pixels_where(outlines.frame, (i, j) => parts.any(part => covers(part, i, j))).size
     if area < least_area { (cover, least_area) = (:district(u32(district)), area) }
   }
 

@@ -122,8 +122,12 @@ simd fn Batch.add_portions(
     (area, left, right) = (area + u64(end - start), min(left, start), max(right, end))
   }
 
-  for at in 1..runs.size { disorder |= runs[at] -% runs[at - 1] }
-  if (disorder >> 63) != 0 { runs.sort_by_int(run => y_of(run)) }
+  // Only a layer of several polygons can have runs that are out of order, or that overlap.
+  for at in 1..runs.size { disorder |= first_pixel(runs[at]) -% end_pixel(runs[at - 1]) }
+  if (disorder >> 63) != 0 {
+    runs.sort_by_int(run => Int(first_pixel(run)))
+    area = area_covered(runs)
+  }
 
   layer = Layer { depth: layers.depth_of(number, Int(area)), number }
   last_strip = (Int(y_of(runs[runs.size - 1])) + 1) / strip_height
@@ -157,6 +161,22 @@ simd fn Batch.add_portions(
       right: u16(right),
     })
   }
+}
+
+// These number the pixels by rows.
+inline fn first_pixel(run: PackedRun) -> u64 { (u64(y_of(run)) << 16) | start_of(run) }
+inline fn end_pixel(run: PackedRun) -> u64 { (u64(y_of(run)) << 16) | end_of(run) }
+
+// Counts each pixel once. The runs are in the order of their first pixels.
+fn area_covered(runs: [PackedRun]) -> u64 {
+  var area: u64 = 0, reached: u64 = 0
+  for run in runs {
+    start = max(reached, first_pixel(run))
+    reached = max(reached, end_pixel(run))
+    area += reached - start
+  }
+
+  area
 }
 
 fn Layers.depth_of(self, number: Size, area: Int) -> Int {
