@@ -1,0 +1,153 @@
+#!/usr/bin/env python3
+"""Draws random maps, and checks each saved PNG against rules 1 to 5 and 7 of NOTES.md.
+
+It shares nothing with the program. The shapes are boxes with whole corners, so that each one's
+pixels are plain to see. They overlap freely, and the masks are spread over several files.
+"""
+import collections
+import json
+import os
+import random
+import struct
+import subprocess
+import zlib
+
+LAKE, PARK, FIRST_GROUP = 3, 4, 6  # Places in the palette.
+MAPS = 150
+
+
+def random_box(generator, size):
+    width, height = (generator.randint(1, generator.choice([3, size // 4, size])) for _ in "xy")
+    left, top = generator.randint(0, size - width), generator.randint(0, size - height)
+    return left, top, left + width, top + height
+
+
+def random_parts(generator, size):
+    """Some districts list a part twice."""
+    parts = [random_box(generator, size) for _ in range(generator.randint(1, 3))]
+    return parts + parts[:generator.randint(0, 1)]
+
+
+def pixels_of(boxes):
+    return {
+        (x, y) for left, top, right, bottom in boxes
+        for x in range(left, right) for y in range(top, bottom)
+    }
+
+
+def save_boxes(path, named_boxes):
+    features = []
+    for name, (left, top, right, bottom) in named_boxes:
+        ring = [[left, -top], [right, -top], [right, -bottom], [left, -bottom]]
+        geometry = {"type": "Polygon", "coordinates": [ring]}
+        features.append({"type": "Feature", "properties": {"name": name}, "geometry": geometry})
+    with open(path, "w") as file:
+        json.dump({"type": "FeatureCollection", "features": features}, file)
+
+
+def save_masks(generator, size, kind):
+    """Returns the options that name the files, and the pixels that they cover."""
+    options, pixels = [], set()
+    for number in range(generator.randint(0, 3)):
+        boxes = [random_box(generator, size) for _ in range(2)]
+        save_boxes(f"{kind}{number}", [("", box) for box in boxes])
+        options += [f"--{kind}", f"{kind}{number}"]
+        pixels |= pixels_of(boxes)
+    return options, pixels
+
+
+def colors_in(png, size):
+    """Returns the color of each pixel above the legend, from the districts' top left corner."""
+    width, at, stream = struct.unpack(">I", png[16:20])[0], 8, b""
+    while at < len(png):
+        length, kind = struct.unpack(">I4s", png[at:at + 8])
+        if kind == b"IDAT":
+            stream += png[at + 8:at + 8 + length]
+        at += length + 12
+    rows, margin = zlib.decompress(stream), size // 40 + 1
+    return {
+        (x - margin, y - margin): rows[y * (width + 1) + 1 + x]
+        for y in range(size + 2 * margin) for x in range(width)
+    }
+
+
+def draw(options, cores):
+    legend = subprocess.check_output(
+        [os.environ["PROGRAM"]] + options,
+        stderr=subprocess.DEVNULL, text=True, preexec_fn=lambda: os.sched_setaffinity(0, cores),
+    )
+    with open("map.png", "rb") as file:
+        return legend.splitlines(), file.read()
+
+
+def nearest(people, per_dot):
+    return people // per_dot + (people % per_dot * 2 >= per_dot)
+
+
+def shares_of(groups, per_dot):
+    shares = [people // per_dot for people in groups]
+    by_left_over = sorted(range(len(groups)), key=lambda group: -(groups[group] % per_dot))
+    for group in by_left_over[:nearest(sum(groups), per_dot) - sum(shares)]:
+        shares[group] += 1
+    return shares
+
+
+def check_map(seed):
+    """Returns whether the people per dot rose."""
+    generator = random.Random(seed)
+    size = generator.choice([16, 70, 300])  # The largest has several strips and tiles.
+
+    # The first district's parts are in opposite corners, so that a unit is a pixel.
+    districts = [[(0, 0, 1, 1), (size - 1, size - 1, size, size)]]
+    districts += [random_parts(generator, size) for _ in range(generator.randint(1, 8))]
+    parts = [(f"d{number}", box) for number, boxes in enumerate(districts) for box in boxes]
+    save_boxes("districts", generator.sample(parts, len(parts)))
+    lake_options, lakes = save_masks(generator, size, "lakes")
+    park_options, parks = save_masks(generator, size, "parks")
+
+    covered, taken, lands = [pixels_of(boxes) for boxes in districts], lakes | parks, {}
+    for district in sorted(range(len(districts)), key=lambda number: len(covered[number])):
+        lands[district] = covered[district] - taken
+        taken |= covered[district]
+
+    requested, groups = generator.choice([1, 7, 100]), generator.choice([1, 3, 8, 9, 250])
+    residents = []
+    for district in range(len(districts)):
+        most = int(len(lands[district]) * requested * generator.choice([0.01, 0.3, 2.5]) / groups)
+        residents.append([generator.randint(0, most) for _ in range(groups)])
+    with open("counts", "w") as file:
+        print("name", *(f"g{group}" for group in range(groups)), sep=",", file=file)
+        for district, people in enumerate(residents):
+            print(f"d{district}", *people, sep=",", file=file)
+
+    options = f"districts counts -o map.png --planar --size {size} --people-per-dot {requested}"
+    options = options.split() + lake_options + park_options
+    cores = os.sched_getaffinity(0)
+    legend, png = draw(options, cores)
+    assert (legend, png) == draw(options, [min(cores)]), seed
+
+    per_dot = requested
+    while any(nearest(sum(residents[at]), per_dot) > len(land) for at, land in lands.items()):
+        per_dot += 1
+    assert legend[0].startswith(f"1 dot = {per_dot} "), seed
+    assert legend[1].startswith(f"Raised from {requested} ") == (per_dot > requested), seed
+
+    colors = colors_in(png, size)
+    assert all(colors[pixel] == LAKE for pixel in lakes), seed
+    assert all(colors[pixel] == PARK for pixel in parks - lakes), seed
+
+    shares = [shares_of(people, per_dot) for people in residents]
+    for district, land in lands.items():
+        shown = collections.Counter(colors[pixel] for pixel in land)
+        assert [shown[FIRST_GROUP + group] for group in range(groups)] == shares[district], seed
+    assert sum(color >= FIRST_GROUP for color in colors.values()) == sum(map(sum, shares)), seed
+
+    for group, line in enumerate(legend[-groups:]):
+        name, people, _, dots, _ = line.replace(",", "").split()
+        totals = [sum(row[group] for row in table) for table in (residents, shares)]
+        assert [name, int(people), int(dots)] == [f"g{group}:"] + totals, seed
+    return per_dot > requested
+
+
+raised = sum(check_map(seed) for seed in range(MAPS))
+assert MAPS // 5 < raised < MAPS * 4 // 5, raised  # Both kinds of map were tried.
