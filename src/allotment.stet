@@ -59,6 +59,7 @@ pub fn choose_scale(demands: [Demand], requested: PeoplePerDot) -> Scale {
 // groups with the most people left over. In a tie, the earlier group comes first.
 pub fn share_dots(groups: [People], people_per_dot: PeoplePerDot) -> List<Size> {
   require groups.sum() <= max_people
+  proved require groups.sum() <= max_people
   claim result.size == groups.size
   claim result.sum() == dots_for(groups.sum(), people_per_dot)
 

@@ -19,6 +19,8 @@ pub type Counts {
   index: Index,
   cells: Numbers,
 }
+  claim 1 <= @groups.size <= max_groups
+  claim @cells.list().sum() <= max_people
 
 pub fn Counts.size(self) -> Size { @districts.size() }
 pub fn Counts.name(self, district: Size) -> Text { @districts.at(district).utf8_lossy() }
@@ -29,13 +31,29 @@ pub fn Counts.find(self, name: [u8], guess: Size = 0) -> Size? {
   @index.find(@districts, name)
 }
 
+spec fn Counts.row(self, district: Size) -> [Int] {
+  @cells.list().slice(district * @groups.size, (district + 1) * @groups.size) else []
+}
+
 pub inline fn Counts.residents(self, district: Size) -> List<People> {
+  claim result.size == @groups.size and result == @row(district)
+  claim result.sum() <= max_people
+
   List.filled_by(@groups.size, group => People(@cells.at(district * @groups.size + group)))
 }
 
 pub inline fn Counts.population(self, district: Size) -> People {
+  claim result == @row(district).sum()
+
+  first = district * @groups.size
   var people = 0
-  for group in 0..@groups.size { people += @cells.at(district * @groups.size + group) }
+  for at in first..first + @groups.size {
+    invariant at == first or at <= @cells.size
+    invariant people == (@cells.list().slice(first, at) else []).sum()
+
+    people += @cells.at(at)
+  }
+
   people
 }
 
@@ -64,6 +82,8 @@ pub fn read(text: Str) -> Counts { read_simple(text) else read_any(text) }
 
 // Returns the first column's heading and the groups.
 fn read_header(reader: csv.Reader) -> (Text, List<Text>) {
+  claim if succeeds { 1 <= result.1.size <= max_groups }
+
   if reader.names.size < 2 { fail Problem.no_groups }
   if reader.names.size - 1 > max_groups { fail Problem.too_many_groups }
 
@@ -83,11 +103,15 @@ fn read_any(text: Str) -> Counts {
   var seen = Set<Text>(), districts = Names(), cells = Numbers()
   var group_totals = List.filled(groups.size, 0)
   while reader.next() {
+    invariant cells.list().sum() == group_totals.sum() <= max_people
+
     name = reader.row[0].trim()
     if seen.has(name) { fail Problem.repeated_district(reader.line, name) }
     seen.add(name)
     districts.push(name)
     for group, cell in reader.row[1..] {
+      invariant cells.list().sum() == group_totals.sum()
+
       people = read_people(cell) else fail Problem.bad_count(reader.line, cell)
       cells.push(people)
       group_totals[group] += people
@@ -120,8 +144,16 @@ fn read_simple(text: Str, piece_size: Size = 1 << 17) -> Counts? {
   var group_totals = List.filled(groups.size, 0)
   parsed = parallel.map(pieces, piece => read_simple_rows(piece, groups.size))
   for part in take parsed {
+    invariant cell_parts.flat_map(cells => cells.list()).sum() == group_totals.sum() <= max_people
+
     Rows { districts, cells, totals } = try part
-    for group, people in totals { group_totals[group] += people }
+    spec before = group_totals.sum()
+    for group, people in totals {
+      invariant group_totals.sum() == before + totals[..group].sum()
+
+      group_totals[group] += people
+    }
+
     if group_totals.sum() > max_people { return none }
     name_parts.push(districts)
     cell_parts.push(cells)
@@ -132,7 +164,8 @@ fn read_simple(text: Str, piece_size: Size = 1 << 17) -> Counts? {
   Counts { property, groups, group_totals, districts, index, cells: packed.joined(cell_parts) }
 }
 
-data Rows { districts: Names, cells: Numbers, totals: List<Int> }
+type Rows { districts: Names, cells: Numbers, totals: List<Int> }
+  claim @cells.list().sum() == @totals.sum()
 
 const after_bare_name = ascii_set(",\"\r\n")
 const after_quoted_name = ascii_set("\"\r\n")
@@ -140,6 +173,8 @@ const after_quoted_name = ascii_set("\"\r\n")
 simd fn read_simple_rows(text: [u8], group_count: Size) -> Rows? {
   var districts = Names(), cells = Numbers(), totals = List.filled(group_count, 0), at: Size = 0
   while at < text.size {
+    invariant cells.list().sum() == totals.sum()
+
     if text[at] == '"' {
       end = at + 1 + try text[at + 1..].find_in(after_quoted_name)
       if text[end] != '"' { return none }
