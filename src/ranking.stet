@@ -9,14 +9,26 @@ pub const tile_area = tile_side * tile_side
 // The tile holds each of the ranks 0 to 65,535 once, by rows. `cells` says where each one is.
 pub type Ranking { tile: List<u16>, cells: List<u16> }
   where tile.size == tile_area, cells.size == tile_area
+  claim every cell in 0..tile_area { @cells[@tile[cell]] == cell and @tile[@cells[cell]] == cell }
 
 // It's written by blue_noise.stet.
 const saved_tile: [u8] = embed "blue_noise.bin"
 
-pub fn Ranking.new() -> Ranking {
-  tile = saved_tile.load_le16s(rank => rank)
+// It's a constant, so a tile that repeats a rank stops the build.
+const saved_ranking =
+  Ranking.of(saved_tile.load_le16s(rank => rank)) else panic("the tile has each rank once")
+
+pub fn Ranking.new() -> Ranking { saved_ranking }
+
+fn Ranking.of(take tile: List<u16>) -> Ranking? {
+  require tile.size == tile_area
+
   var cells = List.filled(tile_area, u16(0))
   for cell, rank in tile { cells[rank] = u16(cell) }
+  for cell in 0..tile_area {
+    if cells[tile[cell]] != cell or tile[cells[cell]] != cell { return none }
+  }
+
   Ranking { tile, cells }
 }
 
@@ -28,6 +40,18 @@ pub fn Ranking.new() -> Ranking {
 pub type Key = u32
 
 pub inline fn key_of(rank: u16, tile_rank: u16) -> Key { (u32(rank) << 16) | tile_rank }
+
+pub spec fn Ranking.key_at(self, x: u16, y: u16) -> Key {
+  key_of(
+    @tile[Int(y) % tile_side * tile_side + x % tile_side],
+    @tile[Int(y) / tile_side * tile_side + x / tile_side],
+  )
+}
+
+// Each pixel has its own key, and each key has a pixel. So to count keys is to count pixels.
+pub proof fn keys_name_pixels(ranking: Ranking, x: u16, y: u16, key: Key) {
+  claim (ranking.key_at(x, y) == key) == (ranking.pixel_of(key) == (x, y))
+}
 
 // Returns the x and y of the pixel that has this key.
 pub inline fn Ranking.pixel_of(self, key: Key) -> (u16, u16) {

@@ -19,6 +19,12 @@ test "the tile has each rank once, and is the one that its maker gives" {
   expect tile == blue_noise.make_tile()
 }
 
+test "a tile that repeats a rank is refused" {
+  var tile = Ranking().tile
+  tile[65_535] = tile[0]
+  expect Ranking.of(tile) is none
+}
+
 test "a run is visited once, and each key leads back to its own pixel" {
   ranking = Ranking()
   var cell_of = List.filled(65_536, 0)
