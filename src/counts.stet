@@ -48,7 +48,6 @@ pub inline fn Counts.population(self, district: Size) -> People {
   first = district * @groups.size
   var people = 0
   for at in first..first + @groups.size {
-    invariant at == first or at <= @cells.size
     invariant people == (@cells.list().slice(first, at) else []).sum()
 
     people += @cells.at(at)

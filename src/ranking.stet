@@ -42,10 +42,17 @@ pub type Key = u32
 pub inline fn key_of(rank: u16, tile_rank: u16) -> Key { (u32(rank) << 16) | tile_rank }
 
 pub spec fn Ranking.key_at(self, x: u16, y: u16) -> Key {
+  opaque
+
   key_of(
     @tile[Int(y) % tile_side * tile_side + x % tile_side],
     @tile[Int(y) / tile_side * tile_side + x / tile_side],
   )
+}
+
+// The keys of the pixels start..end of row y.
+pub spec fn Ranking.keys_along(self, y: u16, start: u16, end: u16) -> [Key] {
+  range_list(start, end).map(x => @key_at(u16.wrap(x), y))
 }
 
 // Each pixel has its own key, and each key has a pixel. So to count keys is to count pixels.
@@ -74,6 +81,8 @@ pub inline fn Ranking.each_tile(self, y: u16, start: u16, end: u16, visit: fn(Si
     column = x % tile_side
     length = min(tile_side - column, end - x)
     tile_rank = @tile[Int(y) / tile_side * tile_side + x / tile_side]
+    prove @tile[row + column..row + column + length].map(rank => key_of(rank, tile_rank))
+      == @keys_along(y, u16(x), u16(x + length))
     visit(x, @tile[row + column..row + column + length], tile_rank)
     x += length
   }
