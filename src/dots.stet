@@ -6,6 +6,7 @@
 import masks
 import parallel
 import sorted/numbers
+import ./grouping { Grouped }
 import ./land { Land, Strip, first_district }
 import ./ranking { Key, Ranking, key_of, tile_area }
 import ./scatter { Band }
@@ -59,13 +60,7 @@ pub simd fn Dots.list_strip(
 
     label = u16(at + first_district)
     if @is_listed[parcel.district] {
-      @add_dots(
-        ranking,
-        parcel.district,
-        @lists[number].of_label(label),
-        u16(strip.top),
-        edit found,
-      )
+      @add_dots(ranking, parcel.district, @lists[number].at(label), u16(strip.top), edit found)
     } else {
       list_by_pixels(ranking, strip, label, @ranks[parcel.district], edit unlisted)
       @add_dots(ranking, parcel.district, unlisted, u16(strip.top), edit found)
@@ -189,9 +184,7 @@ pub fn choose(
     edit batch_is_listed = is_listed.chunk_up_to(k, batch)
     var listed = List<Key>(), sums = List.filled(group_count, 0)
     for district in k * batch..min((k + 1) * batch, count) {
-      for place in surveyed.places_of(district) {
-        lists[place.strip].of_label(place.label).prefetch(0)
-      }
+      for place in surveyed.places_of(district) { lists[place.strip].at(place.label).prefetch(0) }
     }
 
     for at, edit ranks_used in ranks.chunk_up_to(k, batch) {
@@ -202,7 +195,7 @@ pub fn choose(
 
       listed.clear()
       for place in surveyed.places_of(district) {
-        listed.extend(lists[place.strip].of_label(place.label))
+        listed.extend(lists[place.strip].at(place.label))
       }
 
       edit slot_keys = batch_keys.chunk(at, group_count)
@@ -256,26 +249,13 @@ pub fn expected_in(strip: Strip, ranks: [u32]) -> Size {
 }
 
 // A strip's low keys, grouped by label.
-type KeyList { keys: List<Key>, starts: List<u32> }
-
-inline fn KeyList.of_label(self, label: Size) -> [Key] { @keys[@starts[label]..@starts[label + 1]] }
+type KeyList = Grouped<Key>
 
 simd fn list_keys(sieve: Sieve, strip: Strip, ranks: [u32]) -> KeyList {
   meshes = meshes_for(strip, ranks)
-  var starts = List.filled(meshes.size + 1, u32(0))
   var caught = Catch(expected_in(strip, ranks) + strip.row(strip.top).size)
   for y in strip.top..strip.bottom() { sieve.sift(y, strip.row(y), meshes, edit caught) }
-
-  // Each start begins at its label's end, and moves back as the keys are filled in.
-  for spot in caught.found() { starts[spot.label] += 1 }
-  for label in 0..meshes.size { starts[label + 1] += starts[label] }
-  var keys = List.filled(caught.found().size, Key(0))
-  for spot in caught.found() {
-    starts[spot.label] -= 1
-    keys[starts[spot.label]] = spot.key
-  }
-
-  KeyList { keys, starts }
+  grouping.group(caught.found(), meshes.size, Key(0), spot => spot.label, spot => spot.key)
 }
 
 // Deals the lowest keys to the groups from the smallest up, as `scatter.choose_bands` does. The

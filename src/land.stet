@@ -1,5 +1,6 @@
 // What each pixel of the map is: a district's usable land, a lake, a park or none of them. It's
 // kept as spans, so its size follows the length of the borders and not the area.
+import ./grouping { Grouped }
 import ./scan { Frame, Run }
 
 pub type Cover = outside | lake | park | district(u32)
@@ -40,49 +41,35 @@ pub fn Strip.cover_of(self, label: Label) -> Cover {
 // Where one of a district's parcels is. A parcel that's wholly hidden has no place.
 pub data Place { strip: u16, label: Label }
 
-// `room` is each district's number of usable pixels. District d's places are those from
-// place_starts[d] up to place_starts[d + 1].
+// `room` is each district's number of usable pixels, and `places` are grouped by district.
 pub type Land {
   pub readonly frame: Frame,
   pub readonly strips: List<Strip>,
   pub readonly room: List<u32>,
-  places: List<Place>,
-  place_starts: List<u32>,
+  places: Grouped<Place>,
 }
 
 pub fn Land.new(frame: Frame, take strips: List<Strip>, districts: Size) -> Land {
-  var room = List.filled(districts, u32(0)), place_starts = List.filled(districts + 1, u32(0))
-  for strip in strips {
-    for parcel in strip.parcels {
-      room[parcel.district] += parcel.room
-      place_starts[parcel.district] += min(parcel.room, 1)
-    }
-  }
-
-  // Each start begins at its district's end, and moves back as the places are filled in.
-  for district in 0..districts { place_starts[district + 1] += place_starts[district] }
-  var places = List.filled(place_starts[districts], Place { strip: 0, label: 0 })
-  for number, strip in reverse strips {
+  var room = List.filled(districts, u32(0)), owned = List<(u32, Place)>()
+  owned.reserve_exact(strips.sum(strip => strip.parcels.size))
+  for number, strip in strips {
     for at, parcel in strip.parcels {
       if parcel.room == 0 { continue }
-      place_starts[parcel.district] -= 1
-      places[place_starts[parcel.district]] = Place {
-        strip: u16(number),
-        label: u16(at + first_district),
-      }
+      room[parcel.district] += parcel.room
+      owned.push((parcel.district, Place { strip: u16(number), label: u16(at + first_district) }))
     }
   }
 
-  Land { frame, strips, room, places, place_starts }
+  blank = Place { strip: 0, label: 0 }
+  places = grouping.group(owned, districts, blank, each => each.0, each => each.1)
+  Land { frame, strips, room, places }
 }
 
 // Returns the number of the strip that has this row.
 pub fn Land.strip_at(self, y: Size) -> Size { @strips.partition_point(strip => strip.top <= y) - 1 }
 
 // They go from the top down.
-pub inline fn Land.places_of(self, district: Size) -> [Place] {
-  @places[@place_starts[district]..@place_starts[district + 1]]
-}
+pub inline fn Land.places_of(self, district: Size) -> [Place] { @places.at(district) }
 
 // Visits the land that has this label in row y, from left to right.
 pub inline fn Strip.each_run(self, label: Label, y: Size, visit: fn(Run)) {
