@@ -1,7 +1,7 @@
 // What each pixel of the map is: a district's usable land, a lake, a park or none of them. It's
 // kept as spans, so its size follows the length of the borders and not the area.
 import ./grouping { Grouped }
-import ./scan { Frame, Run }
+import ./scan { Frame, Run, max_side }
 
 pub type Cover = outside | lake | park | district(u32)
 
@@ -23,7 +23,65 @@ pub data Parcel { district: u32, room: u32, left: u16, right: u16 }
 // The rows from `top` down, after a copy of the row above them, so that borders can be found from
 // one strip. Row k of those has the spans from row_starts[k] up to row_starts[k + 1]. The parcels
 // have the labels from first_district on.
-pub data Strip { top: Size, spans: List<Span>, row_starts: List<u32>, parcels: List<Parcel> }
+pub type Strip {
+  pub readonly top: Size,
+  pub readonly spans: List<Span>,
+  row_starts: List<u32>,
+  pub readonly parcels: List<Parcel>,
+}
+  claim @row_starts.size > 2 and @top + @row_starts.size - 2 <= max_side
+  claim first_district + @parcels.size <= 1 << 16
+  claim every k in 1..@row_starts.size - 1 {
+    @row_starts[k] < @row_starts[k + 1] <= @spans.size
+      and is_sound(@spans[@row_starts[k]..@row_starts[k + 1]], @parcels)
+  }
+
+// Whether a row's spans are in order, and each parcel's are where it says that it has land.
+pub spec fn is_sound(spans: [Span], parcels: [Parcel]) -> Bool {
+  every at in 0..spans.size - 1 {
+    Span { start, label } = spans[at]
+    start < spans[at + 1].start
+      and (label < first_district
+        or (parcels.get(label - first_district) is some(parcel)
+          and parcel.room > 0
+          and parcel.left <= start < parcel.right))
+  }
+}
+
+// The survey isn't proved, so all that the proofs of the dots take from it is checked here.
+pub simd fn Strip.new(
+  top: Size,
+  take spans: List<Span>,
+  take row_starts: List<u32>,
+  take parcels: List<Parcel>,
+) -> Strip? {
+  require row_starts.size > 2, top + row_starts.size - 2 <= max_side
+  require first_district + parcels.size <= 1 << 16
+
+  columns = List.filled_by(first_district + parcels.size, label => {
+    parcel = parcels.get(label - first_district) else return (u16(0), u16.max_value())
+    (parcel.left, if parcel.room == 0 { 0 } else { parcel.right })
+  })
+
+  for k in 1..row_starts.size - 1 {
+    invariant every j in 1..k {
+      row_starts[j] < row_starts[j + 1] <= spans.size
+        and is_sound(spans[row_starts[j]..row_starts[j + 1]], parcels)
+    }
+
+    row = spans[row_starts[k]..row_starts[k + 1]]
+    if row.is_empty() { return none }
+    for at in 0..row.size - 1 {
+      invariant is_sound(row[..at + 1], parcels)
+
+      Span { start, label } = row[at]
+      (left, right) = columns[label]
+      if start >= row[at + 1].start or start < left or start >= right { return none }
+    }
+  }
+
+  Strip { top, spans, row_starts, parcels }
+}
 
 pub fn Strip.bottom(self) -> Size { @top + @row_starts.size - 2 }
 

@@ -12,6 +12,20 @@ fn Land.ends_and_covers(self, y: Size) -> List<(u16, Cover)> {
   List.filled_by(spans.size - 1, at => (spans[at + 1].start, strip.cover_of(spans[at].label)))
 }
 
+fn is_strip(starts: [u16; 3], parcel: Parcel) -> Bool {
+  labels = [outside, first_district, outside]
+  row = List.filled_by(3, at => Span { start: starts[at], label: labels[at] })
+  Strip(0, row + row, [0, 3, 6], [parcel]) is not none
+}
+
+test "a strip is refused if its spans are out of order, or stray from their parcel" {
+  parcel = Parcel { district: 0, room: 3, left: 2, right: 5 }
+  expect is_strip([0, 2, 5], parcel)
+  expect not is_strip([0, 2, 2], parcel) and not is_strip([3, 2, 5], parcel)
+  expect not is_strip([0, 1, 5], parcel) and not is_strip([0, 5, 6], parcel)
+  expect not is_strip([0, 2, 5], Parcel { ..parcel, room: 0 })
+}
+
 test "masks that overlap each other don't cancel out" {
   outlines = Outlines {
     frame: small_frame,

@@ -268,7 +268,7 @@ inline fn Rows.sweep_each(edit self, width: u16, visit: fn([Piece])) {
 simd fn Rows.into_strips(take self, width: u16, max_labels: Size) -> List<Strip> {
   if @layers.size <= max_labels {
     var builder = Builder(@top, @parcels.take())
-    builder.strip.spans.reserve_exact(@pieces.size + @pieces.size / 2 + 3 * @ends.size)
+    builder.spans.reserve_exact(@pieces.size + @pieces.size / 2 + 3 * @ends.size)
     @sweep_each(width, row => builder.add_row(row, width))
     return [builder.finish()]
   }
@@ -295,21 +295,27 @@ fn lone_row(y: Size, above: [Piece], row: [Piece], parcels: [Parcel], width: u16
   builder.finish()
 }
 
-// `rooms` counts each label's pixels.
-type Builder { strip: Strip, rooms: List<u32> }
+// A strip's parts so far. `rooms` counts each label's pixels.
+type Builder {
+  top: Size,
+  spans: List<Span> = [],
+  row_starts: List<u32> = [0],
+  parcels: List<Parcel>,
+  rooms: List<u32>,
+}
 
 fn Builder.new(top: Size, take parcels: List<Parcel>) -> Builder {
   require first_district + parcels.size <= 1 << 16
 
   rooms = List.filled(first_district + parcels.size, u32(0))
-  Builder { strip: Strip { top, spans: [], row_starts: [0], parcels }, rooms }
+  Builder { top, parcels, rooms }
 }
 
 // The pieces' layers are labels.
 simd fn Builder.add_row(edit self, row: [Piece], width: u16) {
-  first = @strip.spans.size
-  @strip.spans.grow_by(row.size, Span { start: 0, label: 0 })
-  edit spans = @strip.spans[first..first + row.size]
+  first = @spans.size
+  @spans.grow_by(row.size, Span { start: 0, label: 0 })
+  edit spans = @spans[first..first + row.size]
   edit rooms = @rooms[..]
   var end = u32(width)
   for at, piece in reverse row {
@@ -319,14 +325,15 @@ simd fn Builder.add_row(edit self, row: [Piece], width: u16) {
   }
 
   // The first row is the one above the strip.
-  if @strip.row_starts.size == 1 { rooms.fill(0) }
-  @strip.spans.push(Span { start: width, label: land.outside })
-  @strip.row_starts.push(u32(@strip.spans.size))
+  if @row_starts.size == 1 { rooms.fill(0) }
+  @spans.push(Span { start: width, label: land.outside })
+  @row_starts.push(u32(@spans.size))
 }
 
 fn Builder.finish(take self) -> Strip {
-  for at, edit parcel in @strip.parcels { parcel.room = @rooms[first_district + at] }
-  @strip.spans.shrink_to_fit()
-  @strip.parcels.shrink_to_fit()
-  take @strip
+  for at, edit parcel in @parcels { parcel.room = @rooms[first_district + at] }
+  @spans.shrink_to_fit()
+  @parcels.shrink_to_fit()
+  Strip(@top, take @spans, take @row_starts, take @parcels)
+    else panic("a sweep leaves its spans in order, and within their parcels")
 }
