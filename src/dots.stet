@@ -9,6 +9,7 @@ import sorted/numbers
 import ./grouping { Grouped }
 import ./land { Land, Strip, first_district }
 import ./ranking { Key, Ranking, key_of, tile_area }
+import ./scan { Run }
 import ./scatter { Band }
 import ./sieve { Catch, Mesh, Sieve }
 
@@ -132,27 +133,25 @@ inline fn list_by_pixels(
 ) {
   keys.clear()
   highest = u16(limit - 1)
-  for y in strip.top..strip.bottom() {
-    strip.each_run(
-      label,
-      y,
-      run => ranking.each_tile(run.y, run.start, run.end, (_, ranks, tile_rank) => {
-        var at: Size = 0
-        while ranks.slice(at, at + 64) is some(block) {
-          var low = masks.bitmask_x64(k => block[k] <= highest)
-          while low != 0 {
-            keys.push(key_of(block[masks.first_set_bit(low)], tile_rank))
-            low = masks.clear_first_set_bit(low)
-          }
-
-          at += 64
+  var runs = List<Run>()
+  strip.add_runs(label, edit runs)
+  for run in runs {
+    ranking.each_tile(run.y, run.start, run.end, (_, ranks, tile_rank) => {
+      var at: Size = 0
+      while ranks.slice(at, at + 64) is some(block) {
+        var low = masks.bitmask_x64(k => block[k] <= highest)
+        while low != 0 {
+          keys.push(key_of(block[masks.first_set_bit(low)], tile_rank))
+          low = masks.clear_first_set_bit(low)
         }
 
-        for rank in ranks[at..] {
-          if rank <= highest { keys.push(key_of(rank, tile_rank)) }
-        }
-      }),
-    )
+        at += 64
+      }
+
+      for rank in ranks[at..] {
+        if rank <= highest { keys.push(key_of(rank, tile_rank)) }
+      }
+    })
   }
 }
 

@@ -65,7 +65,6 @@ pub inline fn group<S: Plain, T: Plain>(
     own = group_of(source)
     prove sources[at..].count(each => group_of(each) == own)
       <= sources.count(each => group_of(each) == own)
-    prove starts[own] > sources.count(each => group_of(each) < own)
     prove every g in 0..own { ends[g] < starts[own] }
     prove every g in own + 1..groups { ends[own] <= starts[g] }
     starts[own] -= 1

@@ -1,5 +1,7 @@
 // What each pixel of the map is: a district's usable land, a lake, a park or none of them. It's
 // kept as spans, so its size follows the length of the borders and not the area.
+part proofs/land
+
 import ./grouping { Grouped }
 import ./scan { Frame, Run, max_side }
 
@@ -36,6 +38,12 @@ pub type Strip {
       and is_sound(@spans[@row_starts[k]..@row_starts[k + 1]], @parcels)
   }
 
+pub spec fn is_in_order(spans: [Span]) -> Bool {
+  every later, span in spans {
+    every earlier in 0..later { spans[earlier].start < span.start }
+  }
+}
+
 // Whether a row's spans are in order, and each parcel's are where it says that it has land.
 pub spec fn is_sound(spans: [Span], parcels: [Parcel]) -> Bool {
   every at in 0..spans.size - 1 {
@@ -64,16 +72,9 @@ pub simd fn Strip.new(
   })
 
   for k in 1..row_starts.size - 1 {
-    invariant every j in 1..k {
-      row_starts[j] < row_starts[j + 1] <= spans.size
-        and is_sound(spans[row_starts[j]..row_starts[j + 1]], parcels)
-    }
-
     row = spans[row_starts[k]..row_starts[k + 1]]
     if row.is_empty() { return none }
     for at in 0..row.size - 1 {
-      invariant is_sound(row[..at + 1], parcels)
-
       Span { start, label } = row[at]
       (left, right) = columns[label]
       if start >= row[at + 1].start or start < left or start >= right { return none }
@@ -88,7 +89,23 @@ pub fn Strip.bottom(self) -> Size { @top + @row_starts.size - 2 }
 // The spans go from left to right, and neighbors have different labels. The last one starts at the
 // frame's width, and only marks the end.
 pub inline fn Strip.row(self, y: Int) -> [Span] {
+  claim if y >= @top { is_in_order(result) and is_sound(result, @parcels) }
+
   @spans[@row_starts[y - @top + 1]..@row_starts[y - @top + 2]]
+}
+
+pub spec fn label_in(spans: [Span], x: Int) -> Label {
+  next = spans.find_where(span => span.start > x) else return outside
+  if next == 0 { outside } else { spans[next - 1].label }
+}
+
+pub spec fn Strip.label_at(self, x: Int, y: Int) -> Label {
+  claim result < first_district + @parcels.size
+  claim if result >= first_district {
+    @top <= y < @bottom() and @parcels[result - first_district].room > 0
+  }
+
+  if @top <= y < @bottom() { label_in(@row(y), x) } else { outside }
 }
 
 pub fn Strip.cover_of(self, label: Label) -> Cover {
@@ -106,12 +123,44 @@ pub type Land {
   pub readonly room: List<u32>,
   places: Grouped<Place>,
 }
+  claim every later, strip in @strips {
+    every earlier in 0..later { @strips[earlier].bottom() <= strip.top }
+  }
+
+  claim @places.size() == @room.size and @strips.size <= 1 << 16
+  claim every district in 0..@room.size {
+    every place: Place {
+      @places.at(district).count_of(place) == Int(owner_of(@strips, place) == district)
+    }
+  }
+
+pub spec fn owner_of(strips: [Strip], place: Place) -> Int? {
+  parcel = try (try strips.get(place.strip)).parcels.get(place.label - first_district)
+  if parcel.room > 0 { Int(parcel.district) } else { none }
+}
+
+// What the survey found at a pixel. A district's usable land is the pixels that it covers.
+pub spec fn Land.cover_at(self, x: Int, y: Int) -> Cover {
+  strip = @strips.first_where(each => each.top <= y < each.bottom()) else return :outside
+  strip.cover_of(strip.label_at(x, y))
+}
+
+pub spec fn Land.owns(self, district: Int, x: Int, y: Int) -> Bool {
+  @cover_at(x, y) is :district(owner) and owner == district
+}
 
 pub fn Land.new(frame: Frame, take strips: List<Strip>, districts: Size) -> Land {
+  require strips.size <= 1 << 16
+  require every at in 1..strips.size { strips[at - 1].bottom() == strips[at].top }
+
   var room = List.filled(districts, u32(0)), owned = List<(u32, Place)>()
   owned.reserve_exact(strips.sum(strip => strip.parcels.size))
   for number, strip in strips {
+    invariant lists_places(owned, strips, number, 0)
+
     for at, parcel in strip.parcels {
+      invariant lists_places(owned, strips, number, at)
+
       if parcel.room == 0 { continue }
       room[parcel.district] += parcel.room
       owned.push((parcel.district, Place { strip: u16(number), label: u16(at + first_district) }))
@@ -120,6 +169,13 @@ pub fn Land.new(frame: Frame, take strips: List<Strip>, districts: Size) -> Land
 
   blank = Place { strip: 0, label: 0 }
   places = grouping.group(owned, districts, blank, each => each.0, each => each.1)
+  prove every district in 0..districts {
+    every place: Place {
+      places.at(district).count_of(place)
+        == owned.count(each => each.0 == district and each.1 == place)
+    }
+  }
+
   Land { frame, strips, room, places }
 }
 
@@ -129,14 +185,57 @@ pub fn Land.strip_at(self, y: Size) -> Size { @strips.partition_point(strip => s
 // They go from the top down.
 pub inline fn Land.places_of(self, district: Size) -> [Place] { @places.at(district) }
 
-// Visits the land that has this label in row y, from left to right.
-pub inline fn Strip.each_run(self, label: Label, y: Size, visit: fn(Run)) {
-  (spans, parcel) = (@row(y), @parcels[label - first_district])
+pub spec fn times_covered(runs: [Run], x: Int, y: Int) -> Int {
+  runs.count(run => run.y == y and run.start <= x < run.end)
+}
+
+// Adds the land that has this label, by rows.
+pub fn Strip.add_runs(self, label: Label, edit runs: List<Run>) {
+  claim every x: u16 {
+    every y: u16 {
+      times_covered(runs, x, y) == times_covered(old runs, x, y) + Int(@label_at(x, y) == label)
+    }
+  }
+
+  parcel = @parcels[label - first_district]
   if parcel.room == 0 { return }
+  for y in @top..@bottom() {
+    invariant every i: u16 {
+      every j: u16 {
+        times_covered(runs, i, j)
+          == times_covered(old runs, i, j) + Int(j < y and @label_at(i, j) == label)
+      }
+    }
+
+    add_row(@row(y), u16(y), label, parcel, edit runs)
+  }
+}
+
+inline fn add_row(spans: [Span], y: u16, label: Label, parcel: Parcel, edit runs: List<Run>) {
+  proved require is_in_order(spans) and label >= first_district
+  proved require every at in 0..spans.size - 1 {
+    if spans[at].label == label { parcel.left <= spans[at].start < parcel.right }
+  }
+
+  claim every i: u16 {
+    every j: u16 {
+      times_covered(runs, i, j)
+        == times_covered(old runs, i, j) + Int(j == y and label_in(spans, i) == label)
+    }
+  }
+
   var at = spans.partition_point(span => span.start < parcel.left)
   while spans[at].start < parcel.right {
+    invariant every i: u16 {
+      every j: u16 {
+        times_covered(runs, i, j)
+          == times_covered(old runs, i, j)
+            + Int(j == y and label_in(spans[..min(at + 1, spans.size)], i) == label)
+      }
+    }
+
     if spans[at].label == label {
-      visit(Run { y: u16(y), start: spans[at].start, end: spans[at + 1].start })
+      runs.push(Run { y, start: spans[at].start, end: spans[at + 1].start })
     }
 
     at += 1
@@ -145,10 +244,26 @@ pub inline fn Strip.each_run(self, label: Label, y: Size, visit: fn(Run)) {
 
 // Returns a district's usable land, by rows.
 pub fn Land.usable(self, district: Size) -> List<Run> {
+  claim every x: u16 {
+    every y: u16 { times_covered(result, x, y) == Int(@owns(district, x, y)) }
+  }
+
   var runs = List<Run>()
-  for place in @places_of(district) {
-    strip = @strips[place.strip]
-    for y in strip.top..strip.bottom() { strip.each_run(place.label, y, run => runs.push(run)) }
+  places = @places_of(district)
+  for done, place in places {
+    invariant every x: u16 {
+      every y: u16 {
+        times_covered(runs, x, y) == places[..done].count(each => @has(each, x, y))
+      }
+    }
+
+    @strips[place.strip].add_runs(place.label, edit runs)
+  }
+
+  prove every x: u16 {
+    every y: u16 { times_covered(runs, x, y) == Int(@owns(district, x, y)) }
+  } by {
+    in_one_place(self, district, x, y)
   }
 
   runs
