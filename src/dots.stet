@@ -253,7 +253,7 @@ type KeyList = Grouped<Key>
 simd fn list_keys(sieve: Sieve, strip: Strip, ranks: [u32]) -> KeyList {
   meshes = meshes_for(strip, ranks)
   var caught = Catch(expected_in(strip, ranks) + strip.row(strip.top).size)
-  for y in strip.top..strip.bottom() { sieve.sift(y, strip.row(y), meshes, edit caught) }
+  for y in strip.top..strip.bottom() { sieve.sift(u16(y), strip.row(y), meshes, edit caught) }
   grouping.group(caught.found(), meshes.size, Key(0), spot => spot.label, spot => spot.key)
 }
 

@@ -25,7 +25,7 @@ test "it finds just the pixels whose ranks are low enough, with any mesh" {
 
     spans.push(Span { start: u16(start), label: 0 })
     var caught = Catch()
-    sieve.sift(y, spans, meshes, edit caught)
+    sieve.sift(u16(y), spans, meshes, edit caught)
     expect caught.found().sorted_by(spot => spot.key) == expected.sorted_by(spot => spot.key)
   }
 }
