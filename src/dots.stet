@@ -5,13 +5,13 @@
 // scatter.stet if its list turns out short, or would take too much memory.
 import masks
 import parallel
-import sorted/numbers
 import ./grouping { Grouped }
 import ./land { Land, Strip, first_district }
 import ./ranking { Key, Ranking, key_of, tile_area }
 import ./scan { Run }
 import ./scatter { Band }
 import ./sieve { Catch, Mesh, Sieve }
+import ./slots
 
 // A district has a slot for each group. A pixel has a dot if its key is at most the last slot's,
 // and the dot belongs to the first slot whose key it doesn't exceed. `ranks` is one more than the
@@ -173,13 +173,13 @@ pub fn choose(
   lists = parallel.map(surveyed.strips, strip => list_keys(sieve, strip, ranks))
 
   batch = min(count / 64 + 1, districts_per_batch)
-  slots = batch * group_count
+  batch_slots = batch * group_count
   var keys = List.filled(count * group_count, Key(0))
   var groups = List.filled(keys.size, u8(0))
   var totals = List.filled(count.ceil_div(batch), List<Int>()), is_listed = List.filled(count, true)
   parallel.each_index(totals.size, k => {
-    edit batch_keys = keys.chunk_up_to(k, slots)
-    edit batch_groups = groups.chunk_up_to(k, slots)
+    edit batch_keys = keys.chunk_up_to(k, batch_slots)
+    edit batch_groups = groups.chunk_up_to(k, batch_slots)
     edit batch_is_listed = is_listed.chunk_up_to(k, batch)
     var listed = List<Key>(), sums = List.filled(group_count, 0)
     for district in k * batch..min((k + 1) * batch, count) {
@@ -200,14 +200,16 @@ pub fn choose(
       edit slot_keys = batch_keys.chunk(at, group_count)
       edit slot_groups = batch_groups.chunk(at, group_count)
       if listed.size >= shares.sum() {
-        deal(edit listed, shares, edit slot_keys, edit slot_groups)
+        slots.deal(edit listed, shares, edit slot_keys, edit slot_groups)
       } else {
         batch_is_listed[at] = false
-        bands = scatter.choose_bands(sieve.ranking, surveyed.usable(district), shares)
-        for slot in 0..group_count {
-          band = bands[min(slot, bands.size - 1)]
-          (slot_keys[slot], slot_groups[slot]) = (band.last, u8(band.group))
-        }
+        slots.deal_by_pixels(
+          sieve.ranking,
+          surveyed.usable(district),
+          shares,
+          edit slot_keys,
+          edit slot_groups,
+        )
       }
 
       ranks_used = (slot_keys[group_count - 1] >> 16) + 1
@@ -256,28 +258,3 @@ simd fn list_keys(sieve: Sieve, strip: Strip, ranks: [u32]) -> KeyList {
   for y in strip.top..strip.bottom() { sieve.sift(u16(y), strip.row(y), meshes, edit caught) }
   grouping.group(caught.found(), meshes.size, Key(0), spot => spot.label, spot => spot.key)
 }
-
-// Deals the lowest keys to the groups from the smallest up, as `scatter.choose_bands` does. The
-// groups with no dots get the last slots, where they repeat the key before them.
-simd fn deal(edit listed: [Key], shares: [Size], edit keys: [Key], edit groups: [u8]) {
-  require keys.size == shares.size, groups.size == shares.size
-
-  for group, dots in shares {
-    var slot = 0
-    for other, others_dots in shares {
-      slot += Int(turn_of(other, others_dots) < turn_of(group, dots))
-    }
-
-    groups[slot] = u8(group)
-  }
-
-  numbers.sort_u32s(edit listed)
-  var dealt = 0
-  for slot, group in groups {
-    dealt += shares[group]
-    keys[slot] = listed[dealt - 1]
-  }
-}
-
-// No dots wraps around to the greatest number.
-inline fn turn_of(group: Size, dots: Size) -> u64 { ((u64(dots) -% 1) <<% 8) | u64(group) }
