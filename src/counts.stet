@@ -1,7 +1,7 @@
 // Reads the table of residents. Its first column names the districts, and each other is a group.
 import csv
 import parallel
-import ./allotment { People, max_people }
+import ./allotment { People, PeoplePerDot, max_people }
 import ./digits
 import ./names { Index, Names }
 import ./packed { Numbers }
@@ -54,6 +54,11 @@ pub inline fn Counts.population(self, district: Size) -> People {
   }
 
   people
+}
+
+// A district's dots, by group.
+pub inline fn Counts.shares(self, district: Size, people_per_dot: PeoplePerDot) -> List<Size> {
+  allotment.share_dots(@residents(district), people_per_dot)
 }
 
 pub type Problem =

@@ -27,14 +27,7 @@ pub fn plan(
   require surveyed.room.size == counts.size()
 
   scale = allotment.choose_scale(demands_of(surveyed, counts), requested)
-  chosen = dots.choose(
-    sieve,
-    surveyed,
-    counts.groups.size,
-    district => allotment.dots_for(counts.population(district), scale.people_per_dot),
-    district => allotment.share_dots(counts.residents(district), scale.people_per_dot),
-  )
-
+  chosen = dots.choose(sieve, surveyed, counts, scale.people_per_dot)
   DotMap { land: surveyed, ranking: sieve.ranking, counts, dots: chosen, requested, scale }
 }
 
@@ -53,7 +46,7 @@ pub fn DotMap.allotment_table(self) -> Text {
     writer.write_cell(@counts.name(district))
     numbers: List<Int> = [@counts.population(district), room, @scale.people_per_dot]
     for number in numbers { writer.write_cell("{number}") }
-    shares = allotment.share_dots(@counts.residents(district), @scale.people_per_dot)
+    shares = @counts.shares(district, @scale.people_per_dot)
     for share in shares { writer.write_cell("{share}") }
     writer.end_row()
   }

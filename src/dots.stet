@@ -3,20 +3,23 @@
 // The ranking is so even that a district's dots all have ranks below a number that its density
 // predicts. So the sieve lists just the keys below that, and they're sorted. A district goes to
 // scatter.stet if its list turns out short, or would take too much memory.
+part proofs/dots
+
 import masks
 import parallel
+import ./allotment { PeoplePerDot }
+import ./counts { Counts }
 import ./grouping { Grouped }
 import ./land { Land, Strip, first_district }
-import ./ranking { Key, Ranking, key_of, tile_area }
+import ./ranking { Key, Ranking, key_of, keys_name_pixels, tile_area }
 import ./scan { Run }
 import ./scatter { Band }
-import ./sieve { Catch, Mesh, Sieve }
+import ./sieve { Catch, Mesh, Sieve, Spot, passes }
 import ./slots
 
-// A district has a slot for each group. A pixel has a dot if its key is at most the last slot's,
-// and the dot belongs to the first slot whose key it doesn't exceed. `ranks` is one more than the
-// highest rank that has a dot, or 0 if the district has none. If it `is_listed`, the strips'
-// `lists` have the keys of all its dots.
+// Each district has its slots in `keys` and `groups`. `ranks` is one more than the highest rank
+// that has a dot, or 0 if the district has none. If it `is_listed`, the strips' `lists` have the
+// keys of all its dots.
 pub type Dots {
   pub readonly group_totals: List<Int>,
   pub readonly ranks: List<u32>,
@@ -24,6 +27,56 @@ pub type Dots {
   groups: List<u8>,
   is_listed: List<Bool>,
   lists: List<KeyList>,
+}
+  claim @keys.size == @ranks.size * @group_totals.size and @groups.size == @keys.size
+
+  // In every district, the groups' ranges of keys are in order and apart.
+  claim every district, ranks in @ranks {
+    ranks == 0 or slots.are_in_order(@keys.chunk(district, @group_totals.size))
+  }
+
+// The group whose dot is on the district's pixel that has this key, if there's a dot there.
+pub spec fn Dots.group_at(self, district: Int, key: Key) -> Int? {
+  if (@ranks.get(district) else 0) == 0 { return none }
+  slots.group_of(
+    @keys.chunk(district, @group_totals.size),
+    @groups.chunk(district, @group_totals.size),
+    key,
+  )
+}
+
+// Whether each group has exactly its share of the district's usable pixels, and no other has any.
+pub spec fn Dots.are_exact(
+  self,
+  ranking: Ranking,
+  surveyed: Land,
+  district: Size,
+  shares: [Size],
+) -> Bool {
+  opaque
+
+  every group: Size {
+    keys_of(ranking, surveyed, district).count(key => @group_at(district, key) == group)
+      == (shares.get(group) else 0)
+  }
+}
+
+// Has a key for each of the district's usable pixels.
+pub spec fn keys_of(ranking: Ranking, surveyed: Land, district: Size) -> [Key] {
+  opaque
+
+  claim every key: Key {
+    result.count_of(key) == Int(is_owned(ranking, surveyed, district, key))
+  }
+
+  range_list(0, 1 << 32)
+    .map(key => Key.wrap(key))
+    .filter(key => is_owned(ranking, surveyed, district, key))
+}
+
+pub spec fn is_owned(ranking: Ranking, surveyed: Land, district: Size, key: Key) -> Bool {
+  (x, y) = ranking.pixel_of(key)
+  surveyed.owns(district, x, y)
 }
 
 inline fn Dots.slots_of(self, district: Size) -> ([Key], [u8]) {
@@ -157,20 +210,21 @@ inline fn list_by_pixels(
 
 const districts_per_batch = 256
 
-// `total_for` gives a district's number of dots, and `shares_for` gives them by group.
-pub fn choose(
-  sieve: Sieve,
-  surveyed: Land,
-  group_count: Size,
-  total_for: pure fn(Size) -> Size,
-  shares_for: pure fn(Size) -> List<Size>,
-) -> Dots {
-  count = surveyed.room.size
+// The land and the counts list the districts in the same order.
+pub fn choose(sieve: Sieve, surveyed: Land, counts: Counts, people_per_dot: PeoplePerDot) -> Dots {
+  claim result.ranks.size == surveyed.room.size
+  claim every district in 0..surveyed.room.size {
+    result.are_exact(sieve.ranking, surveyed, district, counts.shares(district, people_per_dot))
+  }
+
+  (count, group_count) = (surveyed.room.size, counts.groups.size)
   var ranks = parallel.filled_by(count, district => {
-    ranks_to_list(total_for(district), surveyed.room[district], surveyed.places_of(district).size)
+    total = allotment.dots_for(counts.population(district), people_per_dot)
+    ranks_to_list(total, surveyed.room[district], surveyed.places_of(district).size)
   })
 
   lists = parallel.map(surveyed.strips, strip => list_keys(sieve, strip, ranks))
+  limits: ProofOnly<List<u32>> = proof_only(ranks)
 
   batch = min(count / 64 + 1, districts_per_batch)
   batch_slots = batch * group_count
@@ -178,48 +232,139 @@ pub fn choose(
   var groups = List.filled(keys.size, u8(0))
   var totals = List.filled(count.ceil_div(batch), List<Int>()), is_listed = List.filled(count, true)
   parallel.each_index(totals.size, k => {
+    invariant every district in 0..min(k * batch, count) {
+      is_chosen(
+        sieve.ranking,
+        surveyed,
+        district,
+        counts.shares(district, people_per_dot),
+        ranks[district],
+        keys.chunk(district, group_count),
+        groups.chunk(district, group_count),
+      )
+    }
+
     edit batch_keys = keys.chunk_up_to(k, batch_slots)
     edit batch_groups = groups.chunk_up_to(k, batch_slots)
     edit batch_is_listed = is_listed.chunk_up_to(k, batch)
+    edit batch_ranks = ranks.chunk_up_to(k, batch)
     var listed = List<Key>(), sums = List.filled(group_count, 0)
     for district in k * batch..min((k + 1) * batch, count) {
       for place in surveyed.places_of(district) { lists[place.strip].at(place.label).prefetch(0) }
     }
 
-    for at, edit ranks_used in ranks.chunk_up_to(k, batch) {
-      district = k * batch + at
-      shares = shares_for(district)
-      for group, dots in shares { sums[group] += dots }
-      if shares.sum() == 0 { continue }
-
-      listed.clear()
-      for place in surveyed.places_of(district) {
-        listed.extend(lists[place.strip].at(place.label))
-      }
-
-      edit slot_keys = batch_keys.chunk(at, group_count)
-      edit slot_groups = batch_groups.chunk(at, group_count)
-      if listed.size >= shares.sum() {
-        slots.deal(edit listed, shares, edit slot_keys, edit slot_groups)
-      } else {
-        batch_is_listed[at] = false
-        slots.deal_by_pixels(
+    for at in 0..batch_ranks.size {
+      invariant every done in 0..at {
+        district = k * batch + done
+        is_chosen(
           sieve.ranking,
-          surveyed.usable(district),
-          shares,
-          edit slot_keys,
-          edit slot_groups,
+          surveyed,
+          district,
+          counts.shares(district, people_per_dot),
+          batch_ranks[done],
+          batch_keys.chunk(done, group_count),
+          batch_groups.chunk(done, group_count),
         )
       }
 
-      ranks_used = (slot_keys[group_count - 1] >> 16) + 1
+      district = k * batch + at
+      shares = counts.shares(district, people_per_dot)
+      for group, dots in shares { sums[group] += dots }
+      edit slot_keys = batch_keys.chunk(at, group_count)
+      edit slot_groups = batch_groups.chunk(at, group_count)
+      (batch_ranks[at], batch_is_listed[at]) = choose_in(
+        sieve.ranking,
+        surveyed,
+        lists,
+        limits,
+        district,
+        shares,
+        edit listed,
+        edit slot_keys,
+        edit slot_groups,
+      )
     }
 
     totals[k] = sums
   })
 
   group_totals = List.filled_by(group_count, group => totals.sum(sums => sums[group]))
-  Dots { group_totals, ranks, keys, groups, is_listed, lists }
+  chosen = Dots { group_totals, ranks, keys, groups, is_listed, lists }
+  prove every district in 0..count {
+    chosen.are_exact(sieve.ranking, surveyed, district, counts.shares(district, people_per_dot))
+  } by {
+    chosen_exactly(
+      chosen,
+      sieve.ranking,
+      surveyed,
+      district,
+      counts.shares(district, people_per_dot),
+    )
+  }
+
+  chosen
+}
+
+// Fills one district's slots. Returns its `ranks`, and whether it `is_listed`.
+inline fn choose_in(
+  ranking: Ranking,
+  surveyed: Land,
+  lists: [KeyList],
+  limits: ProofOnly<List<u32>>,
+  district: Size,
+  shares: [Size],
+  edit listed: List<Key>,
+  edit keys: [Key],
+  edit groups: [u8],
+) -> (u32, Bool) {
+  proved require district < surveyed.room.size
+    and limits.size == surveyed.room.size
+    and lists.size == surveyed.strips.size
+  proved require every number, strip in surveyed.strips {
+    has_low_keys(ranking, strip, limits, lists[number])
+  }
+
+  claim is_chosen(ranking, surveyed, district, shares, result.0, keys, groups)
+
+  if shares.sum() == 0 { return (0, true) }
+
+  listed.clear()
+  places = surveyed.places_of(district)
+  for done, place in places {
+    invariant every key: Key {
+      (x, y) = ranking.pixel_of(key)
+      listed.count_of(key)
+        == if (key >> 16) < limits[district] {
+          places[..done].count(each => surveyed.has(each, x, y))
+        } else {
+          0
+        }
+    }
+
+    listed.extend(lists[place.strip].at(place.label))
+  }
+
+  is_listed = listed.size >= shares.sum()
+  if is_listed {
+    spec low = listed
+    prove are_low_keys(ranking, surveyed, district, limits[district], low) by {
+      prove every key: Key {
+        low.count_of(key)
+          == Int(is_owned(ranking, surveyed, district, key) and (key >> 16) < limits[district])
+      } by {
+        land.in_one_place(surveyed, district, ranking.pixel_of(key).0, ranking.pixel_of(key).1)
+      }
+    }
+
+    slots.deal(edit listed, shares, edit keys, edit groups)
+    proof low_keys_suffice(ranking, surveyed, district, limits[district], low, shares, keys, groups)
+  } else {
+    usable = surveyed.usable(district)
+    proof runs_have_all_keys(ranking, surveyed, district, usable)
+    slots.deal_by_pixels(ranking, usable, shares, edit keys, edit groups)
+  }
+
+  ((keys[keys.size - 1] >> 16) + 1, is_listed)
 }
 
 // A district's keys are listed if it's within either of these.
@@ -237,6 +382,11 @@ fn ranks_to_list(dots: Size, room: Size, parcels: Size) -> u32 {
 
 // Returns a mesh for each of the strip's labels, from each district's number of ranks.
 fn meshes_for(strip: Strip, ranks: [u32]) -> List<Mesh> {
+  claim result.size == first_district + strip.parcels.size
+  claim every at, parcel in strip.parcels {
+    ranks.get(parcel.district) == result[first_district + at].ranks
+  }
+
   List.filled_by(first_district + strip.parcels.size, label => {
     Mesh(
       if label < first_district { 0 } else { ranks[strip.parcels[label - first_district].district] }
@@ -253,8 +403,31 @@ pub fn expected_in(strip: Strip, ranks: [u32]) -> Size {
 type KeyList = Grouped<Key>
 
 simd fn list_keys(sieve: Sieve, strip: Strip, ranks: [u32]) -> KeyList {
+  claim has_low_keys(sieve.ranking, strip, ranks, result)
+
   meshes = meshes_for(strip, ranks)
   var caught = Catch(expected_in(strip, ranks) + strip.row(strip.top).size)
-  for y in strip.top..strip.bottom() { sieve.sift(u16(y), strip.row(y), meshes, edit caught) }
-  grouping.group(caught.found(), meshes.size, Key(0), spot => spot.label, spot => spot.key)
+  for y in strip.top..strip.bottom() {
+    invariant every spot: Spot {
+      (i, j) = sieve.ranking.pixel_of(spot.key)
+      if spot.label != land.outside {
+        caught.found().count_of(spot) == Int(
+          j < y and strip.label_at(i, j) == spot.label and passes(sieve.ranking, j, meshes, spot)
+        )
+      }
+    }
+
+    sieve.sift(u16(y), strip.row(y), meshes, edit caught)
+  }
+
+  list = grouping.group(caught.found(), meshes.size, Key(0), spot => spot.label, spot => spot.key)
+  prove every label in 0..meshes.size {
+    every key: Key {
+      list.at(label).count_of(key) == caught.found().count_of(Spot { key, label: u32(label) })
+    }
+  } by {
+    grouped_by_label(caught.found(), u32(label), key)
+  }
+
+  list
 }

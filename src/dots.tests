@@ -20,7 +20,8 @@ test "sparse, thin, crowded and full districts get the bands that a visit to eve
       Size(rng.below(min([2, 40, room][seed % 3], Int(room) / 5) + 1))
     }))
 
-    dots = choose(sieve, surveyed, 5, at => shares[at].sum(), at => shares[at])
+    rows = List.filled_by(4, at => "\n{at}," + shares[at].map(share => "{share}").join(","))
+    dots = choose(sieve, surveyed, counts.read("id,a,b,c,d,e" + rows.join("")), 1)
     expect dots.group_totals == List.filled_by(5, group => shares.sum(row => Int(row[group])))
     for district, row in shares {
       bands = scatter.choose_bands(sieve.ranking, surveyed.usable(district), row)

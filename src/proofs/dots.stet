@@ -1,0 +1,156 @@
+// Why it's enough to deal out the keys that were listed, or those of the usable runs.
+part of dots
+
+// Whether the list has, for each parcel, just the keys of its land that are below its district's
+// limit.
+spec fn has_low_keys(ranking: Ranking, strip: Strip, limits: [u32], list: KeyList) -> Bool {
+  list.size() == first_district + strip.parcels.size and every at, parcel in strip.parcels {
+    every key: Key {
+      (x, y) = ranking.pixel_of(key)
+      is_low = (key >> 16) < (limits.get(parcel.district) else 0)
+      list.at(first_district + at).count_of(key)
+        == Int(is_low and strip.label_at(x, y) == first_district + at)
+    }
+  }
+}
+
+spec fn are_low_keys(
+  ranking: Ranking,
+  surveyed: Land,
+  district: Size,
+  limit: u32,
+  low: [Key],
+) -> Bool {
+  every key: Key {
+    low.count_of(key) == Int(is_owned(ranking, surveyed, district, key) and (key >> 16) < limit)
+  }
+}
+
+spec fn is_chosen(
+  ranking: Ranking,
+  surveyed: Land,
+  district: Size,
+  shares: [Size],
+  ranks: u32,
+  lasts: [Key],
+  groups: [u8],
+) -> Bool {
+  opaque
+
+  if ranks == 0 {
+    return every share in shares { share == 0 }
+  }
+
+  slots.are_in_order(lasts)
+    and slots.are_exact(lasts, groups, shares, keys_of(ranking, surveyed, district))
+}
+
+// Every key that gets a dot is at most one of the low keys, so it's low too.
+proof fn low_keys_suffice(
+  ranking: Ranking,
+  surveyed: Land,
+  district: Size,
+  limit: u32,
+  low: [Key],
+  shares: [Size],
+  lasts: [Key],
+  groups: [u8],
+) {
+  require are_low_keys(ranking, surveyed, district, limit, low)
+  require slots.are_exact(lasts, groups, shares, low), every last in lasts { low.has(last) }
+  claim slots.are_exact(lasts, groups, shares, keys_of(ranking, surveyed, district))
+
+  all = keys_of(ranking, surveyed, district)
+  kept = all.filter(key => (key >> 16) < limit)
+  prove is_permutation(low, kept)
+  prove every last in lasts { (last >> 16) < limit } by { count_of_positive(low, last) }
+  prove every key: Key {
+    slots.group_of(lasts, groups, key) is none or (key >> 16) < limit
+  }
+
+  prove every group in 0..shares.size {
+    all.count(key => slots.group_of(lasts, groups, key) == group)
+      == kept.count(key => slots.group_of(lasts, groups, key) == group)
+  }
+}
+
+proof fn keys_along_once(ranking: Ranking, y: u16, start: u16, end: u16, key: Key) {
+  (i, j) = (ranking.pixel_of(key).0, ranking.pixel_of(key).1)
+  claim ranking.keys_along(y, start, end).count_of(key) == Int(j == y and start <= i < end)
+
+  prove every x: u16 { (ranking.key_at(x, y) == key) == (x == i and y == j) } by {
+    keys_name_pixels(ranking, x, y, key)
+  }
+}
+
+proof fn keys_on_runs(ranking: Ranking, runs: [Run], key: Key) {
+  (x, y) = (ranking.pixel_of(key).0, ranking.pixel_of(key).1)
+  claim scatter.keys_on(ranking, runs).count_of(key) == land.times_covered(runs, x, y)
+
+  if runs.last() is some(run) {
+    keys_on_runs(ranking, runs[..runs.size - 1], key)
+    keys_along_once(ranking, run.y, run.start, run.end, key)
+  }
+}
+
+proof fn runs_have_all_keys(ranking: Ranking, surveyed: Land, district: Size, runs: [Run]) {
+  require every x: u16 {
+    every y: u16 {
+      land.times_covered(runs, x, y) == Int(surveyed.owns(district, x, y))
+    }
+  }
+
+  on_runs = scatter.keys_on(ranking, runs)
+  claim scatter.has_no_repeats(on_runs)
+    and is_permutation(on_runs, keys_of(ranking, surveyed, district))
+
+  prove every key: Key {
+    on_runs.count_of(key) == Int(is_owned(ranking, surveyed, district, key))
+  } by {
+    keys_on_runs(ranking, runs, key)
+  }
+}
+
+proof fn grouped_by_label(spots: [Spot], label: u32, key: Key) {
+  claim spots.filter(spot => spot.label == label).map(spot => spot.key).count_of(key)
+    == spots.count_of(Spot { key, label })
+}
+
+proof fn chosen_exactly(
+  dots: Dots,
+  ranking: Ranking,
+  surveyed: Land,
+  district: Size,
+  shares: [Size],
+) {
+  size = dots.group_totals.size
+
+  require district < dots.ranks.size
+  require is_chosen(
+    ranking,
+    surveyed,
+    district,
+    shares,
+    dots.ranks[district],
+    dots.keys.chunk(district, size),
+    dots.groups.chunk(district, size),
+  )
+
+  claim dots.are_exact(ranking, surveyed, district, shares)
+
+  all = keys_of(ranking, surveyed, district)
+  prove every group: Size {
+    all.count(key => dots.group_at(district, key) == group) == (shares.get(group) else 0)
+  } by {
+    if dots.ranks[district] == 0 or group >= shares.size {
+      prove every key in all { dots.group_at(district, key) != group }
+    } else {
+      (lasts, groups) = (dots.keys.chunk(district, size), dots.groups.chunk(district, size))
+      count_same(
+        all,
+        key => dots.group_at(district, key) == group,
+        key => slots.group_of(lasts, groups, key) == group,
+      )
+    }
+  }
+}
