@@ -60,6 +60,8 @@ pub fn choose_scale(demands: [Demand], requested: PeoplePerDot) -> Scale {
 pub fn share_dots(groups: [People], people_per_dot: PeoplePerDot) -> List<Size> {
   require groups.sum() <= max_people
   proved require groups.sum() <= max_people
+  claim never panics
+  claim terminates
   claim result.size == groups.size
   claim result.sum() == dots_for(groups.sum(), people_per_dot)
 
@@ -70,6 +72,7 @@ pub fn share_dots(groups: [People], people_per_dot: PeoplePerDot) -> List<Size> 
 
   var dots = List<Size>(), left_over = List<Int>()
   for done, people in groups {
+    invariant dots.size == done and left_over.size == done
     invariant adds_up(groups[..done], people_per_dot, dots, left_over) and left_over.sum() >= 0
 
     dots.push(people / people_per_dot)

@@ -20,6 +20,7 @@ pub type Counts {
   cells: Numbers,
 }
   claim 1 <= @groups.size <= max_groups
+  claim @cells.size == @districts.size() * @groups.size
   claim @cells.list().sum() <= max_people
 
 pub fn Counts.size(self) -> Size { @districts.size() }
@@ -31,11 +32,16 @@ pub fn Counts.find(self, name: [u8], guess: Size = 0) -> Size? {
   @index.find(@districts, name)
 }
 
-spec fn Counts.row(self, district: Size) -> [Int] {
-  @cells.list().slice(district * @groups.size, (district + 1) * @groups.size) else []
+pub spec fn Counts.row(self, district: Size) -> [Int] {
+  require district < @size()
+  claim result.sum() <= max_people
+
+  @cells.list().chunk(district, @groups.size)
 }
 
 pub inline fn Counts.residents(self, district: Size) -> List<People> {
+  require district < @size()
+  claim never panics
   claim result.size == @groups.size and result == @row(district)
   claim result.sum() <= max_people
 
@@ -43,14 +49,16 @@ pub inline fn Counts.residents(self, district: Size) -> List<People> {
 }
 
 pub inline fn Counts.population(self, district: Size) -> People {
+  require district < @size()
+  claim never panics
   claim result == @row(district).sum()
 
-  first = district * @groups.size
   var people = 0
-  for at in first..first + @groups.size {
-    invariant people == (@cells.list().slice(first, at) else []).sum()
+  for group in 0..@groups.size {
+    invariant people == @row(district)[..group].sum()
 
-    people += @cells.at(at)
+    prove @row(district)[..group + 1].sum() <= @row(district).sum() <= max_people
+    people += @cells.at(district * @groups.size + group)
   }
 
   people
@@ -58,6 +66,14 @@ pub inline fn Counts.population(self, district: Size) -> People {
 
 // A district's dots, by group.
 pub inline fn Counts.shares(self, district: Size, people_per_dot: PeoplePerDot) -> List<Size> {
+  require district < @size()
+  claim never panics
+  claim result.size == @groups.size
+    and result.sum() == allotment.dots_for(@population(district), people_per_dot)
+  claim every group, people in @row(district) {
+    (result[group] * people_per_dot - people).abs() < people_per_dot
+  }
+
   allotment.share_dots(@residents(district), people_per_dot)
 }
 
@@ -86,7 +102,9 @@ pub fn read(text: Str) -> Counts { read_simple(text) else read_any(text) }
 
 // Returns the first column's heading and the groups.
 fn read_header(reader: csv.Reader) -> (Text, List<Text>) {
-  claim if succeeds { 1 <= result.1.size <= max_groups }
+  claim if succeeds {
+    1 <= result.1.size <= max_groups and result.1.size == reader.names.size - 1
+  }
 
   if reader.names.size < 2 { fail Problem.no_groups }
   if reader.names.size - 1 > max_groups { fail Problem.too_many_groups }
@@ -107,6 +125,7 @@ fn read_any(text: Str) -> Counts {
   var seen = Set<Text>(), districts = Names(), cells = Numbers()
   var group_totals = List.filled(groups.size, 0)
   while reader.next() {
+    invariant reader.names.size == groups.size + 1 and cells.size == districts.size() * groups.size
     invariant cells.list().sum() == group_totals.sum() <= max_people
 
     name = reader.row[0].trim()
@@ -114,6 +133,7 @@ fn read_any(text: Str) -> Counts {
     seen.add(name)
     districts.push(name)
     for group, cell in reader.row[1..] {
+      invariant cells.size == (districts.size() - 1) * groups.size + group
       invariant cells.list().sum() == group_totals.sum()
 
       people = read_people(cell) else fail Problem.bad_count(reader.line, cell)
@@ -148,6 +168,8 @@ fn read_simple(text: Str, piece_size: Size = 1 << 17) -> Counts? {
   var group_totals = List.filled(groups.size, 0)
   parsed = parallel.map(pieces, piece => read_simple_rows(piece, groups.size))
   for part in take parsed {
+    invariant cell_parts.flat_map(cells => cells.list()).size
+      == name_parts.sum(each => each.size()) * groups.size
     invariant cell_parts.flat_map(cells => cells.list()).sum() == group_totals.sum() <= max_people
 
     Rows { districts, cells, totals } = try part
@@ -169,15 +191,17 @@ fn read_simple(text: Str, piece_size: Size = 1 << 17) -> Counts? {
 }
 
 type Rows { districts: Names, cells: Numbers, totals: List<Int> }
-  claim @cells.list().sum() == @totals.sum()
+  claim @cells.size == @districts.size() * @totals.size and @cells.list().sum() == @totals.sum()
 
 const after_bare_name = ascii_set(",\"\r\n")
 const after_quoted_name = ascii_set("\"\r\n")
 
 simd fn read_simple_rows(text: [u8], group_count: Size) -> Rows? {
+  claim if result is some(rows) { rows.totals.size == group_count }
+
   var districts = Names(), cells = Numbers(), totals = List.filled(group_count, 0), at: Size = 0
   while at < text.size {
-    invariant cells.list().sum() == totals.sum()
+    invariant cells.size == districts.size() * group_count and cells.list().sum() == totals.sum()
 
     if text[at] == '"' {
       end = at + 1 + try text[at + 1..].find_in(after_quoted_name)
@@ -190,7 +214,10 @@ simd fn read_simple_rows(text: [u8], group_count: Size) -> Rows? {
       at = end
     }
 
-    for edit total in totals {
+    for group, edit total in totals {
+      invariant cells.size == (districts.size() - 1) * group_count + group
+      invariant cells.list().sum() == totals.sum()
+
       if text.get(at) != ',' { return none }
       (people, length) = digits.leading(digits.word_at(text, at + 1))
       total += people

@@ -5,7 +5,7 @@ import ./allotment { Demand, PeoplePerDot, Scale }
 import ./counts { Counts }
 import ./dots { Dots }
 import ./land { Land }
-import ./ranking { Ranking }
+import ./ranking { Ranking, keys_name_pixels }
 import ./sieve { Sieve }
 
 pub type DotMap {
@@ -16,6 +16,72 @@ pub type DotMap {
   pub readonly requested: PeoplePerDot,
   pub readonly scale: Scale,
 }
+  claim @land.room.size == @counts.size() == @dots.ranks.size
+
+  // Each district has exactly its allotted dots, group by group, and all at the one scale.
+  claim every district in 0..@counts.size() {
+    @dots.are_exact(@ranking, @land, district, @counts.shares(district, @scale.people_per_dot))
+  }
+
+  // The people per dot rise only if a district lacks room, and no further than they must.
+  claim match @scale.raised_by {
+    none => @scale.people_per_dot == @requested
+    some(district) => district < @land.room.size
+      and @scale.people_per_dot > @requested
+      and every lower: PeoplePerDot {
+        if lower < @scale.people_per_dot {
+          allotment.dots_for(@counts.population(district), lower) > @land.room[district]
+        }
+      }
+  }
+
+// The group whose dot is on this pixel, if it has one. So a pixel has at most one dot, which is
+// from the district that owns it, and a lake or a park has none.
+pub spec fn DotMap.dot_at(self, x: u16, y: u16) -> Int? {
+  :district(district) = @land.cover_at(x, y) else return none
+  @dots.group_at(district, @ranking.key_at(x, y))
+}
+
+// How many of the district's usable pixels have a dot of this group.
+pub spec fn DotMap.count_dots(self, district: Size, group: Size) -> Int {
+  dots.keys_of(@ranking, @land, district).count(key => {
+    (x, y) = @ranking.pixel_of(key)
+    @dot_at(x, y) == group
+  })
+}
+
+// Whoever counts a district's dots gets its population to within half a dot, and each group's to
+// within one.
+pub proof fn dots_stand_for_people(map: DotMap, district: Size) {
+  require district < map.counts.size()
+
+  (per_dot, groups) = (map.scale.people_per_dot, map.counts.groups.size)
+  claim every group, people in map.counts.row(district) {
+    (map.count_dots(district, group) * per_dot - people).abs() < per_dot
+  }
+
+  total = range_list(0, groups).sum(group => map.count_dots(district, group))
+  claim 2 * (total * per_dot - map.counts.row(district).sum()).abs() <= per_dot
+
+  shares = map.counts.shares(district, per_dot)
+  prove every group, share in shares { map.count_dots(district, group) == share } by {
+    counted_by_keys(map, district, group)
+  }
+}
+
+proof fn counted_by_keys(map: DotMap, district: Size, group: Size) {
+  keys = dots.keys_of(map.ranking, map.land, district)
+  claim map.count_dots(district, group)
+    == keys.count(key => map.dots.group_at(district, key) == group)
+
+  prove every key in keys {
+    (x, y) = map.ranking.pixel_of(key)
+    map.dot_at(x, y) == map.dots.group_at(district, key)
+  } by {
+    count_of_positive(keys, key)
+    keys_name_pixels(map.ranking, map.ranking.pixel_of(key).0, map.ranking.pixel_of(key).1, key)
+  }
+}
 
 // The land and the counts list the districts in the same order.
 pub fn plan(
@@ -25,6 +91,8 @@ pub fn plan(
   sieve: Sieve,
 ) -> DotMap {
   require surveyed.room.size == counts.size()
+  claim identical(result.land, old surveyed) and identical(result.counts, old counts)
+  claim result.requested == requested
 
   scale = allotment.choose_scale(demands_of(surveyed, counts), requested)
   chosen = dots.choose(sieve, surveyed, counts, scale.people_per_dot)

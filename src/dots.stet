@@ -38,11 +38,8 @@ pub type Dots {
 // The group whose dot is on the district's pixel that has this key, if there's a dot there.
 pub spec fn Dots.group_at(self, district: Int, key: Key) -> Int? {
   if (@ranks.get(district) else 0) == 0 { return none }
-  slots.group_of(
-    @keys.chunk(district, @group_totals.size),
-    @groups.chunk(district, @group_totals.size),
-    key,
-  )
+  size = @group_totals.size
+  slots.group_of(@keys.chunk(district, size), @groups.chunk(district, size), key)
 }
 
 // Whether each group has exactly its share of the district's usable pixels, and no other has any.
@@ -55,9 +52,9 @@ pub spec fn Dots.are_exact(
 ) -> Bool {
   opaque
 
+  keys = keys_of(ranking, surveyed, district)
   every group: Size {
-    keys_of(ranking, surveyed, district).count(key => @group_at(district, key) == group)
-      == (shares.get(group) else 0)
+    keys.count(key => @group_at(district, key) == group) == (shares.get(group) else 0)
   }
 }
 
@@ -212,6 +209,7 @@ const districts_per_batch = 256
 
 // The land and the counts list the districts in the same order.
 pub fn choose(sieve: Sieve, surveyed: Land, counts: Counts, people_per_dot: PeoplePerDot) -> Dots {
+  require surveyed.room.size == counts.size()
   claim result.ranks.size == surveyed.room.size
   claim every district in 0..surveyed.room.size {
     result.are_exact(sieve.ranking, surveyed, district, counts.shares(district, people_per_dot))
@@ -224,147 +222,134 @@ pub fn choose(sieve: Sieve, surveyed: Land, counts: Counts, people_per_dot: Peop
   })
 
   lists = parallel.map(surveyed.strips, strip => list_keys(sieve, strip, ranks))
-  limits: ProofOnly<List<u32>> = proof_only(ranks)
+  chooser = Chooser {
+    ranking: sieve.ranking,
+    surveyed,
+    counts,
+    people_per_dot,
+    lists,
+    limits: proof_only(ranks),
+  }
 
   batch = min(count / 64 + 1, districts_per_batch)
-  batch_slots = batch * group_count
   var keys = List.filled(count * group_count, Key(0))
   var groups = List.filled(keys.size, u8(0))
   var totals = List.filled(count.ceil_div(batch), List<Int>()), is_listed = List.filled(count, true)
   parallel.each_index(totals.size, k => {
-    invariant every district in 0..min(k * batch, count) {
-      is_chosen(
-        sieve.ranking,
-        surveyed,
-        district,
-        counts.shares(district, people_per_dot),
-        ranks[district],
-        keys.chunk(district, group_count),
-        groups.chunk(district, group_count),
-      )
-    }
+    invariant chooser.has_filled(0, ranks[..min(k * batch, count)], keys, groups)
 
-    edit batch_keys = keys.chunk_up_to(k, batch_slots)
-    edit batch_groups = groups.chunk_up_to(k, batch_slots)
-    edit batch_is_listed = is_listed.chunk_up_to(k, batch)
-    edit batch_ranks = ranks.chunk_up_to(k, batch)
-    var listed = List<Key>(), sums = List.filled(group_count, 0)
-    for district in k * batch..min((k + 1) * batch, count) {
-      for place in surveyed.places_of(district) { lists[place.strip].at(place.label).prefetch(0) }
-    }
-
-    for at in 0..batch_ranks.size {
-      invariant every done in 0..at {
-        district = k * batch + done
-        is_chosen(
-          sieve.ranking,
-          surveyed,
-          district,
-          counts.shares(district, people_per_dot),
-          batch_ranks[done],
-          batch_keys.chunk(done, group_count),
-          batch_groups.chunk(done, group_count),
-        )
-      }
-
-      district = k * batch + at
-      shares = counts.shares(district, people_per_dot)
-      for group, dots in shares { sums[group] += dots }
-      edit slot_keys = batch_keys.chunk(at, group_count)
-      edit slot_groups = batch_groups.chunk(at, group_count)
-      (batch_ranks[at], batch_is_listed[at]) = choose_in(
-        sieve.ranking,
-        surveyed,
-        lists,
-        limits,
-        district,
-        shares,
-        edit listed,
-        edit slot_keys,
-        edit slot_groups,
-      )
-    }
-
-    totals[k] = sums
+    totals[k] = chooser.fill_batch(
+      k * batch,
+      edit ranks.chunk_up_to(k, batch),
+      edit is_listed.chunk_up_to(k, batch),
+      edit keys.chunk_up_to(k, batch * group_count),
+      edit groups.chunk_up_to(k, batch * group_count),
+    )
   })
 
   group_totals = List.filled_by(group_count, group => totals.sum(sums => sums[group]))
+  spec used = chooser
+  proof filled_in_order(used, ranks, keys, groups)
   chosen = Dots { group_totals, ranks, keys, groups, is_listed, lists }
-  prove every district in 0..count {
-    chosen.are_exact(sieve.ranking, surveyed, district, counts.shares(district, people_per_dot))
-  } by {
-    chosen_exactly(
-      chosen,
-      sieve.ranking,
-      surveyed,
-      district,
-      counts.shares(district, people_per_dot),
-    )
-  }
-
+  proof filled_exactly(used, chosen)
   chosen
 }
 
-// Fills one district's slots. Returns its `ranks`, and whether it `is_listed`.
-inline fn choose_in(
-  ranking: Ranking,
-  surveyed: Land,
+// What the dots are chosen from. Each strip's list has its keys that are below their districts'
+// `limits`.
+type Chooser {
+  ranking: read Ranking,
+  surveyed: read Land,
+  counts: read Counts,
+  people_per_dot: PeoplePerDot,
   lists: [KeyList],
   limits: ProofOnly<List<u32>>,
+}
+  claim @counts.size() == @surveyed.room.size == @limits.size
+    and @lists.size == @surveyed.strips.size
+  claim every number, strip in @surveyed.strips {
+    has_low_keys(@ranking, strip, @limits, @lists[number])
+  }
+
+// Fills in the districts from `first` on, and returns their dots by group.
+fn Chooser.fill_batch(
+  self,
+  first: Size,
+  edit ranks: [u32],
+  edit is_listed: [Bool],
+  edit keys: [Key],
+  edit groups: [u8],
+) -> List<Int> {
+  claim @has_filled(first, ranks, keys, groups)
+
+  for district in first..first + ranks.size {
+    for place in @surveyed.places_of(district) { @lists[place.strip].at(place.label).prefetch(0) }
+  }
+
+  size = @counts.groups.size
+  var listed = List<Key>(), sums = List.filled(size, 0)
+  for at in 0..ranks.size {
+    invariant @has_filled(first, ranks[..at], keys, groups)
+
+    shares = @counts.shares(first + at, @people_per_dot)
+    for group, dots in shares { sums[group] += dots }
+    (ranks[at], is_listed[at]) =
+      @fill(first + at, shares, edit listed, edit keys.chunk(at, size), edit groups.chunk(at, size))
+  }
+
+  sums
+}
+
+// Fills one district's slots. Returns its `ranks`, and whether it `is_listed`.
+inline fn Chooser.fill(
+  self,
   district: Size,
   shares: [Size],
   edit listed: List<Key>,
   edit keys: [Key],
   edit groups: [u8],
 ) -> (u32, Bool) {
-  proved require district < surveyed.room.size
-    and limits.size == surveyed.room.size
-    and lists.size == surveyed.strips.size
-  proved require every number, strip in surveyed.strips {
-    has_low_keys(ranking, strip, limits, lists[number])
-  }
-
-  claim is_chosen(ranking, surveyed, district, shares, result.0, keys, groups)
+  proved require district < @counts.size() and shares == @counts.shares(district, @people_per_dot)
+  claim @has_chosen(district, result.0, keys, groups)
 
   if shares.sum() == 0 { return (0, true) }
 
-  listed.clear()
-  places = surveyed.places_of(district)
-  for done, place in places {
-    invariant every key: Key {
-      (x, y) = ranking.pixel_of(key)
-      listed.count_of(key)
-        == if (key >> 16) < limits[district] {
-          places[..done].count(each => surveyed.has(each, x, y))
-        } else {
-          0
-        }
-    }
-
-    listed.extend(lists[place.strip].at(place.label))
-  }
-
+  @gather(district, edit listed)
   is_listed = listed.size >= shares.sum()
   if is_listed {
     spec low = listed
-    prove are_low_keys(ranking, surveyed, district, limits[district], low) by {
-      prove every key: Key {
-        low.count_of(key)
-          == Int(is_owned(ranking, surveyed, district, key) and (key >> 16) < limits[district])
-      } by {
-        land.in_one_place(surveyed, district, ranking.pixel_of(key).0, ranking.pixel_of(key).1)
-      }
-    }
-
     slots.deal(edit listed, shares, edit keys, edit groups)
-    proof low_keys_suffice(ranking, surveyed, district, limits[district], low, shares, keys, groups)
+    proof low_keys_suffice(self, district, low, shares, keys, groups)
   } else {
-    usable = surveyed.usable(district)
-    proof runs_have_all_keys(ranking, surveyed, district, usable)
-    slots.deal_by_pixels(ranking, usable, shares, edit keys, edit groups)
+    usable = @surveyed.usable(district)
+    proof runs_have_all_keys(@ranking, @surveyed, district, usable)
+    slots.deal_by_pixels(@ranking, usable, shares, edit keys, edit groups)
   }
 
   ((keys[keys.size - 1] >> 16) + 1, is_listed)
+}
+
+// Lists a district's low keys, from all of its strips.
+inline fn Chooser.gather(self, district: Size, edit listed: List<Key>) {
+  proved require district < @counts.size()
+  claim every key: Key { listed.count_of(key) == Int(@is_low(district, key)) }
+
+  listed.clear()
+  places = @surveyed.places_of(district)
+  for done, place in places {
+    invariant every key: Key {
+      (x, y) = @ranking.pixel_of(key)
+      times = places[..done].count(each => @surveyed.has(each, x, y))
+      listed.count_of(key) == if (key >> 16) < @limits[district] { times } else { 0 }
+    }
+
+    listed.extend(@lists[place.strip].at(place.label))
+  }
+
+  prove every key: Key { listed.count_of(key) == Int(@is_low(district, key)) } by {
+    (x, y) = @ranking.pixel_of(key)
+    land.in_one_place(@surveyed, district, x, y)
+  }
 }
 
 // A district's keys are listed if it's within either of these.

@@ -2,6 +2,7 @@
 import parallel
 
 pub type Names { bytes: List<u8> = [], starts: List<Size> = [0] }
+  claim @starts.size > 0
 
 pub fn Names.new() -> Names { Names {} }
 
@@ -15,6 +16,8 @@ pub inline fn Names.push(edit self, name: [u8]) {
 }
 
 pub fn joined(parts: [Names]) -> Names {
+  claim result.size() == parts.sum(part => part.size())
+
   var all = Names()
   all.bytes.reserve_exact(parts.sum(part => part.bytes.size))
   all.starts.reserve_exact(parts.sum(part => part.size()))

@@ -5,7 +5,7 @@ type Width = Int where 1 <= it <= 7
 
 // The bytes are padded, so that even the last number can be loaded as a word.
 pub type Numbers { pub readonly size: Size = 0, width: Width = 1, bytes: List<u8> = [] }
-  claim @size * @width <= @bytes.size
+  claim @size == 0 or (@size - 1) * @width + 8 <= @bytes.size
 
 pub spec fn Numbers.list(self) -> [Int] {
   opaque
@@ -29,6 +29,7 @@ pub fn Numbers.new() -> Numbers {
 
 pub inline fn Numbers.at(self, index: Size) -> Number {
   require index < @size
+  claim never panics
   claim result == @list()[index]
 
   load(@bytes, index * @width, @width)

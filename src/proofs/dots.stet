@@ -14,53 +14,48 @@ spec fn has_low_keys(ranking: Ranking, strip: Strip, limits: [u32], list: KeyLis
   }
 }
 
-spec fn are_low_keys(
-  ranking: Ranking,
-  surveyed: Land,
-  district: Size,
-  limit: u32,
-  low: [Key],
-) -> Bool {
-  every key: Key {
-    low.count_of(key) == Int(is_owned(ranking, surveyed, district, key) and (key >> 16) < limit)
-  }
+spec fn Chooser.is_low(self, district: Size, key: Key) -> Bool {
+  is_owned(@ranking, @surveyed, district, key) and (key >> 16) < (@limits.get(district) else 0)
 }
 
-spec fn is_chosen(
-  ranking: Ranking,
-  surveyed: Land,
-  district: Size,
-  shares: [Size],
-  ranks: u32,
-  lasts: [Key],
-  groups: [u8],
-) -> Bool {
+spec fn Chooser.has_chosen(self, district: Int, ranks: u32, lasts: [Key], groups: [u8]) -> Bool {
   opaque
 
+  if not (0 <= district < @counts.size()) { return false }
+  shares = @counts.shares(district, @people_per_dot)
   if ranks == 0 {
     return every share in shares { share == 0 }
   }
 
   slots.are_in_order(lasts)
-    and slots.are_exact(lasts, groups, shares, keys_of(ranking, surveyed, district))
+    and slots.are_exact(lasts, groups, shares, keys_of(@ranking, @surveyed, district))
+}
+
+// Whether a district has been chosen for each of the ranks, from `first` on.
+spec fn Chooser.has_filled(self, first: Int, ranks: [u32], keys: [Key], groups: [u8]) -> Bool {
+  size = @counts.groups.size
+  ranks.size * size <= min(keys.size, groups.size) and every at, used in ranks {
+    @has_chosen(first + at, used, keys.chunk(at, size), groups.chunk(at, size))
+  }
 }
 
 // Every key that gets a dot is at most one of the low keys, so it's low too.
 proof fn low_keys_suffice(
-  ranking: Ranking,
-  surveyed: Land,
+  chooser: Chooser,
   district: Size,
-  limit: u32,
   low: [Key],
   shares: [Size],
   lasts: [Key],
   groups: [u8],
 ) {
-  require are_low_keys(ranking, surveyed, district, limit, low)
-  require slots.are_exact(lasts, groups, shares, low), every last in lasts { low.has(last) }
-  claim slots.are_exact(lasts, groups, shares, keys_of(ranking, surveyed, district))
+  all = keys_of(chooser.ranking, chooser.surveyed, district)
 
-  all = keys_of(ranking, surveyed, district)
+  require every key: Key { low.count_of(key) == Int(chooser.is_low(district, key)) }
+  require slots.are_exact(lasts, groups, shares, low), every last in lasts { low.has(last) }
+
+  claim slots.are_exact(lasts, groups, shares, all)
+
+  limit = chooser.limits.get(district) else 0
   kept = all.filter(key => (key >> 16) < limit)
   prove is_permutation(low, kept)
   prove every last in lasts { (last >> 16) < limit } by { count_of_positive(low, last) }
@@ -116,41 +111,43 @@ proof fn grouped_by_label(spots: [Spot], label: u32, key: Key) {
     == spots.count_of(Spot { key, label })
 }
 
-proof fn chosen_exactly(
-  dots: Dots,
-  ranking: Ranking,
-  surveyed: Land,
-  district: Size,
-  shares: [Size],
-) {
-  size = dots.group_totals.size
+proof fn filled_in_order(chooser: Chooser, ranks: [u32], keys: [Key], groups: [u8]) {
+  require chooser.has_filled(0, ranks, keys, groups)
+  claim every district, used in ranks {
+    used == 0 or slots.are_in_order(keys.chunk(district, chooser.counts.groups.size))
+  }
+}
 
-  require district < dots.ranks.size
-  require is_chosen(
-    ranking,
-    surveyed,
-    district,
-    shares,
-    dots.ranks[district],
-    dots.keys.chunk(district, size),
-    dots.groups.chunk(district, size),
-  )
+proof fn filled_exactly(chooser: Chooser, dots: Dots) {
+  size = chooser.counts.groups.size
 
-  claim dots.are_exact(ranking, surveyed, district, shares)
+  require dots.ranks.size == chooser.counts.size(), dots.group_totals.size == size
+  require chooser.has_filled(0, dots.ranks, dots.keys, dots.groups)
 
-  all = keys_of(ranking, surveyed, district)
-  prove every group: Size {
-    all.count(key => dots.group_at(district, key) == group) == (shares.get(group) else 0)
+  claim every district in 0..dots.ranks.size {
+    dots.are_exact(
+      chooser.ranking,
+      chooser.surveyed,
+      district,
+      chooser.counts.shares(district, chooser.people_per_dot),
+    )
   } by {
-    if dots.ranks[district] == 0 or group >= shares.size {
-      prove every key in all { dots.group_at(district, key) != group }
-    } else {
-      (lasts, groups) = (dots.keys.chunk(district, size), dots.groups.chunk(district, size))
-      count_same(
-        all,
-        key => dots.group_at(district, key) == group,
-        key => slots.group_of(lasts, groups, key) == group,
-      )
+    shares = chooser.counts.shares(district, chooser.people_per_dot)
+    (lasts, groups) = (dots.keys.chunk(district, size), dots.groups.chunk(district, size))
+    all = keys_of(chooser.ranking, chooser.surveyed, district)
+    prove chooser.has_chosen(district, dots.ranks[district], lasts, groups)
+    prove every group: Size {
+      all.count(key => dots.group_at(district, key) == group) == (shares.get(group) else 0)
+    } by {
+      if dots.ranks[district] == 0 or group >= shares.size {
+        prove every key in all { dots.group_at(district, key) != group }
+      } else {
+        count_same(
+          all,
+          key => dots.group_at(district, key) == group,
+          key => slots.group_of(lasts, groups, key) == group,
+        )
+      }
     }
   }
 }
