@@ -7,7 +7,12 @@ pub type Grouped<T> { items: List<T>, starts: List<u32> }
 
 pub fn Grouped.size<T>(self) -> Size { @starts.size - 1 }
 
-pub inline fn Grouped.at<T>(self, group: Size) -> [T] { @items[@starts[group]..@starts[group + 1]] }
+pub inline fn Grouped.at<T>(self, group: Size) -> [T] {
+  require group < @size()
+  claim never panics
+
+  @items[@starts[group]..@starts[group + 1]]
+}
 
 // A counting sort, which makes an item from each source. Any item will do for `blank`.
 pub inline fn group<S: Plain, T: Plain>(

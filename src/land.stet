@@ -33,6 +33,7 @@ pub type Strip {
 }
   claim @row_starts.size > 2 and @top + @row_starts.size - 2 <= max_side
   claim first_district + @parcels.size <= 1 << 16
+  claim @row_starts[0] <= @row_starts[1]
   claim every k in 1..@row_starts.size - 1 {
     @row_starts[k] < @row_starts[k + 1] <= @spans.size
       and is_sound(@spans[@row_starts[k]..@row_starts[k + 1]], @parcels)
@@ -63,7 +64,8 @@ pub simd fn Strip.new(
   take row_starts: List<u32>,
   take parcels: List<Parcel>,
 ) -> Strip? {
-  require row_starts.size > 2, top + row_starts.size - 2 <= max_side
+  require row_starts.size > 2, row_starts[0] <= row_starts[1]
+  require top + row_starts.size - 2 <= max_side
   require first_district + parcels.size <= 1 << 16
 
   columns = List.filled_by(first_district + parcels.size, label => {
@@ -89,6 +91,8 @@ pub fn Strip.bottom(self) -> Size { @top + @row_starts.size - 2 }
 // The spans go from left to right, and neighbors have different labels. The last one starts at the
 // frame's width, and only marks the end.
 pub inline fn Strip.row(self, y: Int) -> [Span] {
+  require @top - 1 <= y < @bottom()
+  claim never panics
   claim if y >= @top { is_in_order(result) and is_sound(result, @parcels) }
 
   @spans[@row_starts[y - @top + 1]..@row_starts[y - @top + 2]]
@@ -109,6 +113,9 @@ pub spec fn Strip.label_at(self, x: Int, y: Int) -> Label {
 }
 
 pub fn Strip.cover_of(self, label: Label) -> Cover {
+  require label < first_district + @parcels.size
+  claim never panics
+
   if label >= first_district { return :district(@parcels[label - first_district].district) }
   if label == lake { :lake } else if label == park { :park } else { :outside }
 }
@@ -183,7 +190,12 @@ pub fn Land.new(frame: Frame, take strips: List<Strip>, districts: Size) -> Land
 pub fn Land.strip_at(self, y: Size) -> Size { @strips.partition_point(strip => strip.top <= y) - 1 }
 
 // They go from the top down.
-pub inline fn Land.places_of(self, district: Size) -> [Place] { @places.at(district) }
+pub inline fn Land.places_of(self, district: Size) -> [Place] {
+  require district < @room.size
+  claim never panics
+
+  @places.at(district)
+}
 
 pub spec fn times_covered(runs: [Run], x: Int, y: Int) -> Int {
   runs.count(run => run.y == y and run.start <= x < run.end)

@@ -7,7 +7,9 @@ import ./ranking { Key, Ranking, key_in_row, key_of, keys_name_pixels, tile_area
 // Level 0 passes the ranks below 32. The later ones go on through 48, 64 and 96 to the whole tile.
 const levels = 23
 
-fn ranks_at(level: Int) -> Int { (32 + level % 2 * 16) << (level / 2) }
+type Level = Int where 0 <= it < levels
+
+fn ranks_at(level: Level) -> Int { (32 + level % 2 * 16) << (level / 2) }
 
 // Passes the ranks below `ranks`. `offset` locates the lowest level that passes them all.
 pub type Mesh { pub readonly ranks: u32, offset: u32 }
