@@ -11,9 +11,10 @@ import ./allotment { PeoplePerDot }
 import ./counts { Counts }
 import ./grouping { Grouped }
 import ./land { Land, Strip, first_district }
+import ./palette
 import ./ranking { Key, Ranking, key_of, keys_name_pixels, tile_area }
 import ./scan { Run }
-import ./scatter { Band }
+import ./scatter
 import ./sieve { Catch, Mesh, Sieve, Spot, passes }
 import ./slots
 
@@ -80,14 +81,21 @@ inline fn Dots.slots_of(self, district: Size) -> ([Key], [u8]) {
   (@keys.chunk(district, @group_totals.size), @groups.chunk(district, @group_totals.size))
 }
 
-pub inline fn Dots.each_band(self, district: Size, visit: fn(Band)) {
+// Paints the dots of a run of the district's land, by a visit to each pixel.
+pub inline fn Dots.paint_run(self, ranking: Ranking, district: Size, run: Run, edit row: [u8]) {
+  claim every x, pixel in row {
+    dot = if run.start <= x < run.end {
+      @group_at(district, ranking.key_at(u16(x), run.y))
+    } else {
+      none
+    }
+
+    pixel == palette.color_with(dot, (old row)[x])
+  }
+
   if @ranks[district] == 0 { return }
   (keys, groups) = @slots_of(district)
-  var first = 0
-  for slot, last in keys {
-    if first <= last { visit(Band { group: groups[slot], first: u32(first), last }) }
-    first = Int(last) + 1
-  }
+  slots.paint(keys, groups, ranking, run, edit row)
 }
 
 // A dot as one number. From the top, its bytes are its row within a strip, its x and its group.

@@ -4,7 +4,7 @@ import masks
 import ./backdrop
 import ./dot_map { DotMap }
 import ./dots { Dot }
-import ./land { Strip }
+import ./land { Span }
 import ./legend { Panel }
 import ./palette { Backdrop }
 import ./png
@@ -85,7 +85,7 @@ fn Brush.paint(edit self, map: DotMap, y: Size) {
   if @is_crowded {
     @pixels.grow_to(map.land.frame.width, 0)
     rle.decode(@ground[..ground_count], edit @pixels)
-    paint_every_pixel(map, strip, y, edit @pixels)
+    paint_every_pixel(map, @strip, u16(y), edit @pixels)
     @changes.clear()
     rle.encode(@pixels, edit @changes)
     @count = @changes.size
@@ -143,14 +143,37 @@ const first_group_color = palette.group_index(0)
 // Returns the count as it was.
 inline fn count_one(edit count: u32) -> u32 { replace(edit count, count + 1) }
 
-fn paint_every_pixel(map: DotMap, strip: Strip, y: Size, edit pixels: [u8]) {
+// Paints just the map's dots in row y, which is in this strip.
+fn paint_every_pixel(map: DotMap, number: Size, y: u16, edit pixels: [u8]) {
+  require map.land.strips[number].top <= y < map.land.strips[number].bottom(),
+    pixels.size <= scan.max_side
+  claim every x, pixel in pixels {
+    pixel == palette.color_with(map.dot_at(u16(x), y), (old pixels)[x])
+  }
+
+  strip = map.land.strips[number]
   spans = strip.row(y)
-  for at, span in spans {
-    :district(district) = strip.cover_of(span.label) else continue
-    run = Run { y: u16(y), start: span.start, end: spans[at + 1].start }
-    map.dots.each_band(district, band => {
-      band.paint(map.ranking, run, palette.group_index(band.group), edit pixels)
-    })
+  prove every x: u16 {
+    map.land.cover_at(x, y) == strip.cover_of(land.label_in(spans, x))
+  }
+
+  for at in 0..spans.size - 1 {
+    invariant every x, pixel in pixels {
+      pixel == palette.color_with(
+        if x < spans[at].start { map.dot_at(u16(x), y) } else { none },
+        (old pixels)[x],
+      )
+    }
+
+    Span { start, label } = spans[at]
+    prove every x in Int(start)..spans[at + 1].start { land.label_in(spans, x) == label }
+    :district(district) = strip.cover_of(label) else continue
+    map.dots.paint_run(
+      map.ranking,
+      district,
+      Run { y, start, end: spans[at + 1].start },
+      edit pixels,
+    )
   }
 }
 

@@ -15,6 +15,11 @@ pub fn Backdrop.index(self) -> u8 { u8(Int(self)) }
 
 pub fn group_index(group: Size) -> u8 { u8(Backdrop.all.size + group) }
 
+// A pixel has the color of its dot's group if it has a dot, and otherwise the ground's.
+pub spec fn color_with(dot: Int?, ground: u8) -> Int {
+  if dot is some(group) { Backdrop.all.size + group } else { ground }
+}
+
 const first_colors = [
   colors.rgb(86, 190, 255),
   colors.rgb(255, 160, 30),

@@ -204,11 +204,43 @@ fn collect(ranking: Ranking, runs: [Run], shift: Shift, is_wanted: [Bool]) -> Li
 
 // Gives this color to the pixels of the run that are in the band, and leaves the rest of the row.
 pub simd fn Band.paint(self, ranking: Ranking, run: Run, color: u8, edit row: [u8]) {
+  claim @has_painted(ranking, run, run.end, color, old row, row)
+
+  spec var reached = run.start
   ranking.each_tile(run.y, run.start, run.end, (x, ranks, tile_rank) => {
+    invariant run.start <= reached <= run.end
+      and @has_painted(ranking, run, reached, color, old row, row)
+
+    prove x == reached
+    prove every at, rank in ranks {
+      key_of(rank, tile_rank) == ranking.key_at(u16(x + at), run.y)
+    }
+
     edit pixels = row[x..x + ranks.size]
     for at, rank in ranks {
       key = key_of(rank, tile_rank)
       pixels[at] = if (@first <= key) & (key <= @last) { color } else { pixels[at] }
     }
+
+    spec reached = u16(x + ranks.size)
   })
+}
+
+pub spec fn Band.has_painted(
+  self,
+  ranking: Ranking,
+  run: Run,
+  end: u16,
+  color: u8,
+  before: [u8],
+  row: [u8],
+) -> Bool {
+  row.size == before.size and every x, pixel in row {
+    pixel
+      == if run.start <= x < end and @has(ranking.key_at(u16(x), run.y)) {
+        color
+      } else {
+        before[x]
+      }
+  }
 }

@@ -3,6 +3,7 @@
 part proofs/slots
 
 import sorted/numbers
+import ./palette
 import ./ranking { Key, Ranking }
 import ./scan { Run }
 import ./scatter { Band, count_up_to, has_no_repeats, keys_on }
@@ -123,5 +124,43 @@ pub fn deal_by_pixels(
     }
 
     ranges_are_exact(lasts, groups, shares, all, bands.size)
+  }
+}
+
+// Paints the dots of a run of the district's land, and leaves the rest of the row.
+pub inline fn paint(lasts: [Key], groups: [u8], ranking: Ranking, run: Run, edit row: [u8]) {
+  proved require are_in_order(lasts)
+  claim has_painted(lasts, groups, ranking, run, old row, row)
+
+  var first = 0
+  for slot, last in lasts {
+    invariant first == if slot == 0 { 0 } else { lasts[slot - 1] + 1 }
+    invariant has_painted(lasts[..slot], groups, ranking, run, old row, row)
+
+    if first <= last {
+      band = Band { group: groups[slot], first: u32(first), last }
+      band.paint(ranking, run, palette.group_index(band.group), edit row)
+    }
+
+    first = Int(last) + 1
+  }
+}
+
+pub spec fn has_painted(
+  lasts: [Key],
+  groups: [u8],
+  ranking: Ranking,
+  run: Run,
+  before: [u8],
+  row: [u8],
+) -> Bool {
+  row.size == before.size and every x, pixel in row {
+    dot = if run.start <= x < run.end {
+      group_of(lasts, groups, ranking.key_at(u16(x), run.y))
+    } else {
+      none
+    }
+
+    pixel == palette.color_with(dot, before[x])
   }
 }
