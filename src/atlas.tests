@@ -43,13 +43,16 @@ test "packed shapes make the same land as their exact polygons, even across the 
     units = if seed % 3 == 0 { Units.planar } else { Units.degrees }
     longitudes = if seed % 3 == 1 { [179_960_000, -179_980_000] } else { [-20_000, 0] }
     size = [100, 1500][seed % 2]
-    [first, second, lakes, parks] = [20_000, 20_000, 60_000, 60_000].map(
-      spread => random_batch(edit rng, longitudes, spread)
-    ) else panic("there are four")
+    [first, second] =
+      List.filled_by(2, _ => random_batch(edit rng, longitudes, 20_000)) else panic("there are two")
+
+    // A large file comes in several batches.
+    lakes = List.filled_by(2, _ => random_batch(edit rng, longitudes, 60_000))
+    parks = List.filled_by(2, _ => random_batch(edit rng, longitudes, 60_000))
 
     var placed = Atlas([first, second], [[0, 1, 2, 3], [4, 5, 6, 0]], 7, units, size)
-    _ = placed.add_mask([lakes], :lake)
-    _ = placed.add_mask([parks], :park)
+    _ = placed.add_mask(lakes, :lake)
+    _ = placed.add_mask(parks, :park)
 
     parts =
       [first, second].flat_map(batch => batch.entries.map(entry => batch.bounds_of(entry.form)))
@@ -60,12 +63,38 @@ test "packed shapes make the same land as their exact polygons, even across the 
     outlines = Outlines {
       frame: view.frame,
       districts,
-      lakes: plain_polygons(view, lakes).flatten(),
-      parks: plain_polygons(view, parks).flatten(),
+      lakes: lakes.flat_map(batch => plain_polygons(view, batch).flatten()),
+      parks: parks.flat_map(batch => plain_polygons(view, batch).flatten()),
     }
 
     (found, expected) = (placed.survey(), outlines.survey())
     expect found.frame == expected.frame
     for district in 0..7 { expect found.usable(district) == expected.usable(district) }
   }
+}
+
+// Its sides are in the smallest packed units, and y grows downward.
+fn batch_of_box(left: i32, top: i32, right: i32, bottom: i32) -> Batch {
+  var batch = Batch()
+  var shape = batch.begin_packed()
+  var points = Points {
+    xs: [left, right, right, left],
+    ys: [-top, -top, -bottom, -bottom],
+    count: 4,
+  }
+
+  points.make_room(4)
+  expect batch.add_ring(edit shape, edit points)
+  batch.add_packed(0, shape)
+  batch
+}
+
+test "a lake that begins just where a wave ends isn't freed before it's scanned" {
+  var placed = Atlas([batch_of_box(0, 0, 10, 1100)], [[0]], 1, :planar, 1100)
+  for top in 990..1002 {
+    _ = placed.add_mask([batch_of_box(0, i32(top), 4, i32(top + 1))], :lake)
+  }
+
+  expect placed.placements.any(placement => placement.top == 1024)
+  expect placed.survey().room == [11_000 - 12 * 4]
 }

@@ -35,3 +35,11 @@ test "sparse, thin, crowded and full districts get the bands that a visit to eve
     }
   }
 }
+
+test "the groups' totals count every district of a batch" {
+  districts = List.filled_by(200, at => List.filled(1, rectangle(at, 0, at + 1, 10)))
+  surveyed = Outlines { frame: Frame { width: 200, height: 10 }, districts }.survey()
+  rows = List.filled_by(200, at => "\n{at},{at % 4},1")
+  dots = choose(Sieve(Ranking()), surveyed, counts.read("id,a,b" + rows.join("")), 1)
+  expect dots.group_totals == [300, 200]
+}

@@ -1,6 +1,7 @@
 import random
 import ./allotment
 import ./counts { Counts }
+import ./decoding { chunks_of, expect_zlib }
 import ./land { Cover }
 import ./outlines { Outlines }
 import ./plain { Corner, World, cover_at, pixels_of, pixels_where, rectangle, runs_of, small_frame }
@@ -8,6 +9,7 @@ import ./ranking { Ranking }
 import ./scan { Frame, Point, Polygon }
 import ./scatter
 import ./sieve { Sieve }
+import ./survey { Sizes }
 
 fn counts_of(districts: [List<Int>]) -> Counts {
   rows = List.filled_by(districts.size, at => "d{at},{districts[at].map(n => "{n}").join(",")}\n")
@@ -222,6 +224,63 @@ test "a map of several strips and tiles, with few groups or many, matches the pl
     map = dot_map.plan(surveyed, counts.read(text), 1, sieve)
     expect rows_of(map, true) == plain_rows(outlines, map)
   }
+}
+
+test "thin strips, and rows that are strips by themselves, are painted as usual ones are" {
+  sieve = Sieve(Ranking())
+  for seed in 0..200 {
+    var rng = random.new(seed)
+    outlines = random_world(edit rng).outlines()
+    people = counts_of(List.filled_by(3, _ => List.filled_by(3, _ => rng.below(10))))
+    usual = rows_of(dot_map.plan(outlines.survey(), people, 1, sieve), true)
+    for max_labels in [5, 6, 1 << 16] {
+      surveyed = outlines.survey(Sizes { strip_height: 3, wave_strips: 2, max_labels })
+      expect surveyed.strips.all(strip => {
+        strip.bottom() == strip.top + 1 or land.first_district + strip.parcels.size <= max_labels
+      })
+
+      expect rows_of(dot_map.plan(surveyed, people, 1, sieve), true) == usual
+    }
+  }
+}
+
+test "the PNG has the map's rows, and then a legend that says the scale rose" {
+  has_borders = each(false, true)
+  outlines = Outlines {
+    frame: Frame { width: 300, height: 70 },
+    districts: [[rectangle(1, 1, 290, 69)], [rectangle(290, 1, 295, 3)]],
+  }
+
+  people = counts_of([[90_000, 0, 4000], [0, 2000, 0]])
+  map = dot_map.plan(outlines.survey(), people, 100, Sieve(Ranking()))
+  panel = legend.draw(
+    [
+      legend.Line { text: "1 dot = 191 people" },
+      legend.Line { text: "Raised from 100 because district d1 lacks room." },
+      legend.Line { text: "a: 90,000 people, 471 dots", group: 0 },
+      legend.Line { text: "b: 2,000 people, 10 dots", group: 1 },
+      legend.Line { text: "c: 4,000 people, 21 dots", group: 2 },
+    ],
+    300,
+  )
+
+  var rows = rows_of(map, has_borders)
+  for y in 0..panel.height() {
+    var pixels = List.filled(300, u8(255))
+    rle.decode(panel.row(y), edit pixels)
+    rows.push(pixels)
+  }
+
+  picture = Picture(map, Style { palette: palette.choose(people.groups), has_borders })
+  file = png.write(
+    picture.layout,
+    number => picture.section(number),
+    List<u8>(),
+    (edit all, bytes) => all.extend(bytes),
+  )
+
+  // Each row begins with its filter, which is none.
+  expect_zlib(chunks_of(file)["IDAT"], rows.flat_map(row => concat([[0], row])))
 }
 
 test "a crowded district that ends just above a strip has no dots in it" {

@@ -12,7 +12,7 @@ import struct
 import subprocess
 import zlib
 
-LAKE, PARK, FIRST_GROUP = 3, 4, 6  # Places in the palette.
+BORDER, LAKE, PARK, FIRST_GROUP = 2, 3, 4, 6  # Places in the palette.
 MAPS = 150
 
 
@@ -121,7 +121,8 @@ def check_map(seed):
             print(f"d{district}", *people, sep=",", file=file)
 
     options = f"districts counts -o map.png --planar --size {size} --people-per-dot {requested}"
-    options = options.split() + lake_options + park_options
+    has_borders = seed % 3 > 0
+    options = options.split() + lake_options + park_options + ["--no-borders"] * (not has_borders)
     cores = os.sched_getaffinity(0)
     legend, png = draw(options, cores)
     assert (legend, png) == draw(options, [min(cores)]), seed
@@ -135,6 +136,9 @@ def check_map(seed):
     colors = colors_in(png, size)
     assert all(colors[pixel] == LAKE for pixel in lakes), seed
     assert all(colors[pixel] == PARK for pixel in parks - lakes), seed
+
+    if (size - 1, size - 1) not in lakes | parks:
+        assert (BORDER in colors.values()) == has_borders, seed
 
     shares = [shares_of(people, per_dot) for people in residents]
     for district, land in lands.items():
