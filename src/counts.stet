@@ -57,7 +57,6 @@ pub inline fn Counts.population(self, district: Size) -> People {
   for group in 0..@groups.size {
     invariant people == @row(district)[..group].sum()
 
-    prove @row(district)[..group + 1].sum() <= @row(district).sum() <= max_people
     people += @cells.at(district * @groups.size + group)
   }
 
@@ -201,8 +200,6 @@ simd fn read_simple_rows(text: [u8], group_count: Size) -> Rows? {
 
   var districts = Names(), cells = Numbers(), totals = List.filled(group_count, 0), at: Size = 0
   while at < text.size {
-    invariant cells.size == districts.size() * group_count and cells.list().sum() == totals.sum()
-
     if text[at] == '"' {
       end = at + 1 + try text[at + 1..].find_in(after_quoted_name)
       if text[end] != '"' { return none }

@@ -57,7 +57,7 @@ pub spec fn is_sound(spans: [Span], parcels: [Parcel]) -> Bool {
   }
 }
 
-// The survey isn't proved, so all that the proofs of the dots take from it is checked here.
+// The survey isn't proved, so what the proofs of the dots need of a strip is checked here.
 pub simd fn Strip.new(
   top: Size,
   take spans: List<Span>,

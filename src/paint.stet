@@ -153,10 +153,6 @@ fn paint_every_pixel(map: DotMap, number: Size, y: u16, edit pixels: [u8]) {
 
   strip = map.land.strips[number]
   spans = strip.row(y)
-  prove every x: u16 {
-    map.land.cover_at(x, y) == strip.cover_of(land.label_in(spans, x))
-  }
-
   for at in 0..spans.size - 1 {
     invariant every x, pixel in pixels {
       pixel == palette.color_with(

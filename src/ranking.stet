@@ -72,12 +72,6 @@ pub inline fn Ranking.ranks_in_row(self, y: Size) -> [u16] { @tile.chunk(y % til
 // Returns the own rank of each tile that the map's row y passes through.
 pub inline fn Ranking.tile_ranks_in_row(self, y: Size) -> [u16] { @ranks_in_row(y / tile_side) }
 
-pub proof fn key_in_row(ranking: Ranking, x: u16, y: u16) {
-  rank = ranking.ranks_in_row(y)[x % tile_side]
-  claim ranking.key_at(x, y) == key_of(rank, ranking.tile_ranks_in_row(y)[x / tile_side])
-  claim ranking.key_at(x, y) >> 16 == rank
-}
-
 // Cuts the pixels start..end of row y where they pass from tile to tile. Calls `visit` with each
 // part's first column, its pixels' ranks and its tile's rank.
 pub inline fn Ranking.each_tile(self, y: u16, start: u16, end: u16, visit: fn(Size, [u16], u16)) {

@@ -208,14 +208,11 @@ pub simd fn Band.paint(self, ranking: Ranking, run: Run, color: u8, edit row: [u
 
   spec var reached = run.start
   ranking.each_tile(run.y, run.start, run.end, (x, ranks, tile_rank) => {
+    // The run is painted as far as it has been visited.
     invariant run.start <= reached <= run.end
       and @has_painted(ranking, run, reached, color, old row, row)
 
     prove x == reached
-    prove every at, rank in ranks {
-      key_of(rank, tile_rank) == ranking.key_at(u16(x + at), run.y)
-    }
-
     edit pixels = row[x..x + ranks.size]
     for at, rank in ranks {
       key = key_of(rank, tile_rank)

@@ -2,7 +2,7 @@
 part proofs/sieve
 
 import ./land { Span, is_in_order, label_in }
-import ./ranking { Key, Ranking, key_in_row, key_of, keys_name_pixels, tile_area, tile_side }
+import ./ranking { Key, Ranking, key_of, keys_name_pixels, tile_area, tile_side }
 
 // Level 0 passes the ranks below 32. The later ones go on through 48, 64 and 96 to the whole tile.
 const levels = 23
@@ -137,6 +137,7 @@ simd fn Sieve.find_leads(self, y: u16, spans: [Span], meshes: [Mesh], edit leads
   row = @rows[y % tile_side]
   var count: Size = 0
   for at in 0..spans.size - 1 {
+    // The leads will find each pixel that passes, in the spans so far.
     invariant lead_to_all(@ranking, y, meshes, leads[..count], spans[..min(at + 1, spans.size)])
 
     (Span { start, label }, end) = (spans[at], spans[at + 1].start)
@@ -189,7 +190,6 @@ simd fn Sieve.follow(
     next = Int(x) + 1 + row.gaps[mesh.offset + (Int(x) + 1) % tile_side]
     leads[left] = Lead { x: u16.wrap(next), end, label }
     left += Int(u64(next) < u64(end))
-    proof key_in_row(@ranking, x, y)
     prove spots[..found] == spots_before + spot_at(self, y, meshes, lead)
     prove leads[..left] == leads_before + moved_on(self, y, meshes, lead)
     proof step_loses_nothing(self, y, meshes, lead)

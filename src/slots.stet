@@ -135,6 +135,8 @@ pub inline fn paint(lasts: [Key], groups: [u8], ranking: Ranking, run: Run, edit
   var first = 0
   for slot, last in lasts {
     invariant first == if slot == 0 { 0 } else { lasts[slot - 1] + 1 }
+
+    // The earlier slots' dots are all still there.
     invariant has_painted(lasts[..slot], groups, ranking, run, old row, row)
 
     if first <= last {

@@ -58,24 +58,14 @@ proof fn low_keys_suffice(
   limit = chooser.limits.get(district) else 0
   kept = all.filter(key => (key >> 16) < limit)
   prove is_permutation(low, kept)
-  prove every last in lasts { (last >> 16) < limit } by { count_of_positive(low, last) }
-  prove every key: Key {
-    slots.group_of(lasts, groups, key) is none or (key >> 16) < limit
-  }
-
-  prove every group in 0..shares.size {
-    all.count(key => slots.group_of(lasts, groups, key) == group)
-      == kept.count(key => slots.group_of(lasts, groups, key) == group)
-  }
+  prove every last in lasts { (last >> 16) < limit }
 }
 
 proof fn keys_along_once(ranking: Ranking, y: u16, start: u16, end: u16, key: Key) {
   (i, j) = (ranking.pixel_of(key).0, ranking.pixel_of(key).1)
   claim ranking.keys_along(y, start, end).count_of(key) == Int(j == y and start <= i < end)
 
-  prove every x: u16 { (ranking.key_at(x, y) == key) == (x == i and y == j) } by {
-    keys_name_pixels(ranking, x, y, key)
-  }
+  prove every x: u16 { (ranking.key_at(x, y) == key) == (x == i and y == j) }
 }
 
 proof fn keys_on_runs(ranking: Ranking, runs: [Run], key: Key) {
