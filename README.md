@@ -54,8 +54,8 @@ Each step runs on all cores. The files named are in src/.
    keys of any region are spread evenly over it (ranking.stet, blue_noise.stet).
 5. Each group gets a range of keys that holds exactly its number of the district's pixels, so no
    point is ever guessed and tested. A sieve jumps from one low key to the next, and just those are
-   sorted (sieve.stet, dots.stet). A crowded district gets a radix selection, which lists none of
-   its dots (scatter.stet).
+   sorted (sieve.stet, dots.stet, slots.stet). A crowded district gets a radix selection, which
+   lists none of its dots (scatter.stet).
 6. Each row is painted as its changes of color, and compressed from those, so the picture is never
    in memory whole (backdrop.stet, paint.stet, deflate.stet, png.stet).
 
@@ -72,18 +72,42 @@ geographic order, take up to about half as much again. To time them:
     bench/measure.py tmp/state 5 tmp/dotmap
 
 ## How it's checked
-**Proved,** for any populations and any amounts of room:
-- At the chosen people per dot, every district's dots fit its room. The number is never below the
-  one asked for. If it's above, a district is named that would lack room at any lower one.
-- A district is allotted its population to the nearest dot. Its groups' shares add up to exactly
-  that, and none is off by a whole dot.
+The proofs cover the middle of the program. They start from the counts as they were read and the
+land as it was surveyed, and end with the planned map, which says whose dot is on each pixel. The
+main claims are at the top of dot_map.stet, and the longer reasoning is in src/proofs/.
 
-**Checked on every run:** no district is asked for more dots than it has pixels.
+**Proved,** for any counts and any land, whichever way a district's dots are chosen:
+- Each district's land has exactly its allotted dots, group by group, at one number of people per
+  dot for the whole map.
+- Those dots come to its population to the nearest dot, and no group's are off by a whole dot.
+- No two pixels have the same key, and in every district the groups' ranges of keys are in order and
+  apart. So no two dots are planned for one pixel.
+- The people per dot are never below the number asked for. If they're above it, a district is named
+  whose measured room would be too small at any lower number.
+- Both readers of counts return a whole row for each district, and at most a trillion people in all.
+  So no district has more than that.
+- The painter for crowded strips paints just the planned dots, each in its group's color and on its
+  own district's land. It paints none over another, or where the survey found a lake or a park.
+
+These are about runs that finish. That a run doesn't stop with a panic is only tested.
+
+**Checked on every run,** with a panic if one fails:
+- The survey's strips follow one another, their spans are in order, and each district's are within
+  its recorded bounds. The proofs rely on those.
+- No district is asked for more dots than its measured room.
+
+The build checks that the tile of blue noise has each rank once.
 
 **Only tested:**
-- Measuring the room, and placing and painting the dots. Tests compare these with slow versions that
-  look at each pixel, and scripts count every dot in maps up to the largest size. So it's tested
-  that each district shows exactly its dots, all on its own usable land, with no pixel shared.
-- That dots are spread evenly, and that the same input gives the same map.
-- Reading the files, the projection, the legend, and writing the PNG, even as the disk fails.
+- The survey: which pixels are whose usable land, who has an overlap, and how much room that makes.
+  So it's only tested that the lakes and parks which the dots avoid are those in the files.
+- The painter for all other strips, which is most of a usual map, and the backdrop under the dots.
+  Tests compare it with the proved painter, row by row.
+- Reading the files' names and numbers, the projection, the legend and its totals, `--table`, and
+  writing the PNG, even as the disk fails.
 - That the fast readers, projection and compressor give the same answers as the plain ones.
+- That dots are spread evenly, and that the same input gives the same map, on one core or several.
+
+So that the saved PNG shows the planned dots is tested, and not proved. The scripts in test/ count
+every dot in it: against a separate model on random maps (rules.py), and on maps with millions of
+dots, with tens of thousands of districts and of the largest size.
