@@ -86,8 +86,9 @@ main claims are at the top of dot_map.stet, and the longer reasoning is in src/p
   whose measured room would be too small at any lower number.
 - Both readers of counts return a whole row for each district, and at most a trillion people in all.
   So no district has more than that.
-- The painter for crowded strips paints just the planned dots, each in its group's color and on its
-  own district's land. It paints none over another, or where the survey found a lake or a park.
+- Given a row of pixels, the painter for crowded strips adds just the planned dots, each in its
+  group's color and on its own district's land. It paints none over another, or where the survey
+  found a lake or a park.
 
 These are about runs that finish. That a run doesn't stop with a panic is only tested.
 
@@ -101,8 +102,9 @@ The build checks that the tile of blue noise has each rank once.
 **Only tested:**
 - The survey: which pixels are whose usable land, who has an overlap, and how much room that makes.
   So it's only tested that the lakes and parks which the dots avoid are those in the files.
-- The painter for all other strips, which is most of a usual map, and the backdrop under the dots.
-  Tests compare it with the proved painter, row by row.
+- The painter for all other strips, which are most of a usual map. Tests compare it with the proved
+  painter, row by row.
+- The backdrop under the dots, and turning a painted row into its changes of color.
 - Reading the files' names and numbers, the projection, the legend and its totals, `--table`, and
   writing the PNG, even as the disk fails.
 - That the fast readers, projection and compressor give the same answers as the plain ones.
