@@ -12,7 +12,7 @@ import ./counts { Counts }
 import ./grouping { Grouped }
 import ./land { Land, Strip, first_district }
 import ./palette
-import ./ranking { Key, Ranking, key_of, keys_name_pixels, tile_area }
+import ./ranking { Key, Ranking, key_of, tile_area }
 import ./scan { Run }
 import ./scatter
 import ./sieve { Catch, Mesh, Sieve, Spot, passes }
