@@ -96,6 +96,17 @@ test "every file of lakes and of parks counts, as if each kind were in one file"
   })
 }
 
+test "on a wide map, a lake at 170 west covers a district that's at 190 east" with scenarios {
+  with_tool(() => {
+    far_east = "[[190,0],[200,0],[200,10],[190,10]]"
+    write_file("districts", two_squares.replace("[[10,0],[20,0],[20,10],[10,10]]", far_east))
+    members = [0, -170].map(x => column_at(x)).join(",")
+    write_file("lakes", `{"type":"GeometryCollection","geometries":[` + members + "]}")
+    result = run_command("districts counts -o map.png --size 200 --lakes lakes --table")
+    expect result.stdout.lines()[1..] == ["East,3040,90,100,10,20", "West,460,90,100,5,0"]
+  })
+}
+
 test "a later mask file is checked as the first is" with scenarios {
   option = each("--lakes", "--parks")
   with_tool(() => {
