@@ -1,4 +1,5 @@
 import random
+import ./geojson { Position, Shape }
 import ./outlines { Outlines }
 import ./scan { Points, Polygon }
 
@@ -97,4 +98,42 @@ test "a lake that begins just where a wave ends isn't freed before it's scanned"
 
   expect placed.placements.any(placement => placement.top == 1024)
   expect placed.survey().room == [11_000 - 12 * 4]
+}
+
+// The longitudes from `west` to `east`, between one degree south and one north.
+data Belt { west: Int, east: Int }
+
+fn batch_of_belts(belts: [Belt]) -> Batch {
+  var batch = Batch()
+  for feature, Belt { west, east } in belts {
+    corners: List<(Int, Int)> = [(west, -1), (east, -1), (east, 1), (west, 1)]
+    ring = corners.map(((x, y)) => Position { x: F64(x), y: F64(y) })
+    batch.add_loose(feature, Shape { rings: [ring] })
+  }
+
+  batch
+}
+
+// Names each whole degree of the belt in just one way, from 0 to 359.
+fn Belt.degrees(self) -> List<Int> {
+  List.filled_by(@east - @west, at => (@west + at).floor_mod(360))
+}
+
+fn random_belt(edit rng: random.Rng, width: Int) -> Belt {
+  west = rng.between(-360, 360 - width)
+  Belt { west, east: west + width }
+}
+
+// A degree is a pixel, so each has two of them.
+test "a mask covers its place on Earth, however it's written and however wide the map" (seed: u32) {
+  var rng = random.new(seed)
+  for width in [rng.between(16, 178), 179, 180, rng.between(181, 359), 360] {
+    district = random_belt(edit rng, width)
+    masks = [1, 20, 100].map(mask_width => random_belt(edit rng, mask_width))
+    var placed = Atlas([batch_of_belts([district])], [[0]], 1, :degrees, width)
+    _ = placed.add_mask([batch_of_belts(masks)], Mask.all[seed % 2])
+
+    masked = Set.of(masks.flat_map(mask => mask.degrees()))
+    expect placed.survey().room[0] == 2 * district.degrees().count(degree => not masked.has(degree))
+  }
 }
