@@ -3,7 +3,7 @@
 import parallel
 import cpu/simd512
 import ./land { Land }
-import ./projection { Bounds, MapSize, Projection, Units }
+import ./projection { Bounds, MapSize, Projection, Role, Units }
 import ./scan { Scanner }
 import ./shapes { Batch }
 import ./survey { Layers }
@@ -31,7 +31,7 @@ pub fn Atlas.new(
   size: MapSize,
 ) -> Atlas {
   view = projection.fit(parallel.map(batches, batch => extent_of(batch)).flatten(), units, size)
-  placed = parallel.filled_by(batches.size, at => place(view, batches[at], at))
+  placed = parallel.filled_by(batches.size, at => place(view, batches[at], at, :district))
 
   // Each start begins at its district's end, and moves back as the placements are filled in.
   var starts = List.filled(districts + 1, u32(0))
@@ -66,11 +66,11 @@ fn extent_of(batch: Batch) -> List<Bounds> {
 }
 
 // Returns each placement with its feature, and leaves out the shapes whose bounds are off the map.
-fn place(view: Projection, batch: Batch, number: Size) -> List<(Placement, u32)> {
+fn place(view: Projection, batch: Batch, number: Size, role: Role) -> List<(Placement, u32)> {
   var placements = List<(Placement, u32)>()
   placements.reserve_exact(batch.entries.size)
   for at, entry in batch.entries {
-    view.each_showing(batch.bounds_of(entry.form), (turn, top, is_inner) => {
+    view.each_showing(batch.bounds_of(entry.form), role, (turn, top, is_inner) => {
       // Only a shape that leaves the frame can fail, by reaching too far.
       if not is_inner { _ = view.polygon_of(batch.unpack(entry.form), turn) }
       placement = Placement { batch: u32(number), entry: u32(at), top, turn, is_inner }
@@ -88,7 +88,8 @@ pub fn Atlas.add_mask(edit self, take batches: List<Batch>, mask: Mask) -> Bool 
   require mask is :park or @starts.size == @districts + @lakes + 1  // The lakes come first.
 
   (view, first) = (@view, @batches.size)
-  placed = parallel.filled_by(batches.size, at => place(view, batches[at], first + at)).flatten()
+  placed =
+    parallel.filled_by(batches.size, at => place(view, batches[at], first + at, :mask)).flatten()
   @batches.append(batches)
   for (placement, _) in placed {
     @placements.push(placement)

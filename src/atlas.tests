@@ -25,10 +25,10 @@ fn random_batch(edit rng: random.Rng, longitudes: [Int], spread: Int) -> Batch {
 }
 
 // Projects every point exactly, and returns each shape's polygons.
-fn plain_polygons(view: Projection, batch: Batch) -> List<List<Polygon>> {
+fn plain_polygons(view: Projection, batch: Batch, role: Role) -> List<List<Polygon>> {
   batch.entries.map(entry => {
     var polygons = List<Polygon>()
-    view.each_showing(batch.bounds_of(entry.form), (turn, _, _) => {
+    view.each_showing(batch.bounds_of(entry.form), role, (turn, _, _) => {
       polygons.push(view.polygon_of(batch.unpack(entry.form), turn))
     })
 
@@ -58,14 +58,14 @@ test "packed shapes make the same land as their exact polygons, even across the 
     parts =
       [first, second].flat_map(batch => batch.entries.map(entry => batch.bounds_of(entry.form)))
     view = projection.fit(parts, units, size)
-    var districts = plain_polygons(view, first) + plain_polygons(view, second)
+    var districts = plain_polygons(view, first, :district) + plain_polygons(view, second, :district)
     second_part = districts.remove(7)
     districts[0].append(second_part)
     outlines = Outlines {
       frame: view.frame,
       districts,
-      lakes: lakes.flat_map(batch => plain_polygons(view, batch).flatten()),
-      parks: parks.flat_map(batch => plain_polygons(view, batch).flatten()),
+      lakes: lakes.flat_map(batch => plain_polygons(view, batch, :mask).flatten()),
+      parks: parks.flat_map(batch => plain_polygons(view, batch, :mask).flatten()),
     }
 
     (found, expected) = (placed.survey(), outlines.survey())

@@ -29,7 +29,18 @@ pub type Projection {
   corner: Position,  // The districts' top left, once they're flattened.
   steps_per_unit: F64,
   margin: Int,
-  turns: List<F64>,  // What may be added to a shape's longitudes to bring it onto the map.
+  is_wide: Bool,  // Whether the districts reach halfway around the globe.
+}
+
+// What may be added to a shape's longitudes to bring it onto the map.
+const turns = [0.0, -360.0, 360.0]
+
+pub type Role = district | mask
+
+// A wide map may have one place at both of its sides. A mask covers that place wherever it shows,
+// but a district has its land only once.
+inline fn Projection.turn_count(self, role: Role) -> u8 {
+  if @surface is :plane or (@is_wide and role is :district) { 1 } else { u8(turns.size) }
 }
 
 pub data Bounds { low: Position, high: Position }
@@ -101,12 +112,12 @@ fn Surface.flatten(self, at: Position) -> Position {
 pub fn fit(parts: [Bounds], units: Units, size: MapSize) -> Projection {
   if units is :degrees and not parts.all(part => part.is_on_earth()) { fail Problem.not_degrees }
 
-  var bounds = union(parts, 0.0), surface = Surface.plane, turns: List<F64> = [0.0]
+  var bounds = union(parts, 0.0), surface = Surface.plane, is_wide = false
   if units is :degrees {
     // Districts on both sides of the 180th meridian are joined there.
     joined = union(parts, 360.0)
     if joined.width() < 180.0 <= bounds.width() { bounds = joined }
-    if bounds.width() < 180.0 { turns = [-360.0, 0.0, 360.0] }
+    is_wide = bounds.width() >= 180.0
     surface = :globe(((bounds.low.y + bounds.high.y) / 2.0).to_radians().cos())
   }
 
@@ -122,7 +133,7 @@ pub fn fit(parts: [Bounds], units: Units, size: MapSize) -> Projection {
   }
 
   corner = Position { x: flat.low.x, y: flat.high.y }
-  Projection { frame, surface, corner, steps_per_unit, margin, turns }
+  Projection { frame, surface, corner, steps_per_unit, margin, is_wide }
 }
 
 fn to_steps(distance: F64) -> Int {
@@ -132,7 +143,7 @@ fn to_steps(distance: F64) -> Int {
 // Returns how many steps an x is to the right of the frame's left side.
 inline fn Projection.locate_x(self, x: F64, turn: u8) -> F64 {
   F64(@margin * steps_per_pixel)
-    + (@surface.flatten_x(x + @turns[turn]) - @corner.x) * @steps_per_unit
+    + (@surface.flatten_x(x + turns[turn]) - @corner.x) * @steps_per_unit
 }
 
 // Returns how many steps a y is below the frame's top.
@@ -151,6 +162,7 @@ inline fn Projection.tolerance(self) -> F64 {
 pub inline fn Projection.each_showing(
   self,
   bounds: Bounds,
+  role: Role,
   visit: fn(u8, u16, Bool) fails Problem,
 ) {
   if @surface is :globe(_) and not bounds.is_on_earth() { fail Problem.not_degrees }
@@ -158,7 +170,7 @@ pub inline fn Projection.each_showing(
   (width, height) = (F64(@frame.width * steps_per_pixel), F64(@frame.height * steps_per_pixel))
   (top, bottom) = (@locate_y(bounds.high.y), @locate_y(bounds.low.y))
   slack = 1.0 + @tolerance()
-  for turn in 0..u8(@turns.size) {
+  for turn in 0..@turn_count(role) {
     (left, right) = (@locate_x(bounds.low.x, turn), @locate_x(bounds.high.x, turn))
     if not (right > 0.0 and left < width and bottom > 0.0 and top < height) { continue }
     row = ((top - slack) / F64(steps_per_pixel)).to_int_clamped(0, @frame.height)

@@ -10,11 +10,11 @@ fn fitted(shapes: List<Shape>, units: Units, size: MapSize) -> Projection {
   fit(shapes.filter_map(bounds_of), units, size)
 }
 
-fn Projection.place(self, shapes: [Shape]) -> List<Polygon> {
+fn Projection.place(self, shapes: [Shape], role: Role = :mask) -> List<Polygon> {
   var polygons = List<Polygon>()
   for shape in shapes {
     bounds = bounds_of(shape) else continue
-    @each_showing(bounds, (turn, _, _) => polygons.push(@polygon_of(shape, turn)))
+    @each_showing(bounds, role, (turn, _, _) => polygons.push(@polygon_of(shape, turn)))
   }
 
   polygons
@@ -68,7 +68,7 @@ test "any districts are refused, or lie wholly in the frame" (
   size: MapSize,
 ) {
   projection = fitted(shapes, units, size) catch _ { return }
-  polygons = projection.place(shapes) catch _ { return }
+  polygons = projection.place(shapes, :district) catch _ { return }
   for point in polygons.flat_map(polygon => polygon.rings.flat_map(ring => ring)) {
     expect 0 < point.x < projection.frame.width * 256
       and 0 < point.y < projection.frame.height * 256
@@ -97,7 +97,7 @@ test "estimated points are the exact ones, at any place and scale" (seed: u32, u
   var source = Points { count: 16 }, placed = Points {}, showings = 0
   source.xs = List.filled_by(16, _ => i32(west + rng.below(side + 1)))
   source.ys = List.filled_by(16, _ => i32(south + rng.below(side + 1)))
-  view.each_showing(bounds, (turn, top, _) => {
+  view.each_showing(bounds, :district, (turn, top, _) => {
     showings += 1
     view.place_inner_ring(source, turn, edit placed)
     for at in 0..16 {
