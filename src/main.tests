@@ -65,6 +65,16 @@ test "a district with no room at all gets a warning too" with scenarios {
   })
 }
 
+test "a name in a warning can't add a line or hide what follows" with scenarios {
+  with_tool(() => {
+    write_file("districts", two_squares.replace("East", `E\n\u001b[8m`))
+    write_file("counts", residents.replace("East", "\"E\n\u{1b}[8m\""))
+    expect run_command("{draw} --lakes most-of-east --parks rest-of-east").stderr.lines() == [
+      `dotmap: warning: district "E\x0a\x1b[8m" has residents but no usable pixel, so it has no dots`,
+    ]
+  })
+}
+
 test "--table lists each district's room and dots" with scenarios {
   with_tool(() => {
     expect run_command("{draw} --parks most-of-east --table").stdout.lines() == [
