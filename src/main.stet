@@ -51,7 +51,7 @@ fn read_counts(file: cli.File) -> Counts {
   counts.read(text) catch e { fail bad_input(file, "{e}") }
 }
 
-fn warn(message: Str) { io.print_error("dotmap: warning: {message}") }
+fn warn(message: Str) { Log.line("dotmap: warning: {system.unquoted_line(message)}") }
 
 fn refuse_to_overwrite_input(options: Options) {
   for input in options.lakes + options.parks + [options.districts, options.counts] {
