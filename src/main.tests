@@ -1,7 +1,8 @@
 // These tests run the real main on a simulated machine.
 import tasks
 import server/scenarios {
-  CommandResult, check_all_or_nothing, read_file, read_file_bytes, run_command, write_file,
+  CommandResult, check_all_or_nothing, main_host, read_file, read_file_bytes, run_command,
+  write_file,
 }
 import ./decoding { chunks_of }
 import ./geojson
@@ -171,6 +172,13 @@ test "each other failure has its message and exit code" with scenarios {
     expect run_command("districts counts --size 20 -o no/map.png").exit_code == 3
     write_file("counts", "name,All\nEast,many\n")
     expect run_command(draw) == failed(1, `counts: line 2: "many" isn't a number of people`)
+  })
+}
+
+test "an output that's out of reach is a failure to write" with scenarios {
+  with_tool(() => {
+    main_host().edit_disk(disk => { disk.denied = ["map.png"] })
+    expect run_command(draw) == failed(3, `"map.png": access is denied`)
   })
 }
 
