@@ -175,10 +175,12 @@ test "each other failure has its message and exit code" with scenarios {
   })
 }
 
-test "an output that's out of reach is a failure to write" with scenarios {
+test "whichever file is out of reach, it's named, and only the output gives 3" with scenarios {
+  name = each("districts", "counts", "most-of-east", "rest-of-east", "map.png")
   with_tool(() => {
-    main_host().edit_disk(disk => { disk.denied = ["map.png"] })
-    expect run_command(draw) == failed(3, `"map.png": access is denied`)
+    main_host().edit_disk(disk => { disk.denied = [name] })
+    expect run_command("{draw} --lakes most-of-east --parks rest-of-east")
+      == failed(if name == "map.png" { 3 } else { 2 }, "\"{name}\": access is denied")
   })
 }
 
