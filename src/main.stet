@@ -54,6 +54,8 @@ fn read_counts(file: cli.File) -> Counts {
 fn warn(message: Str) { Log.line("dotmap: warning: {system.unquoted_line(message)}") }
 
 fn refuse_to_overwrite_input(options: Options) {
+  // The output is looked at first, so that a failure below is an input's.
+  _ = io.stat(options.out.path()) catch e { fail Failure.cannot_write("{e}") }
   for input in options.lakes + options.parks + [options.districts, options.counts] {
     is_same = io.is_same_file(input.path(), options.out.path()) catch e {
       fail Failure.cannot_start("{e}")
