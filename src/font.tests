@@ -29,4 +29,9 @@ test "text outside ASCII is drawn as nearly as it can be" {
   expect glyphs_of("日") == [missing]
 }
 
+test "a sign that the font lacks isn't drawn as its opposite, or as another number" {
+  expect glyphs_of(each("≠", "=\u{338}")) == [missing]
+  expect glyphs_of(each("10⁴", "10½")) == glyphs_of("10") + [missing]
+}
+
 test "any text can be drawn" (text: Text) { expect drawn(glyphs_of(text)).size == glyph_height }
