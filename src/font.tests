@@ -34,4 +34,22 @@ test "a sign that the font lacks isn't drawn as its opposite, or as another numb
   expect glyphs_of(each("10⁴", "10½")) == glyphs_of("10") + [missing]
 }
 
+test "every number and mathematical sign is drawn with its own meaning, or as boxes" {
+  for code in 0..u32(0x11_0000) {
+    character = Char.of(code) else continue
+    kind = unicode.category(character)
+    if kind is not :decimal_number | :other_number | :math_symbol { continue }
+    glyphs = glyphs_of("{character}")
+    expect glyphs_of(unicode.nfd("{character}")) == glyphs
+    if glyphs.all(glyph => glyph == missing) { continue }
+
+    shown = glyphs.map(glyph => u8(glyph + 32)).utf8_lossy()
+    if kind is :math_symbol {
+      expect shown == unicode.nfkc("{character}")
+    } else {
+      expect unicode.digit_value(character) is some(digit) and shown == "{digit}"
+    }
+  }
+}
+
 test "any text can be drawn" (text: Text) { expect drawn(glyphs_of(text)).size == glyph_height }
