@@ -15,10 +15,23 @@ const missing: Glyph = 95
 
 // A letter is drawn without its accents, and a character that the font lacks as a box.
 pub fn glyphs_of(text: Str) -> List<Glyph> {
-  unicode.nfkd(text)
+  unicode.nfc(text)
     .char_list()
+    .flat_map(parts_of)
     .filter(c => c.is_space() or unicode.char_width(c) > 0)
     .map(glyph_of)
+}
+
+const negating_stroke = "\u{338}"
+
+// Leaves a character whole if its parts would be misread, as ≠ would be as =, or 10⁴ as 104.
+fn parts_of(character: Char) -> List<Char> {
+  parts = unicode.nfkd("{character}")
+  if parts.contains(negating_stroke) or unicode.category(character) is :other_number {
+    return [character]
+  }
+
+  parts.char_list()
 }
 
 fn glyph_of(character: Char) -> Glyph {
