@@ -3,10 +3,21 @@
 ## Open questions about the spec
 - **What if a district has residents and not one usable pixel?** The spec's rule is followed to
   its end: the people per dot rise until that district is allotted no dots. That can thin the whole
-  map a great deal, so the command warns of it. It could refuse to draw the map instead.
+  map a great deal: at the default size, the benchmark's 300,000 blocks get 23 dots in all. The
+  command warns of each such district, and exits with 0. It could refuse to draw the map instead.
 - **How are dots allotted?** Each district is rounded by itself, so its dots can be checked from
-  its own row of counts. A group that has well under half a dot in every district can then get few
-  dots or none. The legend gives each group's people beside its dots, so that this shows.
+  its own row of counts. Where districts have only a dot or two, that favors the largest group. On
+  the benchmark's blocks at 100 people per dot, 7.6 million people are drawn as 9.7 million, and a
+  group of 139,522 gets 15 dots. The legend gives each group's people beside its dots, so that this
+  shows. Carrying each group's remainder on to the next district would keep the totals right, but
+  would give up the half a dot in rule 5.
+- **Is a repeating tile even enough for long, thin land?** The tile is 256 pixels square, so sparse
+  dots fall in the same few rows and columns of each. Land that runs between those gets none, which
+  breaks rule 6: of a district's two arms of 20,000 by 20 pixels, one can get all 200 dots. Any
+  repeating tile has such lanes. Varying it from place to place would close them, but leave seams.
+- **What of an edge that jumps the 180th meridian, as from 179 to -179?** It goes the long way
+  around, as RFC 7946 says, with no warning. So a lake that isn't cut there masks the wrong land. An
+  edge of over 180 degrees could go the short way instead, but a box around the world wouldn't work.
 - **Whose land is it where outlines overlap?** The district that covers fewer pixels has it, so a
   city keeps its land inside a county that has no hole cut for it.
 
@@ -36,10 +47,12 @@
 - A count is plain digits, and a blank is an error. There can be up to 250 groups, which fill a
   PNG's palette, and up to a trillion people in all.
 - A GeoJSON file over 1 GiB is read only if it's an ordinary FeatureCollection with no mistakes. Any
-  other goes to the JSON library, which refuses it for its size.
+  other goes to the JSON library, which refuses it for its size. An empty MultiPolygon, or an escape
+  in a property's name, is enough to make a file unusual.
 - A mask file whose polygons' bounds all miss the map gets a warning.
-- Districts on both sides of the 180th meridian are drawn together.
+- Districts on both sides of the 180th meridian are drawn together, if they then span less than 180
+  degrees. A mask covers the same place whether it's written at -170 or at 190.
 - A margin of about a fortieth of `--size` surrounds the districts, and masks are drawn there too.
 - No group may have another's color or the backdrop's, and `--out` may not be one of the inputs.
-- The drawn legend drops accents, and shows other letters outside ASCII as boxes. The printed one
-  keeps them.
+- The drawn legend drops accents, and shows other letters outside ASCII as boxes, as it does signs
+  such as ≠, ² and ½. The printed one keeps them.

@@ -51,7 +51,8 @@ Each step runs on all cores. The files named are in src/.
    one district (survey.stet, sweep.stet). Only the resulting spans are kept (land.stet).
 3. The districts' room sets the people per dot, and so each group's dots (allotment.stet).
 4. A repeating tile of blue noise gives every pixel of the map its own key, such that the lowest
-   keys of any region are spread evenly over it (ranking.stet, blue_noise.stet).
+   keys of a region are spread evenly over it (ranking.stet, blue_noise.stet). That fails on long
+   land that's thinner than the gaps between its dots (NOTES.md).
 5. Each group gets a range of keys that holds exactly its number of the district's pixels, so no
    point is ever guessed and tested. A sieve jumps from one low key to the next, and just those are
    sorted (sieve.stet, dots.stet, slots.stet). A crowded district gets a radix selection, which
@@ -79,7 +80,8 @@ main claims are at the top of dot_map.stet, and the longer reasoning is in src/p
 **Proved,** for any counts and any land, whichever way a district's dots are chosen:
 - Each district's land has exactly its allotted dots, group by group, at one number of people per
   dot for the whole map.
-- Those dots come to its population to the nearest dot, and no group's are off by a whole dot.
+- Those dots come to its population to the nearest dot, and no group's are off by a whole dot. That's
+  for each district. Over many small ones, a group's total can be far off (NOTES.md).
 - No two pixels have the same key, and in every district the groups' ranges of keys are in order and
   apart. So no two dots are planned for one pixel.
 - The people per dot are never below the number asked for. If they're above it, a district is named
@@ -101,7 +103,8 @@ The build checks that the tile of blue noise has each rank once.
 
 **Only tested:**
 - The survey: which pixels are whose usable land, who has an overlap, and how much room that makes.
-  So it's only tested that the lakes and parks which the dots avoid are those in the files.
+  So it's only tested that the lakes and parks which the dots avoid are those in the files, and that
+  a district which raises the people per dot really lacks room.
 - The painter for all other strips, which are most of a usual map. Tests compare it with the proved
   painter, row by row.
 - The backdrop under the dots, and turning a painted row into its changes of color.

@@ -1,5 +1,5 @@
-// Puts all of a map's pixels in one order, such that the first n pixels of any region are spread
-// evenly over it, whatever n is.
+// Puts all of a map's pixels in one order, such that the first n pixels of a region are spread
+// evenly over it, whatever n is, so long as it's wider than the gaps between them.
 //
 // The order comes from one tile of blue noise, which is repeated across the map.
 

@@ -73,7 +73,8 @@ pub fn choose_bands(ranking: Ranking, usable: [Run], dots: [Size]) -> List<Band>
 }
 
 // A thin band from far down the ranking is about as clumpy as random dots. With the smallest group
-// first, each band is a large part of all the dots so far, and so is even by itself.
+// first, no band is thinner than one before it. Of many groups that are about one size, the last
+// are still less even than the first.
 fn smallest_first(dots: [Size]) -> List<Size> {
   claim every group in result { group < dots.size and dots[group] > 0 }
   claim every group, count in dots { result.count_of(group) == Int(count > 0) }
