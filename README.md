@@ -80,8 +80,8 @@ main claims are at the top of dot_map.stet, and the longer reasoning is in src/p
 **Proved,** for any counts and any land, whichever way a district's dots are chosen:
 - Each district's land has exactly its allotted dots, group by group, at one number of people per
   dot for the whole map.
-- Those dots come to its population to the nearest dot, and no group's are off by a whole dot. That's
-  for each district. Over many small ones, a group's total can be far off (NOTES.md).
+- Those dots come to its population to the nearest dot, and no group's are off by a whole dot.
+  That's for each district. Over many small ones, a group's total can be far off (NOTES.md).
 - No two pixels have the same key, and in every district the groups' ranges of keys are in order and
   apart. So no two dots are planned for one pixel.
 - The people per dot are never below the number asked for. If they're above it, a district is named
