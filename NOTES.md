@@ -11,15 +11,6 @@
   group of 139,522 gets 15 dots. The legend gives each group's people beside its dots, so that this
   shows. Carrying each group's remainder on to the next district would keep the totals right, but
   would give up the half a dot in rule 5.
-- **Is a repeating tile even enough for long, thin land?** The tile is 256 pixels square, so sparse
-  dots fall in the same few rows and columns of each. Land that runs between those gets none, which
-  breaks rule 6: of a district's two arms of 20,000 by 20 pixels, one can get all 200 dots. Any
-  repeating tile has such lanes. Varying it from place to place would close them, but leave seams.
-- **What of an edge that jumps the 180th meridian, as from 179 to -179?** It goes the long way
-  around, as RFC 7946 says, with no warning. So a lake that isn't cut there masks the wrong land. An
-  edge of over 180 degrees could go the short way instead, but a box around the world wouldn't work.
-- **Whose land is it where outlines overlap?** The district that covers fewer pixels has it, so a
-  city keeps its land inside a county that has no hole cut for it.
 
 ## Rules that must always hold
 1. Each district shows exactly its allotted dots, group by group.
@@ -28,7 +19,8 @@
 4. A dot stands for the same number of people all over the map. That number rises only if a district
    lacks room, no further than it must, and the legend says so.
 5. A district's dots are within half a dot of its population, and each group's are within one dot.
-6. A district's dots are spread evenly over its land, and so are each group's.
+6. A district's dots are spread evenly over its land, and so are each group's. The tile repeats, so
+   this is promised only on land that's wider than the gaps between its dots, as the owner decided.
 7. The same input always gives the same map.
 
 ## Other rules
@@ -36,8 +28,9 @@
 - Half a dot rounds up. A district's spare dots go to the groups with the most people left over, and
   in a tie to the earlier column.
 - A raised number of people per dot is the least whole number that fits, and isn't made round.
-- Of two overlapping districts of the same size, the one in the earlier row has the overlap. A lake
-  is drawn over a park.
+- The owner decided that the district that covers fewer pixels has an overlap. Of two of the same
+  size, the one in the earlier row has it. A lake is drawn over a park.
+- The owner decided that an edge from 179 to -179 goes the long way around. It gets no warning.
 - Features that have the same name are parts of one district. If the first column is `id` and a
   feature has no such property, its own `id` is used. A null geometry has no land.
 - A district's size, which settles an overlap, counts a pixel once even if several of its parts

@@ -27,6 +27,10 @@ the whole map. Add `--size 1000` to the command above, and the legend begins:
   property that names a district, such as `name` or `GEOID`. Each other column is a group.
 - **Lakes and parks** are any GeoJSON of polygons, in the same coordinates as the districts.
 
+Where districts overlap, the one that covers fewer pixels has the overlap, so a city keeps its land
+inside a county that has no hole cut for it. An edge from 179 to -179 degrees goes the long way
+around, as RFC 7946 says, so shapes have to be cut at the 180th meridian.
+
 | Option | What it does |
 |-|-|
 | `-o`, `--out FILE` | Where to save the PNG. It's replaced whole or not at all. |
@@ -51,8 +55,8 @@ Each step runs on all cores. The files named are in src/.
    one district (survey.stet, sweep.stet). Only the resulting spans are kept (land.stet).
 3. The districts' room sets the people per dot, and so each group's dots (allotment.stet).
 4. A repeating tile of blue noise gives every pixel of the map its own key, such that the lowest
-   keys of a region are spread evenly over it (ranking.stet, blue_noise.stet). That fails on long
-   land that's thinner than the gaps between its dots (NOTES.md).
+   keys of a region are spread evenly over it (ranking.stet, blue_noise.stet). The tile repeats, so
+   evenness is promised only on land that's wider than the gaps between its dots.
 5. Each group gets a range of keys that holds exactly its number of the district's pixels, so no
    point is ever guessed and tested. A sieve jumps from one low key to the next, and just those are
    sorted (sieve.stet, dots.stet, slots.stet). A crowded district gets a radix selection, which
