@@ -66,6 +66,43 @@ test "a district with no room at all gets a warning too" with scenarios {
   })
 }
 
+fn square_at(place: Int) -> Text {
+  (left, right) = (4 * place, 4 * place + 4)
+  "[[[{left},0],[{right},0],[{right},4],[{left},4],[{left},0]]]"
+}
+
+// Maps the districts a, b, c and d, which have 16 pixels each. Lakes cover those that are
+// `flooded`.
+fn run_on_four(table: Str, options: Str, flooded: Str = "") -> CommandResult {
+  features = List.filled_by(4, at => {
+    `{"type":"Feature","properties":{"name":"`
+      + "abcd"[at..at + 1]
+      + `"},`
+      + `"geometry":{"type":"Polygon","coordinates":`
+      + square_at(at)
+      + "}}"
+  })
+
+  lakes = flooded.bytes.map(name => square_at(name - 'a'))
+  write_file("districts", `{"type":"FeatureCollection","features":[` + features.join(",") + "]}")
+  write_file("lakes", `{"type":"MultiPolygon","coordinates":[` + lakes.join(",") + "]}")
+  write_file("counts", table)
+  mask = if flooded.is_empty() { "" } else { "--lakes lakes" }
+  run_command("districts counts -o map.png --planar --size 16 {mask} {options}")
+}
+
+const two_landless = "name,X,Y\na,3000,200\nb,5000,0\nc,100,60\nd,0,49\n"
+const advice = "try a larger --size, or --omit-landless"
+
+test "a map with landless districts is refused" with scenarios {
+  options = each("", "--table")
+  with_tool(() => {
+    expect run_on_four(two_landless, options, flooded: "bd")
+      == failed(1, `no usable pixel for 5,049 people in 2 districts, starting with "b": ` + advice)
+    expect read_file_bytes("map.png") is none
+  })
+}
+
 test "a name in a warning can't add a line or hide what follows" with scenarios {
   with_tool(() => {
     write_file("districts", two_squares.replace("East", `E\n\u001b[8m`))
