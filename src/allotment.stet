@@ -44,6 +44,11 @@ pub fn choose_scale(demands: [Demand], requested: PeoplePerDot) -> Scale {
     }
   }
 
+  // The map is thinned only for a district that can then be shown.
+  claim if result.raised_by is some(district) {
+    demands.get(district) is some(demand) and demand.room > 0
+  }
+
   var scale = Scale { people_per_dot: requested, raised_by: none }
   for district, demand in demands {
     needed = least_that_fits(demand)

@@ -35,6 +35,11 @@ pub type DotMap {
       }
   }
 
+  // The map is thinned only for a district that can then be shown.
+  claim if @scale.raised_by is some(district) {
+    @land.room.get(district) is some(room) and room > 0
+  }
+
 // The group whose dot is on this pixel, if it has one. So a pixel has at most one dot, which is
 // from the district that owns it, and a lake or a park has none.
 pub spec fn DotMap.dot_at(self, x: u16, y: u16) -> Int? {
