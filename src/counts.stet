@@ -1,7 +1,7 @@
 // Reads the table of residents. Its first column names the districts, and each other is a group.
 import csv
 import parallel
-import ./allotment { People, PeoplePerDot, max_people }
+import ./allotment { People, max_people }
 import ./digits
 import ./names { Index, Names }
 import ./packed { Numbers }
@@ -14,7 +14,6 @@ pub const max_groups = 250
 pub type Counts {
   pub readonly property: Text,
   pub readonly groups: List<Text>,
-  pub readonly group_totals: List<Int>,
   districts: Names,
   index: Index,
   cells: Numbers,
@@ -63,19 +62,6 @@ pub inline fn Counts.population(self, district: Size) -> People {
   people
 }
 
-// A district's dots, by group.
-pub inline fn Counts.shares(self, district: Size, people_per_dot: PeoplePerDot) -> List<Size> {
-  require district < @size()
-  claim never panics
-  claim result.size == @groups.size
-    and result.sum() == allotment.dots_for(@population(district), people_per_dot)
-  claim every group, people in @row(district) {
-    (result[group] * people_per_dot - people).abs() < people_per_dot
-  }
-
-  allotment.share_dots(@residents(district), people_per_dot)
-}
-
 pub type Problem =
   | no_groups
   | too_many_groups
@@ -121,11 +107,10 @@ fn read_header(reader: csv.Reader) -> (Text, List<Text>) {
 fn read_any(text: Str) -> Counts {
   var reader = csv.named_reader(text, ',')
   (property, groups) = read_header(reader)
-  var seen = Set<Text>(), districts = Names(), cells = Numbers()
-  var group_totals = List.filled(groups.size, 0)
+  var seen = Set<Text>(), districts = Names(), cells = Numbers(), total = 0
   while reader.next() {
     invariant reader.names.size == groups.size + 1 and cells.size == districts.size() * groups.size
-    invariant cells.list().sum() == group_totals.sum() <= max_people
+    invariant cells.list().sum() == total <= max_people
 
     name = reader.row[0].trim()
     if seen.has(name) { fail Problem.repeated_district(reader.line, name) }
@@ -133,18 +118,18 @@ fn read_any(text: Str) -> Counts {
     districts.push(name)
     for group, cell in reader.row[1..] {
       invariant cells.size == (districts.size() - 1) * groups.size + group
-      invariant cells.list().sum() == group_totals.sum()
+      invariant cells.list().sum() == total
 
       people = read_people(cell) else fail Problem.bad_count(reader.line, cell)
       cells.push(people)
-      group_totals[group] += people
+      total += people
     }
 
-    if group_totals.sum() > max_people { fail Problem.too_many_people(reader.line) }
+    if total > max_people { fail Problem.too_many_people(reader.line) }
   }
 
   index = Index.of(districts) else panic("no name was seen twice")
-  Counts { property, groups, group_totals, districts, index, cells: packed.joined([cells]) }
+  Counts { property, groups, districts, index, cells: packed.joined([cells]) }
 }
 
 fn read_people(cell: Str) -> People? { People.of(try cell.trim().parse_digits(10)) }
@@ -163,42 +148,35 @@ fn read_simple(text: Str, piece_size: Size = 1 << 17) -> Counts? {
     rest = rest[end..]
   }
 
-  var name_parts = List<Names>(), cell_parts = List<Numbers>()
-  var group_totals = List.filled(groups.size, 0)
+  var name_parts = List<Names>(), cell_parts = List<Numbers>(), total = 0
   parsed = parallel.map(pieces, piece => read_simple_rows(piece, groups.size))
   for part in take parsed {
     invariant cell_parts.flat_map(cells => cells.list()).size
       == name_parts.sum(each => each.size()) * groups.size
-    invariant cell_parts.flat_map(cells => cells.list()).sum() == group_totals.sum() <= max_people
+    invariant cell_parts.flat_map(cells => cells.list()).sum() == total <= max_people
 
-    Rows { districts, cells, totals } = try part
-    spec before = group_totals.sum()
-    for group, people in totals {
-      invariant group_totals.sum() == before + totals[..group].sum()
-
-      group_totals[group] += people
-    }
-
-    if group_totals.sum() > max_people { return none }
+    Rows { districts, cells, total: people } = try part
+    total += people
+    if total > max_people { return none }
     name_parts.push(districts)
     cell_parts.push(cells)
   }
 
   districts = names.joined(name_parts)
   index = try Index.of(districts)
-  Counts { property, groups, group_totals, districts, index, cells: packed.joined(cell_parts) }
+  Counts { property, groups, districts, index, cells: packed.joined(cell_parts) }
 }
 
-type Rows { districts: Names, cells: Numbers, totals: List<Int> }
-  claim @cells.size == @districts.size() * @totals.size and @cells.list().sum() == @totals.sum()
+type Rows { districts: Names, cells: Numbers, total: Int }
+  claim @cells.list().sum() == @total
 
 const after_bare_name = ascii_set(",\"\r\n")
 const after_quoted_name = ascii_set("\"\r\n")
 
 simd fn read_simple_rows(text: [u8], group_count: Size) -> Rows? {
-  claim if result is some(rows) { rows.totals.size == group_count }
+  claim if result is some(rows) { rows.cells.size == rows.districts.size() * group_count }
 
-  var districts = Names(), cells = Numbers(), totals = List.filled(group_count, 0), at: Size = 0
+  var districts = Names(), cells = Numbers(), total = 0, at: Size = 0
   while at < text.size {
     if text[at] == '"' {
       end = at + 1 + try text[at + 1..].find_in(after_quoted_name)
@@ -211,9 +189,9 @@ simd fn read_simple_rows(text: [u8], group_count: Size) -> Rows? {
       at = end
     }
 
-    for group, edit total in totals {
+    for group in 0..group_count {
       invariant cells.size == (districts.size() - 1) * group_count + group
-      invariant cells.list().sum() == totals.sum()
+      invariant cells.list().sum() == total
 
       if text.get(at) != ',' { return none }
       (people, length) = digits.leading(digits.word_at(text, at + 1))
@@ -228,5 +206,5 @@ simd fn read_simple_rows(text: [u8], group_count: Size) -> Rows? {
     at += 1
   }
 
-  Rows { districts, cells, totals }
+  Rows { districts, cells, total }
 }

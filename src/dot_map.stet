@@ -5,6 +5,7 @@ import ./allotment { Demand, PeoplePerDot, Scale }
 import ./counts { Counts }
 import ./dots { Dots }
 import ./land { Land }
+import ./ledger { Ledger }
 import ./ranking { Ranking, keys_name_pixels }
 import ./sieve { Sieve }
 
@@ -12,15 +13,18 @@ pub type DotMap {
   pub readonly land: Land,
   pub readonly ranking: Ranking,
   pub readonly counts: Counts,
+  pub readonly ledger: Ledger,
   pub readonly dots: Dots,
   pub readonly requested: PeoplePerDot,
   pub readonly scale: Scale,
 }
-  claim @land.room.size == @counts.size() == @dots.ranks.size
+  claim @land.room.size == @counts.size() == @ledger.districts == @dots.ranks.size
+  claim @ledger.groups == @counts.groups.size
 
   // Each district has exactly its allotted dots, group by group, and all at the one scale.
   claim every district in 0..@counts.size() {
-    @dots.are_exact(@ranking, @land, district, @counts.shares(district, @scale.people_per_dot))
+    @dots.are_exact(@ranking, @land, district, @ledger.shares(district))
+      and @ledger.is_fair(district, @counts.row(district), @scale.people_per_dot)
   }
 
   // The people per dot rise only if a district lacks room, and no further than they must.
@@ -68,7 +72,7 @@ pub proof fn dots_stand_for_people(map: DotMap, district: Size) {
   total = range_list(0, groups).sum(group => map.count_dots(district, group))
   claim 2 * (total * per_dot - map.counts.row(district).sum()).abs() <= per_dot
 
-  shares = map.counts.shares(district, per_dot)
+  shares = map.ledger.shares(district)
   prove every group, share in shares { map.count_dots(district, group) == share } by {
     counted_by_keys(map, district, group)
   }
@@ -100,8 +104,17 @@ pub fn plan(
   claim result.requested == requested
 
   scale = allotment.choose_scale(demands_of(surveyed, counts), requested)
-  chosen = dots.choose(sieve, surveyed, counts, scale.people_per_dot)
-  DotMap { land: surveyed, ranking: sieve.ranking, counts, dots: chosen, requested, scale }
+  allotted = ledger.allot(counts, scale.people_per_dot)
+  chosen = dots.choose(sieve, surveyed, allotted)
+  DotMap {
+    land: surveyed,
+    ranking: sieve.ranking,
+    counts,
+    ledger: allotted,
+    dots: chosen,
+    requested,
+    scale,
+  }
 }
 
 fn demands_of(surveyed: Land, counts: Counts) -> List<Demand> {
@@ -119,8 +132,7 @@ pub fn DotMap.allotment_table(self) -> Text {
     writer.write_cell(@counts.name(district))
     numbers: List<Int> = [@counts.population(district), room, @scale.people_per_dot]
     for number in numbers { writer.write_cell("{number}") }
-    shares = @counts.shares(district, @scale.people_per_dot)
-    for share in shares { writer.write_cell("{share}") }
+    for share in @ledger.shares(district) { writer.write_cell("{share}") }
     writer.end_row()
   }
 

@@ -7,10 +7,9 @@ part proofs/dots
 
 import masks
 import parallel
-import ./allotment { PeoplePerDot }
-import ./counts { Counts }
 import ./grouping { Grouped }
 import ./land { Land, Strip, first_district }
+import ./ledger { Ledger }
 import ./palette
 import ./ranking { Key, Ranking, key_of, tile_area }
 import ./scan { Run }
@@ -22,24 +21,24 @@ import ./slots
 // that has a dot, or 0 if the district has none. If it `is_listed`, the strips' `lists` have the
 // keys of all its dots.
 pub type Dots {
-  pub readonly group_totals: List<Int>,
   pub readonly ranks: List<u32>,
+  group_count: Size,
   keys: List<Key>,
   groups: List<u8>,
   is_listed: List<Bool>,
   lists: List<KeyList>,
 }
-  claim @keys.size == @ranks.size * @group_totals.size and @groups.size == @keys.size
+  claim @keys.size == @ranks.size * @group_count and @groups.size == @keys.size
 
   // In every district, the groups' ranges of keys are in order and apart.
   claim every district, ranks in @ranks {
-    ranks == 0 or slots.are_in_order(@keys.chunk(district, @group_totals.size))
+    ranks == 0 or slots.are_in_order(@keys.chunk(district, @group_count))
   }
 
 // The group whose dot is on the district's pixel that has this key, if there's a dot there.
 pub spec fn Dots.group_at(self, district: Int, key: Key) -> Int? {
   if (@ranks.get(district) else 0) == 0 { return none }
-  size = @group_totals.size
+  size = @group_count
   slots.group_of(@keys.chunk(district, size), @groups.chunk(district, size), key)
 }
 
@@ -78,7 +77,7 @@ pub spec fn is_owned(ranking: Ranking, surveyed: Land, district: Size, key: Key)
 }
 
 inline fn Dots.slots_of(self, district: Size) -> ([Key], [u8]) {
-  (@keys.chunk(district, @group_totals.size), @groups.chunk(district, @group_totals.size))
+  (@keys.chunk(district, @group_count), @groups.chunk(district, @group_count))
 }
 
 // Paints the dots of a run of the district's land, by a visit to each pixel.
@@ -113,8 +112,8 @@ pub simd fn Dots.list_strip(
   found.clear()
   for at, parcel in strip.parcels {
     if strip.parcels.get(at + 4) is some(later) {
-      @keys.prefetch(later.district * @group_totals.size)
-      @groups.prefetch(later.district * @group_totals.size)
+      @keys.prefetch(later.district * @group_count)
+      @groups.prefetch(later.district * @group_count)
     }
 
     label = u16(at + first_district)
@@ -215,38 +214,31 @@ inline fn list_by_pixels(
 
 const districts_per_batch = 256
 
-// The land and the counts list the districts in the same order.
-pub fn choose(sieve: Sieve, surveyed: Land, counts: Counts, people_per_dot: PeoplePerDot) -> Dots {
-  require surveyed.room.size == counts.size()
+// The land and the ledger list the districts in the same order.
+pub fn choose(sieve: Sieve, surveyed: Land, ledger: Ledger) -> Dots {
+  require surveyed.room.size == ledger.districts
   claim result.ranks.size == surveyed.room.size
   claim every district in 0..surveyed.room.size {
-    result.are_exact(sieve.ranking, surveyed, district, counts.shares(district, people_per_dot))
+    result.are_exact(sieve.ranking, surveyed, district, ledger.shares(district))
   }
 
-  (count, group_count) = (surveyed.room.size, counts.groups.size)
+  (count, group_count) = (surveyed.room.size, ledger.groups)
   var ranks = parallel.filled_by(count, district => {
-    total = allotment.dots_for(counts.population(district), people_per_dot)
+    total = ledger.shares(district).sum()
     ranks_to_list(total, surveyed.room[district], surveyed.places_of(district).size)
   })
 
   lists = parallel.map(surveyed.strips, strip => list_keys(sieve, strip, ranks))
-  chooser = Chooser {
-    ranking: sieve.ranking,
-    surveyed,
-    counts,
-    people_per_dot,
-    lists,
-    limits: proof_only(ranks),
-  }
+  chooser = Chooser { ranking: sieve.ranking, surveyed, ledger, lists, limits: proof_only(ranks) }
 
   batch = min(count / 64 + 1, districts_per_batch)
   var keys = List.filled(count * group_count, Key(0))
   var groups = List.filled(keys.size, u8(0))
-  var totals = List.filled(count.ceil_div(batch), List<Int>()), is_listed = List.filled(count, true)
-  parallel.each_index(totals.size, k => {
+  var is_listed = List.filled(count, true)
+  parallel.each_index(count.ceil_div(batch), k => {
     invariant chooser.has_filled(0, ranks[..min(k * batch, count)], keys, groups)
 
-    totals[k] = chooser.fill_batch(
+    chooser.fill_batch(
       k * batch,
       edit ranks.chunk_up_to(k, batch),
       edit is_listed.chunk_up_to(k, batch),
@@ -255,10 +247,9 @@ pub fn choose(sieve: Sieve, surveyed: Land, counts: Counts, people_per_dot: Peop
     )
   })
 
-  group_totals = List.filled_by(group_count, group => totals.sum(sums => sums[group]))
   spec used = chooser
   proof filled_in_order(used, ranks, keys, groups)
-  chosen = Dots { group_totals, ranks, keys, groups, is_listed, lists }
+  chosen = Dots { ranks, group_count, keys, groups, is_listed, lists }
   proof filled_exactly(used, chosen)
   chosen
 }
@@ -268,18 +259,17 @@ pub fn choose(sieve: Sieve, surveyed: Land, counts: Counts, people_per_dot: Peop
 type Chooser {
   ranking: read Ranking,
   surveyed: read Land,
-  counts: read Counts,
-  people_per_dot: PeoplePerDot,
+  ledger: read Ledger,
   lists: [KeyList],
   limits: ProofOnly<List<u32>>,
 }
-  claim @counts.size() == @surveyed.room.size == @limits.size
+  claim @ledger.districts == @surveyed.room.size == @limits.size
     and @lists.size == @surveyed.strips.size
   claim every number, strip in @surveyed.strips {
     has_low_keys(@ranking, strip, @limits, @lists[number])
   }
 
-// Fills in the districts from `first` on, and returns their dots by group.
+// Fills in the districts from `first` on.
 fn Chooser.fill_batch(
   self,
   first: Size,
@@ -287,25 +277,22 @@ fn Chooser.fill_batch(
   edit is_listed: [Bool],
   edit keys: [Key],
   edit groups: [u8],
-) -> List<Int> {
+) {
   claim @has_filled(first, ranks, keys, groups)
 
   for district in first..first + ranks.size {
     for place in @surveyed.places_of(district) { @lists[place.strip].at(place.label).prefetch(0) }
   }
 
-  size = @counts.groups.size
-  var listed = List<Key>(), sums = List.filled(size, 0)
+  size = @ledger.groups
+  var listed = List<Key>()
   for at in 0..ranks.size {
     invariant @has_filled(first, ranks[..at], keys, groups)
 
-    shares = @counts.shares(first + at, @people_per_dot)
-    for group, dots in shares { sums[group] += dots }
+    shares = @ledger.shares(first + at)
     (ranks[at], is_listed[at]) =
       @fill(first + at, shares, edit listed, edit keys.chunk(at, size), edit groups.chunk(at, size))
   }
-
-  sums
 }
 
 // Fills one district's slots. Returns its `ranks`, and whether it `is_listed`.
@@ -317,7 +304,7 @@ inline fn Chooser.fill(
   edit keys: [Key],
   edit groups: [u8],
 ) -> (u32, Bool) {
-  proved require district < @counts.size() and shares == @counts.shares(district, @people_per_dot)
+  proved require district < @ledger.districts and shares == @ledger.shares(district)
   claim @has_chosen(district, result.0, keys, groups)
 
   if shares.sum() == 0 { return (0, true) }
@@ -339,7 +326,7 @@ inline fn Chooser.fill(
 
 // Lists a district's low keys, from all of its strips.
 inline fn Chooser.gather(self, district: Size, edit listed: List<Key>) {
-  proved require district < @counts.size()
+  proved require district < @ledger.districts
   claim every key: Key { listed.count_of(key) == Int(@is_low(district, key)) }
 
   listed.clear()

@@ -1,4 +1,5 @@
 import random
+import ./counts
 import ./outlines { Outlines }
 import ./plain { rectangle }
 import ./ranking { Ranking }
@@ -21,8 +22,9 @@ test "sparse, thin, crowded and full districts get the bands that a visit to eve
     }))
 
     rows = List.filled_by(4, at => "\n{at}," + shares[at].map(share => "{share}").join(","))
-    dots = choose(sieve, surveyed, counts.read("id,a,b,c,d,e" + rows.join("")), 1)
-    expect dots.group_totals == List.filled_by(5, group => shares.sum(row => Int(row[group])))
+    allotted = ledger.allot(counts.read("id,a,b,c,d,e" + rows.join("")), 1)
+    dots = choose(sieve, surveyed, allotted)
+    expect allotted.dots == List.filled_by(5, group => shares.sum(row => Int(row[group])))
     for district, row in shares {
       bands = scatter.choose_bands(sieve.ranking, surveyed.usable(district), row)
       expect dots.ranks[district] == (bands.last().map(band => (band.last >> 16) + 1) else 0)
@@ -36,10 +38,13 @@ test "sparse, thin, crowded and full districts get the bands that a visit to eve
   }
 }
 
-test "the groups' totals count every district of a batch" {
+test "every district of a batch gets its own dots" {
   districts = List.filled_by(200, at => List.filled(1, rectangle(at, 0, at + 1, 10)))
   surveyed = Outlines { frame: Frame { width: 200, height: 10 }, districts }.survey()
   rows = List.filled_by(200, at => "\n{at},{at % 4},1")
-  dots = choose(Sieve(Ranking()), surveyed, counts.read("id,a,b" + rows.join("")), 1)
-  expect dots.group_totals == [300, 200]
+  sieve = Sieve(Ranking())
+  dots = choose(sieve, surveyed, ledger.allot(counts.read("id,a,b" + rows.join("")), 1))
+  var found = List<Dot>()
+  dots.list_strip(sieve.ranking, surveyed.strips[0], 0, edit found)
+  expect [0, 1].map(group => found.count(dot => u8.wrap(dot) == group)) == [300, 200]
 }

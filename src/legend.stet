@@ -18,8 +18,8 @@ pub fn lines(map: DotMap) -> List<Line> {
   }
 
   for group, name in map.counts.groups {
-    people = map.counts.group_totals[group]
-    dots = map.dots.group_totals[group]
+    people = map.ledger.people[group]
+    dots = map.ledger.dots[group]
     all.push(Line { text: "{name}: {people_text(people)}, {dots.with_noun("dot")}", group })
   }
 
