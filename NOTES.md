@@ -1,10 +1,6 @@
 # Notes
 
 ## Open questions about the spec
-- **What if a district has residents and not one usable pixel?** The spec's rule is followed to
-  its end: the people per dot rise until that district is allotted no dots. That can thin the whole
-  map a great deal: at the default size, the benchmark's 300,000 blocks get 23 dots in all. The
-  command warns of each such district, and exits with 0. It could refuse to draw the map instead.
 - **How are dots allotted?** Each district is rounded by itself, so its dots can be checked from
   its own row of counts. Where districts have only a dot or two, that favors the largest group. On
   the benchmark's blocks at 100 people per dot, 7.6 million people are drawn as 9.7 million, and a
@@ -22,6 +18,8 @@
 6. A district's dots are spread evenly over its land, and so are each group's. The tile repeats, so
    this is promised only on land that's wider than the gaps between its dots, as the owner decided.
 7. The same input always gives the same map.
+8. Every resident is counted once in the legend, in a group's line or as not shown. Only those of
+   landless districts aren't shown, and only with `--omit-landless`.
 
 ## Other rules
 - A pixel is in a polygon if its center is. A ring inside another is a hole, whichever way it winds.

@@ -21,6 +21,12 @@ the whole map. Add `--size 1000` to the command above, and the legend begins:
     1 dot = 349 people
     Raised from 100 because district Clayfield lacks room.
 
+A district is *landless* if it has residents and no usable pixel. No number gives it room, so the map
+is refused. With `--omit-landless`, such districts get no dots, the groups' lines leave their people
+out, and the legend gains a line:
+
+    Not shown: 5,049 people in 2 districts with no usable pixel.
+
 ## Input
 - **Districts** are a GeoJSON FeatureCollection of polygons, which may have holes and several parts.
 - **Counts** are a CSV with a row for each district. The first column's heading is the GeoJSON
@@ -40,10 +46,11 @@ around, as RFC 7946 says, so shapes have to be cut at the 180th meridian.
 | `--planar` | Takes coordinates as already projected. Otherwise they're degrees, drawn equal-area. |
 | `--color GROUP=COLOR` | Gives a group a CSS color, as in `--color Farming=gold`. It can be repeated. |
 | `--no-borders` | Leaves out the districts' outlines, which suits very small districts. |
+| `--omit-landless` | Leaves landless districts off the map. `--table` still has their rows. |
 | `--table` | Prints a CSV of each district's usable pixels and dots, in place of the legend. |
 
-It exits with 1 for a mistake in a file, 2 for a wrong option or a file that it can't read, and 3 if
-it can't write its output.
+It exits with 1 for a mistake in a file or a landless district, 2 for a wrong option or a file that
+it can't read, and 3 if it can't write its output.
 
 ## How it works
 Each step runs on all cores. The files named are in src/.

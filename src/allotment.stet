@@ -9,6 +9,20 @@ pub type PeoplePerDot = Int where 1 <= it <= 2 * max_people + 1
 // A district's residents, and the number of usable pixels that their dots have to fit in.
 pub data Demand { people: People, room: Size }
 
+// No number of people per dot gives such a district room.
+pub fn Demand.is_landless(self) -> Bool { @people > 0 and @room == 0 }
+
+// All the landless districts together. `first` is the one in the earliest row.
+pub data Landless { people: Int, districts: Size, first: Size }
+
+pub fn find_landless(demands: [Demand]) -> Landless? {
+  Landless {
+    first: try demands.find_where(demand => demand.is_landless()),
+    districts: demands.count(demand => demand.is_landless()),
+    people: demands.sum(demand => if demand.is_landless() { demand.people } else { 0 }),
+  }
+}
+
 // `raised_by` is the district that needed the most people per dot, if any lacked room.
 pub data Scale { people_per_dot: PeoplePerDot, raised_by: Size? }
 
@@ -30,8 +44,8 @@ fn least_that_fits(demand: Demand) -> PeoplePerDot {
 }
 
 pub fn choose_scale(demands: [Demand], requested: PeoplePerDot) -> Scale {
-  // Every district has room for its dots.
-  claim every demand in demands { fits(demand, result.people_per_dot) }
+  // Every district that has any land has room for its dots.
+  claim every demand in demands { demand.room == 0 or fits(demand, result.people_per_dot) }
 
   // The number never falls, and never rises unreported.
   claim result.people_per_dot >= requested
@@ -51,6 +65,7 @@ pub fn choose_scale(demands: [Demand], requested: PeoplePerDot) -> Scale {
 
   var scale = Scale { people_per_dot: requested, raised_by: none }
   for district, demand in demands {
+    if demand.room == 0 { continue }
     needed = least_that_fits(demand)
     if needed > scale.people_per_dot {
       scale = Scale { people_per_dot: needed, raised_by: district }

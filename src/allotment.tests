@@ -32,7 +32,9 @@ test "the most crowded district sets the scale" {
   expect choose_scale(demands, 100) == Scale { people_per_dot: 858, raised_by: 1 }
 }
 
-test "with no room at all, the scale rises until the district has no dots" {
-  expect choose_scale([Demand { people: 49, room: 0 }], 100).people_per_dot == 100
-  expect choose_scale([Demand { people: 400, room: 0 }], 100).people_per_dot == 801
+test "a district with no room at all doesn't raise the scale, and is landless if anyone lives there" {
+  demands = [0, 49, 0, 400].map(people => Demand { people, room: 0 })
+  expect choose_scale(demands, 100) == Scale { people_per_dot: 100, raised_by: none }
+  expect find_landless(demands) == Landless { people: 449, districts: 2, first: 1 }
+  expect find_landless([demands[0], Demand { people: 400, room: 1 }]) is none
 }

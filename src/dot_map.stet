@@ -1,7 +1,7 @@
 // Plans the whole map: the land, the one scale that suits every district, and each one's dots.
 import csv
 import parallel
-import ./allotment { Demand, PeoplePerDot, Scale }
+import ./allotment { Demand, Landless, PeoplePerDot, Scale }
 import ./counts { Counts }
 import ./dots { Dots }
 import ./land { Land }
@@ -17,6 +17,7 @@ pub type DotMap {
   pub readonly dots: Dots,
   pub readonly requested: PeoplePerDot,
   pub readonly scale: Scale,
+  pub readonly landless: Landless?,  // These districts are left out.
 }
   claim @land.room.size == @counts.size() == @ledger.districts == @dots.ranks.size
   claim @ledger.groups == @counts.groups.size
@@ -24,7 +25,11 @@ pub type DotMap {
   // Each district has exactly its allotted dots, group by group, and all at the one scale.
   claim every district in 0..@counts.size() {
     @dots.are_exact(@ranking, @land, district, @ledger.shares(district))
-      and @ledger.is_fair(district, @counts.row(district), @scale.people_per_dot)
+      and @ledger.is_fair(
+        district,
+        ledger.shown(@counts, @land.room, district),
+        @scale.people_per_dot,
+      )
   }
 
   // The people per dot rise only if a district lacks room, and no further than they must.
@@ -62,7 +67,7 @@ pub spec fn DotMap.count_dots(self, district: Size, group: Size) -> Int {
 // Whoever counts a district's dots gets its population to within half a dot, and each group's to
 // within one.
 pub proof fn dots_stand_for_people(map: DotMap, district: Size) {
-  require district < map.counts.size()
+  require district < map.counts.size(), map.land.room[district] > 0
 
   (per_dot, groups) = (map.scale.people_per_dot, map.counts.groups.size)
   claim every group, people in map.counts.row(district) {
@@ -103,8 +108,10 @@ pub fn plan(
   claim identical(result.land, old surveyed) and identical(result.counts, old counts)
   claim result.requested == requested
 
-  scale = allotment.choose_scale(demands_of(surveyed, counts), requested)
-  allotted = ledger.allot(counts, scale.people_per_dot)
+  demands = demands_of(surveyed, counts)
+  scale = allotment.choose_scale(demands, requested)
+  landless = allotment.find_landless(demands)
+  allotted = ledger.allot(counts, surveyed.room, scale.people_per_dot)
   chosen = dots.choose(sieve, surveyed, allotted)
   DotMap {
     land: surveyed,
@@ -114,6 +121,7 @@ pub fn plan(
     dots: chosen,
     requested,
     scale,
+    landless,
   }
 }
 

@@ -22,7 +22,7 @@ test "sparse, thin, crowded and full districts get the bands that a visit to eve
     }))
 
     rows = List.filled_by(4, at => "\n{at}," + shares[at].map(share => "{share}").join(","))
-    allotted = ledger.allot(counts.read("id,a,b,c,d,e" + rows.join("")), 1)
+    allotted = ledger.allot(counts.read("id,a,b,c,d,e" + rows.join("")), surveyed.room, 1)
     dots = choose(sieve, surveyed, allotted)
     expect allotted.dots == List.filled_by(5, group => shares.sum(row => Int(row[group])))
     for district, row in shares {
@@ -43,7 +43,8 @@ test "every district of a batch gets its own dots" {
   surveyed = Outlines { frame: Frame { width: 200, height: 10 }, districts }.survey()
   rows = List.filled_by(200, at => "\n{at},{at % 4},1")
   sieve = Sieve(Ranking())
-  dots = choose(sieve, surveyed, ledger.allot(counts.read("id,a,b" + rows.join("")), 1))
+  dots =
+    choose(sieve, surveyed, ledger.allot(counts.read("id,a,b" + rows.join("")), surveyed.room, 1))
   var found = List<Dot>()
   dots.list_strip(sieve.ranking, surveyed.strips[0], 0, edit found)
   expect [0, 1].map(group => found.count(dot => u8.wrap(dot) == group)) == [300, 200]

@@ -1,5 +1,5 @@
 // Allots every district its dots, in the order of the rows, and keeps each group's totals.
-import ./allotment { PeoplePerDot }
+import ./allotment { People, PeoplePerDot }
 import ./counts { Counts }
 import ./packed { Numbers }
 
@@ -36,10 +36,18 @@ pub spec fn Ledger.is_fair(self, district: Size, residents: [Int], people_per_do
     }
 }
 
-pub fn allot(counts: Counts, people_per_dot: PeoplePerDot) -> Ledger {
+// The residents that a district's dots stand for, by group.
+pub spec fn shown(counts: Counts, room: [u32], district: Int) -> [Int] {
+  has_land = 0 <= district < counts.size() and room.get(district) != 0
+  if has_land { counts.row(district) } else { range_list(0, counts.groups.size).map(_ => 0) }
+}
+
+// `room` has each district's usable pixels. One that has none is taken to have nobody in it.
+pub fn allot(counts: Counts, room: [u32], people_per_dot: PeoplePerDot) -> Ledger {
+  require room.size == counts.size()
   claim result.districts == counts.size() and result.groups == counts.groups.size
   claim every district in 0..counts.size() {
-    result.is_fair(district, counts.row(district), people_per_dot)
+    result.is_fair(district, shown(counts, room, district), people_per_dot)
   }
 
   zeros = List.filled(counts.groups.size, 0)
@@ -53,16 +61,19 @@ pub fn allot(counts: Counts, people_per_dot: PeoplePerDot) -> Ledger {
 
   for district in 0..counts.size() {
     invariant ledger.districts == district and ledger.groups == counts.groups.size
-    invariant every done in 0..district { ledger.is_fair(done, counts.row(done), people_per_dot) }
+    invariant every done in 0..district {
+      ledger.is_fair(done, shown(counts, room, done), people_per_dot)
+    }
 
-    residents = counts.residents(district)
+    var residents = counts.residents(district)
+    if room[district] == 0 { residents.fill(0) }
     ledger.add(residents, allotment.share_dots(residents, people_per_dot))
   }
 
   ledger
 }
 
-fn Ledger.add(edit self, residents: [allotment.People], shares: [Size]) {
+fn Ledger.add(edit self, residents: [People], shares: [Size]) {
   require residents.size == @groups, shares.size == @groups
   claim @groups == old @groups and @districts == old @districts + 1
   claim @cells.list() == (old self).cells.list() + shares.map(dots => Int(dots))

@@ -1,5 +1,6 @@
 // Words the legend, and draws it as a panel to go below the map.
 import unicode/wrapping
+import ./allotment { Landless }
 import ./dot_map { DotMap }
 import ./font { Glyph }
 import ./palette { Backdrop }
@@ -17,6 +18,10 @@ pub fn lines(map: DotMap) -> List<Line> {
     })
   }
 
+  if map.landless is some(landless) {
+    all.push(Line { text: "Not shown: {landless_text(landless)} with no usable pixel." })
+  }
+
   for group, name in map.counts.groups {
     people = map.ledger.people[group]
     dots = map.ledger.dots[group]
@@ -27,6 +32,10 @@ pub fn lines(map: DotMap) -> List<Line> {
 }
 
 fn people_text(count: Int) -> Text { count.with_noun("person", "people") }
+
+pub fn landless_text(landless: Landless) -> Text {
+  "{people_text(landless.people)} in {landless.districts.with_noun("district")}"
+}
 
 // These are in the font's pixels, which are enlarged to suit the map.
 const min_columns = 240

@@ -33,6 +33,7 @@ data Options {
   planar: Bool,  // the coordinates are already projected, and aren't degrees
   color: List<Text>,  // a group's color, as in Renters=gold
   no_borders: Bool,  // don't outline the districts
+  omit_landless: Bool,  // leave out districts that have residents and no usable pixel
   table: Bool,  // print each district's dots as CSV, in place of the legend
 }
 
@@ -134,13 +135,11 @@ fn read_outlines(options: Options, table: Counts) -> Atlas {
   placed
 }
 
-fn warn_of_landless(map: DotMap) {
-  for district, room in map.land.room {
-    if room == 0 and map.counts.population(district) > 0 {
-      name = map.counts.name(district)
-      warn("district \"{name}\" has residents but no usable pixel, so it has no dots")
-    }
-  }
+fn refuse_landless(map: DotMap) {
+  landless = map.landless else return
+  (who, name) = (legend.landless_text(landless), map.counts.name(landless.first))
+  advice = "try a larger --size, or --omit-landless"
+  fail Failure.bad_input("no usable pixel for {who}, starting with \"{name}\": {advice}")
 }
 
 fn legend_text(map: DotMap) -> Text {
@@ -175,6 +174,9 @@ fn save(picture: paint.Picture, path: Path) {
 const min_size_for_huge_pages = 16_000
 
 fn run(options: Options) {
+  // A map that leaves anyone out is drawn only if the user asked for that.
+  claim before paint.Picture.new(drawn, _) { options.omit_landless or drawn.landless is none }
+
   refuse_to_overwrite_input(options)
   if options.size >= min_size_for_huge_pages { cores.use_huge_pages() }
   table = read_counts(options.counts)
@@ -184,7 +186,7 @@ fn run(options: Options) {
 
   surveyed = read_outlines(options, table).survey()
   map = dot_map.plan(surveyed, table, options.people_per_dot, Sieve(Ranking()))
-  warn_of_landless(map)
+  if not options.omit_landless { refuse_landless(map) }
 
   style = paint.Style { palette: colors, has_borders: not options.no_borders }
   save(paint.Picture(map, style), options.out.path()) catch e { fail Failure.cannot_write("{e}") }

@@ -37,6 +37,8 @@ fn failed(exit_code: u8, message: Str) -> CommandResult {
   CommandResult { exit_code, stderr: "dotmap: {message}\n" }
 }
 
+fn printed(lines: [Text]) -> CommandResult { CommandResult { stdout: lines.join("\n") + "\n" } }
+
 test "the legend gives the scale, and each group's people and dots" with scenarios {
   with_tool(() => {
     expect run_command(draw) == CommandResult {
@@ -54,15 +56,6 @@ test "a district that lacks room raises the scale for all, and the legend says s
       "Owners: 1,460 people, 5 dots",
       "Renters: 2,040 people, 7 dots",
     ]
-  })
-}
-
-test "a district with no room at all gets a warning too" with scenarios {
-  with_tool(() => {
-    result = run_command("{draw} --lakes most-of-east --parks rest-of-east")
-    expect result.exit_code == 0 and result.stdout.starts_with("1 dot = 6,081 people\nRaised from")
-    expect result.stderr
-      == "dotmap: warning: district \"East\" has residents but no usable pixel, so it has no dots\n"
   })
 }
 
@@ -103,13 +96,65 @@ test "a map with landless districts is refused" with scenarios {
   })
 }
 
-test "a name in a warning can't add a line or hide what follows" with scenarios {
+test "even one landless person is refused, and the old map stays" with scenarios {
+  with_tool(() => {
+    write_file("map.png", "the old map")
+    expect run_on_four("name,X\nd,0\nc,1\nb,0\na,500\n", "", flooded: "bcd")
+      == failed(1, `no usable pixel for 1 person in 1 district, starting with "c": ` + advice)
+    expect read_file("map.png") == "the old map"
+  })
+}
+
+test "--omit-landless leaves those districts out, and the legend says so" with scenarios {
+  with_tool(() => {
+    expect run_on_four(two_landless, "--omit-landless", flooded: "bd") == printed([
+      "1 dot = 194 people",
+      "Raised from 100 because district a lacks room.",
+      "Not shown: 5,049 people in 2 districts with no usable pixel.",
+      "X: 3,100 people, 16 dots",
+      "Y: 260 people, 1 dot",
+    ])
+
+    one_landless = "name,X,Y\na,200,0\nb,0,0\nc,0,1\nd,0,100\n"
+    expect run_on_four(one_landless, "--omit-landless", flooded: "bc") == printed([
+      "1 dot = 100 people",
+      "Not shown: 1 person in 1 district with no usable pixel.",
+      "X: 200 people, 2 dots",
+      "Y: 100 people, 1 dot",
+    ])
+  })
+}
+
+test "--table keeps an omitted district's row" with scenarios {
+  with_tool(() => {
+    result =
+      run_on_four("name,X\na,100\nb,900\nc,0\nd,0\n", "--omit-landless --table", flooded: "b")
+    expect result.stdout.lines()[1..3] == ["a,100,16,100,1", "b,900,0,100,0"]
+  })
+}
+
+test "--omit-landless changes nothing if only empty districts lack land" with scenarios {
+  with_tool(() => {
+    table = "name,X\na,130\nb,0\nc,2000\nd,7\n"
+    usual = run_on_four(table, "", flooded: "b")
+    map = read_file_bytes("map.png") else panic("the map was saved")
+    expect run_on_four(table, "--omit-landless", flooded: "b") == usual
+    expect read_file_bytes("map.png") == map
+  })
+}
+
+test "a name in an error or a warning can't add a line or hide what follows" with scenarios {
   with_tool(() => {
     write_file("districts", two_squares.replace("East", `E\n\u001b[8m`))
     write_file("counts", residents.replace("East", "\"E\n\u{1b}[8m\""))
-    expect run_command("{draw} --lakes most-of-east --parks rest-of-east").stderr.lines() == [
-      `dotmap: warning: district "E\x0a\x1b[8m" has residents but no usable pixel, so it has no dots`,
-    ]
+    expect run_command("{draw} --lakes most-of-east --parks rest-of-east") == failed(
+      1,
+      `no usable pixel for 3,040 people in 1 district, starting with "E\x0a\x1b[8m": ` + advice,
+    )
+
+    write_file("far\u{1b}", column_at(900))
+    expect run_command("{draw} --lakes far\u{1b}").stderr.lines()
+      == [`dotmap: warning: far\x1b: none of it is on the map`]
   })
 }
 

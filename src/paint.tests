@@ -1,5 +1,5 @@
 import random
-import ./allotment
+import ./allotment { People }
 import ./counts { Counts }
 import ./decoding { chunks_of, expect_zlib }
 import ./land { Cover }
@@ -83,11 +83,15 @@ test "borders run between districts, but not around masks or over dots" {
 }
 
 // Works from the rules in NOTES.md, on the painted pixels.
-fn expect_rules_hold(outlines: Outlines, people: [List<Int>], map: DotMap) {
+fn expect_rules_hold(outlines: Outlines, residents: [List<Int>], map: DotMap) {
   rows = rows_of(map, true)
-  lands = List.filled_by(people.size, district => {
+  lands = List.filled_by(residents.size, district => {
     pixels_where(small_frame, (x, y) => cover_at(outlines, x, y) == :district(u32(district)))
   })
+
+  people =
+    List.filled_by(3, at => if lands[at].is_empty() { List.filled(3, 0) } else { residents[at] })
+  expect (map.landless?.people else 0) == residents.flatten().sum() - people.flatten().sum()
 
   var per_dot: Int = map.requested
   while [0, 1, 2].any(at => nearest(people[at].sum(), per_dot) > lands[at].size) { per_dot += 1 }
@@ -95,7 +99,7 @@ fn expect_rules_hold(outlines: Outlines, people: [List<Int>], map: DotMap) {
 
   for district, pixels in lands {
     dots = [6, 7, 8].map(color => pixels.count(((x, y)) => rows[y][x] == color))
-    expect dots == allotment.share_dots(map.counts.residents(district), per_dot)
+    expect dots == allotment.share_dots(people[district].map(count => People(count)), per_dot)
     expect dots.sum() == nearest(people[district].sum(), per_dot)
     for group, count in dots {
       expect (count * per_dot - people[district][group]).abs() < per_dot

@@ -1,5 +1,5 @@
 #!/usr/bin/env python3
-"""Draws random maps, and checks each saved PNG against rules 1 to 5 and 7 of NOTES.md.
+"""Draws random maps, and checks each saved PNG against every rule but 6 of NOTES.md.
 
 It shares nothing with the program. The shapes are boxes with whole corners, so that each one's
 pixels are plain to see. They overlap freely, and the masks are spread over several files.
@@ -80,6 +80,19 @@ def draw(options, cores):
         return legend.splitlines(), file.read()
 
 
+def check_refused(options, problem):
+    if os.path.exists("map.png"):
+        os.remove("map.png")
+    run = subprocess.run([os.environ["PROGRAM"]] + options, capture_output=True, text=True)
+    error = f"dotmap: {problem}: try a larger --size, or --omit-landless\n"
+    assert (run.returncode, run.stdout, run.stderr) == (1, "", error), run
+    assert not os.path.exists("map.png")
+
+
+def counted(number, one, many):
+    return f"{number:,} {one if number == 1 else many}"
+
+
 def nearest(people, per_dot):
     return people // per_dot + (people % per_dot * 2 >= per_dot)
 
@@ -93,13 +106,14 @@ def shares_of(groups, per_dot):
 
 
 def check_map(seed):
-    """Returns whether the people per dot rose."""
+    """Returns whether the people per dot rose, and whether any district was landless."""
     generator = random.Random(seed)
     size = generator.choice([16, 70, 300])  # The largest has several strips and tiles.
 
     # The first district's parts are in opposite corners, so that a unit is a pixel.
     districts = [[(0, 0, 1, 1), (size - 1, size - 1, size, size)]]
     districts += [random_parts(generator, size) for _ in range(generator.randint(1, 8))]
+    districts += districts[1:3] * (seed % 3 == 1)  # A copy loses all its land to the earlier row.
     parts = [(f"d{number}", box) for number, boxes in enumerate(districts) for box in boxes]
     save_boxes("districts", generator.sample(parts, len(parts)))
     lake_options, lakes = save_masks(generator, size, "lakes")
@@ -113,7 +127,8 @@ def check_map(seed):
     requested, groups = generator.choice([1, 7, 100]), generator.choice([1, 3, 8, 9, 250])
     residents = []
     for district in range(len(districts)):
-        most = int(len(lands[district]) * requested * generator.choice([0.01, 0.3, 2.5]) / groups)
+        room = len(lands[district]) or generator.choice([0, 100])
+        most = int(room * requested * generator.choice([0.01, 0.3, 2.5]) / groups)
         residents.append([generator.randint(0, most) for _ in range(groups)])
     with open("counts", "w") as file:
         print("name", *(f"g{group}" for group in range(groups)), sep=",", file=file)
@@ -123,6 +138,17 @@ def check_map(seed):
     options = f"districts counts -o map.png --planar --size {size} --people-per-dot {requested}"
     has_borders = seed % 3 > 0
     options = options.split() + lake_options + park_options + ["--no-borders"] * (not has_borders)
+    landless = [at for at, people in enumerate(residents) if any(people) and not lands[at]]
+    not_shown = []
+    if landless:
+        who = counted(sum(sum(residents[at]) for at in landless), "person", "people")
+        who += " in " + counted(len(landless), "district", "districts")
+        check_refused(options, f'no usable pixel for {who}, starting with "d{landless[0]}"')
+        options.append("--omit-landless")
+        not_shown = [f"Not shown: {who} with no usable pixel."]
+        for at in landless:
+            residents[at] = [0] * groups
+
     cores = os.sched_getaffinity(0)
     legend, png = draw(options, cores)
     assert (legend, png) == draw(options, [min(cores)]), seed
@@ -132,6 +158,7 @@ def check_map(seed):
         per_dot += 1
     assert legend[0].startswith(f"1 dot = {per_dot} "), seed
     assert legend[1].startswith(f"Raised from {requested} ") == (per_dot > requested), seed
+    assert legend[1 + (per_dot > requested):-groups] == not_shown, seed
 
     colors = colors_in(png, size)
     assert all(colors[pixel] == LAKE for pixel in lakes), seed
@@ -150,8 +177,8 @@ def check_map(seed):
         name, people, _, dots, _ = line.replace(",", "").split()
         totals = [sum(row[group] for row in table) for table in (residents, shares)]
         assert [name, int(people), int(dots)] == [f"g{group}:"] + totals, seed
-    return per_dot > requested
+    return per_dot > requested, bool(landless)
 
 
-raised = sum(check_map(seed) for seed in range(MAPS))
-assert MAPS // 5 < raised < MAPS * 4 // 5, raised  # Both kinds of map were tried.
+for times in map(sum, zip(*(check_map(seed) for seed in range(MAPS)))):
+    assert MAPS // 5 < times < MAPS * 4 // 5, times  # Each kind of map was tried.
