@@ -84,6 +84,18 @@ fn run_on_four(table: Str, options: Str, flooded: Str = "") -> CommandResult {
   run_command("districts counts -o map.png --planar --size 16 {mask} {options}")
 }
 
+test "a group that's outnumbered in every district still gets its dots" with scenarios {
+  with_tool(() => {
+    expect run_on_four("name,X,Y\na,70,30\nb,70,30\nc,70,30\nd,70,30\n", "--table") == printed([
+      "district,people,usable pixels,people per dot,X dots,Y dots",
+      "a,100,16,100,1,0",
+      "b,100,16,100,0,1",
+      "c,100,16,100,1,0",
+      "d,100,16,100,1,0",
+    ])
+  })
+}
+
 const two_landless = "name,X,Y\na,3000,200\nb,5000,0\nc,100,60\nd,0,49\n"
 const advice = "try a larger --size, or --omit-landless"
 
