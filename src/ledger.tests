@@ -1,5 +1,37 @@
+import random
+
 test "the groups' totals count every district" {
   rows = List.filled_by(200, at => "\n{at},{at % 4 * 10},10")
   allotted = allot(counts.read("id,a,b" + rows.join("")), List.filled(200, 4), 10)
   expect allotted.people == [3000, 2000] and allotted.dots == [300, 200]
+}
+
+fn allot_rows(rows: [List<Int>], per_dot: PeoplePerDot) -> Ledger {
+  var text = "id" + List.filled_by(rows[0].size, group => ",g{group}").join("")
+  for district, row in rows {
+    text.add("\n{district}" + row.map(people => ",{people}").join(""))
+  }
+
+  allot(counts.read(text), List.filled(rows.size, u32.max_value()), per_dot)
+}
+
+// Districts from blocks to tracts, with common and rare groups, each of which is often absent.
+fn census(edit rng: random.Rng, districts: Size) -> List<List<Int>> {
+  size = [30.0, 1200.0, 4000.0][rng.below(3)]
+  means = List.filled_by(rng.between(1, 12), _ => size * rng.float().powi(4))
+  List.filled_by(districts, _ => means.map(mean => {
+    people = F64(rng.below(3)) * 2.0 * mean * rng.float() + rng.float()
+    people.floor().to_int() else panic("it's small")
+  }))
+}
+
+test "on census-like counts, each group's total is off by less than two dots" {
+  for seed in 0..120 {
+    var rng = random.new(seed)
+    rows = census(edit rng, [1, 30, 1000, 10_000][seed % 4])
+    per_dot = [5, 100, 1000][seed % 3]
+    for group, dots in allot_rows(rows, per_dot).dots {
+      expect (rows.sum(row => row[group]) - dots * per_dot).abs() < 2 * per_dot
+    }
+  }
 }
