@@ -1,12 +1,7 @@
 # Notes
 
 ## Open questions about the spec
-- **How are dots allotted?** Each district is rounded by itself, so its dots can be checked from
-  its own row of counts. Where districts have only a dot or two, that favors the largest group. On
-  the benchmark's blocks at 100 people per dot, 7.6 million people are drawn as 9.7 million, and a
-  group of 139,522 gets 15 dots. The legend gives each group's people beside its dots, so that this
-  shows. Carrying each group's remainder on to the next district would keep the totals right, but
-  would give up the half a dot in rule 5.
+None.
 
 ## Rules that must always hold
 1. Each district shows exactly its allotted dots, group by group.
@@ -14,17 +9,19 @@
 3. No two dots share a pixel, and nothing is drawn over a dot.
 4. A dot stands for the same number of people all over the map. That number rises only if a district
    lacks room, no further than it must, and the legend says so.
-5. A district's dots are within half a dot of its population, and each group's are within one dot.
+5. A district's dots are less than a dot from its population, in all and for each group.
 6. A district's dots are spread evenly over its land, and so are each group's. The tile repeats, so
    this is promised only on land that's wider than the gaps between its dots, as the owner decided.
 7. The same input always gives the same map.
 8. Every resident is counted once in the legend, in a group's line or as not shown. Only those of
    landless districts aren't shown, and only with `--omit-landless`.
+9. A group's people, outside omitted districts, are exactly its dots times the people per dot, plus
+   what it's still owed. On census-like counts that's under two dots either way, however many
+   districts there are.
 
 ## Other rules
 - A pixel is in a polygon if its center is. A ring inside another is a hole, whichever way it winds.
-- Half a dot rounds up. A district's spare dots go to the groups with the most people left over, and
-  in a tie to the earlier column.
+- Reordering the rows or columns of the counts can move spare dots.
 - A raised number of people per dot is the least whole number that fits, and isn't made round.
 - The owner decided that the district that covers fewer pixels has an overlap. Of two of the same
   size, the one in the earlier row has it. A lake is drawn over a park.

@@ -10,15 +10,16 @@ district outlines, counts by group, and masks for lakes and parks, and saves a P
 The example is a made-up state. Its legend is drawn below the map, and is also printed:
 
     1 dot = 100 people
-    Services: 3,921,713 people, 39,219 dots
-    Industry: 2,535,014 people, 25,351 dots
-    Government: 971,539 people, 9,713 dots
-    Farming: 1,825,577 people, 18,259 dots
+    Services: 3,921,713 people, 39,217 dots
+    Industry: 2,535,014 people, 25,350 dots
+    Government: 971,539 people, 9,715 dots
+    Farming: 1,825,577 people, 18,256 dots
 
-A dot is one pixel. If any district has fewer usable pixels than dots, the people per dot rise for
-the whole map. Add `--size 1000` to the command above, and the legend begins:
+A dot is one pixel, so a district lacks room if it has more people than its usable pixels times the
+people per dot. That number then rises for the whole map, to the least that fits. Add `--size 1000`
+to the command above, and the legend begins:
 
-    1 dot = 349 people
+    1 dot = 350 people
     Raised from 100 because district Clayfield lacks room.
 
 A district is *landless* if it has residents and no usable pixel. No number gives it room, so the map
@@ -26,6 +27,16 @@ is refused. With `--omit-landless`, such districts get no dots, the groups' line
 out, and the legend gains a line:
 
     Not shown: 5,049 people in 2 districts with no usable pixel.
+
+A district's dots are its population rounded up or down. So that small groups don't vanish,
+remainders are carried from district to district, in the order of the rows:
+- Each group starts out owed nothing. In each district it gets its whole dots, and its people left
+  over are added to what it's owed. An omitted district adds nothing.
+- The groups with people left over there take one turn each, most owed first, and in a tie the
+  earlier column.
+- A group gets a spare dot if the district's dots so far fall short of its population by a whole dot
+  or more, or if they fall short at all and the group is owed half a dot or more.
+- A spare dot takes one dot's people off what its group is owed, even below zero.
 
 ## Input
 - **Districts** are a GeoJSON FeatureCollection of polygons, which may have holes and several parts.
@@ -53,14 +64,15 @@ It exits with 1 for a mistake in a file or a landless district, 2 for a wrong op
 it can't read, and 3 if it can't write its output.
 
 ## How it works
-Each step runs on all cores. The files named are in src/.
+Each step but the third runs on all cores. The files named are in src/.
 1. GeoJSON is read in pieces, straight into shapes of about four bytes a point (collection.stet,
    features.stet, rings.stet, shapes.stet). A file that's unusual or has a mistake goes to a plain
    reader, which words the errors (geojson.stet). The counts have two such readers too.
 2. Going down the map in waves, each shape is projected and scan converted into runs of pixels
    (atlas.stet, scan.stet). A sweep of each row takes out the masks and gives each pixel to at most
    one district (survey.stet, sweep.stet). Only the resulting spans are kept (land.stet).
-3. The districts' room sets the people per dot, and so each group's dots (allotment.stet).
+3. The districts' room sets the people per dot. One core then goes down the rows, and allots each
+   group's dots (allotment.stet, ledger.stet).
 4. A repeating tile of blue noise gives every pixel of the map its own key, such that the lowest
    keys of a region are spread evenly over it (ranking.stet, blue_noise.stet). The tile repeats, so
    evenness is promised only on land that's wider than the gaps between its dots.

@@ -26,21 +26,15 @@ pub fn find_landless(demands: [Demand]) -> Landless? {
 // `raised_by` is the district that needed the most people per dot, if any lacked room.
 pub data Scale { people_per_dot: PeoplePerDot, raised_by: Size? }
 
-// Rounds to the nearest whole dot, and half a dot up.
-pub fn dots_for(people: People, people_per_dot: PeoplePerDot) -> People {
-  claim -people_per_dot < 2 * (result * people_per_dot - people) <= people_per_dot
-
-  (2 * people + people_per_dot) / (2 * people_per_dot)
-}
-
 spec fn fits(demand: Demand, people_per_dot: PeoplePerDot) -> Bool {
-  dots_for(demand.people, people_per_dot) <= demand.room
+  demand.people <= demand.room * people_per_dot
 }
 
 fn least_that_fits(demand: Demand) -> PeoplePerDot {
+  require demand.room > 0
   claim every other: PeoplePerDot { fits(demand, other) == (other >= result) }
 
-  2 * demand.people / (2 * demand.room + 1) + 1
+  max(demand.people.ceil_div(demand.room), 1)
 }
 
 pub fn choose_scale(demands: [Demand], requested: PeoplePerDot) -> Scale {
@@ -75,52 +69,51 @@ pub fn choose_scale(demands: [Demand], requested: PeoplePerDot) -> Scale {
   scale
 }
 
-// Shares a district's dots among its groups. Each gets its whole dots, and the rest go to the
-// groups with the most people left over. In a tie, the earlier group comes first.
-pub fn share_dots(groups: [People], people_per_dot: PeoplePerDot) -> List<Size> {
-  require groups.sum() <= max_people
-  proved require groups.sum() <= max_people
-  claim never panics
-  claim terminates
-  claim result.size == groups.size
-  claim result.sum() == dots_for(groups.sum(), people_per_dot)
+// Whether the dots are less than a dot from the people, in all and for each group. So a group with
+// nobody in it has none.
+pub spec fn are_close(dots: [Size], groups: [Int], people_per_dot: Int) -> Bool {
+  dots.size == groups.size
+    and (dots.sum() * people_per_dot - groups.sum()).abs() < people_per_dot
+    and every group, people in groups {
+      (dots[group] * people_per_dot - people).abs() < people_per_dot
+    }
+}
 
-  // No group is off by a whole dot, so one with nobody in it has none.
+// Returns the next district's dots, by group. `owed` has how many of each group's people so far
+// have no dot, which is below zero if the group is ahead.
+pub fn share_dots(groups: [People], people_per_dot: PeoplePerDot, edit owed: [Int]) -> List<Size> {
+  require owed.size == groups.size
+  claim are_close(result, groups, people_per_dot)
+
+  // Nobody is lost, or made up.
   claim every group, people in groups {
-    -people_per_dot < people - result[group] * people_per_dot < people_per_dot
+    (old owed)[group] + people == result[group] * people_per_dot + owed[group]
   }
 
-  var dots = List<Size>(), left_over = List<Int>()
-  for done, people in groups {
-    invariant dots.size == done and left_over.size == done
-    invariant adds_up(groups[..done], people_per_dot, dots, left_over) and left_over.sum() >= 0
-
-    dots.push(people / people_per_dot)
-    left_over.push(people % people_per_dot)
+  var dots = List.filled(groups.size, Size(0)), turns = List<Size>(), shortfall = 0
+  turns.reserve_exact(groups.size)
+  for group, people in groups {
+    left_over = people % people_per_dot
+    dots[group] = people / people_per_dot
+    owed[group] += left_over
+    shortfall += left_over
+    if left_over > 0 { turns.push(group) }
   }
 
-  prove dots.sum() <= dots_for(groups.sum(), people_per_dot)
-  for given in dots.sum()..dots_for(groups.sum(), people_per_dot) {
-    invariant dots.sum() == given and adds_up(groups, people_per_dot, dots, left_over)
-
-    group = left_over.find_max_by(people => people) else panic("a dot implies a group")
-
-    // Some people still have no dot, so the spare never goes to a group that already had one.
-    prove left_over.sum() > 0
-    dots[group] += 1
-    left_over[group] -= people_per_dot
+  // The sort is stable, so a tie goes to the earlier column.
+  turns.sort_by_int(group => -owed[group])
+  for group in turns {
+    if gets_spare(owed[group], shortfall, people_per_dot) {
+      dots[group] += 1
+      owed[group] -= people_per_dot
+      shortfall -= people_per_dot
+    }
   }
 
   dots
 }
 
-// Whether each group's people are its dots and a remainder of less than a dot, either way.
-spec fn adds_up(groups: [People], people_per_dot: Int, dots: [Size], left_over: [Int]) -> Bool {
-  dots.size == groups.size
-    and left_over.size == groups.size
-    and groups.sum() == dots.sum() * people_per_dot + left_over.sum()
-    and every group, people in groups {
-      people == dots[group] * people_per_dot + left_over[group]
-        and -people_per_dot < left_over[group] < people_per_dot
-    }
+// `shortfall` is how many of the district's people its dots don't yet stand for.
+fn gets_spare(owed: Int, shortfall: Int, people_per_dot: PeoplePerDot) -> Bool {
+  shortfall >= people_per_dot or (shortfall > 0 and 2 * owed >= people_per_dot)
 }

@@ -25,8 +25,8 @@ pub type DotMap {
   // Each district has exactly its allotted dots, group by group, and all at the one scale.
   claim every district in 0..@counts.size() {
     @dots.are_exact(@ranking, @land, district, @ledger.shares(district))
-      and @ledger.is_fair(
-        district,
+      and allotment.are_close(
+        @ledger.shares(district),
         ledger.shown(@counts, @land.room, district),
         @scale.people_per_dot,
       )
@@ -39,7 +39,7 @@ pub type DotMap {
       and @scale.people_per_dot > @requested
       and every lower: PeoplePerDot {
         if lower < @scale.people_per_dot {
-          allotment.dots_for(@counts.population(district), lower) > @land.room[district]
+          @counts.population(district) > lower * @land.room[district]
         }
       }
   }
@@ -64,8 +64,7 @@ pub spec fn DotMap.count_dots(self, district: Size, group: Size) -> Int {
   })
 }
 
-// Whoever counts a district's dots gets its population to within half a dot, and each group's to
-// within one.
+// Whoever counts a district's dots gets its population to within a dot, and each group's too.
 pub proof fn dots_stand_for_people(map: DotMap, district: Size) {
   require district < map.counts.size(), map.land.room[district] > 0
 
@@ -75,7 +74,7 @@ pub proof fn dots_stand_for_people(map: DotMap, district: Size) {
   }
 
   total = range_list(0, groups).sum(group => map.count_dots(district, group))
-  claim 2 * (total * per_dot - map.counts.row(district).sum()).abs() <= per_dot
+  claim (total * per_dot - map.counts.row(district).sum()).abs() < per_dot
 
   shares = map.ledger.shares(district)
   prove every group, share in shares { map.count_dots(district, group) == share } by {

@@ -1,17 +1,29 @@
-// Allots every district its dots, in the order of the rows, and keeps each group's totals.
-import ./allotment { People, PeoplePerDot }
+// Allots every district its dots, in the order of the rows. What a group is still owed is carried
+// from each district to the next, so that rounding can't wear a small group away.
+import ./allotment { People, PeoplePerDot, are_close }
 import ./counts { Counts }
 import ./packed { Numbers }
 
-// `people` and `dots` have a total for each group, and `cells` has each district's dots in turn.
+// `people`, `dots` and `owed` have a total for each group. `cells` has each district's dots in
+// turn.
 pub type Ledger {
-  pub readonly districts: Size,
+  pub readonly people_per_dot: PeoplePerDot,
+  pub readonly districts: Size = 0,
   pub readonly groups: Size,
   pub readonly people: List<Int>,
   pub readonly dots: List<Int>,
-  cells: Numbers,
+  owed: List<Int>,
+  cells: Numbers = Numbers(),
 }
-  claim @cells.size == @districts * @groups and @people.size == @groups and @dots.size == @groups
+  claim @cells.size == @districts * @groups and @people.size == @dots.size == @owed.size == @groups
+
+  // A group's people are exactly its dots times the people per dot, plus what it's still owed.
+  claim every group, people in @people { people == @dots[group] * @people_per_dot + @owed[group] }
+
+  // A group's dots are those that it has in the districts.
+  claim every group, dots in @dots {
+    dots == range_list(0, @districts).sum(district => @share(district, group))
+  }
 
 pub spec fn Ledger.share(self, district: Int, group: Int) -> Int {
   @cells.list().get(district * @groups + group) else 0
@@ -26,16 +38,6 @@ pub inline fn Ledger.shares(self, district: Size) -> List<Size> {
   List.filled_by(@groups, group => Size(@cells.at(district * @groups + group)))
 }
 
-// Whether the district's dots come to its population to the nearest dot, and no group's are off by
-// a whole dot.
-pub spec fn Ledger.is_fair(self, district: Size, residents: [Int], people_per_dot: Int) -> Bool {
-  total = range_list(0, @groups).sum(group => @share(district, group))
-  -people_per_dot < 2 * (total * people_per_dot - residents.sum()) <= people_per_dot
-    and every group, people in residents {
-      (@share(district, group) * people_per_dot - people).abs() < people_per_dot
-    }
-}
-
 // The residents that a district's dots stand for, by group.
 pub spec fn shown(counts: Counts, room: [u32], district: Int) -> [Int] {
   has_land = 0 <= district < counts.size() and room.get(district) != 0
@@ -47,37 +49,29 @@ pub fn allot(counts: Counts, room: [u32], people_per_dot: PeoplePerDot) -> Ledge
   require room.size == counts.size()
   claim result.districts == counts.size() and result.groups == counts.groups.size
   claim every district in 0..counts.size() {
-    result.is_fair(district, shown(counts, room, district), people_per_dot)
+    are_close(result.shares(district), shown(counts, room, district), people_per_dot)
   }
 
   zeros = List.filled(counts.groups.size, 0)
   var ledger = Ledger {
-    districts: 0,
+    people_per_dot,
     groups: zeros.size,
     people: zeros,
     dots: zeros,
-    cells: Numbers(),
+    owed: zeros,
   }
 
-  for district in 0..counts.size() {
-    invariant ledger.districts == district and ledger.groups == counts.groups.size
-    invariant every done in 0..district {
-      ledger.is_fair(done, shown(counts, room, done), people_per_dot)
-    }
-
+  for district, pixels in room {
     var residents = counts.residents(district)
-    if room[district] == 0 { residents.fill(0) }
-    ledger.add(residents, allotment.share_dots(residents, people_per_dot))
+    if pixels == 0 { residents.fill(0) }
+    ledger.add(residents)
   }
 
   ledger
 }
 
-fn Ledger.add(edit self, residents: [People], shares: [Size]) {
-  require residents.size == @groups, shares.size == @groups
-  claim @groups == old @groups and @districts == old @districts + 1
-  claim @cells.list() == (old self).cells.list() + shares.map(dots => Int(dots))
-
+fn Ledger.add(edit self, residents: [People]) {
+  shares = allotment.share_dots(residents, @people_per_dot, edit @owed)
   for group, dots in shares {
     @people[group] += residents[group]
     @dots[group] += dots

@@ -1,4 +1,5 @@
 import random
+import ./plain_allotment { plain_shares }
 
 test "the groups' totals count every district" {
   rows = List.filled_by(200, at => "\n{at},{at % 4 * 10},10")
@@ -33,5 +34,16 @@ test "on census-like counts, each group's total is off by less than two dots" {
     for group, dots in allot_rows(rows, per_dot).dots {
       expect (rows.sum(row => row[group]) - dots * per_dot).abs() < 2 * per_dot
     }
+  }
+}
+
+test "with few groups or many, and with many ties, the dots are those of the plain rule" {
+  for seed in 0..300 {
+    var rng = random.new(seed)
+    (groups, per_dot) = ([1, 2, 6, 40, 250][seed % 5], [1, 2, 3, 7, 100, 99_999][seed % 6])
+    most = rng.between(1, 3 * per_dot)
+    rows = List.filled_by(12, _ => List.filled_by(groups, _ => rng.between(0, most)))
+    allotted = allot_rows(rows, per_dot)
+    for district, dots in plain_shares(rows, per_dot) { expect allotted.shares(district) == dots }
   }
 }

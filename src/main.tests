@@ -51,7 +51,7 @@ test "a district that lacks room raises the scale for all, and the legend says s
   with_tool(() => {
     // East's 3,040 people are left with 10 pixels.
     expect run_command("{draw} --lakes most-of-east").stdout.lines() == [
-      "1 dot = 290 people",
+      "1 dot = 304 people",
       "Raised from 100 because district East lacks room.",
       "Owners: 1,460 people, 5 dots",
       "Renters: 2,040 people, 7 dots",
@@ -96,6 +96,17 @@ test "a group that's outnumbered in every district still gets its dots" with sce
   })
 }
 
+test "a district lacks room if it has one person more than its pixels can show" with scenarios {
+  with_tool(() => {
+    expect run_on_four("name,X,Y\na,1600,0\nb,1601,0\nc,0,30\nd,0,30\n", "") == printed([
+      "1 dot = 101 people",
+      "Raised from 100 because district b lacks room.",
+      "X: 3,201 people, 32 dots",
+      "Y: 60 people, 1 dot",
+    ])
+  })
+}
+
 const two_landless = "name,X,Y\na,3000,200\nb,5000,0\nc,100,60\nd,0,49\n"
 const advice = "try a larger --size, or --omit-landless"
 
@@ -120,7 +131,7 @@ test "even one landless person is refused, and the old map stays" with scenarios
 test "--omit-landless leaves those districts out, and the legend says so" with scenarios {
   with_tool(() => {
     expect run_on_four(two_landless, "--omit-landless", flooded: "bd") == printed([
-      "1 dot = 194 people",
+      "1 dot = 200 people",
       "Raised from 100 because district a lacks room.",
       "Not shown: 5,049 people in 2 districts with no usable pixel.",
       "X: 3,100 people, 16 dots",
@@ -137,11 +148,17 @@ test "--omit-landless leaves those districts out, and the legend says so" with s
   })
 }
 
-test "--table keeps an omitted district's row" with scenarios {
+test "an omitted district keeps its row of --table, and adds nothing to what's owed"
+    with scenarios {
   with_tool(() => {
-    result =
-      run_on_four("name,X\na,100\nb,900\nc,0\nd,0\n", "--omit-landless --table", flooded: "b")
-    expect result.stdout.lines()[1..3] == ["a,100,16,100,1", "b,900,0,100,0"]
+    table = "name,X,Y\na,30,0\nb,0,49\nc,20,0\nd,0,10\n"
+    expect run_on_four(table, "--omit-landless --table", flooded: "b") == printed([
+      "district,people,usable pixels,people per dot,X dots,Y dots",
+      "a,30,16,100,0,0",
+      "b,49,0,100,0,0",
+      "c,20,16,100,1,0",
+      "d,10,16,100,0,0",
+    ])
   })
 }
 
@@ -174,8 +191,8 @@ test "--table lists each district's room and dots" with scenarios {
   with_tool(() => {
     expect run_command("{draw} --parks most-of-east --table").stdout.lines() == [
       "district,people,usable pixels,people per dot,Owners dots,Renters dots",
-      "East,3040,10,290,3,7",
-      "West,460,100,290,2,0",
+      "East,3040,10,304,3,7",
+      "West,460,100,304,2,0",
     ]
   })
 }

@@ -1,10 +1,10 @@
 import random
-import ./allotment { People }
 import ./counts { Counts }
 import ./decoding { chunks_of, expect_zlib }
 import ./land { Cover }
 import ./outlines { Outlines }
 import ./plain { Corner, World, cover_at, pixels_of, pixels_where, rectangle, runs_of, small_frame }
+import ./plain_allotment { plain_shares }
 import ./ranking { Ranking }
 import ./scan { Frame, Point, Polygon }
 import ./scatter
@@ -94,25 +94,21 @@ fn expect_rules_hold(outlines: Outlines, residents: [List<Int>], map: DotMap) {
   expect (map.landless?.people else 0) == residents.flatten().sum() - people.flatten().sum()
 
   var per_dot: Int = map.requested
-  while [0, 1, 2].any(at => nearest(people[at].sum(), per_dot) > lands[at].size) { per_dot += 1 }
+  while [0, 1, 2].any(at => people[at].sum() > lands[at].size * per_dot) { per_dot += 1 }
   expect map.scale.people_per_dot == per_dot
 
+  shares = plain_shares(people, per_dot)
   for district, pixels in lands {
     dots = [6, 7, 8].map(color => pixels.count(((x, y)) => rows[y][x] == color))
-    expect dots == allotment.share_dots(people[district].map(count => People(count)), per_dot)
-    expect dots.sum() == nearest(people[district].sum(), per_dot)
+    expect dots == shares[district]
+    expect (dots.sum() * per_dot - people[district].sum()).abs() < per_dot
     for group, count in dots {
       expect (count * per_dot - people[district][group]).abs() < per_dot
     }
   }
 
   // There are no dots anywhere else.
-  expect rows.sum(row => row.count(pixel => pixel >= 6))
-    == people.sum(groups => nearest(groups.sum(), per_dot))
-}
-
-fn nearest(people: Int, per_dot: Int) -> Int {
-  people / per_dot + Int(people % per_dot * 2 >= per_dot)
+  expect rows.sum(row => row.count(pixel => pixel >= 6)) == shares.flatten().sum()
 }
 
 fn random_shape(edit rng: random.Rng) -> [Corner; 4] {
@@ -174,7 +170,7 @@ fn plain_rows(outlines: Outlines, map: DotMap) -> List<List<u8>> {
 
   for district in 0..outlines.districts.size {
     usable = map.land.usable(district)
-    shares = allotment.share_dots(map.counts.residents(district), map.scale.people_per_dot)
+    shares = map.ledger.shares(district)
     for band in scatter.choose_bands(map.ranking, usable, shares) {
       for run in usable {
         band.paint(map.ranking, run, palette.group_index(band.group), edit rows[run.y])
@@ -248,22 +244,23 @@ test "thin strips, and rows that are strips by themselves, are painted as usual 
   }
 }
 
-test "the PNG has the map's rows, and then a legend that says the scale rose" {
+test "the PNG has the map's rows, and then a legend that says the scale rose, and who isn't shown" {
   has_borders = each(false, true)
   outlines = Outlines {
     frame: Frame { width: 300, height: 70 },
-    districts: [[rectangle(1, 1, 290, 69)], [rectangle(290, 1, 295, 3)]],
+    districts: [[rectangle(1, 1, 290, 69)], [rectangle(290, 1, 295, 3)], []],
   }
 
-  people = counts_of([[90_000, 0, 4000], [0, 2000, 0]])
+  people = counts_of([[90_000, 0, 4000], [0, 2000, 0], [3, 0, 4]])
   map = dot_map.plan(outlines.survey(), people, 100, Sieve(Ranking()))
   panel = legend.draw(
     [
-      legend.Line { text: "1 dot = 191 people" },
+      legend.Line { text: "1 dot = 200 people" },
       legend.Line { text: "Raised from 100 because district d1 lacks room." },
-      legend.Line { text: "a: 90,000 people, 471 dots", group: 0 },
+      legend.Line { text: "Not shown: 7 people in 1 district with no usable pixel." },
+      legend.Line { text: "a: 90,000 people, 450 dots", group: 0 },
       legend.Line { text: "b: 2,000 people, 10 dots", group: 1 },
-      legend.Line { text: "c: 4,000 people, 21 dots", group: 2 },
+      legend.Line { text: "c: 4,000 people, 20 dots", group: 2 },
     ],
     300,
   )

@@ -67,10 +67,6 @@ def usable_pixels(picture, column, row):
     return b"".join(parts)
 
 
-def nearest(people, per_dot):
-    return people // per_dot + (people % per_dot * 2 >= per_dot)
-
-
 def check_map(residents, requested):
     """Returns the people per dot that the map has."""
     command = "districts counts --lakes lakes --parks parks -o map.png --planar --table"
@@ -81,17 +77,20 @@ def check_map(residents, requested):
     lands = [usable_pixels(picture, *cell) for cell in CELLS]
 
     per_dot = requested
-    while any(nearest(sum(people), per_dot) > len(land) for people, land in zip(residents, lands)):
+    while any(sum(people) > len(land) * per_dot for people, land in zip(residents, lands)):
         per_dot += 1
 
     total = 0
     assert len(table) == len(CELLS)
     for people, land, listed in zip(residents, lands, table):
         dots = [land.count(FIRST_GROUP + group) for group in range(len(GROUPS))]
-        assert sum(dots) == nearest(sum(people), per_dot)
+        assert abs(sum(dots) * per_dot - sum(people)) < per_dot
         assert all(abs(drawn * per_dot - count) < per_dot for drawn, count in zip(dots, people))
         assert listed == [sum(people), len(land), per_dot] + dots
         total += sum(dots)
+
+    for people, dots in zip(zip(*residents), list(zip(*table))[3:]):
+        assert abs(sum(dots) * per_dot - sum(people)) < 2 * per_dot  # That's a group's total.
 
     # No dot is anywhere else on the map, and the legend has text and each group's color.
     height = ROWS * SIDE + 2 * MARGIN

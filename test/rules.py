@@ -93,16 +93,19 @@ def counted(number, one, many):
     return f"{number:,} {one if number == 1 else many}"
 
 
-def nearest(people, per_dot):
-    return people // per_dot + (people % per_dot * 2 >= per_dot)
-
-
-def shares_of(groups, per_dot):
-    shares = [people // per_dot for people in groups]
-    by_left_over = sorted(range(len(groups)), key=lambda group: -(groups[group] % per_dot))
-    for group in by_left_over[:nearest(sum(groups), per_dot) - sum(shares)]:
-        shares[group] += 1
-    return shares
+def shares_of(residents, per_dot):
+    """Yields each district's dots, by group."""
+    owed = collections.Counter()
+    for groups in residents:
+        shares = [people // per_dot for people in groups]
+        left_over = {at: people % per_dot for at, people in enumerate(groups) if people % per_dot}
+        owed.update(left_over)
+        for group in sorted(left_over, key=lambda at: (-owed[at], at)):
+            short = sum(groups) - sum(shares) * per_dot
+            if short >= per_dot or (short > 0 and owed[group] >= per_dot / 2):
+                shares[group] += 1
+                owed[group] -= per_dot
+        yield shares
 
 
 def check_map(seed):
@@ -154,7 +157,7 @@ def check_map(seed):
     assert (legend, png) == draw(options, [min(cores)]), seed
 
     per_dot = requested
-    while any(nearest(sum(residents[at]), per_dot) > len(land) for at, land in lands.items()):
+    while any(sum(residents[at]) > len(land) * per_dot for at, land in lands.items()):
         per_dot += 1
     assert legend[0].startswith(f"1 dot = {per_dot} "), seed
     assert legend[1].startswith(f"Raised from {requested} ") == (per_dot > requested), seed
@@ -167,7 +170,7 @@ def check_map(seed):
     if (size - 1, size - 1) not in lakes | parks:
         assert (BORDER in colors.values()) == has_borders, seed
 
-    shares = [shares_of(people, per_dot) for people in residents]
+    shares = list(shares_of(residents, per_dot))
     for district, land in lands.items():
         shown = collections.Counter(colors[pixel] for pixel in land)
         assert [shown[FIRST_GROUP + group] for group in range(groups)] == shares[district], seed
