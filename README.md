@@ -103,12 +103,16 @@ main claims are at the top of dot_map.stet, and the longer reasoning is in src/p
 **Proved,** for any counts and any land, whichever way a district's dots are chosen:
 - Each district's land has exactly its allotted dots, group by group, at one number of people per
   dot for the whole map.
-- Those dots come to its population to the nearest dot, and no group's are off by a whole dot.
-  That's for each district. Over many small ones, a group's total can be far off (NOTES.md).
+- If it has any room, those dots are less than a dot from its population, in all and for each group.
+  Otherwise it has none.
+- Every resident is counted once, in their group's total or as not shown. A group's total is exactly
+  its dots times the people per dot, plus what it's still owed. That this is small is only tested.
+- A map that leaves anyone out is drawn only with `--omit-landless`. The district that a refusal
+  names has residents and no measured room.
 - No two pixels have the same key, and in every district the groups' ranges of keys are in order and
   apart. So no two dots are planned for one pixel.
 - The people per dot are never below the number asked for. If they're above it, a district is named
-  whose measured room would be too small at any lower number.
+  that has some measured room, which would be too small at any lower number.
 - Both readers of counts return a whole row for each district, and at most a trillion people in all.
   So no district has more than that.
 - Given a row of pixels, the painter for crowded strips adds just the planned dots, each in its
@@ -127,12 +131,14 @@ The build checks that the tile of blue noise has each rank once.
 **Only tested:**
 - The survey: which pixels are whose usable land, who has an overlap, and how much room that makes.
   So it's only tested that the lakes and parks which the dots avoid are those in the files, and that
-  a district which raises the people per dot really lacks room.
+  a district which raises the people per dot really lacks room, or a landless one land.
+- Which groups get the spare dots, and that on census-like counts a group is owed under two dots
+  either way.
 - The painter for all other strips, which are most of a usual map. Tests compare it with the proved
   painter, row by row.
 - The backdrop under the dots, and turning a painted row into its changes of color.
-- Reading the files' names and numbers, the projection, the legend and its totals, `--table`, and
-  writing the PNG, even as the disk fails.
+- Reading the files' names and numbers, the projection, putting the totals into the legend's words,
+  `--table`, and writing the PNG, even as the disk fails.
 - That the fast readers, projection and compressor give the same answers as the plain ones.
 - That dots are spread evenly, and that the same input gives the same map, on one core or several.
 

@@ -12,14 +12,20 @@ pub data Demand { people: People, room: Size }
 // No number of people per dot gives such a district room.
 pub fn Demand.is_landless(self) -> Bool { @people > 0 and @room == 0 }
 
+pub fn Demand.not_shown(self) -> People {
+  if @room == 0 { @people } else { 0 }
+}
+
 // All the landless districts together. `first` is the one in the earliest row.
 pub data Landless { people: Int, districts: Size, first: Size }
 
 pub fn find_landless(demands: [Demand]) -> Landless? {
+  claim (result?.people else 0) == demands.sum(demand => demand.not_shown())
+
   Landless {
     first: try demands.find_where(demand => demand.is_landless()),
     districts: demands.count(demand => demand.is_landless()),
-    people: demands.sum(demand => if demand.is_landless() { demand.people } else { 0 }),
+    people: demands.sum(demand => demand.not_shown()),
   }
 }
 
@@ -71,7 +77,7 @@ pub fn choose_scale(demands: [Demand], requested: PeoplePerDot) -> Scale {
 
 // Whether the dots are less than a dot from the people, in all and for each group. So a group with
 // nobody in it has none.
-pub spec fn are_close(dots: [Size], groups: [Int], people_per_dot: Int) -> Bool {
+pub spec fn are_close(dots: [Int], groups: [Int], people_per_dot: Int) -> Bool {
   dots.size == groups.size
     and (dots.sum() * people_per_dot - groups.sum()).abs() < people_per_dot
     and every group, people in groups {
@@ -93,6 +99,16 @@ pub fn share_dots(groups: [People], people_per_dot: PeoplePerDot, edit owed: [In
   var dots = List.filled(groups.size, Size(0)), turns = List<Size>(), shortfall = 0
   turns.reserve_exact(groups.size)
   for group, people in groups {
+    invariant every each, count in groups {
+      dots[each] == (if each < group { count / people_per_dot } else { 0 })
+        and owed[each] == (old owed)[each] + (if each < group { count % people_per_dot } else { 0 })
+    }
+
+    invariant shortfall == groups[..group].sum() - dots.sum() * people_per_dot
+    invariant 0 <= shortfall <= turns.size * people_per_dot
+    invariant turns.all_distinct(each => each)
+    invariant every each in turns { each < group and groups[each] % people_per_dot > 0 }
+
     left_over = people % people_per_dot
     dots[group] = people / people_per_dot
     owed[group] += left_over
@@ -102,7 +118,25 @@ pub fn share_dots(groups: [People], people_per_dot: PeoplePerDot, edit owed: [In
 
   // The sort is stable, so a tie goes to the earlier column.
   turns.sort_by_int(group => -owed[group])
-  for group in turns {
+  spec whole = dots
+  prove turns.all_distinct(each => each)
+  prove every each in turns {
+    each < groups.size and groups[each] > whole[each] * people_per_dot
+  }
+
+  prove every each, people in groups { 0 <= people - whole[each] * people_per_dot < people_per_dot }
+  for turn, group in turns {
+    invariant every later in turn..turns.size { dots[turns[later]] == whole[turns[later]] }
+    invariant every each, people in groups {
+      (old owed)[each] + people == dots[each] * people_per_dot + owed[each]
+        and (dots[each] * people_per_dot - people).abs() < people_per_dot
+    }
+
+    invariant shortfall == groups.sum() - dots.sum() * people_per_dot
+
+    // Enough turns are left to make up every whole dot.
+    invariant -people_per_dot < shortfall < (turns.size - turn + 1) * people_per_dot
+
     if gets_spare(owed[group], shortfall, people_per_dot) {
       dots[group] += 1
       owed[group] -= people_per_dot

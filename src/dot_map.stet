@@ -25,11 +25,19 @@ pub type DotMap {
   // Each district has exactly its allotted dots, group by group, and all at the one scale.
   claim every district in 0..@counts.size() {
     @dots.are_exact(@ranking, @land, district, @ledger.shares(district))
-      and allotment.are_close(
-        @ledger.shares(district),
-        ledger.shown(@counts, @land.room, district),
-        @scale.people_per_dot,
-      )
+  }
+
+  // Those are less than a dot from its population, in all and for each group.
+  claim @ledger.people_per_dot == @scale.people_per_dot
+    and @ledger.accounts_for(@counts, @land.room)
+
+  // Every resident is counted once, in a group's total or as not shown.
+  claim @ledger.people.sum() + (@landless?.people else 0)
+    == range_list(0, @counts.size()).sum(district => @counts.row(district).sum())
+
+  // A map is said to have landless districts only if it does.
+  claim if @landless?.first is some(district) {
+    district < @counts.size() and @land.room[district] == 0 and @counts.population(district) > 0
   }
 
   // The people per dot rise only if a district lacks room, and no further than they must.
@@ -96,6 +104,20 @@ proof fn counted_by_keys(map: DotMap, district: Size, group: Size) {
   }
 }
 
+proof fn shown_or_not(counts: Counts, room: [u32], demands: [Demand]) {
+  require demands.size <= counts.size(), room.size == counts.size()
+  require every district, demand in demands {
+    demand.people == counts.row(district).sum() and demand.room == room[district]
+  }
+
+  all = range_list(0, demands.size)
+  claim all.sum(district => ledger.shown(counts, room, district).sum())
+      + demands.sum(demand => demand.not_shown())
+    == all.sum(district => counts.row(district).sum())
+
+  if demands.size > 0 { shown_or_not(counts, room, demands[..demands.size - 1]) }
+}
+
 // The land and the counts list the districts in the same order.
 pub fn plan(
   take surveyed: Land,
@@ -112,6 +134,7 @@ pub fn plan(
   landless = allotment.find_landless(demands)
   allotted = ledger.allot(counts, surveyed.room, scale.people_per_dot)
   chosen = dots.choose(sieve, surveyed, allotted)
+  proof shown_or_not(counts, surveyed.room, demands)
   DotMap {
     land: surveyed,
     ranking: sieve.ranking,

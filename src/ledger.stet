@@ -22,18 +22,18 @@ pub type Ledger {
 
   // A group's dots are those that it has in the districts.
   claim every group, dots in @dots {
-    dots == range_list(0, @districts).sum(district => @share(district, group))
+    dots == range_list(0, @districts).sum(district => @row(district).get(group) else 0)
   }
 
-pub spec fn Ledger.share(self, district: Int, group: Int) -> Int {
-  @cells.list().get(district * @groups + group) else 0
+pub spec fn Ledger.row(self, district: Int) -> [Int] {
+  if 0 <= district < @districts { @cells.list().chunk(district, @groups) } else { [] }
 }
 
 // A district's dots, by group.
 pub inline fn Ledger.shares(self, district: Size) -> List<Size> {
   require district < @districts
   claim never panics
-  claim result.size == @groups and every group, dots in result { dots == @share(district, group) }
+  claim result.size == @groups and result == @row(district)
 
   List.filled_by(@groups, group => Size(@cells.at(district * @groups + group)))
 }
@@ -44,13 +44,24 @@ pub spec fn shown(counts: Counts, room: [u32], district: Int) -> [Int] {
   if has_land { counts.row(district) } else { range_list(0, counts.groups.size).map(_ => 0) }
 }
 
+// Whether each district's dots are close to the residents that it shows, and the groups' totals
+// count each of those once.
+pub spec fn Ledger.accounts_for(self, counts: Counts, room: [u32]) -> Bool {
+  all = range_list(0, @districts)
+  (every district in 0..@districts {
+    are_close(@row(district), shown(counts, room, district), @people_per_dot)
+  })
+    and @people.sum() == all.sum(district => shown(counts, room, district).sum())
+    and every group, people in @people {
+      people == all.sum(district => shown(counts, room, district).get(group) else 0)
+    }
+}
+
 // `room` has each district's usable pixels. One that has none is taken to have nobody in it.
 pub fn allot(counts: Counts, room: [u32], people_per_dot: PeoplePerDot) -> Ledger {
   require room.size == counts.size()
   claim result.districts == counts.size() and result.groups == counts.groups.size
-  claim every district in 0..counts.size() {
-    are_close(result.shares(district), shown(counts, room, district), people_per_dot)
-  }
+  claim result.people_per_dot == people_per_dot and result.accounts_for(counts, room)
 
   zeros = List.filled(counts.groups.size, 0)
   var ledger = Ledger {
@@ -62,8 +73,12 @@ pub fn allot(counts: Counts, room: [u32], people_per_dot: PeoplePerDot) -> Ledge
   }
 
   for district, pixels in room {
+    invariant ledger.districts == district and ledger.groups == counts.groups.size
+    invariant ledger.people_per_dot == people_per_dot and ledger.accounts_for(counts, room)
+
     var residents = counts.residents(district)
     if pixels == 0 { residents.fill(0) }
+    prove residents == shown(counts, room, district)
     ledger.add(residents)
   }
 
@@ -71,12 +86,27 @@ pub fn allot(counts: Counts, room: [u32], people_per_dot: PeoplePerDot) -> Ledge
 }
 
 fn Ledger.add(edit self, residents: [People]) {
+  claim @districts == old @districts + 1
+    and are_close(@row(old @districts), residents, @people_per_dot)
+  claim every district in 0..old @districts { @row(district) == (old self).row(district) }
+  claim residents.size == @groups and @people.sum() == (old @people).sum() + residents.sum()
+  claim every group, people in residents { @people[group] == (old @people)[group] + people }
+
   shares = allotment.share_dots(residents, @people_per_dot, edit @owed)
   for group, dots in shares {
+    invariant @cells.list() == (old @cells).list() + shares[..group]
+    invariant @people.sum() == (old @people).sum() + residents[..group].sum()
+    invariant every each in 0..@groups {
+      @people[each] == (old @people)[each] + (if each < group { residents[each] } else { 0 })
+        and @dots[each] == (old @dots)[each] + (if each < group { shares[each] } else { 0 })
+    }
+
     @people[group] += residents[group]
     @dots[group] += dots
     @cells.push(dots)
   }
 
   @districts += 1
+  prove @row(old @districts) == shares
+  prove every district in 0..old @districts { @row(district) == (old self).row(district) }
 }
