@@ -47,3 +47,15 @@ test "the example is read in pieces" {
     read_in_memory(example, "name", Sizes { piece: 5000, window: 2000 }) else panic("it's valid")
   expect parts.size == 10 and contents_of(parts, "name") == plain_contents(example, "name")
 }
+
+test "an escape in a property's name, or an empty MultiPolygon, doesn't stop the reading in pieces" {
+  odd = each(
+    `"properties":{"A\u00f1o":2020,"name":"a"},"geometry":null`,
+    `"properties":{"name":"a"},"geometry":{"type":"MultiPolygon","coordinates":[]}`,
+  )
+
+  (before, some(after)) = example.cut_last(']') else panic("it has features")
+  text = before + `,{"type":"Feature",` + odd + "}]" + after
+  expect read_in_memory(text, "name", Sizes { piece: 5000, window: 2000 }) is some(parts)
+    and contents_of(parts, "name") == plain_contents(text, "name")
+}
