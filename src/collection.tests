@@ -1,6 +1,6 @@
 import ./samples { Author, contents_of, plain_contents }
 
-const properties: List<Text?> = [none, "name", "id"]
+const properties: List<Text?> = [none, "name", "id", "Año"]
 
 data Division { piece: u16, window: u8 }
 
@@ -12,22 +12,26 @@ test "however a file is divided, it's read as the plain reader does" (
   seed: u32,
   division: Division,
 ) {
-  var author = Author(seed)
-  (text, property) = (author.collection(), properties[seed % 3])
+  var author = Author(seed, is_eccentric: seed % 3 > 0)
+  (text, property) = (author.collection(), properties[seed / 4 % 4])
   parts = read_in_memory(text, property, division.sizes()) else panic("it's valid")
   expect contents_of(parts, property) == plain_contents(text, property)
   expect contents_of([read_any(text, property)], property) == plain_contents(text, property)
 }
 
-test "a damaged file is declined, or read as the plain reader does" (
+test "a damaged file is read as the plain reader does, and declined only if it has a mistake" (
   seed: u32,
   division: Division,
 ) {
-  var author = Author(seed)
-  (text, property) = (author.collection(), properties[seed % 3])
+  var author = Author(seed, is_eccentric: seed % 3 > 0)
+  (text, property) = (author.collection(), properties[seed / 4 % 4])
   for _ in 0..5 {
     damaged = author.damaged(text)
-    parts = read_in_memory(damaged, property, division.sizes()) else continue
+    parts = read_in_memory(damaged, property, division.sizes()) else {
+      if geojson.is_collection(damaged) { expect plain_contents(damaged, property) fails _ }
+      continue
+    }
+
     expect contents_of(parts, property) == plain_contents(damaged, property)
   }
 }

@@ -1,6 +1,6 @@
 import ./samples { Author, Contents, contents_of, plain_contents }
 
-const properties: List<Text?> = [none, "name", "id"]
+const properties: List<Text?> = [none, "name", "id", "Año"]
 
 // Returns none unless the text is one feature that the fast path accepts.
 fn fast_read(text: [u8], property: Text?) -> Features? {
@@ -28,7 +28,7 @@ test "a feature in any style is read as the plain reader does" (seed: u32) {
 
 test "a damaged feature is declined, or read as the plain reader does" (seed: u32) {
   var author = Author(seed)
-  (text, property) = (author.feature(), properties[seed % 3])
+  (text, property) = (author.feature(), properties[seed / 4 % 4])
   for _ in 0..40 {
     damaged = author.damaged(text)
     found = fast_read(damaged, property) else continue

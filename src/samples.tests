@@ -6,6 +6,10 @@ import ./geojson { Shape }
 // Each name with its shapes, leaving out the rings and shapes that have no points.
 pub type Contents = List<(Text, List<Shape>)>
 
+fn without_empty_rings(shape: Shape) -> Shape {
+  Shape { rings: shape.rings.filter(ring => not ring.is_empty()) }
+}
+
 pub fn plain_contents(source: [u8], property: Text?) -> Contents {
   named = if property is some(name) {
     geojson.read_districts(source, name).into_list()
@@ -14,7 +18,7 @@ pub fn plain_contents(source: [u8], property: Text?) -> Contents {
   }
 
   named.map(((name, all)) => {
-    trimmed = all.map(shape => Shape { rings: shape.rings.filter(ring => not ring.is_empty()) })
+    trimmed = all.map(without_empty_rings)
     (name, trimmed.filter(shape => not shape.rings.is_empty()))
   })
 }
@@ -26,26 +30,48 @@ pub fn contents_of(parts: [Features], property: Text?) -> Contents {
     for at in 0..part.names.size() { _ = named.get_or_insert(part.names.at(at).utf8_lossy(), []) }
     for entry in part.shapes.entries {
       name: Text = if property is none { "" } else { part.names.at(entry.feature).utf8_lossy() }
-      named[name].push(part.shapes.unpack(entry.form))
+      named[name].push(without_empty_rings(part.shapes.unpack(entry.form)))
     }
   }
 
   named.into_list()
 }
 
-pub type Author { rng: random.Rng, space: Text }
+// One that `is_eccentric` also writes what's valid, but what no usual program would.
+pub type Author { rng: random.Rng, space: Text, is_eccentric: Bool }
 
-pub fn Author.new(seed: Int) -> Author {
-  Author { rng: random.new(seed), space: ["", "", " ", "\r\n\t    "][seed % 4] }
+pub fn Author.new(seed: Int, is_eccentric: Bool = false) -> Author {
+  Author { rng: random.new(seed), space: ["", "", " ", "\r\n\t    "][seed % 4], is_eccentric }
 }
 
 fn Author.one_of(edit self, choices: [Text]) -> Text { choices[@rng.below(choices.size)] }
 
 fn Author.joined(self, items: [Text]) -> Text { @space + items.join(",{@space}") + @space }
 
+// Now and then, some of the letters are escaped.
+fn Author.quoted(edit self, word: Str) -> Text {
+  if @rng.below(6) > 0 { return "\"{word}\"" }
+  letters = word.char_list().map(letter => @one_of(["{letter}", "\\u{Int(letter).hex(4)}"]))
+  "\"{letters.join("")}\""
+}
+
+fn Author.kind(edit self, name: Str) -> (Text, Text) {
+  ("type", if @is_eccentric { @quoted(name) } else { "\"{name}\"" })
+}
+
 fn Author.object(edit self, take members: List<(Text, Text)>) -> Text {
+  if @is_eccentric and @rng.below(12) == 0 { members.push(("extra", @outsized_value())) }
   @rng.shuffle(edit members)
-  "\{" + @joined(members.map(((name, value)) => "\"{name}\":{@space}{value}")) + "}"
+  written = members.map(((name, value)) => @quoted(name) + ":{@space}{value}")
+  "\{" + @joined(written) + "}"
+}
+
+fn Author.outsized_value(edit self) -> Text {
+  match @rng.below(12) {
+    0 => "\{" + List.filled_by(2100, at => "\"{at}\":0").join(",") + "}"
+    1 => "\"" + "long ] ".repeat(10_000) + "\""
+    else => `[{"}":`.repeat(20) + `"\"]"` + "}]".repeat(20)
+  }
 }
 
 fn Author.number(edit self, stem: Str, is_odd: Bool) -> Text {
@@ -60,7 +86,7 @@ fn Author.polygon(edit self) -> Text {
   (x, y) = (@one_of(["-108.12", "-0.00", "9.99"]), @one_of(["37.65", "-89.00", "0.50"]))
   (height, is_odd) = (@one_of(["", "", ",0"]), @rng.below(3) == 0)
   rings = List.filled_by(1 + @rng.below(2), _ => {
-    positions = List.filled_by(1 + @rng.below(8), _ => {
+    positions = List.filled_by(@rng.below(9), _ => {
       numbers = [@number(x, is_odd), @number(y, is_odd) + height]
       "[{@joined(numbers)}]"
     })
@@ -72,13 +98,21 @@ fn Author.polygon(edit self) -> Text {
 }
 
 fn Author.geometry(edit self) -> Text {
-  (kind, member, value): (Text, Text, Text) = match @rng.below(6) {
+  (kind, member, value): (Text, Text, Text) = match @rng.below(9) {
     0 => ("MultiPolygon", "coordinates", "[{@polygon()},[[]],{@polygon()}]")
-    1 => ("GeometryCollection", "geometries", "[{@geometry()}]")
+    1 => ("MultiPolygon", "coordinates", "[{@empty_polygon()},{@polygon()}]")
+    2 => ("MultiPolygon", "coordinates", "[{@empty_polygon().repeat(@rng.below(2))}]")
+    3 => ("Polygon", "coordinates", @empty_polygon())
+    4 => ("GeometryCollection", "geometries", "[{@geometry().repeat(min(@rng.below(4), 1))}]")
     else => ("Polygon", "coordinates", @polygon())
   }
 
-  @object([("type", "\"{kind}\""), (member, value)])
+  @object([@kind(kind), (member, value)])
+}
+
+fn Author.empty_polygon(edit self) -> Text {
+  rings: List<Text> = List.filled_by(@rng.below(3), _ => "[{@space}]")
+  "[{@joined(rings)}]"
 }
 
 // One of the properties looks like a feature itself, to mislead a search for where they start.
@@ -90,14 +124,15 @@ pub fn Author.feature(edit self) -> Text {
     `[{"type":"Feature","id":1,"properties":{"name":"decoy"},"geometry":null}]`,
     "12345678901234567890",
   ])
-  properties = @object([("name", name), ("note", note), ("id", @one_of(["null", "5"]))])
+  properties =
+    @object([("name", name), ("note", note), ("Año", "2020"), ("id", @one_of(["null", "5"]))])
   geometry: Text = if @rng.below(8) == 0 { "null" } else { @geometry() }
-  @object([("type", `"Feature"`), ("id", name), ("properties", properties), ("geometry", geometry)])
+  @object([@kind("Feature"), ("id", name), ("properties", properties), ("geometry", geometry)])
 }
 
 pub fn Author.collection(edit self) -> Text {
   all = List.filled_by(1 + @rng.below(8), _ => @feature())
-  @object([("type", `"FeatureCollection"`), ("crs", `{"a":[]}`), ("features", "[{@joined(all)}]")])
+  @object([@kind("FeatureCollection"), ("crs", `{"a":[]}`), ("features", "[{@joined(all)}]")])
 }
 
 // Replaces up to two bytes with something that means much in JSON, or that isn't UTF-8.
