@@ -1,6 +1,5 @@
 // Reads GeoJSON features straight into packed shapes. It's a fast path for geojson.stet: whatever
 // it accepts, that reads the same.
-import json
 import ./geojson { Position, Shape }
 import ./json_cursor { Cursor, Layout, Unusual }
 import ./names { Names }
@@ -92,29 +91,31 @@ fn Reader.add_name(edit self, value: [u8]) {
   match value {
     ['0'..='9' | '-', ..] => @features.names.push(value)
     ['"', ..] if not value.has('\\') => @features.names.push(value[1..value.size - 1].trim())
-    else => {
-      text = json.parse(value).root().text() catch _ { fail Unusual {} }
-      @features.names.push(text.trim())
-    }
+    else => @features.names.push(json_cursor.unquoted(value).trim())
   }
 }
 
+// What a geometry holds. Coordinates such as [] and [[]] suit `either` a Polygon or a MultiPolygon.
+type Nesting = polygon | multi_polygon | either | collection
+
 // The type may come last, so the coordinates are read by how they nest, and the two are compared.
 simd fn Reader.read_geometry(edit self, edit outer: Cursor) fails Unusual {
-  var kind = Extent {}, found: Str? = none
+  var kind = Extent {}, found: Nesting? = none
   var layout = replace(edit @geometry_layout, Layout())
   outer.each_member(edit layout, (edit cursor, key) => {
     if key == "coordinates".bytes or key == "geometries".bytes {
       if found is not none { fail Unusual {} }
-      found = if key == "geometries".bytes {
-        cursor.each_item((edit inner) => @read_geometry(edit inner))
-        `"GeometryCollection"`
-      } else if is_nested_four_deep(edit cursor) {
-        cursor.each_item((edit inner) => @read_shape(edit inner))
-        `"MultiPolygon"`
+      nesting: Nesting = if key == "geometries".bytes {
+        :collection
       } else {
-        @read_shape(edit cursor)
-        `"Polygon"`
+        nesting_of(edit cursor)
+      }
+
+      found = nesting
+      match nesting {
+        :polygon | :either => @read_shape(edit cursor)
+        :multi_polygon => cursor.each_item((edit inner) => @read_shape(edit inner))
+        :collection => cursor.each_item((edit inner) => @read_geometry(edit inner))
       }
     } else {
       value = skip_value(edit cursor)
@@ -123,14 +124,34 @@ simd fn Reader.read_geometry(edit self, edit outer: Cursor) fails Unusual {
   })
 
   @geometry_layout = layout
-  if not (found is some(name) and kind.of(outer.text) == name.bytes) { fail Unusual {} }
+  if not (found is some(nesting) and nesting.suits(kind.of(outer.text))) { fail Unusual {} }
 }
 
-inline fn is_nested_four_deep(edit cursor: Cursor) -> Bool {
+inline fn Nesting.suits(self, kind: [u8]) -> Bool {
+  (self is :polygon | :either and kind == `"Polygon"`.bytes)
+    or (self is :multi_polygon | :either and kind == `"MultiPolygon"`.bytes)
+    or (self is :collection and kind == `"GeometryCollection"`.bytes)
+}
+
+// Looks ahead to the first list that's three deep. A Polygon's is a position, and a MultiPolygon's
+// is a ring.
+inline fn nesting_of(edit cursor: Cursor) -> Nesting {
   start = cursor.at
-  is_deep = cursor.accept('[') and cursor.accept('[') and cursor.accept('[') and cursor.accept('[')
+  cursor.pass('[')
+  var depth = 1
+  while 0 < depth < 3 {
+    if cursor.accept('[') {
+      depth += 1
+    } else if cursor.accept(']') {
+      depth -= 1
+    } else {
+      cursor.pass(',')
+    }
+  }
+
+  is_ring = cursor.peek() is '[' | ']'
   cursor.at = start
-  is_deep
+  if depth == 0 { :either } else if is_ring { :multi_polygon } else { :polygon }
 }
 
 simd fn Reader.read_shape(edit self, edit outer: Cursor) {

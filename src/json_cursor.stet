@@ -74,8 +74,17 @@ pub type Layout { keys: List<Key> = [] }
 
 pub fn Layout.new() -> Layout { Layout {} }
 
-// The `size` bytes from before a name to after its colon. `text` has them if they fit.
-data Key { text: [u8; 32], size: Size, name_start: Size, name_end: Size, hash: u32 }
+// The `size` bytes from before a name to after its colon. `text` has them if they fit, and
+// otherwise `long_text` does. `unescaped` has the name if it's written with an escape.
+data Key {
+  text: [u8; 32] = [0; 32],
+  long_text: List<u8>? = none,
+  size: Size,
+  name_start: Size,
+  name_end: Size,
+  unescaped: Text? = none,
+  hash: u32 = 0,
+}
 
 // `visit` is given a member's name, and has to pass over its value.
 pub inline fn Cursor.each_member(
@@ -96,28 +105,51 @@ pub inline fn Cursor.each_member(
     key = layout.keys[number]
     cursor.at = start + key.size
     number += 1
-    visit(edit cursor, text[start + key.name_start..start + key.name_end])
+    visit(edit cursor, key.name(text[start..]))
   })
 }
 
 inline fn Key.begins(self, text: [u8]) -> Bool {
+  if @long_text is some(long) { return text.starts_with(long) }
   text.size >= 32 and masks.bitmask_x32(k => text[k] != @text[k]).trailing_zeros() >= @size
+}
+
+// The text begins with this key.
+inline fn Key.name(self, text: [u8]) -> [u8] {
+  if @unescaped is some(name) { name.bytes } else { text[@name_start..@name_end] }
 }
 
 simd fn Cursor.add_key(edit self, edit layout: Layout) {
   start = @at
   @pass('"')
   name_start = @at - start
-  if @end_string() is :escaped { fail Unusual {} }
+  spelling = @end_string()
   name_end = @at - 1 - start
   @pass(':')
 
   written = @text[start..@at]
-  hash = names.hash_of(written[name_start..name_end])
-  if layout.keys.size >= max_members or layout.keys.any(key => key.hash == hash) { fail Unusual {} }
-  var text = [u8(0); 32]
-  if written.size <= 32 { text[..written.size].copy_from(written) }
-  layout.keys.push(Key { text, size: written.size, name_start, name_end, hash })
+  var key = Key { size: written.size, name_start, name_end }
+  if written.size <= 32 {
+    key.text[..written.size].copy_from(written)
+  } else {
+    key.long_text = written
+  }
+
+  if spelling is :escaped {
+    key.unescaped = unquoted(written[name_start - 1..name_end + 1])
+  }
+
+  key.hash = names.hash_of(key.name(written))
+  if layout.keys.size >= max_members or layout.keys.any(other => other.hash == key.hash) {
+    fail Unusual {}
+  }
+
+  layout.keys.push(key)
+}
+
+// Returns the text that a JSON string stands for.
+pub fn unquoted(string: [u8]) -> Text {
+  json.parse(string).root().text() catch _ { fail Unusual {} }
 }
 
 // Returns whether `attempt` succeeded, and moves back if it didn't. This fails too if more text

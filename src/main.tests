@@ -261,6 +261,16 @@ test "the same input gives the same PNG" with scenarios {
   })
 }
 
+test "a part may be an empty MultiPolygon, and have an escape in a property's name" with scenarios {
+  with_tool(() => {
+    usual = run_command("{draw} --table")
+    part = `,{"type":"Feature","properties":{"A\u00f1o":2020,"name":"West"},`
+      + `"geometry":{"type":"MultiPolygon","coordinates":[]}}`
+    write_file("districts", two_squares.trim_suffix("]}") + part + "]}")
+    expect run_command("{draw} --table") == usual
+  })
+}
+
 test "outlines and counts have to name the same districts" with scenarios {
   with_tool(() => {
     write_file("counts", residents + "North,1,1\n")
