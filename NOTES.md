@@ -34,9 +34,8 @@ None.
   has only an outline or only a row is an error, and so is a second row for one.
 - A count is plain digits, and a blank is an error. There can be up to 250 groups, which fill a
   PNG's palette, and up to a trillion people in all.
-- A GeoJSON file over 1 GiB is read only if it's an ordinary FeatureCollection with no mistakes. Any
-  other goes to the JSON library, which refuses it for its size. An empty MultiPolygon, or an escape
-  in a property's name, is enough to make a file unusual.
+- A GeoJSON file over 1 GiB is read only if it's a FeatureCollection with no mistakes. Any other,
+  such as a mask that's one bare geometry, goes to the JSON library, which refuses it for its size.
 - A mask file whose polygons' bounds all miss the map gets a warning.
 - Districts on both sides of the 180th meridian are drawn together, if they then span less than 180
   degrees. A mask covers the same place whether it's written at -170 or at 190.

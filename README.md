@@ -66,8 +66,9 @@ it can't read, and 3 if it can't write its output.
 ## How it works
 Each step but the third runs on all cores. The files named are in src/.
 1. GeoJSON is read in pieces, straight into shapes of about four bytes a point (collection.stet,
-   features.stet, rings.stet, shapes.stet). A file that's unusual or has a mistake goes to a plain
-   reader, which words the errors (geojson.stet). The counts have two such readers too.
+   features.stet, rings.stet, shapes.stet). An unusual feature goes by itself to a plain reader
+   (geojson.stet). So does a whole file that isn't a FeatureCollection, or has a mistake for it to
+   word. The counts have two such readers too.
 2. Going down the map in waves, each shape is projected and scan converted into runs of pixels
    (atlas.stet, scan.stet). A sweep of each row takes out the masks and gives each pixel to at most
    one district (survey.stet, sweep.stet). Only the resulting spans are kept (land.stet).
@@ -86,7 +87,7 @@ Each step but the third runs on all cores. The files named are in src/.
 | On four cores | GeoJSON | `--size` | Dots | Time | Memory |
 |-|-:|-:|-:|-:|-:|
 | 10,000 block groups, and 15,000 lakes and parks | 93 MB | 40,000 | 3.5 million | 0.2 s | 62 MB |
-| 300,000 blocks, and the same masks | 376 MB | 40,000 | 3.1 million | 0.65 s | 155 MB |
+| 300,000 blocks, and the same masks | 376 MB | 40,000 | 3.1 million | 0.7 s | 157 MB |
 | One full district, whose dots one core chooses | | 60,000 | 3.6 billion | 9 s | 17 MB |
 
 The first two are a made-up state, in degrees to six decimals. Longer decimals, or features in no
@@ -139,7 +140,8 @@ The build checks that the tile of blue noise has each rank once.
 - The backdrop under the dots, and turning a painted row into its changes of color.
 - Reading the files' names and numbers, the projection, putting the totals into the legend's words,
   `--table`, and writing the PNG, even as the disk fails.
-- That the fast readers, projection and compressor give the same answers as the plain ones.
+- That the fast readers, projection and compressor give the same answers as the plain ones, and that
+  a valid FeatureCollection is read in pieces, even if it's over 1 GiB.
 - That dots are spread evenly, and that the same input gives the same map, on one core or several.
 
 So that the saved PNG shows the planned dots is tested, and not proved. The scripts in test/ count

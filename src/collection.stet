@@ -1,8 +1,8 @@
 // Reads a GeoJSON file on all cores, without ever holding the whole of its text.
 //
 // Each core takes a piece of a FeatureCollection, and guesses where its first feature starts. A
-// guess is only trusted if the piece before ends at that very place. Any other kind of file, and
-// any mistake, goes to geojson.stet.
+// guess is only trusted if the piece before ends at that very place. Otherwise the piece is read
+// again from there. Only a file of another kind, or with a mistake, goes whole to geojson.stet.
 import cores
 import io
 import ./features { Features, Reader }
@@ -49,19 +49,9 @@ fn read_in_memory(bytes: [u8], property: Text?, sizes: Sizes) -> List<Features>?
 fn read_any(bytes: [u8], property: Text?) -> Features {
   if bytes.utf8() is none { fail NotText {} }
   var found = Features {}
-  if property is some(wanted) {
-    for name, parts in geojson.read_districts(bytes, wanted) {
-      for shape in parts { found.shapes.add_loose(found.names.size(), shape) }
-      found.names.push(name)
-    }
-  } else {
-    for shape in geojson.read_mask(bytes) { found.shapes.add_loose(0, shape) }
-  }
-
+  found.add_plainly(bytes, property)
   found
 }
-
-const max_opening_size = 1 << 16
 
 // `read_at` fills a buffer from a place in the text, and returns how much it read.
 fn read_pieces<E: Copy>(
@@ -70,11 +60,8 @@ fn read_pieces<E: Copy>(
   sizes: Sizes,
   read_at: concurrent fn(Size, edit [u8]) -> Int fails E,
 ) -> List<Features>? {
-  var envelope = List.filled(min(size, max_opening_size), u8(0))
-  envelope.truncate(read_at(0, edit envelope))
-  start = try first_feature(envelope)
-  envelope.truncate(start)
-
+  var envelope = try read_opening(sizes.window, read_at)
+  start = envelope.size
   ranges = List.filled_by((size - start).ceil_div(sizes.piece), number => {
     Range { from: start + number * sizes.piece, to: min(start + (number + 1) * sizes.piece, size) }
   })
@@ -84,7 +71,7 @@ fn read_pieces<E: Copy>(
     ranges,
     :in_order,
     List<Piece?>(),
-    range => read_piece(range, property, sizes.window, read_at),
+    range => read_piece(range, :guessed, property, sizes.window, read_at),
     (edit all, take guess) => all.push(guess),
   )
 
@@ -96,11 +83,10 @@ fn read_pieces<E: Copy>(
     checked = if guess?.first == from {
       guess
     } else {
-      read_piece(range, property, sizes.window, read_at)
+      read_piece(range, :known, property, sizes.window, read_at)
     }
 
-    Piece { first, features: found, ending: piece_ending } = try checked
-    if first != from { return none }
+    Piece { features: found, ending: piece_ending, .. } = try checked
     parts.push(found)
     ending = piece_ending
   }
@@ -111,19 +97,40 @@ fn read_pieces<E: Copy>(
   if geojson.is_collection(envelope) { parts } else { none }
 }
 
-// Returns where the first item of the text's "features" starts.
-fn first_feature(opening: [u8]) -> Size? {
-  var outer = Cursor(opening, is_partial: true), start: Size? = none, layout = Layout()
+// Returns the text before the first item of its "features".
+fn read_opening<E>(window: Size, read_at: fn(Size, edit [u8]) -> Int fails E) -> List<u8>? {
+  var buffer = List.filled(window, u8(0))
+  loop {
+    size = read_at(0, edit buffer)
+    match first_feature(buffer[..size], is_partial: size == buffer.size) {
+      :at(start) => return copy buffer[..start]
+      :further_on => buffer.grow_by(size, 0)
+      :nowhere => return none
+    }
+  }
+}
+
+type Search = at(Size) | further_on | nowhere
+
+// RFC 7946 keeps these out of a FeatureCollection, so a file that has one isn't searched to its
+// end.
+const other_kinds_members = ["coordinates", "geometries", "geometry"]
+
+fn first_feature(opening: [u8], is_partial: Bool) -> Search {
+  var outer = Cursor(opening, is_partial), layout = Layout()
+  var start: Size? = none, is_other_kind = false
   if opening.starts_with("\u{feff}") { outer.at = 3 }
 
   // The search always ends by failing, whether or not it has found them.
   outer.each_member(edit layout, (edit cursor, key) => {
-    if key != "features".bytes { return cursor.skip_value() }
+    if other_kinds_members.any(name => key == name.bytes) { is_other_kind = true }
+    if key != "features".bytes { return cursor.skip_unchecked() }
     if cursor.accept('[') and cursor.peek() == '{' { start = cursor.at }
     fail Unusual {}
   }) catch _ {}
 
-  start
+  if start is some(at) { return :at(at) }
+  if outer.may_lack_text() and not is_other_kind { :further_on } else { :nowhere }
 }
 
 // A piece has the features that start in its range.
@@ -133,10 +140,14 @@ data Piece { first: Size, features: Features, ending: Ending }
 // Where the next piece's first feature is, or the bracket that ends them all.
 type Ending = next(Size) | closed(Size)
 
-// Takes the first brace that reads as a feature to be the start. Returns none if there's no such
-// brace, or if something after it can't be read.
+// A `guessed` start is the first brace that reads as a feature, and a `known` one is the range's.
+type Start = guessed | known
+
+// Returns none if there's no start, or if something after it can't be read. A guess gives up at an
+// unusual feature too: in a damaged file, each piece's search for its end could reach the file's.
 fn read_piece<E>(
   range: Range,
+  start: Start,
   property: Text?,
   usual_window: Size,
   read_at: fn(Size, edit [u8]) -> Int fails E,
@@ -156,19 +167,19 @@ fn read_piece<E>(
       }
 
       cursor.restart(at - base)
-      ending = read_next(edit cursor, edit reader, first is none, base, range.to) catch _ {
+      ending = read_next(edit cursor, edit reader, start, first is none, base, range.to) catch _ {
         if cursor.may_lack_text() { break }
-        if first is not none or at == base + size { return none }
+        if start is :known or first is not none or at == base + size { return none }
         at += 1
         continue
       }
 
-      start = first else at
+      from = first else at
       if ending is some(end) {
-        return Piece { first: start, features: reader.finish(), ending: end }
+        return Piece { first: from, features: reader.finish(), ending: end }
       }
 
-      (first, at) = (start, base + cursor.at)
+      (first, at) = (from, base + cursor.at)
     }
 
     if at == base { window *= 2 }
@@ -179,6 +190,7 @@ fn read_piece<E>(
 fn read_next(
   edit cursor: Cursor,
   edit reader: Reader,
+  start: Start,
   is_first: Bool,
   base: Size,
   to: Size,
@@ -189,6 +201,6 @@ fn read_next(
     if cursor.peek() == '{' and base + cursor.at >= to { return :next(base + cursor.at) }
   }
 
-  reader.read(edit cursor)
+  if start is :known { reader.read_any(edit cursor) } else { reader.read(edit cursor) }
   none
 }

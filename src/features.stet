@@ -9,6 +9,18 @@ import ./shapes { Batch }
 // `names` has one for each feature, if they were asked for.
 pub data Features { shapes: Batch = Batch(), names: Names = Names() }
 
+// Adds all that the plain reader finds in a whole GeoJSON text.
+pub fn Features.add_plainly(edit self, source: [u8], property: Text?) {
+  if property is some(wanted) {
+    for name, parts in geojson.read_districts(source, wanted) {
+      for shape in parts { @shapes.add_loose(@names.size(), shape) }
+      @names.push(name)
+    }
+  } else {
+    for shape in geojson.read_mask(source) { @shapes.add_loose(0, shape) }
+  }
+}
+
 // `property` is the one that names a district, or none for a mask.
 pub type Reader {
   property: Text?,
@@ -41,6 +53,15 @@ pub fn Reader.read(edit self, edit cursor: Cursor) {
     @features.shapes.roll_back(mark)
     fail e
   }
+}
+
+// Like `read`, but gives an unusual feature to the plain reader, so it fails only for a mistake.
+pub fn Reader.read_any(edit self, edit outer: Cursor) {
+  if outer.tries((edit cursor) => @read(edit cursor)) { return }
+  start = outer.at
+  outer.skip_unchecked()
+  alone = concat([`{"type":"FeatureCollection","features":[`, outer.text[start..outer.at], "]}"])
+  @features.add_plainly(alone, @property) catch _ { fail Unusual {} }
 }
 
 // Where a value is in the text. It's empty if the value is missing or null.

@@ -252,3 +252,21 @@ simd fn Cursor.skip_other_value(edit self) fails Unusual {
     else fail Unusual {}
   @at += word.size
 }
+
+// Finds a value's end by counting brackets, so it has no limits. The caller has to check the value.
+pub fn Cursor.skip_unchecked(edit self) {
+  if @peek() is not '[' | '{' { return @skip_value() }
+  var open = 0
+  loop {
+    byte = @text.get(@at) else fail Unusual {}
+    @at += 1
+    match byte {
+      '"' => _ = @end_string()
+      '[' | '{' => open += 1
+      ']' | '}' => open -= 1
+      else => {}
+    }
+
+    if open == 0 { return }
+  }
+}
