@@ -99,13 +99,7 @@ pub fn share_dots(groups: [People], people_per_dot: PeoplePerDot, edit owed: [In
   var dots = List.filled(groups.size, Size(0)), turns = List<Size>(), shortfall = 0
   turns.reserve_exact(groups.size)
   for group, people in groups {
-    invariant every each, count in groups {
-      dots[each] == (if each < group { count / people_per_dot } else { 0 })
-        and owed[each] == (old owed)[each] + (if each < group { count % people_per_dot } else { 0 })
-    }
-
     invariant shortfall == groups[..group].sum() - dots.sum() * people_per_dot
-    invariant 0 <= shortfall <= turns.size * people_per_dot
     invariant turns.all_distinct(each => each)
     invariant every each in turns { each < group and groups[each] % people_per_dot > 0 }
 
@@ -119,12 +113,6 @@ pub fn share_dots(groups: [People], people_per_dot: PeoplePerDot, edit owed: [In
   // The sort is stable, so a tie goes to the earlier column.
   turns.sort_by_int(group => -owed[group])
   spec whole = dots
-  prove turns.all_distinct(each => each)
-  prove every each in turns {
-    each < groups.size and groups[each] > whole[each] * people_per_dot
-  }
-
-  prove every each, people in groups { 0 <= people - whole[each] * people_per_dot < people_per_dot }
   for turn, group in turns {
     invariant every later in turn..turns.size { dots[turns[later]] == whole[turns[later]] }
     invariant every each, people in groups {

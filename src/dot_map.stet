@@ -88,6 +88,9 @@ pub proof fn dots_stand_for_people(map: DotMap, district: Size) {
   prove every group, share in shares { map.count_dots(district, group) == share } by {
     counted_by_keys(map, district, group)
   }
+
+  // So the total is the ledger's, which is close to the population.
+  prove total == shares.sum()
 }
 
 proof fn counted_by_keys(map: DotMap, district: Size, group: Size) {

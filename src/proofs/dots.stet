@@ -117,22 +117,7 @@ proof fn filled_exactly(chooser: Chooser, dots: Dots) {
   claim every district in 0..dots.ranks.size {
     dots.are_exact(chooser.ranking, chooser.surveyed, district, chooser.ledger.shares(district))
   } by {
-    shares = chooser.ledger.shares(district)
     (lasts, groups) = (dots.keys.chunk(district, size), dots.groups.chunk(district, size))
-    all = keys_of(chooser.ranking, chooser.surveyed, district)
     prove chooser.has_chosen(district, dots.ranks[district], lasts, groups)
-    prove every group: Size {
-      all.count(key => dots.group_at(district, key) == group) == (shares.get(group) else 0)
-    } by {
-      if dots.ranks[district] == 0 or group >= shares.size {
-        prove every key in all { dots.group_at(district, key) != group }
-      } else {
-        count_same(
-          all,
-          key => dots.group_at(district, key) == group,
-          key => slots.group_of(lasts, groups, key) == group,
-        )
-      }
-    }
   }
 }
