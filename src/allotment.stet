@@ -88,7 +88,10 @@ pub spec fn are_close(dots: [Int], groups: [Int], people_per_dot: Int) -> Bool {
 // Returns the next district's dots, by group. `owed` has how many of each group's people so far
 // have no dot, which is below zero if the group is ahead.
 pub fn share_dots(groups: [People], people_per_dot: PeoplePerDot, edit owed: [Int]) -> List<Size> {
-  require owed.size == groups.size
+  require owed.size == groups.size, groups.sum() <= max_people
+  require owed.all(people => -(1 << 60) < people < 1 << 60)  // So nothing here overflows.
+  claim never panics
+  claim terminates
   claim are_close(result, groups, people_per_dot)
 
   // Nobody is lost, or made up.
@@ -96,25 +99,24 @@ pub fn share_dots(groups: [People], people_per_dot: PeoplePerDot, edit owed: [In
     (old owed)[group] + people == result[group] * people_per_dot + owed[group]
   }
 
-  var dots = List.filled(groups.size, Size(0)), turns = List<Size>(), shortfall = 0
+  var dots = List.filled(groups.size, Size(0)), turns = List<(Int, Size)>(), shortfall = 0
   turns.reserve_exact(groups.size)
   for group, people in groups {
     invariant shortfall == groups[..group].sum() - dots.sum() * people_per_dot
-    invariant turns.all_distinct(each => each)
-    invariant every each in turns { each < group and groups[each] % people_per_dot > 0 }
+    invariant turns.all_distinct(turn => turn.1)
+    invariant every (_, each) in turns { each < group and groups[each] % people_per_dot > 0 }
 
     left_over = people % people_per_dot
     dots[group] = people / people_per_dot
     owed[group] += left_over
     shortfall += left_over
-    if left_over > 0 { turns.push(group) }
+    if left_over > 0 { turns.push((-owed[group], group)) }
   }
 
-  // The sort is stable, so a tie goes to the earlier column.
-  turns.sort_by_int(group => -owed[group])
+  turns.sort()  // The most owed is first, and in a tie the earlier column.
   spec whole = dots
-  for turn, group in turns {
-    invariant every later in turn..turns.size { dots[turns[later]] == whole[turns[later]] }
+  for turn, (_, group) in turns {
+    invariant every later in turn..turns.size { dots[turns[later].1] == whole[turns[later].1] }
     invariant every each, people in groups {
       (old owed)[each] + people == dots[each] * people_per_dot + owed[each]
         and (dots[each] * people_per_dot - people).abs() < people_per_dot
