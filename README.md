@@ -132,7 +132,8 @@ The build checks that the tile of blue noise has each rank once.
 **Only tested:**
 - The survey: which pixels are whose usable land, who has an overlap, and how much room that makes.
   So it's only tested that the lakes and parks which the dots avoid are those in the files, and that
-  a district which raises the people per dot really lacks room, or a landless one land.
+  a district which raises the people per dot really lacks room. So is that a landless district
+  really has no usable pixel.
 - Which groups get the spare dots, and that on census-like counts a group is owed under two dots
   either way.
 - The painter for all other strips, which are most of a usual map. Tests compare it with the proved

@@ -109,4 +109,16 @@ fn Ledger.add(edit self, residents: [People]) {
   @districts += 1
   prove @row(old @districts) == shares
   prove every district in 0..old @districts { @row(district) == (old self).row(district) }
+
+  // The earlier rows are unchanged, so they still add up to the old totals.
+  spec earlier = range_list(0, old @districts)
+  prove every group, dots in old @dots {
+    dots == earlier.sum(district => @row(district).get(group) else 0)
+  } by {
+    sum_same(
+      earlier,
+      district => @row(district).get(group) else 0,
+      district => (old self).row(district).get(group) else 0,
+    )
+  }
 }
