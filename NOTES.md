@@ -4,11 +4,13 @@
 None.
 
 ## Rules that must always hold
-1. Each district shows exactly its allotted dots, group by group.
+1. Each district shows exactly its allotted dots, group by group, and just once in the picture: in
+   the last inset that holds it, or else on the main map. Anywhere else its land is hatched.
 2. Every dot is on its own district's land, and never on a lake or a park.
-3. No two dots share a pixel, and nothing is drawn over a dot.
-4. A dot stands for the same number of people all over the map. That number rises only if a district
-   lacks room, no further than it must, and the legend says so.
+3. No two dots share a pixel, and nothing is drawn over a dot: no border, name, outline, hatching or
+   inset.
+4. A dot stands for the same number of people all over the map and its insets. That number rises only
+   if a district lacks room where its dots go, no further than it must, and the legend says so.
 5. A district's dots are less than a dot from its population, in all and for each group.
 6. A district's dots are spread evenly over its land, and so are each group's. The tile repeats, so
    this is promised only on land that's wider than the gaps between its dots, as the owner decided.
@@ -18,6 +20,8 @@ None.
 9. A group's people, outside omitted districts, are exactly its dots times the people per dot, plus
    what it's still owed. On census-like counts that's under two dots either way, however many
    districts there are.
+10. At the same number of people per dot, with no landless district, insets change no district's
+    allotment.
 
 ## Other rules
 - A pixel is in a polygon if its center is. A ring inside another is a hole, whichever way it winds.
@@ -36,10 +40,16 @@ None.
   PNG's palette, and up to a trillion people in all.
 - A GeoJSON file over 1 GiB is read only if it's a FeatureCollection with no mistakes. Any other,
   such as a mask that's one bare geometry, goes to the JSON library, which refuses it for its size.
-- A mask file whose polygons' bounds all miss the map gets a warning.
+- A mask file whose polygons' bounds all miss the main map and every inset gets a warning.
 - Districts on both sides of the 180th meridian are drawn together, if they then span less than 180
   degrees. A mask covers the same place whether it's written at -170 or at 190.
 - A margin of about a fortieth of `--size` surrounds the districts, and masks are drawn there too.
 - No group may have another's color or the backdrop's, and `--out` may not be one of the inputs.
 - The drawn legend drops accents, and shows other letters outside ASCII as boxes, as it does signs
   such as ≠, ² and ½. The printed one keeps them.
+- An inset's name ends at the last `=`, and spaces around it or its numbers are dropped. A side of
+  its box may be any finite number, even one that's off the globe.
+- A box is compared with longitudes as they're written, so one from -175 to -165 doesn't hold a
+  district at 190. A district with no positions is in no inset.
+- An inset shows only the districts that its box holds, so no other takes an overlap from them there.
+- A mask that reaches too far beyond an inset is a mistake in its file, as it is for the main map.
