@@ -115,7 +115,7 @@ main claims are at the top of dot_map.stet, and the longer reasoning is in src/p
 - The people per dot are never below the number asked for. If they're above it, a district is named
   that has some measured room, which would be too small at any lower number.
 - Both readers of counts return a whole row for each district, and at most a trillion people in all.
-  So no district has more than that.
+  So no district has more than that when its dots are shared out.
 - Given a row of pixels, the painter for crowded strips adds just the planned dots, each in its
   group's color and on its own district's land. It paints none over another, or where the survey
   found a lake or a park.

@@ -90,6 +90,7 @@ pub spec fn are_close(dots: [Int], groups: [Int], people_per_dot: Int) -> Bool {
 pub fn share_dots(groups: [People], people_per_dot: PeoplePerDot, edit owed: [Int]) -> List<Size> {
   require owed.size == groups.size, groups.sum() <= max_people
   require owed.all(people => -(1 << 60) < people < 1 << 60)  // So nothing here overflows.
+  proved require groups.sum() <= max_people
   claim never panics
   claim terminates
   claim are_close(result, groups, people_per_dot)

@@ -1,6 +1,6 @@
 // Allots every district its dots, in the order of the rows. What a group is still owed is carried
 // from each district to the next, so that rounding can't wear a small group away.
-import ./allotment { People, PeoplePerDot, are_close }
+import ./allotment { People, PeoplePerDot, are_close, max_people }
 import ./counts { Counts }
 import ./packed { Numbers }
 
@@ -86,6 +86,7 @@ pub fn allot(counts: Counts, room: [u32], people_per_dot: PeoplePerDot) -> Ledge
 }
 
 fn Ledger.add(edit self, residents: [People]) {
+  proved require residents.sum() <= max_people
   claim @districts == old @districts + 1
     and are_close(@row(old @districts), residents, @people_per_dot)
   claim every district in 0..old @districts { @row(district) == (old self).row(district) }
