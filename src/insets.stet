@@ -1,10 +1,15 @@
-// Reads the insets that the user asks for, and words what can be wrong with one.
+// Insets, as the user asks for them and as they're laid out, and what can be wrong with one.
 import unicode
 import ./geojson { Position }
 import ./projection { Bounds, MapSize }
+import ./scan { Frame, Rect }
 
 // The box is in the coordinates that the districts' file writes.
 pub data Request { name: Text, box: Bounds, size: MapSize }
+
+// `rows` has the row of the counts for each district that it holds, in order. `boxes` is where its
+// box is on the main map, which is in two parts if the map is joined at the 180th meridian there.
+pub data Inset { name: Text, rows: List<u32>, frame: Frame, scale: F64, boxes: List<Rect> }
 
 pub table Problem | message: Str {
   malformed       | "expected NAME=WEST,SOUTH,EAST,NORTH[,SIZE]"
@@ -13,6 +18,8 @@ pub table Problem | message: Str {
   west_not_below  | "WEST has to be below EAST"
   south_not_below | "SOUTH has to be below NORTH"
   bad_size        | "SIZE has to be a whole number from 16 to 60,000"
+  no_dots         | "no district's dots go there"
+  no_area         | "its districts have no area to map"
 }
 
 // `inset` is its name, or all that was written if it has none.

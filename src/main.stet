@@ -184,7 +184,7 @@ fn run(options: Options) {
     fail Failure.cannot_start("--color: {e}")
   }
 
-  surveyed = read_outlines(options, table).survey()
+  surveyed = read_outlines(options, table).survey().remove(0)
   map = dot_map.plan(surveyed, table, options.people_per_dot, Sieve(Ranking()))
   if not options.omit_landless { refuse_landless(map) }
 

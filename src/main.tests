@@ -338,6 +338,6 @@ test "damaged input doesn't crash or hang the program" (position: u16, new_byte:
     var batch = Batch()
     for shape in named.values().flatten() { batch.add_loose(0, shape) }
     placed = Atlas([batch], [[0]], 1, :degrees, 20) catch _ { return 0 }
-    placed.survey().strips.size
+    placed.survey()[0].strips.size
   })
 }

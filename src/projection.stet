@@ -3,7 +3,7 @@
 // Degrees go through a cylindrical equal-area projection that's true to shape at the districts'
 // middle latitude. So dots that are equally dense mean people who are, in the north or the south.
 import ./geojson { Position, Shape }
-import ./scan { Frame, Point, Points, Polygon, lanes, max_coordinate, steps_per_pixel }
+import ./scan { Frame, Point, Points, Polygon, Rect, lanes, max_coordinate, steps_per_pixel }
 
 // The districts' longer side in pixels. With its margins, the largest still fits in a Frame.
 pub type MapSize = Int where 16 <= it <= 60_000
@@ -55,6 +55,13 @@ pub fn Bounds.joined(self, other: Bounds) -> Bounds {
     low: Position { x: min(@low.x, other.low.x), y: min(@low.y, other.low.y) },
     high: Position { x: max(@high.x, other.high.x), y: max(@high.y, other.high.y) },
   }
+}
+
+pub fn Bounds.holds(self, other: Bounds) -> Bool {
+  @low.x <= other.low.x
+    and other.high.x <= @high.x
+    and @low.y <= other.low.y
+    and other.high.y <= @high.y
 }
 
 // Some files run past 180 degrees, to keep a state such as Alaska in one piece.
@@ -177,6 +184,25 @@ pub inline fn Projection.each_showing(
     is_inner = left > slack and right < width - slack and top > slack and bottom < height - slack
     visit(turn, u16(row), is_inner)
   }
+}
+
+// Returns the pixels that a box touches, as far as it's in the frame.
+pub fn Projection.pixels_of(self, box: Bounds, turn: u8) -> Rect {
+  // Beyond a pole, the sine would turn back.
+  pole = if @surface is :plane { F64.infinity() } else { 90.0 }
+  (north, south) = (min(box.high.y, pole), max(box.low.y, -pole))
+  pixel = F64(steps_per_pixel)
+  Rect {
+    left: (@locate_x(box.low.x, turn).round() / pixel).floor().to_int_clamped(0, @frame.width),
+    top: (@locate_y(north).round() / pixel).floor().to_int_clamped(0, @frame.height),
+    right: (@locate_x(box.high.x, turn).round() / pixel).ceil().to_int_clamped(0, @frame.width),
+    bottom: (@locate_y(south).round() / pixel).ceil().to_int_clamped(0, @frame.height),
+  }
+}
+
+// The same land has the square of this times its area on the other, at any latitude.
+pub fn Projection.scale_against(self, other: Projection) -> F64 {
+  @steps_per_unit / other.steps_per_unit
 }
 
 inline fn Projection.point_of(self, position: Position, turn: u8) -> Point {

@@ -22,6 +22,9 @@ pub type Side = Int where 1 <= it <= max_side
 pub data Point { x: Coordinate, y: Coordinate }
 pub data Frame { width: Side, height: Side }
 
+// The pixels in the columns left..right of the rows top..bottom.
+pub data Rect { left: Int, top: Int, right: Int, bottom: Int }
+
 fn Frame.has(self, point: Point) -> Bool {
   0 <= point.x <= @width * steps_per_pixel and 0 <= point.y <= @height * steps_per_pixel
 }
