@@ -1,4 +1,5 @@
 // Districts and masks that are already on the map, for tests to survey.
+import ./insets { Inset }
 import ./land { Land }
 import ./scan { Frame, Polygon }
 import ./survey { Layers, Sizes }
@@ -30,4 +31,9 @@ pub fn Outlines.survey(self, sizes: Sizes = Sizes {}) -> Land {
     (edit _, _) => {},
     sizes,
   )
+}
+
+// An inset whose place on the main map doesn't matter.
+pub fn inset_of(name: Str, rows: [u32], frame: Frame = Frame { width: 12, height: 10 }) -> Inset {
+  Inset { name, rows, frame, scale: 2.0, boxes: [] }
 }
