@@ -9,7 +9,7 @@ import masks
 import parallel
 import ./grouping { Grouped }
 import ./land { Land, Strip, first_district }
-import ./ledger { Ledger }
+import ./ledger { Quota }
 import ./palette
 import ./ranking { Key, Ranking, key_of, tile_area }
 import ./scan { Run }
@@ -214,22 +214,22 @@ inline fn list_by_pixels(
 
 const districts_per_batch = 256
 
-// The land and the ledger list the districts in the same order.
-pub fn choose(sieve: Sieve, surveyed: Land, ledger: Ledger) -> Dots {
-  require surveyed.room.size == ledger.districts
+// The land and the quota list the districts in the same order.
+pub fn choose(sieve: Sieve, surveyed: Land, quota: Quota) -> Dots {
+  require surveyed.room.size == quota.districts()
   claim result.ranks.size == surveyed.room.size
   claim every district in 0..surveyed.room.size {
-    result.are_exact(sieve.ranking, surveyed, district, ledger.shares(district))
+    result.are_exact(sieve.ranking, surveyed, district, quota.shares(district))
   }
 
-  (count, group_count) = (surveyed.room.size, ledger.groups)
+  (count, group_count) = (surveyed.room.size, quota.ledger.groups)
   var ranks = parallel.filled_by(count, district => {
-    total = ledger.shares(district).sum()
+    total = quota.shares(district).sum()
     ranks_to_list(total, surveyed.room[district], surveyed.places_of(district).size)
   })
 
   lists = parallel.map(surveyed.strips, strip => list_keys(sieve, strip, ranks))
-  chooser = Chooser { ranking: sieve.ranking, surveyed, ledger, lists, limits: proof_only(ranks) }
+  chooser = Chooser { ranking: sieve.ranking, surveyed, quota, lists, limits: proof_only(ranks) }
 
   batch = min(count / 64 + 1, districts_per_batch)
   var keys = List.filled(count * group_count, Key(0))
@@ -259,11 +259,11 @@ pub fn choose(sieve: Sieve, surveyed: Land, ledger: Ledger) -> Dots {
 type Chooser {
   ranking: read Ranking,
   surveyed: read Land,
-  ledger: read Ledger,
+  quota: Quota,
   lists: [KeyList],
   limits: ProofOnly<List<u32>>,
 }
-  claim @ledger.districts == @surveyed.room.size == @limits.size
+  claim @quota.districts() == @surveyed.room.size == @limits.size
     and @lists.size == @surveyed.strips.size
   claim every number, strip in @surveyed.strips {
     has_low_keys(@ranking, strip, @limits, @lists[number])
@@ -284,12 +284,12 @@ fn Chooser.fill_batch(
     for place in @surveyed.places_of(district) { @lists[place.strip].at(place.label).prefetch(0) }
   }
 
-  size = @ledger.groups
+  size = @quota.ledger.groups
   var listed = List<Key>()
   for at in 0..ranks.size {
     invariant @has_filled(first, ranks[..at], keys, groups)
 
-    shares = @ledger.shares(first + at)
+    shares = @quota.shares(first + at)
     (ranks[at], is_listed[at]) =
       @fill(first + at, shares, edit listed, edit keys.chunk(at, size), edit groups.chunk(at, size))
   }
@@ -304,7 +304,7 @@ inline fn Chooser.fill(
   edit keys: [Key],
   edit groups: [u8],
 ) -> (u32, Bool) {
-  proved require district < @ledger.districts and shares == @ledger.shares(district)
+  proved require district < @quota.districts() and shares == @quota.shares(district)
   claim @has_chosen(district, result.0, keys, groups)
 
   if shares.sum() == 0 { return (0, true) }
@@ -326,7 +326,7 @@ inline fn Chooser.fill(
 
 // Lists a district's low keys, from all of its strips.
 inline fn Chooser.gather(self, district: Size, edit listed: List<Key>) {
-  proved require district < @ledger.districts
+  proved require district < @quota.districts()
   claim every key: Key { listed.count_of(key) == Int(@is_low(district, key)) }
 
   listed.clear()

@@ -1,9 +1,16 @@
 import random
 import ./counts
+import ./ledger { Ledger }
 import ./outlines { Outlines }
 import ./plain { rectangle }
 import ./ranking { Ranking }
+import ./roster { Roster }
 import ./scan { Frame }
+
+fn choose_all(sieve: Sieve, surveyed: Land, ledger: Ledger) -> Dots {
+  roster = Roster(ledger.districts)
+  choose(sieve, surveyed, Quota { ledger, roster, sheet: 0 })
+}
 
 test "sparse, thin, crowded and full districts get the bands that a visit to every pixel gives" {
   sieve = Sieve(Ranking())
@@ -23,7 +30,7 @@ test "sparse, thin, crowded and full districts get the bands that a visit to eve
 
     rows = List.filled_by(4, at => "\n{at}," + shares[at].map(share => "{share}").join(","))
     allotted = ledger.allot(counts.read("id,a,b,c,d,e" + rows.join("")), surveyed.room, 1)
-    dots = choose(sieve, surveyed, allotted)
+    dots = choose_all(sieve, surveyed, allotted)
     expect allotted.dots == List.filled_by(5, group => shares.sum(row => Int(row[group])))
     for district, row in shares {
       bands = scatter.choose_bands(sieve.ranking, surveyed.usable(district), row)
@@ -43,8 +50,11 @@ test "every district of a batch gets its own dots" {
   surveyed = Outlines { frame: Frame { width: 200, height: 10 }, districts }.survey()
   rows = List.filled_by(200, at => "\n{at},{at % 4},1")
   sieve = Sieve(Ranking())
-  dots =
-    choose(sieve, surveyed, ledger.allot(counts.read("id,a,b" + rows.join("")), surveyed.room, 1))
+  dots = choose_all(
+    sieve,
+    surveyed,
+    ledger.allot(counts.read("id,a,b" + rows.join("")), surveyed.room, 1),
+  )
   var found = List<Dot>()
   dots.list_strip(sieve.ranking, surveyed.strips[0], 0, edit found)
   expect [0, 1].map(group => found.count(dot => u8.wrap(dot) == group)) == [300, 200]

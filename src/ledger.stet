@@ -3,6 +3,7 @@
 import ./allotment { People, PeoplePerDot, are_close, max_people }
 import ./counts { Counts }
 import ./packed { Numbers }
+import ./roster { Roster }
 
 // `people`, `dots` and `owed` have a total for each group. `cells` has each district's dots in
 // turn.
@@ -36,6 +37,22 @@ pub inline fn Ledger.shares(self, district: Size) -> List<Size> {
   claim result.size == @groups and result == @row(district)
 
   List.filled_by(@groups, group => Size(@cells.at(district * @groups + group)))
+}
+
+// The dots that go on one sheet, by its own numbers for the districts.
+pub data Quota { ledger: read Ledger, roster: read Roster, sheet: Size }
+  where sheet < roster.sheets(), roster.homes.size == ledger.districts
+
+pub fn Quota.districts(self) -> Size { @roster.districts_on(@sheet) }
+
+// A district's dots, by group. It has none here if they go on another sheet.
+pub inline fn Quota.shares(self, district: Size) -> List<Size> {
+  require district < @districts()
+  claim never panics
+  claim result.size == @ledger.groups
+
+  row = @roster.row_at_home(@sheet, district) else return List.filled(@ledger.groups, 0)
+  @ledger.shares(row)
 }
 
 // The residents that a district's dots stand for, by group.

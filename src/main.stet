@@ -18,6 +18,7 @@ import ./palette
 import ./png
 import ./projection { MapSize }
 import ./ranking { Ranking }
+import ./roster { Roster }
 import ./shapes { Batch }
 import ./sieve { Sieve }
 
@@ -184,8 +185,8 @@ fn run(options: Options) {
     fail Failure.cannot_start("--color: {e}")
   }
 
-  surveyed = read_outlines(options, table).survey().remove(0)
-  map = dot_map.plan(surveyed, table, options.people_per_dot, Sieve(Ranking()))
+  lands = read_outlines(options, table).survey()
+  map = dot_map.plan(lands, Roster(table.size()), table, options.people_per_dot, Sieve(Ranking()))
   if not options.omit_landless { refuse_landless(map) }
 
   style = paint.Style { palette: colors, has_borders: not options.no_borders }

@@ -2,12 +2,13 @@
 import colors { Color }
 import masks
 import ./backdrop
-import ./dot_map { DotMap }
+import ./dot_map { DotMap, Sheet }
 import ./dots { Dot }
 import ./land { Span }
 import ./legend { Panel }
 import ./palette { Backdrop }
 import ./png
+import ./ranking { Ranking }
 import ./rle { Change, byte_of, change, position_of }
 import ./scan { Run }
 
@@ -21,7 +22,7 @@ pub type Picture {
 }
 
 pub fn Picture.new(map: DotMap, style: Style) -> Picture {
-  frame = map.land.frame
+  frame = map.sheets[0].land.frame
   panel = legend.draw(legend.lines(map), frame.width)
   layout = png.Layout {
     width: panel.width,
@@ -35,7 +36,7 @@ pub fn Picture.new(map: DotMap, style: Style) -> Picture {
 // Paints and compresses one of the layout's sections.
 pub fn Picture.section(self, number: Size) -> png.Section {
   var encoder = png.Encoder(@layout, number), brush = Brush { has_borders: @has_borders }
-  frame = @map.land.frame
+  frame = @map.sheets[0].land.frame
   for y in encoder.top..encoder.bottom {
     if y < frame.height {
       brush.paint(@map, y)
@@ -51,11 +52,12 @@ pub fn Picture.section(self, number: Size) -> png.Section {
 // Changes are copied this many at a time.
 const lanes = 16
 
-// Paints rows of the map from the top down. `dots`, their `row_starts` and `is_crowded` are for the
+// Paints rows of a sheet from the top down. `dots`, their `row_starts` and `is_crowded` are for the
 // strip that the last row was in. That row is the first `count` of `changes`, and the other lists
 // are scratch space.
 type Brush {
   has_borders: Bool,
+  sheet: Size = 0,
   strip: Size = 0,
   strip_bottom: Size = 0,
   dots: List<Change> = [],
@@ -72,8 +74,9 @@ fn Brush.row(self) -> [Change] { @changes[..@count] }
 
 // Dots go on last, so that a border never hides one.
 fn Brush.paint(edit self, map: DotMap, y: Size) {
-  if y >= @strip_bottom { @enter_strip(map, map.land.strip_at(y)) }
-  strip = map.land.strips[@strip]
+  sheet = map.sheets[@sheet]
+  if y >= @strip_bottom { @enter_strip(map, sheet.land.strip_at(y)) }
+  strip = sheet.land.strips[@strip]
   (above, spans) = (strip.row(y - 1), strip.row(y))
   @ground.grow_to(backdrop.room_for(above, spans) + lanes, 0)
   ground_count = if @has_borders and y > 0 {
@@ -83,9 +86,9 @@ fn Brush.paint(edit self, map: DotMap, y: Size) {
   }
 
   if @is_crowded {
-    @pixels.grow_to(map.land.frame.width, 0)
+    @pixels.grow_to(sheet.land.frame.width, 0)
     rle.decode(@ground[..ground_count], edit @pixels)
-    paint_every_pixel(map, @strip, u16(y), edit @pixels)
+    paint_every_pixel(sheet, map.ranking, @strip, u16(y), edit @pixels)
     @changes.clear()
     rle.encode(@pixels, edit @changes)
     @count = @changes.size
@@ -94,7 +97,7 @@ fn Brush.paint(edit self, map: DotMap, y: Size) {
     @ground[ground_count..ground_count + lanes].fill(Change.max_value())
     @changes.grow_to(ground_count + 2 * in_row.size + lanes, 0)
     @count = overlay(@ground[..ground_count + lanes], in_row, edit @changes)
-    if position_of(@changes[@count - 1]) == map.land.frame.width { @count -= 1 }
+    if position_of(@changes[@count - 1]) == sheet.land.frame.width { @count -= 1 }
   }
 }
 
@@ -103,17 +106,19 @@ const cost_of_a_dot = 100
 const cost_of_a_span = 400
 
 fn Brush.enter_strip(edit self, map: DotMap, number: Size) {
-  strip = map.land.strips[number]
+  sheet = map.sheets[@sheet]
+  strip = sheet.land.strips[number]
   (@strip, @strip_bottom) = (number, strip.bottom())
-  area = (strip.bottom() - strip.top) * map.land.frame.width
+  area = (strip.bottom() - strip.top) * sheet.land.frame.width
   cost_by_pixels = (area + cost_of_a_span * strip.spans.size) * (map.counts.groups.size + 1)
-  @is_crowded = dots.expected_in(strip, map.dots.ranks) * cost_of_a_dot > cost_by_pixels
+  @is_crowded = dots.expected_in(strip, sheet.dots.ranks) * cost_of_a_dot > cost_by_pixels
   if not @is_crowded { @list_dots(map) }
 }
 
 // Sorts the strip's dots by the low byte of x, then the high byte, and then the row.
 simd fn Brush.list_dots(edit self, map: DotMap) {
-  map.dots.list_strip(map.ranking, map.land.strips[@strip], @strip, edit @unsorted)
+  sheet = map.sheets[@sheet]
+  sheet.dots.list_strip(map.ranking, sheet.land.strips[@strip], @strip, edit @unsorted)
   @dots.grow_to(@unsorted.size, 0)
   var starts = [[u32(0); 256]; 3]
   for dot in @unsorted {
@@ -143,20 +148,20 @@ const first_group_color = palette.group_index(0)
 // Returns the count as it was.
 inline fn count_one(edit count: u32) -> u32 { replace(edit count, count + 1) }
 
-// Paints just the map's dots in row y, which is in this strip.
-fn paint_every_pixel(map: DotMap, number: Size, y: u16, edit pixels: [u8]) {
-  require map.land.strips[number].top <= y < map.land.strips[number].bottom(),
+// Paints just the sheet's dots in row y, which is in this strip.
+fn paint_every_pixel(sheet: Sheet, ranking: Ranking, number: Size, y: u16, edit pixels: [u8]) {
+  require sheet.land.strips[number].top <= y < sheet.land.strips[number].bottom(),
     pixels.size <= scan.max_side
   claim every x, pixel in pixels {
-    pixel == palette.color_with(map.dot_at(u16(x), y), (old pixels)[x])
+    pixel == palette.color_with(sheet.dot_at(ranking, u16(x), y), (old pixels)[x])
   }
 
-  strip = map.land.strips[number]
+  strip = sheet.land.strips[number]
   spans = strip.row(y)
   for at in 0..spans.size - 1 {
     invariant every x, pixel in pixels {
       pixel == palette.color_with(
-        if x < spans[at].start { map.dot_at(u16(x), y) } else { none },
+        if x < spans[at].start { sheet.dot_at(ranking, u16(x), y) } else { none },
         (old pixels)[x],
       )
     }
@@ -164,12 +169,7 @@ fn paint_every_pixel(map: DotMap, number: Size, y: u16, edit pixels: [u8]) {
     Span { start, label } = spans[at]
     prove every x in Int(start)..spans[at + 1].start { land.label_in(spans, x) == label }
     :district(district) = strip.cover_of(label) else continue
-    map.dots.paint_run(
-      map.ranking,
-      district,
-      Run { y, start, end: spans[at + 1].start },
-      edit pixels,
-    )
+    sheet.dots.paint_run(ranking, district, Run { y, start, end: spans[at + 1].start }, edit pixels)
   }
 }
 

@@ -1,11 +1,12 @@
 import random
+import ./allotment { PeoplePerDot }
 import ./counts { Counts }
 import ./decoding { chunks_of, expect_zlib }
-import ./land { Cover }
-import ./outlines { Outlines }
+import ./land { Cover, Land }
+import ./outlines { Outlines, inset_of }
 import ./plain { Corner, World, cover_at, pixels_of, pixels_where, rectangle, runs_of, small_frame }
 import ./plain_allotment { plain_shares }
-import ./ranking { Ranking }
+import ./roster { Roster }
 import ./scan { Frame, Point, Polygon }
 import ./scatter
 import ./sieve { Sieve }
@@ -16,18 +17,23 @@ fn counts_of(districts: [List<Int>]) -> Counts {
   counts.read("id,a,b,c\n" + rows.join(""))
 }
 
+fn plan_alone(surveyed: Land, people: Counts, requested: PeoplePerDot, sieve: Sieve) -> DotMap {
+  dot_map.plan([surveyed], Roster(people.size()), people, requested, sieve)
+}
+
 // Paints each row both from a list of dots and pixel by pixel, which have to agree.
-fn rows_of(map: DotMap, has_borders: Bool) -> List<List<u8>> {
-  var brush = Brush { has_borders }
-  List.filled_by(map.land.frame.height, y => {
+fn rows_of(map: DotMap, has_borders: Bool, sheet: Size = 0) -> List<List<u8>> {
+  var brush = Brush { has_borders, sheet }
+  surveyed = map.sheets[sheet].land
+  List.filled_by(surveyed.frame.height, y => {
     brush.paint(map, y)
     changes = copy brush.row()
     brush.is_crowded = not brush.is_crowded
-    if y == map.land.strips[brush.strip].top { brush.list_dots(map) }
+    if y == surveyed.strips[brush.strip].top { brush.list_dots(map) }
     brush.paint(map, y)
     expect brush.row() == changes
 
-    var pixels = List.filled(map.land.frame.width, u8(255))
+    var pixels = List.filled(surveyed.frame.width, u8(255))
     rle.decode(changes, edit pixels)
     pixels
   })
@@ -52,7 +58,7 @@ test "the backdrop matches a look at each pixel's neighbors" {
     var rng = random.new(seed)
     outlines = random_world(edit rng).outlines()
     covers = List.filled_by(10, y => List.filled_by(12, x => cover_at(outlines, x, y)))
-    expect rows_of(dot_map.plan(outlines.survey(), nobody, 1, sieve), true)
+    expect rows_of(plan_alone(outlines.survey(), nobody, 1, sieve), true)
       == List.filled_by(10, y => List.filled_by(12, x => plain_backdrop(covers, x, y).index()))
   }
 }
@@ -65,7 +71,7 @@ test "borders run between districts, but not around masks or over dots" {
     parks: [rectangle(4, 4, 5, 6)],
   }
 
-  map = dot_map.plan(
+  map = plan_alone(
     outlines.survey(),
     counts_of([[0, 0, 0], [0, 600, 0], [0, 0, 0]]),
     100,
@@ -141,7 +147,7 @@ test "each district shows exactly its dots, on its own land, at the least scale 
     var rng = random.new(seed)
     world = random_world(edit rng)
     people = List.filled_by(3, _ => List.filled_by(3, _ => rng.below(3) * rng.below(40)))
-    map = dot_map.plan(world.outlines().survey(), counts_of(people), rng.between(1, 40), sieve)
+    map = plan_alone(world.outlines().survey(), counts_of(people), rng.between(1, 40), sieve)
     expect_rules_hold(world.outlines(), people, map)
     raised += Int(map.scale.raised_by is not none)
   }
@@ -169,7 +175,7 @@ fn plain_rows(outlines: Outlines, map: DotMap) -> List<List<u8>> {
   })
 
   for district in 0..outlines.districts.size {
-    usable = map.land.usable(district)
+    usable = map.sheets[0].land.usable(district)
     shares = map.ledger.shares(district)
     for band in scatter.choose_bands(map.ranking, usable, shares) {
       for run in usable {
@@ -221,7 +227,7 @@ test "a map of several strips and tiles, with few groups or many, matches the pl
       )
     }
 
-    map = dot_map.plan(surveyed, counts.read(text), 1, sieve)
+    map = plan_alone(surveyed, counts.read(text), 1, sieve)
     expect rows_of(map, true) == plain_rows(outlines, map)
   }
 }
@@ -232,14 +238,14 @@ test "thin strips, and rows that are strips by themselves, are painted as usual 
     var rng = random.new(seed)
     outlines = random_world(edit rng).outlines()
     people = counts_of(List.filled_by(3, _ => List.filled_by(3, _ => rng.below(10))))
-    usual = rows_of(dot_map.plan(outlines.survey(), people, 1, sieve), true)
+    usual = rows_of(plan_alone(outlines.survey(), people, 1, sieve), true)
     for max_labels in [5, 6, 1 << 16] {
       surveyed = outlines.survey(Sizes { strip_height: 3, wave_strips: 2, max_labels })
       expect surveyed.strips.all(strip => {
         strip.bottom() == strip.top + 1 or land.first_district + strip.parcels.size <= max_labels
       })
 
-      expect rows_of(dot_map.plan(surveyed, people, 1, sieve), true) == usual
+      expect rows_of(plan_alone(surveyed, people, 1, sieve), true) == usual
     }
   }
 }
@@ -252,7 +258,7 @@ test "the PNG has the map's rows, and then a legend that says the scale rose, an
   }
 
   people = counts_of([[90_000, 0, 4000], [0, 2000, 0], [3, 0, 4]])
-  map = dot_map.plan(outlines.survey(), people, 100, Sieve(Ranking()))
+  map = plan_alone(outlines.survey(), people, 100, Sieve(Ranking()))
   panel = legend.draw(
     [
       legend.Line { text: "1 dot = 200 people" },
@@ -290,6 +296,51 @@ test "a crowded district that ends just above a strip has no dots in it" {
     districts: [[rectangle(0, 0, 40, 64)]],
   }
 
-  map = dot_map.plan(outlines.survey(), counts_of([[2000, 0, 0]]), 1, Sieve(Ranking()))
+  map = plan_alone(outlines.survey(), counts_of([[2000, 0, 0]]), 1, Sieve(Ranking()))
   expect rows_of(map, true) == plain_rows(outlines, map)
+}
+
+// Each sheet has shapes of its own, so that a district's room differs from one to the next.
+test "a district's room is judged where its dots go, and it has dots nowhere else" {
+  sieve = Sieve(Ranking())
+  for seed in 0..300 {
+    var rng = random.new(seed)
+    var sheets = List.filled(1, random_world(edit rng).outlines()), held = List<List<u32>>()
+    for _ in 0..2 {
+      rows = [u32(0), 1, 2].filter(_ => rng.below(2) == 0)
+      var outlines = random_world(edit rng).outlines()
+      outlines.districts.truncate(rows.size)
+      sheets.push(outlines)
+      held.push(rows)
+    }
+
+    homes = [u32(0), 1, 2].map(row => {
+      at = held.find_last_where(rows => rows.has(row)) else return (0, row)
+      (at + 1, u32(held[at].count(other => other < row)))
+    })
+
+    lands = homes.map(((sheet, district)) => {
+      pixels_where(small_frame, (x, y) => cover_at(sheets[sheet], x, y) == :district(district))
+    })
+
+    residents = List.filled_by(3, _ => List.filled_by(3, _ => rng.below(3) * rng.below(40)))
+    roster = Roster(3, held.map(rows => inset_of("", rows)))
+    map = dot_map.plan(sheets.map(each => each.survey()), roster, counts_of(residents), 5, sieve)
+
+    people =
+      List.filled_by(3, at => if lands[at].is_empty() { List.filled(3, 0) } else { residents[at] })
+    var per_dot = 5
+    while [0, 1, 2].any(at => people[at].sum() > lands[at].size * per_dot) { per_dot += 1 }
+    expect map.scale.people_per_dot == per_dot
+    expect (map.landless?.people else 0) == residents.flatten().sum() - people.flatten().sum()
+
+    painted = List.filled_by(3, sheet => rows_of(map, true, sheet))
+    shares = plain_shares(people, per_dot)
+    for row, pixels in lands {
+      rows = painted[homes[row].0]
+      expect [6, 7, 8].map(color => pixels.count(((x, y)) => rows[y][x] == color)) == shares[row]
+    }
+
+    expect painted.flatten().flatten().count(pixel => pixel >= 6) == shares.flatten().sum()
+  }
 }

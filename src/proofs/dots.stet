@@ -21,8 +21,8 @@ spec fn Chooser.is_low(self, district: Size, key: Key) -> Bool {
 spec fn Chooser.has_chosen(self, district: Int, ranks: u32, lasts: [Key], groups: [u8]) -> Bool {
   opaque
 
-  if not (0 <= district < @ledger.districts) { return false }
-  shares = @ledger.shares(district)
+  if not (0 <= district < @quota.districts()) { return false }
+  shares = @quota.shares(district)
   if ranks == 0 {
     return every share in shares { share == 0 }
   }
@@ -33,7 +33,7 @@ spec fn Chooser.has_chosen(self, district: Int, ranks: u32, lasts: [Key], groups
 
 // Whether a district has been chosen for each of the ranks, from `first` on.
 spec fn Chooser.has_filled(self, first: Int, ranks: [u32], keys: [Key], groups: [u8]) -> Bool {
-  size = @ledger.groups
+  size = @quota.ledger.groups
   ranks.size * size <= min(keys.size, groups.size) and every at, used in ranks {
     @has_chosen(first + at, used, keys.chunk(at, size), groups.chunk(at, size))
   }
@@ -104,18 +104,18 @@ proof fn grouped_by_label(spots: [Spot], label: u32, key: Key) {
 proof fn filled_in_order(chooser: Chooser, ranks: [u32], keys: [Key], groups: [u8]) {
   require chooser.has_filled(0, ranks, keys, groups)
   claim every district, used in ranks {
-    used == 0 or slots.are_in_order(keys.chunk(district, chooser.ledger.groups))
+    used == 0 or slots.are_in_order(keys.chunk(district, chooser.quota.ledger.groups))
   }
 }
 
 proof fn filled_exactly(chooser: Chooser, dots: Dots) {
-  size = chooser.ledger.groups
+  size = chooser.quota.ledger.groups
 
-  require dots.ranks.size == chooser.ledger.districts, dots.group_count == size
+  require dots.ranks.size == chooser.quota.districts(), dots.group_count == size
   require chooser.has_filled(0, dots.ranks, dots.keys, dots.groups)
 
   claim every district in 0..dots.ranks.size {
-    dots.are_exact(chooser.ranking, chooser.surveyed, district, chooser.ledger.shares(district))
+    dots.are_exact(chooser.ranking, chooser.surveyed, district, chooser.quota.shares(district))
   } by {
     (lasts, groups) = (dots.keys.chunk(district, size), dots.groups.chunk(district, size))
     prove chooser.has_chosen(district, dots.ranks[district], lasts, groups)
