@@ -1,9 +1,11 @@
-// A fixed-width bitmap font for the legend.
+// A fixed-width bitmap font for the legend and the insets' names.
 import unicode
+import unicode/wrapping
 
 const glyph_width = 5
 const glyph_height = 9  // The last two rows are below the baseline.
 pub const advance = glyph_width + 1
+pub const line_height = 13
 
 // Pictures of the ASCII characters from the space on, 16 across. The last is an empty box.
 const sheet: Str = embed "font.txt"
@@ -44,6 +46,13 @@ fn glyph_of(character: Char) -> Glyph {
   }
 
   Int(plain) - 32
+}
+
+// Breaks the text at its spaces, and inside any word that's longer than a row.
+pub fn wrapped(text: Str, max_glyphs: Int) -> List<List<Glyph>> {
+  wrapping
+    .at_spaces(text, F64(max_glyphs), word => F64(glyphs_of(word).size))
+    .flat_map(row => glyphs_of(row).chunks(max_glyphs).map(glyphs => copy glyphs))
 }
 
 // Calls `plot` with the x and y of each pixel of ink, from the text's top left.

@@ -20,6 +20,7 @@ pub table Problem | message: Str {
   bad_size        | "SIZE has to be a whole number from 16 to 60,000"
   no_dots         | "no district's dots go there"
   no_area         | "its districts have no area to map"
+  too_tall        | "it makes the picture over 65,000 pixels tall"
 }
 
 // `inset` is its name, or all that was written if it has none.

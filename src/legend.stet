@@ -1,8 +1,7 @@
 // Words the legend, and draws it as a panel to go below the map.
-import unicode/wrapping
 import ./allotment { Landless }
 import ./dot_map { DotMap }
-import ./font { Glyph }
+import ./font
 import ./palette { Backdrop }
 import ./rle { Change }
 
@@ -38,12 +37,13 @@ pub fn landless_text(landless: Landless) -> Text {
 }
 
 // These are in the font's pixels, which are enlarged to suit the map.
-const min_columns = 240
+pub const min_columns = 240
 const usual_columns = 640
 const margin = 14
-const line_height = 13
 const swatch_side = 7
 const swatch_indent = 12
+
+pub fn zoom_for(width: Int) -> Size { max(width / usual_columns, 1) }
 
 // It's kept at the font's own size, and `enlarged` has each row at `zoom` times its width.
 pub type Panel {
@@ -56,7 +56,7 @@ pub type Panel {
 // The first line is the heading. The panel is wider than the map only if the map is very narrow.
 pub fn draw(all: [Line], map_width: Int) -> Panel {
   width = max(map_width, min_columns)
-  var panel = Panel { width, zoom: max(width / usual_columns, 1), rows: [] }
+  var panel = Panel { width, zoom: zoom_for(width), rows: [] }
   panel.add_rows(margin / 2)
   for at, line in all {
     panel.add_line(line, text_size: if at == 0 { 2 } else { 1 })
@@ -80,9 +80,9 @@ fn Panel.fill_square(edit self, left: Int, top: Int, side: Int, color: u8) {
 fn Panel.add_line(edit self, line: Line, text_size: Int) {
   first_row = @rows.size
   left = margin + if line.group is none { 0 } else { swatch_indent }
-  for glyphs in wrapped(line.text, (@columns() - left - margin) / (font.advance * text_size)) {
+  for glyphs in font.wrapped(line.text, (@columns() - left - margin) / (font.advance * text_size)) {
     top = @rows.size
-    @add_rows(line_height * text_size)
+    @add_rows(font.line_height * text_size)
     font.draw(glyphs, (x, y) => {
       @fill_square(left + x * text_size, top + y * text_size, text_size, Backdrop.text.index())
     })
@@ -91,13 +91,6 @@ fn Panel.add_line(edit self, line: Line, text_size: Int) {
   if line.group is some(group) {
     @fill_square(margin, first_row, swatch_side, palette.group_index(group))
   }
-}
-
-// Breaks the text at its spaces, and inside any word that's longer than a row.
-fn wrapped(text: Str, max_glyphs: Int) -> List<List<Glyph>> {
-  wrapping
-    .at_spaces(text, F64(max_glyphs), word => F64(font.glyphs_of(word).size))
-    .flat_map(row => font.glyphs_of(row).chunks(max_glyphs).map(glyphs => copy glyphs))
 }
 
 pub fn Panel.height(self) -> Int { @rows.size * @zoom }

@@ -25,6 +25,14 @@ pub data Frame { width: Side, height: Side }
 // The pixels in the columns left..right of the rows top..bottom.
 pub data Rect { left: Int, top: Int, right: Int, bottom: Int }
 
+pub fn Rect.overlaps(self, other: Rect) -> Bool {
+  @left < other.right and other.left < @right and @top < other.bottom and other.top < @bottom
+}
+
+pub fn Frame.at(self, left: Int, top: Int) -> Rect {
+  Rect { left, top, right: left + @width, bottom: top + @height }
+}
+
 fn Frame.has(self, point: Point) -> Bool {
   0 <= point.x <= @width * steps_per_pixel and 0 <= point.y <= @height * steps_per_pixel
 }
