@@ -13,6 +13,7 @@ import ./counts { Counts }
 import ./dot_map { DotMap }
 import ./legend
 import ./names { Names }
+import ./page { Page }
 import ./paint
 import ./palette
 import ./png
@@ -176,7 +177,7 @@ const min_size_for_huge_pages = 16_000
 
 fn run(options: Options) {
   // A map that leaves anyone out is drawn only if the user asked for that.
-  claim before paint.Picture.new(drawn, _) { options.omit_landless or drawn.landless is none }
+  claim before paint.Picture.new(drawn, _, _) { options.omit_landless or drawn.landless is none }
 
   refuse_to_overwrite_input(options)
   if options.size >= min_size_for_huge_pages { cores.use_huge_pages() }
@@ -190,7 +191,9 @@ fn run(options: Options) {
   if not options.omit_landless { refuse_landless(map) }
 
   style = paint.Style { palette: colors, has_borders: not options.no_borders }
-  save(paint.Picture(map, style), options.out.path()) catch e { fail Failure.cannot_write("{e}") }
+  layout = Page(map.sheets[0].land.frame) catch e { fail Failure.cannot_start("{e}") }
+  picture = paint.Picture(map, layout, style)
+  save(picture, options.out.path()) catch e { fail Failure.cannot_write("{e}") }
 
   report = if options.table { map.allotment_table() } else { legend_text(map) }
   io.write_stdout(report) catch e { fail Failure.cannot_write("{e}") }

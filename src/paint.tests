@@ -2,6 +2,7 @@ import random
 import ./allotment { PeoplePerDot }
 import ./counts { Counts }
 import ./decoding { chunks_of, expect_zlib }
+import ./insets { Inset }
 import ./land { Cover, Land }
 import ./outlines { Outlines, inset_of }
 import ./plain { Corner, World, cover_at, pixels_of, pixels_where, rectangle, runs_of, small_frame }
@@ -278,7 +279,8 @@ test "the PNG has the map's rows, and then a legend that says the scale rose, an
     rows.push(pixels)
   }
 
-  picture = Picture(map, Style { palette: palette.choose(people.groups), has_borders })
+  page = Page(outlines.frame)
+  picture = Picture(map, page, Style { palette: palette.choose(people.groups), has_borders })
   file = png.write(
     picture.layout,
     number => picture.section(number),
@@ -343,4 +345,48 @@ test "a district's room is judged where its dots go, and it has dots nowhere els
 
     expect painted.flatten().flatten().count(pixel => pixel >= 6) == shares.flatten().sum()
   }
+}
+
+// The county is full, so its dots hide part of the outline.
+test "an inset has its district's dots, and the main map has that land hatched and outlined" {
+  whole = Outlines {
+    frame: Frame { width: 14, height: 8 },
+    districts: [[rectangle(1, 3, 5, 7)], [rectangle(5, 2, 11, 6)]],
+    lakes: [rectangle(9, 5, 13, 8)],
+  }
+
+  town = Outlines { frame: Frame { width: 6, height: 3 }, districts: [[rectangle(1, 1, 5, 2)]] }
+  boxes = List.filled(1, Rect { left: 5, top: 2, right: 11, bottom: 6 })
+  inset = Inset { ..inset_of("'", [1], town.frame), boxes }
+  people = counts_of([[16, 0, 0], [0, 4, 0]])
+  map = dot_map.plan(
+    [whole.survey(), town.survey()],
+    Roster(2, [inset]),
+    people,
+    1,
+    Sieve(Ranking()),
+  )
+  page = Page(whole.frame, [inset])
+  picture = Picture(map, page, Style { palette: palette.choose(people.groups), has_borders: false })
+
+  var collage = Collage {}, pixels = List.filled(page.width, u8(255))
+  var brushes = [0, 1].map(sheet => Brush { has_borders: false, sheet })
+  rows = List.filled_by(page.height, y => {
+    collage.paint(picture, y, page.ink, edit brushes)
+    rle.decode(collage.changes, edit pixels)
+    pixels.map(pixel => " ./~^#abc"[pixel]).utf8_lossy()
+  })
+
+  expect rows[..8].map(row => row.trim_end()) == [
+    "",
+    "    ########",
+    "    #../../#",
+    " aaaa./../.#",
+    " aaaa/../..#",
+    " aaaa../.~~#~",
+    " aaaa#######~",
+    "         ~~~~",
+  ]
+  expect rows[page.height - 5..].map(row => row.trim_end())
+    == ["########", "#      #", "# bbbb #", "#      #", "########"]
 }
