@@ -5,7 +5,7 @@ import cpu/simd512
 import ./insets { Inset, Mistake, Request }
 import ./land { Land }
 import ./projection { Bounds, MapSize, Projection, Role, Units }
-import ./scan { Scanner }
+import ./scan { Frame, Scanner }
 import ./shapes { Batch }
 import ./survey { Layers }
 
@@ -56,6 +56,8 @@ pub fn Atlas.new(
 
   Atlas { units, batches, charts: [Chart { view, placements, starts, districts }] }
 }
+
+pub fn Atlas.frame(self) -> Frame { @charts[0].view.frame }
 
 // Lays out the districts that the box holds, as a map of those alone would.
 pub fn Atlas.add_inset(edit self, request: Request) -> Inset {

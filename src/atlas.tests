@@ -1,7 +1,7 @@
 import random
 import ./geojson { Position, Shape }
 import ./outlines { Outlines }
-import ./scan { Frame, Points, Polygon, Rect }
+import ./scan { Points, Polygon, Rect }
 
 // Each feature has one packed shape, within `spread` of one of the longitudes.
 fn random_batch(edit rng: random.Rng, longitudes: [Int], spread: Int) -> Batch {

@@ -205,13 +205,17 @@ fn fill_sheets(
 // Returns a CSV of each district's room and dots, so that the map can be checked against its data.
 pub fn DotMap.allotment_table(self) -> Text {
   var writer = csv.Writer.for_people(',', line_ending: :lf)
-  headings: List<Text> = ["district", "people", "usable pixels", "people per dot"]
-  writer.write_row(headings + @counts.groups.map(group => "{group} dots"))
+  has_insets = not @roster.insets.is_empty()
+  var headings: List<Text> = ["district", "people", "usable pixels", "people per dot"]
+  headings.append(@counts.groups.map(group => "{group} dots"))
+  if has_insets { headings.push("inset") }
+  writer.write_row(headings)
   for district, room in @room {
     writer.write_cell(@counts.name(district))
     numbers: List<Int> = [@counts.population(district), room, @scale.people_per_dot]
     for number in numbers { writer.write_cell("{number}") }
     for share in @ledger.shares(district) { writer.write_cell("{share}") }
+    if has_insets { writer.write_cell(@roster.inset_name(district) else "") }
     writer.end_row()
   }
 

@@ -12,8 +12,9 @@ pub fn lines(map: DotMap) -> List<Line> {
   var all: List<Line> = [Line { text: "1 dot = {people_text(map.scale.people_per_dot)}" }]
   if map.scale.raised_by is some(district) {
     name = map.counts.name(district)
+    place = map.roster.inset_name(district).map(inset => " in inset {inset}") else ""
     all.push(Line {
-      text: "Raised from {map.requested.with_commas()} because district {name} lacks room.",
+      text: "Raised from {map.requested.with_commas()} because district {name} lacks room{place}.",
     })
   }
 
@@ -25,6 +26,14 @@ pub fn lines(map: DotMap) -> List<Line> {
     people = map.ledger.people[group]
     dots = map.ledger.dots[group]
     all.push(Line { text: "{name}: {people_text(people)}, {dots.with_noun("dot")}", group })
+  }
+
+  for at, inset in map.roster.insets {
+    rows = map.roster.rows_at_home(at + 1)
+    dots = rows.sum(row => map.ledger.shares(row).sum())
+    contents = "{dots.with_noun("dot")} in {rows.size.with_noun("district")}"
+    scale = inset.scale.to_fixed(1)
+    all.push(Line { text: "Inset {inset.name}: {contents}, at {scale} times the scale." })
   }
 
   all

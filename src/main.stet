@@ -11,6 +11,7 @@ import ./atlas { Atlas }
 import ./collection
 import ./counts { Counts }
 import ./dot_map { DotMap }
+import ./insets { Mistake, Request }
 import ./legend
 import ./names { Names }
 import ./page { Page }
@@ -33,6 +34,7 @@ data Options {
   people_per_dot: PeoplePerDot = 100,  // raised if a district lacks room
   size: MapSize = 2000,  // the districts' longer side, in pixels
   planar: Bool,  // the coordinates are already projected, and aren't degrees
+  inset: List<Text>,  // enlarge a box's districts, as NAME=WEST,SOUTH,EAST,NORTH[,SIZE]
   color: List<Text>,  // a group's color, as in Renters=gold
   no_borders: Bool,  // don't outline the districts
   omit_landless: Bool,  // leave out districts that have residents and no usable pixel
@@ -40,13 +42,19 @@ data Options {
 }
 
 Options is cli.Cli {
-  districts as "DISTRICTS", counts as "COUNTS", out as "-o --out", color as "--color CHOICE"
+  districts as "DISTRICTS",
+  counts as "COUNTS",
+  out as "-o --out",
+  color as "--color CHOICE",
+  inset as "--inset BOX"
 }
 
 // The ways that a run can fail. Each one holds the message for the user.
 type Failure = bad_input(Text) | cannot_start(Text) | cannot_write(Text)
 
 fn bad_input(file: cli.File, problem: Str) -> Failure { :bad_input("{file.text()}: {problem}") }
+
+fn bad_inset(mistake: Mistake) -> Failure { :cannot_start("{mistake}") }
 
 fn read_counts(file: cli.File) -> Counts {
   bytes = io.read(file.path()) catch e { fail Failure.cannot_start("{e}") }
@@ -128,19 +136,28 @@ fn read_outlines(options: Options, table: Counts) -> Atlas {
   (batches, named) = read_features(options.districts, table.property)
   owners = match_names(options, named, table)
   units: projection.Units = if options.planar { :planar } else { :degrees }
-  var placed = Atlas(batches, owners, table.size(), units, options.size) catch e {
+  Atlas(batches, owners, table.size(), units, options.size) catch e {
     fail bad_input(options.districts, "{e}")
   }
+}
 
-  add_masks(options.lakes, :lake, edit placed)
-  add_masks(options.parks, :park, edit placed)
-  placed
+fn add_insets(requests: [Request], districts: Size, edit placed: Atlas) -> (Roster, Page) {
+  roster = Roster(districts, requests.map(request => placed.add_inset(request)))
+  for at, inset in roster.insets {
+    if roster.rows_at_home(at + 1).is_empty() {
+      fail Mistake { inset: inset.name, problem: :no_dots }
+    }
+  }
+
+  layout = Page(placed.frame(), roster.insets)
+  (roster, layout)
 }
 
 fn refuse_landless(map: DotMap) {
   landless = map.landless else return
   (who, name) = (legend.landless_text(landless), map.counts.name(landless.first))
-  advice = "try a larger --size, or --omit-landless"
+  size = map.roster.inset_name(landless.first).map(inset => "size for inset {inset}") else "--size"
+  advice = "try a larger {size}, or --omit-landless"
   fail Failure.bad_input("no usable pixel for {who}, starting with \"{name}\": {advice}")
 }
 
@@ -179,6 +196,7 @@ fn run(options: Options) {
   // A map that leaves anyone out is drawn only if the user asked for that.
   claim before paint.Picture.new(drawn, _, _) { options.omit_landless or drawn.landless is none }
 
+  requests = insets.read_requests(options.inset, options.size) catch e { fail bad_inset(e) }
   refuse_to_overwrite_input(options)
   if options.size >= min_size_for_huge_pages { cores.use_huge_pages() }
   table = read_counts(options.counts)
@@ -186,12 +204,22 @@ fn run(options: Options) {
     fail Failure.cannot_start("--color: {e}")
   }
 
-  lands = read_outlines(options, table).survey()
-  map = dot_map.plan(lands, Roster(table.size()), table, options.people_per_dot, Sieve(Ranking()))
+  // The insets are settled before the masks are read, so that no warning comes with their errors.
+  var placed = read_outlines(options, table)
+  (roster, layout) = add_insets(requests, table.size(), edit placed) catch e {
+    fail if e is Mistake(mistake) {
+      bad_inset(mistake)
+    } else {
+      bad_input(options.districts, "{e}")
+    }
+  }
+
+  add_masks(options.lakes, :lake, edit placed)
+  add_masks(options.parks, :park, edit placed)
+  map = dot_map.plan(placed.survey(), roster, table, options.people_per_dot, Sieve(Ranking()))
   if not options.omit_landless { refuse_landless(map) }
 
   style = paint.Style { palette: colors, has_borders: not options.no_borders }
-  layout = Page(map.sheets[0].land.frame) catch e { fail Failure.cannot_start("{e}") }
   picture = paint.Picture(map, layout, style)
   save(picture, options.out.path()) catch e { fail Failure.cannot_write("{e}") }
 
