@@ -8,7 +8,7 @@ import ./dots { Dots }
 import ./land { Land }
 import ./ledger { Ledger, Quota }
 import ./ranking { Ranking, keys_name_pixels }
-import ./roster { Roster }
+import ./roster { Home, Roster }
 import ./sieve { Sieve }
 
 // The main map or an inset, with its own pixels and its own numbers for the districts.
@@ -101,6 +101,7 @@ pub proof fn dots_stand_for_people(map: DotMap, row: Size) {
   claim (total * per_dot - map.counts.row(row).sum()).abs() < per_dot
 
   shares = map.ledger.shares(row)
+  prove sheet.dots.are_exact(map.ranking, sheet.land, district, shares)
   prove every group, share in shares {
     sheet.count_dots(map.ranking, district, group) == share
   } by {
@@ -109,6 +110,24 @@ pub proof fn dots_stand_for_people(map: DotMap, row: Size) {
 
   // So the total is the ledger's, which is close to the population.
   prove total == shares.sum()
+}
+
+// A district's allotted dots are on one sheet, and no other land has any.
+pub proof fn dots_appear_once(map: DotMap, place: Home, group: Size) {
+  require place.sheet < map.sheets.size, place.district < map.roster.districts_on(place.sheet)
+  require group < map.counts.groups.size
+
+  sheet = map.sheets[place.sheet]
+  found = sheet.count_dots(map.ranking, place.district, group)
+  claim every row, home in map.roster.homes {
+    if home == place { found == map.ledger.shares(row)[group] }
+  }
+
+  claim map.roster.homes.has(place) or found == 0
+
+  quota = Quota { ledger: map.ledger, roster: map.roster, sheet: place.sheet }
+  prove sheet.dots.are_exact(map.ranking, sheet.land, place.district, quota.shares(place.district))
+  counted_by_keys(sheet, map.ranking, place.district, group)
 }
 
 proof fn counted_by_keys(sheet: Sheet, ranking: Ranking, district: Size, group: Size) {
@@ -123,6 +142,15 @@ proof fn counted_by_keys(sheet: Sheet, ranking: Ranking, district: Size, group: 
     count_of_positive(keys, key)
     keys_name_pixels(ranking, ranking.pixel_of(key).0, ranking.pixel_of(key).1, key)
   }
+
+  count_same(
+    keys,
+    key => {
+      (x, y) = ranking.pixel_of(key)
+      sheet.dot_at(ranking, x, y) == group
+    },
+    key => sheet.dots.group_at(district, key) == group,
+  )
 }
 
 proof fn shown_or_not(counts: Counts, room: [u32], demands: [Demand]) {

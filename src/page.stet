@@ -14,14 +14,18 @@ pub type Page {
   pub readonly places: List<Rect>,
   pub readonly ink: List<Rect>,
 }
-  // Every sheet is wholly on the page, and none covers another.
-  claim every later, place in @places {
+  claim are_apart(@places, @width, @height)
+
+// Whether every sheet is wholly on the page, and none covers another.
+spec fn are_apart(places: [Rect], width: Int, height: Int) -> Bool {
+  every later, place in places {
     0 <= place.left
-      and place.right <= @width
+      and place.right <= width
       and 0 <= place.top
-      and place.bottom <= @height
-      and every earlier in 0..later { not place.overlaps(@places[earlier]) }
+      and place.bottom <= height
+      and every other in places[..later] { other.right <= place.left or other.bottom <= place.top }
   }
+}
 
 // These are in the font's pixels.
 const gap = 6
@@ -43,12 +47,24 @@ pub fn Page.new(main: Frame, all: [Inset] = []) -> Page {
 
   stroke = main.width / 2000 + 1
   var width = max(main.width, legend.min_columns)
-  for inset in all { width = max(width, inset.frame.width + 2 * stroke) }
+  for done, inset in all {
+    invariant every earlier in all[..done] { earlier.frame.width + 2 * stroke <= width }
+
+    width = max(width, inset.frame.width + 2 * stroke)
+  }
 
   var ink = List<Rect>(), places = List.filled(1, main.at(0, 0))
   var height = max(mark_boxes(main, all, width, stroke, edit ink), main.height)
   var row_top = height, row_end = 0
-  for inset in all {
+  for done, inset in all {
+    invariant places.size == done + 1 and places[0] == main.at(0, 0)
+    invariant 0 <= row_top <= height and 0 <= row_end and (done == 0 or height <= max_height)
+    invariant are_apart(places, width, height)
+    invariant every place in places { place.bottom <= row_top or place.right <= row_end }
+    invariant every at in 0..done {
+      places[at + 1] == all[at].frame.at(places[at + 1].left, places[at + 1].top)
+    }
+
     side = max(inset.frame.width, inset.frame.height)
     zoom = min(legend.zoom_for(width), max(side / min_columns_under_heading, 1))
     heading = Label(inset.name, zoom, width)
