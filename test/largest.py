@@ -1,5 +1,8 @@
 #!/usr/bin/env python3
-"""Fills the largest map with the most people, and counts its 3.6 billion dots in the saved PNG."""
+"""Fills the largest map with the most people, and counts its 3.6 billion dots in the saved PNG.
+
+Then it does the same for the largest inset, with fewer dots.
+"""
 import json
 import os
 import struct
@@ -10,9 +13,9 @@ SIZE, FRAME_SIDE = 60_000, 63_000
 FIRST_GROUP = 6  # Its place in the palette.
 
 
-def map_pixels(path):
-    """Yields the rows above the legend, in pieces, since they'd take 4 GB together."""
-    inflater, left = zlib.decompressobj(), (FRAME_SIDE + 1) * FRAME_SIDE
+def map_pixels(path, width, height):
+    """Yields the rows from the top, in pieces, since they'd take 4 GB together."""
+    inflater, left = zlib.decompressobj(), (width + 1) * height
     with open(path, "rb") as file:
         file.seek(8)
         while left > 0:
@@ -22,6 +25,14 @@ def map_pixels(path):
                 pixels = inflater.decompress(body)[:left]
                 left -= len(pixels)
                 yield pixels
+
+
+def count_dots(width, height):
+    many = few = 0
+    for pixels in map_pixels("map.png", width, height):
+        many += pixels.count(FIRST_GROUP)
+        few += pixels.count(FIRST_GROUP + 1)
+    return many, few
 
 
 square = {"type": "Polygon", "coordinates": [[[0, 0], [1, 0], [1, 1], [0, 1]]]}
@@ -35,8 +46,10 @@ options = f"districts counts -o map.png --planar --size {SIZE}".split()
 legend = subprocess.check_output([os.environ["PROGRAM"]] + options, text=True)
 assert legend.startswith("1 dot = 278 people\nRaised from 100"), legend
 
-many = few = 0
-for pixels in map_pixels("map.png"):
-    many += pixels.count(FIRST_GROUP)
-    few += pixels.count(FIRST_GROUP + 1)
-assert (many, few) == (3_593_525_180, 3_597_122), (many, few)
+assert count_dots(FRAME_SIDE, FRAME_SIDE) == (3_593_525_180, 3_597_122)
+
+options = f"districts counts -o map.png --planar --size 16 --inset All=0,0,1,1,{SIZE}".split()
+options += ["--people-per-dot", "100000"]
+legend = subprocess.check_output([os.environ["PROGRAM"]] + options, text=True)
+assert legend.endswith("All: 10,000,000 dots in 1 district, at 3750.0 times the scale.\n"), legend
+assert count_dots(FRAME_SIDE + 4, 65_000) == (9_990_000, 10_000)  # Its outline widens the picture.
