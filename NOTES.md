@@ -53,3 +53,8 @@ None.
   district at 190. A district with no positions is in no inset.
 - An inset shows only the districts that its box holds, so no other takes an overlap from them there.
 - A mask that reaches too far beyond an inset is a mistake in its file, as it is for the main map.
+- An inset's districts have no area if their bounds have no width or no height, as for the main map.
+- Hatching is every third diagonal of pixels, even with `--no-borders`. So it can miss land that's
+  less than two pixels by two.
+- A box that reaches beyond the main map is outlined along the map's edge.
+- An inset's scale has no commas, and a half is rounded up.

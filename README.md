@@ -38,6 +38,63 @@ remainders are carried from district to district, in the order of the rows:
   or more, or if they fall short at all and the group is owed half a dot or more.
 - A spare dot takes one dot's people off what its group is owed, even below zero.
 
+## Insets
+One crowded city can thin a whole state. `--inset NAME=WEST,SOUTH,EAST,NORTH[,SIZE]` draws it again,
+larger. With these, the example keeps 100 people per dot at `--size 1000`:
+
+    --inset Redgate=-100.35,41.7,-99.55,42.25 \
+    --inset Clayfield=-98.25,42.1,-97.8,42.55,300 \
+    --inset Redbrook=-99,41.2,-98.5,41.6,200
+
+The groups' lines cover the whole picture, and the legend ends with a line for each inset:
+
+    Inset Redgate: 24,805 dots in 20 districts, at 2.8 times the scale.
+    Inset Clayfield: 11,621 dots in 7 districts, at 2.2 times the scale.
+    Inset Redbrook: 5,639 dots in 2 districts, at 2.1 times the scale.
+
+Each counts the districts whose dots go there, even empty or omitted ones. At 2.0 times the main
+map's scale, the same land has four times the area.
+
+- The box is in the coordinates that the districts' file writes. It *holds* a district if all of its
+  positions are inside it or on its edge, so no district is split.
+- An inset lays out the districts that it holds as a map of those alone would, with SIZE for
+  `--size`. That's by default half of `--size`, and at least 16.
+- A district's dots go in the last inset that holds it, or else on the main map. Anywhere else it
+  keeps its land, which is hatched and has no dots.
+- A district's room is judged only where its dots go, and the messages about room name its inset.
+  One number of people per dot serves the whole picture, and remainders are still carried in the
+  order of all the rows.
+- `--table` gains a last column, `inset`, which is blank for the main map.
+
+The picture is laid out like this:
+
+    +---------------------------------+
+    |   Redgate          Clayfield    |   The main map, at the top left, keeps its frame.
+    |   +-----+          +---+        |   Each box is outlined and named.
+    |   |/////|          |///|        |
+    |   +-----+          +---+        |
+    |                                 |
+    |Redgate            Clayfield     |   The insets go from left to right, in the order given,
+    |+---------------+  +---------+   |   each outlined and under its name.
+    ||               |  |         |   |
+    ||               |  +---------+   |
+    |+---------------+                |
+    |Redbrook                         |   One that doesn't fit starts a new row.
+    |+------+                         |
+    ||      |                         |
+    |+------+                         |
+    |1 dot = 100 people               |   The legend is last.
+    +---------------------------------+
+
+The picture is as wide as the main map, or the widest inset with its outline, and at least 240
+pixels. A box's name goes above it, or else below it, inside it or further down, clear of the other
+names. Outlines and names have the color of the legend's text, and hatching has the borders'. Dots
+show through all of them.
+
+It's a mistake if an inset is malformed, its name is blank or repeated, its box is empty or its SIZE
+isn't 16 to 60,000. So it is if no district's dots go there, its districts have no area, or it makes
+the picture over 65,000 pixels tall without the legend.
+
 ## Input
 - **Districts** are a GeoJSON FeatureCollection of polygons, which may have holes and several parts.
 - **Counts** are a CSV with a row for each district. The first column's heading is the GeoJSON
@@ -55,13 +112,14 @@ around, as RFC 7946 says, so shapes have to be cut at the 180th meridian.
 | `--people-per-dot N` | The number to use if there's room. It's 100 by default. |
 | `--size N` | The districts' longer side, from 16 to 60,000 pixels. It's 2,000 by default. |
 | `--planar` | Takes coordinates as already projected. Otherwise they're degrees, drawn equal-area. |
+| `--inset NAME=BOX[,SIZE]` | Enlarges the districts in a box, as above. It can be repeated. |
 | `--color GROUP=COLOR` | Gives a group a CSS color, as in `--color Farming=gold`. It can be repeated. |
 | `--no-borders` | Leaves out the districts' outlines, which suits very small districts. |
 | `--omit-landless` | Leaves landless districts off the map. `--table` still has their rows. |
 | `--table` | Prints a CSV of each district's usable pixels and dots, in place of the legend. |
 
-It exits with 1 for a mistake in a file or a landless district, 2 for a wrong option or a file that
-it can't read, and 3 if it can't write its output.
+It exits with 1 for a mistake in a file or a landless district, 2 for a wrong option or inset or a
+file that it can't read, and 3 if it can't write its output.
 
 ## How it works
 Each step but the third runs on all cores. The files named are in src/.
@@ -71,7 +129,8 @@ Each step but the third runs on all cores. The files named are in src/.
    word. The counts have two such readers too.
 2. Going down the map in waves, each shape is projected and scan converted into runs of pixels
    (atlas.stet, scan.stet). A sweep of each row takes out the masks and gives each pixel to at most
-   one district (survey.stet, sweep.stet). Only the resulting spans are kept (land.stet).
+   one district (survey.stet, sweep.stet). Only the resulting spans are kept (land.stet). The main
+   map and each inset are separate *sheets*, and a district's dots go on one of them (roster.stet).
 3. The districts' room sets the people per dot. One core then goes down the rows, and allots each
    group's dots (allotment.stet, ledger.stet).
 4. A repeating tile of blue noise gives every pixel of the map its own key, such that the lowest
@@ -82,7 +141,8 @@ Each step but the third runs on all cores. The files named are in src/.
    sorted (sieve.stet, dots.stet, slots.stet). A crowded district gets a radix selection, which
    lists none of its dots (scatter.stet).
 6. Each row is painted as its changes of color, and compressed from those, so the picture is never
-   in memory whole (backdrop.stet, paint.stet, deflate.stet, png.stet).
+   in memory whole (backdrop.stet, paint.stet, deflate.stet, png.stet). With insets, a row is first
+   put together from its sheets, and then hatched, outlined and named (page.stet, marks.stet).
 
 | On four cores | GeoJSON | `--size` | Dots | Time | Memory |
 |-|-:|-:|-:|-:|-:|
@@ -97,21 +157,24 @@ geographic order, take up to about half as much again. To time them:
     bench/measure.py tmp/state 5 tmp/dotmap
 
 ## How it's checked
-The proofs cover the middle of the program. They start from the counts as they were read and the
-land as it was surveyed, and end with the planned map, which says whose dot is on each pixel. The
-main claims are at the top of dot_map.stet, and the longer reasoning is in src/proofs/.
+The proofs cover the middle of the program. They start from the counts as they were read, the
+districts that each inset was found to hold and the land as it was surveyed. They end with the
+planned map, which says whose dot is on each pixel of each sheet. The main claims are at the top of
+dot_map.stet, and the longer reasoning is in src/proofs/.
 
 **Proved,** for any counts and any land, whichever way a district's dots are chosen:
-- Each district's land has exactly its allotted dots, group by group, at one number of people per
-  dot for the whole map.
+- A district's dots go in the last inset that holds it, or else on the main map, and its room is
+  what was measured there.
+- Its land there has exactly its allotted dots, group by group, at one number of people per dot for
+  the whole picture. On any other sheet it has none.
 - If it has any room, those dots are less than a dot from its population, in all and for each group.
   Otherwise it has none.
 - Every resident is counted once, in their group's total or as not shown. A group's total is exactly
   its dots times the people per dot, plus what it's still owed. That this is small is only tested.
 - A map that leaves anyone out is drawn only with `--omit-landless`. The district that a refusal
   names has residents and no measured room.
-- No two pixels have the same key, and in every district the groups' ranges of keys are in order and
-  apart. So no two dots are planned for one pixel.
+- No two pixels of a sheet have the same key, and in every district the groups' ranges of keys are
+  in order and apart. So no two dots are planned for one pixel.
 - The people per dot are never below the number asked for. If they're above it, a district is named
   that has some measured room, which would be too small at any lower number.
 - Both readers of counts return a whole row for each district, and at most a trillion people in all.
@@ -119,6 +182,9 @@ main claims are at the top of dot_map.stet, and the longer reasoning is in src/p
 - Given a row of pixels, the painter for crowded strips adds just the planned dots, each in its
   group's color and on its own district's land. It paints none over another, or where the survey
   found a lake or a park.
+- The layout gives each sheet a place of its own size, wholly in the picture and clear of the other
+  sheets. With insets, the part above the legend is at most 65,000 pixels tall.
+- Adding hatching, outlines and names to a row of pixels covers no dot, and adds none.
 
 These are about runs that finish. That a run doesn't stop with a panic is only tested.
 
@@ -134,6 +200,10 @@ The build checks that the tile of blue noise has each rank once.
   So it's only tested that the lakes and parks which the dots avoid are those in the files, and that
   a district which raises the people per dot really lacks room. So is that a landless district
   really has no usable pixel.
+- Which districts a box holds, that an inset is laid out as a map of those alone, and its scale.
+- That insets change no allotment, at the same number and with no landless district.
+- Copying each sheet to its place, where the hatching, outlines and names go, and that just the
+  insets with mistakes are refused.
 - Which groups get the spare dots, and that on census-like counts a group is owed under two dots
   either way.
 - The painter for all other strips, which are most of a usual map. Tests compare it with the proved
@@ -146,5 +216,5 @@ The build checks that the tile of blue noise has each rank once.
 - That dots are spread evenly, and that the same input gives the same map, on one core or several.
 
 So that the saved PNG shows the planned dots is tested, and not proved. The scripts in test/ count
-every dot in it: against a separate model on random maps (rules.py), and on maps with millions of
-dots, with tens of thousands of districts and of the largest size.
+every dot in it: against a separate model on random maps (rules.py, insets.py), and on maps with
+millions of dots, with tens of thousands of districts and of the largest size.
