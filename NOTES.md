@@ -9,8 +9,8 @@ None.
 2. Every dot is on its own district's land, and never on a lake or a park.
 3. No two dots share a pixel, and nothing is drawn over a dot: no border, name, outline, hatching or
    inset.
-4. A dot stands for the same number of people all over the map and its insets. That number rises only
-   if a district lacks room where its dots go, no further than it must, and the legend says so.
+4. A dot stands for the same number of people all over the map and its insets. That number rises
+   only if a district lacks room where its dots go, no further than it must, and the legend says so.
 5. A district's dots are less than a dot from its population, in all and for each group.
 6. A district's dots are spread evenly over its land, and so are each group's. The tile repeats, so
    this is promised only on land that's wider than the gaps between its dots, as the owner decided.
@@ -51,7 +51,7 @@ None.
   its box may be any finite number, even one that's off the globe.
 - A box is compared with longitudes as they're written, so one from -175 to -165 doesn't hold a
   district at 190. A district with no positions is in no inset.
-- An inset shows only the districts that its box holds, so no other takes an overlap from them there.
+- An inset shows only the districts that its box holds, so no other takes an overlap from them.
 - A mask that reaches too far beyond an inset is a mistake in its file, as it is for the main map.
 - An inset's districts have no area if their bounds have no width or no height, as for the main map.
 - Hatching is every third diagonal of pixels, even with `--no-borders`. So it can miss land that's

@@ -135,6 +135,7 @@ proof fn counted_by_keys(sheet: Sheet, ranking: Ranking, district: Size, group: 
   claim sheet.count_dots(ranking, district, group)
     == keys.count(key => sheet.dots.group_at(district, key) == group)
 
+  // Each key's pixel is the district's, so its dot is the one for that key.
   prove every key in keys {
     (x, y) = ranking.pixel_of(key)
     sheet.dot_at(ranking, x, y) == sheet.dots.group_at(district, key)

@@ -116,8 +116,5 @@ proof fn filled_exactly(chooser: Chooser, dots: Dots) {
 
   claim every district in 0..dots.ranks.size {
     dots.are_exact(chooser.ranking, chooser.surveyed, district, chooser.quota.shares(district))
-  } by {
-    (lasts, groups) = (dots.keys.chunk(district, size), dots.groups.chunk(district, size))
-    prove chooser.has_chosen(district, dots.ranks[district], lasts, groups)
   }
 }
