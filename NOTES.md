@@ -1,12 +1,14 @@
 # Notes
 
 ## Open questions about the spec
-None.
+- Is it right to trim a large dot? `--dot-size` asks for whole squares and moves no dot, but a square
+  can reach off its district's land or into another square, which rules 2 and 3 forbid. Those rules
+  are kept, so there a dot is less than a square. On crowded land it may be just its one pixel.
 
 ## Rules that must always hold
 1. Each district shows exactly its allotted dots, group by group, and just once in the picture: in
    the last inset that holds it, or else on the main map. Anywhere else its land is hatched.
-2. Every dot is on its own district's land, and never on a lake or a park.
+2. Every dot is wholly on its own district's land, and never on a lake or a park.
 3. No two dots share a pixel, and nothing is drawn over a dot: no border, name, outline, hatching or
    inset.
 4. A dot stands for the same number of people all over the map and its insets. That number rises
@@ -22,6 +24,8 @@ None.
    districts there are.
 10. At the same number of people per dot, with no landless district, insets change no district's
     allotment.
+11. `--dot-size` moves no dot, and changes nothing in the legend, the table or the picture's layout.
+    At any size, a dot has the pixel that it has at size 1, which is its square's top left.
 
 ## Other rules
 - A pixel is in a polygon if its center is. A ring inside another is a hole, whichever way it winds.
@@ -58,3 +62,6 @@ None.
   less than two pixels by two.
 - A box that reaches beyond the main map is outlined along the map's edge.
 - An inset's scale has no commas, and a half is rounded up.
+- A large dot has every pixel of its square that's its district's usable land, even beyond a narrow
+  lake, unless another dot has it. A pixel in several of a district's squares goes to the dot whose
+  top left pixel is nearest, and in a tie to the lower one.
