@@ -13,8 +13,9 @@ import ./png
 import ./ranking { Ranking }
 import ./rle { Change, byte_of, change, position_of }
 import ./scan { Rect, Run }
+import ./squares { DotSize }
 
-pub data Style { palette: List<Color>, has_borders: Bool }
+pub data Style { palette: List<Color>, has_borders: Bool, dot_size: DotSize = 1 }
 
 pub type Picture {
   pub readonly layout: png.Layout,
@@ -22,6 +23,7 @@ pub type Picture {
   page: read Page,
   panel: Panel,
   has_borders: Bool,
+  dot_size: DotSize,
 }
 
 pub fn Picture.new(map: DotMap, page: Page, style: Style) -> Picture {
@@ -37,7 +39,7 @@ pub fn Picture.new(map: DotMap, page: Page, style: Style) -> Picture {
     palette: style.palette,
   }
 
-  Picture { layout, map, page, panel, has_borders: style.has_borders }
+  Picture { layout, map, page, panel, has_borders: style.has_borders, dot_size: style.dot_size }
 }
 
 const background = Backdrop.background.index()
@@ -49,7 +51,9 @@ pub fn Picture.section(self, number: Size) -> png.Section {
   ink = @page.ink.filter(stroke => stroke.overlaps(rows))
   var brushes = List<Brush>(), collage = Collage {}
   for sheet, place in @page.places {
-    if place.overlaps(rows) { brushes.push(Brush { has_borders: @has_borders, sheet }) }
+    if place.overlaps(rows) {
+      brushes.push(Brush { has_borders: @has_borders, dot_size: @dot_size, sheet })
+    }
   }
 
   for y in encoder.top..encoder.bottom {
@@ -99,10 +103,11 @@ fn Collage.paint(edit self, picture: Picture, y: Size, ink: [Rect], edit brushes
 const lanes = 16
 
 // Paints rows of a sheet from the top down. `dots`, their `row_starts` and `is_crowded` are for the
-// strip that the last row was in. That row is the first `count` of `changes`, and the other lists
-// are scratch space.
+// strip that the last row was in. That row is the first `count` of `changes`. For large dots,
+// `recent` has the rows just above `next_row`, going up. The other lists are scratch space.
 type Brush {
   has_borders: Bool,
+  dot_size: DotSize = 1,
   sheet: Size = 0,
   strip: Size = 0,
   strip_bottom: Size = 0,
@@ -111,6 +116,8 @@ type Brush {
   is_crowded: Bool = false,
   changes: List<Change> = [],
   count: Size = 0,
+  recent: List<squares.Row> = [],
+  next_row: Size = 0,
   ground: List<Change> = [],
   unsorted: List<Dot> = [],
   pixels: List<u8> = [],
@@ -118,8 +125,35 @@ type Brush {
 
 fn Brush.row(self) -> [Change] { @changes[..@count] }
 
-// Dots go on last, so that a border never hides one.
 fn Brush.paint(edit self, map: DotMap, y: Size) {
+  if @dot_size == 1 { return @paint_small_dots(map, y) }
+
+  // Squares reach down from earlier rows, even from those of another section.
+  for row in max(@next_row, y + 1 - @dot_size)..=y { @add_recent(map, row) }
+  @pixels.grow_to(map.sheets[@sheet].land.frame.width, 0)
+  squares.enlarge(@recent, @dot_size, edit @pixels)
+  @encode_pixels()
+}
+
+// Paints row y with small dots, and keeps it in place of the row that's now out of reach.
+fn Brush.add_recent(edit self, map: DotMap, y: Size) {
+  @paint_small_dots(map, y)
+  surveyed = map.sheets[@sheet].land
+  if @recent.size < @dot_size { @recent.push(squares.Row(surveyed.frame.width)) }
+  @recent.rotate_right(1)
+  rle.decode(@changes[..@count], edit @recent[0].pixels)
+  squares.find_owners(surveyed.strips[@strip], y, edit @recent[0].owners)
+  @next_row = y + 1
+}
+
+fn Brush.encode_pixels(edit self) {
+  @changes.clear()
+  rle.encode(@pixels, edit @changes)
+  @count = @changes.size
+}
+
+// Each dot is one pixel. They go on last, so that a border never hides one.
+fn Brush.paint_small_dots(edit self, map: DotMap, y: Size) {
   sheet = map.sheets[@sheet]
   if y >= @strip_bottom { @enter_strip(map, sheet.land.strip_at(y)) }
   strip = sheet.land.strips[@strip]
@@ -135,9 +169,7 @@ fn Brush.paint(edit self, map: DotMap, y: Size) {
     @pixels.grow_to(sheet.land.frame.width, 0)
     rle.decode(@ground[..ground_count], edit @pixels)
     paint_every_pixel(sheet, map.ranking, @strip, u16(y), edit @pixels)
-    @changes.clear()
-    rle.encode(@pixels, edit @changes)
-    @count = @changes.size
+    @encode_pixels()
   } else {
     in_row = @dots[@row_starts[y - strip.top]..@row_starts[y - strip.top + 1]]
     @ground[ground_count..ground_count + lanes].fill(Change.max_value())

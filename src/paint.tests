@@ -251,6 +251,49 @@ test "thin strips, and rows that are strips by themselves, are painted as usual 
   }
 }
 
+// Draws one dot's square after another, over a map of small dots. Each takes the pixels of its own
+// land that no earlier dot is nearer to.
+fn plain_squares(small: [List<u8>], covers: [List<Cover>], size: DotSize) -> List<List<u8>> {
+  var rows = copy small, nearest = Map<(Int, Int), Int>()
+  frame = Frame { width: small[0].size, height: small.size }
+  for (left, top) in pixels_where(frame, (x, y) => small[y][x] >= 6) {
+    for y in top..min(top + size, frame.height) {
+      for x in left..min(left + size, frame.width) {
+        distance = (x - left).pow(2) + (y - top).pow(2)
+        if covers[y][x] == covers[top][left] and distance <= (nearest.get((x, y)) else distance) {
+          nearest[(x, y)] = distance
+          rows[y][x] = small[top][left]
+        }
+      }
+    }
+  }
+
+  rows
+}
+
+test "large dots match the plain painter, in thin strips and from any first row" {
+  set_time_limit(120s)
+  sieve = Sieve(Ranking())
+  for seed in 0..240 {
+    var rng = random.new(seed)
+    outlines = random_world(edit rng).outlines()
+    people = counts_of(List.filled_by(3, _ => List.filled_by(3, _ => rng.below(4))))
+    surveyed = outlines.survey(Sizes { strip_height: rng.between(2, 12), wave_strips: 2 })
+    map = plan_alone(surveyed, people, 1, sieve)
+    (has_borders, dot_size) = (seed % 5 > 0, DotSize(seed % 4 + 1))
+    covers = List.filled_by(10, y => List.filled_by(12, x => cover_at(outlines, x, y)))
+    expected = plain_squares(rows_of(map, has_borders), covers, dot_size)
+    for top in 0..10 {
+      var brush = Brush { has_borders, dot_size }, pixels = List.filled(12, u8(255))
+      for y in top..10 {
+        brush.paint(map, y)
+        rle.decode(brush.row(), edit pixels)
+        expect pixels == expected[y]
+      }
+    }
+  }
+}
+
 test "the PNG has the map's rows, and then a legend that says the scale rose, and who isn't shown" {
   has_borders = each(false, true)
   outlines = Outlines {

@@ -11,7 +11,11 @@ pub type DotSize = Int where 1 <= it <= 4
 
 // A row as it's painted with dots of one pixel. A pixel's owner is the district whose usable land
 // it is, or else `nobody`.
-pub data Row { pixels: List<u8> = [], owners: List<u32> = [] }
+pub data Row { pixels: List<u8>, owners: List<u32> }
+
+pub fn Row.new(width: Size) -> Row {
+  Row { pixels: List.filled(width, u8(0)), owners: List.filled(width, nobody) }
+}
 
 const nobody = u32.max_value()
 const first_group_color = palette.group_index(0)
