@@ -23,6 +23,7 @@ import ./ranking { Ranking }
 import ./roster { Roster }
 import ./shapes { Batch }
 import ./sieve { Sieve }
+import ./squares { DotSize }
 
 // Draws a map on which each dot stands for the same number of residents.
 data Options {
@@ -33,6 +34,7 @@ data Options {
   parks: List<cli.File>,  // land to keep dots off, as GeoJSON
   people_per_dot: PeoplePerDot = 100,  // raised if a district lacks room
   size: MapSize = 2000,  // the districts' longer side, in pixels
+  dot_size: DotSize = 1,  // the side of each dot's square, in pixels
   planar: Bool,  // the coordinates are already projected, and aren't degrees
   inset: List<Text>,  // enlarge a box's districts, as NAME=WEST,SOUTH,EAST,NORTH[,SIZE]
   color: List<Text>,  // a group's color, as in Renters=gold
@@ -219,7 +221,12 @@ fn run(options: Options) {
   map = dot_map.plan(placed.survey(), roster, table, options.people_per_dot, Sieve(Ranking()))
   if not options.omit_landless { refuse_landless(map) }
 
-  style = paint.Style { palette: colors, has_borders: not options.no_borders }
+  style = paint.Style {
+    palette: colors,
+    has_borders: not options.no_borders,
+    dot_size: options.dot_size,
+  }
+
   picture = paint.Picture(map, layout, style)
   save(picture, options.out.path()) catch e { fail Failure.cannot_write("{e}") }
 
