@@ -12,6 +12,8 @@ import struct
 import subprocess
 import zlib
 
+from plain_squares import squares_on
+
 LAND, BORDER, LAKE, TEXT, FIRST_GROUP = 1, 2, 3, 5, 6  # Places in the palette.
 MAPS = 120
 
@@ -109,7 +111,9 @@ def counted(number, noun):
 
 
 def check_picture(sheets, homes, shares, has_borders):
+    """Returns each district's pixels in the picture, where its dots go."""
     picture, left, top, bottom, after = read_png(), 0, 0, 0, (0, sheets[0].height + 1)
+    lands = []
     for sheet in sheets:
         if sheet.name:
             left, top = find_inset(picture, sheet, after)
@@ -122,6 +126,7 @@ def check_picture(sheets, homes, shares, has_borders):
             if homes[row] is sheet:
                 assert [colors[FIRST_GROUP + at] for at in range(len(shares[row]))] == shares[row]
                 assert has_borders or not colors[BORDER]
+                lands.append({(left + x, top + y) for x, y in land})
             else:
                 stripes = [(left + x, top + y) for x, y in land if (left + x + top + y) % 3 == 0]
                 assert all(picture[y][x] in (BORDER, TEXT) for x, y in stripes)
@@ -135,6 +140,18 @@ def check_picture(sheets, homes, shares, has_borders):
         left, top, right, low = sheet.box
         outline = sheets[0].pixels_of([(left - 1, top - 1, right + 1, low + 1)])
         assert all(picture[y][x] >= TEXT for x, y in outline - sheets[0].pixels_of([sheet.box]))
+    return lands
+
+
+def check_large_dots(options, lands, dot_size):
+    """Nothing changes but the squares, in the picture with its legend or in what's printed."""
+    printed, small = run(options), read_png()
+    expected = [bytearray(row) for row in small]
+    for land in lands:
+        for (x, y), color in squares_on(land, lambda x, y: small[y][x], dot_size).items():
+            expected[y][x] = color
+    assert run(options + ["--dot-size", str(dot_size)]) == printed
+    assert read_png() == expected
 
 
 def check_map(seed):
@@ -187,7 +204,8 @@ def check_map(seed):
         [f"d{row}", str(sum(residents[row])), str(rooms[row]), str(per_dot), homes[row].name]
         for row in districts
     ]
-    check_picture(sheets, homes, shares, has_borders)
+    lands = check_picture(sheets, homes, shares, has_borders)
+    check_large_dots(options + ["--table"] * (seed % 3 == 0), lands, generator.randint(2, 4))
 
     code, legend, errors = run(options)
     assert (code, errors) == (0, "") and legend[0].startswith(f"1 dot = {per_dot:,} ")

@@ -8,6 +8,8 @@ import struct
 import subprocess
 import zlib
 
+from plain_squares import squares_on
+
 COLUMNS, ROWS, SIDE, TOOTH = 100, 80, 80, 4
 SIZE = COLUMNS * SIDE + 2 * TOOTH  # At this --size, a unit is a pixel.
 MARGIN = SIZE // 40 + 1
@@ -67,6 +69,20 @@ def usable_pixels(picture, column, row):
     return b"".join(parts)
 
 
+def check_large_dots(options, small):
+    """Looks at one column of districts, which crosses every part that a core paints by itself."""
+    subprocess.check_output([os.environ["PROGRAM"]] + options + ["--dot-size", "4"])
+    large, column = read_png("map.png"), COLUMNS // 2
+    for row in range(ROWS):
+        land = {
+            (MARGIN + column * SIDE + zigzag(y + 0.5) + x, MARGIN + row * SIDE + y)
+            for y in range(SIDE) if not (is_masked(column, row) and y in MASKED_ROWS)
+            for x in range(SIDE)
+        }
+        squares = squares_on(land, lambda x, y: small[y][x], 4)
+        assert all(large[y][x] == squares.get((x, y), small[y][x]) for x, y in land), row
+
+
 def check_map(residents, requested):
     """Returns the people per dot that the map has."""
     command = "districts counts --lakes lakes --parks parks -o map.png --planar --table"
@@ -98,6 +114,7 @@ def check_map(residents, requested):
     assert len(all_dots) == total > 3_000_000
     legend = b"".join(picture[height:])
     assert all(color in legend for color in range(TEXT, FIRST_GROUP + len(GROUPS)))
+    check_large_dots(options, picture)
     return per_dot
 
 

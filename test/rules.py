@@ -12,6 +12,8 @@ import struct
 import subprocess
 import zlib
 
+from plain_squares import squares_on
+
 BORDER, LAKE, PARK, FIRST_GROUP = 2, 3, 4, 6  # Places in the palette.
 MAPS = 150
 
@@ -180,6 +182,13 @@ def check_map(seed):
         name, people, _, dots, _ = line.replace(",", "").split()
         totals = [sum(row[group] for row in table) for table in (residents, shares)]
         assert [name, int(people), int(dots)] == [f"g{group}:"] + totals, seed
+
+    # Large dots add to the map only on their own districts' land.
+    dot_size, expected = generator.randint(2, 4), dict(colors)
+    for land in lands.values():
+        expected.update(squares_on(land, lambda x, y: colors[x, y], dot_size))
+    large_legend, png = draw(options + ["--dot-size", str(dot_size)], cores)
+    assert (large_legend, colors_in(png, size)) == (legend, expected), seed
     return per_dot > requested, bool(landless)
 
 
