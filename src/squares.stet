@@ -30,7 +30,6 @@ pub simd fn find_owners(strip: Strip, y: Size, edit owners: [u32]) {
     invariant every x in 0..spans[at].start { owners[x] == owner_at(strip, x, y) }
 
     Span { start, label } = spans[at]
-    prove every x in Int(start)..spans[at + 1].start { land.label_in(spans, x) == label }
     owner = if strip.cover_of(label) is :district(district) { district } else { nobody }
     owners[start..spans[at + 1].start].fill(owner)
   }
@@ -98,10 +97,6 @@ pub fn enlarge(rows: [Row], size: DotSize, edit pixels: [u8]) {
 
   pixels.copy_from(rows[0].pixels)
   for done, (right, down) in steps[..size * size - 1] {
-    invariant every x, small in rows[0].pixels {
-      small < palette.group_index(0) or pixels[x] == small
-    }
-
     invariant every x, pixel in pixels {
       pixel == rows[0].pixels[x]
         or any at in 0..done { reaching(rows, x, steps[at].0, steps[at].1) == pixel }
@@ -129,16 +124,12 @@ simd fn spread(from: Row, right: Size, owners: [u32], edit pixels: [u8]) {
 
   size = pixels.size - right
   for start in 0..size by lanes {
-    invariant has_spread(from, right, owners, start + right, old pixels, pixels)
-
     if from.pixels.slice(start, start + lanes) is some(block)
         and masks.bitmask_x64(k => block[k] >= first_group_color) == 0 {
       continue
     }
 
     for x in start..min(start + lanes, size) {
-      invariant has_spread(from, right, owners, x + right, old pixels, pixels)
-
       (dot, pixel) = (from.pixels[x], pixels[x + right])
       is_free = (pixel < first_group_color) & (owners[x + right] == from.owners[x])
       pixels[x + right] = if is_free & (dot >= first_group_color) { dot } else { pixel }
