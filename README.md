@@ -15,9 +15,9 @@ The example is a made-up state. Its legend is drawn below the map, and is also p
     Government: 971,539 people, 9,715 dots
     Farming: 1,825,577 people, 18,256 dots
 
-A dot is one pixel, so a district lacks room if it has more people than its usable pixels times the
-people per dot. That number then rises for the whole map, to the least that fits. Add `--size 1000`
-to the command above, and the legend begins:
+A dot needs one pixel, so a district lacks room if it has more people than its usable pixels times
+the people per dot. That number then rises for the whole map, to the least that fits. Add
+`--size 1000` to the command above, and the legend begins:
 
     1 dot = 350 people
     Raised from 100 because district Clayfield lacks room.
@@ -37,6 +37,19 @@ remainders are carried from district to district, in the order of the rows:
 - A group gets a spare dot if the district's dots so far fall short of its population by a whole dot
   or more, or if they fall short at all and the group is owed half a dot or more.
 - A spare dot takes one dot's people off what its group is owed, even below zero.
+
+## Larger dots
+Single pixels are hard to see in print. `--dot-size N` draws each dot as a square of N pixels on a
+side, on the main map and in every inset. Its top left pixel is the one that it has at size 1. Room
+is counted as before, so no dot moves, and the legend, the table and the layout stay the same.
+
+A square is trimmed where it would make the map untrue:
+- It keeps to its own district's usable land, so it's never on a lake, a park or a neighbor.
+- It never covers another dot. A pixel in several of a district's squares goes to the dot whose top
+  left pixel is nearest, and in a tie to the lower one, whatever their groups are.
+
+So where dots are closer than N pixels they're smaller, and the land fills with color. For whole
+squares in a city, try an inset, a larger `--size` or more people per dot.
 
 ## Insets
 One crowded city can thin a whole state. `--inset NAME=WEST,SOUTH,EAST,NORTH[,SIZE]` draws it again,
@@ -111,6 +124,7 @@ around, as RFC 7946 says, so shapes have to be cut at the 180th meridian.
 | `--lakes FILE`, `--parks FILE` | Keeps dots off these. Each can be repeated. |
 | `--people-per-dot N` | The number to use if there's room. It's 100 by default. |
 | `--size N` | The districts' longer side, from 16 to 60,000 pixels. It's 2,000 by default. |
+| `--dot-size N` | The side of each dot's square, from 1 to 4 pixels. It's 1 by default. |
 | `--planar` | Takes coordinates as already projected. Otherwise they're degrees, drawn equal-area. |
 | `--inset NAME=BOX[,SIZE]` | Enlarges the districts in a box, as above. It can be repeated. |
 | `--color GROUP=COLOR` | Gives a group a CSS color, as in `--color Farming=gold`. It can be repeated. |
@@ -143,6 +157,7 @@ Each step but the third runs on all cores. The files named are in src/.
 6. Each row is painted as its changes of color, and compressed from those, so the picture is never
    in memory whole (backdrop.stet, paint.stet, deflate.stet, png.stet). With insets, a row is first
    put together from its sheets, and then hatched, outlined and named (page.stet, marks.stet).
+   Before that, large dots are grown from the small ones in a sheet's last few rows (squares.stet).
 
 | On four cores | GeoJSON | `--size` | Dots | Time | Memory |
 |-|-:|-:|-:|-:|-:|
@@ -151,7 +166,8 @@ Each step but the third runs on all cores. The files named are in src/.
 | One full district, whose dots one core chooses | | 60,000 | 3.6 billion | 9 s | 17 MB |
 
 The first two are a made-up state, in degrees to six decimals. Longer decimals, or features in no
-geographic order, take up to about half as much again. To time them:
+geographic order, take up to about half as much again. `--dot-size 4` takes two or three times as
+long. To time them:
 
     bench/make_state.py tmp/dotmap tmp/state
     bench/measure.py tmp/state 5 tmp/dotmap
@@ -159,8 +175,8 @@ geographic order, take up to about half as much again. To time them:
 ## How it's checked
 The proofs cover the middle of the program. They start from the counts as they were read, the
 districts that each inset was found to hold and the land as it was surveyed. They end with the
-planned map, which says whose dot is on each pixel of each sheet. The main claims are at the top of
-dot_map.stet, and the longer reasoning is in src/proofs/.
+planned map, which says whose dot is on each pixel of each sheet, at a dot size of 1. The main
+claims are at the top of dot_map.stet, and the longer reasoning is in src/proofs/.
 
 **Proved,** for any counts and any land, whichever way a district's dots are chosen:
 - A district's dots go in the last inset that holds it, or else on the main map, and its room is
@@ -182,6 +198,9 @@ dot_map.stet, and the longer reasoning is in src/proofs/.
 - Given a row of pixels, the painter for crowded strips adds just the planned dots, each in its
   group's color and on its own district's land. It paints none over another, or where the survey
   found a lake or a park.
+- Given the last few rows of small dots and whose land each pixel is, enlarging takes no dot's own
+  pixel. It colors just the pixels that are in a dot's square and on that dot's land, each as one
+  such dot. Whose land a pixel is comes out as the survey found it.
 - The layout gives each sheet a place of its own size, wholly in the picture and clear of the other
   sheets. With insets, the part above the legend is at most 65,000 pixels tall.
 - Adding hatching, outlines and names to a row of pixels covers no dot, and adds none.
@@ -208,6 +227,8 @@ The build checks that the tile of blue noise has each rank once.
   either way.
 - The painter for all other strips, which are most of a usual map. Tests compare it with the proved
   painter, row by row.
+- That the right rows are given to be enlarged, that a pixel in several squares goes to the nearest
+  dot, and that `--dot-size` changes nothing but the dots.
 - The backdrop under the dots, and turning a painted row into its changes of color.
 - Reading the files' names and numbers, the projection, putting the totals into the legend's words,
   `--table`, and writing the PNG, even as the disk fails.
@@ -217,4 +238,5 @@ The build checks that the tile of blue noise has each rank once.
 
 So that the saved PNG shows the planned dots is tested, and not proved. The scripts in test/ count
 every dot in it: against a separate model on random maps (rules.py, insets.py), and on maps with
-millions of dots, with tens of thousands of districts and of the largest size.
+millions of dots, with tens of thousands of districts and of the largest size. Large dots are
+compared with a model too, pixel by pixel (plain_squares.py).

@@ -1,7 +1,7 @@
 // The picture's colors: first the backdrop's, and then one for each group.
 import colors { Color }
 
-// A dot is a single pixel, and so small a spot shows its color best on a dark ground.
+// A dot may be one pixel, and so small a spot shows its color best on a dark ground.
 pub table Backdrop | color: Color {
   background       | colors.rgb(8, 9, 12)
   land             | colors.rgb(24, 25, 30)
