@@ -173,70 +173,62 @@ long. To time them:
     bench/measure.py tmp/state 5 tmp/dotmap
 
 ## How it's checked
-The proofs cover the middle of the program. They start from the counts as they were read, the
-districts that each inset was found to hold and the land as it was surveyed. They end with the
-planned map, which says whose dot is on each pixel of each sheet, at a dot size of 1. The main
-claims are at the top of dot_map.stet, and the longer reasoning is in src/proofs/.
+The proofs cover the *plan*, which says whose dot is on each pixel at a dot size of 1, and a few steps
+of drawing it. Three things apply to all of them:
+- They take the counts as they were read, and take on trust which pixels are whose usable land, how
+  much room that makes and which districts an inset holds. Finding those is only tested. So it's only
+  tested that the dots keep inside the files' outlines and off their lakes and parks.
+- That the saved PNG, the legend and the table show the plan is only tested.
+- They're about runs that finish. That a run doesn't stop with a panic is only tested.
 
-**Proved,** for any counts and any land, whichever way a district's dots are chosen:
+The main claims are at the top of dot_map.stet, and the longer reasoning is in src/proofs/.
+
+**Proved about the plan,** for any counts and any land:
 - A district's dots go in the last inset that holds it, or else on the main map, and its room is
-  what was measured there.
-- Its land there has exactly its allotted dots, group by group, at one number of people per dot for
-  the whole picture. On any other sheet it has none.
-- If it has any room, those dots are less than a dot from its population, in all and for each group.
-  Otherwise it has none.
+  judged there.
+- Its usable land there has exactly its allotted dots, group by group. Anywhere else it has none.
+- No two dots share a pixel.
+- One number of people per dot serves the whole picture, and it's never below the number asked for.
+  If it's higher, the district that's blamed has some room, but too little at any lower number.
+- If a district has any room, its dots are less than a dot from its population, in all and for each
+  group. Otherwise it has no dots.
 - Every resident is counted once, in their group's total or as not shown. A group's total is exactly
-  its dots times the people per dot, plus what it's still owed. That this is small is only tested.
-- A map that leaves anyone out is drawn only with `--omit-landless`. The district that a refusal
-  names has residents and no measured room.
-- No two pixels of a sheet have the same key, and in every district the groups' ranges of keys are
-  in order and apart. So no two dots are planned for one pixel.
-- The people per dot are never below the number asked for. If they're above it, a district is named
-  that has some measured room, which would be too small at any lower number.
-- Both readers of counts return a whole row for each district, and at most a trillion people in all.
-  So no district has more than that when its dots are shared out.
-- Given a row of pixels, the painter for crowded strips adds just the planned dots, each in its
-  group's color and on its own district's land. It paints none over another, or where the survey
-  found a lake or a park.
-- Given the last few rows of small dots and whose land each pixel is, enlarging takes no dot's own
-  pixel. It colors just the pixels that are in a dot's square and on that dot's land, each as one
-  such dot. Whose land a pixel is comes out as the survey found it.
-- The layout gives each sheet a place of its own size, wholly in the picture and clear of the other
-  sheets. With insets, the part above the legend is at most 65,000 pixels tall.
-- Adding hatching, outlines and names to a row of pixels covers no dot, and adds none.
+  its dots times the people per dot, plus what it's still owed.
+- A map that leaves anyone out is drawn only with `--omit-landless`. If a map is refused for that,
+  the district that's named has residents and no room.
+- The counts have a number for each of their districts and groups, and add up to at most a trillion.
 
-These are about runs that finish. That a run doesn't stop with a panic is only tested.
+**Proved about steps of the drawing,** each by itself:
+- Where dots are crowded, painting a row adds just the planned dots, each in its group's color. Most
+  of a usual map is painted another way, which is only tested against this one.
+- Enlarging the dots takes no dot's own pixel. It colors just the pixels that are in a dot's square
+  and on that dot's land, each in the color of such a dot.
+- Hatching, outlines and names cover no dot, and add none.
+- The main map and each inset get a place of their own size, wholly in the picture and clear of each
+  other. With insets, the part above the legend is at most 65,000 pixels tall.
 
 **Checked on every run,** with a panic if one fails:
-- The survey's strips follow one another, their spans are in order, and each district's are within
-  its recorded bounds. The proofs rely on those.
-- No district is asked for more dots than its measured room.
+- The runs of land that were found are in order, and within the bounds recorded for their districts.
+  The proofs rely on that.
+- No district is asked for more dots than it has room for.
 
 The build checks that the tile of blue noise has each rank once.
 
-**Only tested:**
-- The survey: which pixels are whose usable land, who has an overlap, and how much room that makes.
-  So it's only tested that the lakes and parks which the dots avoid are those in the files, and that
-  a district which raises the people per dot really lacks room. So is that a landless district
-  really has no usable pixel.
-- Which districts a box holds, that an inset is laid out as a map of those alone, and its scale.
-- That insets change no allotment, at the same number and with no landless district.
-- Copying each sheet to its place, where the hatching, outlines and names go, and that just the
-  insets with mistakes are refused.
+**Also only tested:**
+- Reading the files' names and numbers, the projection, and who has an overlap.
 - Which groups get the spare dots, and that on census-like counts a group is owed under two dots
   either way.
-- The painter for all other strips, which are most of a usual map. Tests compare it with the proved
-  painter, row by row.
-- That the right rows are given to be enlarged, that a pixel in several squares goes to the nearest
+- That dots are spread evenly, and that the same input gives the same map, on one core or several.
+- That an inset is laid out as a map of its districts alone, its scale, and that just the insets with
+  mistakes are refused.
+- That insets change no allotment, at the same people per dot and with no landless district.
+- Copying the main map and insets to their places, and where the hatching, outlines and names go.
+- That enlarging is given the right rows of dots, that a pixel in several squares goes to the nearest
   dot, and that `--dot-size` changes nothing but the dots.
-- The backdrop under the dots, and turning a painted row into its changes of color.
-- Reading the files' names and numbers, the projection, putting the totals into the legend's words,
-  `--table`, and writing the PNG, even as the disk fails.
+- The colors, the backdrop under the dots, and writing the PNG, even as the disk fails.
 - That the fast readers, projection and compressor give the same answers as the plain ones, and that
   a valid FeatureCollection is read in pieces, even if it's over 1 GiB.
-- That dots are spread evenly, and that the same input gives the same map, on one core or several.
 
-So that the saved PNG shows the planned dots is tested, and not proved. The scripts in test/ count
-every dot in it: against a separate model on random maps (rules.py, insets.py), and on maps with
-millions of dots, with tens of thousands of districts and of the largest size. Large dots are
-compared with a model too, pixel by pixel (plain_squares.py).
+The scripts in test/ count every dot in the saved PNG: against a separate model on random maps
+(rules.py, insets.py), and on maps with millions of dots, with tens of thousands of districts and of
+the largest size. Large dots are compared with a model too, pixel by pixel (plain_squares.py).
