@@ -266,16 +266,14 @@ fn ring_of(box: Str) -> Text {
   "[[[{west},{south}],[{east},{south}],[{east},{north}],[{west},{north}],[{west},{south}]]]"
 }
 
-// Each is written as an inset is, as NAME=WEST,SOUTH,EAST,NORTH.
+fn polygon_text(rings: Str) -> Text { `{"type":"Polygon","coordinates":` + rings + "}" }
+
+// Each is written as an inset is, as NAME=WEST,SOUTH,EAST,NORTH. NAME= has no geometry.
 fn write_boxes(path: Str, boxes: Str) {
   features = boxes.words().map(word => {
     (name, some(box)) = word.cut('=') else panic("a box has a name")
-    `{"type":"Feature","properties":{"name":"`
-      + name
-      + `"},`
-      + `"geometry":{"type":"Polygon","coordinates":`
-      + ring_of(box)
-      + "}}"
+    geometry: Text = if box.is_empty() { "null" } else { polygon_text(ring_of(box)) }
+    `{"type":"Feature","properties":{"name":"` + name + `"},"geometry":` + geometry + "}"
   })
 
   write_file(path, `{"type":"FeatureCollection","features":[` + features.join(",") + "]}")
@@ -307,7 +305,7 @@ test "an inset gives its districts room, and the legend ends with a line for it"
   })
 }
 
-test "remainders are carried in the order of all the rows, in and out of insets" with scenarios {
+test "remainders are carried through all the districts, in and out of insets" with scenarios {
   with_tool(() => {
     table = "name,X,Y\na,70,30\nc,3070,30\nb,70,30\nd,70,30\ne,70,30\n"
     expect run_on_five(table, "{city} --table") == printed([
@@ -330,7 +328,7 @@ test "a district that lacks room in an inset raises the number for the whole pic
       "Raised from 100 because district c lacks room in inset Port Ann.",
       "X: 21,800 people, 185 dots",
       "Y: 10,800 people, 92 dots",
-      "Inset Port Ann: 267 dots in 2 districts, at 8.0 times the scale.",
+      "Inset Port Ann: 268 dots in 2 districts, at 8.0 times the scale.",
       "Inset East: 2 dots in 1 district, at 4.0 times the scale.",
     ])
 
@@ -435,6 +433,49 @@ test "an inset's name can't add a line to the legend, or a column to the table" 
     options = "--size 16 --inset 'A,\nB=8,6,13,8'"
     expect run_on_five(five_rows, options).stdout.lines().size == 4
     expect run_on_five(five_rows, "{options} --table").stdout.contains(",\"A,\nB\"\n")
+  })
+}
+
+const table_options = "districts counts -o map.png --planar --size 16 --table"
+
+test "rural districts whose rows are among a city's don't get its spare dots" with scenarios {
+  with_tool(() => {
+    rural = "r1=0,4,4,8 r2=4,4,8,8 r3=0,0,4,4 r4=4,0,8,4"
+    write_boxes("districts", "{rural} u1=8,4,12,8 u2=12,4,16,8 u3=8,0,12,4 u4=12,0,16,4")
+    rows = [1, 2, 3, 4].map(number => "u{number},151,251,351,445\nr{number},1,1,1,1\n")
+    write_file("counts", "name,W,X,Y,Z\n" + rows.join(""))
+    expect run_command(table_options) == printed([
+      "district,people,usable pixels,people per dot,W dots,X dots,Y dots,Z dots",
+      "u1,1198,16,100,2,3,3,4",
+      "r1,4,16,100,0,0,0,0",
+      "u2,1198,16,100,1,2,4,5",
+      "r2,4,16,100,0,0,0,0",
+      "u3,1198,16,100,2,3,3,4",
+      "r3,4,16,100,0,0,0,0",
+      "u4,1198,16,100,1,2,4,5",
+      "r4,4,16,100,0,0,0,0",
+    ])
+  })
+}
+
+// a and b have the same corner, f's is that of its second part, and h has none.
+test "remainders are carried in order of place, and the table goes by row" with scenarios {
+  with_tool(() => {
+    western = "b=0,0,6,8 a=0,6,2,8 c=6,0,10,3 d=6,3,10,8"
+    write_boxes("districts", "{western} e=10,0,13,4 f=13,0,16,5 g=10,4,13,8 f=13,5,16,8 h=")
+    rows = "g,80,30 b,160,80 h,0,0 e,180,70 c,130,20 a,80,20 f,170,60 d,10,10"
+    write_file("counts", "name,X,Y\n" + rows.replace(" ", "\n"))
+    expect run_command(table_options) == printed([
+      "district,people,usable pixels,people per dot,X dots,Y dots",
+      "g,110,12,100,1,1",
+      "b,240,44,100,1,1",
+      "h,0,0,100,0,0",
+      "e,250,12,100,1,1",
+      "c,150,12,100,1,0",
+      "a,100,4,100,1,0",
+      "f,230,24,100,2,0",
+      "d,20,20,100,1,0",
+    ])
   })
 }
 
