@@ -12,6 +12,7 @@ import struct
 import subprocess
 import zlib
 
+from plain_allotment import shares_of
 from plain_squares import squares_on
 
 BORDER, LAKE, PARK, FIRST_GROUP = 2, 3, 4, 6  # Places in the palette.
@@ -95,21 +96,6 @@ def counted(number, one, many):
     return f"{number:,} {one if number == 1 else many}"
 
 
-def shares_of(residents, per_dot):
-    """Yields each district's dots, by group."""
-    owed = collections.Counter()
-    for groups in residents:
-        shares = [people // per_dot for people in groups]
-        left_over = {at: people % per_dot for at, people in enumerate(groups) if people % per_dot}
-        owed.update(left_over)
-        for group in sorted(left_over, key=lambda at: (-owed[at], at)):
-            short = sum(groups) - sum(shares) * per_dot
-            if short >= per_dot or (short > 0 and owed[group] >= per_dot / 2):
-                shares[group] += 1
-                owed[group] -= per_dot
-        yield shares
-
-
 def check_map(seed):
     """Returns whether the people per dot rose, and whether any district was landless."""
     generator = random.Random(seed)
@@ -172,7 +158,9 @@ def check_map(seed):
     if (size - 1, size - 1) not in lakes | parks:
         assert (BORDER in colors.values()) == has_borders, seed
 
-    shares = list(shares_of(residents, per_dot))
+    names = [f"d{number}" for number in range(len(districts))]
+    corners = {name: [(box[0], -box[1]) for box in boxes] for name, boxes in zip(names, districts)}
+    shares = list(shares_of(dict(zip(names, residents)), corners, per_dot).values())
     for district, land in lands.items():
         shown = collections.Counter(colors[pixel] for pixel in land)
         assert [shown[FIRST_GROUP + group] for group in range(groups)] == shares[district], seed

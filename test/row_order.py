@@ -1,0 +1,102 @@
+#!/usr/bin/env python3
+"""Checks that the allotment goes by where the districts are, however their rows are ordered."""
+import csv
+import json
+import os
+import random
+import subprocess
+
+from plain_allotment import shares_of
+
+MAPS = 200
+
+# By code points, these aren't in the order of numbers, of letters or of UTF-16.
+NAMES = [a + b for a in ["9", "10", "Z", "a", "é", "\uff21", "\U0001d400"] for b in ["", *"0Bab"]]
+
+
+def square(west, south, side):
+    return [[west, south], [west + side, south], [west + side, south + side], [west, south + side]]
+
+
+def save_districts(generator, rings):
+    features = []
+    for name, parts in rings.items():
+        for geometry in [{"type": "Polygon", "coordinates": [ring]} for ring in parts] or [None]:
+            features.append({"type": "Feature", "id": name, "geometry": geometry})
+    generator.shuffle(features)
+    with open("districts", "w") as file:
+        file.write(json.dumps({"type": "FeatureCollection", "features": features}))
+
+
+def allot(generator, residents, options):
+    """Shuffles the rows. Returns each district's dots, and the districts that have no room."""
+    names = generator.sample(list(residents), len(residents))
+    with open("counts", "w", encoding="utf-8", newline="") as file:
+        csv.writer(file).writerows([["id", *"WXYZ"]] + [[name] + residents[name] for name in names])
+    command = [os.environ["PROGRAM"]] + f"districts counts -o map.png --table {options}".split()
+    table = list(csv.reader(subprocess.check_output(command, encoding="utf-8").splitlines()[1:]))
+    assert [(line[0], line[3]) for line in table] == [(name, "100") for name in names]
+    shares = {line[0]: [int(cell) for cell in line[4:8]] for line in table}
+    return shares, {line[0] for line in table if line[2] == "0"}
+
+
+def expected_shares(residents, rings, omitted):
+    shown = {name: [0] * 4 if name in omitted else people for name, people in residents.items()}
+    return shares_of(shown, {name: sum(parts, []) for name, parts in rings.items()}, 100)
+
+
+def random_rings(generator, longitudes):
+    """Many corners tie, some at 0 and -0. A district may have no part, or several."""
+    def part():
+        side = generator.choice([1, 2, 3])
+        west, north = generator.choice(longitudes), generator.choice([-2, -0.0, 0, 1.0000001, 4])
+        return [[west, north], [west + side, north], [west + side, north - side]]
+
+    names = generator.sample(NAMES, generator.randint(1, len(NAMES)))
+    rings = {name: [part() for _ in range(generator.choice([0, 1, 1, 1, 2]))] for name in names}
+    rings[names[0]].append(part())
+    return rings
+
+
+def check_small_map(seed):
+    generator = random.Random(seed)
+    longitudes = generator.choice([[-3, -0.0, 0, 0.5, 2, 5], [172, 175, 177, -180, -177, -174]])
+    rings = random_rings(generator, longitudes)
+    save_districts(generator, rings)
+    residents = {
+        name: [generator.choice([0, generator.randint(0, 150)]) for _ in "WXYZ"] for name in rings
+    }
+    options = "--size 300 --omit-landless" + " --planar" * (seed % 4 == 0)
+    options += " --inset All=-180,-90,180,90,600" * (seed % 3 == 0)
+    for _ in range(2):
+        shares, omitted = allot(generator, residents, options)
+        assert shares == expected_shares(residents, rings, omitted), seed
+
+
+def check_town_and_country(seed, most_rural):
+    """10,000 districts of a few people are west of as many large ones."""
+    generator = random.Random(seed)
+    rings, residents = {}, {}
+    for x in range(200):
+        for y in range(100):
+            name = f"{x} {y}"
+            rings[name] = [square(x, y, 1)]
+            people = generator.randint(1, most_rural) if x < 100 else generator.randint(200, 1000)
+            groups = generator.choices(range(4), [12, 6, 4, 3], k=min(people, 20))
+            residents[name] = [groups.count(group) * people // len(groups) for group in range(4)]
+    save_districts(generator, rings)
+    shares, _ = allot(generator, residents, "--planar --size 1000")
+
+    # Whatever the rule is, a region's dots have to stand for its people.
+    rural = [f"{x} {y}" for x in range(100) for y in range(100)]
+    for group in range(4):
+        people, dots = (sum(table[name][group] for name in rural) for table in (residents, shares))
+        assert abs(dots * 100 - people) < 200, f"{dots} rural dots for {people} people"
+    assert shares == allot(generator, residents, "--planar --size 1000")[0]
+    assert shares == expected_shares(residents, rings, set())
+
+
+check_town_and_country(1, 5)
+check_town_and_country(2, 19)
+for seed in range(MAPS):
+    check_small_map(seed)
