@@ -26,10 +26,12 @@
     allotment.
 11. `--dot-size` moves no dot, and changes nothing in the legend, the table or the picture's layout.
     At any size, a dot has the pixel that it has at size 1, which is its square's top left.
+12. At the same number of people per dot, with no landless district, the order of the rows changes
+    no district's allotment.
 
 ## Other rules
 - A pixel is in a polygon if its center is. A ring inside another is a hole, whichever way it winds.
-- Reordering the rows or columns of the counts can move spare dots.
+- Reordering the columns of the counts can move spare dots.
 - A raised number of people per dot is the least whole number that fits, and isn't made round.
 - The owner decided that the district that covers fewer pixels has an overlap. Of two of the same
   size, the one in the earlier row has it. A lake is drawn over a park.

@@ -29,7 +29,7 @@ out, and the legend gains a line:
     Not shown: 5,049 people in 2 districts with no usable pixel.
 
 A district's dots are its population rounded up or down. So that small groups don't vanish,
-remainders are carried from district to district, in the order of the rows:
+remainders are carried from district to district, in order of place:
 - Each group starts out owed nothing. In each district it gets its whole dots, and its people left
   over are added to what it's owed. An omitted district adds nothing.
 - The groups with people left over there take one turn each, most owed first, and in a tie the
@@ -37,6 +37,16 @@ remainders are carried from district to district, in the order of the rows:
 - A group gets a spare dot if the district's dots so far fall short of its population by a whole dot
   or more, or if they fall short at all and the group is owed half a dot or more.
 - A spare dot takes one dot's people off what its group is owed, even below zero.
+
+The order of place keeps a remainder near where it arose, however the rows are sorted:
+- A district's *corner* is the furthest west and the furthest north of all its positions, as the file
+  writes them. Every district with a position is in the order, even an empty or omitted one.
+- The corners are sorted from west to east, and the list is halved. The first half has any odd one,
+  and comes first. Each half is sorted from north to south and halved likewise, then each quarter
+  from west to east, and so on, down to single districts.
+- A tie goes by the other direction, and then by the names' code points.
+
+The table, overlaps and the district that a message names go by row.
 
 ## Larger dots
 Single pixels are hard to see in print. `--dot-size N` draws each dot as a square of N pixels on a
@@ -75,8 +85,8 @@ map's scale, the same land has four times the area.
 - A district's dots go in the last inset that holds it, or else on the main map. Anywhere else it
   keeps its land, which is hatched and has no dots.
 - A district's room is judged only where its dots go, and the messages about room name its inset.
-  One number of people per dot serves the whole picture, and remainders are still carried in the
-  order of all the rows.
+  One number of people per dot serves the whole picture, and remainders are carried through all the
+  districts in one order.
 - `--table` gains a last column, `inset`, which is blank for the main map.
 
 The picture is laid out like this:
@@ -145,8 +155,8 @@ Each step but the third runs on all cores. The files named are in src/.
    (atlas.stet, scan.stet). A sweep of each row takes out the masks and gives each pixel to at most
    one district (survey.stet, sweep.stet). Only the resulting spans are kept (land.stet). The main
    map and each inset are separate *sheets*, and a district's dots go on one of them (roster.stet).
-3. The districts' room sets the people per dot. One core then goes down the rows, and allots each
-   group's dots (allotment.stet, ledger.stet).
+3. The districts' room sets the people per dot. One core then goes through them in order of place,
+   and allots each group's dots (order.stet, allotment.stet, ledger.stet).
 4. A repeating tile of blue noise gives every pixel of the map its own key, such that the lowest
    keys of a region are spread evenly over it (ranking.stet, blue_noise.stet). The tile repeats, so
    evenness is promised only on land that's wider than the gaps between its dots.
@@ -216,6 +226,7 @@ The build checks that the tile of blue noise has each rank once.
 
 **Also only tested:**
 - Reading the files' names and numbers, the projection, and who has an overlap.
+- The order of place, and that the order of the rows changes no allotment.
 - Which groups get the spare dots, and that on census-like counts a group is owed under two dots
   either way.
 - That dots are spread evenly, and that the same input gives the same map, on one core or several.

@@ -2,6 +2,7 @@
 // points are only projected as it's scanned, so they're never all in memory in that form.
 import parallel
 import cpu/simd512
+import ./geojson { Position }
 import ./insets { Inset, Mistake, Request }
 import ./land { Land }
 import ./projection { Bounds, MapSize, Projection, Role, Units }
@@ -58,6 +59,19 @@ pub fn Atlas.new(
 }
 
 pub fn Atlas.frame(self) -> Frame { @charts[0].view.frame }
+
+// Returns the furthest west and north of each district's positions, as the file writes them.
+pub fn Atlas.corners(self) -> List<Position?> {
+  whole = @charts[0]
+  parallel.filled_by(whole.districts, district => {
+    var bounds: Bounds? = none
+    for part in whole.placements_of(district) {
+      bounds = @bounds_of(part).joined(bounds else @bounds_of(part))
+    }
+
+    bounds.map(all => Position { x: all.low.x, y: all.high.y })
+  })
+}
 
 // Lays out the districts that the box holds, as a map of those alone would.
 pub fn Atlas.add_inset(edit self, request: Request) -> Inset {

@@ -25,6 +25,11 @@ pub type Counts {
 pub fn Counts.size(self) -> Size { @districts.size() }
 pub fn Counts.name(self, district: Size) -> Text { @districts.at(district).utf8_lossy() }
 
+// Compares code points, which UTF-8's bytes are in the order of.
+pub fn Counts.is_named_before(self, a: Size, b: Size) -> Bool {
+  @districts.at(a) < @districts.at(b)
+}
+
 // It's faster if the answer is `guess`.
 pub fn Counts.find(self, name: [u8], guess: Size = 0) -> Size? {
   if guess < @size() and @districts.at(guess) == name { return guess }

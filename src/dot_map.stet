@@ -7,6 +7,7 @@ import ./counts { Counts }
 import ./dots { Dots }
 import ./land { Land }
 import ./ledger { Ledger, Quota }
+import ./order { Order }
 import ./ranking { Ranking, keys_name_pixels }
 import ./roster { Home, Roster }
 import ./sieve { Sieve }
@@ -26,8 +27,8 @@ pub type DotMap {
   pub readonly scale: Scale,
   pub readonly landless: Landless?,  // These districts are left out.
 }
-  claim @room.size == @counts.size() == @ledger.districts == @roster.homes.size
-  claim @ledger.groups == @counts.groups.size and @sheets.size == @roster.sheets()
+  claim @room.size == @counts.size() == @ledger.tally.districts == @roster.homes.size
+  claim @ledger.tally.groups == @counts.groups.size and @sheets.size == @roster.sheets()
   claim every number, sheet in @sheets { sheet.land.room.size == @roster.districts_on(number) }
 
   // A district's room is judged only where its dots go.
@@ -42,10 +43,11 @@ pub type DotMap {
   }
 
   // Those are less than a dot from its population, in all and for each group.
-  claim @ledger.people_per_dot == @scale.people_per_dot and @ledger.accounts_for(@counts, @room)
+  claim @ledger.tally.people_per_dot == @scale.people_per_dot
+    and @ledger.accounts_for(@counts, @room)
 
   // Every resident is counted once, in a group's total or as not shown.
-  claim @ledger.people.sum() + (@landless?.people else 0)
+  claim @ledger.tally.people.sum() + (@landless?.people else 0)
     == range_list(0, @counts.size()).sum(district => @counts.row(district).sum())
 
   // A map is said to have landless districts only if it does.
@@ -172,11 +174,13 @@ proof fn shown_or_not(counts: Counts, room: [u32], demands: [Demand]) {
 pub fn plan(
   take lands: List<Land>,
   take roster: Roster,
+  take order: Order,
   take counts: Counts,
   requested: PeoplePerDot,
   sieve: Sieve,
 ) -> DotMap {
   require roster.homes.size == counts.size(), lands.size == roster.sheets()
+  require order.rows.size == counts.size()
   require every number, land in lands { land.room.size == roster.districts_on(number) }
   claim every number, land in old lands { identical(result.sheets[number].land, land) }
   claim identical(result.roster, old roster) and identical(result.counts, old counts)
@@ -186,7 +190,7 @@ pub fn plan(
   demands = demands_of(room, counts)
   scale = allotment.choose_scale(demands, requested)
   landless = allotment.find_landless(demands)
-  allotted = ledger.allot(counts, room, scale.people_per_dot)
+  allotted = ledger.allot(counts, room, order, scale.people_per_dot)
   sheets = fill_sheets(lands, allotted, roster, sieve)
   proof shown_or_not(counts, room, demands)
   DotMap {
@@ -215,7 +219,7 @@ fn fill_sheets(
   roster: Roster,
   sieve: Sieve,
 ) -> List<Sheet> {
-  require roster.homes.size == ledger.districts, lands.size == roster.sheets()
+  require roster.homes.size == ledger.tally.districts, lands.size == roster.sheets()
   claim result.size == (old lands).size
   claim every number, sheet in result {
     identical(sheet.land, (old lands)[number])

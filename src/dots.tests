@@ -3,12 +3,13 @@ import ./counts
 import ./ledger { Ledger }
 import ./outlines { Outlines }
 import ./plain { rectangle }
+import ./plain_allotment { by_row }
 import ./ranking { Ranking }
 import ./roster { Roster }
 import ./scan { Frame }
 
 fn choose_all(sieve: Sieve, surveyed: Land, ledger: Ledger) -> Dots {
-  roster = Roster(ledger.districts)
+  roster = Roster(ledger.tally.districts)
   choose(sieve, surveyed, Quota { ledger, roster, sheet: 0 })
 }
 
@@ -29,9 +30,10 @@ test "sparse, thin, crowded and full districts get the bands that a visit to eve
     }))
 
     rows = List.filled_by(4, at => "\n{at}," + shares[at].map(share => "{share}").join(","))
-    allotted = ledger.allot(counts.read("id,a,b,c,d,e" + rows.join("")), surveyed.room, 1)
+    allotted =
+      ledger.allot(counts.read("id,a,b,c,d,e" + rows.join("")), surveyed.room, by_row(4), 1)
     dots = choose_all(sieve, surveyed, allotted)
-    expect allotted.dots == List.filled_by(5, group => shares.sum(row => Int(row[group])))
+    expect allotted.tally.dots == List.filled_by(5, group => shares.sum(row => Int(row[group])))
     for district, row in shares {
       bands = scatter.choose_bands(sieve.ranking, surveyed.usable(district), row)
       expect dots.ranks[district] == (bands.last().map(band => (band.last >> 16) + 1) else 0)
@@ -53,7 +55,7 @@ test "every district of a batch gets its own dots" {
   dots = choose_all(
     sieve,
     surveyed,
-    ledger.allot(counts.read("id,a,b" + rows.join("")), surveyed.room, 1),
+    ledger.allot(counts.read("id,a,b" + rows.join("")), surveyed.room, by_row(200), 1),
   )
   var found = List<Dot>()
   dots.list_strip(sieve.ranking, surveyed.strips[0], 0, edit found)

@@ -1,13 +1,14 @@
-// Allots every district its dots, in the order of the rows. What a group is still owed is carried
-// from each district to the next, so that rounding can't wear a small group away.
+// Allots every district its dots, in order of place. What a group is still owed is carried from
+// each district to the next, so that rounding can't wear a small group away.
 import ./allotment { People, PeoplePerDot, are_close, max_people }
 import ./counts { Counts }
+import ./order { Order }
 import ./packed { Numbers }
 import ./roster { Roster }
 
-// `people`, `dots` and `owed` have a total for each group. `cells` has each district's dots in
-// turn.
-pub type Ledger {
+// `people`, `dots` and `owed` have a total for each group. `cells` has the dots of each district
+// that has had its turn, in that order.
+pub type Tally {
   pub readonly people_per_dot: PeoplePerDot,
   pub readonly districts: Size = 0,
   pub readonly groups: Size,
@@ -21,27 +22,41 @@ pub type Ledger {
   // A group's people are exactly its dots times the people per dot, plus what it's still owed.
   claim every group, people in @people { people == @dots[group] * @people_per_dot + @owed[group] }
 
-  // A group's dots are those that it has in the districts.
   claim every group, dots in @dots {
-    dots == range_list(0, @districts).sum(district => @row(district).get(group) else 0)
+    dots == range_list(0, @districts).sum(turn => @entry(turn).get(group) else 0)
+  }
+
+pub spec fn Tally.entry(self, turn: Int) -> [Int] {
+  if 0 <= turn < @districts { @cells.list().chunk(turn, @groups) } else { [] }
+}
+
+// A finished tally, in which the districts go by their rows.
+pub type Ledger { pub readonly tally: Tally, order: Order }
+  claim @tally.districts == @order.rows.size
+
+  // A group's dots are those that it has in the districts.
+  claim every group, dots in @tally.dots {
+    dots == range_list(0, @tally.districts).sum(district => @row(district).get(group) else 0)
   }
 
 pub spec fn Ledger.row(self, district: Int) -> [Int] {
-  if 0 <= district < @districts { @cells.list().chunk(district, @groups) } else { [] }
+  turn = @order.turns.get(district) else return []
+  @tally.entry(turn)
 }
 
 // A district's dots, by group.
 pub inline fn Ledger.shares(self, district: Size) -> List<Size> {
-  require district < @districts
+  require district < @tally.districts
   claim never panics
-  claim result.size == @groups and result == @row(district)
+  claim result.size == @tally.groups and result == @row(district)
 
-  List.filled_by(@groups, group => Size(@cells.at(district * @groups + group)))
+  first = Int(@order.turns[district]) * @tally.groups
+  List.filled_by(@tally.groups, group => Size(@tally.cells.at(first + group)))
 }
 
 // The dots that go on one sheet, by its own numbers for the districts.
 pub data Quota { ledger: read Ledger, roster: read Roster, sheet: Size }
-  where sheet < roster.sheets(), roster.homes.size == ledger.districts
+  where sheet < roster.sheets(), roster.homes.size == ledger.tally.districts
 
 pub fn Quota.districts(self) -> Size { @roster.districts_on(@sheet) }
 
@@ -49,9 +64,9 @@ pub fn Quota.districts(self) -> Size { @roster.districts_on(@sheet) }
 pub inline fn Quota.shares(self, district: Size) -> List<Size> {
   require district < @districts()
   claim never panics
-  claim result.size == @ledger.groups
+  claim result.size == @ledger.tally.groups
 
-  row = @roster.row_at_home(@sheet, district) else return List.filled(@ledger.groups, 0)
+  row = @roster.row_at_home(@sheet, district) else return List.filled(@ledger.tally.groups, 0)
   @ledger.shares(row)
 }
 
@@ -64,49 +79,54 @@ pub spec fn shown(counts: Counts, room: [u32], district: Int) -> [Int] {
 // Whether each district's dots are close to the residents that it shows, and the groups' totals
 // count each of those once.
 pub spec fn Ledger.accounts_for(self, counts: Counts, room: [u32]) -> Bool {
-  all = range_list(0, @districts)
-  (every district in 0..@districts {
-    are_close(@row(district), shown(counts, room, district), @people_per_dot)
-  })
-    and @people.sum() == all.sum(district => shown(counts, room, district).sum())
+  all = range_list(0, @tally.districts)
+  (every district in 0..@tally.districts {
+    are_close(@row(district), shown(counts, room, district), @tally.people_per_dot)
+  }) and @tally.counts_once(counts, room, all)
+}
+
+pub spec fn Tally.counts_once(self, counts: Counts, room: [u32], rows: [Int]) -> Bool {
+  @people.sum() == rows.sum(district => shown(counts, room, district).sum())
     and every group, people in @people {
-      people == all.sum(district => shown(counts, room, district).get(group) else 0)
+      people == rows.sum(district => shown(counts, room, district).get(group) else 0)
     }
 }
 
 // `room` has each district's usable pixels. One that has none is taken to have nobody in it.
-pub fn allot(counts: Counts, room: [u32], people_per_dot: PeoplePerDot) -> Ledger {
-  require room.size == counts.size()
-  claim result.districts == counts.size() and result.groups == counts.groups.size
-  claim result.people_per_dot == people_per_dot and result.accounts_for(counts, room)
+pub fn allot(
+  counts: Counts,
+  room: [u32],
+  take order: Order,
+  people_per_dot: PeoplePerDot,
+) -> Ledger {
+  require room.size == counts.size(), order.rows.size == counts.size()
+  claim result.tally.districts == counts.size() and result.tally.groups == counts.groups.size
+  claim result.tally.people_per_dot == people_per_dot and result.accounts_for(counts, room)
 
   zeros = List.filled(counts.groups.size, 0)
-  var ledger = Ledger {
-    people_per_dot,
-    groups: zeros.size,
-    people: zeros,
-    dots: zeros,
-    owed: zeros,
-  }
-
-  for district, pixels in room {
-    invariant ledger.districts == district and ledger.groups == counts.groups.size
-    invariant ledger.people_per_dot == people_per_dot and ledger.accounts_for(counts, room)
+  var tally = Tally { people_per_dot, groups: zeros.size, people: zeros, dots: zeros, owed: zeros }
+  for turn, district in order.rows {
+    invariant tally.districts == turn and tally.groups == counts.groups.size
+    invariant tally.people_per_dot == people_per_dot
+    invariant tally.counts_once(counts, room, order.rows[..turn])
+    invariant every earlier in 0..turn {
+      are_close(tally.entry(earlier), shown(counts, room, order.rows[earlier]), people_per_dot)
+    }
 
     var residents = counts.residents(district)
-    if pixels == 0 { residents.fill(0) }
+    if room[district] == 0 { residents.fill(0) }
     prove residents == shown(counts, room, district)
-    ledger.add(residents)
+    tally.add(residents)
   }
 
-  ledger
+  Ledger { tally, order }
 }
 
-fn Ledger.add(edit self, residents: [People]) {
+fn Tally.add(edit self, residents: [People]) {
   proved require residents.sum() <= max_people
   claim @districts == old @districts + 1
-    and are_close(@row(old @districts), residents, @people_per_dot)
-  claim every district in 0..old @districts { @row(district) == (old self).row(district) }
+    and are_close(@entry(old @districts), residents, @people_per_dot)
+  claim every turn in 0..old @districts { @entry(turn) == (old self).entry(turn) }
   claim residents.size == @groups and @people.sum() == (old @people).sum() + residents.sum()
   claim every group, people in residents { @people[group] == (old @people)[group] + people }
 
@@ -125,18 +145,18 @@ fn Ledger.add(edit self, residents: [People]) {
   }
 
   @districts += 1
-  prove @row(old @districts) == shares
-  prove every district in 0..old @districts { @row(district) == (old self).row(district) }
+  prove @entry(old @districts) == shares
+  prove every turn in 0..old @districts { @entry(turn) == (old self).entry(turn) }
 
-  // The earlier rows are unchanged, so they still add up to the old totals.
+  // The earlier entries are unchanged, so they still add up to the old totals.
   spec earlier = range_list(0, old @districts)
   prove every group, dots in old @dots {
-    dots == earlier.sum(district => @row(district).get(group) else 0)
+    dots == earlier.sum(turn => @entry(turn).get(group) else 0)
   } by {
     sum_same(
       earlier,
-      district => @row(district).get(group) else 0,
-      district => (old self).row(district).get(group) else 0,
+      turn => @entry(turn).get(group) else 0,
+      turn => (old self).entry(turn).get(group) else 0,
     )
   }
 }

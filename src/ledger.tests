@@ -1,19 +1,19 @@
 import random
-import ./plain_allotment { plain_shares }
+import ./plain_allotment { by_row, plain_shares }
 
 test "the groups' totals count every district" {
   rows = List.filled_by(200, at => "\n{at},{at % 4 * 10},10")
-  allotted = allot(counts.read("id,a,b" + rows.join("")), List.filled(200, 4), 10)
-  expect allotted.people == [3000, 2000] and allotted.dots == [300, 200]
+  allotted = allot(counts.read("id,a,b" + rows.join("")), List.filled(200, 4), by_row(200), 10)
+  expect allotted.tally.people == [3000, 2000] and allotted.tally.dots == [300, 200]
 }
 
-fn allot_rows(rows: [List<Int>], per_dot: PeoplePerDot) -> Ledger {
+fn allot_rows(rows: [List<Int>], order: Order, per_dot: PeoplePerDot) -> Ledger {
   var text = "id" + List.filled_by(rows[0].size, group => ",g{group}").join("")
   for district, row in rows {
     text.add("\n{district}" + row.map(people => ",{people}").join(""))
   }
 
-  allot(counts.read(text), List.filled(rows.size, u32.max_value()), per_dot)
+  allot(counts.read(text), List.filled(rows.size, u32.max_value()), order, per_dot)
 }
 
 // Districts from blocks to tracts, with common and rare groups, each of which is often absent.
@@ -31,7 +31,7 @@ test "on census-like counts, each group's total is off by less than two dots" {
     var rng = random.new(seed)
     rows = census(edit rng, [1, 30, 1000, 10_000][seed % 4])
     per_dot = [5, 100, 1000][seed % 3]
-    for group, dots in allot_rows(rows, per_dot).dots {
+    for group, dots in allot_rows(rows, by_row(rows.size), per_dot).tally.dots {
       expect (rows.sum(row => row[group]) - dots * per_dot).abs() < 2 * per_dot
     }
   }
@@ -43,7 +43,11 @@ test "with few groups or many, and with many ties, the dots are those of the pla
     (groups, per_dot) = ([1, 2, 6, 40, 250][seed % 5], [1, 2, 3, 7, 100, 99_999][seed % 6])
     most = rng.between(1, 3 * per_dot)
     rows = List.filled_by(12, _ => List.filled_by(groups, _ => rng.between(0, most)))
-    allotted = allot_rows(rows, per_dot)
-    for district, dots in plain_shares(rows, per_dot) { expect allotted.shares(district) == dots }
+    var shuffled = by_row(12).rows
+    rng.shuffle(edit shuffled)
+    allotted = allot_rows(rows, Order(shuffled), per_dot)
+    for turn, dots in plain_shares(shuffled.map(row => rows[row]), per_dot) {
+      expect allotted.shares(shuffled[turn]) == dots
+    }
   }
 }

@@ -23,8 +23,8 @@ pub fn lines(map: DotMap) -> List<Line> {
   }
 
   for group, name in map.counts.groups {
-    people = map.ledger.people[group]
-    dots = map.ledger.dots[group]
+    people = map.ledger.tally.people[group]
+    dots = map.ledger.tally.dots[group]
     all.push(Line { text: "{name}: {people_text(people)}, {dots.with_noun("dot")}", group })
   }
 

@@ -14,6 +14,7 @@ import ./dot_map { DotMap }
 import ./insets { Mistake, Request }
 import ./legend
 import ./names { Names }
+import ./order
 import ./page { Page }
 import ./paint
 import ./palette
@@ -218,7 +219,15 @@ fn run(options: Options) {
 
   add_masks(options.lakes, :lake, edit placed)
   add_masks(options.parks, :park, edit placed)
-  map = dot_map.plan(placed.survey(), roster, table, options.people_per_dot, Sieve(Ranking()))
+  by_place = order.by_place(placed.corners(), table)
+  map = dot_map.plan(
+    placed.survey(),
+    roster,
+    by_place,
+    table,
+    options.people_per_dot,
+    Sieve(Ranking()),
+  )
   if not options.omit_landless { refuse_landless(map) }
 
   style = paint.Style {

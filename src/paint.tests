@@ -6,7 +6,7 @@ import ./insets { Inset }
 import ./land { Cover, Land }
 import ./outlines { Outlines, inset_of }
 import ./plain { Corner, World, cover_at, pixels_of, pixels_where, rectangle, runs_of, small_frame }
-import ./plain_allotment { plain_shares }
+import ./plain_allotment { by_row, plain_shares }
 import ./roster { Roster }
 import ./scan { Frame, Point, Polygon }
 import ./scatter
@@ -19,7 +19,7 @@ fn counts_of(districts: [List<Int>]) -> Counts {
 }
 
 fn plan_alone(surveyed: Land, people: Counts, requested: PeoplePerDot, sieve: Sieve) -> DotMap {
-  dot_map.plan([surveyed], Roster(people.size()), people, requested, sieve)
+  dot_map.plan([surveyed], Roster(people.size()), by_row(people.size()), people, requested, sieve)
 }
 
 // Paints each row both from a list of dots and pixel by pixel, which have to agree.
@@ -370,7 +370,8 @@ test "a district's room is judged where its dots go, and it has dots nowhere els
 
     residents = List.filled_by(3, _ => List.filled_by(3, _ => rng.below(3) * rng.below(40)))
     roster = Roster(3, held.map(rows => inset_of("", rows)))
-    map = dot_map.plan(sheets.map(each => each.survey()), roster, counts_of(residents), 5, sieve)
+    surveyed = sheets.map(each => each.survey())
+    map = dot_map.plan(surveyed, roster, by_row(3), counts_of(residents), 5, sieve)
 
     people =
       List.filled_by(3, at => if lands[at].is_empty() { List.filled(3, 0) } else { residents[at] })
@@ -405,6 +406,7 @@ test "an inset has its district's dots, and the main map has that land hatched a
   map = dot_map.plan(
     [whole.survey(), town.survey()],
     Roster(2, [inset]),
+    by_row(2),
     people,
     1,
     Sieve(Ranking()),

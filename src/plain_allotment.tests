@@ -1,6 +1,10 @@
 // Allots dots slowly, by the words of README.md, for the tests to compare with.
+import ./order { Order }
 
-// Returns each district's dots, by group.
+// For districts whose rows are already in order of place.
+pub fn by_row(rows: Size) -> Order { Order(List.filled_by(rows, row => row)) }
+
+// Returns each district's dots, by group. The rows are in order of place.
 pub fn plain_shares(rows: [List<Int>], per_dot: Int) -> List<List<Int>> {
   var owed = List.filled(rows[0].size, 0)
   rows.map(row => {

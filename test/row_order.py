@@ -29,20 +29,20 @@ def save_districts(generator, rings):
 
 
 def allot(generator, residents, options):
-    """Shuffles the rows. Returns each district's dots, and the districts that have no room."""
+    """Shuffles the rows. Returns the districts' dots, those with no room and the people per dot."""
     names = generator.sample(list(residents), len(residents))
     with open("counts", "w", encoding="utf-8", newline="") as file:
         csv.writer(file).writerows([["id", *"WXYZ"]] + [[name] + residents[name] for name in names])
     command = [os.environ["PROGRAM"]] + f"districts counts -o map.png --table {options}".split()
     table = list(csv.reader(subprocess.check_output(command, encoding="utf-8").splitlines()[1:]))
-    assert [(line[0], line[3]) for line in table] == [(name, "100") for name in names]
+    assert [line[0] for line in table] == names
     shares = {line[0]: [int(cell) for cell in line[4:8]] for line in table}
-    return shares, {line[0] for line in table if line[2] == "0"}
+    return shares, {line[0] for line in table if line[2] == "0"}, int(table[0][3])
 
 
-def expected_shares(residents, rings, omitted):
+def expected_shares(residents, rings, omitted, per_dot):
     shown = {name: [0] * 4 if name in omitted else people for name, people in residents.items()}
-    return shares_of(shown, {name: sum(parts, []) for name, parts in rings.items()}, 100)
+    return shares_of(shown, {name: sum(parts, []) for name, parts in rings.items()}, per_dot)
 
 
 def random_rings(generator, longitudes):
@@ -69,8 +69,8 @@ def check_small_map(seed):
     options = "--size 300 --omit-landless" + " --planar" * (seed % 4 == 0)
     options += " --inset All=-180,-90,180,90,600" * (seed % 3 == 0)
     for _ in range(2):
-        shares, omitted = allot(generator, residents, options)
-        assert shares == expected_shares(residents, rings, omitted), seed
+        shares, omitted, per_dot = allot(generator, residents, options)
+        assert shares == expected_shares(residents, rings, omitted, per_dot), seed
 
 
 def check_town_and_country(seed, most_rural):
@@ -85,7 +85,7 @@ def check_town_and_country(seed, most_rural):
             groups = generator.choices(range(4), [12, 6, 4, 3], k=min(people, 20))
             residents[name] = [groups.count(group) * people // len(groups) for group in range(4)]
     save_districts(generator, rings)
-    shares, _ = allot(generator, residents, "--planar --size 1000")
+    shares = allot(generator, residents, "--planar --size 1000")[0]
 
     # Whatever the rule is, a region's dots have to stand for its people.
     rural = [f"{x} {y}" for x in range(100) for y in range(100)]
@@ -93,7 +93,7 @@ def check_town_and_country(seed, most_rural):
         people, dots = (sum(table[name][group] for name in rural) for table in (residents, shares))
         assert abs(dots * 100 - people) < 200, f"{dots} rural dots for {people} people"
     assert shares == allot(generator, residents, "--planar --size 1000")[0]
-    assert shares == expected_shares(residents, rings, set())
+    assert shares == expected_shares(residents, rings, set(), 100)
 
 
 check_town_and_country(1, 5)
