@@ -268,11 +268,17 @@ fn ring_of(box: Str) -> Text {
 
 fn polygon_text(rings: Str) -> Text { `{"type":"Polygon","coordinates":` + rings + "}" }
 
-// Each is written as an inset is, as NAME=WEST,SOUTH,EAST,NORTH. NAME= has no geometry.
+// Each is written as an inset is, as NAME=WEST,SOUTH,EAST,NORTH, or else as NAME= and its rings.
+// NAME= alone has no geometry.
 fn write_boxes(path: Str, boxes: Str) {
   features = boxes.words().map(word => {
     (name, some(box)) = word.cut('=') else panic("a box has a name")
-    geometry: Text = if box.is_empty() { "null" } else { polygon_text(ring_of(box)) }
+    geometry: Text = match box.bytes {
+      [] => "null"
+      ['[', ..] => polygon_text(box)
+      else => polygon_text(ring_of(box))
+    }
+
     `{"type":"Feature","properties":{"name":"` + name + `"},"geometry":` + geometry + "}"
   })
 
@@ -475,6 +481,32 @@ test "remainders are carried in order of place, and the table goes by row" with 
       "a,100,4,100,1,0",
       "f,230,24,100,2,0",
       "d,20,20,100,1,0",
+    ])
+  })
+}
+
+// This is just southwest of the middle of the edge from (-120, 39) to (-114.6, 35).
+const shore = "[[-117.32,36.997],[-117.312,36.997],[-117.312,37.003],[-117.32,37.003]]"
+
+test "a district just inside a lake's long slanted edge is under water" with scenarios {
+  with_tool(() => {
+    write_boxes("districts", "County=-120,35,-114.6,39 Shore=[{shore}]")
+    write_file("lakes", polygon_text("[[[-120,39],[-114.6,35],[-120,35],[-120,39]]]"))
+    write_file("counts", "name,X\nCounty,3000000\nShore,200\n")
+    expect run_command("districts counts -o map.png --lakes lakes")
+      == failed(1, `no usable pixel for 200 people in 1 district, starting with "Shore": ` + advice)
+  })
+}
+
+test "an island just outside a district's long slanted edge isn't its land" with scenarios {
+  with_tool(() => {
+    write_boxes("districts", "A=[[[-120,39],[-114.6,35],[-114.6,39],[-120,39]]] B=-120,35,-119,36")
+    write_file("lakes", polygon_text("[[[-121,34],[-114,34],[-114,40],[-121,40]],{shore}]"))
+    write_file("counts", "name,X\nA,300\nB,0\n")
+    expect run_command("districts counts -o map.png --omit-landless --lakes lakes") == printed([
+      "1 dot = 100 people",
+      "Not shown: 300 people in 1 district with no usable pixel.",
+      "X: 0 people, 0 dots",
     ])
   })
 }
