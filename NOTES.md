@@ -8,7 +8,8 @@
 ## Rules that must always hold
 1. Each district shows exactly its allotted dots, group by group, and just once in the picture: in
    the last inset that holds it, or else on the main map. Anywhere else its land is hatched.
-2. Every dot is wholly on its own district's land, and never on a lake or a park.
+2. Every dot is wholly on its own district's land, and never on a lake or a park, however long an
+   edge is. A pixel may be judged either way only if its center is within a tenth of a pixel of one.
 3. No two dots share a pixel, and nothing is drawn over a dot: no border, name, outline, hatching or
    inset.
 4. A dot stands for the same number of people all over the map and its insets. That number rises

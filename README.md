@@ -125,8 +125,11 @@ the picture over 65,000 pixels tall without the legend.
 - **Lakes and parks** are any GeoJSON of polygons, in the same coordinates as the districts.
 
 Where districts overlap, the one that covers fewer pixels has the overlap, so a city keeps its land
-inside a county that has no hole cut for it. An edge from 179 to -179 degrees goes the long way
-around, as RFC 7946 says, so shapes have to be cut at the 180th meridian.
+inside a county that has no hole cut for it.
+
+In degrees, an edge is straight in longitude and latitude, as RFC 7946 says, so a long slanted one
+curves on the map. It's drawn to within a tenth of a pixel. An edge from 179 to -179 goes the long
+way around, so shapes have to be cut at the 180th meridian.
 
 | Option | What it does |
 |-|-|

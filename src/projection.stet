@@ -2,6 +2,7 @@
 //
 // Degrees go through a cylindrical equal-area projection that's true to shape at the districts'
 // middle latitude. So dots that are equally dense mean people who are, in the north or the south.
+// An edge is straight in longitude and latitude, so on the map a slanted one curves.
 import ./geojson { Position, Shape }
 import ./scan { Frame, Point, Points, Polygon, Rect, lanes, max_coordinate, steps_per_pixel }
 
@@ -28,6 +29,7 @@ pub type Projection {
   surface: Surface,
   corner: Position,  // The districts' top left, once they're flattened.
   steps_per_unit: F64,
+  max_rise: F64,  // An edge whose y changes by no more than this can be drawn straight.
   margin: Int,
   is_wide: Bool,  // Whether the districts reach halfway around the globe.
 }
@@ -115,6 +117,16 @@ fn Surface.flatten(self, at: Position) -> Position {
   Position { x: @flatten_x(at.x), y: @flatten_y(at.y) }
 }
 
+// How far a drawn edge may be from its true curve, in steps. With the rounding of its points,
+// that's under a tenth of a pixel.
+const max_stray = F64(steps_per_pixel / 16)
+
+// Over an angle h, the sine is within h * h / 8 of its chord.
+fn Surface.max_rise(self, steps_per_unit: F64) -> F64 {
+  :globe(stretch) = self else return F64.infinity()
+  (8.0 * max_stray * stretch / steps_per_unit).sqrt().to_degrees()
+}
+
 // `parts` are the bounds of the districts' shapes.
 pub fn fit(parts: [Bounds], units: Units, size: MapSize) -> Projection {
   if units is :degrees and not parts.all(part => part.is_on_earth()) { fail Problem.not_degrees }
@@ -140,7 +152,8 @@ pub fn fit(parts: [Bounds], units: Units, size: MapSize) -> Projection {
   }
 
   corner = Position { x: flat.low.x, y: flat.high.y }
-  Projection { frame, surface, corner, steps_per_unit, margin, is_wide }
+  max_rise = surface.max_rise(steps_per_unit)
+  Projection { frame, surface, corner, steps_per_unit, max_rise, margin, is_wide }
 }
 
 fn to_steps(distance: F64) -> Int {
@@ -210,11 +223,38 @@ inline fn Projection.point_of(self, position: Position, turn: u8) -> Point {
 }
 
 pub fn Projection.polygon_of(self, shape: Shape, turn: u8) -> Polygon {
-  Polygon { rings: shape.rings.map(ring => ring.map(position => @point_of(position, turn))) }
+  Polygon { rings: shape.rings.map(ring => @points_of(ring, turn)) }
 }
 
-// Gives the points of `point_of`, for a ring in millionths that's padded and wholly in the frame.
-// It estimates them in vectors, and only works them out exactly if one might round the other way.
+fn Projection.points_of(self, ring: [Position], turn: u8) -> List<Point> {
+  var points = List<Point>()
+  points.reserve_exact(ring.size)
+  for at, position in ring {
+    points.push(@point_of(position, turn))
+    next = ring.get(at + 1) else ring[0]
+    if @is_curved(position, next) { @add_bends(position, next, turn, edit points) }
+  }
+
+  points
+}
+
+inline fn Projection.is_curved(self, a: Position, b: Position) -> Bool {
+  (a.y - b.y).abs() > @max_rise and a.x != b.x
+}
+
+// Adds points between a and b, by halving the edge. They're the same from either end, so neighbors
+// still meet exactly. A part that's clear of the frame stays straight, since a mask can be vast.
+fn Projection.add_bends(self, a: Position, b: Position, turn: u8, edit points: List<Point>) {
+  if @frame.is_clear_of(@point_of(a, turn), @point_of(b, turn)) { return }
+  middle = Position { x: (a.x + b.x) / 2.0, y: (a.y + b.y) / 2.0 }
+  if @is_curved(a, middle) { @add_bends(a, middle, turn, edit points) }
+  points.push(@point_of(middle, turn))
+  if @is_curved(middle, b) { @add_bends(middle, b, turn, edit points) }
+}
+
+// Gives the points of `points_of`, for a ring in millionths that's padded and wholly in the frame.
+// It estimates them in vectors, and only works them out exactly if one might round the other way,
+// or an edge might curve.
 pub inline fn Projection.place_inner_ring(self, source: Points, turn: u8, edit placed: Points) {
   placed.make_room(source.count)
   placed.count = source.count
@@ -233,17 +273,24 @@ pub inline fn Projection.place_inner_ring(self, source: Points, turn: u8, edit p
     round_all(source.ys[..size], limit, edit placed.ys[..size], y => y.mul_add(y_scale, y_offset))
   }
 
-  if not (is_x_sure and is_y_sure) { @place_exactly(source, turn, edit placed) }
+  is_straight = F64(greatest_rise(source) + 1) * 1e-6 < @max_rise
+  if not (is_x_sure and is_y_sure and is_straight) { @place_exactly(source, turn, edit placed) }
+}
+
+inline fn greatest_rise(ring: Points) -> u32 {
+  var rises = [u32(0); lanes], greatest: u32 = 0
+  for at in 0..ring.edges() by lanes {
+    ys = ring.ys[at..at + lanes + 1]
+    for k in 0..lanes { rises[k] = max(rises[k], (ys[k + 1] - ys[k]).abs()) }
+  }
+
+  for k in 0..lanes { greatest = max(greatest, rises[k]) }
+  greatest
 }
 
 fn Projection.place_exactly(self, source: Points, turn: u8, edit placed: Points) {
-  for at in 0..source.count {
-    point = @point_of(millionths(source.xs[at], source.ys[at]), turn) catch _ {
-      panic("the ring is in the frame")
-    }
-
-    (placed.xs[at], placed.ys[at]) = (i32(point.x), i32(point.y))
-  }
+  ring = List.filled_by(source.count, at => millionths(source.xs[at], source.ys[at]))
+  placed.set(@points_of(ring, turn) catch _ { panic("the ring is in the frame") })
 }
 
 // Adding this to a float rounds it, and leaves the whole number in the low bits.

@@ -55,6 +55,25 @@ test "a mask may reach far beyond the map, or miss it" {
   expect projection.place([box(0.0, 0.0, 1e300, 1.0)]) fails :too_far
 }
 
+fn ring_shape(corners: [(F64, F64)]) -> Shape {
+  Shape { rings: [corners.map(((x, y)) => Position { x, y })] }
+}
+
+test "districts that share a curved edge have no pixel in common, and no gap" (size: MapSize) {
+  whole = box(-120.0, 35.0, -114.6, 39.0)
+  projection = fitted([whole], :degrees, size)
+  east = ring_shape([(-120.0, 39.0), (-114.6, 35.0), (-114.6, 39.0)])
+  west = ring_shape([(-114.6, 35.0), (-120.0, 39.0), (-120.0, 35.0)])
+  expect projection.area_of(east) + projection.area_of(west) == projection.area_of(whole)
+}
+
+test "a vast mask gets bends only near the map" {
+  projection = fitted([box(10.0, 50.0, 10.0001, 50.0001)], :degrees, 60_000)
+  [polygon] = projection.place([ring_shape([(-20.0, 20.0), (40.0, 80.0), (40.0, 20.0)])])
+    else panic("it's on the map once")
+  expect 3 < polygon.rings[0].size < 100
+}
+
 test "what can't be mapped is refused" {
   expect fitted([], :planar, 20) fails :no_area
   expect fitted([box(1.0, 1.0, 1.0, 2.0)], each(Units.all), 20) fails :no_area
@@ -93,10 +112,13 @@ test "estimated points are the exact ones, at any place and scale" (seed: u32, u
     high: millionths(i32(west + side), i32(south + side)),
   }
 
-  view = fit([bounds], units, [16, 60_000][rng.below(2)])
+  // No edge counts as curved, so that even the longest are estimated.
+  view = Projection { ..fit([bounds], units, [16, 60_000][rng.below(2)]), max_rise: F64.infinity() }
   var source = Points { count: 16 }, placed = Points {}, showings = 0
   source.xs = List.filled_by(16, _ => i32(west + rng.below(side + 1)))
   source.ys = List.filled_by(16, _ => i32(south + rng.below(side + 1)))
+  source.make_room(16)
+  source.pad_with(0)
   view.each_showing(bounds, :district, (turn, top, _) => {
     showings += 1
     view.place_inner_ring(source, turn, edit placed)

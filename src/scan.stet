@@ -37,6 +37,14 @@ fn Frame.has(self, point: Point) -> Bool {
   0 <= point.x <= @width * steps_per_pixel and 0 <= point.y <= @height * steps_per_pixel
 }
 
+// Whether the two points are beyond the same side.
+pub fn Frame.is_clear_of(self, a: Point, b: Point) -> Bool {
+  max(a.x, b.x) < 0
+    or max(a.y, b.y) < 0
+    or min(a.x, b.x) > @width * steps_per_pixel
+    or min(a.y, b.y) > @height * steps_per_pixel
+}
+
 // A point is inside if an odd number of rings surround it, so a ring within another is a hole. Each
 // ring's last point joins its first.
 pub data Polygon { rings: List<List<Point>> }
@@ -65,6 +73,13 @@ pub data Points { xs: List<i32> = [], ys: List<i32> = [], count: Size = 0 }
 pub inline fn Points.make_room(edit self, count: Size) {
   @xs.grow_to(count + lanes, 0)
   @ys.grow_to(count + lanes, 0)
+}
+
+// The ring has to be in a frame.
+pub fn Points.set(edit self, ring: [Point]) {
+  @make_room(ring.size)
+  @count = ring.size
+  for at, point in ring { (@xs[at], @ys[at]) = (i32(point.x), i32(point.y)) }
 }
 
 fn Points.point(self, at: Size) -> Point { Point { x: @xs[at], y: @ys[at] } }
@@ -123,14 +138,7 @@ pub fn Scanner.add_polygon(edit self, polygon: Polygon) {
   for ring in polygon.rings {
     var previous = ring.last() else continue
     if ring.all(point => @frame.has(point)) {
-      @add_inner_ring((_, edit points) => {
-        points.make_room(ring.size)
-        points.count = ring.size
-        for at, point in ring {
-          (points.xs[at], points.ys[at]) = (i32(point.x), i32(point.y))
-        }
-      })
-
+      @add_inner_ring((_, edit points) => points.set(ring))
       continue
     }
 
