@@ -511,6 +511,30 @@ test "an island just outside a district's long slanted edge isn't its land" with
   })
 }
 
+fn total_warning(group: Str) -> Text {
+  "dotmap: warning: counts: group \"{group}\" looks like a total of the others, "
+    + "so everyone may be drawn twice\n"
+}
+
+fn run_on_two(table: Str, options: Str) -> CommandResult {
+  write_boxes("districts", "A=0,0,1,1 B=1,0,2,1")
+  write_file("counts", table)
+  run_command("districts counts -o map.png --planar {options}")
+}
+
+test "a column of totals gets a warning, and is still drawn" with scenarios {
+  with_tool(() => {
+    result = run_on_two("name,Total,M,F\nA,1000,400,600\nB,300,200,100\n", "--size 64")
+    expect result.exit_code == 0 and result.stderr == total_warning("Total")
+    expect result.stdout.lines() == [
+      "1 dot = 100 people",
+      "Total: 1,300 people, 13 dots",
+      "M: 600 people, 6 dots",
+      "F: 700 people, 7 dots",
+    ]
+  })
+}
+
 fn run_on_three(table: Str, options: Str) -> CommandResult {
   write_boxes("districts", "a=0,0,8,8 b=8,0,16,6 c=8,6,16,8")
   write_file("counts", table)
