@@ -1,4 +1,5 @@
 // These tests run the real main on a simulated machine.
+import random
 import tasks
 import server/scenarios {
   CommandResult, check_all_or_nothing, main_host, read_file, read_file_bytes, run_command,
@@ -532,6 +533,46 @@ test "a column of totals gets a warning, and is still drawn" with scenarios {
       "M: 600 people, 6 dots",
       "F: 700 people, 7 dots",
     ]
+  })
+}
+
+// Most rows have one column that's the sum of the others. Small counts make many ties and zeros.
+fn nearly_totaled(edit rng: random.Rng, groups: Size) -> List<List<Int>> {
+  (total, most) = (rng.below(groups), [1, 2, 500][rng.below(3)])
+  List.filled_by(4, _ => {
+    var row = List.filled_by(groups, _ => rng.below(2) * rng.below(most))
+    if rng.below(8) > 0 { row[total] = row.sum() - row[total] }
+    row
+  })
+}
+
+test "just the first group that's a total of two or more others gets a warning" with scenarios {
+  set_time_limit(120s)
+  with_tool(() => {
+    var warned = 0
+    for seed in 0..100 {
+      var rng = random.new(seed)
+      groups = List.filled_by(seed % 5 + 1, group => group)
+      rows = nearly_totaled(edit rng, groups.size)
+      total = groups.first_where(group => {
+        groups.size >= 3
+          and rows.any(row => row[group] > 0)
+          and rows.all(row => row[group] == row[..group].sum() + row[group + 1..].sum())
+      })
+
+      var table = "name" + groups.map(group => ",g{group}").join("")
+      for at, row in rows {
+        table.add("\n" + "abcd"[at..at + 1] + row.map(n => ",{n}").join(""))
+      }
+
+      // Even the row of an omitted district counts.
+      result = run_on_four(table, "--omit-landless" + " --table".repeat(seed % 2), flooded: "c")
+      expect result.exit_code == 0
+      expect result.stderr == (total.map(group => total_warning("g{group}")) else "")
+      warned += Int(total is not none)
+    }
+
+    expect 15 < warned < 50  // Both kinds of table were tried.
   })
 }
 
