@@ -45,6 +45,7 @@
   has only an outline or only a row is an error, and so is a second row for one.
 - A count is plain digits, and a blank is an error. There can be up to 250 groups, which fill a
   PNG's palette, and up to a trillion people in all.
+- The warning about a total comes only once the map is saved. Omitted districts' rows count for it.
 - A GeoJSON file over 1 GiB is read only if it's a FeatureCollection with no mistakes. Any other,
   such as a mask that's one bare geometry, goes to the JSON library, which refuses it for its size.
 - A mask file whose polygons' bounds all miss the main map and every inset gets a warning.

@@ -124,6 +124,10 @@ the picture over 65,000 pixels tall without the legend.
   property that names a district, such as `name` or `GEOID`. Each other column is a group.
 - **Lakes and parks** are any GeoJSON of polygons, in the same coordinates as the districts.
 
+If there are three groups or more, and one has some people and in every row equals the sum of all the
+others, a warning says that the first such group looks like a total. It's still drawn. No other total
+or code is noticed, so remove any subtotal or column of IDs, which would be drawn as people.
+
 Where districts overlap, the one that covers fewer pixels has the overlap, so a city keeps its land
 inside a county that has no hole cut for it.
 

@@ -67,6 +67,42 @@ pub inline fn Counts.population(self, district: Size) -> People {
   people
 }
 
+// Of two groups, each would be the other's total whenever they're equal.
+spec fn Counts.is_total(self, group: Int) -> Bool {
+  @groups.size >= 3
+    and (any district in 0..@size() { (@row(district).get(group) else 0) > 0 })
+    and every district in 0..@size() {
+      people = @row(district).get(group) else 0
+      people == @row(district).sum() - people
+    }
+}
+
+// Returns the first group that has some people, and in every row is the sum of the others.
+pub fn Counts.find_total(self) -> Size? {
+  claim every group in 0..(result else @groups.size) { not @is_total(group) }
+  claim if result is some(group) { @is_total(group) }
+
+  if @groups.size < 3 { return none }
+
+  // Empty rows rule no group out, so they're passed over just once.
+  var first: Size = 0
+  while first < @size() and @population(first) == 0 { first += 1 }
+  if first == @size() { return none }
+  for group in 0..@groups.size {
+    if @is_half_of_rows(group, first) { return group }
+  }
+
+  none
+}
+
+fn Counts.is_half_of_rows(self, group: Size, first: Size) -> Bool {
+  for district in first..@size() {
+    if 2 * @cells.at(district * @groups.size + group) != @population(district) { return false }
+  }
+
+  true
+}
+
 pub type Problem =
   | no_groups
   | too_many_groups

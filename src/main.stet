@@ -164,6 +164,12 @@ fn refuse_landless(map: DotMap) {
   fail Failure.bad_input("no usable pixel for {who}, starting with \"{name}\": {advice}")
 }
 
+fn warn_of_total(file: cli.File, table: Counts) {
+  group = table.find_total() else return
+  problem = "looks like a total of the others, so everyone may be drawn twice"
+  warn("{file.text()}: group \"{table.groups[group]}\" {problem}")
+}
+
 fn legend_text(map: DotMap) -> Text {
   legend.lines(map).map(line => "{printf.replace_control_chars(line.text)}\n").join("")
 }
@@ -238,6 +244,7 @@ fn run(options: Options) {
 
   picture = paint.Picture(map, layout, style)
   save(picture, options.out.path()) catch e { fail Failure.cannot_write("{e}") }
+  warn_of_total(options.counts, map.counts)
 
   report = if options.table { map.allotment_table() } else { legend_text(map) }
   io.write_stdout(report) catch e { fail Failure.cannot_write("{e}") }
