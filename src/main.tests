@@ -610,6 +610,21 @@ test "--dot-size changes nothing in the legend or the table" with scenarios {
   })
 }
 
+// test/box_and_name.py looks at this picture.
+test "large dots around an inset's box change nothing in the legend" with scenarios {
+  with_tool(() => {
+    write_boxes("districts", "A=0,0,8,8 B=8,0,16,8 City=6,3,10,5")
+    write_file("counts", "name,X,Y\nA,300000,200000\nB,200000,300000\nCity,40000,10000\n")
+    options = "--planar --size 320 --inset City=5,2,11,6 --dot-size 3"
+    expect run_command("districts counts -o map.png {options}") == printed([
+      "1 dot = 100 people",
+      "X: 540,000 people, 5,400 dots",
+      "Y: 510,000 people, 5,100 dots",
+      "Inset City: 500 dots in 1 district, at 2.0 times the scale.",
+    ])
+  })
+}
+
 test "a dot is one pixel by default" with scenarios {
   size = each(1, 2)
   with_tool(() => {
