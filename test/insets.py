@@ -137,19 +137,46 @@ def check_picture(sheets, homes, shares, has_borders):
 
     # The outline is just outside the box, and only dots hide it.
     for sheet in sheets[1:]:
-        left, top, right, low = sheet.box
-        outline = sheets[0].pixels_of([(left - 1, top - 1, right + 1, low + 1)])
-        assert all(picture[y][x] >= TEXT for x, y in outline - sheets[0].pixels_of([sheet.box]))
+        assert all(picture[y][x] >= TEXT for x, y in outline_of(sheets[0], sheet.box))
     return lands
 
 
-def check_large_dots(options, lands, dot_size):
-    """Nothing changes but the squares, in the picture with its legend or in what's printed."""
+def outline_of(main, box):
+    left, top, right, bottom = box
+    return main.pixels_of([(left - 1, top - 1, right + 1, bottom + 1)]) - main.pixels_of([box])
+
+
+def find_marks(sheets, options):
+    """Returns the pixels of each box's outline, and of the smallest rectangle around its name.
+
+    On a map of nobody, no dot hides the ink, so each name there looks like its inset's heading.
+    """
+    with open("nobody", "w") as file:
+        print("name,g0", *(f"d{row},0" for row in sheets[0].lands), sep="\n", file=file)
+    run(["nobody" if option == "counts" else option for option in options])
+    picture, after, marks, end = read_png(), (0, sheets[0].height + 1), set(), None
+    ink = {(x, y) for y, row in enumerate(picture) for x, color in enumerate(row) if color == TEXT}
+    for sheet in sheets[1:]:
+        left, top = find_inset(picture, sheet, after)
+        after, end = (left + sheet.width + 1, top), end or top - 14
+        columns = range(left, left + 6 * len(sheet.name))
+        heading = sorted((x, y) for x in columns for y in range(top - 14, top - 1) if (x, y) in ink)
+        shifts = [(x - heading[0][0], y - heading[0][1]) for x, y in ink if y < end]
+        [(dx, dy)] = [by for by in shifts if all((x + by[0], y + by[1]) in ink for x, y in heading)]
+        xs, ys = zip(*((x + dx, y + dy) for x, y in heading))
+        marks |= {(x, y) for x in range(min(xs), max(xs) + 1) for y in range(min(ys), max(ys) + 1)}
+        marks |= outline_of(sheets[0], sheet.box)
+    return marks
+
+
+def check_large_dots(options, lands, marks, dot_size):
+    """Only squares are added, and none on the marks. The legend and what's printed are the same."""
     printed, small = run(options), read_png()
     expected = [bytearray(row) for row in small]
     for land in lands:
         for (x, y), color in squares_on(land, lambda x, y: small[y][x], dot_size).items():
-            expected[y][x] = color
+            if (x, y) not in marks:
+                expected[y][x] = color
     assert run(options + ["--dot-size", str(dot_size)]) == printed
     assert read_png() == expected
 
@@ -169,7 +196,7 @@ def check_map(seed):
     save_boxes("lakes", [("", box) for box in lakes])
 
     sheets = [Sheet("", None, districts, lakes, 1)]
-    for name in ["A", "Port Ann", "C"][:generator.randint(1, 3)]:
+    for name in ["X", "Port Ann", "C"][:generator.randint(1, 3)]:
         sheets.append(random_inset(generator, name, districts, lakes))
     homes = [[sheet for sheet in sheets if row in sheet.lands][-1] for row in districts]
     rooms = [len(home.lands[row]) for row, home in enumerate(homes)]
@@ -205,7 +232,8 @@ def check_map(seed):
         for row in districts
     ]
     lands = check_picture(sheets, homes, shares, has_borders)
-    check_large_dots(options + ["--table"] * (seed % 3 == 0), lands, generator.randint(2, 4))
+    marks = find_marks(sheets, options)
+    check_large_dots(options + ["--table"] * (seed % 3 == 0), lands, marks, generator.randint(2, 4))
 
     code, legend, errors = run(options)
     assert (code, errors) == (0, "") and legend[0].startswith(f"1 dot = {per_dot:,} ")
