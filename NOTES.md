@@ -1,9 +1,7 @@
 # Notes
 
 ## Open questions about the spec
-- Is it right to trim a large dot? `--dot-size` asks for whole squares and moves no dot, but a square
-  can reach off its district's land or into another square, which rules 2 and 3 forbid. Those rules
-  are kept, so there a dot is less than a square. On crowded land it may be just its one pixel.
+None.
 
 ## Rules that must always hold
 1. Each district shows exactly its allotted dots, group by group, and just once in the picture: in
@@ -26,7 +24,8 @@
 10. At the same number of people per dot, with no landless district, insets change no district's
     allotment.
 11. `--dot-size` moves no dot, and changes nothing in the legend, the table or the picture's layout.
-    At any size, a dot has the pixel that it has at size 1, which is its square's top left.
+    At any size, a dot has the pixel that it has at size 1, which is its square's top left. Every
+    pixel of a box's outline, and of the smallest rectangle around its name, is as it is at size 1.
 12. At the same number of people per dot, with no landless district, the order of the rows changes
     no district's allotment.
 
@@ -67,5 +66,7 @@
 - A box that reaches beyond the main map is outlined along the map's edge.
 - An inset's scale has no commas, and a half is rounded up.
 - A large dot has every pixel of its square that's its district's usable land, even beyond a narrow
-  lake, unless another dot has it. A pixel in several of a district's squares goes to the dot whose
-  top left pixel is nearest, and in a tie to the lower one.
+  lake or a box's outline, unless another dot has it or rule 11 keeps it. The owner decided that
+  such trimming is right.
+- The rectangle around a box's name is that of its letters' ink, on all its lines, even where a dot
+  hides some.

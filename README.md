@@ -57,6 +57,8 @@ A square is trimmed where it would make the map untrue:
 - It keeps to its own district's usable land, so it's never on a lake, a park or a neighbor.
 - It never covers another dot. A pixel in several of a district's squares goes to the dot whose top
   left pixel is nearest, and in a tie to the lower one, whatever their groups are.
+- It keeps off the outline of an inset's box, and the smallest rectangle around that box's name. Those
+  pixels are as they are at size 1.
 
 So where dots are closer than N pixels they're smaller, and the land fills with color. For whole
 squares in a city, try an inset, a larger `--size` or more people per dot.
@@ -111,8 +113,8 @@ The picture is laid out like this:
 
 The picture is as wide as the main map, or the widest inset with its outline, and at least 240
 pixels. A box's name goes above it, or else below it, inside it or further down, clear of the other
-names. Outlines and names have the color of the legend's text, and hatching has the borders'. Dots
-show through all of them.
+names. Outlines and names have the color of the legend's text, and hatching has the borders'. A dot's
+own pixel shows through all of them.
 
 It's a mistake if an inset is malformed, its name is blank or repeated, its box is empty or its SIZE
 isn't 16 to 60,000. So it is if no district's dots go there, its districts have no area, or it makes

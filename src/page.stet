@@ -8,11 +8,14 @@ import ./scan { Frame, Rect }
 const max_height = 65_000
 
 // `places` has the pixels of each sheet, and `ink` has the strokes of the outlines and the names.
+// `clearings` has the parts of the main map that a large dot may not spread to, since it would hide
+// a box or its name.
 pub type Page {
   pub readonly width: Int,
   pub readonly height: Int,
   pub readonly places: List<Rect>,
   pub readonly ink: List<Rect>,
+  pub readonly clearings: List<Rect>,
 }
   claim are_apart(@places, @width, @height)
 
@@ -53,8 +56,8 @@ pub fn Page.new(main: Frame, all: [Inset] = []) -> Page {
     width = max(width, inset.frame.width + 2 * stroke)
   }
 
-  var ink = List<Rect>(), places = List.filled(1, main.at(0, 0))
-  var height = max(mark_boxes(main, all, width, stroke, edit ink), main.height)
+  var ink = List<Rect>(), clearings = List<Rect>(), places = List.filled(1, main.at(0, 0))
+  var height = max(mark_boxes(main, all, width, stroke, edit ink, edit clearings), main.height)
   var row_top = height, row_end = 0
   for done, inset in all {
     invariant places.size == done + 1 and places[0] == main.at(0, 0)
@@ -82,11 +85,19 @@ pub fn Page.new(main: Frame, all: [Inset] = []) -> Page {
     places.push(place)
   }
 
-  Page { width, height, places, ink }
+  on_map = clearings.filter(rect => rect.overlaps(main.at(0, 0))).map(rect => cropped(rect, main))
+  Page { width, height, places, ink, clearings: on_map }
 }
 
 // Outlines and names each box. Returns the row below the lowest name, which may be below the map.
-fn mark_boxes(main: Frame, all: [Inset], width: Int, stroke: Int, edit ink: List<Rect>) -> Int {
+fn mark_boxes(
+  main: Frame,
+  all: [Inset],
+  width: Int,
+  stroke: Int,
+  edit ink: List<Rect>,
+  edit clearings: List<Rect>,
+) -> Int {
   var names = List<Rect>()
   for inset in all {
     label = Label(inset.name, legend.zoom_for(main.width), width)
@@ -95,7 +106,10 @@ fn mark_boxes(main: Frame, all: [Inset], width: Int, stroke: Int, edit ink: List
       name = place_name(label, outline, main, names)
       if name.bottom > max_height { fail Mistake { inset: inset.name, problem: :too_tall } }
       draw_outline(outline, stroke, edit ink)
+      draw_outline(outline, stroke, edit clearings)
+      first_stroke = ink.size
       label.draw(name.left, name.top, edit ink)
+      if around(ink[first_stroke..]) is some(rect) { clearings.push(rect) }
       names.insert(names.partition_point(other => other.top <= name.top), name)
     }
   }
@@ -119,6 +133,16 @@ fn place_name(label: Label, box: Rect, main: Frame, taken: [Rect]) -> Rect {
   }
 
   lowered
+}
+
+// Returns the smallest rectangle around them, or none for a name that has no ink.
+fn around(strokes: [Rect]) -> Rect? {
+  Rect {
+    left: try strokes.map(stroke => stroke.left).min(),
+    top: try strokes.map(stroke => stroke.top).min(),
+    right: try strokes.map(stroke => stroke.right).max(),
+    bottom: try strokes.map(stroke => stroke.bottom).max(),
+  }
 }
 
 fn grown(rect: Rect, reach: Int) -> Rect {

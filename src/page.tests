@@ -11,7 +11,8 @@ fn corners(page: Page) -> List<(Int, Int)> { page.places.map(place => (place.lef
 test "without insets, the page is the map, and is as wide as the legend needs" {
   (width, page_width) = each((18, 240), (63_002, 63_002))
   main = Frame { width, height: 70 }
-  expect Page(main) == Page { width: page_width, height: 70, places: [main.at(0, 0)], ink: [] }
+  expect Page(main)
+    == Page { width: page_width, height: 70, places: [main.at(0, 0)], ink: [], clearings: [] }
 }
 
 test "insets go below the map from left to right, and wrap into rows" {
@@ -76,6 +77,19 @@ test "a box and its inset are each outlined, under the name" {
     ).join("\n")
 }
 
+test "a name's clearing is just around its ink, on all its lines, and as far as it's on the map" {
+  (main, box) = (Frame { width: 100, height: 60 }, Rect { left: 1, top: 40, right: 9, bottom: 50 })
+  for (name, rect) in [
+    ("T", Rect { left: 2, top: 28, right: 7, bottom: 35 }),
+    ("T".repeat(39) + " Tg", Rect { left: 2, top: 15, right: 100, bottom: 37 }),
+  ] {
+    expect Page(main, [boxed(name, box)]).clearings[4..] == [rect]
+  }
+
+  // This name has no ink, which leaves the four sides of the box.
+  expect Page(main, [boxed("\u{200b}", box)]).clearings.size == 4
+}
+
 test "a name goes above its box, or else below it, inside it or further down" {
   (main, label) = (Frame { width: 100, height: 60 }, Label("City", 1, 240))
   box = Rect { left: 90, top: 20, right: 95, bottom: 40 }
@@ -111,6 +125,11 @@ test "no name is cut off, or drawn over another or on an inset" (seed: u32, text
   for stroke in page.ink {
     expect cropped(stroke, Frame { width: page.width, height: page.height }) == stroke
     expect not page.places[1..].any(place => stroke.overlaps(place))
+  }
+
+  for rect in page.clearings { expect cropped(rect, main) == rect }
+  for stroke in page.ink.filter(stroke => stroke.overlaps(main.at(0, 0))) {
+    expect page.clearings.any(rect => around([rect, cropped(stroke, main)]) == rect)
   }
 
   // A name's strokes are single pixels, and so are those of an outline that's cropped to one.

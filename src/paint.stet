@@ -51,9 +51,13 @@ pub fn Picture.section(self, number: Size) -> png.Section {
   ink = @page.ink.filter(stroke => stroke.overlaps(rows))
   var brushes = List<Brush>(), collage = Collage {}
   for sheet, place in @page.places {
-    if place.overlaps(rows) {
-      brushes.push(Brush { has_borders: @has_borders, dot_size: @dot_size, sheet })
+    if not place.overlaps(rows) { continue }
+    var brush = Brush { has_borders: @has_borders, dot_size: @dot_size, sheet }
+    if sheet == 0 {
+      brush.clearings = @page.clearings.filter(rect => rect.overlaps(rows))
     }
+
+    brushes.push(brush)
   }
 
   for y in encoder.top..encoder.bottom {
@@ -109,6 +113,7 @@ type Brush {
   has_borders: Bool,
   dot_size: DotSize = 1,
   sheet: Size = 0,
+  clearings: List<Rect> = [],
   strip: Size = 0,
   strip_bottom: Size = 0,
   dots: List<Change> = [],
@@ -132,6 +137,7 @@ fn Brush.paint(edit self, map: DotMap, y: Size) {
   for row in max(@next_row, y + 1 - @dot_size)..=y { @add_recent(map, row) }
   @pixels.grow_to(map.sheets[@sheet].land.frame.width, 0)
   squares.enlarge(@recent, @dot_size, edit @pixels)
+  squares.trim(@recent[0].pixels, y, @clearings, edit @pixels)
   @encode_pixels()
 }
 

@@ -1,10 +1,12 @@
 // Enlarges a sheet's dots into squares, a row at a time.
 //
 // Room is counted for dots of one pixel, so a square may reach a lake, another district or another
-// square. It's trimmed there, since a dot has to be on its own land and can't share a pixel.
+// square. It's trimmed there, since a dot has to be on its own land and can't share a pixel. It's
+// also trimmed at an inset's box and name, which it would hide.
 import masks
 import ./land { Span, Strip }
 import ./palette
+import ./scan { Rect }
 
 // The side of a dot's square, in pixels.
 pub type DotSize = Int where 1 <= it <= 4
@@ -110,6 +112,22 @@ pub fn enlarge(rows: [Row], size: DotSize, edit pixels: [u8]) {
 
     if down < rows.size { spread(rows[down], right, rows[0].owners, edit pixels) }
   }
+}
+
+// Takes the squares off the clearings, in row y. `small` is that row with dots of one pixel.
+pub fn trim(small: [u8], y: Size, clearings: [Rect], edit pixels: [u8]) {
+  require small.size == pixels.size
+  claim every x, pixel in pixels {
+    pixel == if is_in_any(clearings, x, y) { small[x] } else { (old pixels)[x] }
+  }
+
+  for Rect { left, top, right, bottom } in clearings {
+    if top <= y < bottom { pixels[left..right].copy_from(small[left..right]) }
+  }
+}
+
+spec fn is_in_any(all: [Rect], x: Int, y: Int) -> Bool {
+  any rect in all { rect.left <= x < rect.right and rect.top <= y < rect.bottom }
 }
 
 // Most of a usual map has no dots, so it's passed over this many pixels at a time.
