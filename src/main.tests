@@ -576,6 +576,18 @@ test "just the first group that's a total of two or more others gets a warning" 
   })
 }
 
+test "an inset at exactly 1.95 times the scale says 2.0" with scenarios {
+  with_tool(() => {
+    expect run_on_two("name,X\nA,100\nB,200\n", "--inset A=0,0,1,1,1950 --inset B=1,0,2,1,1949")
+      == printed([
+        "1 dot = 100 people",
+        "X: 300 people, 3 dots",
+        "Inset A: 1 dot in 1 district, at 2.0 times the scale.",
+        "Inset B: 2 dots in 1 district, at 1.9 times the scale.",
+      ])
+  })
+}
+
 fn run_on_three(table: Str, options: Str) -> CommandResult {
   write_boxes("districts", "a=0,0,8,8 b=8,0,16,6 c=8,6,16,8")
   write_file("counts", table)
