@@ -588,6 +588,49 @@ test "an inset at exactly 1.95 times the scale says 2.0" with scenarios {
   })
 }
 
+// The inset's district is `part` units of the map's `whole`. A unit is a decimal that no float has,
+// and may be far from 0.
+test "an inset's scale is the exact one to the nearest tenth, and a half goes up" with scenarios {
+  set_time_limit(120s)
+  with_tool(() => {
+    write_file("counts", "name,X\nA,0\nB,0\n")
+    for seed in 0..90 {
+      var rng = random.new(seed)
+      (part, unit) = (rng.between(1, 4), [7, 1_100, 300_000][rng.below(3)])
+      whole = part + rng.between(1, 4)
+      reach = if seed % 3 == 0 { 60_000_000 } else { 10.pow(rng.between(1, 9)) * unit }
+      origin = rng.between(-reach, reach)
+      [low, next, middle, high] =
+        [0, 1, part, whole].map(units => "{origin + units * unit}e-6") else panic("there are four")
+      (inner, outer) = if seed % 3 == 2 {
+        ("{low},{low},{next},{middle}", "{low},{middle},{next},{high}")
+      } else {
+        ("{low},{low},{middle},{next}", "{middle},{low},{high},{next}")
+      }
+
+      // In degrees, a square's height is its longer side, so this needs a wider district.
+      is_planar = seed % 3 > 0 or part < 3
+      write_boxes("districts", "A={inner} B={outer}")
+      (map_size, halfway) = (20 * whole, (2 * rng.between(8, 60) + 1) * part)
+      for size in halfway - 1..=halfway + 1 {
+        options = "--size {map_size} --inset A={inner},{size}" + " --planar".repeat(Int(is_planar))
+        tenths = (20 * size * whole + map_size * part) / (2 * map_size * part)
+        expect run_command("districts counts -o map.png {options}").stdout.lines().last()
+          == "Inset A: 0 dots in 1 district, at {tenths / 10}.{tenths % 10} times the scale."
+      }
+    }
+  })
+}
+
+test "a scale that's barely under a half goes down" with scenarios {
+  with_tool(() => {
+    write_boxes("districts", "A=0,0,1,1 B=1,0,1.949999999999,1")
+    write_file("counts", "name,X\nA,0\nB,0\n")
+    result = run_command("districts counts -o map.png --planar --size 16 --inset A=0,0,1,1,16")
+    expect result.stdout.ends_with("at 1.9 times the scale.\n")
+  })
+}
+
 fn run_on_three(table: Str, options: Str) -> CommandResult {
   write_boxes("districts", "a=0,0,8,8 b=8,0,16,6 c=8,6,16,8")
   write_file("counts", table)
