@@ -64,7 +64,8 @@ None.
 - Hatching is every third diagonal of pixels, even with `--no-borders`. So it can miss land that's
   less than two pixels by two.
 - A box that reaches beyond the main map is outlined along the map's edge.
-- An inset's scale has no commas, and a half is rounded up.
+- An inset's scale has no commas, and a half is rounded up. So is a scale that's too close to a half
+  for the coordinates' floats to tell.
 - A large dot has every pixel of its square that's its district's usable land, even beyond a narrow
   lake or a box's outline, unless another dot has it or rule 11 keeps it. The owner decided that
   such trimming is right.

@@ -210,7 +210,7 @@ test "a box is in the file's longitudes, and is marked where its districts are d
 test "the same land has the scale's square times the area, far from the map's middle latitude" {
   boxes = [box(0.0, 0.0, 30.0, 50.0), box(0.0, 60.0, 10.0, 65.0)]
   var placed = Atlas([batch_of_boxes(boxes)], [[0, 1]], 2, :degrees, 3000)
-  scale = placed.add_inset(city(boxes[1], 1000)).scale
+  scale = placed.add_inset(city(boxes[1], 10_000)).scale
   lands = placed.survey()
   expect (F64(lands[1].room[0]) / F64(lands[0].room[1]) / (scale * scale) - 1.0).abs() < 0.01
 }

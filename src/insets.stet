@@ -9,6 +9,7 @@ pub data Request { name: Text, box: Bounds, size: MapSize }
 
 // `rows` has the row of the counts for each district that it holds, in order. `boxes` is where its
 // box is on the main map, which is in two parts if the map is joined at the 180th meridian there.
+// `scale` is already rounded to a tenth.
 pub data Inset { name: Text, rows: List<u32>, frame: Frame, scale: F64, boxes: List<Rect> }
 
 pub table Problem | message: Str {

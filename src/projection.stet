@@ -29,6 +29,7 @@ pub type Projection {
   surface: Surface,
   corner: Position,  // The districts' top left, once they're flattened.
   steps_per_unit: F64,
+  doubt: F64,     // The most that rounding can have changed `steps_per_unit`, as a fraction of it.
   max_rise: F64,  // An edge whose y changes by no more than this can be drawn straight.
   margin: Int,
   is_wide: Bool,  // Whether the districts reach halfway around the globe.
@@ -127,6 +128,17 @@ fn Surface.max_rise(self, steps_per_unit: F64) -> F64 {
   (8.0 * max_stray * stretch / steps_per_unit).sqrt().to_degrees()
 }
 
+// A side is the difference of two floats, so its error goes by how far those are from 0. On the
+// globe, they've been through angles of up to a full turn.
+fn Surface.doubt(self, flat: Bounds) -> F64 {
+  reach = match self {
+    :plane => max(max(-flat.low.x, flat.high.x), max(-flat.low.y, flat.high.y))
+    :globe(stretch) => 360.0.to_radians() / stretch
+  }
+
+  4.0 * F64.epsilon() * reach / max(flat.width(), flat.height())
+}
+
 // `parts` are the bounds of the districts' shapes.
 pub fn fit(parts: [Bounds], units: Units, size: MapSize) -> Projection {
   if units is :degrees and not parts.all(part => part.is_on_earth()) { fail Problem.not_degrees }
@@ -152,8 +164,8 @@ pub fn fit(parts: [Bounds], units: Units, size: MapSize) -> Projection {
   }
 
   corner = Position { x: flat.low.x, y: flat.high.y }
-  max_rise = surface.max_rise(steps_per_unit)
-  Projection { frame, surface, corner, steps_per_unit, max_rise, margin, is_wide }
+  (doubt, max_rise) = (surface.doubt(flat), surface.max_rise(steps_per_unit))
+  Projection { frame, surface, corner, steps_per_unit, doubt, max_rise, margin, is_wide }
 }
 
 fn to_steps(distance: F64) -> Int {
@@ -213,9 +225,15 @@ pub fn Projection.pixels_of(self, box: Bounds, turn: u8) -> Rect {
   }
 }
 
-// The same land has the square of this times its area on the other, at any latitude.
+// In tenths. Where floats barely tell a map's sides apart, a scale that's plainly under a half
+// still goes down.
+const max_doubt = 0.001
+
+// The same land has the square of this times its area on the other, at any latitude. It's to the
+// nearest tenth, and a half goes up even if the floats have fallen just short of it.
 pub fn Projection.scale_against(self, other: Projection) -> F64 {
-  @steps_per_unit / other.steps_per_unit
+  tenths = @steps_per_unit / other.steps_per_unit * 10.0
+  (tenths + min(tenths * (@doubt + other.doubt), max_doubt)).round() / 10.0
 }
 
 inline fn Projection.point_of(self, position: Position, turn: u8) -> Point {
