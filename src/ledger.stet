@@ -39,9 +39,11 @@ pub type Ledger { pub readonly tally: Tally, order: Order }
     dots == range_list(0, @tally.districts).sum(district => @row(district).get(group) else 0)
   }
 
-pub spec fn Ledger.row(self, district: Int) -> [Int] {
-  turn = @order.turns.get(district) else return []
-  @tally.entry(turn)
+pub spec fn Ledger.row(self, district: Int) -> [Int] { entry_of(@tally, @order, district) }
+
+spec fn entry_of(tally: Tally, order: Order, district: Int) -> [Int] {
+  turn = order.turns.get(district) else return []
+  tally.entry(turn)
 }
 
 // A district's dots, by group.
@@ -117,6 +119,23 @@ pub fn allot(
     if room[district] == 0 { residents.fill(0) }
     prove residents == shown(counts, room, district)
     tally.add(residents)
+  }
+
+  // The totals are the same by rows as by turns.
+  spec all = range_list(0, room.size)
+  proof permutation_sum(order.rows, all, district => shown(counts, room, district).sum())
+  prove every group, people in tally.people {
+    people == all.sum(district => shown(counts, room, district).get(group) else 0)
+  } by {
+    permutation_sum(order.rows, all, district => shown(counts, room, district).get(group) else 0)
+  }
+
+  prove every group, dots in tally.dots {
+    dots == all.sum(district => entry_of(tally, order, district).get(group) else 0)
+  } by {
+    permutation_sum(order.rows, all, district => entry_of(tally, order, district).get(group) else 0)
+    prove order.rows.map(district => entry_of(tally, order, district).get(group) else 0)
+      == all.map(turn => tally.entry(turn).get(group) else 0)
   }
 
   Ledger { tally, order }
