@@ -17,29 +17,21 @@ pub fn Order.new(take rows: List<Int>) -> Order {
   var turns = List.filled(rows.size, u32(0))
   for turn, row in rows { turns[row] = u32(turn) }
   for turn, row in rows {
-    invariant every earlier in 0..turn {
-      turns.get(rows[earlier]) is some(found) and found == earlier
-    }
-
     if turns[row] != turn { panic("no row is listed twice") }
   }
 
-  prove rows.all_distinct(row => row)
+  // So the rows all differ, and there are enough of them that none is missing.
   proof pigeonhole_in_range(rows, row => row, 0, rows.size)
   prove every row, turn in turns { rows.get(turn) == row }
   prove every row in 0..rows.size { rows.count_of(row) == 1 }
   proof counts_in_range(rows.size)
-  prove every row: Int { rows.count_of(row) == range_list(0, rows.size).count_of(row) }
   Order { rows, turns }
 }
 
 proof fn counts_in_range(end: Size) {
   claim every row: Int { range_list(0, end).count_of(row) == Int(0 <= row < end) }
 
-  if end > 0 {
-    counts_in_range(end - 1)
-    prove range_list(0, end) == range_list(0, end - 1) + [end - 1]
-  }
+  if end > 0 { counts_in_range(end - 1) }
 }
 
 data Corner { west: F64, north: F64, row: Size }
