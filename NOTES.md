@@ -13,8 +13,9 @@ None.
 4. A dot stands for the same number of people all over the map and its insets. That number rises
    only if a district lacks room where its dots go, no further than it must, and the legend says so.
 5. A district's dots are less than a dot from its population, in all and for each group.
-6. A district's dots are spread evenly over its land, and so are each group's. The tile repeats, so
-   this is promised only on land that's wider than the gaps between its dots, as the owner decided.
+6. A district's dots are spread evenly over its land, and with up to eight groups, so are each
+   group's. The tile repeats, so this is promised only on land that's wider than the gaps between its
+   dots, as the owner decided.
 7. The same input always gives the same map.
 8. Every resident is counted once in the legend, in a group's line or as not shown. Only those of
    landless districts aren't shown, and only with `--omit-landless`.
@@ -58,7 +59,6 @@ None.
   its box may be any finite number, even one that's off the globe.
 - A box is compared with longitudes as they're written, so one from -175 to -165 doesn't hold a
   district at 190. A district with no positions is in no inset.
-- An inset shows only the districts that its box holds, so no other takes an overlap from them.
 - A mask that reaches too far beyond an inset is a mistake in its file, as it is for the main map.
 - An inset's districts have no area if their bounds have no width or no height, as for the main map.
 - Hatching is every third diagonal of pixels, even with `--no-borders`. So it can miss land that's
@@ -67,7 +67,6 @@ None.
 - An inset's scale has no commas, and a half is rounded up. So is a scale that's too close to a half
   for the coordinates' floats to tell.
 - A large dot has every pixel of its square that's its district's usable land, even beyond a narrow
-  lake or a box's outline, unless another dot has it or rule 11 keeps it. The owner decided that
-  such trimming is right.
+  lake or a box's outline, unless another dot has it or rule 11 keeps it as it was.
 - The rectangle around a box's name is that of its letters' ink, on all its lines, even where a dot
   hides some.

@@ -73,8 +73,8 @@ larger. With these, the example keeps 100 people per dot at `--size 1000`:
 
 The groups' lines cover the whole picture, and the legend ends with a line for each inset:
 
-    Inset Redgate: 24,805 dots in 20 districts, at 2.8 times the scale.
-    Inset Clayfield: 11,621 dots in 7 districts, at 2.2 times the scale.
+    Inset Redgate: 24,808 dots in 20 districts, at 2.8 times the scale.
+    Inset Clayfield: 11,623 dots in 7 districts, at 2.2 times the scale.
     Inset Redbrook: 5,639 dots in 2 districts, at 2.1 times the scale.
 
 Each counts the districts whose dots go there, even empty or omitted ones. At 2.0 times the main
@@ -154,6 +154,19 @@ way around, so shapes have to be cut at the 180th meridian.
 It exits with 1 for a mistake in a file or a landless district, 2 for a wrong option or inset or a
 file that it can't read, and 3 if it can't write its output.
 
+## Limits
+None of these gets a warning.
+- Trimming large dots shifts the groups' shares of the color, most of all toward thinly settled land,
+  where the squares stay whole.
+- Each group's own dots are promised to be evenly spread only with up to eight groups.
+- From about 30 groups, default colors look alike. Choose your own with `--color`.
+- The drawn legend can't show other scripts than Latin, and draws their letters as boxes. The printed
+  one keeps them.
+- In an inset, a district that isn't held takes no overlap. So a county's dots there can fall on a
+  city that the box doesn't hold.
+- The table puts an apostrophe before a name like `-North`, so that a spreadsheet won't take it for a
+  formula.
+
 ## How it works
 Each step but the third runs on all cores. The files named are in src/.
 1. GeoJSON is read in pieces, straight into shapes of about four bytes a point (collection.stet,
@@ -216,12 +229,16 @@ The main claims are at the top of dot_map.stet, and the longer reasoning is in s
 - A map that leaves anyone out is drawn only with `--omit-landless`. If a map is refused for that,
   the district that's named has residents and no room.
 - The counts have a number for each of their districts and groups, and add up to at most a trillion.
+- The group that's taken for a total is the first that is one, as defined above, and none is missed.
+  Printing the warning is only tested.
 
 **Proved about steps of the drawing,** each by itself:
 - Where dots are crowded, painting a row adds just the planned dots, each in its group's color. Most
   of a usual map is painted another way, which is only tested against this one.
 - Enlarging the dots takes no dot's own pixel. It colors just the pixels that are in a dot's square
   and on that dot's land, each in the color of such a dot.
+- Trimming them at boxes and names makes just the rectangles that it's given as they are at size 1.
+  Finding those rectangles is only tested.
 - Hatching, outlines and names cover no dot, and add none.
 - The main map and each inset get a place of their own size, wholly in the picture and clear of each
   other. With insets, the part above the legend is at most 65,000 pixels tall.
@@ -229,12 +246,14 @@ The main claims are at the top of dot_map.stet, and the longer reasoning is in s
 **Checked on every run,** with a panic if one fails:
 - The runs of land that were found are in order, and within the bounds recorded for their districts.
   The proofs rely on that.
+- Each district has exactly one turn in the order of place. The proofs rely on that too.
 - No district is asked for more dots than it has room for.
 
 The build checks that the tile of blue noise has each rank once.
 
 **Also only tested:**
-- Reading the files' names and numbers, the projection, and who has an overlap.
+- Reading the files' names and numbers, the projection, the curve of a long edge, and who has an
+  overlap.
 - The order of place, and that the order of the rows changes no allotment.
 - Which groups get the spare dots, and that on census-like counts a group is owed under two dots
   either way.
@@ -251,4 +270,5 @@ The build checks that the tile of blue noise has each rank once.
 
 The scripts in test/ count every dot in the saved PNG: against a separate model on random maps
 (rules.py, insets.py), and on maps with millions of dots, with tens of thousands of districts and of
-the largest size. Large dots are compared with a model too, pixel by pixel (plain_squares.py).
+the largest size. Large dots are compared with a model too, pixel by pixel (plain_squares.py). So
+are slanted edges in degrees (edges.py), and row_order.py checks the allotment of shuffled rows.
