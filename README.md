@@ -135,7 +135,7 @@ inside a county that has no hole cut for it.
 
 In degrees, an edge is straight in longitude and latitude, as RFC 7946 says, so a long slanted one
 curves on the map. It's drawn to within a tenth of a pixel. An edge from 179 to -179 goes the long
-way around, so shapes have to be cut at the 180th meridian.
+way around, with no warning, so shapes have to be cut at the 180th meridian.
 
 | Option | What it does |
 |-|-|
