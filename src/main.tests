@@ -706,6 +706,107 @@ test "any other --dot-size gets one error that names it, and nothing is saved" w
   })
 }
 
+// The city is listed twice. P and Q are the same size, and Q has the earlier row.
+test "the smaller district has an overlap, and a hole isn't land" with scenarios {
+  with_tool(() => {
+    county = "County=[[[0,0],[16,0],[16,8],[0,8],[0,0]],[[1,1],[3,1],[3,3],[1,3],[1,1]]]"
+    write_boxes("districts", "{county} City=4,2,8,6 City=4,2,8,6 P=9,1,13,3 Q=11,1,15,3")
+    write_file("counts", "name,X\nCounty,900\nQ,200\nCity,1600\nP,400\n")
+    expect run_command(table_options) == printed([
+      "district,people,usable pixels,people per dot,X dots",
+      "County,900,96,100,9",
+      "Q,200,8,100,2",
+      "City,1600,16,100,16",
+      "P,400,4,100,4",
+    ])
+  })
+}
+
+test "masks may overlap or leave the map, and the land that's left can be filled" with scenarios {
+  with_tool(() => {
+    write_boxes("districts", "A=0,0,8,8 B=8,0,16,8")
+    write_file("counts", "name,X,Y\nA,31,1\nB,56,0\n")
+    write_file("pond", polygon_text(ring_of("0,0,2,8")))
+    write_file("park", polygon_text(ring_of("1,0,4,8")))
+    write_boxes("sea", "=15,-5,30,20")
+    write_file("far", polygon_text(ring_of("900,0,910,8")))
+    options = "--size 16 --lakes pond --parks park --lakes sea --parks far --people-per-dot 1"
+    expect run_command("districts counts -o map.png --planar {options}") == CommandResult {
+      stdout: "1 dot = 1 person\nX: 87 people, 87 dots\nY: 1 person, 1 dot\n",
+      stderr: "dotmap: warning: far: none of it is on the map\n",
+    }
+  })
+}
+
+test "districts are joined at the 180th meridian, where a lake at 190 covers -170" with scenarios {
+  with_tool(() => {
+    write_boxes("districts", "West=170,-1,180,1 East=-180,-1,-170,1")
+    write_file("counts", "name,X\nWest,2000\nEast,1250\n")
+    write_file("lakes", polygon_text(ring_of("185,-5,195,5")))
+    expect run_command("districts counts -o map.png --size 20 --lakes lakes --table") == printed([
+      "district,people,usable pixels,people per dot,X dots",
+      "West,2000,20,125,16",
+      "East,1250,10,125,10",
+    ])
+  })
+}
+
+test "a spreadsheet's names match the features' own ids, and 007 isn't 7" with scenarios {
+  with_tool(() => {
+    ids: List<Text> = [`"007"`, "7", `"North"`, `"Doña Ana, NM"`]
+    features = List.filled_by(4, at => {
+      geometry = polygon_text(square_at(at))
+      `{"type":"Feature","id":` + ids[at] + `,"properties":{},"geometry":` + geometry + "}"
+    })
+
+    write_file("districts", `{"type":"FeatureCollection","features":[` + features.join(",") + "]}")
+    rows = "7,200,0\r\n 007 ,100,100\r\nNorth,0,300\r\n\"Doña Ana, NM\",400,100\r\n"
+    write_file("counts", "\u{feff}id,\"Owners, all\", Renters\r\n{rows}")
+    expect run_command(table_options) == printed([
+      `district,people,usable pixels,people per dot,"Owners, all dots",Renters dots`,
+      "7,200,16,100,2,0",
+      "007,200,16,100,1,1",
+      "North,300,16,100,0,3",
+      `"Doña Ana, NM",500,16,100,4,1`,
+    ])
+  })
+}
+
+test "in an inset, a district that isn't held takes no overlap" with scenarios {
+  with_tool(() => {
+    write_boxes("districts", "W=0,0,8,8 E=8,0,16,8 City=6,2,12,6")
+    write_file("counts", "name,X\nW,25600\nE,4800\nCity,2400\n")
+    expect run_command("{table_options} --inset West=0,0,8,8") == printed([
+      "district,people,usable pixels,people per dot,X dots,inset",
+      "W,25600,256,100,256,West",
+      "E,4800,48,100,48,",
+      "City,2400,24,100,24,",
+    ])
+  })
+}
+
+test "one color for two groups, a blank count or an input as --out saves nothing" with scenarios {
+  (last_cell, options, exit_code, message): (Text, Text, u8, Text) = each(
+    (
+      "0",
+      "-o map.png --color Owners=gold --color 'Renters=#ffd700'",
+      2,
+      `--color: the color of "Owners" is also used for something else`,
+    ),
+    ("", "-o map.png", 1, `counts: line 3: "" isn't a number of people`),
+    ("0", "-o counts", 2, "--out would overwrite the input counts"),
+  )
+
+  with_tool(() => {
+    table = "name,Owners,Renters\nA,100,200\nB,300,{last_cell}\n"
+    write_boxes("districts", "A=0,0,8,8 B=8,0,16,8")
+    write_file("counts", table)
+    expect run_command("districts counts --planar --size 16 {options}")
+      == failed(exit_code, message)
+    expect read_file_bytes("map.png") is none and read_file("counts") == table
+  })
+}
+
 test "a part may be an empty MultiPolygon, and have an escape in a property's name" with scenarios {
   with_tool(() => {
     usual = run_command("{draw} --table")
