@@ -3,23 +3,24 @@
 import json
 import os
 import resource
-import subprocess
 
-SQUARE = {"type": "Polygon", "coordinates": [[[0, 0], [1, 0], [1, 1], [0, 1]]]}
+import program
+from inputs import box, feature, polygon, save_counts
 
 
-def feature(geometry, **properties):
-    return json.dumps({"type": "Feature", "properties": properties, "geometry": geometry})
+def feature_text(geometry, **properties):
+    return json.dumps(feature(geometry, properties=properties))
 
 
 unusual = [
-    feature(SQUARE, name="Escaped", Año=2020),
-    feature({"type": "MultiPolygon", "coordinates": []}, name="Empty"),
-    feature(None, name="Deep", history=json.loads("[" * 50 + "]" * 50)),
-    feature(None, name="Wide", **{f"column {number}": 0 for number in range(3000)}),
+    feature_text(polygon(box(0, 0, 1, 1)), name="Escaped", Año=2020),
+    feature_text({"type": "MultiPolygon", "coordinates": []}, name="Empty"),
+    feature_text(None, name="Deep", history=json.loads("[" * 50 + "]" * 50)),
+    feature_text(None, name="Wide", **{f"column {number}": 0 for number in range(3000)}),
 ]
-padding = (feature(None, name="Empty", note="x" * 4000) + ",") * 100
+padding = (feature_text(None, name="Empty", note="x" * 4000) + ",") * 100
 
+# The file is written in pieces, since it's so long.
 try:
     with open("districts", "w") as file:
         file.write('{"type":"FeatureCollection","features":[')
@@ -27,11 +28,8 @@ try:
             file.writelines([text, ","] + [padding] * 900)
         file.write(unusual[-1] + "]}")
     assert os.path.getsize("districts") > 1 << 30
-    with open("counts", "w") as file:
-        file.write("name,All\nEscaped,500\nEmpty,0\nDeep,0\nWide,0\n")
-
-    options = "districts counts -o map.png --planar --size 16".split()
-    legend = subprocess.check_output([os.environ["PROGRAM"]] + options, text=True)
+    save_counts(["name", "All"], {"Escaped": [500], "Empty": [0], "Deep": [0], "Wide": [0]})
+    legend = program.draw("--planar --size 16")
 finally:
     os.remove("districts")
 

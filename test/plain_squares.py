@@ -1,5 +1,5 @@
 """A plain model of --dot-size, for the other scripts."""
-FIRST_GROUP = 6  # Its place in the palette.
+from picture import FIRST_GROUP
 
 
 def squares_on(land, color_at, size):
