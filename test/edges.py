@@ -3,16 +3,13 @@
 
 The model projects no edge. It finds the longitude and latitude of each pixel's center.
 """
-import csv
-import json
 import math
-import os
 import random
-import struct
-import subprocess
-import zlib
 
-LAKE, PARK, TEXT, FIRST_GROUP = 3, 4, 5, 6  # Places in the palette.
+import program
+from inputs import save_counts, save_rings
+from picture import FIRST_GROUP, LAKE, PARK, TEXT, margin_for, read_rows
+
 MAPS = 120
 
 
@@ -23,7 +20,7 @@ class Sheet:
         stretch = math.cos(math.radians((min(ys) + max(ys)) / 2))
         width = math.radians(max(xs) - min(xs)) * stretch
         height = (self.top - math.sin(math.radians(min(ys)))) / stretch
-        zoom, self.margin = size / max(width, height), size // 40 + 1
+        zoom, self.margin = size / max(width, height), margin_for(size)
         self.per_degree, self.per_sine = math.radians(zoom * stretch), zoom / stretch
         self.width, self.height = (
             math.ceil(round(side * zoom * 256) / 256) + 2 * self.margin for side in (width, height)
@@ -58,44 +55,19 @@ class Sheet:
         return len(views) > 1
 
 
-def save_rings(path, rings):
-    features = [
-        {"type": "Feature", "id": f"d{at}", "geometry": {"type": "Polygon", "coordinates": [ring]}}
-        for at, ring in enumerate(rings)
-    ]
-    with open(path, "w") as file:
-        json.dump({"type": "FeatureCollection", "features": features}, file)
-
-
 def draw(people, options):
     """Each district has a group of its own. Returns their usable pixels."""
-    with open("counts", "w") as file:
-        print("id,A,B", f"d0,{people[0]},0", f"d1,0,{people[1]}", sep="\n", file=file)
-    command = "districts counts -o map.png --lakes lakes --parks parks --no-borders --table"
-    command = [os.environ["PROGRAM"]] + f"{command} --people-per-dot 1 {options}".split()
-    table = subprocess.check_output(command, stderr=subprocess.DEVNULL, text=True).splitlines()
-    return [int(line[2]) for line in csv.reader(table[1:])]
-
-
-def read_png():
-    with open("map.png", "rb") as file:
-        png = file.read()
-    stride, at, stream = struct.unpack(">I", png[16:20])[0] + 1, 8, b""
-    while at < len(png):
-        length, kind = struct.unpack(">I4s", png[at:at + 8])
-        if kind == b"IDAT":
-            stream += png[at + 8:at + 8 + length]
-        at += length + 12
-    pixels = zlib.decompress(stream)
-    return [pixels[at + 1:at + stride] for at in range(0, len(pixels), stride)]
+    save_counts(["id", "A", "B"], {"d0": [people[0], 0], "d1": [0, people[1]]})
+    usual = "--lakes lakes --parks parks --no-borders --table --people-per-dot 1"
+    return [int(line[2]) for line in program.table_in(program.draw(f"{usual} {options}"))]
 
 
 def check(districts, lake, park, size, is_inset=False):
     for path, rings in [("districts", districts), ("lakes", [lake]), ("parks", [park])]:
-        save_rings(path, rings)
+        save_rings(path, [(f"d{at}", ring) for at, ring in enumerate(rings)], by_id=True)
     options = f"--size 16 --inset A=-360,-90,360,90,{size}" if is_inset else f"--size {size}"
     draw(draw([0, 0], options), options)
-    sheet, picture = Sheet(districts, size), read_png()
+    sheet, picture = Sheet(districts, size), read_rows()
     if is_inset:
         edge = bytes([TEXT]) * (sheet.width + 2)
         top = next(y for y in range(19, len(picture)) if picture[y].startswith(edge))
@@ -155,8 +127,4 @@ def check_random_map(seed):
 north, south = (-120, 39), (-114.6, 35)
 states = [[north, south, (-114.6, 39), north], [north, south, (-120, 35), north]]
 check(states, [(-119, 36), (-115, 38), (-116, 38)], [(-125, 30), (-110, 45), (-111, 45)], 2000)
-for seed in range(MAPS):
-    try:
-        check_random_map(seed)
-    except AssertionError as failure:
-        raise AssertionError(f"seed {seed}: {failure}") from failure
+program.for_each_seed(MAPS, check_random_map)

@@ -1,20 +1,16 @@
 #!/usr/bin/env python3
 """Maps 8,000 districts with millions of dots, and counts every dot in the saved PNG."""
-import csv
-import json
-import os
 import random
-import struct
-import subprocess
-import zlib
 
+import program
+from inputs import save_counts, save_rings
+from picture import FIRST_GROUP, TEXT, count_by_group, count_dots, margin_for, read_rows
 from plain_squares import squares_on
 
 COLUMNS, ROWS, SIDE, TOOTH = 100, 80, 80, 4
 SIZE = COLUMNS * SIDE + 2 * TOOTH  # At this --size, a unit is a pixel.
-MARGIN = SIZE // 40 + 1
+MARGIN = margin_for(SIZE)
 GROUPS = ["A", "B", "C", "D", "E"]
-TEXT, FIRST_GROUP = 5, 6  # Places in the palette.
 CELLS = [(column, row) for row in range(ROWS) for column in range(COLUMNS)]
 
 # In a masked district, these rows are all lake or park.
@@ -30,34 +26,18 @@ def zigzag(y):
     return int(2 * abs(y % (2 * TOOTH) - TOOTH))
 
 
+def name_of(column, row):
+    return f"c{column}r{row}"
+
+
+def ring_of(column, row, rows):
+    levels = range(row * SIDE + rows.start, row * SIDE + rows.stop + 1, TOOTH)
+    left = [[column * SIDE + zigzag(y), -y] for y in levels]
+    return left + [[x + SIDE, y] for x, y in reversed(left)]
+
+
 def save_shapes(path, cells, rows):
-    features = []
-    for column, row in cells:
-        levels = range(row * SIDE + rows.start, row * SIDE + rows.stop + 1, TOOTH)
-        left = [[column * SIDE + zigzag(y), -y] for y in levels]
-        ring = left + [[x + SIDE, y] for x, y in reversed(left)]
-        features.append({
-            "type": "Feature",
-            "properties": {"name": f"c{column}r{row}"},
-            "geometry": {"type": "Polygon", "coordinates": [ring]},
-        })
-    with open(path, "w") as file:
-        file.write(json.dumps({"type": "FeatureCollection", "features": features}))
-
-
-def read_png(path):
-    with open(path, "rb") as file:
-        data = file.read()
-    width, height = struct.unpack(">II", data[16:24])
-    at, stream = 8, []
-    while at < len(data):
-        size, kind = struct.unpack(">I4s", data[at:at + 8])
-        if kind == b"IDAT":
-            stream.append(data[at + 8:at + 8 + size])
-        at += size + 12
-    pixels = zlib.decompress(b"".join(stream))
-    assert len(pixels) == (width + 1) * height
-    return [pixels[y * (width + 1) + 1:(y + 1) * (width + 1)] for y in range(height)]
+    save_rings(path, [(name_of(*cell), ring_of(*cell, rows)) for cell in cells])
 
 
 def usable_pixels(picture, column, row):
@@ -71,8 +51,8 @@ def usable_pixels(picture, column, row):
 
 def check_large_dots(options, small):
     """Looks at one column of districts, which crosses every part that a core paints by itself."""
-    subprocess.check_output([os.environ["PROGRAM"]] + options + ["--dot-size", "4"])
-    large, column = read_png("map.png"), COLUMNS // 2
+    program.draw(f"{options} --dot-size 4")
+    large, column = read_rows(), COLUMNS // 2
     for row in range(ROWS):
         land = {
             (MARGIN + column * SIDE + zigzag(y + 0.5) + x, MARGIN + row * SIDE + y)
@@ -85,11 +65,10 @@ def check_large_dots(options, small):
 
 def check_map(residents, requested):
     """Returns the people per dot that the map has."""
-    command = "districts counts --lakes lakes --parks parks -o map.png --planar --table"
-    options = f"{command} --size {SIZE} --people-per-dot {requested}".split()
-    printed = subprocess.check_output([os.environ["PROGRAM"]] + options, text=True)
-    table = [[int(cell) for cell in line[1:]] for line in csv.reader(printed.splitlines()[1:])]
-    picture = read_png("map.png")
+    options = "--lakes lakes --parks parks --planar --table"
+    options += f" --size {SIZE} --people-per-dot {requested}"
+    table = [[int(cell) for cell in line[1:]] for line in program.table_in(program.draw(options))]
+    picture = read_rows()
     lands = [usable_pixels(picture, *cell) for cell in CELLS]
 
     per_dot = requested
@@ -99,7 +78,7 @@ def check_map(residents, requested):
     total = 0
     assert len(table) == len(CELLS)
     for people, land, listed in zip(residents, lands, table):
-        dots = [land.count(FIRST_GROUP + group) for group in range(len(GROUPS))]
+        dots = count_by_group([land], len(GROUPS))
         assert abs(sum(dots) * per_dot - sum(people)) < per_dot
         assert all(abs(drawn * per_dot - count) < per_dot for drawn, count in zip(dots, people))
         assert listed == [sum(people), len(land), per_dot] + dots
@@ -110,8 +89,7 @@ def check_map(residents, requested):
 
     # No dot is anywhere else on the map, and the legend has text and each group's color.
     height = ROWS * SIDE + 2 * MARGIN
-    all_dots = b"".join(picture[:height]).translate(None, bytes(range(FIRST_GROUP)))
-    assert len(all_dots) == total > 3_000_000
+    assert count_dots(picture[:height]) == total > 3_000_000
     legend = b"".join(picture[height:])
     assert all(color in legend for color in range(TEXT, FIRST_GROUP + len(GROUPS)))
     check_large_dots(options, picture)
@@ -126,9 +104,8 @@ def main():
 
     generator = random.Random(1)
     residents = [[int(40_000 * generator.random() ** 3) for _ in GROUPS] for _ in CELLS]
-    with open("counts", "w", newline="") as file:
-        lines = [[f"c{column}r{row}"] + people for (column, row), people in zip(CELLS, residents)]
-        csv.writer(file).writerows([["name"] + GROUPS] + lines)
+    names = [name_of(*cell) for cell in CELLS]
+    save_counts(["name", *GROUPS], dict(zip(names, residents)), line_end="\r\n")
 
     assert check_map(residents, 1) > 1
     assert check_map(residents, 100) == 100

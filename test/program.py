@@ -29,3 +29,14 @@ def draw(options, counts="counts", cores=None):
 def table_in(output):
     """Returns the cells that --table printed, without their headings."""
     return list(csv.reader(output.splitlines()[1:]))
+
+
+def for_each_seed(count, check):
+    """Returns what `check` does for each seed. A failure says which seed it was."""
+    results = []
+    for seed in range(count):
+        try:
+            results.append(check(seed))
+        except AssertionError as failure:
+            raise AssertionError(f"seed {seed}: {failure}") from failure
+    return results

@@ -1,11 +1,9 @@
 #!/usr/bin/env python3
 """Checks that the allotment goes by where the districts are, however their rows are ordered."""
-import csv
-import json
-import os
 import random
-import subprocess
 
+import program
+from inputs import box, save_counts, save_rings
 from plain_allotment import shares_of
 
 MAPS = 200
@@ -14,27 +12,17 @@ MAPS = 200
 NAMES = [a + b for a in ["9", "10", "Z", "a", "é", "\uff21", "\U0001d400"] for b in ["", *"0Bab"]]
 
 
-def square(west, south, side):
-    return [[west, south], [west + side, south], [west + side, south + side], [west, south + side]]
-
-
 def save_districts(generator, rings):
-    features = []
-    for name, parts in rings.items():
-        for geometry in [{"type": "Polygon", "coordinates": [ring]} for ring in parts] or [None]:
-            features.append({"type": "Feature", "id": name, "geometry": geometry})
+    features = [(name, ring) for name, parts in rings.items() for ring in parts or [None]]
     generator.shuffle(features)
-    with open("districts", "w") as file:
-        file.write(json.dumps({"type": "FeatureCollection", "features": features}))
+    save_rings("districts", features, by_id=True)
 
 
 def allot(generator, residents, options):
     """Shuffles the rows. Returns the districts' dots, those with no room and the people per dot."""
     names = generator.sample(list(residents), len(residents))
-    with open("counts", "w", encoding="utf-8", newline="") as file:
-        csv.writer(file).writerows([["id", *"WXYZ"]] + [[name] + residents[name] for name in names])
-    command = [os.environ["PROGRAM"]] + f"districts counts -o map.png --table {options}".split()
-    table = list(csv.reader(subprocess.check_output(command, encoding="utf-8").splitlines()[1:]))
+    save_counts(["id", *"WXYZ"], {name: residents[name] for name in names}, line_end="\r\n")
+    table = program.table_in(program.draw(f"--table {options}"))
     assert [line[0] for line in table] == names
     shares = {line[0]: [int(cell) for cell in line[4:8]] for line in table}
     return shares, {line[0] for line in table if line[2] == "0"}, int(table[0][3])
@@ -70,7 +58,7 @@ def check_small_map(seed):
     options += " --inset All=-180,-90,180,90,600" * (seed % 3 == 0)
     for _ in range(2):
         shares, omitted, per_dot = allot(generator, residents, options)
-        assert shares == expected_shares(residents, rings, omitted, per_dot), seed
+        assert shares == expected_shares(residents, rings, omitted, per_dot)
 
 
 def check_town_and_country(seed, most_rural):
@@ -80,7 +68,7 @@ def check_town_and_country(seed, most_rural):
     for x in range(200):
         for y in range(100):
             name = f"{x} {y}"
-            rings[name] = [square(x, y, 1)]
+            rings[name] = [box(x, y, x + 1, y + 1)]
             people = generator.randint(1, most_rural) if x < 100 else generator.randint(200, 1000)
             groups = generator.choices(range(4), [12, 6, 4, 3], k=min(people, 20))
             residents[name] = [groups.count(group) * people // len(groups) for group in range(4)]
@@ -98,5 +86,4 @@ def check_town_and_country(seed, most_rural):
 
 check_town_and_country(1, 5)
 check_town_and_country(2, 19)
-for seed in range(MAPS):
-    check_small_map(seed)
+program.for_each_seed(MAPS, check_small_map)
