@@ -15,7 +15,7 @@ def draw(options, **residents):
 
 
 def colored(top, bottom):
-    """Returns how many pixels in these rows of the picture have X's color, and how many have Y's."""
+    """Returns how many pixels in these rows have X's color, and how many have Y's."""
     return count_by_group(each_row(top, bottom), 2)
 
 

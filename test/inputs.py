@@ -33,8 +33,19 @@ def save_rings(path, named_rings, by_id=False):
         file.write(json.dumps({"type": "FeatureCollection", "features": features}))
 
 
+def save_boxes(path, named_boxes):
+    """Each box is (left, top, right, bottom), and its y grows downward, as a picture's does."""
+    save_rings(path, [(name, box(x0, -y0, x1, -y1)) for name, (x0, y0, x1, y1) in named_boxes])
+
+
 def save_counts(headings, residents, path="counts", line_end="\n"):
     """`residents` has each district's people by group, under its name."""
     rows = [[name, *people] for name, people in residents.items()]
     with open(path, "w", encoding="utf-8", newline="") as file:
         csv.writer(file, lineterminator=line_end).writerows([headings, *rows])
+
+
+def save_numbered_counts(residents, path="counts"):
+    """Names the districts d0, d1 and so on, and the groups g0, g1 and so on."""
+    groups = [f"g{group}" for group in range(len(residents[0]))]
+    save_counts(["name", *groups], {f"d{row}": each for row, each in enumerate(residents)}, path)

@@ -8,7 +8,7 @@ Result = collections.namedtuple("Result", "exit_code output errors")
 
 
 def run(options, counts="counts", cores=None):
-    """Maps the file `districts` to map.png. The options are a list, or words with spaces between."""
+    """Maps the file `districts` to map.png. The options are a list, or a string of words."""
     words = options.split() if isinstance(options, str) else options
     done = subprocess.run(
         [os.environ["PROGRAM"], "districts", counts, "-o", "map.png", *words],
@@ -29,6 +29,11 @@ def draw(options, counts="counts", cores=None):
 def table_in(output):
     """Returns the cells that --table printed, without their headings."""
     return list(csv.reader(output.splitlines()[1:]))
+
+
+def counted(number, one, many):
+    """Words a number as the program's messages should."""
+    return f"{number:,} {one if number == 1 else many}"
 
 
 def for_each_seed(count, check):

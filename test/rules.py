@@ -1,21 +1,23 @@
 #!/usr/bin/env python3
-"""Draws random maps, and checks each saved PNG against every rule but 6 of NOTES.md.
+"""Draws random maps without insets, and checks each PNG and legend against a plain model.
+
+That covers rules 1 to 5, 7, 8 and 11 of NOTES.md, as far as they apply to such a map. insets.py has
+the insets, row_order.py reorders the rows, and edges.py has slanted edges.
 
 It shares nothing with the program. The shapes are boxes with whole corners, so that each one's
 pixels are plain to see. They overlap freely, and the masks are spread over several files.
 """
 import collections
-import json
 import os
 import random
-import struct
-import subprocess
-import zlib
 
+import program
+from inputs import save_boxes, save_numbered_counts
+from picture import BORDER, FIRST_GROUP, LAKE, PARK, each_row, margin_for, read_bytes
 from plain_allotment import shares_of
 from plain_squares import squares_on
+from program import counted
 
-BORDER, LAKE, PARK, FIRST_GROUP = 2, 3, 4, 6  # Places in the palette.
 MAPS = 150
 
 
@@ -38,147 +40,176 @@ def pixels_of(boxes):
     }
 
 
-def save_boxes(path, named_boxes):
-    features = []
-    for name, (left, top, right, bottom) in named_boxes:
-        ring = [[left, -top], [right, -top], [right, -bottom], [left, -bottom]]
-        geometry = {"type": "Polygon", "coordinates": [ring]}
-        features.append({"type": "Feature", "properties": {"name": name}, "geometry": geometry})
-    with open(path, "w") as file:
-        json.dump({"type": "FeatureCollection", "features": features}, file)
+def random_districts(generator, size, has_copies):
+    """The first district's parts are in opposite corners, so that a unit is a pixel."""
+    districts = [[(0, 0, 1, 1), (size - 1, size - 1, size, size)]]
+    districts += [random_parts(generator, size) for _ in range(generator.randint(1, 8))]
+    return districts + districts[1:3] * has_copies  # A copy loses all its land to the earlier row.
+
+
+def random_residents(generator, room, people_per_dot, groups):
+    """A district may be sparse, crowded or too full. One that has no room may still have people."""
+    room = room or generator.choice([0, 100])
+    most = int(room * people_per_dot * generator.choice([0.01, 0.3, 2.5]) / groups)
+    return [generator.randint(0, most) for _ in range(groups)]
 
 
 def save_masks(generator, size, kind):
     """Returns the options that name the files, and the pixels that they cover."""
-    options, pixels = [], set()
+    options, pixels = "", set()
     for number in range(generator.randint(0, 3)):
         boxes = [random_box(generator, size) for _ in range(2)]
         save_boxes(f"{kind}{number}", [("", box) for box in boxes])
-        options += [f"--{kind}", f"{kind}{number}"]
+        options += f" --{kind} {kind}{number}"
         pixels |= pixels_of(boxes)
     return options, pixels
 
 
-def colors_in(png, size):
+class World:
+    """A random map's inputs, which are saved as it's made."""
+
+    def __init__(self, seed):
+        generator = random.Random(seed)
+        self.size = generator.choice([16, 70, 300])  # The largest has several strips and tiles.
+        self.districts = random_districts(generator, self.size, has_copies=seed % 3 == 1)
+        parts = [(f"d{row}", box) for row, boxes in enumerate(self.districts) for box in boxes]
+        save_boxes("districts", generator.sample(parts, len(parts)))
+        lake_options, self.lakes = save_masks(generator, self.size, "lakes")
+        park_options, self.parks = save_masks(generator, self.size, "parks")
+        self.lands = lands_of(self.districts, self.lakes | self.parks)
+
+        self.requested = generator.choice([1, 7, 100])
+        self.groups = generator.choice([1, 3, 8, 9, 250])
+        self.residents = [
+            random_residents(generator, len(land), self.requested, self.groups)
+            for land in self.lands
+        ]
+        save_numbered_counts(self.residents)
+
+        self.has_borders, self.dot_size = seed % 3 > 0, generator.randint(2, 4)
+        self.options = f"--planar --size {self.size} --people-per-dot {self.requested}"
+        self.options += lake_options + park_options + " --no-borders" * (not self.has_borders)
+
+
+def lands_of(districts, masked):
+    """Returns each district's usable pixels. The one that covers fewer has an overlap."""
+    covered, taken, lands = [pixels_of(boxes) for boxes in districts], set(masked), {}
+    for row in sorted(range(len(districts)), key=lambda row: len(covered[row])):
+        lands[row] = covered[row] - taken
+        taken |= covered[row]
+    return [lands[row] for row in range(len(districts))]
+
+
+class Plan:
+    """What the rules say that a world's map has to show."""
+
+    def __init__(self, world):
+        rows = list(zip(world.residents, world.lands))
+        self.landless = [row for row, (people, land) in enumerate(rows) if any(people) and not land]
+        self.shown = [people if land else [0] * world.groups for people, land in rows]
+
+        self.per_dot = world.requested
+        while any(land and sum(people) > len(land) * self.per_dot for people, land in rows):
+            self.per_dot += 1
+
+        names = [f"d{row}" for row in range(len(rows))]
+        corners = [[(left, -top) for left, top, _, _ in boxes] for boxes in world.districts]
+        shares = shares_of(dict(zip(names, self.shown)), dict(zip(names, corners)), self.per_dot)
+        self.shares = list(shares.values())
+
+
+def read_colors(size):
     """Returns the color of each pixel above the legend, from the districts' top left corner."""
-    width, at, stream = struct.unpack(">I", png[16:20])[0], 8, b""
-    while at < len(png):
-        length, kind = struct.unpack(">I4s", png[at:at + 8])
-        if kind == b"IDAT":
-            stream += png[at + 8:at + 8 + length]
-        at += length + 12
-    rows, margin = zlib.decompress(stream), size // 40 + 1
+    margin = margin_for(size)
     return {
-        (x - margin, y - margin): rows[y * (width + 1) + 1 + x]
-        for y in range(size + 2 * margin) for x in range(width)
+        (x - margin, y - margin): color
+        for y, row in enumerate(each_row(0, size + 2 * margin)) for x, color in enumerate(row)
     }
 
 
-def draw(options, cores):
-    legend = subprocess.check_output(
-        [os.environ["PROGRAM"]] + options,
-        stderr=subprocess.DEVNULL, text=True, preexec_fn=lambda: os.sched_setaffinity(0, cores),
-    )
-    with open("map.png", "rb") as file:
-        return legend.splitlines(), file.read()
+def landless_text(world, plan):
+    people = counted(sum(sum(world.residents[row]) for row in plan.landless), "person", "people")
+    return f"{people} in {counted(len(plan.landless), 'district', 'districts')}"
 
 
-def check_refused(options, problem):
+def check_refused(world, plan):
+    """Rule 8: nobody is left out without --omit-landless."""
     if os.path.exists("map.png"):
         os.remove("map.png")
-    run = subprocess.run([os.environ["PROGRAM"]] + options, capture_output=True, text=True)
-    error = f"dotmap: {problem}: try a larger --size, or --omit-landless\n"
-    assert (run.returncode, run.stdout, run.stderr) == (1, "", error), run
+    who = f'{landless_text(world, plan)}, starting with "d{plan.landless[0]}"'
+    error = f"dotmap: no usable pixel for {who}: try a larger --size, or --omit-landless\n"
+    result = program.run(world.options)
+    assert result == (1, "", error), result
     assert not os.path.exists("map.png")
 
 
-def counted(number, one, many):
-    return f"{number:,} {one if number == 1 else many}"
+def check_same_on_one_core(options, legend):
+    """Rule 7: the map that was just drawn is drawn again, byte for byte."""
+    png = read_bytes()
+    assert program.draw(options, cores=[min(os.sched_getaffinity(0))]) == legend
+    assert read_bytes() == png
+
+
+def check_people_per_dot(world, plan, lines):
+    """Rule 4: the number rises no further than it must, and the legend says so."""
+    assert lines[0].startswith(f"1 dot = {plan.per_dot} ")
+    is_raised = plan.per_dot > world.requested
+    assert lines[1].startswith(f"Raised from {world.requested} ") == is_raised
+
+
+def check_totals(world, plan, lines):
+    """Rule 8: every resident is in a group's line, or else isn't shown."""
+    not_shown = [f"Not shown: {landless_text(world, plan)} with no usable pixel."]
+    first = 1 + (plan.per_dot > world.requested)
+    assert lines[first:-world.groups] == (not_shown if plan.landless else [])
+    for group, line in enumerate(lines[-world.groups:]):
+        name, people, _, dots, _ = line.replace(",", "").split()
+        totals = [sum(row[group] for row in table) for table in (plan.shown, plan.shares)]
+        assert [name, int(people), int(dots)] == [f"g{group}:"] + totals
+
+
+def check_backdrop(world, colors):
+    """Rule 2: no dot is on a lake or a park. There are borders unless they're turned off."""
+    assert all(colors[pixel] == LAKE for pixel in world.lakes)
+    assert all(colors[pixel] == PARK for pixel in world.parks - world.lakes)
+    if (world.size - 1, world.size - 1) not in world.lakes | world.parks:
+        assert (BORDER in colors.values()) == world.has_borders
+
+
+def check_dots(world, plan, colors):
+    """Rules 1 to 3 and 5: each district shows just its allotted dots, and there are no others."""
+    for land, shares in zip(world.lands, plan.shares):
+        shown = collections.Counter(colors[pixel] for pixel in land)
+        assert [shown[FIRST_GROUP + group] for group in range(world.groups)] == shares
+    assert sum(color >= FIRST_GROUP for color in colors.values()) == sum(map(sum, plan.shares))
+
+
+def check_large_dots(world, options, legend, colors):
+    """Rule 11: large dots add to the map only on their own districts' land."""
+    expected = dict(colors)
+    for land in world.lands:
+        expected.update(squares_on(land, lambda x, y: colors[x, y], world.dot_size))
+    assert program.draw(f"{options} --dot-size {world.dot_size}") == legend
+    assert read_colors(world.size) == expected
 
 
 def check_map(seed):
     """Returns whether the people per dot rose, and whether any district was landless."""
-    generator = random.Random(seed)
-    size = generator.choice([16, 70, 300])  # The largest has several strips and tiles.
+    world = World(seed)
+    plan, options = Plan(world), world.options
+    if plan.landless:
+        check_refused(world, plan)
+        options += " --omit-landless"
 
-    # The first district's parts are in opposite corners, so that a unit is a pixel.
-    districts = [[(0, 0, 1, 1), (size - 1, size - 1, size, size)]]
-    districts += [random_parts(generator, size) for _ in range(generator.randint(1, 8))]
-    districts += districts[1:3] * (seed % 3 == 1)  # A copy loses all its land to the earlier row.
-    parts = [(f"d{number}", box) for number, boxes in enumerate(districts) for box in boxes]
-    save_boxes("districts", generator.sample(parts, len(parts)))
-    lake_options, lakes = save_masks(generator, size, "lakes")
-    park_options, parks = save_masks(generator, size, "parks")
-
-    covered, taken, lands = [pixels_of(boxes) for boxes in districts], lakes | parks, {}
-    for district in sorted(range(len(districts)), key=lambda number: len(covered[number])):
-        lands[district] = covered[district] - taken
-        taken |= covered[district]
-
-    requested, groups = generator.choice([1, 7, 100]), generator.choice([1, 3, 8, 9, 250])
-    residents = []
-    for district in range(len(districts)):
-        room = len(lands[district]) or generator.choice([0, 100])
-        most = int(room * requested * generator.choice([0.01, 0.3, 2.5]) / groups)
-        residents.append([generator.randint(0, most) for _ in range(groups)])
-    with open("counts", "w") as file:
-        print("name", *(f"g{group}" for group in range(groups)), sep=",", file=file)
-        for district, people in enumerate(residents):
-            print(f"d{district}", *people, sep=",", file=file)
-
-    options = f"districts counts -o map.png --planar --size {size} --people-per-dot {requested}"
-    has_borders = seed % 3 > 0
-    options = options.split() + lake_options + park_options + ["--no-borders"] * (not has_borders)
-    landless = [at for at, people in enumerate(residents) if any(people) and not lands[at]]
-    not_shown = []
-    if landless:
-        who = counted(sum(sum(residents[at]) for at in landless), "person", "people")
-        who += " in " + counted(len(landless), "district", "districts")
-        check_refused(options, f'no usable pixel for {who}, starting with "d{landless[0]}"')
-        options.append("--omit-landless")
-        not_shown = [f"Not shown: {who} with no usable pixel."]
-        for at in landless:
-            residents[at] = [0] * groups
-
-    cores = os.sched_getaffinity(0)
-    legend, png = draw(options, cores)
-    assert (legend, png) == draw(options, [min(cores)]), seed
-
-    per_dot = requested
-    while any(sum(residents[at]) > len(land) * per_dot for at, land in lands.items()):
-        per_dot += 1
-    assert legend[0].startswith(f"1 dot = {per_dot} "), seed
-    assert legend[1].startswith(f"Raised from {requested} ") == (per_dot > requested), seed
-    assert legend[1 + (per_dot > requested):-groups] == not_shown, seed
-
-    colors = colors_in(png, size)
-    assert all(colors[pixel] == LAKE for pixel in lakes), seed
-    assert all(colors[pixel] == PARK for pixel in parks - lakes), seed
-
-    if (size - 1, size - 1) not in lakes | parks:
-        assert (BORDER in colors.values()) == has_borders, seed
-
-    names = [f"d{number}" for number in range(len(districts))]
-    corners = {name: [(box[0], -box[1]) for box in boxes] for name, boxes in zip(names, districts)}
-    shares = list(shares_of(dict(zip(names, residents)), corners, per_dot).values())
-    for district, land in lands.items():
-        shown = collections.Counter(colors[pixel] for pixel in land)
-        assert [shown[FIRST_GROUP + group] for group in range(groups)] == shares[district], seed
-    assert sum(color >= FIRST_GROUP for color in colors.values()) == sum(map(sum, shares)), seed
-
-    for group, line in enumerate(legend[-groups:]):
-        name, people, _, dots, _ = line.replace(",", "").split()
-        totals = [sum(row[group] for row in table) for table in (residents, shares)]
-        assert [name, int(people), int(dots)] == [f"g{group}:"] + totals, seed
-
-    # Large dots add to the map only on their own districts' land.
-    dot_size, expected = generator.randint(2, 4), dict(colors)
-    for land in lands.values():
-        expected.update(squares_on(land, lambda x, y: colors[x, y], dot_size))
-    large_legend, png = draw(options + ["--dot-size", str(dot_size)], cores)
-    assert (large_legend, colors_in(png, size)) == (legend, expected), seed
-    return per_dot > requested, bool(landless)
+    legend, colors = program.draw(options), read_colors(world.size)
+    check_same_on_one_core(options, legend)
+    check_people_per_dot(world, plan, legend.splitlines())
+    check_totals(world, plan, legend.splitlines())
+    check_backdrop(world, colors)
+    check_dots(world, plan, colors)
+    check_large_dots(world, options, legend, colors)
+    return plan.per_dot > world.requested, bool(plan.landless)
 
 
-for times in map(sum, zip(*(check_map(seed) for seed in range(MAPS)))):
+for times in map(sum, zip(*program.for_each_seed(MAPS, check_map))):
     assert MAPS // 5 < times < MAPS * 4 // 5, times  # Each kind of map was tried.
