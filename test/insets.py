@@ -4,17 +4,14 @@
 The shapes are boxes with whole corners, and each inset enlarges them a whole number of times.
 """
 import collections
-import csv
-import json
-import os
 import random
-import struct
-import subprocess
-import zlib
 
+import program
+from inputs import save_boxes, save_numbered_counts
+from picture import BORDER, FIRST_GROUP, LAKE, TEXT, count_dots, margin_for, read_rows
 from plain_squares import squares_on
+from program import counted
 
-LAND, BORDER, LAKE, TEXT, FIRST_GROUP = 1, 2, 3, 5, 6  # Places in the palette.
 MAPS = 120
 
 
@@ -29,16 +26,6 @@ def bounds_of(boxes):
     return min(lefts), min(tops), max(rights), max(bottoms)
 
 
-def save_boxes(path, named_boxes):
-    features = []
-    for name, (left, top, right, bottom) in named_boxes:
-        ring = [[left, -top], [right, -top], [right, -bottom], [left, -bottom]]
-        geometry = {"type": "Polygon", "coordinates": [ring]}
-        features.append({"type": "Feature", "properties": {"name": name}, "geometry": geometry})
-    with open(path, "w") as file:
-        json.dump({"type": "FeatureCollection", "features": features}, file)
-
-
 class Sheet:
     """A map of some districts alone, on which a unit is `zoom` pixels."""
 
@@ -47,7 +34,7 @@ class Sheet:
         self.left, self.top, right, bottom = bounds_of(sum(districts.values(), []))
         width, height = (right - self.left) * zoom, (bottom - self.top) * zoom
         self.size = max(width, height)
-        self.margin = self.size // 40 + 1
+        self.margin = margin_for(self.size)
         self.width, self.height = width + 2 * self.margin, height + 2 * self.margin
         self.lakes = self.pixels_of(lakes)
         covered = {row: self.pixels_of(boxes) for row, boxes in districts.items()}
@@ -76,22 +63,53 @@ def random_inset(generator, name, districts, lakes):
     return Sheet(name, box, held, lakes, generator.randint(-(-16 // side), 150 // side))
 
 
-def run(options):
-    done = subprocess.run([os.environ["PROGRAM"]] + options, capture_output=True, text=True)
-    return done.returncode, done.stdout.splitlines(), done.stderr
+def random_districts(generator, size):
+    """The first district's parts are in opposite corners, so that a unit is a pixel."""
+    districts = {0: [(0, 0, 1, 1), (size - 1, size - 1, size, size)]}
+    for row in range(1, generator.randint(3, 9)):
+        parts = generator.choice([1, 1, 2])
+        districts[row] = [random_box(generator, size, size // 2) for _ in range(parts)]
+    return districts
 
 
-def read_png():
-    with open("map.png", "rb") as file:
-        png = file.read()
-    stride, at, stream = struct.unpack(">I", png[16:20])[0] + 1, 8, b""
-    while at < len(png):
-        length, kind = struct.unpack(">I4s", png[at:at + 8])
-        if kind == b"IDAT":
-            stream += png[at + 8:at + 8 + length]
-        at += length + 12
-    pixels = zlib.decompress(stream)
-    return [pixels[at + 1:at + stride] for at in range(0, len(pixels), stride)]
+def random_residents(generator, room, groups):
+    most = int((room or 50) * 100 * generator.choice([0.01, 0.3, 2.5]) / groups)
+    return [generator.randint(0, most) for _ in range(groups)]
+
+
+def inset_options(inset):
+    left, top, right, bottom = inset.box
+    return ["--inset", f"{inset.name}={left},{-bottom},{right},{-top},{inset.size}"]
+
+
+class World:
+    """A random map's inputs, which are saved as it's made, and where each district's dots go."""
+
+    def __init__(self, seed):
+        generator = random.Random(seed)
+        size = generator.choice([16, 70])
+        districts = random_districts(generator, size)
+        lakes = [random_box(generator, size, size // 2) for _ in range(2)]
+        save_boxes("districts", [(f"d{row}", box) for row in districts for box in districts[row]])
+        save_boxes("lakes", [("", box) for box in lakes])
+
+        names = ["X", "Port Ann", "C"][:generator.randint(1, 3)]
+        self.main = Sheet("", None, districts, lakes, 1)
+        self.insets = [random_inset(generator, name, districts, lakes) for name in names]
+        sheets = [self.main] + self.insets
+        self.homes = [[sheet for sheet in sheets if row in sheet.lands][-1] for row in districts]
+        self.rooms = [len(home.lands[row]) for row, home in enumerate(self.homes)]
+
+        groups = generator.choice([1, 3, 250])
+        self.residents = [random_residents(generator, room, groups) for room in self.rooms]
+        save_numbered_counts(self.residents)
+        demands = zip(map(sum, self.residents), self.rooms)
+        self.per_dot = max([100] + [-(-people // room) for people, room in demands if room])
+
+        self.has_borders, self.dot_size = seed % 2 == 0, generator.randint(2, 4)
+        self.without_insets = f"--planar --size {size} --lakes lakes --omit-landless".split()
+        self.without_insets += ["--no-borders"] * (not self.has_borders)
+        self.options = self.without_insets + sum(map(inset_options, self.insets), [])
 
 
 def find_inset(picture, sheet, after):
@@ -106,39 +124,17 @@ def find_inset(picture, sheet, after):
     raise AssertionError(f"{sheet.name} isn't in the picture")
 
 
-def counted(number, noun):
-    return f"{number:,} {noun}{'s' * (number != 1)}"
+def find_corners(picture, world):
+    """Returns each sheet's top left pixel, starting with the main map's."""
+    corners, after = {world.main: (0, 0)}, (0, world.main.height + 1)
+    for inset in world.insets:
+        corners[inset] = left, top = find_inset(picture, inset, after)
+        after = left + inset.width + 1, top
+    return corners
 
 
-def check_picture(sheets, homes, shares, has_borders):
-    """Returns each district's pixels in the picture, where its dots go."""
-    picture, left, top, bottom, after = read_png(), 0, 0, 0, (0, sheets[0].height + 1)
-    lands = []
-    for sheet in sheets:
-        if sheet.name:
-            left, top = find_inset(picture, sheet, after)
-            after = left + sheet.width + 1, top
-        bottom = max(bottom, top + sheet.height)
-        assert all(picture[top + y][left + x] in (LAKE, TEXT) for x, y in sheet.lakes)
-        for row, land in sheet.lands.items():
-            colors = collections.Counter(picture[top + y][left + x] for x, y in land)
-            assert not (sheet.name and colors[TEXT])
-            if homes[row] is sheet:
-                assert [colors[FIRST_GROUP + at] for at in range(len(shares[row]))] == shares[row]
-                assert has_borders or not colors[BORDER]
-                lands.append({(left + x, top + y) for x, y in land})
-            else:
-                stripes = [(left + x, top + y) for x, y in land if (left + x + top + y) % 3 == 0]
-                assert all(picture[y][x] in (BORDER, TEXT) for x, y in stripes)
-                assert has_borders or colors[BORDER] <= len(stripes)
-
-    dots = b"".join(picture[:bottom]).translate(None, bytes(range(FIRST_GROUP)))
-    assert len(dots) == sum(map(sum, shares))
-
-    # The outline is just outside the box, and only dots hide it.
-    for sheet in sheets[1:]:
-        assert all(picture[y][x] >= TEXT for x, y in outline_of(sheets[0], sheet.box))
-    return lands
+def moved(pixels, corner):
+    return {(corner[0] + x, corner[1] + y) for x, y in pixels}
 
 
 def outline_of(main, box):
@@ -146,117 +142,137 @@ def outline_of(main, box):
     return main.pixels_of([(left - 1, top - 1, right + 1, bottom + 1)]) - main.pixels_of([box])
 
 
-def find_marks(sheets, options):
+def find_marks(world):
     """Returns the pixels of each box's outline, and of the smallest rectangle around its name.
 
     On a map of nobody, no dot hides the ink, so each name there looks like its inset's heading.
     """
-    with open("nobody", "w") as file:
-        print("name,g0", *(f"d{row},0" for row in sheets[0].lands), sep="\n", file=file)
-    run(["nobody" if option == "counts" else option for option in options])
-    picture, after, marks, end = read_png(), (0, sheets[0].height + 1), set(), None
+    save_numbered_counts([[0] for _ in world.residents], "nobody")
+    program.draw(world.options, counts="nobody")
+    picture, marks = read_rows(), set()
+    corners = find_corners(picture, world)
+    end = corners[world.insets[0]][1] - 14  # The headings begin here.
     ink = {(x, y) for y, row in enumerate(picture) for x, color in enumerate(row) if color == TEXT}
-    for sheet in sheets[1:]:
-        left, top = find_inset(picture, sheet, after)
-        after, end = (left + sheet.width + 1, top), end or top - 14
-        columns = range(left, left + 6 * len(sheet.name))
+    for inset in world.insets:
+        left, top = corners[inset]
+        columns = range(left, left + 6 * len(inset.name))
         heading = sorted((x, y) for x in columns for y in range(top - 14, top - 1) if (x, y) in ink)
         shifts = [(x - heading[0][0], y - heading[0][1]) for x, y in ink if y < end]
         [(dx, dy)] = [by for by in shifts if all((x + by[0], y + by[1]) in ink for x, y in heading)]
         xs, ys = zip(*((x + dx, y + dy) for x, y in heading))
         marks |= {(x, y) for x in range(min(xs), max(xs) + 1) for y in range(min(ys), max(ys) + 1)}
-        marks |= outline_of(sheets[0], sheet.box)
+        marks |= outline_of(world.main, inset.box)
     return marks
 
 
-def check_large_dots(options, lands, marks, dot_size):
-    """Only squares are added, and none on the marks. The legend and what's printed are the same."""
-    printed, small = run(options), read_png()
+def check_refused(world, inset):
+    """An inset that no district's dots go in is a mistake."""
+    error = f'dotmap: --inset "{inset.name}": no district\'s dots go there\n'
+    assert program.run(world.options) == (2, "", error)
+
+
+def check_table(world, table):
+    """Rule 4: a district's room is judged where its dots go, and one number serves every sheet."""
+    assert [line[:4] + line[-1:] for line in table] == [
+        [f"d{row}", str(sum(people)), str(room), str(world.per_dot), home.name]
+        for row, (people, room, home) in enumerate(zip(world.residents, world.rooms, world.homes))
+    ]
+
+
+def check_dots(world, shares, picture, corners):
+    """Rule 1: a district shows its allotted dots on one sheet, and there are no others."""
+    for row, home in enumerate(world.homes):
+        land = moved(home.lands[row], corners[home])
+        colors = collections.Counter(picture[y][x] for x, y in land)
+        assert [colors[FIRST_GROUP + group] for group in range(len(shares[row]))] == shares[row]
+        assert world.has_borders or not colors[BORDER]
+    bottom = max(top + sheet.height for sheet, (_, top) in corners.items())
+    assert count_dots(picture[:bottom]) == sum(map(sum, shares))
+
+
+def check_hatching(world, picture, corners):
+    """Rule 1: on any other sheet, its land is hatched."""
+    for sheet, corner in corners.items():
+        for land in (land for row, land in sheet.lands.items() if world.homes[row] is not sheet):
+            pixels = moved(land, corner)
+            stripes = [(x, y) for x, y in pixels if (x + y) % 3 == 0]
+            assert all(picture[y][x] in (BORDER, TEXT) for x, y in stripes)
+            in_hatch_color = sum(picture[y][x] == BORDER for x, y in pixels)
+            assert world.has_borders or in_hatch_color <= len(stripes)
+
+
+def check_lakes(picture, corners):
+    """Rule 2: no dot is on a lake."""
+    for sheet, corner in corners.items():
+        assert all(picture[y][x] in (LAKE, TEXT) for x, y in moved(sheet.lakes, corner))
+
+
+def check_ink(world, picture, corners):
+    """An outline is just outside its box, where only dots hide it. No inset's land has any ink."""
+    for inset in world.insets:
+        assert all(picture[y][x] >= TEXT for x, y in outline_of(world.main, inset.box))
+        for land in inset.lands.values():
+            assert all(picture[y][x] != TEXT for x, y in moved(land, corners[inset]))
+
+
+def check_large_dots(world, options, corners):
+    """Rule 11: only squares are added, and none on the marks. What's printed is the same."""
+    marks = find_marks(world)
+    printed, small = program.run(options), read_rows()
     expected = [bytearray(row) for row in small]
-    for land in lands:
-        for (x, y), color in squares_on(land, lambda x, y: small[y][x], dot_size).items():
+    for row, home in enumerate(world.homes):
+        land = moved(home.lands[row], corners[home])
+        for (x, y), color in squares_on(land, lambda x, y: small[y][x], world.dot_size).items():
             if (x, y) not in marks:
                 expected[y][x] = color
-    assert run(options + ["--dot-size", str(dot_size)]) == printed
-    assert read_png() == expected
+    assert program.run(options + ["--dot-size", str(world.dot_size)]) == printed
+    assert read_rows() == expected
+
+
+def check_legend(world, shares):
+    """It begins with the people per dot, and ends with a line for each inset."""
+    exit_code, legend, errors = program.run(world.options)
+    assert (exit_code, errors) == (0, "") and legend.startswith(f"1 dot = {world.per_dot:,} ")
+    for inset, line in zip(world.insets, legend.splitlines()[-len(world.insets):]):
+        rows = [row for row, home in enumerate(world.homes) if home is inset]
+        dots = counted(sum(sum(shares[row]) for row in rows), "dot", "dots")
+        contents = f"{dots} in {counted(len(rows), 'district', 'districts')}"
+        assert line == f"Inset {inset.name}: {contents}, at {inset.zoom}.0 times the scale."
+
+
+def check_allotment_unchanged(world):
+    """Rule 10: at a number that fits either way, the insets change no allotment."""
+    needs = [sum(world.residents[row]) // len(land) + 1 for row, land in world.main.lands.items()]
+    roomy = ["--table", "--people-per-dot", str(max(needs + [world.per_dot]))]
+    with_insets, without = (
+        [line.split(",") for line in program.draw(options + roomy).splitlines()]
+        for options in (world.options, world.without_insets)
+    )
+    assert [line[3:-1] for line in with_insets] == [line[3:] for line in without]
 
 
 def check_map(seed):
     """Returns whether it was drawn, whether the people per dot rose and if anyone was left out."""
-    generator = random.Random(seed)
-    size = generator.choice([16, 70])
-
-    # The first district's parts are in opposite corners, so that a unit is a pixel.
-    districts = {0: [(0, 0, 1, 1), (size - 1, size - 1, size, size)]}
-    for row in range(1, generator.randint(3, 9)):
-        parts = generator.choice([1, 1, 2])
-        districts[row] = [random_box(generator, size, size // 2) for _ in range(parts)]
-    lakes = [random_box(generator, size, size // 2) for _ in range(2)]
-    save_boxes("districts", [(f"d{row}", box) for row in districts for box in districts[row]])
-    save_boxes("lakes", [("", box) for box in lakes])
-
-    sheets = [Sheet("", None, districts, lakes, 1)]
-    for name in ["X", "Port Ann", "C"][:generator.randint(1, 3)]:
-        sheets.append(random_inset(generator, name, districts, lakes))
-    homes = [[sheet for sheet in sheets if row in sheet.lands][-1] for row in districts]
-    rooms = [len(home.lands[row]) for row, home in enumerate(homes)]
-
-    groups, residents = generator.choice([1, 3, 250]), []
-    for room in rooms:
-        most = int((room or 50) * 100 * generator.choice([0.01, 0.3, 2.5]) / groups)
-        residents.append([generator.randint(0, most) for _ in range(groups)])
-    with open("counts", "w") as file:
-        print("name", *(f"g{group}" for group in range(groups)), sep=",", file=file)
-        for row, people in enumerate(residents):
-            print(f"d{row}", *people, sep=",", file=file)
-
-    has_borders = seed % 2 == 0
-    plain = f"districts counts -o map.png --planar --size {size} --lakes lakes --omit-landless"
-    plain = plain.split() + ["--no-borders"] * (not has_borders)
-    options = list(plain)
-    for sheet in sheets[1:]:
-        left, top, right, bottom = sheet.box
-        options += ["--inset", f"{sheet.name}={left},{-bottom},{right},{-top},{sheet.size}"]
-
-    unused = [sheet.name for sheet in sheets[1:] if sheet not in homes]
+    world = World(seed)
+    unused = [inset for inset in world.insets if inset not in world.homes]
     if unused:
-        error = f'dotmap: --inset "{unused[0]}": no district\'s dots go there\n'
-        assert run(options) == (2, [], error)
+        check_refused(world, unused[0])
         return False, False, False
 
-    per_dot = max([100] + [-(-sum(residents[at]) // rooms[at]) for at in districts if rooms[at]])
-    table = list(csv.reader(run(options + ["--table"])[1][1:]))
+    table, picture = program.table_in(program.draw(world.options + ["--table"])), read_rows()
     shares = [[int(cell) for cell in line[4:-1]] for line in table]
-    assert [line[:4] + line[-1:] for line in table] == [
-        [f"d{row}", str(sum(residents[row])), str(rooms[row]), str(per_dot), homes[row].name]
-        for row in districts
-    ]
-    lands = check_picture(sheets, homes, shares, has_borders)
-    marks = find_marks(sheets, options)
-    check_large_dots(options + ["--table"] * (seed % 3 == 0), lands, marks, generator.randint(2, 4))
-
-    code, legend, errors = run(options)
-    assert (code, errors) == (0, "") and legend[0].startswith(f"1 dot = {per_dot:,} ")
-    for sheet, line in zip(sheets[1:], legend[1 - len(sheets):]):
-        rows = [row for row in districts if homes[row] is sheet]
-        dots = counted(sum(sum(shares[row]) for row in rows), "dot")
-        contents = f"{dots} in {counted(len(rows), 'district')}"
-        assert line == f"Inset {sheet.name}: {contents}, at {sheet.zoom}.0 times the scale."
-
-    # At a number that fits either way, the insets change no allotment.
-    if all(rooms) and all(sheets[0].lands.values()):
-        needs = [sum(residents[row]) // len(land) + 1 for row, land in sheets[0].lands.items()]
-        roomy = ["--table", "--people-per-dot", str(max(needs + [per_dot]))]
-        with_insets, without = (list(csv.reader(run(each + roomy)[1])) for each in (options, plain))
-        assert [line[3:-1] for line in with_insets] == [line[3:] for line in without]
-    return True, per_dot > 100, not all(rooms)
+    corners = find_corners(picture, world)
+    check_table(world, table)
+    check_dots(world, shares, picture, corners)
+    check_hatching(world, picture, corners)
+    check_lakes(picture, corners)
+    check_ink(world, picture, corners)
+    check_large_dots(world, world.options + ["--table"] * (seed % 3 == 0), corners)
+    check_legend(world, shares)
+    if all(world.rooms) and all(world.main.lands.values()):
+        check_allotment_unchanged(world)
+    return True, world.per_dot > 100, not all(world.rooms)
 
 
-results = []
-for seed in range(MAPS):
-    try:
-        results.append(check_map(seed))
-    except AssertionError as failure:
-        raise AssertionError(f"seed {seed}") from failure
-for times in map(sum, zip(*results)):
+for times in map(sum, zip(*program.for_each_seed(MAPS, check_map))):
     assert MAPS // 10 < times < MAPS * 9 // 10, times  # Each kind of map was tried.
