@@ -7,13 +7,17 @@ import server/scenarios {
 }
 import ./decoding { chunks_of }
 import ./geojson
+import ./inputs {
+  feature, feature_collection, geometry_collection, multi_polygon, named_shapes, polygon,
+}
+import ./projection { Units }
 
-const two_squares = `{"type":"FeatureCollection","features":[`
-  + `{"type":"Feature","properties":{"name":"West"},`
-  + `"geometry":{"type":"Polygon","coordinates":[[[0,0],[10,0],[10,10],[0,10]]]}},`
-  + `{"type":"Feature","properties":{"name":"East"},`
-  + `"geometry":{"type":"MultiPolygon","coordinates":[[[[10,0],[20,0],[20,10],[10,10]]]]}}]}`
+// Two districts, which have a geometry of each kind.
+fn west_and(name: Str, shape: Str) -> Text {
+  feature_collection([feature("West", polygon("0,0,10,10")), feature(name, multi_polygon(shape))])
+}
 
+const west_and_east = west_and("East", "10,0,20,10")
 const residents = "name,Owners,Renters\nEast,1000,2040\nWest,460,0\n"
 
 // With these options a unit is a pixel, so each district has 100.
@@ -24,11 +28,11 @@ fn with_tool(scene: fn()) {
     main,
     autostart: false,
     files: [
-      ("districts", two_squares),
+      ("districts", west_and_east),
       ("counts", residents),
-      ("most-of-east", `{"type":"Polygon","coordinates":[[[11,0],[20,0],[20,10],[11,10]]]}`),
-      ("rest-of-east", `{"type":"Polygon","coordinates":[[[10,0],[11,0],[11,10],[10,10]]]}`),
-      ("elsewhere", `{"type":"Polygon","coordinates":[[[900,0],[910,0],[910,10]]]}`),
+      ("most-of-east", polygon("11,0,20,10")),
+      ("rest-of-east", polygon("10,0,11,10")),
+      ("elsewhere", polygon("[[[900,0],[910,0],[910,10]]]")),
     ],
     scene,
   )
@@ -60,34 +64,27 @@ test "a district that lacks room raises the scale for all, and the legend says s
   })
 }
 
-fn square_at(place: Int) -> Text {
-  (left, right) = (4 * place, 4 * place + 4)
-  "[[[{left},0],[{right},0],[{right},4],[{left},4],[{left},0]]]"
+// Maps other districts than the usual two. They're written as `named_shapes` takes them.
+fn run_on(districts: Str, table: Str, options: Str = "", units: Units = :planar) -> CommandResult {
+  write_file("districts", named_shapes(districts))
+  write_file("counts", table)
+  run_command("districts counts -o map.png {options}" + " --planar".repeat(Int(units is :planar)))
 }
 
-// Maps the districts a, b, c and d, which have 16 pixels each. Lakes cover those that are
-// `flooded`.
-fn run_on_four(table: Str, options: Str, flooded: Str = "") -> CommandResult {
-  features = List.filled_by(4, at => {
-    `{"type":"Feature","properties":{"name":"`
-      + "abcd"[at..at + 1]
-      + `"},`
-      + `"geometry":{"type":"Polygon","coordinates":`
-      + square_at(at)
-      + "}}"
-  })
+// At --size 16, each has 16 pixels.
+const squares_in_a_row = "a=0,0,4,4 b=4,0,8,4 c=8,0,12,4 d=12,0,16,4"
 
-  lakes = flooded.bytes.map(name => square_at(name - 'a'))
-  write_file("districts", `{"type":"FeatureCollection","features":[` + features.join(",") + "]}")
-  write_file("lakes", `{"type":"MultiPolygon","coordinates":[` + lakes.join(",") + "]}")
-  write_file("counts", table)
-  mask = if flooded.is_empty() { "" } else { "--lakes lakes" }
-  run_command("districts counts -o map.png --planar --size 16 {mask} {options}")
+// Maps those squares, with a lake over each one whose letter is in `flooded`.
+fn run_flooded(flooded: Str, table: Str, options: Str = "") -> CommandResult {
+  under_water = squares_in_a_row.words().filter(word => flooded.has(word[0]))
+  write_file("lakes", multi_polygon(under_water.map(word => word[2..]).join(" ")))
+  run_on(squares_in_a_row, table, "--size 16 --lakes lakes {options}")
 }
 
 test "a group that's outnumbered in every district still gets its dots" with scenarios {
   with_tool(() => {
-    expect run_on_four("name,X,Y\na,70,30\nb,70,30\nc,70,30\nd,70,30\n", "--table") == printed([
+    table = "name,X,Y\na,70,30\nb,70,30\nc,70,30\nd,70,30\n"
+    expect run_on(squares_in_a_row, table, "--size 16 --table") == printed([
       "district,people,usable pixels,people per dot,X dots,Y dots",
       "a,100,16,100,1,0",
       "b,100,16,100,0,1",
@@ -99,7 +96,8 @@ test "a group that's outnumbered in every district still gets its dots" with sce
 
 test "a district lacks room if it has one person more than its pixels can show" with scenarios {
   with_tool(() => {
-    expect run_on_four("name,X,Y\na,1600,0\nb,1601,0\nc,0,30\nd,0,30\n", "") == printed([
+    table = "name,X,Y\na,1600,0\nb,1601,0\nc,0,30\nd,0,30\n"
+    expect run_on(squares_in_a_row, table, "--size 16") == printed([
       "1 dot = 101 people",
       "Raised from 100 because district b lacks room.",
       "X: 3,201 people, 32 dots",
@@ -114,7 +112,7 @@ const advice = "try a larger --size, or --omit-landless"
 test "a map with landless districts is refused" with scenarios {
   options = each("", "--table")
   with_tool(() => {
-    expect run_on_four(two_landless, options, flooded: "bd")
+    expect run_flooded("bd", two_landless, options)
       == failed(1, `no usable pixel for 5,049 people in 2 districts, starting with "b": ` + advice)
     expect read_file_bytes("map.png") is none
   })
@@ -123,7 +121,7 @@ test "a map with landless districts is refused" with scenarios {
 test "even one landless person is refused, and the old map stays" with scenarios {
   with_tool(() => {
     write_file("map.png", "the old map")
-    expect run_on_four("name,X\nd,0\nc,1\nb,0\na,500\n", "", flooded: "bcd")
+    expect run_flooded("bcd", "name,X\nd,0\nc,1\nb,0\na,500\n")
       == failed(1, `no usable pixel for 1 person in 1 district, starting with "c": ` + advice)
     expect read_file("map.png") == "the old map"
   })
@@ -131,7 +129,7 @@ test "even one landless person is refused, and the old map stays" with scenarios
 
 test "--omit-landless leaves those districts out, and the legend says so" with scenarios {
   with_tool(() => {
-    expect run_on_four(two_landless, "--omit-landless", flooded: "bd") == printed([
+    expect run_flooded("bd", two_landless, "--omit-landless") == printed([
       "1 dot = 200 people",
       "Raised from 100 because district a lacks room.",
       "Not shown: 5,049 people in 2 districts with no usable pixel.",
@@ -140,7 +138,7 @@ test "--omit-landless leaves those districts out, and the legend says so" with s
     ])
 
     one_landless = "name,X,Y\na,200,0\nb,0,0\nc,0,1\nd,0,100\n"
-    expect run_on_four(one_landless, "--omit-landless", flooded: "bc") == printed([
+    expect run_flooded("bc", one_landless, "--omit-landless") == printed([
       "1 dot = 100 people",
       "Not shown: 1 person in 1 district with no usable pixel.",
       "X: 200 people, 2 dots",
@@ -153,7 +151,7 @@ test "an omitted district keeps its row of --table, and adds nothing to what's o
     with scenarios {
   with_tool(() => {
     table = "name,X,Y\na,30,0\nb,0,49\nc,20,0\nd,0,10\n"
-    expect run_on_four(table, "--omit-landless --table", flooded: "b") == printed([
+    expect run_flooded("b", table, "--omit-landless --table") == printed([
       "district,people,usable pixels,people per dot,X dots,Y dots",
       "a,30,16,100,0,0",
       "b,49,0,100,0,0",
@@ -166,23 +164,23 @@ test "an omitted district keeps its row of --table, and adds nothing to what's o
 test "--omit-landless changes nothing if only empty districts lack land" with scenarios {
   with_tool(() => {
     table = "name,X\na,130\nb,0\nc,2000\nd,7\n"
-    usual = run_on_four(table, "", flooded: "b")
+    usual = run_flooded("b", table)
     map = read_file_bytes("map.png") else panic("the map was saved")
-    expect run_on_four(table, "--omit-landless", flooded: "b") == usual
+    expect run_flooded("b", table, "--omit-landless") == usual
     expect read_file_bytes("map.png") == map
   })
 }
 
 test "a name in an error or a warning can't add a line or hide what follows" with scenarios {
   with_tool(() => {
-    write_file("districts", two_squares.replace("East", `E\n\u001b[8m`))
+    write_file("districts", west_and(`E\n\u001b[8m`, "10,0,20,10"))
     write_file("counts", residents.replace("East", "\"E\n\u{1b}[8m\""))
     expect run_command("{draw} --lakes most-of-east --parks rest-of-east") == failed(
       1,
       `no usable pixel for 3,040 people in 1 district, starting with "E\x0a\x1b[8m": ` + advice,
     )
 
-    write_file("far\u{1b}", column_at(900))
+    write_file("far\u{1b}", polygon("900,0,901,10"))
     expect run_command("{draw} --lakes far\u{1b}").stderr.lines()
       == [`dotmap: warning: far\x1b: none of it is on the map`]
   })
@@ -198,17 +196,11 @@ test "--table lists each district's room and dots" with scenarios {
   })
 }
 
-fn column_at(x: Int) -> Text {
-  `{"type":"Polygon","coordinates":[` + "[[{x},0],[{x + 1},0],[{x + 1},10],[{x},10]]]}"
-}
-
 test "every file of lakes and of parks counts, as if each kind were in one file" with scenarios {
   with_tool(() => {
-    for x in [1, 3, 5, 12, 14, 16] { write_file("at-{x}", column_at(x)) }
-    for (name, xs) in [("lakes", [1, 12, 14]), ("parks", [3, 5, 16])] {
-      members = xs.map(x => column_at(x)).join(",")
-      write_file(name, `{"type":"GeometryCollection","geometries":[` + members + "]}")
-    }
+    for x in [1, 3, 5, 12, 14, 16] { write_file("at-{x}", polygon("{x},0,{x + 1},10")) }
+    write_file("lakes", geometry_collection("1,0,2,10 12,0,13,10 14,0,15,10"))
+    write_file("parks", geometry_collection("3,0,4,10 5,0,6,10 16,0,17,10"))
 
     apart = "--parks at-3 --lakes at-1 --lakes at-12 --parks at-5 --lakes at-14 --parks at-16"
     expect run_command("{draw} {apart} --table").stdout.lines()[1..]
@@ -221,10 +213,8 @@ test "every file of lakes and of parks counts, as if each kind were in one file"
 
 test "on a wide map, a lake at 170 west covers a district that's at 190 east" with scenarios {
   with_tool(() => {
-    far_east = "[[190,0],[200,0],[200,10],[190,10]]"
-    write_file("districts", two_squares.replace("[[10,0],[20,0],[20,10],[10,10]]", far_east))
-    members = [0, -170].map(x => column_at(x)).join(",")
-    write_file("lakes", `{"type":"GeometryCollection","geometries":[` + members + "]}")
+    write_file("districts", west_and("East", "190,0,200,10"))
+    write_file("lakes", geometry_collection("0,0,1,10 -170,0,-169,10"))
     result = run_command("districts counts -o map.png --size 200 --lakes lakes --table")
     expect result.stdout.lines()[1..] == ["East,3040,90,100,10,20", "West,460,90,100,5,0"]
   })
@@ -262,44 +252,14 @@ test "the same input gives the same PNG" with scenarios {
   })
 }
 
-fn ring_of(box: Str) -> Text {
-  [west, south, east, north] = box.split(',').list() else panic("a box has four sides")
-  "[[[{west},{south}],[{east},{south}],[{east},{north}],[{west},{north}],[{west},{south}]]]"
-}
-
-fn polygon_text(rings: Str) -> Text { `{"type":"Polygon","coordinates":` + rings + "}" }
-
-// Each is written as an inset is, as NAME=WEST,SOUTH,EAST,NORTH, or else as NAME= and its rings.
-// NAME= alone has no geometry.
-fn write_boxes(path: Str, boxes: Str) {
-  features = boxes.words().map(word => {
-    (name, some(box)) = word.cut('=') else panic("a box has a name")
-    geometry: Text = match box.bytes {
-      [] => "null"
-      ['[', ..] => polygon_text(box)
-      else => polygon_text(ring_of(box))
-    }
-
-    `{"type":"Feature","properties":{"name":"` + name + `"},"geometry":` + geometry + "}"
-  })
-
-  write_file(path, `{"type":"FeatureCollection","features":[` + features.join(",") + "]}")
-}
-
-const five_districts = "a=0,0,8,8 b=8,0,16,6 c=8,6,10,8 d=10,6,12,8 e=12,6,16,8"
-const five_rows = "name,X,Y\na,500,100\nb,300,0\nc,2000,1000\nd,900,600\ne,100,100\n"
+const metro_area = "a=0,0,8,8 b=8,0,16,6 c=8,6,10,8 d=10,6,12,8 e=12,6,16,8"
+const metro_rows = "name,X,Y\na,500,100\nb,300,0\nc,2000,1000\nd,900,600\ne,100,100\n"
 const crowded_rows = "name,X,Y\na,500,100\nb,300,0\nc,20000,10000\nd,900,600\ne,100,100\n"
 const city = "--size 16 --inset City=8,6,13,8"
 
-fn run_on_five(table: Str, options: Str, more_districts: Str = "") -> CommandResult {
-  write_boxes("districts", "{five_districts} {more_districts}")
-  write_file("counts", table)
-  run_command("districts counts -o map.png --planar {options}")
-}
-
 test "an inset gives its districts room, and the legend ends with a line for it" with scenarios {
   with_tool(() => {
-    expect run_on_five(five_rows, city) == printed([
+    expect run_on(metro_area, metro_rows, city) == printed([
       "1 dot = 100 people",
       "X: 3,800 people, 38 dots",
       "Y: 1,800 people, 18 dots",
@@ -307,7 +267,7 @@ test "an inset gives its districts room, and the legend ends with a line for it"
     ])
 
     one_dot = "name,X\na,0\nb,0\nc,100\nd,0\ne,0\n"
-    expect run_on_five(one_dot, "--size 64 --inset C=8,6,10,8,17").stdout.lines().last()
+    expect run_on(metro_area, one_dot, "--size 64 --inset C=8,6,10,8,17").stdout.lines().last()
       == "Inset C: 1 dot in 1 district, at 2.1 times the scale."
   })
 }
@@ -315,7 +275,7 @@ test "an inset gives its districts room, and the legend ends with a line for it"
 test "remainders are carried through all the districts, in and out of insets" with scenarios {
   with_tool(() => {
     table = "name,X,Y\na,70,30\nc,3070,30\nb,70,30\nd,70,30\ne,70,30\n"
-    expect run_on_five(table, "{city} --table") == printed([
+    expect run_on(metro_area, table, "{city} --table") == printed([
       "district,people,usable pixels,people per dot,X dots,Y dots,inset",
       "a,100,64,100,1,0,",
       "c,3100,64,100,30,1,City",
@@ -330,7 +290,7 @@ test "a district that lacks room in an inset raises the number for the whole pic
     with scenarios {
   with_tool(() => {
     options = "--size 16 --inset 'Port Ann=8,6,12,8,32' --inset East=12,6,16,8"
-    expect run_on_five(crowded_rows, options) == printed([
+    expect run_on(metro_area, crowded_rows, options) == printed([
       "1 dot = 118 people",
       "Raised from 100 because district c lacks room in inset Port Ann.",
       "X: 21,800 people, 185 dots",
@@ -339,7 +299,7 @@ test "a district that lacks room in an inset raises the number for the whole pic
       "Inset East: 2 dots in 1 district, at 4.0 times the scale.",
     ])
 
-    expect run_on_five(crowded_rows, "--size 16 --inset East=12,6,16,8").stdout.lines()[1]
+    expect run_on(metro_area, crowded_rows, "--size 16 --inset East=12,6,16,8").stdout.lines()[1]
       == "Raised from 100 because district c lacks room."
   })
 }
@@ -347,7 +307,7 @@ test "a district that lacks room in an inset raises the number for the whole pic
 test "a district's dots go in the last inset that holds it" with scenarios {
   with_tool(() => {
     options = "--size 64 --inset Metro=8,6,16,8 --inset Core=8,6,10,8,20 --table"
-    expect run_on_five(crowded_rows, options) == printed([
+    expect run_on(metro_area, crowded_rows, options) == printed([
       "district,people,usable pixels,people per dot,X dots,Y dots,inset",
       "a,600,1024,100,5,1,",
       "b,300,768,100,3,0,",
@@ -361,15 +321,15 @@ test "a district's dots go in the last inset that holds it" with scenarios {
 // On the main map, t has no pixel either.
 test "a district is landless only where its dots go, and the advice says where" with scenarios {
   with_tool(() => {
-    (table, tiny) = (five_rows.replace("c,", "t,60,40\nc,"), "t=8,6,8.25,6.25")
-    write_boxes("lakes", "=10,6,12,8")
-    expect run_on_five(table, "{city} --lakes lakes", tiny) == failed(
+    (districts, table) = ("{metro_area} t=8,6,8.25,6.25", metro_rows.replace("c,", "t,60,40\nc,"))
+    write_file("lakes", named_shapes("=10,6,12,8"))
+    expect run_on(districts, table, "{city} --lakes lakes") == failed(
       1,
       `no usable pixel for 1,500 people in 1 district, starting with "d": `
         + "try a larger size for inset City, or --omit-landless",
     )
 
-    expect run_on_five(table, "{city} --lakes lakes --omit-landless", tiny) == printed([
+    expect run_on(districts, table, "{city} --lakes lakes --omit-landless") == printed([
       "1 dot = 100 people",
       "Not shown: 1,500 people in 1 district with no usable pixel.",
       "X: 2,960 people, 30 dots",
@@ -377,7 +337,7 @@ test "a district is landless only where its dots go, and the advice says where" 
       "Inset City: 31 dots in 3 districts, at 4.0 times the scale.",
     ])
 
-    expect run_on_five(table, "--size 16 --inset East=12,6,16,8", tiny)
+    expect run_on(districts, table, "--size 16 --inset East=12,6,16,8")
       == failed(1, `no usable pixel for 100 people in 1 district, starting with "t": ` + advice)
   })
 }
@@ -386,10 +346,10 @@ test "a district with a part outside the box stays, and an inset's keeps its ove
     with scenarios {
   with_tool(() => {
     isles = "isles=-88.5,41,-88,41.2 isles=-87,41.5,-86.5,42"
-    write_boxes("districts", "county=-90,40,-86,42 town=-88.5,40.5,-87.5,41 {isles}")
-    write_file("counts", "name,X,Y\ncounty,4000,1000\ntown,9000,6000\nisles,250,50\n")
+    districts = "county=-90,40,-86,42 town=-88.5,40.5,-87.5,41 {isles}"
+    table = "name,X,Y\ncounty,4000,1000\ntown,9000,6000\nisles,250,50\n"
     options = "--size 40 --inset Town=-88.6,40.4,-87.4,41.3 --table"
-    expect run_command("districts counts -o map.png {options}") == printed([
+    expect run_on(districts, table, options, :degrees) == printed([
       "district,people,usable pixels,people per dot,X dots,Y dots,inset",
       "county,5000,925,100,40,10,",
       "town,15000,260,100,90,60,Town",
@@ -400,13 +360,12 @@ test "a district with a part outside the box stays, and an inset's keeps its ove
 
 test "a mask gets a warning only if it misses the main map and every inset" with scenarios {
   with_tool(() => {
-    write_boxes("on-main", "=0,0,1,1")
-    write_boxes("in-margin", "=-0.9,0,-0.8,1")
+    write_file("on-main", named_shapes("=0,0,1,1"))
+    write_file("in-margin", named_shapes("=-0.9,0,-0.8,1"))
     masks = "--lakes on-main --lakes in-margin --parks elsewhere"
-    expect run_on_five(
-      five_rows,
-      "--size 400 --inset All=0,0,16,8,16 --inset C=8,6,10,8 {masks}",
-    ).stderr == "dotmap: warning: elsewhere: none of it is on the map\n"
+    options = "--size 400 --inset All=0,0,16,8,16 --inset C=8,6,10,8 {masks}"
+    expect run_on(metro_area, metro_rows, options).stderr
+      == "dotmap: warning: elsewhere: none of it is on the map\n"
   })
 }
 
@@ -429,7 +388,7 @@ test "a mistake in an inset gets one error that names it, and nothing is saved" 
 
   with_tool(() => {
     command = "--size 16 --parks elsewhere --inset {options}"
-    expect run_on_five(five_rows + "line,0,0\n", command, "line=1,1,1,2")
+    expect run_on("{metro_area} line=1,1,1,2", metro_rows + "line,0,0\n", command)
       == failed(2, "--inset {message}")
     expect read_file_bytes("map.png") is none
   })
@@ -438,20 +397,18 @@ test "a mistake in an inset gets one error that names it, and nothing is saved" 
 test "an inset's name can't add a line to the legend, or a column to the table" with scenarios {
   with_tool(() => {
     options = "--size 16 --inset 'A,\nB=8,6,13,8'"
-    expect run_on_five(five_rows, options).stdout.lines().size == 4
-    expect run_on_five(five_rows, "{options} --table").stdout.contains(",\"A,\nB\"\n")
+    expect run_on(metro_area, metro_rows, options).stdout.lines().size == 4
+    expect run_on(metro_area, metro_rows, "{options} --table").stdout.contains(",\"A,\nB\"\n")
   })
 }
-
-const table_options = "districts counts -o map.png --planar --size 16 --table"
 
 test "rural districts whose rows are among a city's don't get its spare dots" with scenarios {
   with_tool(() => {
     rural = "r1=0,4,4,8 r2=4,4,8,8 r3=0,0,4,4 r4=4,0,8,4"
-    write_boxes("districts", "{rural} u1=8,4,12,8 u2=12,4,16,8 u3=8,0,12,4 u4=12,0,16,4")
+    districts = "{rural} u1=8,4,12,8 u2=12,4,16,8 u3=8,0,12,4 u4=12,0,16,4"
     rows = [1, 2, 3, 4].map(number => "u{number},151,251,351,445\nr{number},1,1,1,1\n")
-    write_file("counts", "name,W,X,Y,Z\n" + rows.join(""))
-    expect run_command(table_options) == printed([
+    table = "name,W,X,Y,Z\n" + rows.join("")
+    expect run_on(districts, table, "--size 16 --table") == printed([
       "district,people,usable pixels,people per dot,W dots,X dots,Y dots,Z dots",
       "u1,1198,16,100,2,3,3,4",
       "r1,4,16,100,0,0,0,0",
@@ -469,10 +426,10 @@ test "rural districts whose rows are among a city's don't get its spare dots" wi
 test "remainders are carried in order of place, and the table goes by row" with scenarios {
   with_tool(() => {
     western = "b=0,0,6,8 a=0,6,2,8 c=6,0,10,3 d=6,3,10,8"
-    write_boxes("districts", "{western} e=10,0,13,4 f=13,0,16,5 g=10,4,13,8 f=13,5,16,8 h=")
+    districts = "{western} e=10,0,13,4 f=13,0,16,5 g=10,4,13,8 f=13,5,16,8 h="
     rows = "g,80,30 b,160,80 h,0,0 e,180,70 c,130,20 a,80,20 f,170,60 d,10,10"
-    write_file("counts", "name,X,Y\n" + rows.replace(" ", "\n"))
-    expect run_command(table_options) == printed([
+    table = "name,X,Y\n" + rows.replace(" ", "\n")
+    expect run_on(districts, table, "--size 16 --table") == printed([
       "district,people,usable pixels,people per dot,X dots,Y dots",
       "g,110,12,100,1,1",
       "b,240,44,100,1,1",
@@ -491,20 +448,20 @@ const shore = "[[-117.32,36.997],[-117.312,36.997],[-117.312,37.003],[-117.32,37
 
 test "a district just inside a lake's long slanted edge is under water" with scenarios {
   with_tool(() => {
-    write_boxes("districts", "County=-120,35,-114.6,39 Shore=[{shore}]")
-    write_file("lakes", polygon_text("[[[-120,39],[-114.6,35],[-120,35],[-120,39]]]"))
-    write_file("counts", "name,X\nCounty,3000000\nShore,200\n")
-    expect run_command("districts counts -o map.png --lakes lakes")
+    districts = "County=-120,35,-114.6,39 Shore=[{shore}]"
+    write_file("lakes", polygon("[[[-120,39],[-114.6,35],[-120,35],[-120,39]]]"))
+    table = "name,X\nCounty,3000000\nShore,200\n"
+    expect run_on(districts, table, "--lakes lakes", :degrees)
       == failed(1, `no usable pixel for 200 people in 1 district, starting with "Shore": ` + advice)
   })
 }
 
 test "an island just outside a district's long slanted edge isn't its land" with scenarios {
   with_tool(() => {
-    write_boxes("districts", "A=[[[-120,39],[-114.6,35],[-114.6,39],[-120,39]]] B=-120,35,-119,36")
-    write_file("lakes", polygon_text("[[[-121,34],[-114,34],[-114,40],[-121,40]],{shore}]"))
-    write_file("counts", "name,X\nA,300\nB,0\n")
-    expect run_command("districts counts -o map.png --omit-landless --lakes lakes") == printed([
+    districts = "A=[[[-120,39],[-114.6,35],[-114.6,39],[-120,39]]] B=-120,35,-119,36"
+    write_file("lakes", polygon("[[[-121,34],[-114,34],[-114,40],[-121,40]],{shore}]"))
+    table = "name,X\nA,300\nB,0\n"
+    expect run_on(districts, table, "--omit-landless --lakes lakes", :degrees) == printed([
       "1 dot = 100 people",
       "Not shown: 300 people in 1 district with no usable pixel.",
       "X: 0 people, 0 dots",
@@ -517,15 +474,10 @@ fn total_warning(group: Str) -> Text {
     + "so everyone may be drawn twice\n"
 }
 
-fn run_on_two(table: Str, options: Str) -> CommandResult {
-  write_boxes("districts", "A=0,0,1,1 B=1,0,2,1")
-  write_file("counts", table)
-  run_command("districts counts -o map.png --planar {options}")
-}
-
 test "a column of totals gets a warning, and is still drawn" with scenarios {
   with_tool(() => {
-    result = run_on_two("name,Total,M,F\nA,1000,400,600\nB,300,200,100\n", "--size 64")
+    table = "name,Total,M,F\nA,1000,400,600\nB,300,200,100\n"
+    result = run_on("A=0,0,1,1 B=1,0,2,1", table, "--size 64")
     expect result.exit_code == 0 and result.stderr == total_warning("Total")
     expect result.stdout.lines() == [
       "1 dot = 100 people",
@@ -566,7 +518,7 @@ test "just the first group that's a total of two or more others gets a warning" 
       }
 
       // Even the row of an omitted district counts.
-      result = run_on_four(table, "--omit-landless" + " --table".repeat(seed % 2), flooded: "c")
+      result = run_flooded("c", table, "--omit-landless" + " --table".repeat(seed % 2))
       expect result.exit_code == 0
       expect result.stderr == (total.map(group => total_warning("g{group}")) else "")
       warned += Int(total is not none)
@@ -578,13 +530,13 @@ test "just the first group that's a total of two or more others gets a warning" 
 
 test "an inset at exactly 1.95 times the scale says 2.0" with scenarios {
   with_tool(() => {
-    expect run_on_two("name,X\nA,100\nB,200\n", "--inset A=0,0,1,1,1950 --inset B=1,0,2,1,1949")
-      == printed([
-        "1 dot = 100 people",
-        "X: 300 people, 3 dots",
-        "Inset A: 1 dot in 1 district, at 2.0 times the scale.",
-        "Inset B: 2 dots in 1 district, at 1.9 times the scale.",
-      ])
+    options = "--inset A=0,0,1,1,1950 --inset B=1,0,2,1,1949"
+    expect run_on("A=0,0,1,1 B=1,0,2,1", "name,X\nA,100\nB,200\n", options) == printed([
+      "1 dot = 100 people",
+      "X: 300 people, 3 dots",
+      "Inset A: 1 dot in 1 district, at 2.0 times the scale.",
+      "Inset B: 2 dots in 1 district, at 1.9 times the scale.",
+    ])
   })
 }
 
@@ -593,7 +545,6 @@ test "an inset at exactly 1.95 times the scale says 2.0" with scenarios {
 test "an inset's scale is the exact one to the nearest tenth, and a half goes up" with scenarios {
   set_time_limit(120s)
   with_tool(() => {
-    write_file("counts", "name,X\nA,0\nB,0\n")
     for seed in 0..90 {
       var rng = random.new(seed)
       (part, unit) = (rng.between(1, 4), [7, 1_100, 300_000][rng.below(3)])
@@ -601,7 +552,7 @@ test "an inset's scale is the exact one to the nearest tenth, and a half goes up
       reach = if seed % 3 == 0 { 60_000_000 } else { 10.pow(rng.between(1, 9)) * unit }
       origin = rng.between(-reach, reach)
       [low, next, middle, high] =
-        [0, 1, part, whole].map(units => "{origin + units * unit}e-6") else panic("there are four")
+        [0, 1, part, whole].map(count => "{origin + count * unit}e-6") else panic("there are four")
       (inner, outer) = if seed % 3 == 2 {
         ("{low},{low},{next},{middle}", "{low},{middle},{next},{high}")
       } else {
@@ -609,13 +560,13 @@ test "an inset's scale is the exact one to the nearest tenth, and a half goes up
       }
 
       // In degrees, a square's height is its longer side, so this needs a wider district.
-      is_planar = seed % 3 > 0 or part < 3
-      write_boxes("districts", "A={inner} B={outer}")
+      units: Units = if seed % 3 > 0 or part < 3 { :planar } else { :degrees }
       (map_size, halfway) = (20 * whole, (2 * rng.between(8, 60) + 1) * part)
       for size in halfway - 1..=halfway + 1 {
-        options = "--size {map_size} --inset A={inner},{size}" + " --planar".repeat(Int(is_planar))
+        options = "--size {map_size} --inset A={inner},{size}"
         tenths = (20 * size * whole + map_size * part) / (2 * map_size * part)
-        expect run_command("districts counts -o map.png {options}").stdout.lines().last()
+        result = run_on("A={inner} B={outer}", "name,X\nA,0\nB,0\n", options, units)
+        expect result.stdout.lines().last()
           == "Inset A: 0 dots in 1 district, at {tenths / 10}.{tenths % 10} times the scale."
       }
     }
@@ -624,31 +575,25 @@ test "an inset's scale is the exact one to the nearest tenth, and a half goes up
 
 test "a scale that's barely under a half goes down" with scenarios {
   with_tool(() => {
-    write_boxes("districts", "A=0,0,1,1 B=1,0,1.949999999999,1")
-    write_file("counts", "name,X\nA,0\nB,0\n")
-    result = run_command("districts counts -o map.png --planar --size 16 --inset A=0,0,1,1,16")
+    districts = "A=0,0,1,1 B=1,0,1.949999999999,1"
+    result = run_on(districts, "name,X\nA,0\nB,0\n", "--size 16 --inset A=0,0,1,1,16")
     expect result.stdout.ends_with("at 1.9 times the scale.\n")
   })
 }
 
-fn run_on_three(table: Str, options: Str) -> CommandResult {
-  write_boxes("districts", "a=0,0,8,8 b=8,0,16,6 c=8,6,16,8")
-  write_file("counts", table)
-  run_command("districts counts -o map.png --planar {options}")
-}
-
-const three_rows = "name,X,Y\na,500,200\nb,300,0\nc,0,100\n"
+const county_with_city = "a=0,0,8,8 b=8,0,16,6 c=8,6,16,8"
+const county_rows = "name,X,Y\na,500,200\nb,300,0\nc,0,100\n"
 
 // test/dot_size.py counts the pixels of these maps.
 test "--dot-size changes nothing in the legend or the table" with scenarios {
   with_tool(() => {
     for options in ["160 --dot-size 2", "336 --no-borders --dot-size 3", "160 --dot-size 1"] {
-      expect run_on_three(three_rows, "--size {options}")
+      expect run_on(county_with_city, county_rows, "--size {options}")
         == printed(["1 dot = 100 people", "X: 800 people, 8 dots", "Y: 300 people, 3 dots"])
     }
 
     remainders = "name,X,Y\na,240,130\nb,0,0\nc,70,60\n"
-    expect run_on_three(remainders, "--size 336 --table --dot-size 4") == printed([
+    expect run_on(county_with_city, remainders, "--size 336 --table --dot-size 4") == printed([
       "district,people,usable pixels,people per dot,X dots,Y dots",
       "a,370,28224,100,2,1",
       "b,0,21168,100,0,0",
@@ -656,22 +601,22 @@ test "--dot-size changes nothing in the legend or the table" with scenarios {
     ])
 
     with_city = "name,X,Y\na,300,100\nb,200,0\nc,200,300\n"
-    expect run_on_three(with_city, "--size 336 --inset City=8,6,16,8,336 --dot-size 3") == printed([
-      "1 dot = 100 people",
-      "X: 700 people, 7 dots",
-      "Y: 400 people, 4 dots",
-      "Inset City: 5 dots in 1 district, at 2.0 times the scale.",
-    ])
+    expect run_on(county_with_city, with_city, "--size 336 --inset City=8,6,16,8,336 --dot-size 3")
+      == printed([
+        "1 dot = 100 people",
+        "X: 700 people, 7 dots",
+        "Y: 400 people, 4 dots",
+        "Inset City: 5 dots in 1 district, at 2.0 times the scale.",
+      ])
   })
 }
 
 // test/box_and_name.py looks at this picture.
 test "large dots around an inset's box change nothing in the legend" with scenarios {
   with_tool(() => {
-    write_boxes("districts", "A=0,0,8,8 B=8,0,16,8 City=6,3,10,5")
-    write_file("counts", "name,X,Y\nA,300000,200000\nB,200000,300000\nCity,40000,10000\n")
-    options = "--planar --size 320 --inset City=5,2,11,6 --dot-size 3"
-    expect run_command("districts counts -o map.png {options}") == printed([
+    districts = "A=0,0,8,8 B=8,0,16,8 City=6,3,10,5"
+    table = "name,X,Y\nA,300000,200000\nB,200000,300000\nCity,40000,10000\n"
+    expect run_on(districts, table, "--size 320 --inset City=5,2,11,6 --dot-size 3") == printed([
       "1 dot = 100 people",
       "X: 540,000 people, 5,400 dots",
       "Y: 510,000 people, 5,100 dots",
@@ -700,7 +645,7 @@ test "any other --dot-size gets one error that names it, and nothing is saved" w
   )
 
   with_tool(() => {
-    expect run_on_three(three_rows, "--size 160 --dot-size {size}")
+    expect run_on(county_with_city, county_rows, "--size 160 --dot-size {size}")
       == failed(2, "--dot-size {problem} (see --help)")
     expect read_file_bytes("map.png") is none
   })
@@ -710,9 +655,9 @@ test "any other --dot-size gets one error that names it, and nothing is saved" w
 test "the smaller district has an overlap, and a hole isn't land" with scenarios {
   with_tool(() => {
     county = "County=[[[0,0],[16,0],[16,8],[0,8],[0,0]],[[1,1],[3,1],[3,3],[1,3],[1,1]]]"
-    write_boxes("districts", "{county} City=4,2,8,6 City=4,2,8,6 P=9,1,13,3 Q=11,1,15,3")
-    write_file("counts", "name,X\nCounty,900\nQ,200\nCity,1600\nP,400\n")
-    expect run_command(table_options) == printed([
+    districts = "{county} City=4,2,8,6 City=4,2,8,6 P=9,1,13,3 Q=11,1,15,3"
+    table = "name,X\nCounty,900\nQ,200\nCity,1600\nP,400\n"
+    expect run_on(districts, table, "--size 16 --table") == printed([
       "district,people,usable pixels,people per dot,X dots",
       "County,900,96,100,9",
       "Q,200,8,100,2",
@@ -724,14 +669,14 @@ test "the smaller district has an overlap, and a hole isn't land" with scenarios
 
 test "masks may overlap or leave the map, and the land that's left can be filled" with scenarios {
   with_tool(() => {
-    write_boxes("districts", "A=0,0,8,8 B=8,0,16,8")
-    write_file("counts", "name,X,Y\nA,31,1\nB,56,0\n")
-    write_file("pond", polygon_text(ring_of("0,0,2,8")))
-    write_file("park", polygon_text(ring_of("1,0,4,8")))
-    write_boxes("sea", "=15,-5,30,20")
-    write_file("far", polygon_text(ring_of("900,0,910,8")))
+    districts = "A=0,0,8,8 B=8,0,16,8"
+    table = "name,X,Y\nA,31,1\nB,56,0\n"
+    write_file("pond", polygon("0,0,2,8"))
+    write_file("park", polygon("1,0,4,8"))
+    write_file("sea", named_shapes("=15,-5,30,20"))
+    write_file("far", polygon("900,0,910,8"))
     options = "--size 16 --lakes pond --parks park --lakes sea --parks far --people-per-dot 1"
-    expect run_command("districts counts -o map.png --planar {options}") == CommandResult {
+    expect run_on(districts, table, options) == CommandResult {
       stdout: "1 dot = 1 person\nX: 87 people, 87 dots\nY: 1 person, 1 dot\n",
       stderr: "dotmap: warning: far: none of it is on the map\n",
     }
@@ -740,10 +685,10 @@ test "masks may overlap or leave the map, and the land that's left can be filled
 
 test "districts are joined at the 180th meridian, where a lake at 190 covers -170" with scenarios {
   with_tool(() => {
-    write_boxes("districts", "West=170,-1,180,1 East=-180,-1,-170,1")
-    write_file("counts", "name,X\nWest,2000\nEast,1250\n")
-    write_file("lakes", polygon_text(ring_of("185,-5,195,5")))
-    expect run_command("districts counts -o map.png --size 20 --lakes lakes --table") == printed([
+    districts = "West=170,-1,180,1 East=-180,-1,-170,1"
+    table = "name,X\nWest,2000\nEast,1250\n"
+    write_file("lakes", polygon("185,-5,195,5"))
+    expect run_on(districts, table, "--size 20 --lakes lakes --table", :degrees) == printed([
       "district,people,usable pixels,people per dot,X dots",
       "West,2000,20,125,16",
       "East,1250,10,125,10",
@@ -755,14 +700,14 @@ test "a spreadsheet's names match the features' own ids, and 007 isn't 7" with s
   with_tool(() => {
     ids: List<Text> = [`"007"`, "7", `"North"`, `"Doña Ana, NM"`]
     features = List.filled_by(4, at => {
-      geometry = polygon_text(square_at(at))
+      geometry = polygon("{4 * at},0,{4 * at + 4},4")
       `{"type":"Feature","id":` + ids[at] + `,"properties":{},"geometry":` + geometry + "}"
     })
 
-    write_file("districts", `{"type":"FeatureCollection","features":[` + features.join(",") + "]}")
+    write_file("districts", feature_collection(features))
     rows = "7,200,0\r\n 007 ,100,100\r\nNorth,0,300\r\n\"Doña Ana, NM\",400,100\r\n"
     write_file("counts", "\u{feff}id,\"Owners, all\", Renters\r\n{rows}")
-    expect run_command(table_options) == printed([
+    expect run_command("districts counts -o map.png --planar --size 16 --table") == printed([
       `district,people,usable pixels,people per dot,"Owners, all dots",Renters dots`,
       "7,200,16,100,2,0",
       "007,200,16,100,1,1",
@@ -774,9 +719,9 @@ test "a spreadsheet's names match the features' own ids, and 007 isn't 7" with s
 
 test "in an inset, a district that isn't held takes no overlap" with scenarios {
   with_tool(() => {
-    write_boxes("districts", "W=0,0,8,8 E=8,0,16,8 City=6,2,12,6")
-    write_file("counts", "name,X\nW,25600\nE,4800\nCity,2400\n")
-    expect run_command("{table_options} --inset West=0,0,8,8") == printed([
+    districts = "W=0,0,8,8 E=8,0,16,8 City=6,2,12,6"
+    table = "name,X\nW,25600\nE,4800\nCity,2400\n"
+    expect run_on(districts, table, "--size 16 --table --inset West=0,0,8,8") == printed([
       "district,people,usable pixels,people per dot,X dots,inset",
       "W,25600,256,100,256,West",
       "E,4800,48,100,48,",
@@ -799,7 +744,7 @@ test "one color for two groups, a blank count or an input as --out saves nothing
 
   with_tool(() => {
     table = "name,Owners,Renters\nA,100,200\nB,300,{last_cell}\n"
-    write_boxes("districts", "A=0,0,8,8 B=8,0,16,8")
+    write_file("districts", named_shapes("A=0,0,8,8 B=8,0,16,8"))
     write_file("counts", table)
     expect run_command("districts counts --planar --size 16 {options}")
       == failed(exit_code, message)
@@ -812,7 +757,7 @@ test "a part may be an empty MultiPolygon, and have an escape in a property's na
     usual = run_command("{draw} --table")
     part = `,{"type":"Feature","properties":{"A\u00f1o":2020,"name":"West"},`
       + `"geometry":{"type":"MultiPolygon","coordinates":[]}}`
-    write_file("districts", two_squares.trim_suffix("]}") + part + "]}")
+    write_file("districts", west_and_east.trim_suffix("]}") + part + "]}")
     expect run_command("{draw} --table") == usual
   })
 }
@@ -877,7 +822,7 @@ fn damaged(text: Str, position: u16, new_byte: u8?) -> Text {
 test "damaged input doesn't crash or hang the program" (position: u16, new_byte: u8?) {
   _ = tasks.isolated(limits: tasks.Limits { cpu: :total(1s), memory: 1 << 28 }, () => {
     _ = counts.read(damaged(residents, position, new_byte)) catch _ {}
-    named = geojson.read_districts(damaged(two_squares, position, new_byte), "name") catch _ {
+    named = geojson.read_districts(damaged(west_and_east, position, new_byte), "name") catch _ {
       return 0
     }
 
