@@ -1,4 +1,5 @@
-// These tests run the real main on a simulated machine.
+// Runs the real main on a simulated machine. The tests here are of its output and its failures, and
+// those in scenes/ use the same helpers, with a file for each other subject.
 import random
 import tasks
 import server/scenarios {
@@ -13,17 +14,17 @@ import ./inputs {
 import ./projection { Units }
 
 // Two districts, which have a geometry of each kind.
-fn west_and(name: Str, shape: Str) -> Text {
+pub fn west_and(name: Str, shape: Str) -> Text {
   feature_collection([feature("West", polygon("0,0,10,10")), feature(name, multi_polygon(shape))])
 }
 
-const west_and_east = west_and("East", "10,0,20,10")
-const residents = "name,Owners,Renters\nEast,1000,2040\nWest,460,0\n"
+pub const west_and_east = west_and("East", "10,0,20,10")
+pub const residents = "name,Owners,Renters\nEast,1000,2040\nWest,460,0\n"
 
 // With these options a unit is a pixel, so each district has 100.
-const draw = "districts counts -o map.png --planar --size 20"
+pub const draw = "districts counts -o map.png --planar --size 20"
 
-fn with_tool(scene: fn()) {
+pub fn with_tool(scene: fn()) {
   scenarios.run(
     main,
     autostart: false,
@@ -38,136 +39,45 @@ fn with_tool(scene: fn()) {
   )
 }
 
-fn failed(exit_code: u8, message: Str) -> CommandResult {
+pub fn failed(exit_code: u8, message: Str) -> CommandResult {
   CommandResult { exit_code, stderr: "dotmap: {message}\n" }
 }
 
-fn printed(lines: [Text]) -> CommandResult { CommandResult { stdout: lines.join("\n") + "\n" } }
-
-test "the legend gives the scale, and each group's people and dots" with scenarios {
-  with_tool(() => {
-    expect run_command(draw) == CommandResult {
-      stdout: "1 dot = 100 people\nOwners: 1,460 people, 15 dots\nRenters: 2,040 people, 20 dots\n",
-    }
-  })
-}
-
-test "a district that lacks room raises the scale for all, and the legend says so" with scenarios {
-  with_tool(() => {
-    // East's 3,040 people are left with 10 pixels.
-    expect run_command("{draw} --lakes most-of-east").stdout.lines() == [
-      "1 dot = 304 people",
-      "Raised from 100 because district East lacks room.",
-      "Owners: 1,460 people, 5 dots",
-      "Renters: 2,040 people, 7 dots",
-    ]
-  })
-}
+pub fn printed(lines: [Text]) -> CommandResult { CommandResult { stdout: lines.join("\n") + "\n" } }
 
 // Maps other districts than the usual two. They're written as `named_shapes` takes them.
-fn run_on(districts: Str, table: Str, options: Str = "", units: Units = :planar) -> CommandResult {
+pub fn run_on(
+  districts: Str,
+  table: Str,
+  options: Str = "",
+  units: Units = :planar,
+) -> CommandResult {
   write_file("districts", named_shapes(districts))
   write_file("counts", table)
   run_command("districts counts -o map.png {options}" + " --planar".repeat(Int(units is :planar)))
 }
 
 // At --size 16, each has 16 pixels.
-const squares_in_a_row = "a=0,0,4,4 b=4,0,8,4 c=8,0,12,4 d=12,0,16,4"
+pub const squares_in_a_row = "a=0,0,4,4 b=4,0,8,4 c=8,0,12,4 d=12,0,16,4"
 
 // Maps those squares, with a lake over each one whose letter is in `flooded`.
-fn run_flooded(flooded: Str, table: Str, options: Str = "") -> CommandResult {
+pub fn run_flooded(flooded: Str, table: Str, options: Str = "") -> CommandResult {
   under_water = squares_in_a_row.words().filter(word => flooded.has(word[0]))
   write_file("lakes", multi_polygon(under_water.map(word => word[2..]).join(" ")))
   run_on(squares_in_a_row, table, "--size 16 --lakes lakes {options}")
 }
 
-test "a group that's outnumbered in every district still gets its dots" with scenarios {
+// The small districts c, d and e suit an inset.
+pub const metro_area = "a=0,0,8,8 b=8,0,16,6 c=8,6,10,8 d=10,6,12,8 e=12,6,16,8"
+pub const metro_rows = "name,X,Y\na,500,100\nb,300,0\nc,2000,1000\nd,900,600\ne,100,100\n"
+
+pub const advice = "try a larger --size, or --omit-landless"
+
+test "the legend gives the scale, and each group's people and dots" with scenarios {
   with_tool(() => {
-    table = "name,X,Y\na,70,30\nb,70,30\nc,70,30\nd,70,30\n"
-    expect run_on(squares_in_a_row, table, "--size 16 --table") == printed([
-      "district,people,usable pixels,people per dot,X dots,Y dots",
-      "a,100,16,100,1,0",
-      "b,100,16,100,0,1",
-      "c,100,16,100,1,0",
-      "d,100,16,100,1,0",
-    ])
-  })
-}
-
-test "a district lacks room if it has one person more than its pixels can show" with scenarios {
-  with_tool(() => {
-    table = "name,X,Y\na,1600,0\nb,1601,0\nc,0,30\nd,0,30\n"
-    expect run_on(squares_in_a_row, table, "--size 16") == printed([
-      "1 dot = 101 people",
-      "Raised from 100 because district b lacks room.",
-      "X: 3,201 people, 32 dots",
-      "Y: 60 people, 1 dot",
-    ])
-  })
-}
-
-const two_landless = "name,X,Y\na,3000,200\nb,5000,0\nc,100,60\nd,0,49\n"
-const advice = "try a larger --size, or --omit-landless"
-
-test "a map with landless districts is refused" with scenarios {
-  options = each("", "--table")
-  with_tool(() => {
-    expect run_flooded("bd", two_landless, options)
-      == failed(1, `no usable pixel for 5,049 people in 2 districts, starting with "b": ` + advice)
-    expect read_file_bytes("map.png") is none
-  })
-}
-
-test "even one landless person is refused, and the old map stays" with scenarios {
-  with_tool(() => {
-    write_file("map.png", "the old map")
-    expect run_flooded("bcd", "name,X\nd,0\nc,1\nb,0\na,500\n")
-      == failed(1, `no usable pixel for 1 person in 1 district, starting with "c": ` + advice)
-    expect read_file("map.png") == "the old map"
-  })
-}
-
-test "--omit-landless leaves those districts out, and the legend says so" with scenarios {
-  with_tool(() => {
-    expect run_flooded("bd", two_landless, "--omit-landless") == printed([
-      "1 dot = 200 people",
-      "Raised from 100 because district a lacks room.",
-      "Not shown: 5,049 people in 2 districts with no usable pixel.",
-      "X: 3,100 people, 16 dots",
-      "Y: 260 people, 1 dot",
-    ])
-
-    one_landless = "name,X,Y\na,200,0\nb,0,0\nc,0,1\nd,0,100\n"
-    expect run_flooded("bc", one_landless, "--omit-landless") == printed([
-      "1 dot = 100 people",
-      "Not shown: 1 person in 1 district with no usable pixel.",
-      "X: 200 people, 2 dots",
-      "Y: 100 people, 1 dot",
-    ])
-  })
-}
-
-test "an omitted district keeps its row of --table, and adds nothing to what's owed"
-    with scenarios {
-  with_tool(() => {
-    table = "name,X,Y\na,30,0\nb,0,49\nc,20,0\nd,0,10\n"
-    expect run_flooded("b", table, "--omit-landless --table") == printed([
-      "district,people,usable pixels,people per dot,X dots,Y dots",
-      "a,30,16,100,0,0",
-      "b,49,0,100,0,0",
-      "c,20,16,100,1,0",
-      "d,10,16,100,0,0",
-    ])
-  })
-}
-
-test "--omit-landless changes nothing if only empty districts lack land" with scenarios {
-  with_tool(() => {
-    table = "name,X\na,130\nb,0\nc,2000\nd,7\n"
-    usual = run_flooded("b", table)
-    map = read_file_bytes("map.png") else panic("the map was saved")
-    expect run_flooded("b", table, "--omit-landless") == usual
-    expect read_file_bytes("map.png") == map
+    expect run_command(draw) == CommandResult {
+      stdout: "1 dot = 100 people\nOwners: 1,460 people, 15 dots\nRenters: 2,040 people, 20 dots\n",
+    }
   })
 }
 
@@ -196,42 +106,6 @@ test "--table lists each district's room and dots" with scenarios {
   })
 }
 
-test "every file of lakes and of parks counts, as if each kind were in one file" with scenarios {
-  with_tool(() => {
-    for x in [1, 3, 5, 12, 14, 16] { write_file("at-{x}", polygon("{x},0,{x + 1},10")) }
-    write_file("lakes", geometry_collection("1,0,2,10 12,0,13,10 14,0,15,10"))
-    write_file("parks", geometry_collection("3,0,4,10 5,0,6,10 16,0,17,10"))
-
-    apart = "--parks at-3 --lakes at-1 --lakes at-12 --parks at-5 --lakes at-14 --parks at-16"
-    expect run_command("{draw} {apart} --table").stdout.lines()[1..]
-      == ["East,3040,70,100,10,20", "West,460,70,100,5,0"]
-    from_six_files = read_file_bytes("map.png") else panic("the map was saved")
-    expect run_command("{draw} --lakes lakes --parks parks").exit_code == 0
-    expect read_file_bytes("map.png") == from_six_files
-  })
-}
-
-test "on a wide map, a lake at 170 west covers a district that's at 190 east" with scenarios {
-  with_tool(() => {
-    write_file("districts", west_and("East", "190,0,200,10"))
-    write_file("lakes", geometry_collection("0,0,1,10 -170,0,-169,10"))
-    result = run_command("districts counts -o map.png --size 200 --lakes lakes --table")
-    expect result.stdout.lines()[1..] == ["East,3040,90,100,10,20", "West,460,90,100,5,0"]
-  })
-}
-
-test "a later mask file is checked as the first is" with scenarios {
-  option = each("--lakes", "--parks")
-  with_tool(() => {
-    first = "{draw} {option} most-of-east"
-    expect run_command("{first} {option} elsewhere").stderr
-      == "dotmap: warning: elsewhere: none of it is on the map\n"
-    expect run_command("{first} {option} counts").exit_code == 1
-    expect run_command("districts counts {option} elsewhere {option} rest-of-east -o rest-of-east")
-      == failed(2, "--out would overwrite the input rest-of-east")
-  })
-}
-
 test "--color sets a group's color in the PNG" with scenarios {
   with_tool(() => {
     expect run_command("{draw} --color Renters=gold").exit_code == 0
@@ -252,8 +126,6 @@ test "the same input gives the same PNG" with scenarios {
   })
 }
 
-const metro_area = "a=0,0,8,8 b=8,0,16,6 c=8,6,10,8 d=10,6,12,8 e=12,6,16,8"
-const metro_rows = "name,X,Y\na,500,100\nb,300,0\nc,2000,1000\nd,900,600\ne,100,100\n"
 const crowded_rows = "name,X,Y\na,500,100\nb,300,0\nc,20000,10000\nd,900,600\ne,100,100\n"
 const city = "--size 16 --inset City=8,6,13,8"
 
@@ -269,20 +141,6 @@ test "an inset gives its districts room, and the legend ends with a line for it"
     one_dot = "name,X\na,0\nb,0\nc,100\nd,0\ne,0\n"
     expect run_on(metro_area, one_dot, "--size 64 --inset C=8,6,10,8,17").stdout.lines().last()
       == "Inset C: 1 dot in 1 district, at 2.1 times the scale."
-  })
-}
-
-test "remainders are carried through all the districts, in and out of insets" with scenarios {
-  with_tool(() => {
-    table = "name,X,Y\na,70,30\nc,3070,30\nb,70,30\nd,70,30\ne,70,30\n"
-    expect run_on(metro_area, table, "{city} --table") == printed([
-      "district,people,usable pixels,people per dot,X dots,Y dots,inset",
-      "a,100,64,100,1,0,",
-      "c,3100,64,100,30,1,City",
-      "b,100,48,100,1,0,",
-      "d,100,64,100,1,0,City",
-      "e,100,8,100,1,0,",
-    ])
   })
 }
 
@@ -358,17 +216,6 @@ test "a district with a part outside the box stays, and an inset's keeps its ove
   })
 }
 
-test "a mask gets a warning only if it misses the main map and every inset" with scenarios {
-  with_tool(() => {
-    write_file("on-main", named_shapes("=0,0,1,1"))
-    write_file("in-margin", named_shapes("=-0.9,0,-0.8,1"))
-    masks = "--lakes on-main --lakes in-margin --parks elsewhere"
-    options = "--size 400 --inset All=0,0,16,8,16 --inset C=8,6,10,8 {masks}"
-    expect run_on(metro_area, metro_rows, options).stderr
-      == "dotmap: warning: elsewhere: none of it is on the map\n"
-  })
-}
-
 test "a mistake in an inset gets one error that names it, and nothing is saved" with scenarios {
   (options, message): (Text, Text) = each(
     ("Core=8,6,10", `"Core": expected NAME=WEST,SOUTH,EAST,NORTH[,SIZE]`),
@@ -399,47 +246,6 @@ test "an inset's name can't add a line to the legend, or a column to the table" 
     options = "--size 16 --inset 'A,\nB=8,6,13,8'"
     expect run_on(metro_area, metro_rows, options).stdout.lines().size == 4
     expect run_on(metro_area, metro_rows, "{options} --table").stdout.contains(",\"A,\nB\"\n")
-  })
-}
-
-test "rural districts whose rows are among a city's don't get its spare dots" with scenarios {
-  with_tool(() => {
-    rural = "r1=0,4,4,8 r2=4,4,8,8 r3=0,0,4,4 r4=4,0,8,4"
-    districts = "{rural} u1=8,4,12,8 u2=12,4,16,8 u3=8,0,12,4 u4=12,0,16,4"
-    rows = [1, 2, 3, 4].map(number => "u{number},151,251,351,445\nr{number},1,1,1,1\n")
-    table = "name,W,X,Y,Z\n" + rows.join("")
-    expect run_on(districts, table, "--size 16 --table") == printed([
-      "district,people,usable pixels,people per dot,W dots,X dots,Y dots,Z dots",
-      "u1,1198,16,100,2,3,3,4",
-      "r1,4,16,100,0,0,0,0",
-      "u2,1198,16,100,1,2,4,5",
-      "r2,4,16,100,0,0,0,0",
-      "u3,1198,16,100,2,3,3,4",
-      "r3,4,16,100,0,0,0,0",
-      "u4,1198,16,100,1,2,4,5",
-      "r4,4,16,100,0,0,0,0",
-    ])
-  })
-}
-
-// a and b have the same corner, f's is that of its second part, and h has none.
-test "remainders are carried in order of place, and the table goes by row" with scenarios {
-  with_tool(() => {
-    western = "b=0,0,6,8 a=0,6,2,8 c=6,0,10,3 d=6,3,10,8"
-    districts = "{western} e=10,0,13,4 f=13,0,16,5 g=10,4,13,8 f=13,5,16,8 h="
-    rows = "g,80,30 b,160,80 h,0,0 e,180,70 c,130,20 a,80,20 f,170,60 d,10,10"
-    table = "name,X,Y\n" + rows.replace(" ", "\n")
-    expect run_on(districts, table, "--size 16 --table") == printed([
-      "district,people,usable pixels,people per dot,X dots,Y dots",
-      "g,110,12,100,1,1",
-      "b,240,44,100,1,1",
-      "h,0,0,100,0,0",
-      "e,250,12,100,1,1",
-      "c,150,12,100,1,0",
-      "a,100,4,100,1,0",
-      "f,230,24,100,2,0",
-      "d,20,20,100,1,0",
-    ])
   })
 }
 
@@ -667,35 +473,6 @@ test "the smaller district has an overlap, and a hole isn't land" with scenarios
   })
 }
 
-test "masks may overlap or leave the map, and the land that's left can be filled" with scenarios {
-  with_tool(() => {
-    districts = "A=0,0,8,8 B=8,0,16,8"
-    table = "name,X,Y\nA,31,1\nB,56,0\n"
-    write_file("pond", polygon("0,0,2,8"))
-    write_file("park", polygon("1,0,4,8"))
-    write_file("sea", named_shapes("=15,-5,30,20"))
-    write_file("far", polygon("900,0,910,8"))
-    options = "--size 16 --lakes pond --parks park --lakes sea --parks far --people-per-dot 1"
-    expect run_on(districts, table, options) == CommandResult {
-      stdout: "1 dot = 1 person\nX: 87 people, 87 dots\nY: 1 person, 1 dot\n",
-      stderr: "dotmap: warning: far: none of it is on the map\n",
-    }
-  })
-}
-
-test "districts are joined at the 180th meridian, where a lake at 190 covers -170" with scenarios {
-  with_tool(() => {
-    districts = "West=170,-1,180,1 East=-180,-1,-170,1"
-    table = "name,X\nWest,2000\nEast,1250\n"
-    write_file("lakes", polygon("185,-5,195,5"))
-    expect run_on(districts, table, "--size 20 --lakes lakes --table", :degrees) == printed([
-      "district,people,usable pixels,people per dot,X dots",
-      "West,2000,20,125,16",
-      "East,1250,10,125,10",
-    ])
-  })
-}
-
 test "a spreadsheet's names match the features' own ids, and 007 isn't 7" with scenarios {
   with_tool(() => {
     ids: List<Text> = [`"007"`, "7", `"North"`, `"Doña Ana, NM"`]
@@ -793,14 +570,6 @@ test "whichever file is out of reach, it's named, and only the output gives 3" w
     main_host().edit_disk(disk => { disk.denied = [name] })
     expect run_command("{draw} --lakes most-of-east --parks rest-of-east")
       == failed(if name == "map.png" { 3 } else { 2 }, "\"{name}\": access is denied")
-  })
-}
-
-test "a mask that misses the map gets a warning" with scenarios {
-  with_tool(() => {
-    result = run_command("{draw} --parks elsewhere")
-    expect result.exit_code == 0
-    expect result.stderr == "dotmap: warning: elsewhere: none of it is on the map\n"
   })
 }
 
