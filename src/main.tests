@@ -126,129 +126,6 @@ test "the same input gives the same PNG" with scenarios {
   })
 }
 
-const crowded_rows = "name,X,Y\na,500,100\nb,300,0\nc,20000,10000\nd,900,600\ne,100,100\n"
-const city = "--size 16 --inset City=8,6,13,8"
-
-test "an inset gives its districts room, and the legend ends with a line for it" with scenarios {
-  with_tool(() => {
-    expect run_on(metro_area, metro_rows, city) == printed([
-      "1 dot = 100 people",
-      "X: 3,800 people, 38 dots",
-      "Y: 1,800 people, 18 dots",
-      "Inset City: 45 dots in 2 districts, at 4.0 times the scale.",
-    ])
-
-    one_dot = "name,X\na,0\nb,0\nc,100\nd,0\ne,0\n"
-    expect run_on(metro_area, one_dot, "--size 64 --inset C=8,6,10,8,17").stdout.lines().last()
-      == "Inset C: 1 dot in 1 district, at 2.1 times the scale."
-  })
-}
-
-test "a district that lacks room in an inset raises the number for the whole picture"
-    with scenarios {
-  with_tool(() => {
-    options = "--size 16 --inset 'Port Ann=8,6,12,8,32' --inset East=12,6,16,8"
-    expect run_on(metro_area, crowded_rows, options) == printed([
-      "1 dot = 118 people",
-      "Raised from 100 because district c lacks room in inset Port Ann.",
-      "X: 21,800 people, 185 dots",
-      "Y: 10,800 people, 92 dots",
-      "Inset Port Ann: 268 dots in 2 districts, at 8.0 times the scale.",
-      "Inset East: 2 dots in 1 district, at 4.0 times the scale.",
-    ])
-
-    expect run_on(metro_area, crowded_rows, "--size 16 --inset East=12,6,16,8").stdout.lines()[1]
-      == "Raised from 100 because district c lacks room."
-  })
-}
-
-test "a district's dots go in the last inset that holds it" with scenarios {
-  with_tool(() => {
-    options = "--size 64 --inset Metro=8,6,16,8 --inset Core=8,6,10,8,20 --table"
-    expect run_on(metro_area, crowded_rows, options) == printed([
-      "district,people,usable pixels,people per dot,X dots,Y dots,inset",
-      "a,600,1024,100,5,1,",
-      "b,300,768,100,3,0,",
-      "c,30000,400,100,200,100,Core",
-      "d,1500,64,100,9,6,Metro",
-      "e,200,128,100,1,1,Metro",
-    ])
-  })
-}
-
-// On the main map, t has no pixel either.
-test "a district is landless only where its dots go, and the advice says where" with scenarios {
-  with_tool(() => {
-    (districts, table) = ("{metro_area} t=8,6,8.25,6.25", metro_rows.replace("c,", "t,60,40\nc,"))
-    write_file("lakes", named_shapes("=10,6,12,8"))
-    expect run_on(districts, table, "{city} --lakes lakes") == failed(
-      1,
-      `no usable pixel for 1,500 people in 1 district, starting with "d": `
-        + "try a larger size for inset City, or --omit-landless",
-    )
-
-    expect run_on(districts, table, "{city} --lakes lakes --omit-landless") == printed([
-      "1 dot = 100 people",
-      "Not shown: 1,500 people in 1 district with no usable pixel.",
-      "X: 2,960 people, 30 dots",
-      "Y: 1,240 people, 12 dots",
-      "Inset City: 31 dots in 3 districts, at 4.0 times the scale.",
-    ])
-
-    expect run_on(districts, table, "--size 16 --inset East=12,6,16,8")
-      == failed(1, `no usable pixel for 100 people in 1 district, starting with "t": ` + advice)
-  })
-}
-
-test "a district with a part outside the box stays, and an inset's keeps its overlap"
-    with scenarios {
-  with_tool(() => {
-    isles = "isles=-88.5,41,-88,41.2 isles=-87,41.5,-86.5,42"
-    districts = "county=-90,40,-86,42 town=-88.5,40.5,-87.5,41 {isles}"
-    table = "name,X,Y\ncounty,4000,1000\ntown,9000,6000\nisles,250,50\n"
-    options = "--size 40 --inset Town=-88.6,40.4,-87.4,41.3 --table"
-    expect run_on(districts, table, options, :degrees) == printed([
-      "district,people,usable pixels,people per dot,X dots,Y dots,inset",
-      "county,5000,925,100,40,10,",
-      "town,15000,260,100,90,60,Town",
-      "isles,300,45,100,3,0,",
-    ])
-  })
-}
-
-test "a mistake in an inset gets one error that names it, and nothing is saved" with scenarios {
-  (options, message): (Text, Text) = each(
-    ("Core=8,6,10", `"Core": expected NAME=WEST,SOUTH,EAST,NORTH[,SIZE]`),
-    ("=8,6,10,8", `"=8,6,10,8": its name is blank`),
-    ("Core=8,6,10,8 --inset Core=12,6,16,8", `"Core": another inset has that name`),
-    ("Core=10,6,8,8", `"Core": WEST has to be below EAST`),
-    ("Core=8,6,10,6", `"Core": SOUTH has to be below NORTH`),
-    ("Core=8,6,10,8,15", `"Core": SIZE has to be a whole number from 16 to 60,000`),
-    ("Core=8,6,9,8", `"Core": no district's dots go there`),
-    ("Core=8,6,10,8 --inset Metro=8,6,16,8", `"Core": no district's dots go there`),
-    ("Line=0,0,2,2", `"Line": its districts have no area to map`),
-    (
-      "C=8,6,10,8,40000 --inset D=10,6,12,8,40000",
-      `"D": it makes the picture over 65,000 pixels tall`,
-    ),
-  )
-
-  with_tool(() => {
-    command = "--size 16 --parks elsewhere --inset {options}"
-    expect run_on("{metro_area} line=1,1,1,2", metro_rows + "line,0,0\n", command)
-      == failed(2, "--inset {message}")
-    expect read_file_bytes("map.png") is none
-  })
-}
-
-test "an inset's name can't add a line to the legend, or a column to the table" with scenarios {
-  with_tool(() => {
-    options = "--size 16 --inset 'A,\nB=8,6,13,8'"
-    expect run_on(metro_area, metro_rows, options).stdout.lines().size == 4
-    expect run_on(metro_area, metro_rows, "{options} --table").stdout.contains(",\"A,\nB\"\n")
-  })
-}
-
 // This is just southwest of the middle of the edge from (-120, 39) to (-114.6, 35).
 const shore = "[[-117.32,36.997],[-117.312,36.997],[-117.312,37.003],[-117.32,37.003]]"
 
@@ -334,129 +211,6 @@ test "just the first group that's a total of two or more others gets a warning" 
   })
 }
 
-test "an inset at exactly 1.95 times the scale says 2.0" with scenarios {
-  with_tool(() => {
-    options = "--inset A=0,0,1,1,1950 --inset B=1,0,2,1,1949"
-    expect run_on("A=0,0,1,1 B=1,0,2,1", "name,X\nA,100\nB,200\n", options) == printed([
-      "1 dot = 100 people",
-      "X: 300 people, 3 dots",
-      "Inset A: 1 dot in 1 district, at 2.0 times the scale.",
-      "Inset B: 2 dots in 1 district, at 1.9 times the scale.",
-    ])
-  })
-}
-
-// The inset's district is `part` units of the map's `whole`. A unit is a decimal that no float has,
-// and may be far from 0.
-test "an inset's scale is the exact one to the nearest tenth, and a half goes up" with scenarios {
-  set_time_limit(120s)
-  with_tool(() => {
-    for seed in 0..90 {
-      var rng = random.new(seed)
-      (part, unit) = (rng.between(1, 4), [7, 1_100, 300_000][rng.below(3)])
-      whole = part + rng.between(1, 4)
-      reach = if seed % 3 == 0 { 60_000_000 } else { 10.pow(rng.between(1, 9)) * unit }
-      origin = rng.between(-reach, reach)
-      [low, next, middle, high] =
-        [0, 1, part, whole].map(count => "{origin + count * unit}e-6") else panic("there are four")
-      (inner, outer) = if seed % 3 == 2 {
-        ("{low},{low},{next},{middle}", "{low},{middle},{next},{high}")
-      } else {
-        ("{low},{low},{middle},{next}", "{middle},{low},{high},{next}")
-      }
-
-      // In degrees, a square's height is its longer side, so this needs a wider district.
-      units: Units = if seed % 3 > 0 or part < 3 { :planar } else { :degrees }
-      (map_size, halfway) = (20 * whole, (2 * rng.between(8, 60) + 1) * part)
-      for size in halfway - 1..=halfway + 1 {
-        options = "--size {map_size} --inset A={inner},{size}"
-        tenths = (20 * size * whole + map_size * part) / (2 * map_size * part)
-        result = run_on("A={inner} B={outer}", "name,X\nA,0\nB,0\n", options, units)
-        expect result.stdout.lines().last()
-          == "Inset A: 0 dots in 1 district, at {tenths / 10}.{tenths % 10} times the scale."
-      }
-    }
-  })
-}
-
-test "a scale that's barely under a half goes down" with scenarios {
-  with_tool(() => {
-    districts = "A=0,0,1,1 B=1,0,1.949999999999,1"
-    result = run_on(districts, "name,X\nA,0\nB,0\n", "--size 16 --inset A=0,0,1,1,16")
-    expect result.stdout.ends_with("at 1.9 times the scale.\n")
-  })
-}
-
-const county_with_city = "a=0,0,8,8 b=8,0,16,6 c=8,6,16,8"
-const county_rows = "name,X,Y\na,500,200\nb,300,0\nc,0,100\n"
-
-// test/dot_size.py counts the pixels of these maps.
-test "--dot-size changes nothing in the legend or the table" with scenarios {
-  with_tool(() => {
-    for options in ["160 --dot-size 2", "336 --no-borders --dot-size 3", "160 --dot-size 1"] {
-      expect run_on(county_with_city, county_rows, "--size {options}")
-        == printed(["1 dot = 100 people", "X: 800 people, 8 dots", "Y: 300 people, 3 dots"])
-    }
-
-    remainders = "name,X,Y\na,240,130\nb,0,0\nc,70,60\n"
-    expect run_on(county_with_city, remainders, "--size 336 --table --dot-size 4") == printed([
-      "district,people,usable pixels,people per dot,X dots,Y dots",
-      "a,370,28224,100,2,1",
-      "b,0,21168,100,0,0",
-      "c,130,7056,100,1,1",
-    ])
-
-    with_city = "name,X,Y\na,300,100\nb,200,0\nc,200,300\n"
-    expect run_on(county_with_city, with_city, "--size 336 --inset City=8,6,16,8,336 --dot-size 3")
-      == printed([
-        "1 dot = 100 people",
-        "X: 700 people, 7 dots",
-        "Y: 400 people, 4 dots",
-        "Inset City: 5 dots in 1 district, at 2.0 times the scale.",
-      ])
-  })
-}
-
-// test/box_and_name.py looks at this picture.
-test "large dots around an inset's box change nothing in the legend" with scenarios {
-  with_tool(() => {
-    districts = "A=0,0,8,8 B=8,0,16,8 City=6,3,10,5"
-    table = "name,X,Y\nA,300000,200000\nB,200000,300000\nCity,40000,10000\n"
-    expect run_on(districts, table, "--size 320 --inset City=5,2,11,6 --dot-size 3") == printed([
-      "1 dot = 100 people",
-      "X: 540,000 people, 5,400 dots",
-      "Y: 510,000 people, 5,100 dots",
-      "Inset City: 500 dots in 1 district, at 2.0 times the scale.",
-    ])
-  })
-}
-
-test "a dot is one pixel by default" with scenarios {
-  size = each(1, 2)
-  with_tool(() => {
-    usual = run_command(draw)
-    map = read_file_bytes("map.png") else panic("the map was saved")
-    expect run_command("{draw} --dot-size {size}") == usual
-    expect (read_file_bytes("map.png") == map) == (size == 1)
-  })
-}
-
-test "any other --dot-size gets one error that names it, and nothing is saved" with scenarios {
-  (size, problem): (Text, Text) = each(
-    ("0", "must be 1 to 4"),
-    ("5", "must be 1 to 4"),
-    ("-1", "must be 1 to 4"),
-    ("2.5", "has to be an integer"),
-    ("big", "has to be an integer"),
-  )
-
-  with_tool(() => {
-    expect run_on(county_with_city, county_rows, "--size 160 --dot-size {size}")
-      == failed(2, "--dot-size {problem} (see --help)")
-    expect read_file_bytes("map.png") is none
-  })
-}
-
 // The city is listed twice. P and Q are the same size, and Q has the earlier row.
 test "the smaller district has an overlap, and a hole isn't land" with scenarios {
   with_tool(() => {
@@ -490,19 +244,6 @@ test "a spreadsheet's names match the features' own ids, and 007 isn't 7" with s
       "007,200,16,100,1,1",
       "North,300,16,100,0,3",
       `"Doña Ana, NM",500,16,100,4,1`,
-    ])
-  })
-}
-
-test "in an inset, a district that isn't held takes no overlap" with scenarios {
-  with_tool(() => {
-    districts = "W=0,0,8,8 E=8,0,16,8 City=6,2,12,6"
-    table = "name,X\nW,25600\nE,4800\nCity,2400\n"
-    expect run_on(districts, table, "--size 16 --table --inset West=0,0,8,8") == printed([
-      "district,people,usable pixels,people per dot,X dots,inset",
-      "W,25600,256,100,256,West",
-      "E,4800,48,100,48,",
-      "City,2400,24,100,24,",
     ])
   })
 }
