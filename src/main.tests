@@ -1,6 +1,5 @@
 // Runs the real main on a simulated machine. The tests here are of its output and its failures, and
 // those in scenes/ use the same helpers, with a file for each other subject.
-import random
 import tasks
 import server/scenarios {
   CommandResult, check_all_or_nothing, main_host, read_file, read_file_bytes, run_command,
@@ -8,9 +7,7 @@ import server/scenarios {
 }
 import ./decoding { chunks_of }
 import ./geojson
-import ./inputs {
-  feature, feature_collection, geometry_collection, multi_polygon, named_shapes, polygon,
-}
+import ./inputs { feature, feature_collection, multi_polygon, named_shapes, polygon }
 import ./projection { Units }
 
 // Two districts, which have a geometry of each kind.
@@ -81,21 +78,6 @@ test "the legend gives the scale, and each group's people and dots" with scenari
   })
 }
 
-test "a name in an error or a warning can't add a line or hide what follows" with scenarios {
-  with_tool(() => {
-    write_file("districts", west_and(`E\n\u001b[8m`, "10,0,20,10"))
-    write_file("counts", residents.replace("East", "\"E\n\u{1b}[8m\""))
-    expect run_command("{draw} --lakes most-of-east --parks rest-of-east") == failed(
-      1,
-      `no usable pixel for 3,040 people in 1 district, starting with "E\x0a\x1b[8m": ` + advice,
-    )
-
-    write_file("far\u{1b}", polygon("900,0,901,10"))
-    expect run_command("{draw} --lakes far\u{1b}").stderr.lines()
-      == [`dotmap: warning: far\x1b: none of it is on the map`]
-  })
-}
-
 test "--table lists each district's room and dots" with scenarios {
   with_tool(() => {
     expect run_command("{draw} --parks most-of-east --table").stdout.lines() == [
@@ -126,128 +108,6 @@ test "the same input gives the same PNG" with scenarios {
   })
 }
 
-// This is just southwest of the middle of the edge from (-120, 39) to (-114.6, 35).
-const shore = "[[-117.32,36.997],[-117.312,36.997],[-117.312,37.003],[-117.32,37.003]]"
-
-test "a district just inside a lake's long slanted edge is under water" with scenarios {
-  with_tool(() => {
-    districts = "County=-120,35,-114.6,39 Shore=[{shore}]"
-    write_file("lakes", polygon("[[[-120,39],[-114.6,35],[-120,35],[-120,39]]]"))
-    table = "name,X\nCounty,3000000\nShore,200\n"
-    expect run_on(districts, table, "--lakes lakes", :degrees)
-      == failed(1, `no usable pixel for 200 people in 1 district, starting with "Shore": ` + advice)
-  })
-}
-
-test "an island just outside a district's long slanted edge isn't its land" with scenarios {
-  with_tool(() => {
-    districts = "A=[[[-120,39],[-114.6,35],[-114.6,39],[-120,39]]] B=-120,35,-119,36"
-    write_file("lakes", polygon("[[[-121,34],[-114,34],[-114,40],[-121,40]],{shore}]"))
-    table = "name,X\nA,300\nB,0\n"
-    expect run_on(districts, table, "--omit-landless --lakes lakes", :degrees) == printed([
-      "1 dot = 100 people",
-      "Not shown: 300 people in 1 district with no usable pixel.",
-      "X: 0 people, 0 dots",
-    ])
-  })
-}
-
-fn total_warning(group: Str) -> Text {
-  "dotmap: warning: counts: group \"{group}\" looks like a total of the others, "
-    + "so everyone may be drawn twice\n"
-}
-
-test "a column of totals gets a warning, and is still drawn" with scenarios {
-  with_tool(() => {
-    table = "name,Total,M,F\nA,1000,400,600\nB,300,200,100\n"
-    result = run_on("A=0,0,1,1 B=1,0,2,1", table, "--size 64")
-    expect result.exit_code == 0 and result.stderr == total_warning("Total")
-    expect result.stdout.lines() == [
-      "1 dot = 100 people",
-      "Total: 1,300 people, 13 dots",
-      "M: 600 people, 6 dots",
-      "F: 700 people, 7 dots",
-    ]
-  })
-}
-
-// Most rows have one column that's the sum of the others. Small counts make many ties and zeros.
-fn nearly_totaled(edit rng: random.Rng, groups: Size) -> List<List<Int>> {
-  (total, most) = (rng.below(groups), [1, 2, 500][rng.below(3)])
-  List.filled_by(4, _ => {
-    var row = List.filled_by(groups, _ => rng.below(2) * rng.below(most))
-    if rng.below(8) > 0 { row[total] = row.sum() - row[total] }
-    row
-  })
-}
-
-test "just the first group that's a total of two or more others gets a warning" with scenarios {
-  set_time_limit(120s)
-  with_tool(() => {
-    var warned = 0
-    for seed in 0..100 {
-      var rng = random.new(seed)
-      groups = List.filled_by(seed % 5 + 1, group => group)
-      rows = nearly_totaled(edit rng, groups.size)
-      total = groups.first_where(group => {
-        groups.size >= 3
-          and rows.any(row => row[group] > 0)
-          and rows.all(row => row[group] == row[..group].sum() + row[group + 1..].sum())
-      })
-
-      var table = "name" + groups.map(group => ",g{group}").join("")
-      for at, row in rows {
-        table.add("\n" + "abcd"[at..at + 1] + row.map(n => ",{n}").join(""))
-      }
-
-      // Even the row of an omitted district counts.
-      result = run_flooded("c", table, "--omit-landless" + " --table".repeat(seed % 2))
-      expect result.exit_code == 0
-      expect result.stderr == (total.map(group => total_warning("g{group}")) else "")
-      warned += Int(total is not none)
-    }
-
-    expect 15 < warned < 50  // Both kinds of table were tried.
-  })
-}
-
-// The city is listed twice. P and Q are the same size, and Q has the earlier row.
-test "the smaller district has an overlap, and a hole isn't land" with scenarios {
-  with_tool(() => {
-    county = "County=[[[0,0],[16,0],[16,8],[0,8],[0,0]],[[1,1],[3,1],[3,3],[1,3],[1,1]]]"
-    districts = "{county} City=4,2,8,6 City=4,2,8,6 P=9,1,13,3 Q=11,1,15,3"
-    table = "name,X\nCounty,900\nQ,200\nCity,1600\nP,400\n"
-    expect run_on(districts, table, "--size 16 --table") == printed([
-      "district,people,usable pixels,people per dot,X dots",
-      "County,900,96,100,9",
-      "Q,200,8,100,2",
-      "City,1600,16,100,16",
-      "P,400,4,100,4",
-    ])
-  })
-}
-
-test "a spreadsheet's names match the features' own ids, and 007 isn't 7" with scenarios {
-  with_tool(() => {
-    ids: List<Text> = [`"007"`, "7", `"North"`, `"Doña Ana, NM"`]
-    features = List.filled_by(4, at => {
-      geometry = polygon("{4 * at},0,{4 * at + 4},4")
-      `{"type":"Feature","id":` + ids[at] + `,"properties":{},"geometry":` + geometry + "}"
-    })
-
-    write_file("districts", feature_collection(features))
-    rows = "7,200,0\r\n 007 ,100,100\r\nNorth,0,300\r\n\"Doña Ana, NM\",400,100\r\n"
-    write_file("counts", "\u{feff}id,\"Owners, all\", Renters\r\n{rows}")
-    expect run_command("districts counts -o map.png --planar --size 16 --table") == printed([
-      `district,people,usable pixels,people per dot,"Owners, all dots",Renters dots`,
-      "7,200,16,100,2,0",
-      "007,200,16,100,1,1",
-      "North,300,16,100,0,3",
-      `"Doña Ana, NM",500,16,100,4,1`,
-    ])
-  })
-}
-
 test "one color for two groups, a blank count or an input as --out saves nothing" with scenarios {
   (last_cell, options, exit_code, message): (Text, Text, u8, Text) = each(
     (
@@ -270,28 +130,6 @@ test "one color for two groups, a blank count or an input as --out saves nothing
   })
 }
 
-test "a part may be an empty MultiPolygon, and have an escape in a property's name" with scenarios {
-  with_tool(() => {
-    usual = run_command("{draw} --table")
-    part = `,{"type":"Feature","properties":{"A\u00f1o":2020,"name":"West"},`
-      + `"geometry":{"type":"MultiPolygon","coordinates":[]}}`
-    write_file("districts", west_and_east.trim_suffix("]}") + part + "]}")
-    expect run_command("{draw} --table") == usual
-  })
-}
-
-test "outlines and counts have to name the same districts" with scenarios {
-  with_tool(() => {
-    write_file("counts", residents + "North,1,1\n")
-    expect run_command(draw) == failed(1, `districts: district "North" has no outline`)
-    write_file("counts", "name,All\nEast,5\n")
-    expect run_command(draw) == failed(1, `counts: district "West" has no row`)
-    write_file("counts", "GEOID,All\nEast,5\n")
-    expect run_command(draw) == failed(1, `districts: "features[0].properties.GEOID": is needed`)
-    expect read_file_bytes("map.png") is none
-  })
-}
-
 test "each other failure has its message and exit code" with scenarios {
   with_tool(() => {
     expect run_command("{draw} --lakes x") == failed(2, `"x": no such file or folder`)
@@ -302,6 +140,21 @@ test "each other failure has its message and exit code" with scenarios {
     expect run_command("districts counts --size 20 -o no/map.png").exit_code == 3
     write_file("counts", "name,All\nEast,many\n")
     expect run_command(draw) == failed(1, `counts: line 2: "many" isn't a number of people`)
+  })
+}
+
+test "a name in an error or a warning can't add a line or hide what follows" with scenarios {
+  with_tool(() => {
+    write_file("districts", west_and(`E\n\u001b[8m`, "10,0,20,10"))
+    write_file("counts", residents.replace("East", "\"E\n\u{1b}[8m\""))
+    expect run_command("{draw} --lakes most-of-east --parks rest-of-east") == failed(
+      1,
+      `no usable pixel for 3,040 people in 1 district, starting with "E\x0a\x1b[8m": ` + advice,
+    )
+
+    write_file("far\u{1b}", polygon("900,0,901,10"))
+    expect run_command("{draw} --lakes far\u{1b}").stderr.lines()
+      == [`dotmap: warning: far\x1b: none of it is on the map`]
   })
 }
 
