@@ -1,5 +1,5 @@
 import random
-import ./counts
+import ./inputs { counts_of }
 import ./ledger { Ledger }
 import ./outlines { Outlines }
 import ./plain { rectangle }
@@ -29,9 +29,8 @@ test "sparse, thin, crowded and full districts get the bands that a visit to eve
       Size(rng.below(min([2, 40, room][seed % 3], Int(room) / 5) + 1))
     }))
 
-    rows = List.filled_by(4, at => "\n{at}," + shares[at].map(share => "{share}").join(","))
-    allotted =
-      ledger.allot(counts.read("id,a,b,c,d,e" + rows.join("")), surveyed.room, by_row(4), 1)
+    people = counts_of(shares.map(row => row.map(share => Int(share))))
+    allotted = ledger.allot(people, surveyed.room, by_row(4), 1)
     dots = choose_all(sieve, surveyed, allotted)
     expect allotted.tally.dots == List.filled_by(5, group => shares.sum(row => Int(row[group])))
     for district, row in shares {
@@ -50,13 +49,9 @@ test "sparse, thin, crowded and full districts get the bands that a visit to eve
 test "every district of a batch gets its own dots" {
   districts = List.filled_by(200, at => List.filled(1, rectangle(at, 0, at + 1, 10)))
   surveyed = Outlines { frame: Frame { width: 200, height: 10 }, districts }.survey()
-  rows = List.filled_by(200, at => "\n{at},{at % 4},1")
+  people = counts_of(List.filled_by(200, at => [at % 4, 1]))
   sieve = Sieve(Ranking())
-  dots = choose_all(
-    sieve,
-    surveyed,
-    ledger.allot(counts.read("id,a,b" + rows.join("")), surveyed.room, by_row(200), 1),
-  )
+  dots = choose_all(sieve, surveyed, ledger.allot(people, surveyed.room, by_row(200), 1))
   var found = List<Dot>()
   dots.list_strip(sieve.ranking, surveyed.strips[0], 0, edit found)
   expect [0, 1].map(group => found.count(dot => u8.wrap(dot) == group)) == [300, 200]

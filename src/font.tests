@@ -4,6 +4,13 @@ fn drawn(glyphs: [Glyph]) -> List<Text> {
   rows.map(row => row.utf8_lossy())
 }
 
+// How many pixels a text has, for the tests that check that none of them is lost.
+pub fn ink_in(text: Str) -> Int {
+  var ink = 0
+  draw(glyphs_of(text), (_, _) => ink += 1)
+  ink
+}
+
 test "glyphs are drawn side by side" {
   expect drawn(glyphs_of("1p")) == [
     "..#.........",

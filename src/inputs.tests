@@ -1,7 +1,8 @@
-// Writes the text of input files, for the tests.
+// Makes the program's inputs, for the tests.
 //
 // A *shape* is written as an inset's box is, as WEST,SOUTH,EAST,NORTH, or else as GeoJSON's list of
 // rings. Several shapes have spaces between them.
+import ./counts { Counts }
 
 fn rings_of(shape: Str) -> Text {
   if shape.starts_with("[") { return shape }
@@ -33,4 +34,15 @@ pub fn named_shapes(words: Str) -> Text {
     (name, some(shape)) = word.cut('=') else panic("a shape has a name")
     feature(name, if shape.is_empty() { "null" } else { polygon(shape) })
   }))
+}
+
+// Each row has a district's people by group. The districts are named d0, d1 and so on, and the
+// groups g0, g1 and so on.
+pub fn counts_of(rows: [List<Int>]) -> Counts {
+  var text = "id" + List.filled_by(rows[0].size, group => ",g{group}").join("")
+  for district, row in rows {
+    text.add("\nd{district}" + row.map(people => ",{people}").join(""))
+  }
+
+  counts.read(text)
 }

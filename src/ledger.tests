@@ -1,19 +1,15 @@
 import random
+import ./inputs { counts_of }
 import ./plain_allotment { by_row, plain_shares }
 
 test "the groups' totals count every district" {
-  rows = List.filled_by(200, at => "\n{at},{at % 4 * 10},10")
-  allotted = allot(counts.read("id,a,b" + rows.join("")), List.filled(200, 4), by_row(200), 10)
+  rows: List<List<Int>> = List.filled_by(200, at => [at % 4 * 10, 10])
+  allotted = allot(counts_of(rows), List.filled(200, 4), by_row(200), 10)
   expect allotted.tally.people == [3000, 2000] and allotted.tally.dots == [300, 200]
 }
 
 fn allot_rows(rows: [List<Int>], order: Order, per_dot: PeoplePerDot) -> Ledger {
-  var text = "id" + List.filled_by(rows[0].size, group => ",g{group}").join("")
-  for district, row in rows {
-    text.add("\n{district}" + row.map(people => ",{people}").join(""))
-  }
-
-  allot(counts.read(text), List.filled(rows.size, u32.max_value()), order, per_dot)
+  allot(counts_of(rows), List.filled(rows.size, u32.max_value()), order, per_dot)
 }
 
 // Districts from blocks to tracts, with common and rare groups, each of which is often absent.

@@ -2,17 +2,11 @@ import ./scan { Side }
 
 fn Panel.count_of(self, color: u8) -> Int { @rows.sum(row => row.count(pixel => pixel == color)) }
 
-fn ink_in(text: Str) -> Int {
-  var ink = 0
-  font.draw(font.glyphs_of(text), (_, _) => ink += 1)
-  ink
-}
-
 test "no text is cut off or overdrawn, at any width" (name: Text, repeats: u8, map_width: Side) {
   text = "{name.repeat(repeats % 32)}: 5 dots"
   panel = draw([Line { text }, Line { text, group: 3 }], map_width)
   expect panel.width >= map_width
-  expect panel.count_of(Backdrop.text.index()) == (4 + 1) * ink_in(text)
+  expect panel.count_of(Backdrop.text.index()) == (4 + 1) * font.ink_in(text)
   expect panel.count_of(palette.group_index(3)) == 7 * 7
 }
 

@@ -102,12 +102,6 @@ test "a name goes above its box, or else below it, inside it or further down" {
   expect place_name(label, main.at(0, 0), main, []) == label.at(0, 0)
 }
 
-fn ink_in(text: Str) -> Int {
-  var ink = 0
-  font.draw(font.glyphs_of(text), (_, _) => ink += 1)
-  ink
-}
-
 test "no name is cut off, or drawn over another or on an inset" (seed: u32, text: Text) {
   var rng = random.new(seed)
   main = Frame { width: rng.between(3, [20, 600][rng.below(2)]), height: rng.between(3, 200) }
@@ -135,5 +129,5 @@ test "no name is cut off, or drawn over another or on an inset" (seed: u32, text
   // A name's strokes are single pixels, and so are those of an outline that's cropped to one.
   letters = page.ink.filter(stroke => stroke.right - stroke.left + stroke.bottom - stroke.top == 2)
   expect Set.of(letters.map(pixel => (pixel.left, pixel.top))).size
-    >= 2 * all.sum(inset => ink_in(inset.name))
+    >= 2 * all.sum(inset => font.ink_in(inset.name))
 }

@@ -2,6 +2,7 @@ import random
 import ./allotment { PeoplePerDot }
 import ./counts { Counts }
 import ./decoding { chunks_of, expect_zlib }
+import ./inputs { counts_of }
 import ./insets { Inset }
 import ./land { Cover, Land }
 import ./outlines { Outlines, inset_of }
@@ -12,11 +13,6 @@ import ./scan { Frame, Point, Polygon }
 import ./scatter
 import ./sieve { Sieve }
 import ./survey { Sizes }
-
-fn counts_of(districts: [List<Int>]) -> Counts {
-  rows = List.filled_by(districts.size, at => "d{at},{districts[at].map(n => "{n}").join(",")}\n")
-  counts.read("id,a,b,c\n" + rows.join(""))
-}
 
 fn plan_alone(surveyed: Land, people: Counts, requested: PeoplePerDot, sieve: Sieve) -> DotMap {
   dot_map.plan([surveyed], Roster(people.size()), by_row(people.size()), people, requested, sieve)
@@ -89,23 +85,31 @@ test "borders run between districts, but not around masks or over dots" {
   expect not rows_of(map, false).any(row => row.has(Backdrop.border.index()))
 }
 
-// Works from the rules in NOTES.md, on the painted pixels.
-fn expect_rules_hold(outlines: Outlines, residents: [List<Int>], map: DotMap) {
-  rows = rows_of(map, true)
-  lands = List.filled_by(residents.size, district => {
-    pixels_where(small_frame, (x, y) => cover_at(outlines, x, y) == :district(u32(district)))
+// Works from the rules in NOTES.md, on the painted pixels. `homes` has the sheet that each row's
+// dots go on, and its district's number there.
+fn expect_rules_hold(
+  sheets: [Outlines],
+  homes: [(Int, u32)],
+  residents: [List<Int>],
+  requested: Int,
+  map: DotMap,
+) {
+  painted = List.filled_by(sheets.size, sheet => rows_of(map, true, sheet))
+  lands = homes.map(((sheet, district)) => {
+    pixels_where(small_frame, (x, y) => cover_at(sheets[sheet], x, y) == :district(district))
   })
 
   people =
     List.filled_by(3, at => if lands[at].is_empty() { List.filled(3, 0) } else { residents[at] })
   expect (map.landless?.people else 0) == residents.flatten().sum() - people.flatten().sum()
 
-  var per_dot: Int = map.requested
+  var per_dot = requested
   while [0, 1, 2].any(at => people[at].sum() > lands[at].size * per_dot) { per_dot += 1 }
   expect map.scale.people_per_dot == per_dot
 
   shares = plain_shares(people, per_dot)
   for district, pixels in lands {
+    rows = painted[homes[district].0]
     dots = [6, 7, 8].map(color => pixels.count(((x, y)) => rows[y][x] == color))
     expect dots == shares[district]
     expect (dots.sum() * per_dot - people[district].sum()).abs() < per_dot
@@ -115,7 +119,7 @@ fn expect_rules_hold(outlines: Outlines, residents: [List<Int>], map: DotMap) {
   }
 
   // There are no dots anywhere else.
-  expect rows.sum(row => row.count(pixel => pixel >= 6)) == shares.flatten().sum()
+  expect painted.flatten().flatten().count(pixel => pixel >= 6) == shares.flatten().sum()
 }
 
 fn random_shape(edit rng: random.Rng) -> [Corner; 4] {
@@ -148,8 +152,9 @@ test "each district shows exactly its dots, on its own land, at the least scale 
     var rng = random.new(seed)
     world = random_world(edit rng)
     people = List.filled_by(3, _ => List.filled_by(3, _ => rng.below(3) * rng.below(40)))
-    map = plan_alone(world.outlines().survey(), counts_of(people), rng.between(1, 40), sieve)
-    expect_rules_hold(world.outlines(), people, map)
+    requested = rng.between(1, 40)
+    map = plan_alone(world.outlines().survey(), counts_of(people), requested, sieve)
+    expect_rules_hold([world.outlines()], [(0, 0), (0, 1), (0, 2)], people, requested, map)
     raised += Int(map.scale.raised_by is not none)
   }
 
@@ -220,15 +225,12 @@ test "a map of several strips and tiles, with few groups or many, matches the pl
 
     surveyed = outlines.survey()
     groups = [1, 6, 8, 11][seed % 4]
-    var text = "id" + List.filled_by(groups, group => ",g{group}").join("")
-    for district, room in surveyed.room {
+    people = surveyed.room.map(room => {
       most = Int(room) / groups / [1, 10, 100][rng.below(3)]
-      text.add(
-        "\nd{district}" + List.filled_by(groups, _ => ",{rng.between(most / 2, most)}").join("")
-      )
-    }
+      List.filled_by(groups, _ => rng.between(most / 2, most))
+    })
 
-    map = plan_alone(surveyed, counts.read(text), 1, sieve)
+    map = plan_alone(surveyed, counts_of(people), 1, sieve)
     expect rows_of(map, true) == plain_rows(outlines, map)
   }
 }
@@ -308,9 +310,9 @@ test "the PNG has the map's rows, and then a legend that says the scale rose, an
       legend.Line { text: "1 dot = 200 people" },
       legend.Line { text: "Raised from 100 because district d1 lacks room." },
       legend.Line { text: "Not shown: 7 people in 1 district with no usable pixel." },
-      legend.Line { text: "a: 90,000 people, 450 dots", group: 0 },
-      legend.Line { text: "b: 2,000 people, 10 dots", group: 1 },
-      legend.Line { text: "c: 4,000 people, 20 dots", group: 2 },
+      legend.Line { text: "g0: 90,000 people, 450 dots", group: 0 },
+      legend.Line { text: "g1: 2,000 people, 10 dots", group: 1 },
+      legend.Line { text: "g2: 4,000 people, 20 dots", group: 2 },
     ],
     300,
   )
@@ -364,30 +366,11 @@ test "a district's room is judged where its dots go, and it has dots nowhere els
       (at + 1, u32(held[at].count(other => other < row)))
     })
 
-    lands = homes.map(((sheet, district)) => {
-      pixels_where(small_frame, (x, y) => cover_at(sheets[sheet], x, y) == :district(district))
-    })
-
     residents = List.filled_by(3, _ => List.filled_by(3, _ => rng.below(3) * rng.below(40)))
     roster = Roster(3, held.map(rows => inset_of("", rows)))
     surveyed = sheets.map(each => each.survey())
     map = dot_map.plan(surveyed, roster, by_row(3), counts_of(residents), 5, sieve)
-
-    people =
-      List.filled_by(3, at => if lands[at].is_empty() { List.filled(3, 0) } else { residents[at] })
-    var per_dot = 5
-    while [0, 1, 2].any(at => people[at].sum() > lands[at].size * per_dot) { per_dot += 1 }
-    expect map.scale.people_per_dot == per_dot
-    expect (map.landless?.people else 0) == residents.flatten().sum() - people.flatten().sum()
-
-    painted = List.filled_by(3, sheet => rows_of(map, true, sheet))
-    shares = plain_shares(people, per_dot)
-    for row, pixels in lands {
-      rows = painted[homes[row].0]
-      expect [6, 7, 8].map(color => pixels.count(((x, y)) => rows[y][x] == color)) == shares[row]
-    }
-
-    expect painted.flatten().flatten().count(pixel => pixel >= 6) == shares.flatten().sum()
+    expect_rules_hold(sheets, homes, residents, 5, map)
   }
 }
 
