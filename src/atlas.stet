@@ -2,10 +2,11 @@
 // points are only projected as it's scanned, so they're never all in memory in that form.
 import parallel
 import cpu/simd512
+import ./bounds { Bounds }
 import ./geojson { Position }
 import ./insets { Inset, Mistake, Request }
 import ./land { Land }
-import ./projection { Bounds, MapSize, Projection, Role, Units }
+import ./projection { MapSize, Projection, Role, Units }
 import ./scan { Frame, Scanner }
 import ./shapes { Batch }
 import ./survey { Layers }
@@ -65,9 +66,7 @@ pub fn Atlas.corners(self) -> List<Position?> {
   whole = @charts[0]
   parallel.filled_by(whole.districts, district => {
     var bounds: Bounds? = none
-    for part in whole.placements_of(district) {
-      bounds = @bounds_of(part).joined(bounds else @bounds_of(part))
-    }
+    for part in whole.placements_of(district) { bounds = @bounds_of(part).joined(bounds) }
 
     bounds.map(all => Position { x: all.low.x, y: all.high.y })
   })
@@ -121,7 +120,7 @@ fn extent_of(batch: Batch) -> List<Bounds> {
   for entry in batch.entries {
     bounds = batch.bounds_of(entry.form)
     edit side = sides[Int(bounds.is_western())]
-    side = bounds.joined(side else bounds)
+    side = bounds.joined(side)
   }
 
   sides.filter_map(side => side)

@@ -1,7 +1,8 @@
 // Insets, as the user asks for them and as they're laid out, and what can be wrong with one.
 import unicode
+import ./bounds { Bounds }
 import ./geojson { Position }
-import ./projection { Bounds, MapSize }
+import ./projection { MapSize }
 import ./scan { Frame, Rect }
 
 // The box is in the coordinates that the districts' file writes.

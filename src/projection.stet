@@ -3,8 +3,10 @@
 // Degrees go through a cylindrical equal-area projection that's true to shape at the districts'
 // middle latitude. So dots that are equally dense mean people who are, in the north or the south.
 // An edge is straight in longitude and latitude, so on the map a slanted one curves.
+import ./bounds { Bounds }
 import ./geojson { Position, Shape }
 import ./scan { Frame, Point, Points, Polygon, Rect, lanes, max_coordinate, steps_per_pixel }
+import ./shapes { millionths }
 
 // The districts' longer side in pixels. With its margins, the largest still fits in a Frame.
 pub type MapSize = Int where 16 <= it <= 60_000
@@ -46,50 +48,6 @@ inline fn Projection.turn_count(self, role: Role) -> u8 {
   if @surface is :plane or (@is_wide and role is :district) { 1 } else { u8(turns.size) }
 }
 
-pub data Bounds { low: Position, high: Position }
-
-fn Bounds.width(self) -> F64 { @high.x - @low.x }
-fn Bounds.height(self) -> F64 { @high.y - @low.y }
-
-pub fn Bounds.is_western(self) -> Bool { @high.x < 0.0 }
-
-pub fn Bounds.joined(self, other: Bounds) -> Bounds {
-  Bounds {
-    low: Position { x: min(@low.x, other.low.x), y: min(@low.y, other.low.y) },
-    high: Position { x: max(@high.x, other.high.x), y: max(@high.y, other.high.y) },
-  }
-}
-
-pub fn Bounds.holds(self, other: Bounds) -> Bool {
-  @low.x <= other.low.x
-    and other.high.x <= @high.x
-    and @low.y <= other.low.y
-    and other.high.y <= @high.y
-}
-
-// Some files run past 180 degrees, to keep a state such as Alaska in one piece.
-fn Bounds.is_on_earth(self) -> Bool {
-  -360.0 <= @low.x and @high.x <= 360.0 and -90.0 <= @low.y and @high.y <= 90.0
-}
-
-// Returns none for a shape that has no points.
-pub fn bounds_of(shape: Shape) -> Bounds? {
-  var bounds: Bounds? = none
-  for ring in shape.rings {
-    for position in ring {
-      point = Bounds { low: position, high: position }
-      bounds = point.joined(bounds else point)
-    }
-  }
-
-  bounds
-}
-
-// A division is correctly rounded, so this gives the same floats as reading the decimals would.
-pub inline fn millionths(x: i32, y: i32) -> Position {
-  Position { x: F64(x) / 1e6, y: F64(y) / 1e6 }
-}
-
 fn turned(position: Position, turn: F64) -> Position {
   Position { x: position.x + turn, y: position.y }
 }
@@ -100,7 +58,7 @@ fn union(parts: [Bounds], western_turn: F64) -> Bounds {
   for part in parts {
     turn = if part.is_western() { western_turn } else { 0.0 }
     moved = Bounds { low: turned(part.low, turn), high: turned(part.high, turn) }
-    whole = moved.joined(whole else moved)
+    whole = moved.joined(whole)
   }
 
   whole else fail Problem.no_area

@@ -1,4 +1,5 @@
 import random
+import ./bounds { bounds_of }
 import ./plain { rectangle, runs_of }
 
 fn box(west: F64, south: F64, east: F64, north: F64) -> Shape {

@@ -1,12 +1,17 @@
 // Holds many shapes compactly. Census files give positions to six decimals, and a border's points
 // are close together, so most points are kept as a step of four bytes from the one before.
-import ./geojson { Shape }
-import ./projection { Bounds, millionths }
+import ./bounds { Bounds, bounds_of }
+import ./geojson { Position, Shape }
 import ./scan { Points }
 
 // These are in millionths of the file's unit. A ring's steps follow those of the one before it.
 data Step { dx: i16, dy: i16 }
 data Ring { x: i32, y: i32, steps_end: u32 }
+
+// A division is correctly rounded, so this gives the same floats as reading the decimals would.
+pub inline fn millionths(x: i32, y: i32) -> Position {
+  Position { x: F64(x) / 1e6, y: F64(y) / 1e6 }
+}
 
 pub data Packed { first_ring: u32, rings_end: u32, west: i32, south: i32, east: i32, north: i32 }
 
@@ -72,7 +77,7 @@ pub fn Batch.add_packed(edit self, feature: Size, shape: Packed) {
 }
 
 pub fn Batch.add_loose(edit self, feature: Size, take shape: Shape) {
-  bounds = projection.bounds_of(shape) else return
+  bounds = bounds_of(shape) else return
   @entries.push(Entry { feature: u32(feature), form: :loose(u32(@loose.size)) })
   @loose.push((shape, bounds))
 }

@@ -28,8 +28,7 @@ test "a packed shape has the points and the bounds that it was given" (
   }
 
   batch.add_packed(0, shape)
-  expect batch.entries.first().map(entry => batch.bounds_of(entry.form))
-    == projection.bounds_of(expected)
+  expect batch.entries.first().map(entry => batch.bounds_of(entry.form)) == bounds_of(expected)
   for entry in batch.entries { expect batch.unpack(entry.form) == expected }
 }
 
