@@ -1,18 +1,17 @@
 // Adds hatching, outlines and names to a row of the picture, around its dots.
-import ./palette { Backdrop }
+import ./palette { Backdrop, first_group_color }
 import ./scan { Rect }
 
 // The palette has no color to spare, so these are the borders' and the legend's.
 const hatch_color = Backdrop.border.index()
 const ink_color = Backdrop.text.index()
-const first_group_color = palette.group_index(0)
 
 // The stripes are so close that one crosses any land of two pixels by two.
 const hatch_period = 3
 
 spec fn has_same_dots(before: [u8], after: [u8]) -> Bool {
   before.size == after.size and every x, pixel in after {
-    pixel == before[x] or max(pixel, before[x]) < palette.group_index(0)
+    pixel == before[x] or max(pixel, before[x]) < first_group_color
   }
 }
 

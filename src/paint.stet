@@ -8,7 +8,7 @@ import ./land { Span }
 import ./legend { Panel }
 import ./marks
 import ./page { Page }
-import ./palette { Backdrop }
+import ./palette { Backdrop, first_group_color }
 import ./png
 import ./ranking { Ranking }
 import ./rle { Change, byte_of, change, position_of }
@@ -238,8 +238,6 @@ simd fn Brush.list_dots(edit self, map: DotMap) {
 
   @row_starts[1..].copy_from(starts[2])
 }
-
-const first_group_color = palette.group_index(0)
 
 // Returns the count as it was.
 inline fn count_one(edit count: u32) -> u32 { replace(edit count, count + 1) }

@@ -15,6 +15,12 @@ pub fn Backdrop.index(self) -> u8 { u8(Int(self)) }
 
 pub fn group_index(group: Size) -> u8 { u8(Backdrop.all.size + group) }
 
+// A pixel has a dot just if its color is at least this.
+pub const first_group_color = group_index(0)
+
+claim every part: Backdrop { part.index() < first_group_color }
+claim first_group_color == Backdrop.all.size
+
 // A pixel has the color of its dot's group if it has a dot, and otherwise the ground's.
 pub spec fn color_with(dot: Int?, ground: u8) -> Int {
   if dot is some(group) { Backdrop.all.size + group } else { ground }

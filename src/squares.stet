@@ -5,7 +5,7 @@
 // also trimmed at an inset's box and name, which it would hide.
 import masks
 import ./land { Span, Strip }
-import ./palette
+import ./palette { first_group_color }
 import ./scan { Rect }
 
 // The side of a dot's square, in pixels.
@@ -20,7 +20,6 @@ pub fn Row.new(width: Size) -> Row {
 }
 
 const nobody = u32.max_value()
-const first_group_color = palette.group_index(0)
 
 pub simd fn find_owners(strip: Strip, y: Size, edit owners: [u32]) {
   require strip.top <= y < strip.bottom()
@@ -47,7 +46,7 @@ spec fn reaching(rows: [Row], x: Int, right: Int, down: Int) -> u8? {
   from = try rows.get(down)
   color = try from.pixels.get(x - right)
   is_own_land = from.owners.get(x - right) == rows[0].owners.get(x)
-  if color >= palette.group_index(0) and is_own_land { color } else { none }
+  if color >= first_group_color and is_own_land { color } else { none }
 }
 
 // How far right and down a square's other pixels are from its first. The nearest come first, so a
@@ -79,7 +78,7 @@ pub fn enlarge(rows: [Row], size: DotSize, edit pixels: [u8]) {
   }
 
   // No dot loses its own pixel.
-  claim every x, small in rows[0].pixels { small < palette.group_index(0) or pixels[x] == small }
+  claim every x, small in rows[0].pixels { small < first_group_color or pixels[x] == small }
 
   // A pixel changes only to the color of a dot whose square it's in, and whose land it is.
   claim every x, pixel in pixels {
@@ -92,7 +91,7 @@ pub fn enlarge(rows: [Row], size: DotSize, edit pixels: [u8]) {
   claim every x, pixel in pixels {
     every right in 0..size {
       every down in 0..size {
-        reaching(rows, x, right, down) is none or pixel >= palette.group_index(0)
+        reaching(rows, x, right, down) is none or pixel >= first_group_color
       }
     }
   }
@@ -106,7 +105,7 @@ pub fn enlarge(rows: [Row], size: DotSize, edit pixels: [u8]) {
 
     invariant every x, pixel in pixels {
       every at in 0..done {
-        reaching(rows, x, steps[at].0, steps[at].1) is none or pixel >= palette.group_index(0)
+        reaching(rows, x, steps[at].0, steps[at].1) is none or pixel >= first_group_color
       }
     }
 
