@@ -100,6 +100,11 @@ pub inline fn Dots.paint_run(self, ranking: Ranking, district: Size, run: Run, e
 // A dot as one number. From the top, its bytes are its row within a strip, its x and its group.
 pub type Dot = u32
 
+inline fn pack_dot(row: u8, x: u16, group: u8) -> Dot { (u32(row) << 24) | (u32(x) << 8) | group }
+pub inline fn row_of(dot: Dot) -> u8 { u8(dot >> 24) }
+pub inline fn x_of(dot: Dot) -> u16 { u16.wrap(dot >> 8) }
+pub inline fn group_of(dot: Dot) -> u8 { u8.wrap(dot) }
+
 // Lists a strip's dots, in no particular order.
 pub simd fn Dots.list_strip(
   self,
@@ -169,12 +174,12 @@ inline fn keep_dots(
   last: Key,
   top: u16,
   edit kept: [Dot],
-  group_of: fn(Key) -> u8,
+  group_for: fn(Key) -> u8,
 ) -> Size {
   var count: Size = 0
   for key in listed {
     (x, y) = ranking.pixel_of(key)
-    kept[count] = (u32(u8.wrap(y -% top)) << 24) | (u32(x) << 8) | group_of(key)
+    kept[count] = pack_dot(u8.wrap(y -% top), x, group_for(key))
     count += Int(key <= last)
   }
 

@@ -26,7 +26,10 @@ fn rows_of(map: DotMap, has_borders: Bool, sheet: Size = 0) -> List<List<u8>> {
     brush.paint(map, y)
     changes = copy brush.row()
     brush.is_crowded = not brush.is_crowded
-    if y == surveyed.strips[brush.strip].top { brush.list_dots(map) }
+    if y == surveyed.strips[brush.strip].top {
+      brush.listed.enter_strip(map.sheets[sheet], map.ranking, brush.strip)
+    }
+
     brush.paint(map, y)
     expect brush.row() == changes
 
