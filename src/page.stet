@@ -15,7 +15,7 @@ pub type Page {
   pub readonly height: Int,
   pub readonly places: List<Rect>,
   pub readonly ink: List<Rect>,
-  pub readonly clearings: List<Rect>,
+  clearings: List<Rect>,
 }
   claim are_apart(@places, @width, @height)
 
@@ -87,6 +87,11 @@ pub fn Page.new(main: Frame, all: [Inset] = []) -> Page {
 
   on_map = clearings.filter(rect => rect.overlaps(main.at(0, 0))).map(rect => cropped(rect, main))
   Page { width, height, places, ink, clearings: on_map }
+}
+
+// Only the main map has boxes.
+pub fn Page.clearings_on(self, sheet: Size) -> [Rect] {
+  if sheet == 0 { @clearings } else { [] }
 }
 
 // Outlines and names each box. Returns the row below the lowest name, which may be below the map.

@@ -8,35 +8,16 @@ import ./land { Cover, Land }
 import ./outlines { Outlines, inset_of }
 import ./plain { Corner, World, cover_at, pixels_of, pixels_where, rectangle, runs_of, small_frame }
 import ./plain_allotment { by_row, plain_shares }
+import ./ranking { Ranking }
 import ./roster { Roster }
 import ./scan { Frame, Point, Polygon }
 import ./scatter
 import ./sieve { Sieve }
+import ./small_dots { rows_of }
 import ./survey { Sizes }
 
 fn plan_alone(surveyed: Land, people: Counts, requested: PeoplePerDot, sieve: Sieve) -> DotMap {
   dot_map.plan([surveyed], Roster(people.size()), by_row(people.size()), people, requested, sieve)
-}
-
-// Paints each row both from a list of dots and pixel by pixel, which have to agree.
-fn rows_of(map: DotMap, has_borders: Bool, sheet: Size = 0) -> List<List<u8>> {
-  var brush = Brush { has_borders, sheet }
-  surveyed = map.sheets[sheet].land
-  List.filled_by(surveyed.frame.height, y => {
-    brush.paint(map, y)
-    changes = copy brush.row()
-    brush.is_crowded = not brush.is_crowded
-    if y == surveyed.strips[brush.strip].top {
-      brush.listed.enter_strip(map.sheets[sheet], map.ranking, brush.strip)
-    }
-
-    brush.paint(map, y)
-    expect brush.row() == changes
-
-    var pixels = List.filled(surveyed.frame.width, u8(255))
-    rle.decode(changes, edit pixels)
-    pixels
-  })
 }
 
 fn plain_backdrop(covers: [List<Cover>], x: Int, y: Int) -> Backdrop {
@@ -289,7 +270,7 @@ test "large dots match the plain painter, in thin strips and from any first row"
     covers = List.filled_by(10, y => List.filled_by(12, x => cover_at(outlines, x, y)))
     expected = plain_squares(rows_of(map, has_borders), covers, dot_size)
     for top in 0..10 {
-      var brush = Brush { has_borders, dot_size }, pixels = List.filled(12, u8(255))
+      var brush = Brush(0, has_borders, dot_size), pixels = List.filled(12, u8(255))
       for y in top..10 {
         brush.paint(map, y)
         rle.decode(brush.row(), edit pixels)
@@ -401,7 +382,7 @@ test "an inset has its district's dots, and the main map has that land hatched a
   picture = Picture(map, page, Style { palette: palette.choose(people.groups), has_borders: false })
 
   var collage = Collage {}, pixels = List.filled(page.width, u8(255))
-  var brushes = [0, 1].map(sheet => Brush { has_borders: false, sheet })
+  var brushes = [0, 1].map(sheet => Brush(sheet, has_borders: false))
   rows = List.filled_by(page.height, y => {
     collage.paint(picture, y, page.ink, edit brushes)
     rle.decode(collage.changes, edit pixels)
