@@ -88,8 +88,10 @@ pub spec fn are_close(dots: [Int], groups: [Int], people_per_dot: Int) -> Bool {
 // Returns the next district's dots, by group. `owed` has how many of each group's people so far
 // have no dot, which is below zero if the group is ahead.
 pub fn share_dots(groups: [People], people_per_dot: PeoplePerDot, edit owed: [Int]) -> List<Size> {
-  require owed.size == groups.size, groups.sum() <= max_people
+  require owed.size == groups.size
   require owed.all(people => -(1 << 60) < people < 1 << 60)  // So nothing here overflows.
+
+  // Every caller proves this, so no table of counts can stop a run here.
   proved require groups.sum() <= max_people
   claim never panics
   claim terminates

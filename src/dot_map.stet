@@ -27,8 +27,8 @@ pub type DotMap {
   pub readonly scale: Scale,
   pub readonly landless: Landless?,  // These districts are left out.
 }
-  claim @room.size == @counts.size() == @ledger.tally.districts == @roster.homes.size
-  claim @ledger.tally.groups == @counts.groups.size and @sheets.size == @roster.sheets()
+  claim @room.size == @counts.size() == @ledger.districts == @roster.homes.size
+  claim @ledger.groups == @counts.groups.size and @sheets.size == @roster.sheets()
   claim every number, sheet in @sheets { sheet.land.room.size == @roster.districts_on(number) }
 
   // A district's room is judged only where its dots go.
@@ -43,11 +43,10 @@ pub type DotMap {
   }
 
   // Those are less than a dot from its population, in all and for each group.
-  claim @ledger.tally.people_per_dot == @scale.people_per_dot
-    and @ledger.accounts_for(@counts, @room)
+  claim @ledger.people_per_dot == @scale.people_per_dot and @ledger.accounts_for(@counts, @room)
 
   // Every resident is counted once, in a group's total or as not shown.
-  claim @ledger.tally.people.sum() + (@landless?.people else 0)
+  claim @ledger.people.sum() + (@landless?.people else 0)
     == range_list(0, @counts.size()).sum(district => @counts.row(district).sum())
 
   // A map is said to have landless districts only if it does.
@@ -102,7 +101,7 @@ pub proof fn dots_stand_for_people(map: DotMap, row: Size) {
   total = range_list(0, groups).sum(group => sheet.count_dots(map.ranking, district, group))
   claim (total * per_dot - map.counts.row(row).sum()).abs() < per_dot
 
-  shares = map.ledger.shares(row)
+  shares = map.ledger.shares_by_row(row)
   prove sheet.dots.are_exact(map.ranking, sheet.land, district, shares)
   prove every group, share in shares {
     sheet.count_dots(map.ranking, district, group) == share
@@ -122,7 +121,7 @@ pub proof fn dots_appear_once(map: DotMap, place: Home, group: Size) {
   sheet = map.sheets[place.sheet]
   found = sheet.count_dots(map.ranking, place.district, group)
   claim every row, home in map.roster.homes {
-    if home == place { found == map.ledger.shares(row)[group] }
+    if home == place { found == map.ledger.shares_by_row(row)[group] }
   }
 
   claim map.roster.homes.has(place) or found == 0
@@ -219,7 +218,7 @@ fn fill_sheets(
   roster: Roster,
   sieve: Sieve,
 ) -> List<Sheet> {
-  require roster.homes.size == ledger.tally.districts, lands.size == roster.sheets()
+  require roster.homes.size == ledger.districts, lands.size == roster.sheets()
   claim result.size == (old lands).size
   claim every number, sheet in result {
     identical(sheet.land, (old lands)[number])
@@ -247,7 +246,7 @@ pub fn DotMap.allotment_table(self) -> Text {
     writer.write_cell(@counts.name(district))
     numbers: List<Int> = [@counts.population(district), room, @scale.people_per_dot]
     for number in numbers { writer.write_cell("{number}") }
-    for share in @ledger.shares(district) { writer.write_cell("{share}") }
+    for share in @ledger.shares_by_row(district) { writer.write_cell("{share}") }
     if has_insets { writer.write_cell(@roster.inset_name(district) else "") }
     writer.end_row()
   }

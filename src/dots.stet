@@ -227,7 +227,7 @@ pub fn choose(sieve: Sieve, surveyed: Land, quota: Quota) -> Dots {
     result.are_exact(sieve.ranking, surveyed, district, quota.shares(district))
   }
 
-  (count, group_count) = (surveyed.room.size, quota.ledger.tally.groups)
+  (count, group_count) = (surveyed.room.size, quota.ledger.groups)
   var ranks = parallel.filled_by(count, district => {
     total = quota.shares(district).sum()
     ranks_to_list(total, surveyed.room[district], surveyed.places_of(district).size)
@@ -289,7 +289,7 @@ fn Chooser.fill_batch(
     for place in @surveyed.places_of(district) { @lists[place.strip].at(place.label).prefetch(0) }
   }
 
-  size = @quota.ledger.tally.groups
+  size = @quota.ledger.groups
   var listed = List<Key>()
   for at in 0..ranks.size {
     invariant @has_filled(first, ranks[..at], keys, groups)

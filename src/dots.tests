@@ -9,7 +9,7 @@ import ./roster { Roster }
 import ./scan { Frame }
 
 fn choose_all(sieve: Sieve, surveyed: Land, ledger: Ledger) -> Dots {
-  roster = Roster(ledger.tally.districts)
+  roster = Roster(ledger.districts)
   choose(sieve, surveyed, Quota { ledger, roster, sheet: 0 })
 }
 
@@ -32,7 +32,7 @@ test "sparse, thin, crowded and full districts get the bands that a visit to eve
     people = counts_of(shares.map(row => row.map(share => Int(share))))
     allotted = ledger.allot(people, surveyed.room, by_row(4), 1)
     dots = choose_all(sieve, surveyed, allotted)
-    expect allotted.tally.dots == List.filled_by(5, group => shares.sum(row => Int(row[group])))
+    expect allotted.dots == List.filled_by(5, group => shares.sum(row => Int(row[group])))
     for district, row in shares {
       bands = scatter.choose_bands(sieve.ranking, surveyed.usable(district), row)
       expect dots.ranks[district] == (bands.last().map(band => (band.last >> 16) + 1) else 0)

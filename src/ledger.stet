@@ -1,64 +1,67 @@
 // Allots every district its dots, in order of place. What a group is still owed is carried from
 // each district to the next, so that rounding can't wear a small group away.
+//
+// A district's *row* is its line of the counts, and its *turn* is where it comes in that order.
+// Everything that's public here goes by row.
+part proofs/ledger
+
 import ./allotment { People, PeoplePerDot, are_close, max_people }
 import ./counts { Counts }
 import ./order { Order }
 import ./packed { Numbers }
 import ./roster { Roster }
 
-// `people`, `dots` and `owed` have a total for each group. `cells` has the dots of each district
-// that has had its turn, in that order.
-pub type Tally {
+// `people`, `dots` and `owed` have a total for each group, and `cells_by_turn` has each district's
+// dots by group.
+pub type Ledger {
   pub readonly people_per_dot: PeoplePerDot,
-  pub readonly districts: Size = 0,
+  pub readonly districts: Size,
   pub readonly groups: Size,
   pub readonly people: List<Int>,
   pub readonly dots: List<Int>,
   owed: List<Int>,
-  cells: Numbers = Numbers(),
+  cells_by_turn: Numbers,
+  order: Order,
 }
-  claim @cells.size == @districts * @groups and @people.size == @dots.size == @owed.size == @groups
+  claim @cells_by_turn.size == @districts * @groups and @order.rows.size == @districts
+  claim @people.size == @dots.size == @owed.size == @groups
 
   // A group's people are exactly its dots times the people per dot, plus what it's still owed.
   claim every group, people in @people { people == @dots[group] * @people_per_dot + @owed[group] }
 
-  claim every group, dots in @dots {
-    dots == range_list(0, @districts).sum(turn => @entry(turn).get(group) else 0)
-  }
-
-pub spec fn Tally.entry(self, turn: Int) -> [Int] {
-  if 0 <= turn < @districts { @cells.list().chunk(turn, @groups) } else { [] }
-}
-
-// A finished tally, in which the districts go by their rows.
-pub type Ledger { pub readonly tally: Tally, order: Order }
-  claim @tally.districts == @order.rows.size
-
   // A group's dots are those that it has in the districts.
-  claim every group, dots in @tally.dots {
-    dots == range_list(0, @tally.districts).sum(district => @row(district).get(group) else 0)
+  claim every group, dots in @dots {
+    dots == range_list(0, @districts).sum(row => @entry_by_row(row).get(group) else 0)
   }
 
-pub spec fn Ledger.row(self, district: Int) -> [Int] { entry_of(@tally, @order, district) }
-
-spec fn entry_of(tally: Tally, order: Order, district: Int) -> [Int] {
-  turn = order.turns.get(district) else return []
-  tally.entry(turn)
+// A district's dots by group, as the claims name them.
+pub spec fn Ledger.entry_by_row(self, row: Int) -> [Int] {
+  stored_by_row(@cells_by_turn, @groups, @order, row)
 }
 
-// A district's dots, by group.
-pub inline fn Ledger.shares(self, district: Size) -> List<Size> {
-  require district < @tally.districts
-  claim never panics
-  claim result.size == @tally.groups and result == @row(district)
+spec fn stored_by_row(cells: Numbers, groups: Size, order: Order, row: Int) -> [Int] {
+  turn = order.turns.get(row) else return []
+  stored_by_turn(cells, groups, turn)
+}
 
-  first = Int(@order.turns[district]) * @tally.groups
-  List.filled_by(@tally.groups, group => Size(@tally.cells.at(first + group)))
+spec fn stored_by_turn(cells: Numbers, groups: Size, turn: Int) -> [Int] {
+  is_stored = 0 <= turn and (turn + 1) * groups <= cells.size
+  if is_stored { cells.list()[turn * groups..(turn + 1) * groups] } else { [] }
+}
+
+// The same dots, for the code.
+pub inline fn Ledger.shares_by_row(self, row: Size) -> List<Size> {
+  require row < @districts
+  claim never panics
+  claim result.size == @groups and result == @entry_by_row(row)
+
+  first = Int(@order.turns[row]) * @groups
+  List.filled_by(@groups, group => Size(@cells_by_turn.at(first + group)))
 }
 
 // The dots that go on one sheet, by its own numbers for the districts.
 pub data Quota { ledger: read Ledger, roster: read Roster, sheet: Size }
-  where sheet < roster.sheets(), roster.homes.size == ledger.tally.districts
+  where sheet < roster.sheets(), roster.homes.size == ledger.districts
 
 pub fn Quota.districts(self) -> Size { @roster.districts_on(@sheet) }
 
@@ -66,31 +69,30 @@ pub fn Quota.districts(self) -> Size { @roster.districts_on(@sheet) }
 pub inline fn Quota.shares(self, district: Size) -> List<Size> {
   require district < @districts()
   claim never panics
-  claim result.size == @ledger.tally.groups
+  claim result.size == @ledger.groups
 
-  row = @roster.row_at_home(@sheet, district) else return List.filled(@ledger.tally.groups, 0)
-  @ledger.shares(row)
+  row = @roster.row_at_home(@sheet, district) else return List.filled(@ledger.groups, 0)
+  @ledger.shares_by_row(row)
 }
 
 // The residents that a district's dots stand for, by group.
-pub spec fn shown(counts: Counts, room: [u32], district: Int) -> [Int] {
-  has_land = 0 <= district < counts.size() and room.get(district) != 0
-  if has_land { counts.row(district) } else { range_list(0, counts.groups.size).map(_ => 0) }
+pub spec fn shown(counts: Counts, room: [u32], row: Int) -> [Int] {
+  has_land = 0 <= row < counts.size() and room.get(row) != 0
+  if has_land { counts.row(row) } else { range_list(0, counts.groups.size).map(_ => 0) }
 }
 
 // Whether each district's dots are close to the residents that it shows, and the groups' totals
 // count each of those once.
 pub spec fn Ledger.accounts_for(self, counts: Counts, room: [u32]) -> Bool {
-  all = range_list(0, @tally.districts)
-  (every district in 0..@tally.districts {
-    are_close(@row(district), shown(counts, room, district), @tally.people_per_dot)
-  }) and @tally.counts_once(counts, room, all)
+  (every row in 0..@districts {
+    are_close(@entry_by_row(row), shown(counts, room, row), @people_per_dot)
+  }) and counts_once(@people, counts, room, range_list(0, @districts))
 }
 
-pub spec fn Tally.counts_once(self, counts: Counts, room: [u32], rows: [Int]) -> Bool {
-  @people.sum() == rows.sum(district => shown(counts, room, district).sum())
-    and every group, people in @people {
-      people == rows.sum(district => shown(counts, room, district).get(group) else 0)
+spec fn counts_once(totals: [Int], counts: Counts, room: [u32], rows: [Int]) -> Bool {
+  totals.sum() == rows.sum(row => shown(counts, room, row).sum())
+    and every group, people in totals {
+      people == rows.sum(row => shown(counts, room, row).get(group) else 0)
     }
 }
 
@@ -102,80 +104,45 @@ pub fn allot(
   people_per_dot: PeoplePerDot,
 ) -> Ledger {
   require room.size == counts.size(), order.rows.size == counts.size()
-  claim result.tally.districts == counts.size() and result.tally.groups == counts.groups.size
-  claim result.tally.people_per_dot == people_per_dot and result.accounts_for(counts, room)
+  claim result.districts == counts.size() and result.groups == counts.groups.size
+  claim result.people_per_dot == people_per_dot and result.accounts_for(counts, room)
 
-  zeros = List.filled(counts.groups.size, 0)
-  var tally = Tally { people_per_dot, groups: zeros.size, people: zeros, dots: zeros, owed: zeros }
-  for turn, district in order.rows {
-    invariant tally.districts == turn and tally.groups == counts.groups.size
-    invariant tally.people_per_dot == people_per_dot
-    invariant tally.counts_once(counts, room, order.rows[..turn])
-    invariant every earlier in 0..turn {
-      are_close(tally.entry(earlier), shown(counts, room, order.rows[earlier]), people_per_dot)
-    }
+  (districts, groups) = (counts.size(), counts.groups.size)
+  zeros = List.filled(groups, 0)
+  var tally = Tally { people: zeros, dots: zeros, owed: zeros }
+  for turn, row in order.rows {
+    invariant tally.has_allotted(counts, room, order.rows[..turn], people_per_dot)
 
-    var residents = counts.residents(district)
-    if room[district] == 0 { residents.fill(0) }
-    prove residents == shown(counts, room, district)
-    tally.add(residents)
+    var residents = counts.residents(row)
+    if room[row] == 0 { residents.fill(0) }
+    spec before = tally
+    tally.add(residents, people_per_dot)
+    proof one_more_turn(before, tally, counts, room, order.rows, turn, residents, people_per_dot)
   }
 
-  // The totals are the same by rows as by turns.
-  spec all = range_list(0, room.size)
-  proof permutation_sum(order.rows, all, district => shown(counts, room, district).sum())
-  prove every group, people in tally.people {
-    people == all.sum(district => shown(counts, room, district).get(group) else 0)
-  } by {
-    permutation_sum(order.rows, all, district => shown(counts, room, district).get(group) else 0)
-  }
-
-  prove every group, dots in tally.dots {
-    dots == all.sum(district => entry_of(tally, order, district).get(group) else 0)
-  } by {
-    permutation_sum(order.rows, all, district => entry_of(tally, order, district).get(group) else 0)
-    prove order.rows.map(district => entry_of(tally, order, district).get(group) else 0)
-      == all.map(turn => tally.entry(turn).get(group) else 0)
-  }
-
-  Ledger { tally, order }
+  proof same_by_rows(tally, counts, room, order, people_per_dot)
+  Tally { people, dots, owed, cells_by_turn } = take tally
+  Ledger { people_per_dot, districts, groups, people, dots, owed, cells_by_turn, order }
 }
 
-fn Tally.add(edit self, residents: [People]) {
-  proved require residents.sum() <= max_people
-  claim @districts == old @districts + 1
-    and are_close(@entry(old @districts), residents, @people_per_dot)
-  claim every turn in 0..old @districts { @entry(turn) == (old self).entry(turn) }
-  claim residents.size == @groups and @people.sum() == (old @people).sum() + residents.sum()
-  claim every group, people in residents { @people[group] == (old @people)[group] + people }
+// A ledger's numbers so far, for the districts that have had their turns.
+data Tally {
+  people: List<Int>,
+  dots: List<Int>,
+  owed: List<Int>,
+  cells_by_turn: Numbers = Numbers(),
+}
 
-  shares = allotment.share_dots(residents, @people_per_dot, edit @owed)
+fn Tally.add(edit self, residents: [People], people_per_dot: PeoplePerDot) {
+  proved require residents.sum() <= max_people and @has_groups(residents.size)
+  claim @follows(old self, residents, people_per_dot)
+
+  shares = allotment.share_dots(residents, people_per_dot, edit @owed)
   for group, dots in shares {
-    invariant @cells.list() == (old @cells).list() + shares[..group]
-    invariant @people.sum() == (old @people).sum() + residents[..group].sum()
-    invariant every each in 0..@groups {
-      @people[each] == (old @people)[each] + (if each < group { residents[each] } else { 0 })
-        and @dots[each] == (old @dots)[each] + (if each < group { shares[each] } else { 0 })
-    }
+    invariant @has_added(old self, residents[..group], shares[..group])
 
     @people[group] += residents[group]
     @dots[group] += dots
-    @cells.push(dots)
-  }
-
-  @districts += 1
-  prove @entry(old @districts) == shares
-  prove every turn in 0..old @districts { @entry(turn) == (old self).entry(turn) }
-
-  // The earlier entries are unchanged, so they still add up to the old totals.
-  spec earlier = range_list(0, old @districts)
-  prove every group, dots in old @dots {
-    dots == earlier.sum(turn => @entry(turn).get(group) else 0)
-  } by {
-    sum_same(
-      earlier,
-      turn => @entry(turn).get(group) else 0,
-      turn => (old self).entry(turn).get(group) else 0,
-    )
+    @cells_by_turn.push(dots)
   }
 }

@@ -5,7 +5,7 @@ import ./plain_allotment { by_row, plain_shares }
 test "the groups' totals count every district" {
   rows: List<List<Int>> = List.filled_by(200, at => [at % 4 * 10, 10])
   allotted = allot(counts_of(rows), List.filled(200, 4), by_row(200), 10)
-  expect allotted.tally.people == [3000, 2000] and allotted.tally.dots == [300, 200]
+  expect allotted.people == [3000, 2000] and allotted.dots == [300, 200]
 }
 
 fn allot_rows(rows: [List<Int>], order: Order, per_dot: PeoplePerDot) -> Ledger {
@@ -27,7 +27,7 @@ test "on census-like counts, each group's total is off by less than two dots" {
     var rng = random.new(seed)
     rows = census(edit rng, [1, 30, 1000, 10_000][seed % 4])
     per_dot = [5, 100, 1000][seed % 3]
-    for group, dots in allot_rows(rows, by_row(rows.size), per_dot).tally.dots {
+    for group, dots in allot_rows(rows, by_row(rows.size), per_dot).dots {
       expect (rows.sum(row => row[group]) - dots * per_dot).abs() < 2 * per_dot
     }
   }
@@ -43,7 +43,7 @@ test "with few groups or many, and with many ties, the dots are those of the pla
     rng.shuffle(edit shuffled)
     allotted = allot_rows(rows, Order(shuffled), per_dot)
     for turn, dots in plain_shares(shuffled.map(row => rows[row]), per_dot) {
-      expect allotted.shares(shuffled[turn]) == dots
+      expect allotted.shares_by_row(shuffled[turn]) == dots
     }
   }
 }

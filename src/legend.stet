@@ -23,14 +23,14 @@ pub fn lines(map: DotMap) -> List<Line> {
   }
 
   for group, name in map.counts.groups {
-    people = map.ledger.tally.people[group]
-    dots = map.ledger.tally.dots[group]
+    people = map.ledger.people[group]
+    dots = map.ledger.dots[group]
     all.push(Line { text: "{name}: {people_text(people)}, {dots.with_noun("dot")}", group })
   }
 
   for at, inset in map.roster.insets {
     rows = map.roster.rows_at_home(at + 1)
-    dots = rows.sum(row => map.ledger.shares(row).sum())
+    dots = rows.sum(row => map.ledger.shares_by_row(row).sum())
     contents = "{dots.with_noun("dot")} in {rows.size.with_noun("district")}"
     scale = inset.scale.to_fixed(1)
     all.push(Line { text: "Inset {inset.name}: {contents}, at {scale} times the scale." })

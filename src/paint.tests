@@ -166,7 +166,7 @@ fn plain_rows(outlines: Outlines, map: DotMap) -> List<List<u8>> {
 
   for district in 0..outlines.districts.size {
     usable = map.sheets[0].land.usable(district)
-    shares = map.ledger.shares(district)
+    shares = map.ledger.shares_by_row(district)
     for band in scatter.choose_bands(map.ranking, usable, shares) {
       for run in usable {
         band.paint(map.ranking, run, palette.group_index(band.group), edit rows[run.y])

@@ -33,7 +33,7 @@ spec fn Chooser.has_chosen(self, district: Int, ranks: u32, lasts: [Key], groups
 
 // Whether a district has been chosen for each of the ranks, from `first` on.
 spec fn Chooser.has_filled(self, first: Int, ranks: [u32], keys: [Key], groups: [u8]) -> Bool {
-  size = @quota.ledger.tally.groups
+  size = @quota.ledger.groups
   ranks.size * size <= min(keys.size, groups.size) and every at, used in ranks {
     @has_chosen(first + at, used, keys.chunk(at, size), groups.chunk(at, size))
   }
@@ -104,12 +104,12 @@ proof fn grouped_by_label(spots: [Spot], label: u32, key: Key) {
 proof fn filled_in_order(chooser: Chooser, ranks: [u32], keys: [Key], groups: [u8]) {
   require chooser.has_filled(0, ranks, keys, groups)
   claim every district, used in ranks {
-    used == 0 or slots.are_in_order(keys.chunk(district, chooser.quota.ledger.tally.groups))
+    used == 0 or slots.are_in_order(keys.chunk(district, chooser.quota.ledger.groups))
   }
 }
 
 proof fn filled_exactly(chooser: Chooser, dots: Dots) {
-  size = chooser.quota.ledger.tally.groups
+  size = chooser.quota.ledger.groups
 
   require dots.ranks.size == chooser.quota.districts(), dots.group_count == size
   require chooser.has_filled(0, dots.ranks, dots.keys, dots.groups)
