@@ -72,7 +72,6 @@ proof fn one_more_entry(cells: Numbers, longer: Numbers, shares: [Int], groups: 
     dots_in(longer, groups, turns + 1, group) == dots_in(cells, groups, turns, group) + share
   }
 
-  prove stored_by_turn(longer, groups, turns) == shares
   prove every turn in 0..turns {
     stored_by_turn(longer, groups, turn) == stored_by_turn(cells, groups, turn)
   }
@@ -80,12 +79,6 @@ proof fn one_more_entry(cells: Numbers, longer: Numbers, shares: [Int], groups: 
   // The earlier entries are unchanged, so they still add up to the old totals.
   prove every group in 0..groups {
     dots_in(longer, groups, turns, group) == dots_in(cells, groups, turns, group)
-  } by {
-    sum_same(
-      range_list(0, turns),
-      turn => stored_by_turn(longer, groups, turn).get(group) else 0,
-      turn => stored_by_turn(cells, groups, turn).get(group) else 0,
-    )
   }
 }
 
@@ -125,13 +118,6 @@ proof fn same_by_rows(
     dots == all.sum(row => stored_by_row(cells, groups, order, row).get(group) else 0)
   }
 
-  permutation_sum(order.rows, all, row => shown(counts, room, row).sum())
-  prove every group, people in tally.people {
-    people == all.sum(row => shown(counts, room, row).get(group) else 0)
-  } by {
-    permutation_sum(order.rows, all, row => shown(counts, room, row).get(group) else 0)
-  }
-
   prove every group, dots in tally.dots {
     dots == all.sum(row => stored_by_row(cells, groups, order, row).get(group) else 0)
   } by {
@@ -144,11 +130,6 @@ proof fn dots_by_rows(cells: Numbers, groups: Size, order: Order, group: Int) {
   claim dots_in(cells, groups, order.rows.size, group)
     == all.sum(row => stored_by_row(cells, groups, order, row).get(group) else 0)
 
-  permutation_sum(
-    order.rows,
-    all,
-    row => stored_by_row(cells, groups, order, row).get(group) else 0,
-  )
   prove order.rows.map(row => stored_by_row(cells, groups, order, row).get(group) else 0)
     == all.map(turn => stored_by_turn(cells, groups, turn).get(group) else 0)
 }
