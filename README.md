@@ -32,7 +32,7 @@ A district's dots are its population rounded up or down. So that small groups do
 remainders are carried from district to district, in order of place:
 - Each group starts out owed nothing. In each district it gets its whole dots, and its people left
   over are added to what it's owed. An omitted district adds nothing.
-- The groups with people left over there take one turn each, most owed first, and in a tie the
+- The groups with people left over there are considered once each, most owed first, and in a tie the
   earlier column.
 - A group gets a spare dot if the district's dots so far fall short of its population by a whole dot
   or more, or if they fall short at all and the group is owed half a dot or more.

@@ -102,24 +102,27 @@ pub fn share_dots(groups: [People], people_per_dot: PeoplePerDot, edit owed: [In
     (old owed)[group] + people == result[group] * people_per_dot + owed[group]
   }
 
-  var dots = List.filled(groups.size, Size(0)), turns = List<(Int, Size)>(), shortfall = 0
-  turns.reserve_exact(groups.size)
+  var dots = List.filled(groups.size, Size(0)), waiting = List<(Int, Size)>(), shortfall = 0
+  waiting.reserve_exact(groups.size)
   for group, people in groups {
     invariant shortfall == groups[..group].sum() - dots.sum() * people_per_dot
-    invariant turns.all_distinct(turn => turn.1)
-    invariant every (_, each) in turns { each < group and groups[each] % people_per_dot > 0 }
+    invariant waiting.all_distinct(each => each.1)
+    invariant every (_, each) in waiting { each < group and groups[each] % people_per_dot > 0 }
 
     left_over = people % people_per_dot
     dots[group] = people / people_per_dot
     owed[group] += left_over
     shortfall += left_over
-    if left_over > 0 { turns.push((-owed[group], group)) }
+    if left_over > 0 { waiting.push((-owed[group], group)) }
   }
 
-  turns.sort()  // The most owed is first, and in a tie the earlier column.
+  waiting.sort()  // The most owed is first, and in a tie the earlier column.
   spec whole = dots
-  for turn, (_, group) in turns {
-    invariant every later in turn..turns.size { dots[turns[later].1] == whole[turns[later].1] }
+  for served, (_, group) in waiting {
+    invariant every later in served..waiting.size {
+      dots[waiting[later].1] == whole[waiting[later].1]
+    }
+
     invariant every each, people in groups {
       (old owed)[each] + people == dots[each] * people_per_dot + owed[each]
         and (dots[each] * people_per_dot - people).abs() < people_per_dot
@@ -127,8 +130,8 @@ pub fn share_dots(groups: [People], people_per_dot: PeoplePerDot, edit owed: [In
 
     invariant shortfall == groups.sum() - dots.sum() * people_per_dot
 
-    // Enough turns are left to make up every whole dot.
-    invariant -people_per_dot < shortfall < (turns.size - turn + 1) * people_per_dot
+    // Enough groups are still waiting to make up every whole dot.
+    invariant -people_per_dot < shortfall < (waiting.size - served + 1) * people_per_dot
 
     if gets_spare(owed[group], shortfall, people_per_dot) {
       dots[group] += 1

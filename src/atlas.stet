@@ -11,9 +11,9 @@ import ./scan { Frame, Scanner }
 import ./shapes { Batch }
 import ./survey { Layers }
 
-// A shape where it shows on the map, with one of the projection's turns. It has no pixel above the
+// A shape where it shows on the map, with one of the projection's laps. It has no pixel above the
 // row `top`, and if it `is_inner`, it's wholly in the frame.
-data Placement { batch: u32, entry: u32, top: u16, turn: u8, is_inner: Bool }
+data Placement { batch: u32, entry: u32, top: u16, lap: u8, is_inner: Bool }
 
 // What's on the main map, or on one inset. The placements are in the order of their layers, and
 // layer k's begin at starts[k].
@@ -46,7 +46,7 @@ pub fn Atlas.new(
   }
 
   for district in 0..districts { starts[district + 1] += starts[district] }
-  blank = Placement { batch: 0, entry: 0, top: 0, turn: 0, is_inner: false }
+  blank = Placement { batch: 0, entry: 0, top: 0, lap: 0, is_inner: false }
   var placements = List.filled(starts[districts], blank)
   for number, in_batch in placed {
     for (placement, feature) in in_batch {
@@ -102,8 +102,8 @@ pub fn Atlas.add_inset(edit self, request: Request) -> Inset {
     chart.starts.push(u32(chart.placements.size))
   }
 
-  turns = Set.of(held.map(part => part.turn)).keys().sorted()
-  boxes = turns.map(turn => whole.view.pixels_of(request.box, turn))
+  laps = Set.of(held.map(part => part.lap)).keys().sorted()
+  boxes = laps.map(lap => whole.view.pixels_of(request.box, lap))
   inset = Inset { name, rows, frame: view.frame, scale: view.scale_against(whole.view), boxes }
   @charts.push(chart)
   inset
@@ -148,10 +148,10 @@ inline fn place_shape(
   add: fn(Placement),
 ) {
   form = batch.entries[entry].form
-  view.each_showing(batch.bounds_of(form), role, (turn, top, is_inner) => {
+  view.each_showing(batch.bounds_of(form), role, (lap, top, is_inner) => {
     // Only a shape that leaves the frame can fail, by reaching too far.
-    if not is_inner { _ = view.polygon_of(batch.unpack(form), turn) }
-    add(Placement { batch: u32(number), entry: u32(entry), top, turn, is_inner })
+    if not is_inner { _ = view.polygon_of(batch.unpack(form), lap) }
+    add(Placement { batch: u32(number), entry: u32(entry), top, lap, is_inner })
   })
 }
 
@@ -238,13 +238,13 @@ simd fn Chart.scan(self, batch: Batch, placement: Placement, edit scanner: Scann
     for ring in shape.first_ring..shape.rings_end {
       scanner.add_inner_ring((edit source, edit placed) => {
         batch.unpack_ring(ring, edit source)
-        @view.place_inner_ring(source, placement.turn, edit placed)
+        @view.place_inner_ring(source, placement.lap, edit placed)
       })
     }
 
     scanner.end_polygon()
   } else {
-    polygon = @view.polygon_of(batch.unpack(form), placement.turn) catch _ {
+    polygon = @view.polygon_of(batch.unpack(form), placement.lap) catch _ {
       panic("it was checked when it was placed")
     }
 

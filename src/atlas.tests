@@ -28,8 +28,8 @@ fn random_batch(edit rng: random.Rng, longitudes: [Int], spread: Int) -> Batch {
 fn plain_polygons(view: Projection, batch: Batch, role: Role) -> List<List<Polygon>> {
   batch.entries.map(entry => {
     var polygons = List<Polygon>()
-    view.each_showing(batch.bounds_of(entry.form), role, (turn, _, _) => {
-      polygons.push(view.polygon_of(batch.unpack(entry.form), turn))
+    view.each_showing(batch.bounds_of(entry.form), role, (lap, _, _) => {
+      polygons.push(view.polygon_of(batch.unpack(entry.form), lap))
     })
 
     polygons

@@ -39,15 +39,16 @@ pub type Projection {
   scale_error: F64,  // The most that floats can have changed `steps_per_unit`, as a fraction of it.
 }
 
-// What may be added to a shape's longitudes to bring it onto the map.
-const turns = [0.0, -360.0, 360.0]
+// A *lap* of the globe may be added to a shape's longitudes, to bring it onto the map. Elsewhere a
+// lap is given as its place in this list.
+const laps = [0.0, -360.0, 360.0]
 
 pub type Role = district | mask
 
 // A wide map may have one place at both of its sides. A mask covers that place wherever it shows,
 // but a district has its land only once.
-inline fn Projection.turn_count(self, role: Role) -> u8 {
-  if @surface is :plane or (@is_wide and role is :district) { 1 } else { u8(turns.size) }
+inline fn Projection.lap_count(self, role: Role) -> u8 {
+  if @surface is :plane or (@is_wide and role is :district) { 1 } else { u8(laps.size) }
 }
 
 inline fn Surface.flatten_x(self, x: F64) -> F64 {
@@ -63,9 +64,8 @@ fn Surface.flatten(self, at: Position) -> Position {
 }
 
 // Returns how many steps an x is to the right of the frame's left side.
-inline fn Projection.locate_x(self, x: F64, turn: u8) -> F64 {
-  F64(@margin * steps_per_pixel)
-    + (@surface.flatten_x(x + turns[turn]) - @corner.x) * @steps_per_unit
+inline fn Projection.locate_x(self, x: F64, lap: u8) -> F64 {
+  F64(@margin * steps_per_pixel) + (@surface.flatten_x(x + laps[lap]) - @corner.x) * @steps_per_unit
 }
 
 // Returns how many steps a y is below the frame's top.
@@ -73,16 +73,16 @@ inline fn Projection.locate_y(self, y: F64) -> F64 {
   F64(@margin * steps_per_pixel) + (@corner.y - @surface.flatten_y(y)) * @steps_per_unit
 }
 
-inline fn Projection.point_of(self, position: Position, turn: u8) -> Point {
-  Point { x: to_steps(@locate_x(position.x, turn)), y: to_steps(@locate_y(position.y)) }
+inline fn Projection.point_of(self, position: Position, lap: u8) -> Point {
+  Point { x: to_steps(@locate_x(position.x, lap)), y: to_steps(@locate_y(position.y)) }
 }
 
 fn to_steps(distance: F64) -> Int {
   distance.round().to_int(-max_coordinate, max_coordinate) else fail Problem.too_far
 }
 
-pub fn Projection.polygon_of(self, shape: Shape, turn: u8) -> Polygon {
-  Polygon { rings: shape.rings.map(ring => @points_of(ring, turn)) }
+pub fn Projection.polygon_of(self, shape: Shape, lap: u8) -> Polygon {
+  Polygon { rings: shape.rings.map(ring => @points_of(ring, lap)) }
 }
 
 // In steps, this is several times what rounding can add up to, either in `point_of` or in
@@ -91,7 +91,7 @@ inline fn Projection.point_error(self) -> F64 {
   1e-6 + @steps_per_unit * if @surface is :globe(stretch) { 5e-14 / stretch } else { 5e-12 }
 }
 
-// Calls `visit` with each turn that brings these bounds onto the map, a row that isn't below their
+// Calls `visit` with each lap that brings these bounds onto the map, a row that isn't below their
 // first, and whether they're then wholly in the frame.
 pub inline fn Projection.each_showing(
   self,
@@ -104,25 +104,25 @@ pub inline fn Projection.each_showing(
   (width, height) = (F64(@frame.width * steps_per_pixel), F64(@frame.height * steps_per_pixel))
   (top, bottom) = (@locate_y(bounds.high.y), @locate_y(bounds.low.y))
   slack = 1.0 + @point_error()
-  for turn in 0..@turn_count(role) {
-    (left, right) = (@locate_x(bounds.low.x, turn), @locate_x(bounds.high.x, turn))
+  for lap in 0..@lap_count(role) {
+    (left, right) = (@locate_x(bounds.low.x, lap), @locate_x(bounds.high.x, lap))
     if not (right > 0.0 and left < width and bottom > 0.0 and top < height) { continue }
     row = ((top - slack) / F64(steps_per_pixel)).to_int_clamped(0, @frame.height)
     is_inner = left > slack and right < width - slack and top > slack and bottom < height - slack
-    visit(turn, u16(row), is_inner)
+    visit(lap, u16(row), is_inner)
   }
 }
 
 // Returns the pixels that a box touches, as far as it's in the frame.
-pub fn Projection.pixels_of(self, box: Bounds, turn: u8) -> Rect {
-  // Beyond a pole, the sine would turn back.
+pub fn Projection.pixels_of(self, box: Bounds, lap: u8) -> Rect {
+  // Beyond a pole, the sine would double back.
   pole = if @surface is :plane { F64.infinity() } else { 90.0 }
   (north, south) = (min(box.high.y, pole), max(box.low.y, -pole))
   pixel = F64(steps_per_pixel)
   Rect {
-    left: (@locate_x(box.low.x, turn).round() / pixel).floor().to_int_clamped(0, @frame.width),
+    left: (@locate_x(box.low.x, lap).round() / pixel).floor().to_int_clamped(0, @frame.width),
     top: (@locate_y(north).round() / pixel).floor().to_int_clamped(0, @frame.height),
-    right: (@locate_x(box.high.x, turn).round() / pixel).ceil().to_int_clamped(0, @frame.width),
+    right: (@locate_x(box.high.x, lap).round() / pixel).ceil().to_int_clamped(0, @frame.width),
     bottom: (@locate_y(south).round() / pixel).ceil().to_int_clamped(0, @frame.height),
   }
 }

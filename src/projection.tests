@@ -15,7 +15,7 @@ fn Projection.place(self, shapes: [Shape], role: Role = :mask) -> List<Polygon> 
   var polygons = List<Polygon>()
   for shape in shapes {
     bounds = bounds_of(shape) else continue
-    @each_showing(bounds, role, (turn, _, _) => polygons.push(@polygon_of(shape, turn)))
+    @each_showing(bounds, role, (lap, _, _) => polygons.push(@polygon_of(shape, lap)))
   }
 
   polygons
@@ -120,11 +120,11 @@ test "estimated points are the exact ones, at any place and scale" (seed: u32, u
   source.ys = List.filled_by(16, _ => i32(south + rng.below(side + 1)))
   source.make_room(16)
   source.pad_with(0)
-  view.each_showing(bounds, :district, (turn, top, _) => {
+  view.each_showing(bounds, :district, (lap, top, _) => {
     showings += 1
-    view.place_inner_ring(source, turn, edit placed)
+    view.place_inner_ring(source, lap, edit placed)
     for at in 0..16 {
-      point = view.point_of(millionths(source.xs[at], source.ys[at]), turn)
+      point = view.point_of(millionths(source.xs[at], source.ys[at]), lap)
       expect point == Point { x: placed.xs[at], y: placed.ys[at] }
       expect top <= scan.first_center_from(point.y)
     }

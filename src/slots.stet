@@ -36,7 +36,7 @@ pub simd fn deal(edit listed: [Key], shares: [Size], edit lasts: [Key], edit gro
   claim are_in_order(lasts) and every last in lasts { (old listed).has(last) }
   claim if has_no_repeats(old listed) { are_exact(lasts, groups, shares, old listed) }
 
-  take_turns(shares, edit groups)
+  order_groups(shares, edit groups)
   numbers.sort_u32s(edit listed)
   var dealt = 0
   for slot, group in groups {
@@ -57,7 +57,7 @@ pub simd fn deal(edit listed: [Key], shares: [Size], edit lasts: [Key], edit gro
   }
 }
 
-inline fn take_turns(shares: [Size], edit groups: [u8]) {
+inline fn order_groups(shares: [Size], edit groups: [u8]) {
   require groups.size == shares.size, shares.size <= 256
   claim every group in groups { group < shares.size }
   claim groups.all_distinct(group => group)
@@ -70,7 +70,7 @@ inline fn take_turns(shares: [Size], edit groups: [u8]) {
     for other, others_dots in shares {
       invariant slot == range_list(0, other).count(each => is_ahead(shares, each, group))
 
-      slot += Int(turn_of(other, others_dots) < turn_of(group, dots))
+      slot += Int(precedence_of(other, others_dots) < precedence_of(group, dots))
     }
 
     prove every done in 0..group { slot_for(shares, done) != slot } by {
@@ -83,8 +83,8 @@ inline fn take_turns(shares: [Size], edit groups: [u8]) {
   proof no_slot_is_spare(shares)
 }
 
-// No dots wraps around to the greatest number.
-inline fn turn_of(group: Size, dots: Size) -> u64 { ((u64(dots) -% 1) <<% 8) | u64(group) }
+// The group with the lower number comes first. No dots wraps around to the greatest.
+inline fn precedence_of(group: Size, dots: Size) -> u64 { ((u64(dots) -% 1) <<% 8) | u64(group) }
 
 // Fills the slots by a visit to every pixel. Those beyond the bands repeat the last.
 pub fn deal_by_pixels(

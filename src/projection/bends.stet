@@ -12,13 +12,13 @@ fn Surface.max_rise(self, steps_per_unit: F64) -> F64 {
   (8.0 * max_stray * stretch / steps_per_unit).sqrt().to_degrees()
 }
 
-fn Projection.points_of(self, ring: [Position], turn: u8) -> List<Point> {
+fn Projection.points_of(self, ring: [Position], lap: u8) -> List<Point> {
   var points = List<Point>()
   points.reserve_exact(ring.size)
   for at, position in ring {
-    points.push(@point_of(position, turn))
+    points.push(@point_of(position, lap))
     next = ring.get(at + 1) else ring[0]
-    if @is_curved(position, next) { @add_bends(position, next, turn, edit points) }
+    if @is_curved(position, next) { @add_bends(position, next, lap, edit points) }
   }
 
   points
@@ -30,10 +30,10 @@ inline fn Projection.is_curved(self, a: Position, b: Position) -> Bool {
 
 // Adds points between a and b, by halving the edge. They're the same from either end, so neighbors
 // still meet exactly. A part that's clear of the frame stays straight, since a mask can be vast.
-fn Projection.add_bends(self, a: Position, b: Position, turn: u8, edit points: List<Point>) {
-  if @frame.is_clear_of(@point_of(a, turn), @point_of(b, turn)) { return }
+fn Projection.add_bends(self, a: Position, b: Position, lap: u8, edit points: List<Point>) {
+  if @frame.is_clear_of(@point_of(a, lap), @point_of(b, lap)) { return }
   middle = Position { x: (a.x + b.x) / 2.0, y: (a.y + b.y) / 2.0 }
-  if @is_curved(a, middle) { @add_bends(a, middle, turn, edit points) }
-  points.push(@point_of(middle, turn))
-  if @is_curved(middle, b) { @add_bends(middle, b, turn, edit points) }
+  if @is_curved(a, middle) { @add_bends(a, middle, lap, edit points) }
+  points.push(@point_of(middle, lap))
+  if @is_curved(middle, b) { @add_bends(middle, b, lap, edit points) }
 }

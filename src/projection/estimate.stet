@@ -4,10 +4,10 @@ part of projection
 // Gives the points of `points_of`, for a ring in millionths that's padded and wholly in the frame.
 // It estimates them in vectors, and only works them out exactly if one might round the other way,
 // or an edge might curve.
-pub inline fn Projection.place_inner_ring(self, source: Points, turn: u8, edit placed: Points) {
+pub inline fn Projection.place_inner_ring(self, source: Points, lap: u8, edit placed: Points) {
   placed.make_room(source.count)
   placed.count = source.count
-  (x_scale, x_offset) = (@surface.flatten_x(1e-6) * @steps_per_unit, @locate_x(0.0, turn))
+  (x_scale, x_offset) = (@surface.flatten_x(1e-6) * @steps_per_unit, @locate_x(0.0, lap))
   y_offset = F64(@margin * steps_per_pixel) + @corner.y * @steps_per_unit
   (size, limit) = (source.edges(), 0.5 - @point_error())
   is_x_sure =
@@ -23,7 +23,7 @@ pub inline fn Projection.place_inner_ring(self, source: Points, turn: u8, edit p
   }
 
   is_straight = F64(greatest_rise(source) + 1) * 1e-6 < @max_rise
-  if not (is_x_sure and is_y_sure and is_straight) { @place_exactly(source, turn, edit placed) }
+  if not (is_x_sure and is_y_sure and is_straight) { @place_exactly(source, lap, edit placed) }
 }
 
 inline fn greatest_rise(ring: Points) -> u32 {
@@ -37,9 +37,9 @@ inline fn greatest_rise(ring: Points) -> u32 {
   greatest
 }
 
-fn Projection.place_exactly(self, source: Points, turn: u8, edit placed: Points) {
+fn Projection.place_exactly(self, source: Points, lap: u8, edit placed: Points) {
   ring = List.filled_by(source.count, at => millionths(source.xs[at], source.ys[at]))
-  placed.set(@points_of(ring, turn) catch _ { panic("the ring is in the frame") })
+  placed.set(@points_of(ring, lap) catch _ { panic("the ring is in the frame") })
 }
 
 // Adding this to a float rounds it, and leaves the whole number in the low bits.

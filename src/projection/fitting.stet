@@ -37,18 +37,18 @@ pub fn fit(parts: [Bounds], units: Units, size: MapSize) -> Projection {
   }
 }
 
-// Returns the bounds of all the parts, once `western_turn` is added to those that lie west of 0.
-fn union(parts: [Bounds], western_turn: F64) -> Bounds {
+// Returns the bounds of all the parts, once `western_lap` is added to those that lie west of 0.
+fn union(parts: [Bounds], western_lap: F64) -> Bounds {
   var whole: Bounds? = none
   for part in parts {
-    turn = if part.is_western() { western_turn } else { 0.0 }
-    moved = Bounds { low: turned(part.low, turn), high: turned(part.high, turn) }
+    lap = if part.is_western() { western_lap } else { 0.0 }
+    moved = Bounds { low: moved_east(part.low, lap), high: moved_east(part.high, lap) }
     whole = moved.joined(whole)
   }
 
   whole else fail Problem.no_area
 }
 
-fn turned(position: Position, turn: F64) -> Position {
-  Position { x: position.x + turn, y: position.y }
+fn moved_east(position: Position, degrees: F64) -> Position {
+  Position { x: position.x + degrees, y: position.y }
 }

@@ -14,7 +14,7 @@ pub fn Projection.scale_against(self, other: Projection) -> F64 {
 }
 
 // A side is the difference of two floats, so its error goes by how far those are from 0. On the
-// globe, they've been through angles of up to a full turn.
+// globe, they've been through angles of up to a full circle.
 fn Surface.scale_error(self, flat: Bounds) -> F64 {
   reach = match self {
     :plane => max(max(-flat.low.x, flat.high.x), max(-flat.low.y, flat.high.y))

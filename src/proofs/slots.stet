@@ -6,7 +6,7 @@ spec fn is_ahead(shares: [Size], a: Int, b: Int) -> Bool {
     and 0 <= b < shares.size
     and a < 256
     and b < 256
-    and turn_of(a, shares[a]) < turn_of(b, shares[b])
+    and precedence_of(a, shares[a]) < precedence_of(b, shares[b])
 }
 
 spec fn slot_for(shares: [Size], group: Int) -> Int {
