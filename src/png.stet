@@ -1,6 +1,6 @@
 // Writes a PNG file with a palette and a byte for each pixel.
 //
-// The picture is painted and compressed in strips, on all cores, so it's never in memory at once.
+// The picture is painted and compressed in slabs, on all cores, so it's never in memory at once.
 import colors { Color }
 import cores
 import crc
@@ -9,21 +9,21 @@ import ./rle { Change }
 
 const signature: [u8; 8] = [0x89, 'P', 'N', 'G', '\r', '\n', 0x1a, '\n']
 
-// Each strip of up to this many bytes has its own Huffman code.
-const strip_bytes = 1 << 18
+// A *slab* is some whole rows, of up to this many bytes, that have their own Huffman code.
+const slab_bytes = 1 << 18
 
 // A section is one core's job.
-const max_strips_per_section = 64
+const max_slabs_per_section = 64
 const min_sections = 32
 
 pub data Layout { width: Int, height: Int, palette: List<Color> }
-  where 0 < width < strip_bytes, 0 < height < 1 << 31, 1 <= palette.size <= 256
+  where 0 < width < slab_bytes, 0 < height < 1 << 31, 1 <= palette.size <= 256
 
 // Each row starts with a 0, which says that it isn't filtered.
-fn Layout.strip_height(self) -> Size { strip_bytes / (1 + @width) }
+fn Layout.slab_height(self) -> Size { slab_bytes / (1 + @width) }
 
 fn Layout.section_height(self) -> Size {
-  @strip_height() * min(@height / @strip_height() / min_sections + 1, max_strips_per_section)
+  @slab_height() * min(@height / @slab_height() / min_sections + 1, max_slabs_per_section)
 }
 
 // The chunks for some rows of the picture.
@@ -34,9 +34,9 @@ pub type Encoder {
   pub readonly top: Size,
   pub readonly bottom: Size,
   width: Size,
-  strip: rle.Encoded = rle.Encoded(),
-  last_strip: rle.Encoded = rle.Encoded(),
-  last: Section = Section {},  // The last strip's chunk.
+  slab: rle.Encoded = rle.Encoded(),
+  last_slab: rle.Encoded = rle.Encoded(),
+  last: Section = Section {},  // The last slab's chunk.
   compressor: deflate.Compressor = deflate.Compressor(),
   section: Section = Section {},
 }
@@ -48,29 +48,29 @@ pub fn Encoder.new(layout: Layout, section: Size) -> Encoder {
 
 // The changes give the row's first `width` indexes into the palette, and any others are `padding`.
 pub fn Encoder.add_row(edit self, changes: [Change], width: Size, padding: u8) {
-  if @strip.size + 1 + @width > strip_bytes { @end_strip() }
-  @strip.add([rle.change(0, 0)], 1)
-  @strip.add(changes, width)
-  if width < @width { @strip.add([rle.change(0, padding)], @width - width) }
+  if @slab.size + 1 + @width > slab_bytes { @end_slab() }
+  @slab.add([rle.change(0, 0)], 1)
+  @slab.add(changes, width)
+  if width < @width { @slab.add([rle.change(0, padding)], @width - width) }
 }
 
-fn Encoder.end_strip(edit self) {
-  // In the margins and the enlarged legend, most strips are the same as the last.
-  if @strip != @last_strip {
+fn Encoder.end_slab(edit self) {
+  // In the margins and the enlarged legend, most slabs are the same as the last.
+  if @slab != @last_slab {
     @last.bytes.clear()
     start = begin_chunk("IDAT", edit @last.bytes)
-    @last.checksum = @compressor.compress(@strip, edit @last.bytes)
+    @last.checksum = @compressor.compress(@slab, edit @last.bytes)
     end_chunk(start, edit @last.bytes)
   }
 
   @section.bytes.extend(@last.bytes)
   @section.checksum = @section.checksum.followed_by(@last.checksum)
-  swap(edit @strip, edit @last_strip)
-  @strip.clear()
+  swap(edit @slab, edit @last_slab)
+  @slab.clear()
 }
 
 pub fn Encoder.finish(take self) -> Section {
-  @end_strip()
+  @end_slab()
   take @section
 }
 

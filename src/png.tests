@@ -12,8 +12,8 @@ fn striped_section(layout: Layout, number: Size) -> Section {
   encoder.finish()
 }
 
-test "a picture of one pixel, of several strips or of several sections reads back" {
-  (width, height) = each((1, 1), (1000, 700), (strip_bytes / 2, 257))
+test "a picture of one pixel, of several slabs or of several sections reads back" {
+  (width, height) = each((1, 1), (1000, 700), (slab_bytes / 2, 257))
   var expected = List.filled((width + 1) * height, u8(0))
   layout = Layout { width, height, palette: [colors.rgb(1, 2, 3), colors.rgb(4, 5, 6)] }
   file = write(

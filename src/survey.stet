@@ -14,7 +14,7 @@ pub data Layers { frame: Frame, districts: Size, lakes: Size, tops: List<u16> }
 // These change only how the work is divided, and tests make them small.
 pub data Sizes { strip_height: Size = 64, wave_strips: Size = 16, max_labels: Size = 1 << 16 }
 
-const batches_per_wave = 32
+const bundles_per_wave = 32
 
 // Masks lie over districts, and a district's depth is its area, so that an enclave keeps its land.
 const lake_depth = -2
@@ -22,7 +22,7 @@ const park_depth = -1
 
 // Some layers' runs, and their portions in each strip from `first_strip` on. `row_counts` has the
 // number of runs in each row from its top.
-data Batch {
+data Bundle {
   first_strip: Size,
   runs: List<PackedRun>,
   portions: List<List<Portion>> = [],
@@ -49,27 +49,27 @@ pub fn survey<S: Any>(
     if top < frame.height { waves[Int(top) / wave_height].push(u32(number)) }
   }
 
-  // The wave's own batches come last in `live`. Those before them are what earlier waves left over.
-  var strips = List<Strip>(), live = List<Batch>()
-  var buffers = List.filled(batches_per_wave, List<PackedRun>())
+  // The wave's own bundles come last in `live`. Those before them are what earlier waves left over.
+  var strips = List<Strip>(), live = List<Bundle>()
+  var buffers = List.filled(bundles_per_wave, List<PackedRun>())
   for wave_number, wave in waves {
     first = wave_number * sizes.wave_strips
     end = min(first + sizes.wave_strips, frame.height.ceil_div(strip_height))
-    groups = wave.chunks(wave.size / batches_per_wave + 1).list()
+    groups = wave.chunks(wave.size / bundles_per_wave + 1).list()
     older = live.size
     for at in 0..groups.size {
-      live.push(Batch { first_strip: first, runs: buffers[at].take() })
+      live.push(Bundle { first_strip: first, runs: buffers[at].take() })
     }
 
-    live[older..].parallel_each((at, edit batch) => {
-      var scanner = Scanner(frame, first * strip_height, batch.runs.take())
+    live[older..].parallel_each((at, edit bundle) => {
+      var scanner = Scanner(frame, first * strip_height, bundle.runs.take())
       for number in groups[at] {
         start = scanner.runs().size
         scan_layer(source, number, edit scanner)
-        batch.add_portions(layers, number, edit scanner.runs()[start..], start, strip_height)
+        bundle.add_portions(layers, number, edit scanner.runs()[start..], start, strip_height)
       }
 
-      batch.runs = scanner.into_buffer()
+      bundle.runs = scanner.into_buffer()
     })
 
     release(edit source, end * strip_height)
@@ -78,17 +78,17 @@ pub fn survey<S: Any>(
     })
 
     for some_strips in take finished { strips.append(some_strips) }
-    left_over = parallel.map(live[older..], batch => batch.remainder(end))
-    for at, batch in take live.split_off(older) { buffers[at] = batch.runs }
+    left_over = parallel.map(live[older..], bundle => bundle.remainder(end))
+    for at, bundle in take live.split_off(older) { buffers[at] = bundle.runs }
     live.append(left_over)
-    live.retain(batch => batch.first_strip + batch.portions.size > end)
+    live.retain(bundle => bundle.first_strip + bundle.portions.size > end)
   }
 
   Land(frame, strips, layers.districts)
 }
 
 // Returns a copy that has only the runs for the strips from this one on.
-fn Batch.remainder(self, strip: Size) -> Batch {
+fn Bundle.remainder(self, strip: Size) -> Bundle {
   skipped = min(strip - @first_strip, @portions.size)
   var runs = List<PackedRun>(), portions = List.filled(skipped, List<Portion>())
   runs.reserve_exact(
@@ -102,11 +102,11 @@ fn Batch.remainder(self, strip: Size) -> Batch {
     }))
   }
 
-  Batch { first_strip: @first_strip, runs, portions, row_counts: @row_counts }
+  Bundle { first_strip: @first_strip, runs, portions, row_counts: @row_counts }
 }
 
-// Cuts up one layer's runs, which start at `offset` among the batch's.
-simd fn Batch.add_portions(
+// Cuts up one layer's runs, which start at `offset` among the bundle's.
+simd fn Bundle.add_portions(
   edit self,
   layers: Layers,
   number: u32,
@@ -194,7 +194,7 @@ type Rows {
   parcels: List<Parcel>,
 }
 
-simd fn gather(batches: [Batch], strip: Size, strip_height: Size, frame: Frame) -> Rows {
+simd fn gather(bundles: [Bundle], strip: Size, strip_height: Size, frame: Frame) -> Rows {
   require strip_height < 256
 
   top = strip * strip_height
@@ -204,15 +204,15 @@ simd fn gather(batches: [Batch], strip: Size, strip_height: Size, frame: Frame) 
   above = u8.wrap(top - 1)
   var all = List<(Portion, [PackedRun])>(), ends = [0; 256]
   all.reserve_exact(
-    batches.sum(batch => batch.portions.get(strip - batch.first_strip)?.size else 0)
+    bundles.sum(bundle => bundle.portions.get(strip - bundle.first_strip)?.size else 0)
   )
-  for batch in batches {
-    for portion in batch.portions.get(strip - batch.first_strip) else continue {
-      all.push((portion, batch.runs[portion.start..portion.end]))
+  for bundle in bundles {
+    for portion in bundle.portions.get(strip - bundle.first_strip) else continue {
+      all.push((portion, bundle.runs[portion.start..portion.end]))
     }
 
     for row in 0..=bottom - top {
-      ends[row] += batch.row_counts.get(top - 1 + row - batch.first_strip * strip_height) else 0
+      ends[row] += bundle.row_counts.get(top - 1 + row - bundle.first_strip * strip_height) else 0
     }
   }
 
