@@ -12,6 +12,7 @@ import ./land { Land, Strip, first_district }
 import ./ledger { Quota }
 import ./palette
 import ./ranking { Key, Ranking, key_of, tile_area }
+import ./rle { Change }
 import ./scan { Run }
 import ./scatter
 import ./sieve { Catch, Mesh, Sieve, Spot, passes }
@@ -102,8 +103,11 @@ pub type Dot = u32
 
 inline fn pack_dot(row: u8, x: u16, group: u8) -> Dot { (u32(row) << 24) | (u32(x) << 8) | group }
 pub inline fn row_of(dot: Dot) -> u8 { u8(dot >> 24) }
-pub inline fn x_of(dot: Dot) -> u16 { u16.wrap(dot >> 8) }
-pub inline fn group_of(dot: Dot) -> u8 { u8.wrap(dot) }
+pub inline fn high_x_of(dot: Dot) -> u8 { u8.wrap(dot >> 16) }
+pub inline fn low_x_of(dot: Dot) -> u8 { u8.wrap(dot >> 8) }
+
+// Returns the change to the dot's color at its x. Without its row, a Dot is laid out as that is.
+pub inline fn change_of(dot: Dot) -> Change { (dot & 0xff_ffff) + palette.first_group_color }
 
 // Lists a strip's dots, in no particular order.
 pub simd fn Dots.list_strip(
@@ -174,12 +178,12 @@ inline fn keep_dots(
   last: Key,
   top: u16,
   edit kept: [Dot],
-  group_for: fn(Key) -> u8,
+  group_of: fn(Key) -> u8,
 ) -> Size {
   var count: Size = 0
   for key in listed {
     (x, y) = ranking.pixel_of(key)
-    kept[count] = pack_dot(u8.wrap(y -% top), x, group_for(key))
+    kept[count] = pack_dot(u8.wrap(y -% top), x, group_of(key))
     count += Int(key <= last)
   }
 

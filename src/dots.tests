@@ -54,5 +54,7 @@ test "every district of a batch gets its own dots" {
   dots = choose_all(sieve, surveyed, ledger.allot(people, surveyed.room, by_row(200), 1))
   var found = List<Dot>()
   dots.list_strip(sieve.ranking, surveyed.strips[0], 0, edit found)
-  expect [0, 1].map(group => found.count(dot => group_of(dot) == group)) == [300, 200]
+  colors = found.map(dot => rle.byte_of(change_of(dot)))
+  expect [0, 1].map(group => colors.count(color => color == palette.group_index(group)))
+    == [300, 200]
 }

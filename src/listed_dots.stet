@@ -1,10 +1,9 @@
 // Paints a strip's rows from a sorted list of its dots. That suits most of a usual map.
 import masks
 import ./dot_map { Sheet }
-import ./dots { Dot, group_of, row_of, x_of }
-import ./palette { first_group_color }
+import ./dots { Dot, change_of, high_x_of, low_x_of, row_of }
 import ./ranking { Ranking }
-import ./rle { Change, byte_of, change, position_of }
+import ./rle { Change, byte_of, position_of }
 
 // Changes are copied this many at a time.
 const lanes = 16
@@ -44,16 +43,12 @@ simd fn ListedDots.sort(edit self) {
   for dot in spare { sorted[next_place(edit by_low[low_x_of(dot)])] = dot }
   for dot in sorted { spare[next_place(edit by_high[high_x_of(dot)])] = dot }
   for dot in spare {
-    sorted[next_place(edit by_row[row_of(dot)])] =
-      change(x_of(dot), group_of(dot)) + first_group_color
+    sorted[next_place(edit by_row[row_of(dot)])] = change_of(dot)
   }
 
   // Each row's start has moved on to its end.
   @row_starts[1..].copy_from(by_row)
 }
-
-inline fn low_x_of(dot: Dot) -> u8 { u8.wrap(x_of(dot)) }
-inline fn high_x_of(dot: Dot) -> u8 { u8(x_of(dot) >> 8) }
 
 inline fn counts_to_starts(edit counts: [u32; 256]) {
   var total: u32 = 0
